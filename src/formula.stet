@@ -1,0 +1,74 @@
+// A formula as a tree, and the places in it.
+
+// A sum, a product, a relation or a list is a chain that nests to the right, and a term that's
+// subtracted carries its own sign: a - b - c is a + (-b + -c). So the rest of a chain is a formula
+// in its own right, and can be folded into a box without changing any sign.
+pub type Formula =
+  | atom(Atom)
+  | signed(Sign, Formula)
+  | chain(Link, Formula, Formula)
+  | wrapped(Wrapper, Formula)
+  | pair(Pairing, Formula, Formula)
+
+// In a shape, `blank` (?) stands for any part, and `number_blank` (#) for any number.
+pub type Atom =
+  | number(Text)
+  | variable(Char)
+  | constant(Char)
+  | function(Text)
+  | blank
+  | number_blank
+
+pub table Sign | symbol: Char {
+  plus         | '+'
+  minus        | '−'
+  plus_minus   | '±'
+}
+
+// From the loosest to the tightest.
+pub type Level = list | relation | sum | product | factor | unit
+
+pub table Link | level: Level | symbol: Str {
+  comma        | :list        | ","
+  equal        | :relation    | "="
+  about        | :relation    | "≈"
+  unequal      | :relation    | "≠"
+  less         | :relation    | "<"
+  at_most      | :relation    | "≤"
+  greater      | :relation    | ">"
+  at_least     | :relation    | "≥"
+  plus         | :sum         | "+"
+  times        | :product     | "·"
+  beside       | :product     | ""
+}
+
+pub type Wrapper =
+  | parentheses
+  | brackets
+  | bars
+  | square_root
+  | factorial
+  | prime
+  | degrees
+  | percent
+
+pub type Pairing =
+  | fraction   // numerator and denominator
+  | power      // base and exponent
+  | subscript  // name and subscript
+  | root       // index and what's under the root
+  | call       // function and argument
+
+pub type Side = first | second
+
+// The way from a whole formula to one of its parts. An only child is on the first side.
+pub type Place = List<Side>
+
+pub fn Atom.spelling(self) -> Text {
+  match self {
+    :number(text) | :function(text) => text
+    :variable(letter) | :constant(letter) => "{letter}"
+    :blank => "?"
+    :number_blank => "#"
+  }
+}

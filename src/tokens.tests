@@ -1,0 +1,30 @@
+fn symbols(text: Str) -> List<Symbol> { split(text).map(token => token.symbol) }
+
+test "letters are split into known names and single variables" {
+  expect symbols("2pir")
+    == [:atom(:number("2")), :atom(:constant('π')), :atom(:variable('r')), :end]
+  expect symbols("sinhx") == [:atom(:function("sinh")), :atom(:variable('x')), :end]
+  expect symbols("acostheta") == symbols("a cos θ")
+}
+
+test "each name is one symbol" {
+  for name in function_names.words() { expect symbols(name) == [:atom(:function(name)), :end] }
+  for (name, letter) in greek_letters { expect symbols(name) == [:atom(:variable(letter)), :end] }
+}
+
+test "a number keeps its digits as they were written" {
+  number = each("007", "2.50", ".5", "123456789012345678901234567890")
+  expect symbols(number) == [:atom(:number(number)), :end]
+}
+
+test "a word processor's symbols mean the same as plain ones" {
+  expect symbols("√x²³ − 3×y\u{a0}≤ ±π") == symbols("sqrt x^23 - 3*y <= +-pi")
+}
+
+test "!= is refused where it could be a factorial" {
+  expect split("n!=6") fails Mistake { offset: 1, .. }
+  expect symbols("n != 6") == symbols("n≠6")
+  expect symbols("n! = 6").has(:suffix(:factorial))
+}
+
+expect split("π + $") fails Mistake { message: "'$' isn't a known symbol", offset: 4 }
