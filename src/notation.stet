@@ -1,0 +1,227 @@
+// Reads a formula from plain notation.
+//
+// The teacher's parentheses are kept, even redundant ones, since they may be the point of an
+// exercise. Only a pair whose job is taken over by a bar, a root or a raised or lowered position
+// is dropped.
+import ./formula { Formula, Level, Link, Wrapper }
+import ./tokens { Mistake, Symbol, Token }
+
+// A formula can be as deep as it is long, and every walk over one recurses. This keeps them all
+// well within the stack.
+pub const max_symbols = 2000
+
+// `is_in_bars` says that a | after an operand closes an absolute value, and doesn't open one.
+type Parser { tokens: List<Token>, position: Size = 0, is_in_bars: Bool = false }
+
+pub fn parse(text: Str) -> Formula {
+  var parser = Parser { tokens: tokens.split(text) }
+  if parser.tokens.get(max_symbols) is some(extra) and extra.symbol != :end {
+    fail Mistake {
+      message: "a formula can have at most {max_symbols} symbols",
+      offset: extra.offset,
+    }
+  }
+
+  whole = parser.list()
+  if parser.next() is :close(_) { fail parser.mistake("this closes nothing") }
+  if parser.next() != :end { fail parser.mistake("this symbol doesn't belong here") }
+  whole
+}
+
+fn Parser.next(self) -> Symbol { @tokens[@position].symbol }
+
+fn Parser.mistake(self, message: Str) -> Mistake {
+  Mistake { message, offset: @tokens[@position].offset }
+}
+
+fn Parser.eat(edit self, symbol: Symbol) -> Bool {
+  if @next() != symbol { return false }
+  @position += 1
+  true
+}
+
+fn Parser.eat_link(edit self, level: Level) -> Link? {
+  :link(link) = @next() else return none
+  if link.level != level { return none }
+  @position += 1
+  link
+}
+
+// Reads any signs, and then what they apply to.
+fn Parser.signed(edit self, operand: fn(edit Parser) -> Formula fails Mistake) -> Formula {
+  var signs = List<formula.Sign>()
+  while @next() is :sign(sign) {
+    signs.push(sign)
+    @position += 1
+  }
+
+  var part = operand(edit self)
+  for sign in reverse signs { part = :signed(sign, part) }
+  part
+}
+
+fn Parser.list(edit self) -> Formula {
+  first = @relation()
+  link = @eat_link(:list) else return first
+  :chain(link, first, @list())
+}
+
+fn Parser.relation(edit self) -> Formula {
+  first = @sum(is_after_plus: false)
+  link = @eat_link(:relation) else return first
+  :chain(link, first, @relation())
+}
+
+fn Parser.sum(edit self, is_after_plus: Bool) -> Formula {
+  var first = @signed((edit parser) => parser.product())
+
+  // Without these, 5 + -3 would be shown as 5 - 3.
+  if is_after_plus and first is :signed(_, _) { first = :wrapped(:parentheses, first) }
+  if @next() is not :sign(_) { return first }
+
+  has_plus = @eat(:sign(:plus))
+  :chain(:plus, first, @sum(is_after_plus: has_plus))
+}
+
+fn Parser.product(edit self) -> Formula {
+  var first = @quotient()
+  while @eat(:divide) { first = fraction(first, @quotient()) }
+  link = @eat_link(:product) else return first
+  :chain(link, first, @product())
+}
+
+// Factors that stand side by side bind tighter than a slash, as in -b/2a, dy/dx and P(x)/Q(x).
+fn Parser.quotient(edit self) -> Formula {
+  var part = @signed((edit parser) => parser.factors())
+  while @eat(:slash) {
+    doubt = @mistake("this can be read two ways: write it like (1/2)x or like 1/(2x)")
+    below = @signed((edit parser) => parser.factors())
+    if may_be_coefficient(part, below) { fail doubt }
+    part = fraction(part, below)
+  }
+
+  part
+}
+
+// People write 1/2x and n/2(a+b) for either reading, so neither is guessed.
+fn may_be_coefficient(above: Formula, below: Formula) -> Bool {
+  if above is :signed(_, operand) { return may_be_coefficient(operand, below) }
+  :chain(_, :atom(:number(_)), rest) = below else return false
+  above is :atom(:number(_)) or starts_with_group(rest)
+}
+
+fn starts_with_group(part: Formula) -> Bool {
+  match part {
+    :chain(_, first, _) | :pair(:power, first, _) => starts_with_group(first)
+    else => part is :wrapped(:parentheses | :brackets, _)
+  }
+}
+
+// An argument without parentheses ends at the next function or group, as in sin 2x cos x.
+fn Parser.factors(edit self, is_bare_argument: Bool = false) -> Formula {
+  first = @factor()
+  link: Link = match @next() {
+    :atom(:number(_)) => fail @mistake("put +, * or ^ before this number")
+    :atom(:function(_)) | :open(_) if is_bare_argument => return first
+    :atom(_) | :open(_) | :prefix(_) => :beside
+    :bar if not @is_in_bars => :beside
+    // Without a dot, a root's index would look like an exponent of the factor before it.
+    :cube_root | :any_root => :times
+    else => return first
+  }
+
+  :chain(link, first, @factors(is_bare_argument))
+}
+
+fn Parser.factor(edit self) -> Formula {
+  var base = @primary()
+  while @next() is :suffix(suffix) {
+    @position += 1
+    base = :wrapped(suffix, base)
+  }
+
+  @with_exponent(base)
+}
+
+fn Parser.with_exponent(edit self, take base: Formula) -> Formula {
+  if not @eat(:caret) { return base }
+  :pair(:power, base, unwrapped(@signed((edit parser) => parser.factor())))
+}
+
+fn Parser.with_subscript(edit self, take name: Formula) -> Formula {
+  if not @eat(:underscore) { return name }
+  :pair(:subscript, name, unwrapped(@primary()))
+}
+
+fn Parser.primary(edit self) -> Formula {
+  missing = @mistake("a number, a letter or ( is missing here")
+  symbol = @next()
+  @position += 1
+  match symbol {
+    :atom(:variable(letter)) => @variable(letter)
+    :atom(:function(name)) => @call(name)
+    :atom(atom) => :atom(atom)
+    :open(wrapper) => :wrapped(wrapper, @enclosed(:close(wrapper)))
+    :bar => :wrapped(:bars, @enclosed(:bar))
+    :prefix(wrapper) => :wrapped(wrapper, @prefix_operand())
+    :cube_root => :pair(:root, :atom(:number("3")), @prefix_operand())
+    :any_root => @indexed_root()
+    else => fail missing
+  }
+}
+
+// Before parentheses, f and g name functions. Any other letter multiplies.
+fn Parser.variable(edit self, letter: Char) -> Formula {
+  var name = @with_subscript(:atom(:variable(letter)))
+  while @eat(:suffix(:prime)) { name = :wrapped(:prime, name) }
+  if letter is 'f' | 'g' and @eat(:open(:parentheses)) {
+    return :pair(:call, name, @enclosed(:close(:parentheses)))
+  }
+
+  name
+}
+
+fn Parser.call(edit self, name: Str) -> Formula {
+  lowered = @with_subscript(:atom(:function(name)))
+  head = @with_exponent(lowered)
+  if @next() is :open(_) { return :pair(:call, head, unwrapped(@primary())) }
+  :pair(:call, head, @signed((edit parser) => parser.factors(is_bare_argument: true)))
+}
+
+fn Parser.prefix_operand(edit self) -> Formula {
+  if @next() is :open(_) {
+    unwrapped(@primary())
+  } else {
+    @signed((edit parser) => parser.factor())
+  }
+}
+
+fn Parser.indexed_root(edit self) -> Formula {
+  misshapen = @mistake("write a root as root(n, x)")
+  :wrapped(:parentheses, :chain(:comma, index, under)) = @primary() else fail misshapen
+  if under is :chain(:comma, _, _) { fail misshapen }
+  :pair(:root, index, under)
+}
+
+fn Parser.enclosed(edit self, closer: Symbol) -> Formula {
+  was_in_bars = replace(edit @is_in_bars, closer == :bar)
+  inner = @list()
+  @is_in_bars = was_in_bars
+  if @eat(closer) { return inner }
+
+  spelling = match closer {
+    :bar => "|"
+    :close(:brackets) => "]"
+    else => ")"
+  }
+
+  fail @mistake("a {spelling} is missing here")
+}
+
+fn fraction(take above: Formula, take below: Formula) -> Formula {
+  :pair(:fraction, unwrapped(above), unwrapped(below))
+}
+
+fn unwrapped(take part: Formula) -> Formula {
+  if part is :wrapped(:parentheses, inner) { inner } else { part }
+}

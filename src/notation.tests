@@ -1,0 +1,81 @@
+fn outline(part: Formula) -> Text {
+  match part {
+    :atom(atom) => atom.spelling()
+    :signed(sign, operand) => "{sign.name}({outline(operand)})"
+    :chain(link, first, rest) => "{link.name}({outline(first)} {outline(rest)})"
+    :wrapped(wrapper, inner) => "{wrapper.name}({outline(inner)})"
+    :pair(pairing, first, second) => "{pairing.name}({outline(first)} {outline(second)})"
+  }
+}
+
+fn tree(text: Str) -> Text { outline(parse(text)) }
+
+test "a subtracted term carries its own sign" {
+  expect tree("a - b - c") == "plus(a plus(minus(b) minus(c)))"
+  expect tree("a - (b - c)") == "plus(a minus(parentheses(plus(b minus(c)))))"
+  expect tree("5 + -3") == tree("5 + (-3)")
+}
+
+test "powers bind tightest, and group to the right" {
+  expect tree("-2x^2") == "minus(beside(2 power(x 2)))"
+  expect tree("a^b^c") == "power(a power(b c))"
+  expect tree("e^-x y") == "beside(power(e minus(x)) y)"
+  expect tree("x_1^2") == "power(subscript(x 1) 2)"
+  expect tree("sqrt(x)^2") == "power(square_root(x) 2)"
+}
+
+test "a slash takes the factors that stand side by side" {
+  expect tree("-b/2a") == "minus(fraction(b beside(2 a)))"
+  expect tree("dy/dx") == "fraction(beside(d y) beside(d x))"
+  expect tree("1/2*3/4") == "times(fraction(1 2) fraction(3 4))"
+  expect tree("a/b/c") == "fraction(fraction(a b) c)"
+  expect tree("3/4 ÷ 1/2") == "fraction(fraction(3 4) fraction(1 2))"
+  expect tree("8 ÷ 2 × 4") == "times(fraction(8 2) 4)"
+}
+
+test "functions, roots and absolute values" {
+  expect tree("sin 2x cos x") == "beside(call(sin beside(2 x)) call(cos x))"
+  expect tree("sin^2(x)") == "call(power(sin 2) x)"
+  expect tree("log_2 8") == "call(subscript(log 2) 8)"
+  expect tree("f'(x, y)") == "call(prime(f) comma(x y))"
+  expect tree("2cbrt(x)") == "times(2 root(3 x))"
+  expect tree("root(n, x + 1)") == "root(n plus(x 1))"
+  expect tree("||a| - 1||b|") == tree("abs(abs(a) - 1) abs(b)")
+}
+
+test "her own parentheses are kept, unless the layout takes over their job" {
+  expect tree("2 + (3 + 4)") == "plus(2 parentheses(plus(3 4)))"
+  expect tree("(a + b)/(c)^(d + 1)") == "fraction(plus(a b) power(parentheses(c) plus(d 1)))"
+}
+
+test "what could be read two ways is refused" {
+  expect parse(
+    each("1/2x", "4/3 pi r^3", "2*-1/2x", "6/2(1+2)", "n/2(a+b)^2", "2 1/2", "x2")
+  ) fails Mistake { .. }
+}
+
+test "a mistake says what's wrong, and where" {
+  expect parse("(x + 1") fails Mistake { message: "a ) is missing here", offset: 6 }
+  expect parse("x + 1)") fails Mistake { message: "this closes nothing", offset: 5 }
+  expect parse("x + * 1") fails Mistake { offset: 4, .. }
+  expect parse(
+    each("", "sin", "x^", "[x)", "|x", "root(2)", "root(2, x, y)", "2_3")
+  ) fails Mistake { .. }
+}
+
+test "the deepest formulas are read, and a longer one is refused" {
+  _ = parse("(".repeat(999) + "-x" + ")".repeat(999))
+  _ = parse(each("sqrt ", "sin ", "-", "x").repeat(1999) + "x")
+  expect parse("(".repeat(2000)) fails Mistake { offset: 2000, .. }
+  expect parse("x".repeat(2001)) fails Mistake { offset: 2000, .. }
+}
+
+const spellings = [
+  "x", "f", "2", "(", ")", "[", "]", "|", "+", "-", "*", "/", "^", "_", ",", "=", "!", "'", "sin",
+  "sqrt", "root", "÷",
+]
+
+test "any symbols are read or refused, without a panic" (choices: List<u8>) {
+  text = choices.map(choice => spellings[choice % spellings.size]).join(" ")
+  _ = parse(text) catch mistake { expect mistake.offset <= text.char_count() }
+}
