@@ -25,8 +25,9 @@ pub table Sign | symbol: Char {
   plus_minus   | '±'
 }
 
-// From the loosest to the tightest.
-pub type Level = list | relation | sum | product | factor | unit
+// How tightly a formula holds together, from the loosest to the tightest. A `term` has a sign in
+// front, and a `unit` can take an exponent or a ! without parentheses.
+pub type Level = list | relation | sum | term | product | factor | unit
 
 pub table Link | level: Level | symbol: Str {
   comma        | :list        | ","
@@ -71,4 +72,36 @@ pub fn Atom.spelling(self) -> Text {
     :blank => "?"
     :number_blank => "#"
   }
+}
+
+pub fn Formula.child(self, side: Side) -> read Formula? {
+  match self {
+    :atom(_) => none
+    :signed(_, inner) | :wrapped(_, inner) => if side == :first { inner } else { none }
+    :chain(_, first, second) | :pair(_, first, second) => if side == :first {
+      first
+    } else {
+      second
+    }
+  }
+}
+
+pub spec fn part_at(whole: Formula, place: [Side]) -> Formula? {
+  side = place.last() else return whole
+  parent = try part_at(whole, place[..place.size - 1])
+  parent.child(side)
+}
+
+pub fn Formula.at(self, place: [Side]) -> read Formula {
+  from self
+  claim part_at(self, place) == result
+
+  var part: read Formula = self
+  for depth, side in place {
+    invariant part_at(self, place[..depth]) == part
+
+    part = part.child(side) else panic("this place belongs to another formula")
+  }
+
+  part
 }

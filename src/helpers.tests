@@ -1,0 +1,28 @@
+import ./typeset { Mark }
+
+// Writes marks on one line. Braces show what a bar, a root or a raised position covers.
+pub fn written(row: [Mark]) -> Text { row.map(written_mark).join("") }
+
+fn written_mark(mark: Mark) -> Text {
+  match mark {
+    :atom(atom) => atom.spelling()
+    :box(_) => "□"
+    :sign(sign) => "{sign.symbol}"
+    :link(link) => link.symbol
+    :wrapped(:parentheses, inner) => "({written(inner)})"
+    :wrapped(:brackets, inner) => "[{written(inner)}]"
+    :wrapped(:bars, inner) => "|{written(inner)}|"
+    :wrapped(:square_root, inner) => "√{braced(inner)}"
+    :wrapped(:factorial, inner) => "{written(inner)}!"
+    :wrapped(:prime, inner) => "{written(inner)}'"
+    :wrapped(:degrees, inner) => "{written(inner)}°"
+    :wrapped(:percent, inner) => "{written(inner)}%"
+    :pair(:fraction, above, below) => "{braced(above)}/{braced(below)}"
+    :pair(:power, base, exponent) => "{written(base)}^{braced(exponent)}"
+    :pair(:subscript, name, subscript) => "{written(name)}_{braced(subscript)}"
+    :pair(:root, index, under) => "{braced(index)}√{braced(under)}"
+    :pair(:call, function, argument) => "{written(function)}({written(argument)})"
+  }
+}
+
+fn braced(row: [Mark]) -> Text { "\{{written(row)}}" }

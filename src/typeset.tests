@@ -1,0 +1,35 @@
+import ./helpers { written }
+import ./notation
+
+// `boxes` has a word for each box, in which 1 and 2 stand for the first and the second side.
+fn shown(text: Str, boxes: Str = "") -> Text {
+  places = boxes.words()
+    .map(word => word.bytes.map(digit => if digit == '1' { Side.first } else { Side.second }))
+  written(marks(notation.parse(text), [], places))
+}
+
+test "a sign takes the place of a plus" { expect shown("a - b +- c + d") == "a−b±c+d" }
+
+test "the folded rest of a sum is added, and keeps its minus inside" {
+  expect shown("a - b + c", "2") == "a+□"
+  expect written(marks(notation.parse("a - b + c"), [:second], [])) == "−b+c"
+  expect shown("a - b + c", "211") == "a−□+c"
+}
+
+test "parentheses stay around a box" {
+  expect shown("a - (b + c)", "211") == "a−(□)"
+  expect shown("(a + b)^2", "11") == `(□)^{2}`
+  expect shown("sqrt(x)^2", "1") == `(□)^{2}`
+}
+
+test "parentheses are added where the marks would mislead without them" {
+  expect shown("2 * -3") == "2·(−3)"
+  expect shown("2 - -3") == "2−(−3)"
+  expect shown("sqrt(x)^2") == `(√{x})^{2}`
+  expect shown("sin(x)^2") == `(sin(x))^{2}`
+}
+
+test "no others are added" {
+  expect shown("x = (-b +- sqrt(b^2 - 4ac))/(2a)") == `x={−b±√{b^{2}−4ac}}/{2a}`
+  expect shown("x_1^2 + n!! - sin^2 x") == `x_{1}^{2}+n!!−sin^{2}(x)`
+}
