@@ -1,5 +1,6 @@
 // Turns a formula into the marks that are written for it, with some parts folded into boxes.
 import ./formula { Atom, Formula, Level, Link, Pairing, Place, Side, Sign, Wrapper, part_at }
+import ./reading { is_closed, main_operation, rank, reads_as, reads_exactly_as }
 
 pub type Mark =
   | atom(Atom)
@@ -29,13 +30,28 @@ table level_before(link_level: Level) -> Level {
   else      => :factor
 }
 
+// Says that nothing in the row would make a reader cut it more loosely than at this level.
+spec fn holds_together(row: [Mark], level: Level) -> Bool {
+  row.size >= 1
+    and row[0] is not :link(_)
+    and (Int(level) <= Int(Level.term) or row[0] is not :sign(_))
+    and (Int(level) <= Int(Level.product) or row.size == 1)
+    and (level != :unit or is_closed(row))
+    and every at in 1..row.size { rank(row[at]) >= min(Int(level), reading.product_rank) }
+}
+
 // Writes the part of `whole` that's at `place`, with a box for each part that `boxes` lists.
 pub fn marks(whole: Formula, place: Place, boxes: [Place]) -> Row {
+  // Whichever parts are folded, the marks mean just what the part does.
+  claim part_at(whole, place) is some(meant) and reads_exactly_as(result, meant, whole)
+  claim part_at(whole, place) is some(meant) and holds_together(result, level_of(meant))
+
+  part = whole.at(place)
   if boxes.has(place) { return [:box(place)] }
 
   first = place + [Side.first]
   second = place + [Side.second]
-  match whole.at(place) {
+  match part {
     :atom(atom) => [:atom(atom)]
     :signed(sign, _) => with_sign(sign, operand(whole, first, boxes, :product))
     :chain(link, _, _) => {
@@ -60,16 +76,31 @@ pub fn marks(whole: Formula, place: Place, boxes: [Place]) -> Row {
 
 // Adds parentheses if the part is too loose for where it stands. They stay if the part is folded.
 fn operand(whole: Formula, place: Place, boxes: [Place], needed: Level) -> Row {
+  claim part_at(whole, place) is some(meant) and reads_as(result, meant, whole)
+  claim holds_together(result, needed)
+
   row = marks(whole, place, boxes)
   if Int(level_of(whole.at(place))) < Int(needed) { [:wrapped(:parentheses, row)] } else { row }
 }
 
 fn with_sign(sign: Sign, row: Row) -> Row {
+  proved require holds_together(row, :product)
+  claim result is [:sign(seen), ..] and seen == sign and result[1..] == row
+  claim main_operation(result) is none and holds_together(result, :term)
+
   front: Row = [:sign(sign)]
   front + row
 }
 
 fn linked(link: Link, before: Row, after: Row) -> Row {
+  proved require holds_together(before, level_before(link.level))
+  proved require holds_together(after, link.level)
+  claim main_operation(result) is some((seen, left, right))
+    and seen == link
+    and left == before
+    and right == after
+  claim holds_together(result, link.level)
+
   is_implied = link == :beside or (link == :plus and after is [:sign(_), ..])
   if is_implied { before + after } else { before + [Mark.link(link)] + after }
 }
