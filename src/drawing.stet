@@ -1,0 +1,110 @@
+// Lays marks out as they'd be printed, with stacked fractions, raised exponents and tall fences.
+import ./font
+import ./formula { Place, Wrapper }
+import ./picture { Picture, beside, group, letter, solid, space, word }
+import ./typeset { Mark }
+
+// `names` needs a letter for each box in the row.
+pub fn draw(row: [Mark], names: Map<Place, Char>) -> Picture {
+  beside(row.map(mark => draw_mark(mark, names)))
+}
+
+fn draw_mark(mark: Mark, names: Map<Place, Char>) -> Picture {
+  match mark {
+    :atom(atom) => word(atom.spelling())
+    :box(place) => picture.box(names[place])
+    :sign(sign) => letter(sign.symbol)
+    :link(:comma) => beside([letter(','), space(1)])
+    :link(link) if link.level == :relation => beside([space(0), word(link.symbol), space(0)])
+    :link(link) => word(link.symbol)
+    :wrapped(wrapper, inner) => wrapped(wrapper, draw(inner, names))
+    :pair(pairing, first, second) => {
+      (one, other) = (draw(first, names), draw(second, names))
+      match pairing {
+        :fraction => fraction(one, other)
+        :power => raised(one, other)
+        :subscript => lowered(one, other)
+        :root => indexed(one, radical(other))
+        :call => beside([one, wrapped(:parentheses, other)])
+      }
+    }
+  }
+}
+
+fn wrapped(wrapper: Wrapper, take inner: Picture) -> Picture {
+  // Around one line, a fence reaches beyond the letters, so that it isn't taken for one of them.
+  overhang = if inner.height == font.capital_height { 1 } else { 0 }
+  (height, axis) = (inner.height + 2 * overhang, inner.axis + overhang)
+  match wrapper {
+    :parentheses => beside([curve(height, axis, back: 0), inner, curve(height, axis, back: 2)])
+    :brackets => beside([bracket(height, axis, back: 0), inner, bracket(height, axis, back: 2)])
+    :bars => beside([bar(height, axis), space(0), inner, space(0), bar(height, axis)])
+    :square_root => radical(inner)
+    :factorial => beside([inner, letter('!')])
+    :prime => beside([inner, letter('\'')])
+    :degrees => beside([inner, letter('°')])
+    :percent => beside([inner, letter('%')])
+  }
+}
+
+// A parenthesis is three dots wide, and `back` is the column of its long stroke.
+fn curve(height: Int, axis: Int, back: Int) -> Picture {
+  dot = solid(1, 1)
+  tip = 2 - back
+  group(axis, [
+    dot.at(tip, 0),
+    dot.at(1, 1),
+    solid(1, height - 4).at(back, 2),
+    dot.at(1, height - 2),
+    dot.at(tip, height - 1),
+  ])
+}
+
+fn bracket(height: Int, axis: Int, back: Int) -> Picture {
+  group(axis, [solid(3, 1).at(0, 0), solid(1, height).at(back, 0), solid(3, 1).at(0, height - 1)])
+}
+
+fn bar(height: Int, axis: Int) -> Picture { group(axis, [solid(1, height).at(0, 0)]) }
+
+// The bar overhangs both parts, so in a fraction of fractions the main bar is the longest.
+fn fraction(take above: Picture, take below: Picture) -> Picture {
+  width = max(above.width, below.width) + 2
+  (above_left, below_left) = ((width - above.width) / 2, (width - below.width) / 2)
+  above_top = -above.height - 1
+  stack =
+    group(0, [above.at(above_left, above_top), solid(width, 1).at(0, 0), below.at(below_left, 2)])
+
+  // The margins keep a minus sign from running into the bar.
+  beside([space(0), stack, space(0)])
+}
+
+// How many rows an exponent or an index shares with what it belongs to.
+const overlap = 3
+
+fn raised(take base: Picture, take exponent: Picture) -> Picture {
+  (axis, left, top) = (base.axis, base.width + 1, overlap - exponent.height)
+  group(axis, [base.at(0, 0), exponent.at(left, top)])
+}
+
+fn lowered(take name: Picture, take subscript: Picture) -> Picture {
+  (axis, left) = (name.axis, name.width + 1)
+  group(axis, [name.at(0, 0), subscript.at(left, axis + 1)])
+}
+
+fn indexed(take index: Picture, take root: Picture) -> Picture {
+  (axis, left, top) = (root.axis, index.width - 2, overlap - index.height)
+  group(axis, [index.at(0, top), root.at(left, 0)])
+}
+
+fn radical(take under: Picture) -> Picture {
+  (width, height, axis) = (under.width, under.height + 2, under.axis + 2)
+  sign = group(axis, [
+    solid(1, 1).at(0, height - 4),
+    solid(1, 2).at(1, height - 3),
+    solid(1, 1).at(2, height - 1),
+    solid(1, 3).at(3, height - 4),
+    solid(1, height - 4).at(4, 0),
+    solid(width + 3, 1).at(4, 0),
+  ])
+  group(axis, [sign.at(0, 0), under.at(6, 2)])
+}

@@ -1,0 +1,57 @@
+import ./notation
+
+fn drawn(text: Str) -> Text {
+  sketch = draw(typeset.marks(notation.parse(text), [], []), Map())
+  sketch.enlarged(1, picture.Room { width: 999, height: 999 }).map(row => row.trim_end()).join("\n")
+}
+
+test "a fraction is stacked, and a root's bar covers what's under it" {
+  expect drawn("sqrt(x)/2") == """
+          █▀▀▀▀▀▀▀
+          █
+      ▄  ▄▀ ▀▄ ▄▀
+       █ █   ▄▀▄
+        ▀   ▀   ▀
+     ▀▀▀▀▀▀▀▀▀▀▀▀▀▀
+         ▄▀▀▀▄
+            ▄▀
+          ▄▀
+         ▀▀▀▀▀
+    """
+}
+
+test "parentheses grow with what they hold, and an exponent sits above them" {
+  expect drawn("(1/x)^2") == """
+                      ▄▀▀▀▄
+                         ▄▀
+     ▄▀    ▄█     ▀▄   ▄▀
+    █       █       █ ▀▀▀▀▀
+    █       █       █
+    █      ▀▀▀      █
+    █    ▀▀▀▀▀▀▀    █
+    █               █
+    █     ▀▄ ▄▀     █
+    ▀▄     ▄▀▄     ▄▀
+      ▀   ▀   ▀   ▀
+    """
+}
+
+test "formulas that differ only in their structure look different" {
+  texts = "x^2 x_2 x*2 x/2 2/x x^y+1 x^(y+1) sqrt(x)y sqrt(xy) a/b/c a/(b/c) a^b^c (a^b)^c a^(bc) (x) [x] |x| 3sqrt(x) cbrt(x) x! x' x° x% -1/2 (-1)/2".words()
+    .list()
+  expect Set.of(texts.map(drawn)).size == texts.size
+}
+
+test "the font has every character that a formula can hold" {
+  missing = font.glyph('□')
+  for link in formula.Link.all {
+    expect link.symbol.char_list().all(char => font.glyph(char) != missing)
+  }
+
+  for sign in formula.Sign.all { expect font.glyph(sign.symbol) != missing }
+  for code in 0..0x2300 {
+    char = try Char.of(u32(code))
+    part = notation.parse("{char}") catch _ { continue }
+    if part is :atom(_) { expect font.glyph(char) != missing }
+  }
+}
