@@ -105,3 +105,8 @@ pub fn Formula.at(self, place: [Side]) -> read Formula {
 
   part
 }
+
+// True for a chain of three or more pieces, whose second side is the rest of it and not one piece.
+pub fn Formula.has_more_links(self) -> Bool {
+  self is :chain(link, _, :chain(next, _, _)) and next.level == link.level
+}

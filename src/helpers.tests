@@ -1,3 +1,4 @@
+import ./formula { Place, Side }
 import ./typeset { Mark }
 
 // Writes marks on one line. Braces show what a bar, a root or a raised position covers.
@@ -26,3 +27,8 @@ fn written_mark(mark: Mark) -> Text {
 }
 
 fn braced(row: [Mark]) -> Text { "\{{written(row)}}" }
+
+// 1 and 2 stand for the first and the second side.
+pub fn place_of(digits: Str) -> Place {
+  digits.bytes.map(digit => if digit == '1' { Side.first } else { Side.second })
+}

@@ -1,11 +1,8 @@
-import ./helpers { written }
+import ./helpers { place_of, written }
 import ./notation
 
-// `boxes` has a word for each box, in which 1 and 2 stand for the first and the second side.
 fn shown(text: Str, boxes: Str = "") -> Text {
-  places = boxes.words()
-    .map(word => word.bytes.map(digit => if digit == '1' { Side.first } else { Side.second }))
-  written(marks(notation.parse(text), [], places))
+  written(marks(notation.parse(text), [], boxes.words().map(place_of)))
 }
 
 test "a sign takes the place of a plus" { expect shown("a - b +- c + d") == "a−b±c+d" }

@@ -1,0 +1,134 @@
+// What a teacher calls the parts of a formula, and how she gets from one to another.
+import ./formula { Formula, Level, Pairing, Place, Side, Wrapper }
+
+table pair_names(pairing: Pairing) -> [Str; 2] {
+  :fraction  => ["numerator", "denominator"]
+  :power     => ["base", "exponent"]
+  :subscript => ["name", "subscript"]
+  :root      => ["index", "under the root"]
+  :call      => ["function", "argument"]
+}
+
+table inside_name(wrapper: Wrapper) -> Str {
+  :parentheses => "in parentheses"
+  :brackets    => "in brackets"
+  :bars        => "in the absolute value"
+  :square_root => "under the root"
+  :factorial   => "before the factorial"
+  :prime       => "before the prime"
+  :degrees     => "degrees"
+  :percent     => "percent"
+}
+
+table item_noun(level: Level) -> Str {
+  :relation => "side"
+  :sum      => "term"
+  :product  => "factor"
+  else      => "item"
+}
+
+// The parts that have a key of their own.
+pub table Role | key: Char {
+  numerator    | 'N'
+  denominator  | 'D'
+  exponent     | 'E'
+  root         | 'R'
+}
+
+table role_of(parent: Formula, side: Side) -> Role? {
+  :pair(:fraction, _, _)    | :first  => :numerator
+  :pair(:fraction, _, _)    | :second => :denominator
+  :pair(:power, _, _)       | :second => :exponent
+  :pair(:root, _, _)        | :second => :root
+  :wrapped(:square_root, _) | :first  => :root
+  _                         | _       => none
+}
+
+// Looks from the outside in, and then from left to right. The result starts at `part`.
+pub fn first_with_role(part: Formula, role: Role) -> Place? {
+  for side in Side.all {
+    if role_of(part, side) == role { return [side] }
+  }
+
+  for side in Side.all {
+    if part.child(side) is some(child) and first_with_role(child, role) is some(below) {
+      var place = copy below
+      place.insert(0, side)
+      return place
+    }
+  }
+
+  none
+}
+
+// A part's pieces are a sum's terms, a fraction's numerator and denominator, and so on.
+fn piece_count(part: Formula) -> Int {
+  match part {
+    :atom(_) => 0
+    :signed(_, _) | :wrapped(_, _) => 1
+    :chain(_, _, rest) if part.has_more_links() => 1 + piece_count(rest)
+    :chain(_, _, _) | :pair(_, _, _) => 2
+  }
+}
+
+fn piece(owner: [Side], index: Int, count: Int) -> Place {
+  require 0 <= index < count
+
+  var place = copy owner
+  place.grow_by(index, :second)
+  if index == 0 or index < count - 1 { place.push(:first) }
+  place
+}
+
+// Goes from the part at `depth` to its pieces `first` to `last`, which differ only for the rest of
+// a chain.
+type Step { depth: Size, first: Int, last: Int, count: Int }
+
+fn steps(whole: Formula, place: [Side]) -> List<Step> {
+  var found = List<Step>(), depth: Size = 0
+  while depth < place.size {
+    count = piece_count(whole.at(place[..depth]))
+    var step = Step { depth, first: 0, last: count - 1, count }
+    for side in place[step.depth..] {
+      depth += 1
+      if side == :first { step.last = step.first } else { step.first += 1 }
+      if step.first == step.last { break }
+    }
+
+    found.push(step)
+  }
+
+  found
+}
+
+fn Step.name(self, owner: Formula) -> Text {
+  match owner {
+    :atom(_) => panic("an atom has no pieces")
+    :signed(sign, _) => "after the {sign.symbol} sign"
+    :wrapped(wrapper, _) => inside_name(wrapper)
+    :pair(pairing, _, _) => pair_names(pairing)[@first]
+    :chain(link, _, _) if link.level == :relation and @count == 2 =>
+      ["left side", "right side"][@first]
+    :chain(link, _, _) if @first < @last => "{item_noun(link.level)}s {@first + 1} to {@count}"
+    :chain(link, _, _) => "{item_noun(link.level)} {@first + 1} of {@count}"
+  }
+}
+
+// Names each step from the whole formula down to this place.
+pub fn route(whole: Formula, place: [Side]) -> List<Text> {
+  steps(whole, place).map(step => step.name(whole.at(place[..step.depth])))
+}
+
+pub type Direction = previous | next
+
+// The piece beside this place. From inside parentheses or a root, it's the piece beside those.
+pub fn neighbor(whole: Formula, place: [Side], direction: Direction) -> Place? {
+  taken = steps(whole, place)
+  step = try taken.last_where(each => each.count > 1)
+  index = match direction {
+    :previous => step.first - 1
+    :next => step.last + 1
+  }
+
+  if 0 <= index < step.count { piece(place[..step.depth], index, step.count) } else { none }
+}

@@ -1,0 +1,38 @@
+import ./helpers { place_of }
+import ./notation { parse }
+
+const quadratic = "x = (-b +- sqrt(b^2 - 4ac))/(2a)"
+
+fn named(text: Str, digits: Str) -> Text { route(parse(text), place_of(digits)).join(" > ") }
+
+test "a route names each step in a teacher's words" {
+  expect named(quadratic, "") == ""
+  expect named(quadratic, "22") == "right side > denominator"
+  expect named(quadratic, "2121112")
+    == "right side > numerator > term 2 of 2 > after the ± sign > under the root > term 1 of 2 > exponent"
+  expect named("0 < f(x, y) <= 1", "2122") == "side 2 of 3 > argument > item 2 of 2"
+}
+
+test "a chain's pieces are counted across it" {
+  expect named("a + b + c + d", "1") == "term 1 of 4"
+  expect named("a + b + c + d", "2") == "terms 2 to 4"
+  expect named("a + b + c + d", "221") == "term 3 of 4"
+  expect named("a + b + c + 2d", "2222") == "term 4 of 4 > factor 2 of 2"
+}
+
+test "neighbors run along a chain, and stop at its ends" {
+  sum = parse("a + b + c")
+  expect neighbor(sum, place_of("1"), :next) == place_of("21")
+  expect neighbor(sum, place_of("21"), :next) == place_of("22")
+  expect neighbor(sum, place_of("22"), :next) is none
+  expect neighbor(sum, place_of("2"), :previous) == place_of("1")
+  expect neighbor(sum, place_of("1"), :previous) is none
+  expect neighbor(parse("(a + b)(c + d)"), place_of("11"), :next) == place_of("2")
+}
+
+test "a role's key finds the outermost such part, and then the leftmost" {
+  expect first_with_role(parse("(x^2 + 1)^3"), :exponent) == place_of("2")
+  expect first_with_role(parse("1/2 + 3/4"), :denominator) == place_of("12")
+  expect first_with_role(parse(quadratic), :root) == place_of("21211")
+  expect first_with_role(parse("x^2"), :numerator) is none
+}
