@@ -15,7 +15,6 @@ fn draw_mark(mark: Mark, names: Map<Place, Char>) -> Picture {
     :box(place) => picture.box(names[place])
     :sign(sign) => letter(sign.symbol)
     :link(:comma) => beside([letter(','), space(1)])
-    :link(link) if link.level == :relation => beside([space(0), word(link.symbol), space(0)])
     :link(link) => word(link.symbol)
     :wrapped(wrapper, inner) => wrapped(wrapper, draw(inner, names))
     :pair(pairing, first, second) => {
@@ -76,6 +75,13 @@ fn fraction(take above: Picture, take below: Picture) -> Picture {
 
   // The margins keep a minus sign from running into the bar.
   beside([space(0), stack, space(0)])
+}
+
+// For a window that's too low for a stacked fraction.
+pub fn slanted_fraction(above: Mark, below: Mark, names: Map<Place, Char>) -> Picture {
+  require above is :atom(_) | :box(_), below is :atom(_) | :box(_)
+
+  beside([draw_mark(above, names), letter('/'), draw_mark(below, names)])
 }
 
 // How many rows an exponent or an index shares with what it belongs to.

@@ -32,3 +32,27 @@ fn braced(row: [Mark]) -> Text { "\{{written(row)}}" }
 pub fn place_of(digits: Str) -> Place {
   digits.bytes.map(digit => if digit == '1' { Side.first } else { Side.second })
 }
+
+// Each @ takes another piece of notation.
+const templates = "@+@ @-@ @-(@) (@)(@) (@)/(@) (@)^(@) sqrt(@) @*@ -@ 2(@) x^(@) sin(@) abs(@) (@)! root(3,@) (@<@<=@) f(@,@) @+@-@+@"
+const leaves = "x y z 2 17 3.14159 2xy y^2 x_1"
+
+// Makes valid notation out of any bytes. Its variables are x, y and z.
+pub fn sample_notation(choices: [u8]) -> Text {
+  var text = "@"
+  for turn, choice in choices.first_items(10) {
+    var parts: List<Text> = text.split('@').map(part => Text(part))
+    options = templates.words().list()
+    hole = (Int(choice) + turn) % (parts.size - 1)
+    after = parts.remove(hole + 1)
+    parts[hole] += " {options[(Int(choice) + 5 * turn) % options.size]} {after}"
+    text = parts.join("@")
+  }
+
+  options = leaves.words().list()
+  while text.cut('@') is (before, some(after)) {
+    text = "{before}{options[(text.size + before.size) % options.size]}{after}"
+  }
+
+  text
+}

@@ -74,9 +74,7 @@ fn Parser.relation(edit self) -> Formula {
 
 fn Parser.sum(edit self, is_after_plus: Bool) -> Formula {
   var first = @signed((edit parser) => parser.product())
-
-  // Without these, 5 + -3 would be shown as 5 - 3.
-  if is_after_plus and first is :signed(_, _) { first = :wrapped(:parentheses, first) }
+  if is_after_plus { first = without_bare_sign(first) }
   if @next() is not :sign(_) { return first }
 
   has_plus = @eat(:sign(:plus))
@@ -87,7 +85,21 @@ fn Parser.product(edit self) -> Formula {
   var first = @quotient()
   while @eat(:divide) { first = fraction(first, @quotient()) }
   link = @eat_link(:product) else return first
-  :chain(link, first, @product())
+  multiplied(first, link, @product())
+}
+
+// Makes 2x * y one chain of three factors, as 2xy is.
+fn multiplied(left: Formula, link: Link, take right: Formula) -> Formula {
+  if left is :chain(inner, first, rest) and inner.level == :product {
+    return :chain(inner, first, multiplied(rest, link, right))
+  }
+
+  :chain(link, without_bare_sign(left), without_bare_sign(right))
+}
+
+// 5 + -3 and 5 * -3 are read as if she had written 5 + (-3) and 5 * (-3).
+fn without_bare_sign(take part: Formula) -> Formula {
+  if part is :signed(_, _) { :wrapped(:parentheses, part) } else { part }
 }
 
 // Factors that stand side by side bind tighter than a slash, as in -b/2a, dy/dx and P(x)/Q(x).

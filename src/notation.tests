@@ -24,6 +24,11 @@ test "powers bind tightest, and group to the right" {
   expect tree("sqrt(x)^2") == "power(square_root(x) 2)"
 }
 
+test "a product is one chain, with or without its dots" {
+  expect tree("2x * 3y") == "beside(2 times(x beside(3 y)))"
+  expect tree("2 * -x * -y") == tree("2 * (-x) * (-y)")
+}
+
 test "a slash takes the factors that stand side by side" {
   expect tree("-b/2a") == "minus(fraction(b beside(2 a)))"
   expect tree("dy/dx") == "fraction(beside(d y) beside(d x))"

@@ -28,11 +28,11 @@ table item_noun(level: Level) -> Str {
 }
 
 // The parts that have a key of their own.
-pub table Role | key: Char {
-  numerator    | 'N'
-  denominator  | 'D'
-  exponent     | 'E'
-  root         | 'R'
+table Role    | key: Char {
+  numerator   | 'N'
+  denominator | 'D'
+  exponent    | 'E'
+  root        | 'R'
 }
 
 table role_of(parent: Formula, side: Side) -> Role? {
@@ -44,8 +44,18 @@ table role_of(parent: Formula, side: Side) -> Role? {
   _                         | _       => none
 }
 
+// The parts inside `focus` that the roles' keys open, whether they're folded or not.
+pub fn shortcuts(whole: Formula, focus: Place) -> Map<Place, Char> {
+  var keys = Map<Place, Char>()
+  for role in Role.all {
+    if first_with_role(whole.at(focus), role) is some(below) { keys[copy focus + below] = role.key }
+  }
+
+  keys
+}
+
 // Looks from the outside in, and then from left to right. The result starts at `part`.
-pub fn first_with_role(part: Formula, role: Role) -> Place? {
+fn first_with_role(part: Formula, role: Role) -> Place? {
   for side in Side.all {
     if role_of(part, side) == role { return [side] }
   }
@@ -118,6 +128,9 @@ fn Step.name(self, owner: Formula) -> Text {
 pub fn route(whole: Formula, place: [Side]) -> List<Text> {
   steps(whole, place).map(step => step.name(whole.at(place[..step.depth])))
 }
+
+// All the pieces of a chain are equally deep, and so is the rest of it.
+pub fn nesting(whole: Formula, place: [Side]) -> Size { steps(whole, place).size }
 
 pub type Direction = previous | next
 

@@ -1,0 +1,123 @@
+// Chooses which parts to fold so that a view fits, and names their boxes.
+import ./drawing
+import ./formula { Formula, Place, Side, part_at }
+import ./picture { Picture, Room }
+import ./places
+import ./reading { reads_as }
+import ./typeset { Row }
+
+// A box's name is the key that opens it. These leave out the roles' keys, the commands, and I and
+// O, which look like digits.
+const spare_names: List<Char> = "ABCFGHJKLMPUVXYZ".char_list()
+const box_width: Int = picture.box('A').width
+
+// `names` has the boxes in reading order.
+pub type Folded {
+  pub readonly names: Map<Place, Char>,
+  pub readonly row: Row,
+  pub readonly picture: Picture,
+}
+
+// Shows as much of the part at `focus` as there's room for. That part is never itself a box, so if
+// even its outline is too large, the result doesn't fit.
+pub fn fold(whole: Formula, focus: Place, room: Room) -> Folded {
+  claim part_at(whole, focus) is some(meant) and reads_as(result.row, meant, whole)
+
+  if with_boxes(whole, focus, []) is some(plain) and plain.picture.fits(room) { return plain }
+  if with_boxes(whole, focus, boxes_inside(whole, focus)) is some(outline) {
+    usual = unfolded(outline, whole, focus, room)
+    if usual.picture.fits(room) { return usual }
+  }
+
+  // Now a box also takes in its sign or its parentheses, or the rest of a chain of relations.
+  operands = children(whole, focus).filter(child => is_worth_folding(whole.at(child)))
+  tightest = with_boxes(whole, focus, operands) else panic("there are names for two boxes")
+  tight = unfolded(tightest, whole, focus, room)
+  if not tight.picture.fits(room) and tightest.row is [:pair(:fraction, [above], [below])] {
+    on_one_line = drawing.slanted_fraction(above, below, tightest.names)
+    if on_one_line.fits(room) { return Folded { ..tightest, picture: on_one_line } }
+  }
+
+  tight
+}
+
+// Opens boxes from the shallowest to the deepest, and from left to right, while there's room.
+fn unfolded(take start: Folded, whole: Formula, focus: Place, room: Room) -> Folded {
+  proved require part_at(whole, focus) is some(meant) and reads_as(start.row, meant, whole)
+  claim part_at(whole, focus) is some(meant) and reads_as(result.row, meant, whole)
+  claim if start.picture.fits(room) { result.picture.fits(room) }
+
+  var view = start, kept = Set<Place>()
+  while next_to_open(whole, view.names.keys().filter(box => not kept.has(box))) is some(box) {
+    kept.add(box)
+    for inner in [List<Place>(), boxes_inside(whole, box)] {
+      boxes = view.names.keys().flat_map(each => if each == box { inner } else { [each] })
+      opened = with_boxes(whole, focus, boxes) else continue
+      if overflows_no_more(opened.picture, view.picture, room) {
+        view = opened
+        break
+      }
+    }
+  }
+
+  view
+}
+
+// A number or a name comes first, since its box would hide no structure.
+fn next_to_open(whole: Formula, boxes: [Place]) -> Place? {
+  boxes.min_by(box => if whole.at(box) is :atom(_) { 0 } else { places.nesting(whole, box) })
+}
+
+// A box is taller than a letter, so opening one can also help a view that doesn't fit yet.
+fn overflows_no_more(after: Picture, before: Picture, room: Room) -> Bool {
+  after.width <= max(before.width, room.width) and after.height <= max(before.height, room.height)
+}
+
+fn children(whole: Formula, place: Place) -> List<Place> {
+  Side.all.filter(side => whole.at(place).child(side) is not none).map(side => place + [side])
+}
+
+fn is_worth_folding(part: Formula) -> Bool {
+  :atom(atom) = part else return true
+  picture.word(atom.spelling()).width > box_width
+}
+
+// The boxes that leave only the outline of this part.
+fn boxes_inside(whole: Formula, place: Place) -> List<Place> {
+  var boxes = List<Place>()
+  for child in take children(whole, place) {
+    part = whole.at(child)
+    if stays_in_view(part) {
+      boxes.append(boxes_inside(whole, child))
+    } else if is_worth_folding(part) {
+      boxes.push(child)
+    }
+  }
+
+  boxes
+}
+
+fn stays_in_view(part: Formula) -> Bool {
+  match part {
+    :signed(_, _) | :wrapped(:parentheses | :brackets, _) => true
+    :chain(link, _, _) => link.level == :relation
+    else => false
+  }
+}
+
+// Returns none if there are more boxes than names.
+fn with_boxes(whole: Formula, focus: Place, boxes: [Place]) -> Folded? {
+  claim if result is some(view) {
+    part_at(whole, focus) is some(meant) and reads_as(view.row, meant, whole)
+  }
+
+  names = try name_boxes(places.shortcuts(whole, focus), boxes)
+  row = typeset.marks(whole, focus, boxes)
+  Folded { picture: drawing.draw(row, names), names, row }
+}
+
+fn name_boxes(shortcuts: Map<Place, Char>, boxes: [Place]) -> Map<Place, Char>? {
+  var names = Map<Place, Char>(), unused = spare_names.reversed()
+  for box in boxes { names[box] = shortcuts.get(box) else try unused.pop() }
+  names
+}

@@ -1,0 +1,83 @@
+import ./helpers { place_of, sample_notation, written }
+import ./notation { parse }
+
+const quadratic = "x = (-b +- sqrt(b^2 - 4ac))/(2a)"
+
+fn with_each_box(view: Folded, content: fn(Place, Char) -> Text) -> Text {
+  gaps = written(view.row)
+  var text = ""
+  boxes = view.names.entry_list()
+  for index, part in gaps.split_text("□").list() {
+    text.add(part)
+    if boxes.get(index) is some(box) { text.add(content(box.key, box.value)) }
+  }
+
+  text
+}
+
+fn folded(text: Str, width: Int, height: Int = 99, focus: Str = "") -> Text {
+  view = fold(parse(text), place_of(focus), Room { width, height })
+  expect view.picture.fits(Room { width, height })
+  with_each_box(view, (_, name) => "[{name}]")
+}
+
+test "the deepest parts are folded first" {
+  expect folded(quadratic, 80) == `x={−b±√{b^{2}−4ac}}/{2a}`
+  expect folded(quadratic, 70) == `x={−b±√{b^{2}−[A]}}/{2a}`
+  expect folded(quadratic, 60) == `x={−b±√{[R]}}/{2a}`
+  expect folded(quadratic, 40) == `x={[N]}/{2a}`
+  expect folded(quadratic, 80, height: 10) == "x=[A]"
+}
+
+test "a long sum is read from the left, and its rest keeps its signs" {
+  sum = "10x - 9y - 8z + 7u - 6v"
+  expect folded(sum, 52) == "10x−9y+[A]"
+  expect folded(sum, 80, focus: "22") == "−8z+7u−6v"
+}
+
+test "parentheses stay outside a box, and go into it only as a last resort" {
+  expect folded("(a + b + c)(d - e - f)", 40) == "([A])([B])"
+  expect folded("(a + b + c)(d - e - f)", 20) == "[A][B]"
+  expect folded("(a + b + c)(d - e - f)", 20, focus: "2") == "([A])"
+}
+
+test "a chain of relations keeps each relation in view if it can" {
+  expect folded("0 < a + b + c < 1", 40) == "0<[A]<1"
+  expect folded("0 < a + b + c < 1", 25) == "0<[A]"
+}
+
+test "a fraction goes on one line if it can't be stacked" {
+  view = fold(parse("(a + b)/(c + d)"), [], Room { width: 26, height: 14 })
+  expect (view.picture.width, view.picture.height) == (25, 9) and view.names.values() == ['N', 'D']
+}
+
+test "a long number is folded only if it has to be" {
+  expect folded("(a + b + c) * 100", 45) == "([A])·100"
+  expect folded("x = 3.14159265358979", 40) == "x=[A]"
+}
+
+test "there are never more boxes than names" {
+  view = fold(parse("1/x" + " + 1/x".repeat(40)), [], Room { width: 9999, height: 10 })
+  expect view.names.values() == spare_names
+}
+
+test "any formula fits a modest window" (choices: List<u8>, extra_width: u8, extra_height: u8) {
+  room = Room { width: 28 + extra_width % 60, height: 17 + extra_height % 20 }
+  view = fold(parse(sample_notation(choices)), [], room)
+  expect view.picture.fits(room)
+  expect Set.of(view.names.values()).size == view.names.size
+}
+
+fn pieced_together(whole: Formula, focus: Place, room: Room) -> Text {
+  with_each_box(fold(whole, focus, room), (box, _) => pieced_together(whole, box, room))
+}
+
+test "copying each box's contents into its place gives back the formula" (
+  choices: List<u8>,
+  width: u8,
+  height: u8,
+) {
+  whole = parse(sample_notation(choices))
+  copied = pieced_together(whole, [], Room { width: width % 80, height: height % 40 })
+  expect copied.replace("+−", "−") == written(typeset.marks(whole, [], []))
+}
