@@ -1,0 +1,196 @@
+// Searches by structure. A shape is written in words, such as "fraction containing square root", or
+// as an example, such as "a^2 - ?".
+import ./formula { Atom, Formula, Link, Side }
+import ./notation
+import ./tokens { Mistake }
+
+// Each is written as its name, with spaces for underscores.
+pub type Kind =
+  | fraction
+  | numerator
+  | denominator
+  | square_root
+  | root
+  | power
+  | square
+  | cube
+  | base
+  | exponent
+  | sum
+  | difference
+  | product
+  | equation
+  | inequality
+  | absolute_value
+  | factorial
+  | parentheses
+  | function
+  | trig
+  | logarithm
+  | subscript
+  | variable
+  | number
+
+pub type Shape = kind(Kind) | example(Formula) | containing(Shape, Shape) | both(Shape, Shape)
+
+pub type NotAShape { pub message: Text }
+
+pub fn parse(text: Str) -> Shape {
+  words = text.words().list()
+  if words.size > notation.max_symbols { fail NotAShape { message: "that's too long" } }
+  parse_words(words)
+}
+
+fn parse_words(words: [Str]) -> Shape {
+  lowered = words.map(word => word.lower_ascii())
+  if lowered.find("and") is some(at) {
+    return :both(parse_words(words[..at]), parse_words(words[at + 1..]))
+  }
+
+  if lowered.find_where(word => word is "containing" | "contains" | "with") is some(at) {
+    return :containing(parse_words(words[..at]), parse_words(words[at + 1..]))
+  }
+
+  name = if lowered is ["a" | "an" | "the", _, ..] { lowered[1..] } else { lowered[..] }
+  joined = name.join("_")
+  singular = joined.trim_suffix("s")
+  if (Kind.from_name(joined) else Kind.from_name(singular)) is some(kind) { return :kind(kind) }
+  if singular is "sine" | "cosine" | "tangent" { return :example(parse_example([singular[..3]])) }
+  :example(parse_example(words))
+}
+
+fn parse_example(words: [Str]) -> Formula {
+  text = words.join(" ")
+  if text.is_empty() { fail NotAShape { message: "a shape is missing" } }
+  {
+    for word in words {
+      if is_stray_word(word) {
+        fail NotAShape { message: "'{word}' isn't the name of a shape" }
+      }
+    }
+
+    // A function's name alone, such as sin or sqrt, finds it with any argument.
+    symbols = tokens.split(text).map(token => token.symbol)
+    is_lone_name = symbols is [:atom(:function(_)) | :prefix(_) | :cube_root, :end]
+    notation.parse(if is_lone_name { "{text} ?" } else { text })
+  } catch Mistake(mistake) {
+    fail NotAShape { message: mistake.message }
+  }
+}
+
+// A misspelled word would otherwise be a product of its letters, and quietly find nothing.
+fn is_stray_word(word: Str) -> Bool {
+  word.bytes.all(byte => byte.is_letter())
+    and tokens.split(word).count(token => token.symbol is :atom(:variable(_))) > 3
+}
+
+pub fn Shape.is_in(self, part: Formula) -> Bool {
+  @is_at(part) or (self is not :both(_, _) and @is_below(part))
+}
+
+fn Shape.is_below(self, part: Formula) -> Bool {
+  Side.all.any(side => part.child(side) is some(child) and @is_in(child))
+}
+
+// The rest of a chain isn't a piece of it, so a + b + c isn't a sum that contains a sum.
+fn Shape.is_in_a_piece(self, part: Formula) -> Bool {
+  if part.has_more_links() and part is :chain(_, first, rest) {
+    return @is_in(first) or @is_in_a_piece(rest)
+  }
+
+  @is_below(part)
+}
+
+fn Shape.is_at(self, part: Formula) -> Bool {
+  match self {
+    :kind(kind) => is_of_kind(part, kind)
+    :example(pattern) => resembles(pattern, part, may_go_on: true)
+    :both(one, other) => one.is_in(part) and other.is_in(part)
+    :containing(outer, inner) => outer.is_at(part) and match (outer, part) {
+      (:kind(:numerator | :base), :pair(_, first, _)) => inner.is_in(first)
+      (:kind(:denominator | :exponent | :subscript), :pair(_, _, second)) => inner.is_in(second)
+      else => inner.is_in_a_piece(ungrouped(part))
+    }
+  }
+}
+
+fn is_of_kind(part: Formula, kind: Kind) -> Bool {
+  match kind {
+    :fraction | :numerator | :denominator => part is :pair(:fraction, _, _)
+    :square_root => part is :wrapped(:square_root, _) | :pair(:root, :atom(:number("2")), _)
+    :root => part is :wrapped(:square_root, _) | :pair(:root, _, _)
+    :power | :base | :exponent => part is :pair(:power, _, _)
+    :square => part is :pair(:power, _, :atom(:number("2")))
+    :cube => part is :pair(:power, _, :atom(:number("3")))
+    :sum => part is :chain(:plus, _, _)
+    :difference => part is :chain(:plus, _, rest) and has_subtracted_term(rest)
+    :product => part is :chain(:times | :beside, _, _)
+    :equation => part is :chain(:equal, _, _)
+    :inequality => part is :chain(:less | :at_most | :greater | :at_least | :unequal, _, _)
+    :absolute_value => part is :wrapped(:bars, _)
+    :factorial => part is :wrapped(:factorial, _)
+    :parentheses => part is :wrapped(:parentheses | :brackets, _)
+    :function => part is :pair(:call, _, _)
+    :trig =>
+      ["sin", "cos", "tan", "sec", "csc", "cot"].any(stem => called_name(part).contains(stem))
+    :logarithm => called_name(part) is "log" | "ln"
+    :subscript => part is :pair(:subscript, _, _)
+    :variable => part is :atom(:variable(_))
+    :number => part is :atom(:number(_))
+  }
+}
+
+fn has_subtracted_term(terms: Formula) -> Bool {
+  match terms {
+    :chain(:plus, first, rest) => has_subtracted_term(first) or has_subtracted_term(rest)
+    else => terms is :signed(:minus | :plus_minus, _)
+  }
+}
+
+// Returns "" unless the part calls a named function, as sin^2(x) and log_2(x) do.
+fn called_name(part: Formula) -> Str {
+  :pair(:call, function, _) = part else return ""
+  var head: read Formula = function
+  while head is :pair(_, base, _) { head = base }
+  if head is :atom(:function(name)) { name } else { "" }
+}
+
+fn ungrouped(part: Formula) -> read Formula {
+  if part is :wrapped(:parentheses | :brackets, inner) { ungrouped(inner) } else { part }
+}
+
+// With `may_go_on`, a chain may have more pieces after those that the pattern asks for.
+fn resembles(pattern: Formula, part: Formula, may_go_on: Bool = false) -> Bool {
+  found = ungrouped(part)
+  match ungrouped(pattern) {
+    :atom(:blank) => true
+    :atom(wanted) => found is :atom(atom) and stands_for(wanted, atom)
+    :signed(sign, wanted) =>
+      found is :signed(seen, operand) and seen == sign and resembles(wanted, operand)
+    :wrapped(wrapper, wanted) =>
+      found is :wrapped(seen, inner) and seen == wrapper and resembles(wanted, inner)
+    :pair(pairing, one, other) => found is :pair(seen, first, second)
+      and seen == pairing
+      and resembles(one, first)
+      and resembles(other, second)
+    :chain(link, one, others) => {
+      :chain(seen, first, rest) = found else return false
+      if not is_same_operation(link, seen) or not resembles(one, first) { return false }
+      if ungrouped(pattern).has_more_links() { return resembles(others, rest, may_go_on) }
+      resembles(others, rest)
+        or (may_go_on and found.has_more_links() and resembles(others, rest.at([:first])))
+    }
+  }
+}
+
+fn is_same_operation(one: Link, other: Link) -> Bool {
+  one == other or (one.level == :product and other.level == :product)
+}
+
+fn stands_for(wanted: Atom, atom: Atom) -> Bool {
+  match wanted {
+    :variable(_) => atom is :variable(_)
+    :number_blank => atom is :number(_) | :number_blank
+    else => atom == wanted
+  }
+}

@@ -1,0 +1,85 @@
+import ./helpers { sample_notation }
+
+fn finds(shape: Str, text: Str) -> Bool { parse(shape).is_in(notation.parse(text)) }
+
+test "containing goes by what's inside what" {
+  shape = "A fraction containing a square root"
+  expect finds(shape, each("1/sqrt(2)", "x = (1 + 3^sqrt y)/2"))
+  expect not finds(shape, each("sqrt(1/2)", "1/2 + sqrt(2)", "1/cbrt(2)"))
+  expect finds("fraction and square root", "1/2 + sqrt(2)")
+  expect not finds("fraction and square root", "1/2")
+}
+
+test "a numerator, a denominator, a base and an exponent are each one side" {
+  expect finds("denominator with root", "1/(1 + sqrt x)")
+    and not finds("denominator with root", "sqrt(x)/2")
+  expect finds("numerator with root", "sqrt(x)/2") and not finds("numerator with root", "2/sqrt(x)")
+  expect finds("exponent with variable", "2^x") and not finds("exponent with variable", "x^2")
+  expect finds("base with fraction with sum", "(1/(x + 1))^2")
+  expect not finds("base with fraction with sum", "(1/x + 1)^2")
+}
+
+test "nothing contains itself" {
+  expect not finds("fraction with fraction", "1/2 + 3/4")
+    and finds("fraction with fraction", "1/(1/2)")
+  expect not finds("sum with sum", "a + b - c") and finds("sum with sum", "a + b - (c + d)")
+  expect not finds("?/? with fraction", "(1/2)")
+}
+
+table instance(kind: Kind) -> Str {
+  :fraction or :numerator or :denominator => "1/2"
+  :square_root                            => "root(2, x)"
+  :root                                   => "cbrt x"
+  :power or :base or :exponent or :square => "x²"
+  :cube                                   => "x^3"
+  :sum or :difference                     => "a + b - c"
+  :product or :variable or :number        => "2x"
+  :equation                               => "0 < x = 1"
+  :inequality                             => "x >= 1"
+  :absolute_value                         => "abs(x)"
+  :factorial                              => "n!"
+  :parentheses                            => "2[x]"
+  :function                               => "f(x)"
+  :trig                                   => "cos^2 x"
+  :logarithm or :subscript                => "log_2 x"
+}
+
+test "each word finds its own kind" {
+  kind = each(Kind.all)
+  words = kind.name.replace("_", " ")
+  expect finds(words, instance(kind)) and not finds(words, "-pi")
+}
+
+test "an example finds the same structure under other names" {
+  expect finds("a^2 - b^2", each("x^2-y^2", "1/(θ² − (z)²)", "1 + p^2 - q^2 + 5"))
+  expect not finds("a^2 - b^2", each("x^2 + y^2", "x^2 - y^3", "x^2 - 9^2", "x^2 - y^2 z"))
+  expect finds("2ab", "2 * x y") and finds("f(x)", "g(t)")
+  expect not finds("sqrt(a + b)", "sqrt(a + b + c)") and not finds("x", "pi")
+}
+
+test "? stands for any part, and # for any number" {
+  expect finds("?/sqrt(?)", "(a + 1)/sqrt(b - 2)") and finds("sqrt(a + ?)", "sqrt(x + 1 + 2)")
+  expect finds("x^2 + #x + #", "t^2 + 5t + 6 = 0") and not finds("x^2 + #x + #", "t^2 + bt + c")
+  expect finds("sin", "2 sin(x + 1)") and not finds("sin", "cos x")
+  expect finds("cosine", "cos(2x)") and finds("square roots", "sqrt 2")
+}
+
+test "what isn't a shape is refused" {
+  expect parse("fracton") fails NotAShape { message: "'fracton' isn't the name of a shape" }
+  expect parse(each("fraction containing", "and", "x +", "(", "$")) fails NotAShape { .. }
+}
+
+test "names and spacing never change what's found" (
+  sought: List<u8>,
+  choices: List<u8>,
+  outer: Kind,
+  inner: Kind,
+) {
+  text = sample_notation(choices)
+  respelled = text.replace("x", " θ ").replace("y", "x").replace("z", "x").replace("(", " (  ")
+  example = sample_notation(sought.first_items(2))
+  words = "{outer.name} containing {inner.name}".replace("_", " ")
+  expect finds(words, text) == finds(words, respelled)
+  expect finds(example, text) == finds(example, respelled)
+  expect finds(text, respelled) and finds(respelled, "1 + sqrt({text})")
+}
