@@ -1,0 +1,79 @@
+// Reads a file of exercises. A line is "# Topic", "Title: formula", a bare formula or a // comment.
+import unicode
+import ./formula { Formula }
+import ./notation
+import ./tokens
+
+pub data Exercise { topic: Text, title: Text, notation: Text, formula: Formula }
+
+// Lines and columns count from 1.
+pub data Problem { line: Int, column: Int, message: Text }
+pub data Sheet { exercises: List<Exercise> = [], problems: List<Problem> = [] }
+
+pub const samples: [u8] = embed "samples.txt"
+const no_topic = "No topic"
+
+pub fn read(contents: [u8]) -> Sheet {
+  read_lines(
+    contents.utf8_lossy().trim_prefix("\u{feff}").replace("\r\n", "\n").replace("\r", "\n").lines()
+  )
+}
+
+fn read_lines(lines: [Str]) -> Sheet {
+  // Each exercise is either loaded or reported.
+  claim result.exercises.size + result.problems.size
+    == lines.count(line => kind_of(line) is :exercise)
+
+  var sheet = Sheet {}, topic: Text = no_topic
+  for index, line in lines {
+    match kind_of(line) {
+      :ignored => {}
+      :heading => {
+        name = unicode.trim(unicode.trim(line).trim_chars("#"))
+        topic = if name.is_empty() { no_topic } else { name }
+      }
+      :exercise => sheet.exercises.push(read_exercise(line, topic)) catch mistake {
+        sheet.problems.push(Problem {
+          line: index + 1,
+          column: mistake.offset + 1,
+          message: mistake.message,
+        })
+      }
+    }
+  }
+
+  sheet
+}
+
+type LineKind = ignored | heading | exercise
+
+fn kind_of(line: Str) -> LineKind {
+  match unicode.trim(line).bytes {
+    [] | ['/', '/', ..] => :ignored
+    ['#', '0'..='9', ..] => :exercise  // as in "#3: x + 1"
+    ['#', ..] => :heading
+    else => :exercise
+  }
+}
+
+fn read_exercise(line: Str, topic: Str) -> Exercise {
+  (before, after) = line.cut(':')
+  text = after else line
+  parsed = notation.parse(text) catch mistake {
+    fail tokens.Mistake {
+      ..mistake,
+      offset: mistake.offset + line.char_count() - text.char_count(),
+    }
+  }
+
+  written = unicode.trim(text)
+  title = unicode.trim(before)
+  Exercise {
+    topic,
+    title: if title.is_empty() { written } else { title },
+    notation: written,
+    formula: parsed,
+  }
+}
+
+pub fn Problem.text(self) -> Text { "line {@line}, column {@column}: {@message}" }
