@@ -37,7 +37,9 @@ pub fn letter(char: Char) -> Picture {
   Picture { width: glyph.width, height: glyph.dots.size, axis: letter_axis, ink: :letter(char) }
 }
 
-pub fn word(text: Str) -> Picture { beside(text.char_list().map(letter)) }
+pub fn word(text: Str) -> Picture {
+  beside(text.char_list().map(char => if char == ' ' { space(3) } else { letter(char) }))
+}
 
 // A solid tile with its name cut out of it, so that it can't be taken for a variable.
 pub fn box(name: Char) -> Picture {

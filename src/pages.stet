@@ -1,0 +1,75 @@
+// Shows what's too large for the window a screenful at a time, at full size.
+import ./font
+import ./picture { LetterSize, Picture, Room }
+
+// `number` counts from 1.
+pub data Page { rows: List<Text>, number: Int, count: Int }
+
+// Screenfuls overlap, so that a letter that's cut by the edge of one is whole in the next.
+const overlap = 8
+const line_height = font.capital_height + font.descent
+
+// `turns` is how often she has asked for more. After the last screenful comes the first.
+pub fn of_pictures(pictures: [Picture], size: LetterSize, room: Room, turns: Size) -> Page {
+  require not pictures.is_empty()
+
+  var corners = List<(Size, Int, Int)>()
+  for index, each in pictures {
+    for top in starts(each.height, room.height) {
+      for left in starts(each.width, room.width) { corners.push((index, left, top)) }
+    }
+  }
+
+  shown = turns % corners.size
+  (index, left, top) = corners[shown]
+  Page {
+    rows: pictures[index].enlarged(size, room, left, top),
+    number: shown + 1,
+    count: corners.size,
+  }
+}
+
+fn starts(length: Int, available: Int) -> List<Int> {
+  stride = max(available - overlap, max(available / 2, 1))
+  last = if available > 0 { max(length - available, 0) } else { 0 }
+  List.filled_by(last.ceil_div(stride) + 1, index => min(index * stride, last))
+}
+
+// Words in block letters, wrapped into lines.
+pub fn of_text(text: Str, size: LetterSize, room: Room, turns: Size) -> Page {
+  lines = wrap(text, room.width)
+  lines_per_page = max((room.height + 1) / (line_height + 1), 1)
+  of_pictures(lines.chunks(lines_per_page).map(stacked), size, room, turns)
+}
+
+fn stacked(lines: [Text]) -> Picture {
+  picture.group(
+    0,
+    List.filled_by(
+      lines.size,
+      index => picture.word(lines[index]).at(0, index * (line_height + 1)),
+    ),
+  )
+}
+
+// Breaks between words, and inside one only if it's longer than a line.
+fn wrap(text: Str, width: Int) -> List<Text> {
+  var lines = List<Text>(), line = ""
+  for word in text.words() {
+    if picture.word("{line} {word}").width <= width and not line.is_empty() {
+      line.add(" {word}")
+      continue
+    }
+
+    for index, char in word.char_list() {
+      if not line.is_empty() and (index == 0 or picture.word("{line}{char}").width > width) {
+        lines.push(replace(edit line, ""))
+      }
+
+      line.push_char(char)
+    }
+  }
+
+  lines.push(line)
+  lines
+}
