@@ -8,6 +8,7 @@ pub data Page { rows: List<Text>, number: Int, count: Int }
 // Screenfuls overlap, so that a letter that's cut by the edge of one is whole in the next.
 const overlap = 8
 const line_height = font.capital_height + font.descent
+pub const two_lines = 2 * line_height + 1
 
 // `turns` is how often she has asked for more. After the last screenful comes the first.
 pub fn of_pictures(pictures: [Picture], size: LetterSize, room: Room, turns: Size) -> Page {

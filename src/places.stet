@@ -28,11 +28,11 @@ table item_noun(level: Level) -> Str {
 }
 
 // The parts that have a key of their own.
-table Role    | key: Char {
-  numerator   | 'N'
-  denominator | 'D'
-  exponent    | 'E'
-  root        | 'R'
+pub table Role | key: Char {
+  numerator    | 'N'
+  denominator  | 'D'
+  exponent     | 'E'
+  root         | 'R'
 }
 
 table role_of(parent: Formula, side: Side) -> Role? {
@@ -127,6 +127,19 @@ fn Step.name(self, owner: Formula) -> Text {
 // Names each step from the whole formula down to this place.
 pub fn route(whole: Formula, place: [Side]) -> List<Text> {
   steps(whole, place).map(step => step.name(whole.at(place[..step.depth])))
+}
+
+// One name for a place inside `focus`. It prefers "term 2 of 3" to "in parentheses", which several
+// parts in a view may share.
+pub fn short_name(whole: Formula, focus: [Side], place: [Side]) -> Text {
+  require place.size > focus.size
+
+  taken = steps(whole, place)
+  step = taken.last_where(
+    each => each.depth <= focus.size
+      or whole.at(place[..each.depth]) is not :signed(_, _) | :wrapped(:parentheses | :brackets, _)
+  ) else panic("the first step starts at the top")
+  step.name(whole.at(place[..step.depth]))
 }
 
 // All the pieces of a chain are equally deep, and so is the rest of it.
