@@ -111,7 +111,7 @@ fn with_boxes(whole: Formula, focus: Place, boxes: [Place]) -> Folded? {
     part_at(whole, focus) is some(meant) and reads_as(view.row, meant, whole)
   }
 
-  names = try name_boxes(places.shortcuts(whole, focus), boxes)
+  names = try name_boxes(places.shortcuts(whole, focus, boxes), boxes)
   row = typeset.marks(whole, focus, boxes)
   Folded { picture: drawing.draw(row, names), names, row }
 }

@@ -20,7 +20,9 @@ pub fn show(edit app: App, reader: Reader, columns: Size, rows: Size) {
   page = pages.of_pictures([folded.picture], app.size, room, app.turns)
 
   var targets = copy folded.names
-  for place, key in places.shortcuts(reader.whole, reader.focus) { targets[place] = key }
+  for place, key in places.shortcuts(reader.whole, reader.focus, folded.names.keys()) {
+    targets[place] = key
+  }
 
   widgets.followed_line(where_line([app.exercise(app.selected).title] + reader.route(), columns))
   widgets.block_letters(page, picture_rows)

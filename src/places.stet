@@ -44,31 +44,38 @@ table role_of(parent: Formula, side: Side) -> Role? {
   _                         | _       => none
 }
 
-// The parts inside `focus` that the roles' keys open, whether they're folded or not.
-pub fn shortcuts(whole: Formula, focus: Place) -> Map<Place, Char> {
+// The parts inside `focus` that the roles' keys open. A key reaches into a box only if the view
+// shows no part with its role.
+pub fn shortcuts(whole: Formula, focus: Place, boxes: [Place]) -> Map<Place, Char> {
   var keys = Map<Place, Char>()
+  part = whole.at(focus)
   for role in Role.all {
-    if first_with_role(whole.at(focus), role) is some(below) { keys[copy focus + below] = role.key }
+    var place = copy focus
+    if seek(role, part, edit place, boxes) or seek(role, part, edit place, []) {
+      keys[place] = role.key
+    }
   }
 
   keys
 }
 
-// Looks from the outside in, and then from left to right. The result starts at `part`.
-fn first_with_role(part: Formula, role: Role) -> Place? {
-  for side in Side.all {
-    if role_of(part, side) == role { return [side] }
+// Moves `place` from `part` down to the first part with this role, or else leaves it alone. It
+// looks from the outside in, and then from left to right.
+fn seek(role: Role, part: Formula, edit place: Place, boxes: [Place]) -> Bool {
+  if boxes.has(place) { return false }
+  if Side.all.first_where(each => role_of(part, each) == role) is some(side) {
+    place.push(side)
+    return true
   }
 
   for side in Side.all {
-    if part.child(side) is some(child) and first_with_role(child, role) is some(below) {
-      var place = copy below
-      place.insert(0, side)
-      return place
-    }
+    child = part.child(side) else continue
+    place.push(side)
+    if seek(role, child, edit place, boxes) { return true }
+    _ = place.pop()
   }
 
-  none
+  false
 }
 
 // A part's pieces are a sum's terms, a fraction's numerator and denominator, and so on.

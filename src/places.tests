@@ -30,9 +30,23 @@ test "neighbors run along a chain, and stop at its ends" {
   expect neighbor(parse("(a + b)(c + d)"), place_of("11"), :next) == place_of("2")
 }
 
+fn opened_by(key: Char, text: Str, boxes: Str = "") -> Place? {
+  for place, name in shortcuts(parse(text), [], boxes.words().map(place_of)) {
+    if name == key { return place }
+  }
+
+  none
+}
+
 test "a role's key finds the outermost such part, and then the leftmost" {
-  expect first_with_role(parse("(x^2 + 1)^3"), :exponent) == place_of("2")
-  expect first_with_role(parse("1/2 + 3/4"), :denominator) == place_of("12")
-  expect first_with_role(parse(quadratic), :root) == place_of("21211")
-  expect first_with_role(parse("x^2"), :numerator) is none
+  expect opened_by('E', "(x^2 + 1)^3") == place_of("2")
+  expect opened_by('D', "1/2 + 3/4") == place_of("12")
+  expect opened_by('R', quadratic) == place_of("21211")
+  expect opened_by('N', "x^2") is none
+}
+
+test "a role's key prefers a part that she can see" {
+  expect opened_by('D', "1/2 + 3/4", boxes: "1") == place_of("22")
+  expect opened_by('D', "1/2 + 3/4", boxes: "1 22") == place_of("22")
+  expect opened_by('D', "1/2 + 3/4", boxes: "1 2") == place_of("12")
 }
