@@ -1,9 +1,9 @@
 0      1    2      3      4      5      6      7      8      9
 .###.  .#.  .###.  ####.  ...#.  #####  ..##.  #####  .###.  .###.
 #...#  ##.  #...#  ....#  ..##.  #....  .#...  ....#  #...#  #...#
-#..##  .#.  ....#  ....#  .#.#.  ####.  #....  ...#.  #...#  #...#
-#.#.#  .#.  ...#.  .###.  #..#.  ....#  ####.  ..#..  .###.  .####
-##..#  .#.  ..#..  ....#  #####  ....#  #...#  .#...  #...#  ....#
+#...#  .#.  ....#  ....#  .#.#.  ####.  #....  ...#.  #...#  #...#
+#...#  .#.  ...#.  .###.  #..#.  ....#  ####.  ..#..  .###.  .####
+#...#  .#.  ..#..  ....#  #####  ....#  #...#  .#...  #...#  ....#
 #...#  .#.  .#...  ....#  ...#.  #...#  #...#  .#...  #...#  ...#.
 .###.  ###  #####  ####.  ...#.  .###.  .###.  .#...  .###.  .##..
 
@@ -16,14 +16,14 @@ A      B      C      D      E      F      G      H      I      J      K      L  
 #...#  #...#  #...#  #...#  #....  #....  #...#  #...#  ..#..  #..#.  #..#.  #....  #...#
 #...#  ####.  .###.  ####.  #####  #....  .####  #...#  #####  .##..  #...#  #####  #...#
 
-N      O      P      Q      R      S      T      U      V      W      X      Y      Z
-#...#  .###.  ####.  .###.  ####.  .####  #####  #...#  #...#  #...#  #...#  #...#  #####
-##..#  #...#  #...#  #...#  #...#  #....  ..#..  #...#  #...#  #...#  #...#  #...#  ....#
-##..#  #...#  #...#  #...#  #...#  #....  ..#..  #...#  #...#  #...#  .#.#.  .#.#.  ...#.
-#.#.#  #...#  ####.  #...#  ####.  .###.  ..#..  #...#  #...#  #.#.#  ..#..  ..#..  ..#..
-#..##  #...#  #....  #.#.#  #.#..  ....#  ..#..  #...#  .#.#.  #.#.#  .#.#.  ..#..  .#...
-#..##  #...#  #....  #..#.  #..#.  ....#  ..#..  #...#  .#.#.  ##.##  #...#  ..#..  #....
-#...#  .###.  #....  .##.#  #...#  ####.  ..#..  .###.  ..#..  #...#  #...#  ..#..  #####
+N      O       P      Q      R      S      T      U      V      W      X      Y      Z
+#...#  .####.  ####.  .###.  ####.  .####  #####  #...#  #...#  #...#  #...#  #...#  #####
+##..#  #....#  #...#  #...#  #...#  #....  ..#..  #...#  #...#  #...#  #...#  #...#  ....#
+##..#  #....#  #...#  #...#  #...#  #....  ..#..  #...#  #...#  #...#  .#.#.  .#.#.  ...#.
+#.#.#  #....#  ####.  #...#  ####.  .###.  ..#..  #...#  #...#  #.#.#  ..#..  ..#..  ..#..
+#..##  #....#  #....  #.#.#  #.#..  ....#  ..#..  #...#  .#.#.  #.#.#  .#.#.  ..#..  .#...
+#..##  #....#  #....  #..#.  #..#.  ....#  ..#..  #...#  .#.#.  ##.##  #...#  ..#..  #....
+#...#  .####.  #....  .##.#  #...#  ####.  ..#..  .###.  ..#..  #...#  #...#  ..#..  #####
 
 a      b      c     d      e      f     g      h      i    j    k     l    m
 .....  #....  ....  ....#  .....  ..##  .....  #....  .#.  ..#  #...  ##.  .....

@@ -1,8 +1,9 @@
 // The screens on which she chooses something, and their keys.
 import extra/term_ui as ui
 import ./app { App }
-import ./pages
-import ./picture
+import ./folding
+import ./pages { Page }
+import ./picture { Room }
 import ./widgets
 
 pub fn exercise_list(edit app: App, columns: Size, rows: Size) {
@@ -16,13 +17,11 @@ pub fn exercise_list(edit app: App, columns: Size, rows: Size) {
     }
   })
 
-  caption(
-    app,
-    app.exercise(app.selected).title,
-    "↑↓ choose  Enter read  +/- size  Q quit",
-    columns,
-    rows,
-  )
+  preview(app, "↑↓ choose  Enter read  +/- size  Q quit", columns, rows, room => {
+    folded = folding.fold(app.exercise(app.selected).formula, [], room)
+    pages.of_pictures([folded.picture], app.size, room, app.turns)
+  })
+
   if ui.is_pressed(:enter) { app.read_selected() }
 }
 
@@ -34,14 +33,16 @@ fn choices(name: Str, count: Size, selected: Size, label: fn(Size) -> Text) -> S
   })
 }
 
-// The rows that a caption leaves for the heading, the footer and three choices.
+// The heading, three choices and the footer.
 const text_rows = 5
 
-// Repeats the selected choice in up to two lines of block letters, above the footer.
-fn caption(app: App, text: Str, keys: Str, columns: Size, rows: Size) {
-  caption_rows = min((pages.two_lines * app.size).ceil_div(2), max(rows - text_rows, 0))
-  page = pages.of_text(text, app.size, picture.room(columns, caption_rows, app.size), app.turns)
-  if caption_rows + text_rows < rows { ui.label("") }
-  widgets.block_letters(page, caption_rows)
+// In dots, enough for a fraction with exponents.
+const preview_height = 28
+
+// Shows the selected choice in block letters below the list, and then the footer.
+fn preview(app: App, keys: Str, columns: Size, rows: Size, page_for: fn(Room) -> Page) {
+  preview_rows = min(preview_height * app.size / 2, max(rows - text_rows, 0))
+  page = page_for(picture.room(columns, preview_rows, app.size))
+  widgets.block_letters(page, preview_rows)
   widgets.footer(app.notice, page, keys)
 }

@@ -8,7 +8,6 @@ pub data Page { rows: List<Text>, number: Int, count: Int }
 // Screenfuls overlap, so that a letter that's cut by the edge of one is whole in the next.
 const overlap = 8
 const line_height = font.capital_height + font.descent
-pub const two_lines = 2 * line_height + 1
 
 // `turns` is how often she has asked for more. After the last screenful comes the first.
 pub fn of_pictures(pictures: [Picture], size: LetterSize, room: Room, turns: Size) -> Page {
@@ -55,22 +54,29 @@ fn stacked(lines: [Text]) -> Picture {
 
 // Breaks between words, and inside one only if it's longer than a line.
 fn wrap(text: Str, width: Int) -> List<Text> {
-  var lines = List<Text>(), line = ""
+  var lines = List<Text>()
   for word in text.words() {
-    if picture.word("{line} {word}").width <= width and not line.is_empty() {
-      line.add(" {word}")
-      continue
-    }
-
-    for index, char in word.char_list() {
-      if not line.is_empty() and (index == 0 or picture.word("{line}{char}").width > width) {
-        lines.push(replace(edit line, ""))
-      }
-
-      line.push_char(char)
+    if lines.last() is some(last) and picture.word("{last} {word}").width <= width {
+      lines[lines.size - 1].add(" {word}")
+    } else if picture.word(word).width <= width {
+      lines.push(word)
+    } else {
+      lines.append(hyphenated(word, width))
     }
   }
 
-  lines.push(line)
-  lines
+  if lines.is_empty() { [""] } else { lines }
+}
+
+fn hyphenated(word: Str, width: Int) -> List<Text> {
+  var lines = List<Text>(), line = ""
+  for char in word.chars {
+    if not line.is_empty() and picture.word("{line}{char}-").width > width {
+      lines.push(replace(edit line, "") + "-")
+    }
+
+    line.push_char(char)
+  }
+
+  lines + [line]
 }

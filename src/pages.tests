@@ -12,7 +12,7 @@ test "the screenfuls cover every dot" (length: u8, spare: u8) {
 }
 
 test "words wrap, and a long one is broken" {
-  expect wrap("term 2 of 3 numerator", 40) == ["term 2", "of 3", "numerat", "or"]
+  expect wrap("term 2 of 3 numerator", 40) == ["term 2", "of 3", "numera-", "tor"]
   expect wrap("", 40) == [""]
 }
 

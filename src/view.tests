@@ -28,13 +28,15 @@ fn after(
 
 fn shows_in_block_letters(rows: [Text], text: Str, size: LetterSize) -> Bool {
   expected = picture.word(text).enlarged(size, Room { width: 999, height: 999 })
-  rows.join("\n").contains(expected.map(row => row.trim_end()).join("\n"))
+  ["\n", "\n "].any(
+    row_start => rows.join("\n").contains(expected.map(row => row.trim_end()).join(row_start))
+  )
 }
 
-test "the list repeats the selected title in block letters" {
-  rows = after(down)
-  expect rows[2].starts_with("> Factor:  x^2")
-  expect shows_in_block_letters(rows, "Factor", 2)
+test "the list shows the selected formula in block letters" {
+  rows = after(down, "One: 1\nFactor: 2x + 6")
+  expect rows[2].starts_with("> Factor:  2x + 6")
+  expect shows_in_block_letters(rows, "2x+6", 2)
 }
 
 test "one key opens a numerator or an exponent, and another returns" {

@@ -26,7 +26,10 @@ pub fn followed_line(text: Str, style: Style = strong) {
 // Block letters start at the top left, so that she needn't hunt for them.
 pub fn block_letters(page: Page, rows: Size) {
   ui.canvas(height: :fixed(rows), (edit frame) => {
-    for row, line in page.rows { frame.put(0, row, line, Style {}) }
+    // The margin gives way to a picture that needs all the room.
+    left = if page.rows.all(line => line.char_count() < frame.columns) { 1 } else { 0 }
+    top = if page.rows.size < frame.rows { 1 } else { 0 }
+    for row, line in page.rows { frame.put(left, top + row, line, Style {}) }
   })
 }
 
