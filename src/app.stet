@@ -1,15 +1,18 @@
 // The program's state, and what she can do to it. This module knows nothing about the terminal.
 import ./exercises { Exercise, Sheet }
+import ./filters { Choice, Filter }
 import ./picture { LetterSize }
 import ./places { Direction }
 import ./reader { Reader }
 
-pub type Screen = list | reading(Reader)
+pub type Screen = list | menu(Menu) | typing_shape(Text) | reading(Reader)
+pub data Menu { heading: Text, choices: List<Choice>, selected: Size }
 
 pub type App {
   pub readonly sheet: Frozen<Sheet>,
   pub readonly size: LetterSize,
-  // The positions in the sheet of the exercises that are listed.
+  pub readonly filter: Filter = Filter {},
+  // The positions in the sheet of the exercises that pass the filter.
   pub readonly listed: List<Size>,
   pub selected: Size = 0,
   pub screen: Screen = :list,
@@ -20,11 +23,32 @@ pub type App {
 }
 
 pub fn App.new(take sheet: Sheet, size: LetterSize) -> App {
-  listed = List.filled_by(sheet.exercises.size, index => Size(index))
+  listed = Filter {}.apply(sheet.exercises)
   App { sheet: Frozen.of(sheet), size, listed }
 }
 
 pub fn App.exercise(self, row: Size) -> read Exercise { @sheet.exercises[@listed[row]] }
+
+// The selected exercise stays selected if it passes.
+pub fn App.set_filter(edit self, take filter: Filter) {
+  position = @listed.get(@selected)
+  @listed = filter.apply(@sheet.exercises)
+  @selected = @listed.find_where(each => each == position) else 0
+  @filter = filter
+  @screen = :list
+}
+
+pub fn App.open_menu(edit self, heading: Str, take choices: List<Choice>) {
+  selected = choices.find_where(choice => choice.filter == @filter) else 0
+  @screen = :menu(Menu { heading, choices, selected })
+}
+
+pub fn App.search(edit self, words: Str) {
+  if words.is_blank() { return @set_filter(Filter { ..@filter, search: none }) }
+  @set_filter(@filter.with_shape(words)) catch refusal {
+    @notice = "Not a shape: {refusal.message}."
+  }
+}
 
 pub fn App.read_selected(edit self) {
   if not @listed.is_empty() { @screen = :reading(Reader.new(@exercise(@selected).formula)) }

@@ -1,13 +1,18 @@
 // The screens on which she chooses something, and their keys.
 import extra/term_ui as ui
-import ./app { App }
+import ./app { App, Menu }
+import ./filters { Filter }
 import ./folding
 import ./pages { Page }
 import ./picture { Room }
 import ./widgets
 
 pub fn exercise_list(edit app: App, columns: Size, rows: Size) {
-  ui.label("{app.selected + 1} of {app.listed.size}", style: widgets.strong)
+  position = if app.listed.is_empty() { "None" } else { "{app.selected + 1} of {app.listed.size}" }
+  ui.label(
+    "{position}: {app.filter.topic_label()}, {app.filter.shape_label()}",
+    style: widgets.strong,
+  )
   app.selected = choices("exercises", app.listed.size, app.selected, row => {
     exercise = app.exercise(row)
     if exercise.title == exercise.notation {
@@ -17,12 +22,55 @@ pub fn exercise_list(edit app: App, columns: Size, rows: Size) {
     }
   })
 
-  preview(app, "↑↓ choose  Enter read  +/- size  Q quit", columns, rows, room => {
+  keys = "Enter read  T topic  S shape  / type a shape  A all  +/- size  Q quit"
+  preview(app, keys, columns, rows, room => {
+    if app.listed.is_empty() { return pages.of_text("No match", app.size, room, app.turns) }
     folded = folding.fold(app.exercise(app.selected).formula, [], room)
     pages.of_pictures([folded.picture], app.size, room, app.turns)
   })
 
   if ui.is_pressed(:enter) { app.read_selected() }
+  if widgets.is_typed("t") {
+    app.open_menu("Choose a topic", app.filter.topic_choices(app.sheet.exercises))
+  }
+
+  if widgets.is_typed("s") {
+    app.open_menu("Choose a shape", app.filter.shape_choices(app.sheet.exercises))
+  }
+
+  if widgets.is_typed("/") { app.screen = :typing_shape("") }
+  if widgets.is_typed("a") { app.set_filter(Filter {}) }
+}
+
+pub fn menu(edit app: App, shown: Menu, columns: Size, rows: Size) {
+  labels = shown.choices.map(choice => "{choice.label} ({choice.count})")
+  ui.label(shown.heading, style: widgets.strong)
+  selected = choices(shown.heading, labels.size, shown.selected, row => labels[row])
+  keys = "↑↓ choose  Enter filter  Esc cancel"
+  preview(
+    app,
+    keys,
+    columns,
+    rows,
+    room => pages.of_text(labels[selected], app.size, room, app.turns),
+  )
+
+  app.screen = :menu(Menu { ..shown, selected })
+  if ui.is_pressed(:enter) { app.set_filter(shown.choices[selected].filter) }
+  if widgets.is_back_pressed() { app.screen = :list }
+}
+
+pub fn shape_prompt(edit app: App, take typed: Text, columns: Size, rows: Size) {
+  ui.label("Type a shape", style: widgets.strong)
+  is_entered = ui.text_input("shape", edit typed)
+  ui.label("Such as:  root containing sum    a^2 + b^2    #/sqrt(?)", style: widgets.strong)
+  ui.spacer()
+  keys = "Enter search  Esc cancel  ? is any part  # is any number"
+  preview(app, keys, columns, rows, room => pages.end_of_text(typed, app.size, room))
+
+  app.screen = :typing_shape(typed)
+  if is_entered { app.search(typed) }
+  if ui.is_pressed(:escape) { app.screen = :list }
 }
 
 fn choices(name: Str, count: Size, selected: Size, label: fn(Size) -> Text) -> Size {

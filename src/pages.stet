@@ -42,6 +42,17 @@ pub fn of_text(text: Str, size: LetterSize, room: Room, turns: Size) -> Page {
   of_pictures(lines.chunks(lines_per_page).map(stacked), size, room, turns)
 }
 
+// As much of the end of what she's typing as fits on one line.
+pub fn end_of_text(text: Str, size: LetterSize, room: Room) -> Page {
+  var end = ""
+  for char in reverse text.char_list() {
+    if picture.word("{char}{end}").width > room.width { break }
+    end = "{char}{end}"
+  }
+
+  Page { rows: picture.word(end).enlarged(size, room), number: 1, count: 1 }
+}
+
 fn stacked(lines: [Text]) -> Picture {
   picture.group(
     0,

@@ -14,6 +14,8 @@ pub fn show(edit app: App) {
 
   ui.with_size((columns, rows) => match copy app.screen {
     :list => list_screens.exercise_list(edit app, columns, rows)
+    :menu(menu) => list_screens.menu(edit app, menu, columns, rows)
+    :typing_shape(typed) => list_screens.shape_prompt(edit app, typed, columns, rows)
     :reading(reader) => formula_screen.show(edit app, reader, columns, rows)
   })
 

@@ -39,6 +39,33 @@ test "the list shows the selected formula in block letters" {
   expect shows_in_block_letters(rows, "2x+6", 2)
 }
 
+test "menus filter by shape and by topic, and A lists everything again" {
+  by_shape = "s{down}{down}\r"
+  expect after(by_shape)[0] == "1 of 4: all topics, fraction containing square root"
+  expect after("{by_shape}t{down}{down}{down}").any(row => row.starts_with("> Roots (2)"))
+
+  by_both = "{by_shape}t{down}{down}{down}\r"
+  expect after("{by_both}\r{right}")[0] == "Golden ratio > whole formula"
+  expect after("{by_both}a")[0] == "9 of 24: all topics, any shape"
+  expect after("t{down}\x1b") == after("")
+}
+
+test "a typed shape may hold the letters of commands" {
+  expect shows_in_block_letters(after("/q+s"), "q+s", 2)
+  expect after("/q^2 - s^2\r\r")[0] == "Two squares > whole formula"
+}
+
+test "a mistyped shape stays there to be corrected" {
+  expect after("/fractio\r")[23] == "Not a shape: 'fractio' isn't the name of a shape."
+  expect after("/fractio\rn\r")[0].ends_with("all topics, fraction")
+}
+
+test "a search that finds nothing says so" {
+  rows = after("/factorial\r\r{down}")
+  expect rows[0] == "None: all topics, factorial" and shows_in_block_letters(rows, "match", 2)
+  expect after("/factorial\r/\r") == after("")
+}
+
 test "one key opens a numerator or an exponent, and another returns" {
   expect after("\r")[0] == "Quadratic formula > whole formula"
   expect after("\r" + each("n", "N"))[0] == "Quadratic formula > right side > numerator"
@@ -95,7 +122,7 @@ test "a number that's too long is paged at full size" {
 test "any keys work in any window" (choices: List<u8>, columns: u8, rows: u8) {
   var app = App.new(exercises.read(exercises.samples), 2)
   var session = ui.Session.new((columns, rows % 60))
-  _ = press(edit session, edit app, "\r")
+  _ = press(edit session, edit app, each("", "\r"))
   for choice in choices.first_items(30) {
     events = session.active_events()
     (event, size) = (events[choice % events.size], app.size)
