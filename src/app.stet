@@ -8,6 +8,9 @@ import ./reader { Reader }
 pub type Screen = list | menu(Menu) | typing_shape(Text) | reading(Reader)
 pub data Menu { heading: Text, choices: List<Choice>, selected: Size }
 
+// Lines to read one at a time in block letters. They cover the screen until she goes back.
+pub data Message { heading: Text, lines: List<Text>, selected: Size = 0 }
+
 pub type App {
   pub readonly sheet: Frozen<Sheet>,
   pub readonly size: LetterSize,
@@ -16,6 +19,7 @@ pub type App {
   pub readonly listed: List<Size>,
   pub selected: Size = 0,
   pub screen: Screen = :list,
+  pub message: Message? = none,
   // How often she has asked for the next screenful, since the last other key.
   pub turns: Size = 0,
   // Why the last key did nothing, or else what it did.
@@ -23,8 +27,20 @@ pub type App {
 }
 
 pub fn App.new(take sheet: Sheet, size: LetterSize) -> App {
+  // She's told first of each line that couldn't be read.
+  claim sheet.problems.is_empty()
+    or (result.message is some(report) and report.lines.size == sheet.problems.size)
+
   listed = Filter {}.apply(sheet.exercises)
-  App { sheet: Frozen.of(sheet), size, listed }
+  App { message: problem_report(sheet), sheet: Frozen.of(sheet), size, listed }
+}
+
+fn problem_report(sheet: Sheet) -> Message? {
+  if sheet.problems.is_empty() { return none }
+  Message {
+    heading: "{sheet.problems.size.with_noun("line", "lines")} couldn't be read. The rest are loaded.",
+    lines: sheet.problems.map(problem => problem.text()),
+  }
 }
 
 pub fn App.exercise(self, row: Size) -> read Exercise { @sheet.exercises[@listed[row]] }

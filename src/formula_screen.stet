@@ -1,7 +1,7 @@
 // The screen on which she reads a formula, and its keys.
 import extra/term_ui as ui
 import extra/tui
-import ./app { App }
+import ./app { App, Message }
 import ./folding
 import ./formula { Place }
 import ./pages
@@ -19,16 +19,40 @@ pub fn show(edit app: App, reader: Reader, columns: Size, rows: Size) {
   folded = folding.fold(reader.whole, reader.focus, room)
   page = pages.of_pictures([folded.picture], app.size, room, app.turns)
 
-  var targets = copy folded.names
-  for place, key in places.shortcuts(reader.whole, reader.focus, folded.names.keys()) {
+  targets = letter_keys(reader, folded.names)
+  legend =
+    targets.map((place, key) => "{key}: {places.short_name(reader.whole, reader.focus, place)}")
+  route = [app.exercise(app.selected).title] + reader.route()
+
+  widgets.followed_line(where_line(route, columns))
+  widgets.block_letters(page, picture_rows)
+  ui.label(legend.join("   "), style: widgets.strong)
+  widgets.footer(
+    app.notice,
+    page,
+    "↑ back  ↓ first piece  ←→ next  W where  +/- size  ? help  Q quit",
+  )
+
+  handle_moves(edit app, reader, targets)
+  if widgets.is_typed("w") {
+    app.message = Message {
+      heading: "Where you are",
+      lines: route + legend,
+      selected: route.size - 1,
+    }
+  }
+}
+
+fn letter_keys(reader: Reader, boxes: Map<Place, Char>) -> Map<Place, Char> {
+  var targets = copy boxes
+  for place, key in places.shortcuts(reader.whole, reader.focus, boxes.keys()) {
     targets[place] = key
   }
 
-  widgets.followed_line(where_line([app.exercise(app.selected).title] + reader.route(), columns))
-  widgets.block_letters(page, picture_rows)
-  ui.label(legend(reader, targets), style: widgets.strong)
-  widgets.footer(app.notice, page, "↓ first piece  ←→ next  ↑ back  +/- size  Q quit")
+  targets
+}
 
+fn handle_moves(edit app: App, reader: Reader, targets: Map<Place, Char>) {
   var moved = copy reader
   for place, key in targets {
     if widgets.is_typed("{key}") { moved.open(copy place) }
@@ -72,10 +96,4 @@ fn where_line(steps: [Text], columns: Size) -> Text {
   }
 
   line
-}
-
-fn legend(reader: Reader, targets: Map<Place, Char>) -> Text {
-  targets
-    .map((place, key) => "{key}: {places.short_name(reader.whole, reader.focus, place)}")
-    .join("   ")
 }

@@ -1,6 +1,6 @@
 // The screens on which she chooses something, and their keys.
 import extra/term_ui as ui
-import ./app { App, Menu }
+import ./app { App, Menu, Message }
 import ./filters { Filter }
 import ./folding
 import ./pages { Page }
@@ -22,7 +22,7 @@ pub fn exercise_list(edit app: App, columns: Size, rows: Size) {
     }
   })
 
-  keys = "Enter read  T topic  S shape  / type a shape  A all  +/- size  Q quit"
+  keys = "Enter read  T topic  S shape  / type a shape  A all  ? help  Q quit"
   preview(app, keys, columns, rows, room => {
     if app.listed.is_empty() { return pages.of_text("No match", app.size, room, app.turns) }
     folded = folding.fold(app.exercise(app.selected).formula, [], room)
@@ -71,6 +71,17 @@ pub fn shape_prompt(edit app: App, take typed: Text, columns: Size, rows: Size) 
   app.screen = :typing_shape(typed)
   if is_entered { app.search(typed) }
   if ui.is_pressed(:escape) { app.screen = :list }
+}
+
+pub fn message(edit app: App, shown: Message, columns: Size, rows: Size) {
+  ui.label(shown.heading, style: widgets.strong)
+  selected = choices(shown.heading, shown.lines.size, shown.selected, row => shown.lines[row])
+  preview(app, "↑↓ read on  Esc back", columns, rows, room => {
+    pages.of_text(shown.lines[selected], app.size, room, app.turns)
+  })
+
+  is_done = widgets.is_back_pressed() or ui.is_pressed(:enter)
+  app.message = if is_done { none } else { Message { ..shown, selected } }
 }
 
 fn choices(name: Str, count: Size, selected: Size, label: fn(Size) -> Text) -> Size {

@@ -1,5 +1,7 @@
 // A Session runs the view with no terminal.
 import ./exercises
+import ./folding
+import ./helpers
 import ./picture { LetterSize, Room }
 
 const up = "\x1b[A"
@@ -82,6 +84,36 @@ test "Home returns to the whole formula, and back from there to the list" {
 test "a legend says what each letter opens" {
   expect after("\r", "(a + b + c)(d + e^2 + f)")[22]
     == "A: factor 1 of 2   B: factor 2 of 2   E: exponent"
+}
+
+test "W says where she is in block letters, with nothing left out" {
+  rows = after("\rnew", size: 1, window: (80, 40))
+  expect rows[1] == "  Quadratic formula" and rows[8] == "> exponent"
+  expect shows_in_block_letters(rows, "exponent", 1)
+  expect after("\rnew\x1b") == after("\rne")
+}
+
+test "help leaves her where she was" {
+  expect after("\rn?")[0] == "Keys" and after("\rn?{down}{backspace}") == after("\rn")
+}
+
+test "lines that couldn't be read are shown first" {
+  contents = "Good: x\nBad: (x"
+  rows = after("", contents)
+  expect rows[..2]
+    == ["1 line couldn't be read. The rest are loaded.", "> line 2, column 8: a ) is missing here"]
+  expect after("\r\r", contents)[0] == "Good > whole formula"
+}
+
+test "each box's letter opens that box" (choices: List<u8>, columns: u8) {
+  var app = App.new(exercises.read(helpers.sample_notation(choices)), 1)
+  var session = ui.Session.new((columns, 12))
+  _ = press(edit session, edit app, "\r")
+  for place, name in folding.fold(app.exercise(0).formula, [], picture.room(columns, 9, 1)).names {
+    _ = press(edit session, edit app, "{name.lower_ascii()}")
+    expect app.screen is :reading(reader) and reader.focus == place
+    _ = press(edit session, edit app, backspace)
+  }
 }
 
 test "the arrows go through the pieces, and at the top through the exercises" {
