@@ -23,7 +23,12 @@ pub type Folded {
 pub fn fold(whole: Formula, focus: Place, room: Room) -> Folded {
   claim part_at(whole, focus) is some(meant) and reads_as(result.row, meant, whole)
 
-  if with_boxes(whole, focus, []) is some(plain) and plain.picture.fits(room) { return plain }
+  if may_fit(whole.at(focus), room)
+      and with_boxes(whole, focus, []) is some(plain)
+      and plain.picture.fits(room) {
+    return plain
+  }
+
   if with_boxes(whole, focus, boxes_inside(whole, focus)) is some(outline) {
     usual = unfolded(outline, whole, focus, room)
     if usual.picture.fits(room) { return usual }
@@ -50,7 +55,7 @@ fn unfolded(take start: Folded, whole: Formula, focus: Place, room: Room) -> Fol
   var view = start, kept = Set<Place>()
   while next_to_open(whole, view.names.keys().filter(box => not kept.has(box))) is some(box) {
     kept.add(box)
-    for inner in [List<Place>(), boxes_inside(whole, box)] {
+    for inner in openings(whole, box, room) {
       boxes = view.names.keys().flat_map(each => if each == box { inner } else { [each] })
       opened = with_boxes(whole, focus, boxes) else continue
       if overflows_no_more(opened.picture, view.picture, room) {
@@ -61,6 +66,20 @@ fn unfolded(take start: Folded, whole: Formula, focus: Place, room: Room) -> Fol
   }
 
   view
+}
+
+// The boxes that could take this one's place: none at all, or else those that leave its outline.
+fn openings(whole: Formula, box: Place, room: Room) -> List<List<Place>> {
+  outline = boxes_inside(whole, box)
+  if not outline.is_empty() and may_fit(whole.at(box), room) { [[], outline] } else { [outline] }
+}
+
+// Each level of a formula adds at least two dots to its width, so a deep one needn't be laid out.
+fn may_fit(part: Formula, room: Room) -> Bool { not is_deeper_than(part, room.width / 2) }
+
+fn is_deeper_than(part: Formula, levels: Int) -> Bool {
+  levels < 0
+    or Side.all.any(side => part.child(side) is some(child) and is_deeper_than(child, levels - 1))
 }
 
 // A number or a name comes first, since its box would hide no structure.

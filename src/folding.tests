@@ -68,6 +68,12 @@ test "any formula fits a modest window" (choices: List<u8>, extra_width: u8, ext
   expect Set.of(view.names.values()).size == view.names.size
 }
 
+test "nothing is folded if the whole formula just fits" (choices: List<u8>) {
+  whole = parse(sample_notation(choices))
+  plain = drawing.draw(typeset.marks(whole, [], []), Map())
+  expect fold(whole, [], Room { width: plain.width, height: plain.height }).names.is_empty()
+}
+
 fn pieced_together(whole: Formula, focus: Place, room: Room) -> Text {
   with_each_box(fold(whole, focus, room), (box, _) => pieced_together(whole, box, room))
 }

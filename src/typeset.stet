@@ -83,7 +83,7 @@ fn operand(whole: Formula, place: Place, boxes: [Place], needed: Level) -> Row {
   if Int(level_of(whole.at(place))) < Int(needed) { [:wrapped(:parentheses, row)] } else { row }
 }
 
-fn with_sign(sign: Sign, row: Row) -> Row {
+fn with_sign(sign: Sign, take row: Row) -> Row {
   proved require holds_together(row, :product)
   claim result is [:sign(seen), ..] and seen == sign and result[1..] == row
   claim main_operation(result) is none and holds_together(result, :term)
@@ -92,7 +92,7 @@ fn with_sign(sign: Sign, row: Row) -> Row {
   front + row
 }
 
-fn linked(link: Link, before: Row, after: Row) -> Row {
+fn linked(link: Link, take before: Row, take after: Row) -> Row {
   proved require holds_together(before, level_before(link.level))
   proved require holds_together(after, link.level)
   claim main_operation(result) is some((seen, left, right))
