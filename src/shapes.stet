@@ -31,7 +31,9 @@ pub type Kind =
   | variable
   | number
 
-pub type Shape = kind(Kind) | example(Formula) | containing(Shape, Shape) | both(Shape, Shape)
+// A pattern describes one part of a formula.
+pub type Pattern = kind(Kind) | example(Formula)
+pub type Shape = single(Pattern) | containing(Pattern, Shape) | both(Shape, Shape)
 
 pub type NotAShape { pub message: Text }
 
@@ -48,9 +50,14 @@ fn parse_words(words: [Str]) -> Shape {
   }
 
   if lowered.find_where(word => word is "containing" | "contains" | "with") is some(at) {
-    return :containing(parse_words(words[..at]), parse_words(words[at + 1..]))
+    return :containing(parse_pattern(words[..at]), parse_words(words[at + 1..]))
   }
 
+  :single(parse_pattern(words))
+}
+
+fn parse_pattern(words: [Str]) -> Pattern {
+  lowered = words.map(word => word.lower_ascii())
   name = if lowered is ["a" | "an" | "the", _, ..] { lowered[1..] } else { lowered[..] }
   joined = name.join("_")
   singular = joined.trim_suffix("s")
@@ -85,7 +92,20 @@ fn is_stray_word(word: Str) -> Bool {
 }
 
 pub fn Shape.is_in(self, part: Formula) -> Bool {
-  @is_at(part) or (self is not :both(_, _) and @is_below(part))
+  match self {
+    :single(pattern) => pattern.describes(part) or @is_below(part)
+    :both(one, other) => one.is_in(part) and other.is_in(part)
+    :containing(outer, _) if not outer.describes(part) => @is_below(part)
+    // Where `inner` has been sought in vain, no smaller container can hold it either.
+    :containing(outer, inner) => match (outer, part) {
+      (:kind(:numerator | :base), :pair(_, inside, outside)) =>
+        inner.is_in(inside) or @is_in(outside)
+      (:kind(:denominator | :exponent | :subscript), :pair(_, outside, inside)) =>
+        inner.is_in(inside) or @is_in(outside)
+      (:kind(_), _) => inner.is_in_a_piece(part)
+      (:example(_), _) => inner.is_in_a_piece(ungrouped(part))
+    }
+  }
 }
 
 fn Shape.is_below(self, part: Formula) -> Bool {
@@ -101,16 +121,10 @@ fn Shape.is_in_a_piece(self, part: Formula) -> Bool {
   @is_below(part)
 }
 
-fn Shape.is_at(self, part: Formula) -> Bool {
+fn Pattern.describes(self, part: Formula) -> Bool {
   match self {
     :kind(kind) => is_of_kind(part, kind)
-    :example(pattern) => resembles(pattern, part, may_go_on: true)
-    :both(one, other) => one.is_in(part) and other.is_in(part)
-    :containing(outer, inner) => outer.is_at(part) and match (outer, part) {
-      (:kind(:numerator | :base), :pair(_, first, _)) => inner.is_in(first)
-      (:kind(:denominator | :exponent | :subscript), :pair(_, _, second)) => inner.is_in(second)
-      else => inner.is_in_a_piece(ungrouped(part))
-    }
+    :example(example) => resembles(example, part, may_go_on: true)
   }
 }
 
@@ -159,10 +173,10 @@ fn ungrouped(part: Formula) -> read Formula {
   if part is :wrapped(:parentheses | :brackets, inner) { ungrouped(inner) } else { part }
 }
 
-// With `may_go_on`, a chain may have more pieces after those that the pattern asks for.
-fn resembles(pattern: Formula, part: Formula, may_go_on: Bool = false) -> Bool {
+// With `may_go_on`, a chain may have more pieces after those that the example asks for.
+fn resembles(example: Formula, part: Formula, may_go_on: Bool = false) -> Bool {
   found = ungrouped(part)
-  match ungrouped(pattern) {
+  match ungrouped(example) {
     :atom(:blank) => true
     :atom(wanted) => found is :atom(atom) and stands_for(wanted, atom)
     :signed(sign, wanted) =>
@@ -176,7 +190,7 @@ fn resembles(pattern: Formula, part: Formula, may_go_on: Bool = false) -> Bool {
     :chain(link, one, others) => {
       :chain(seen, first, rest) = found else return false
       if not is_same_operation(link, seen) or not resembles(one, first) { return false }
-      if ungrouped(pattern).has_more_links() { return resembles(others, rest, may_go_on) }
+      if ungrouped(example).has_more_links() { return resembles(others, rest, may_go_on) }
       resembles(others, rest)
         or (may_go_on and found.has_more_links() and resembles(others, rest.at([:first])))
     }

@@ -19,6 +19,16 @@ test "a numerator, a denominator, a base and an exponent are each one side" {
   expect not finds("base with fraction with sum", "(1/x + 1)^2")
 }
 
+test "parentheses contain all that's between them" {
+  expect finds("parentheses with sum", "2(a + b)") and not finds("parentheses with sum", "(2) + b")
+}
+
+test "a container is sought past others that lack what's wanted" {
+  expect finds("numerator with root", "1/(sqrt(2)/3)")
+    and finds("fraction with root", "1/2 + 1/sqrt 2")
+  expect not finds("root with ".repeat(9) + "trig", "sqrt ".repeat(500) + "x")
+}
+
 test "nothing contains itself" {
   expect not finds("fraction with fraction", "1/2 + 3/4")
     and finds("fraction with fraction", "1/(1/2)")
