@@ -50,7 +50,7 @@ type LineKind = ignored | heading | exercise
 fn kind_of(line: Str) -> LineKind {
   match unicode.trim(line).bytes {
     [] | ['/', '/', ..] => :ignored
-    ['#', '0'..='9', ..] => :exercise  // as in "#3: x + 1"
+    ['#', '0'..='9', ..] if line.has(':') => :exercise  // as in "#3: x + 1"
     ['#', ..] => :heading
     else => :exercise
   }

@@ -7,6 +7,8 @@ test "headings give topics, and a bare formula is its own title" {
     == ["No topic/x + 1/x + 1", "Roots/Easy/sqrt 4", "Roots/#3/y"]
 }
 
+expect listed("#2D shapes\nA: pi r^2") == ["2D shapes/A/pi r^2"]
+
 test "line endings and a byte-order mark don't matter" {
   end = each("\n", "\r\n", "\r")
   expect listed("\u{feff}# Sums{end}A: 1 + 1{end}B: 2") == ["Sums/A/1 + 1", "Sums/B/2"]

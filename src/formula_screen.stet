@@ -30,7 +30,7 @@ pub fn show(edit app: App, reader: Reader, columns: Size, rows: Size) {
   widgets.footer(
     app.notice,
     page,
-    "↑ back  ↓ first piece  ←→ next  W where  +/- size  ? help  Q quit",
+    "? help  ↑ back  ↓ first piece  ←→ next  W where  +/- size  Q quit",
   )
 
   handle_moves(edit app, reader, targets)

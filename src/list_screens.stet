@@ -22,7 +22,7 @@ pub fn exercise_list(edit app: App, columns: Size, rows: Size) {
     }
   })
 
-  keys = "Enter read  T topic  S shape  / type a shape  A all  ? help  Q quit"
+  keys = "? help  Enter read  T topic  S shape  / type a shape  A all  Q quit"
   preview(app, keys, columns, rows, room => {
     if app.listed.is_empty() { return pages.of_text("No match", app.size, room, app.turns) }
     folded = folding.fold(app.exercise(app.selected).formula, [], room)
