@@ -1,5 +1,13 @@
 # Notes
 
+## Open questions
+- What should happen when nothing more can be folded, as with a long number at a large size? For
+  now the letters keep their size, the last line says that there's more, and Space pages through it.
+- Should a repeated letter in a shape mean the same variable? For now names don't count at all, so
+  `x + x` finds `a + b`.
+- Should `x^2 + 1` find `1 + x^2`? For now the order of terms and factors is part of a shape.
+- Should her letter size be remembered? For now nothing is saved. It starts at 2, or at `--size`.
+
 ## Rules that must always hold
 1. Folding never changes what my formula means.
 2. Parentheses stay wherever they're needed.
@@ -8,3 +16,37 @@
    says where I am.
 5. A shape search goes by structure, whatever the spacing or the variables' names.
 6. No exercise of mine goes missing without my being told.
+
+## Other rules
+Reading a file:
+- Unreadable lines are listed first, by line and column, and the rest are loaded. If there's no
+  exercise to show, the program says why and exits with 1.
+- A title ends at the first colon, so a ratio has to be written as a fraction.
+- Letters that spell no known name are single variables, so words belong in the title.
+- Factors that stand side by side bind tighter than a slash: `-b/2a` has 2a as its denominator.
+  `÷` ranks with `*`, and is drawn as a fraction.
+- Without parentheses, `^` and `sqrt` take one factor. A function takes the factors up to the next
+  function or parenthesis, as in `sin 2x cos x`.
+- What people write with two meanings is refused, with advice: `1/2x`, `n/2(a+b)`, `2 1/2`, `x2` and
+  `n!=6`.
+- `+-` is ±, while `+ -` adds a negative. A comma always separates items, and is never part of a number.
+- Before parentheses, f and g name functions. Any other letter multiplies.
+- A formula can have 2,000 symbols, which keeps the deepest one within the stack.
+
+Showing a formula:
+- Her own parentheses are kept even if they're redundant, unless a fraction's bar, a root, an
+  exponent or a subscript takes over their job.
+- The folded rest of a sum keeps its signs: `a - b + c` becomes `a + A`, where A is `-b + c`.
+- Parentheses and relations stay outside boxes if they can. As a last resort a box takes in its
+  parentheses or the rest of a chain such as `0 < x < 1`, and a fraction goes on one line as `N/D`.
+- N, D, E and R open the outermost such part, and then the leftmost. They reach into a box only if
+  none is in view. Other boxes are lettered from A, and a view has at most 16 of those.
+- Exponents are as large as other letters. Sizes go from 1 to 99.
+- Block letters leave out accents, and show an empty frame for a character that they lack.
+- The terminal's own colors are used. Its cursor rests on the selected line or the line that says
+  where she is, for a screen magnifier to follow.
+
+Searching:
+- An example ignores parentheses and whether a product has its dot. It may match neighboring terms
+  of a longer sum or product, and a `?` at the end of one stands for all the rest.
+- A difference counts as a sum. `and` binds more loosely than `containing`.

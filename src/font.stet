@@ -1,4 +1,5 @@
 // The block letters. font.txt has them in bands: a line of characters, and then their dots.
+import unicode
 
 pub const capital_height = 7
 pub const descent = 2
@@ -24,8 +25,12 @@ fn read_sheet(text: Str) -> Map<Char, Glyph> {
   found
 }
 
-// A character that the font lacks is drawn as an empty frame.
-pub fn glyph(char: Char) -> read Glyph { glyphs.get(char) else glyphs['□'] }
+// A character that the font lacks is drawn without its accent, or else as an empty frame.
+pub fn glyph(char: Char) -> read Glyph {
+  glyphs.get(char) else glyphs.get(unicode.nfd("{char}").char_list()[0]) else glyphs['□']
+}
+
+expect glyph('É') == glyph('E') and glyph('ж') == glyph('□')
 
 test "no two characters look alike" {
   for char, shape in glyphs {

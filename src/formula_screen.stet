@@ -20,8 +20,7 @@ pub fn show(edit app: App, reader: Reader, columns: Size, rows: Size) {
   page = pages.of_pictures([folded.picture], app.size, room, app.turns)
 
   targets = letter_keys(reader, folded.names)
-  legend =
-    targets.map((place, key) => "{key}: {places.short_name(reader.whole, reader.focus, place)}")
+  legend = legend_for(reader, targets)
   route = [app.exercise(app.selected).title] + reader.route()
 
   widgets.followed_line(where_line(route, columns))
@@ -50,6 +49,17 @@ fn letter_keys(reader: Reader, boxes: Map<Place, Char>) -> Map<Place, Char> {
   }
 
   targets
+}
+
+fn legend_for(reader: Reader, targets: Map<Place, Char>) -> List<Text> {
+  var entries = List<Text>(), seen = Set<Text>()
+  for place, key in targets {
+    name = places.short_name(reader.whole, reader.focus, place)
+    entries.push(if seen.has(name) { "{key}: another {name}" } else { "{key}: {name}" })
+    seen.add(name)
+  }
+
+  entries
 }
 
 fn handle_moves(edit app: App, reader: Reader, targets: Map<Place, Char>) {

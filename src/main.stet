@@ -16,7 +16,7 @@ import ./widgets
 // Shows the exercises in FILE in large print, or some samples if there's no FILE.
 data Options {
   file: cli.File?,
-  size: LetterSize = 2,  // the letter size to start with, from 1 to 99
+  size: LetterSize = 2,  // the letter size to start with
 }
 
 Options is cli.Cli { file as "FILE", size as "-s --size" }

@@ -84,3 +84,33 @@ test "any symbols are read or refused, without a panic" (choices: List<u8>) {
   text = choices.map(choice => spellings[choice % spellings.size]).join(" ")
   _ = parse(text) catch mistake { expect mistake.offset <= text.char_count() }
 }
+
+fn value(part: Formula) -> F64 {
+  match part {
+    :atom(:number(digits)) => digits.to_float() else panic("a number is digits")
+    :signed(:minus, operand) => -value(operand)
+    :chain(:plus, first, rest) => value(first) + value(rest)
+    :chain(:times, first, rest) => value(first) * value(rest)
+    :wrapped(:parentheses, inner) => value(inner)
+    :pair(:fraction, above, below) => value(above) / value(below)
+    else => panic("the test writes only arithmetic")
+  }
+}
+
+// Powers of two keep all of this arithmetic exact.
+test "arithmetic has the value that a calculator gives it" (keys: List<(u8, u8)>) {
+  var text = "1", total = 0.0, term = 1.0
+  for (operator_choice, number_choice) in keys.first_items(12) {
+    operator = ["+", "-", "*", "/"][operator_choice % 4]
+    number = [2.0, 4.0, 0.5, -2.0, -1.0][number_choice % 5]
+    text.add(" {operator} {number}")
+    match operator {
+      "+" => (total, term) = (total + term, number)
+      "-" => (total, term) = (total + term, -number)
+      "*" => term *= number
+      else => term /= number
+    }
+  }
+
+  expect value(parse(text)) == total + term
+}

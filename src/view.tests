@@ -82,6 +82,8 @@ test "Home returns to the whole formula, and back from there to the list" {
 }
 
 test "a legend says what each letter opens" {
+  expect after("\r", "1/2 + (a + b + c + d)/3")[22]
+    .starts_with("A: numerator   N: another numerator")
   expect after("\r", "(a + b + c)(d + e^2 + f)")[22]
     == "A: factor 1 of 2   B: factor 2 of 2   E: exponent"
 }
