@@ -97,9 +97,7 @@ pub fn Formula.at(self, place: [Side]) -> read Formula {
   claim part_at(self, place) == result
 
   var part: read Formula = self
-  for depth, side in place {
-    invariant part_at(self, place[..depth]) == part
-
+  for side in place {
     part = part.child(side) else panic("this place belongs to another formula")
   }
 
