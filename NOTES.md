@@ -1,12 +1,7 @@
 # Notes
 
 ## Open questions
-- What should happen when nothing more can be folded, as with a long number at a large size? For
-  now the letters keep their size, the last line says that there's more, and Space pages through it.
-- Should a repeated letter in a shape mean the same variable? For now names don't count at all, so
-  `x + x` finds `a + b`.
-- Should `x^2 + 1` find `1 + x^2`? For now the order of terms and factors is part of a shape.
-- Should her letter size be remembered? For now nothing is saved. It starts at 2, or at `--size`.
+There are none.
 
 ## Rules that must always hold
 1. Folding never changes what my formula means.
@@ -41,7 +36,9 @@ Showing a formula:
   parentheses or the rest of a chain such as `0 < x < 1`, and a fraction goes on one line as `N/D`.
 - N, D, E and R open the outermost such part, and then the leftmost. They reach into a box only if
   none is in view. Other boxes are lettered from A, and a view has at most 16 of those.
+- A view that can't be folded any further keeps its letter size, and Space pages through it.
 - Exponents are as large as other letters. Sizes go from 1 to 99.
+- The letter size isn't saved. It starts at 2, or at `--size`.
 - Block letters leave out accents, and show an empty frame for a character that they lack.
 - The terminal's own colors are used. Its cursor rests on the selected line or the line that says
   where she is, for a screen magnifier to follow.
@@ -49,4 +46,6 @@ Showing a formula:
 Searching:
 - An example ignores parentheses and whether a product has its dot. It may match neighboring terms
   of a longer sum or product, and a `?` at the end of one stands for all the rest.
+- A repeated letter needn't be the same variable, so `x + x` finds `a + b`.
+- The order of terms and factors is part of a shape, so `x^2 + 1` doesn't find `1 + x^2`.
 - A difference counts as a sum. `and` binds more loosely than `containing`.
