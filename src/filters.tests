@@ -40,3 +40,69 @@ test "a letter before parentheses is one shape, whichever letter it is" {
 test "a power after the parentheses is one shape too" {
   expect listed(each("a(x + 1)^2", "f(x + 1)^2"), "A: a(t + 1)^2\nG: g(t + 1)^2") == "A G"
 }
+
+// Notation in which each $ takes a letter. The forms put one before parentheses wherever a letter
+// can stand, and each @ takes another form.
+const lettered_forms = "$(@) $'(@) $_1(@) $_$(@) $(@)^2 $(@)! $^$(@) $^-$(@) sqrt$(@) sin$(@) sin2$(@)$ sin^$(@) log_$(@) log_$'(@) $[@] $*(@) @+@ @-2 2$(@)$(@) (@)/$(@) abs(@) $$$$"
+const letters: List<Char> = "fgfgakxFθ".char_list()
+
+// With no `names`, every letter is x.
+fn lettered_notation(choices: [u8], names: [u8]) -> Text {
+  forms = lettered_forms.words().list()
+  var text = "@"
+  for choice in choices.first_items(4) {
+    (before, some(after)) = text.cut('@') else break
+    text = "{before}{forms[choice % forms.size]}{after}"
+  }
+
+  var named = ""
+  for position, char in text.char_list() {
+    letter = if names.is_empty() {
+      'x'
+    } else {
+      letters[names[position % names.size] % letters.size]
+    }
+
+    named.push_char(if char is '$' | '@' { letter } else { char })
+  }
+
+  named
+}
+
+// Returns none if the shape is refused.
+fn search_result(shape: Str, text: Str) -> Text? {
+  listed(shape, "A: {text}") catch _ { none }
+}
+
+test "other letters never change what's loaded or found" (
+  choices: List<u8>,
+  sought: List<u8>,
+  names: List<u8>,
+  outer: shapes.Kind,
+) {
+  (plain, renamed) = (lettered_notation(choices, []), lettered_notation(choices, names))
+  expect listed("?", "A: {renamed}") == listed("?", "A: {plain}")
+  for inner in shapes.Kind.all {
+    for words in [inner.name, "{outer.name} with {inner.name}"] {
+      expect listed(words, "A: {renamed}") == listed(words, "A: {plain}")
+    }
+  }
+
+  for example in [choices[..], choices[min(1, choices.size)..], sought.first_items(1)] {
+    expected = search_result(lettered_notation(example, []), plain)
+    expect search_result(lettered_notation(example, []), renamed) == expected
+    expect search_result(lettered_notation(example, names), plain) == expected
+  }
+}
+
+test "each form is loaded and found under any letter, in an exercise or in a shape" {
+  form = each(lettered_forms.words().list())
+  letter = each("f", "g", "a", "θ")
+  (plain, renamed) = (form.replace("$", "x"), form.replace("$", letter))
+  lines = "A: {plain}\nB: {renamed}".replace("@", "y")
+  expect listed("?", lines) == "A B"
+
+  expected = search_result(plain.replace("@", "?"), plain.replace("@", "y"))
+  expect search_result(renamed.replace("@", "?"), plain.replace("@", "y")) == expected
+  expect search_result(plain.replace("@", "?"), renamed.replace("@", "y")) == expected
+}
