@@ -9,7 +9,9 @@ There are none.
 3. Parts are folded until the view fits, and my letters never shrink.
 4. I can reach every piece of a formula. One key opens a part, another takes me back, and a line
    says where I am.
-5. A shape search goes by structure, whatever the spacing or the variables' names.
+5. A shape search goes by structure, whatever the spacing or the variables' names. Other letters, in
+   my exercises or in a shape that I type, never change what it finds. That includes f and g. Only
+   letters that make a fixed spelling, such as `pi`, are excepted.
 6. No exercise of mine goes missing without my being told.
 
 ## Other rules
@@ -25,10 +27,11 @@ Reading a file:
 - What people write with two meanings is refused, with advice: `1/2x`, `n/2(a+b)`, `2 1/2`, `x2` and
   `n!=6`.
 - `+-` is ±, while `+ -` adds a negative. A comma always separates items, and is never part of a number.
-- Before parentheses, f and g name functions. Any other letter multiplies.
 - A formula can have 2,000 symbols, which keeps the deepest one within the stack.
 
 Showing a formula:
+- Before parentheses, f and g are shown as functions, and any other letter as a factor. In a base or
+  a function's power, as in `log_g(x)` and `sin^f(x)`, they're letters like any other.
 - Her own parentheses are kept even if they're redundant, unless a fraction's bar, a root, an
   exponent or a subscript takes over their job.
 - The folded rest of a sum keeps its signs: `a - b + c` becomes `a + A`, where A is `-b + c`.
@@ -44,8 +47,12 @@ Showing a formula:
   where she is, for a screen magnifier to follow.
 
 Searching:
-- An example ignores parentheses and whether a product has its dot. It may match neighboring terms
-  of a longer sum or product, and a `?` at the end of one stands for all the rest.
+- An example ignores whether a product has its dot, and any parentheses but those directly after a
+  letter. It may match neighboring terms of a longer sum or product, and a `?` at the end of one
+  stands for all the rest.
+- A letter before parentheses may have primes or a subscript, as in `y'(0)`. After such a letter,
+  `function containing` looks only between the parentheses.
+- A word with more than three variables in a row, Greek ones too, is refused as a misspelling.
 - A repeated letter needn't be the same variable, so `x + x` finds `a + b`.
 - The order of terms and factors is part of a shape, so `x^2 + 1` doesn't find `1 + x^2`.
 - A difference counts as a sum. `and` binds more loosely than `containing`.

@@ -52,6 +52,15 @@ are fraction, numerator, denominator, root, square root, power, square, cube, ba
 difference, product, equation, inequality, absolute value, factorial, parentheses, function, trig,
 logarithm, subscript, variable and number. A function's name, such as `sin`, works too.
 
+Plain notation can't tell the function in `h(t)` from the product in `a(x + 1)`. So for a search, a
+letter directly before parentheses is the same shape whichever letter it is, f and g included.
+- `function` finds the named functions, such as sin and log, and any letter directly before
+  parentheses, even in `a(x + 1)`. `product` and `parentheses` find `f(x)`, too.
+- A typed shape of that form needs the parentheses to be there, so `f(x)` doesn't find `mgh`.
+- Otherwise the letter is searched as a factor. `?^2 - ?^2` doesn't find `f(x)^2 - g(x)^2`, and
+  `exponent containing function` doesn't find `e^f(x)`, unless the exercises say `(f(x))^2` and
+  `e^(f(x))`.
+
 ## What's proved
 
 - Whichever parts are folded, the symbols that are chosen for a view mean just what that part of the

@@ -35,7 +35,8 @@ fn wrapped(wrapper: Wrapper, take inner: Picture) -> Picture {
   overhang = if inner.height == font.capital_height { 1 } else { 0 }
   (height, axis) = (inner.height + 2 * overhang, inner.axis + overhang)
   match wrapper {
-    :parentheses => beside([curve(height, axis, back: 0), inner, curve(height, axis, back: 2)])
+    :parentheses | :after_letter =>
+      beside([curve(height, axis, back: 0), inner, curve(height, axis, back: 2)])
     :brackets => beside([bracket(height, axis, back: 0), inner, bracket(height, axis, back: 2)])
     :bars => beside([bar(height, axis), space(0), inner, space(0), bar(height, axis)])
     :square_root => radical(inner)

@@ -4,7 +4,8 @@ import ./formula { Formula }
 import ./notation
 import ./tokens
 
-pub data Exercise { topic: Text, title: Text, notation: Text, formula: Formula }
+// `formula` is shown, and `structure` is searched.
+pub data Exercise { topic: Text, title: Text, notation: Text, formula: Formula, structure: Formula }
 
 // Lines and columns count from 1.
 pub data Problem { line: Int, column: Int, message: Text }
@@ -59,7 +60,7 @@ fn kind_of(line: Str) -> LineKind {
 fn read_exercise(line: Str, topic: Str) -> Exercise {
   (before, after) = line.cut(':')
   text = after else line
-  parsed = notation.parse(text) catch mistake {
+  parsed = notation.readings(text) catch mistake {
     fail tokens.Mistake {
       ..mistake,
       offset: mistake.offset + line.char_count() - text.char_count(),
@@ -72,7 +73,8 @@ fn read_exercise(line: Str, topic: Str) -> Exercise {
     topic,
     title: if title.is_empty() { written } else { title },
     notation: written,
-    formula: parsed,
+    formula: parsed.shown,
+    structure: parsed.searched,
   }
 }
 

@@ -118,7 +118,7 @@ fn boxes_inside(whole: Formula, place: Place) -> List<Place> {
 
 fn stays_in_view(part: Formula) -> Bool {
   match part {
-    :signed(_, _) | :wrapped(:parentheses | :brackets, _) => true
+    :signed(_, _) | :wrapped(:parentheses | :after_letter | :brackets, _) => true
     :chain(link, _, _) => link.level == :relation
     else => false
   }

@@ -45,6 +45,7 @@ pub table Link | level: Level | symbol: Str {
 
 pub type Wrapper =
   | parentheses
+  | after_letter  // parentheses directly after a letter, as in h(t), y'(0) or a_1(x + 1)
   | brackets
   | bars
   | square_root

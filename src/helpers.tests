@@ -10,7 +10,7 @@ fn written_mark(mark: Mark) -> Text {
     :box(_) => "□"
     :sign(sign) => "{sign.symbol}"
     :link(link) => link.symbol
-    :wrapped(:parentheses, inner) => "({written(inner)})"
+    :wrapped(:parentheses | :after_letter, inner) => "({written(inner)})"
     :wrapped(:brackets, inner) => "[{written(inner)}]"
     :wrapped(:bars, inner) => "|{written(inner)}|"
     :wrapped(:square_root, inner) => "√{braced(inner)}"

@@ -10,18 +10,38 @@ import ./tokens { Mistake, Symbol, Token }
 // well within the stack.
 pub const max_symbols = 2000
 
-// `is_in_bars` says that a | after an operand closes an absolute value, and doesn't open one.
-type Parser { tokens: List<Token>, position: Size = 0, is_in_bars: Bool = false }
+type Parser {
+  tokens: [Token],
+  // Before parentheses, these letters name functions. Any other letter multiplies.
+  function_letters: [Char],
+  position: Size = 0,
+  // The position after the latest letter, with its subscript and primes.
+  letter_end: Size? = none,
+  // A | after an operand closes an absolute value, and doesn't open one.
+  is_in_bars: Bool = false,
+  // Parentheses after a letter aren't that letter's, as in log_b(x) and sin^n(x).
+  is_in_name: Bool = false,
+}
 
-pub fn parse(text: Str) -> Formula {
-  var parser = Parser { tokens: tokens.split(text) }
-  if parser.tokens.get(max_symbols) is some(extra) and extra.symbol != :end {
+// f and g are shown as functions, but for a search no letter differs from another.
+pub data Readings { shown: Formula, searched: Formula }
+
+pub fn readings(text: Str) -> Readings {
+  found = tokens.split(text)
+  if found.get(max_symbols) is some(extra) and extra.symbol != :end {
     fail Mistake {
       message: "a formula can have at most {max_symbols} symbols",
       offset: extra.offset,
     }
   }
 
+  Readings { searched: parse_tokens(found, []), shown: parse_tokens(found, ['f', 'g']) }
+}
+
+pub fn parse(text: Str) -> Formula { readings(text).shown }
+
+fn parse_tokens(found: [Token], function_letters: [Char]) -> Formula {
+  var parser = Parser { tokens: found, function_letters }
   whole = parser.list()
   if parser.next() is :close(_) { fail parser.mistake("this closes nothing") }
   if parser.next() != :end { fail parser.mistake("this symbol doesn't belong here") }
@@ -168,11 +188,14 @@ fn Parser.with_subscript(edit self, take name: Formula) -> Formula {
 fn Parser.primary(edit self) -> Formula {
   missing = @mistake("a number, a letter or ( is missing here")
   symbol = @next()
+  is_after_letter = @letter_end == @position
   @position += 1
   match symbol {
     :atom(:variable(letter)) => @variable(letter)
     :atom(:function(name)) => @call(name)
     :atom(atom) => :atom(atom)
+    :open(:parentheses) if is_after_letter =>
+      :wrapped(:after_letter, @enclosed(:close(:parentheses)))
     :open(wrapper) => :wrapped(wrapper, @enclosed(:close(wrapper)))
     :bar => :wrapped(:bars, @enclosed(:bar))
     :prefix(wrapper) => :wrapped(wrapper, @prefix_operand())
@@ -182,11 +205,13 @@ fn Parser.primary(edit self) -> Formula {
   }
 }
 
-// Before parentheses, f and g name functions. Any other letter multiplies.
 fn Parser.variable(edit self, letter: Char) -> Formula {
   var name = @with_subscript(:atom(:variable(letter)))
   while @eat(:suffix(:prime)) { name = :wrapped(:prime, name) }
-  if letter is 'f' | 'g' and @eat(:open(:parentheses)) {
+  if @is_in_name { return name }
+
+  @letter_end = @position
+  if @function_letters.has(letter) and @eat(:open(:parentheses)) {
     return :pair(:call, name, @enclosed(:close(:parentheses)))
   }
 
@@ -194,8 +219,10 @@ fn Parser.variable(edit self, letter: Char) -> Formula {
 }
 
 fn Parser.call(edit self, name: Str) -> Formula {
+  was_in_name = replace(edit @is_in_name, true)
   lowered = @with_subscript(:atom(:function(name)))
   head = @with_exponent(lowered)
+  @is_in_name = was_in_name
   if @next() is :open(_) { return :pair(:call, head, unwrapped(@primary())) }
   :pair(:call, head, @signed((edit parser) => parser.factors(is_bare_argument: true)))
 }
@@ -217,8 +244,10 @@ fn Parser.indexed_root(edit self) -> Formula {
 
 fn Parser.enclosed(edit self, closer: Symbol) -> Formula {
   was_in_bars = replace(edit @is_in_bars, closer == :bar)
+  was_in_name = replace(edit @is_in_name, false)
   inner = @list()
   @is_in_bars = was_in_bars
+  @is_in_name = was_in_name
   if @eat(closer) { return inner }
 
   spelling = match closer {

@@ -10,14 +10,14 @@ table pair_names(pairing: Pairing) -> [Str; 2] {
 }
 
 table inside_name(wrapper: Wrapper) -> Str {
-  :parentheses => "in parentheses"
-  :brackets    => "in brackets"
-  :bars        => "in the absolute value"
-  :square_root => "under the root"
-  :factorial   => "before the factorial"
-  :prime       => "before the prime"
-  :degrees     => "degrees"
-  :percent     => "percent"
+  :parentheses or :after_letter => "in parentheses"
+  :brackets                     => "in brackets"
+  :bars                         => "in the absolute value"
+  :square_root                  => "under the root"
+  :factorial                    => "before the factorial"
+  :prime                        => "before the prime"
+  :degrees                      => "degrees"
+  :percent                      => "percent"
 }
 
 table item_noun(level: Level) -> Str {
@@ -144,7 +144,8 @@ pub fn short_name(whole: Formula, focus: [Side], place: [Side]) -> Text {
   taken = steps(whole, place)
   step = taken.last_where(
     each => each.depth <= focus.size
-      or whole.at(place[..each.depth]) is not :signed(_, _) | :wrapped(:parentheses | :brackets, _)
+      or whole.at(place[..each.depth]) is not :signed(_, _)
+        | :wrapped(:parentheses | :after_letter | :brackets, _)
   ) else panic("the first step starts at the top")
   step.name(whole.at(place[..step.depth]))
 }

@@ -72,7 +72,8 @@ pub spec fn reads_exactly_as(row: [Mark], part: Formula, whole: Formula) -> Bool
       and reads_as(after, rest, whole)
     :wrapped(wrapper, inner) => row is [:wrapped(seen, inside)]
       and seen == wrapper
-      and (wrapper is :parentheses | :brackets | :bars | :square_root or is_closed(inside))
+      and (wrapper is :parentheses | :after_letter | :brackets | :bars | :square_root
+        or is_closed(inside))
       and reads_as(inside, inner, whole)
     :pair(pairing, first, second) => row is [:pair(seen, one, other)]
       and seen == pairing

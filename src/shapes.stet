@@ -1,5 +1,6 @@
 // Searches by structure. A shape is written in words, such as "fraction containing square root", or
 // as an example, such as "a^2 - ?".
+import unicode
 import ./formula { Atom, Formula, Link, Side }
 import ./notation
 import ./tokens { Mistake }
@@ -79,7 +80,7 @@ fn parse_example(words: [Str]) -> Formula {
     // A function's name alone, such as sin or sqrt, finds it with any argument.
     symbols = tokens.split(text).map(token => token.symbol)
     is_lone_name = symbols is [:atom(:function(_)) | :prefix(_) | :cube_root, :end]
-    notation.parse(if is_lone_name { "{text} ?" } else { text })
+    notation.readings(if is_lone_name { "{text} ?" } else { text }).searched
   } catch Mistake(mistake) {
     fail NotAShape { message: mistake.message }
   }
@@ -87,10 +88,11 @@ fn parse_example(words: [Str]) -> Formula {
 
 // A misspelled word would otherwise be a product of its letters, and quietly find nothing.
 fn is_stray_word(word: Str) -> Bool {
-  word.bytes.all(byte => byte.is_letter())
+  word.char_list().all(unicode.is_letter)
     and tokens.split(word).count(token => token.symbol is :atom(:variable(_))) > 3
 }
 
+// `part` has to be from a formula's `searched` reading, or its letters would make a difference.
 pub fn Shape.is_in(self, part: Formula) -> Bool {
   match self {
     :single(pattern) => pattern.describes(part) or @is_below(part)
@@ -124,7 +126,7 @@ fn Shape.is_in_a_piece(self, part: Formula) -> Bool {
 fn Pattern.describes(self, part: Formula) -> Bool {
   match self {
     :kind(kind) => is_of_kind(part, kind)
-    :example(example) => resembles(example, part, may_go_on: true)
+    :example(example) => resembles(example, part, may_go_on: true) or is_same_call(example, part)
   }
 }
 
@@ -143,8 +145,8 @@ fn is_of_kind(part: Formula, kind: Kind) -> Bool {
     :inequality => part is :chain(:less | :at_most | :greater | :at_least | :unequal, _, _)
     :absolute_value => part is :wrapped(:bars, _)
     :factorial => part is :wrapped(:factorial, _)
-    :parentheses => part is :wrapped(:parentheses | :brackets, _)
-    :function => part is :pair(:call, _, _)
+    :parentheses => part is :wrapped(:parentheses | :after_letter | :brackets, _)
+    :function => part is :pair(:call, _, _) | :wrapped(:after_letter, _)
     :trig =>
       ["sin", "cos", "tan", "sec", "csc", "cot"].any(stem => called_name(part).contains(stem))
     :logarithm => called_name(part) is "log" | "ln"
@@ -170,11 +172,17 @@ fn called_name(part: Formula) -> Str {
 }
 
 fn ungrouped(part: Formula) -> read Formula {
-  if part is :wrapped(:parentheses | :brackets, inner) { ungrouped(inner) } else { part }
+  if part is :wrapped(:parentheses | :after_letter | :brackets, inner) {
+    ungrouped(inner)
+  } else {
+    part
+  }
 }
 
 // With `may_go_on`, a chain may have more pieces after those that the example asks for.
 fn resembles(example: Formula, part: Formula, may_go_on: Bool = false) -> Bool {
+  if example is :wrapped(:after_letter, _) and not is_of_kind(part, :parentheses) { return false }
+
   found = ungrouped(part)
   match ungrouped(example) {
     :atom(:blank) => true
@@ -195,6 +203,25 @@ fn resembles(example: Formula, part: Formula, may_go_on: Bool = false) -> Bool {
         or (may_go_on and found.has_more_links() and resembles(others, rest.at([:first])))
     }
   }
+}
+
+// Lets f(x) find h(t)^2 and e^h(t), whose letter and parentheses aren't factors of one product.
+fn is_same_call(example: Formula, part: Formula) -> Bool {
+  :chain(:beside, name, argument) = ungrouped(example) else return false
+  :chain(:beside, before, after) = part else return false
+  argument is :wrapped(:after_letter, _)
+    and leading_argument(after) is some(found)
+    and resembles(argument, found)
+    and resembles(name, trailing_name(before))
+}
+
+fn leading_argument(part: Formula) -> read Formula? {
+  if part is :wrapped(:after_letter, _) { part } else { leading_argument(try part.child(:first)) }
+}
+
+fn trailing_name(part: Formula) -> read Formula {
+  if part is :atom(_) | :pair(:subscript, _, _) | :wrapped(:prime, _) { return part }
+  trailing_name(part.child(:second) else part.at([:first]))
 }
 
 fn is_same_operation(one: Link, other: Link) -> Bool {

@@ -1,6 +1,6 @@
 import ./helpers { sample_notation }
 
-fn finds(shape: Str, text: Str) -> Bool { parse(shape).is_in(notation.parse(text)) }
+fn finds(shape: Str, text: Str) -> Bool { parse(shape).is_in(notation.readings(text).searched) }
 
 test "containing goes by what's inside what" {
   shape = "A fraction containing a square root"
@@ -92,4 +92,37 @@ test "names and spacing never change what's found" (
   expect finds(words, text) == finds(words, respelled)
   expect finds(example, text) == finds(example, respelled)
   expect finds(text, respelled) and finds(respelled, "1 + sqrt({text})")
+}
+
+test "a letter before parentheses is found wherever it stands" {
+  text = each("$(t)", "$ (t)", "2$(t)y", "$(t)^2", "$(t)!", "e^$(t)", "sqrt $(t)", "ln 2$(t) y")
+    .replace("$", each("f", "k"))
+  expect finds("function", text) and finds("f(x)", text) and finds("a(?)", text)
+  expect not finds("f(x + 1)", text) and not finds("f'(x)", text)
+}
+
+test "a letter keeps its primes and its subscript" {
+  expect finds("function", each("y'(0)", "a_1(x + 1)")) and finds("f'(x)", "h'(t)^2")
+  expect not finds("f(x)", each("h'(t)", "h_1(t)"))
+}
+
+test "other parentheses don't make a function" {
+  text = each("2(x)", "pi(x)", "a*(x)", "a[x]", "(a)(x)", "sqrt(a)(x)", "e^(a)(x)", "a^2(x)", "mgh")
+  expect not finds("function", text)
+  expect not finds("f(x)", each("log_b(x)", "sin^n(x)"))
+}
+
+test "a typed letter before parentheses needs them to be there" {
+  expect not finds(each("f(x)", "a(?)", "a(bc)"), "mgh") and not finds("a(x)^2", "ax^2")
+  expect finds("a(b + 1)", each("x * (y + 1)", "x[y + 1]"))
+}
+
+test "a letter before parentheses is still a factor" {
+  text = each("a(t + 1)^2", "g(t + 1)^2")
+  expect finds(each("product", "parentheses with sum", "base with sum", "(x + 1)^2"), text)
+  expect finds("e^x", "e^t(t + 1)") and not finds("exponent with sum", "e^t(t + 1)")
+}
+
+test "a function contains what's between its parentheses" {
+  expect finds("function with root", "h(sqrt t)") and not finds("function with root", "h(t) sqrt t")
 }

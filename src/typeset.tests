@@ -30,3 +30,13 @@ test "no others are added" {
   expect shown("x = (-b +- sqrt(b^2 - 4ac))/(2a)") == `x={−b±√{b^{2}−4ac}}/{2a}`
   expect shown("x_1^2 + n!! - sin^2 x") == `x_{1}^{2}+n!!−sin^{2}(x)`
 }
+
+test "f and g are shown as functions, and other letters as factors" {
+  expect shown("g(t + 1)^2") == `(g(t+1))^{2}` and shown("a(t + 1)^2") == `a(t+1)^{2}`
+  expect shown("e^f(x)") == `e^{f(x)}` and shown("e^x(x)") == `e^{x}(x)`
+}
+
+test "a logarithm's base may be f or g" {
+  expect shown("log_g(x) + 1") == `log_{g}(x)+1`
+  expect shown("log_(f(x)^2)(y)") == `log_{(f(x))^{2}}(y)`
+}
