@@ -106,3 +106,8 @@ test "each form is loaded and found under any letter, in an exercise or in a sha
   expect search_result(renamed.replace("@", "?"), plain.replace("@", "y")) == expected
   expect search_result(plain.replace("@", "?"), renamed.replace("@", "y")) == expected
 }
+
+test "log10(x) is found as log_10(x) is" {
+  lines = "L: log10(x) + log2(8)\nU: log_10(x)\nT: log(10)(x)"
+  expect listed(each("log_10(x)", "log10(y)"), lines) == "L U"
+}

@@ -165,3 +165,19 @@ test "any keys work in any window" (choices: List<u8>, columns: u8, rows: u8) {
     expect app.size >= size or event is :key(:char('-'), _)
   }
 }
+
+// The rows of block letters for the whole formula.
+fn block_letters(text: Str) -> List<Text> { after("\r", text, size: 1, window: (160, 30))[1..28] }
+
+test "log10(x) is shown with its base" {
+  expect block_letters("L: log10(x) + log2(8)") == block_letters("L: log_10(x) + log_2(8)")
+}
+
+test "a number after log that may be a base is reported" {
+  rows = after("", "A: log10 x\nB: log 2(x + 1)\nC: log 2x\nD: log 100", window: (120, 24))
+  expect rows[0] == "2 lines couldn't be read. The rest are loaded."
+  expect rows[1].starts_with("> line 1,") and rows[1].contains("log_10(x)")
+  expect rows[2].starts_with("  line 2,") and rows[2].contains("log_2(x)")
+  expect block_letters("C: log 2x") == block_letters("C: log(2x)")
+  expect block_letters("D: log 100") == block_letters("D: log(100)")
+}
