@@ -114,3 +114,39 @@ test "arithmetic has the value that a calculator gives it" (keys: List<(u8, u8)>
 
   expect value(parse(text)) == total + term
 }
+
+// Each has a place for a product.
+const surroundings = ["@", "1 + 2@ = y", "y/(@)", "|@ |", "e^(@)", "sqrt(3 - @)"]
+
+type NumberRole = base | doubtful | argument | first_factor
+
+// What the number is in a text that has log, a gap, a number, another gap and the rest.
+table role_of_number(first_gap: Str, second_gap: Str, rest: Str) -> NumberRole {
+  "" | ""  | "(x + 1)" or "(x)^2"              => :base
+  _  | _   | "(x + 1)" or "(x)^2" or "[x]"     => :doubtful
+  "" | _   | "sin x" or "^2 x"                 => :doubtful
+  "" | " " | "x" or "pi" or "sqrt x"           => :doubtful
+  _  | _   | "x" or "pi" or "sqrt x" or "^2 x" => :first_factor
+  _  | _   | _                                 => :argument
+}
+
+test "a number after log is read as it was meant, or else refused with advice" {
+  (first_gap, second_gap, number) = (each("", " "), each("", " "), each("2", "10", "0.5"))
+  rest =
+    each("(x + 1)", "(x)^2", "[x]", "sin x", "^2 x", "x", "pi", "sqrt x", "", "+ x", "* x", "/x")
+  for around in surroundings {
+    text = around.replace("@", "log{first_gap}{number}{second_gap}{rest}")
+    meant = match role_of_number(first_gap, second_gap, rest) {
+      :base => "log_{number}{rest}"
+      :argument => "log({number}){rest}"
+      :first_factor => "log({number} {rest})"
+      :doubtful => {
+        message = "this can be read two ways: write it like log_{number}(x) or like log({number}x)"
+        expect readings(text) fails Mistake { message: (message), .. }
+        continue
+      }
+    }
+
+    expect readings(text) == readings(around.replace("@", meant))
+  }
+}
