@@ -13,6 +13,7 @@ There are none.
    my exercises or in a shape that I type, never change what it finds. That includes f and g. Only
    letters that make a fixed spelling, such as `pi`, are excepted.
 6. No exercise of mine goes missing without my being told.
+7. A logarithm's base is shown as I meant it, or the line is refused and I'm told.
 
 ## Other rules
 Reading a file:
@@ -26,6 +27,9 @@ Reading a file:
   function or parenthesis, as in `sin 2x cos x`.
 - What people write with two meanings is refused, with advice: `1/2x`, `n/2(a+b)`, `2 1/2`, `x2` and
   `n!=6`.
+- A number after `log` that may be a base is refused, with advice: `log10 x`, `log10 (x)`,
+  `log 2(x + 1)`, `log2[x]`, `log2|x|`, `log2sin x` and `log2^2(x)`. In `log 2x`, `log2x`, `log 100`
+  and `log2 + 1`, it belongs to the argument.
 - `+-` is ±, while `+ -` adds a negative. A comma always separates items, and is never part of a number.
 - A formula can have 2,000 symbols, which keeps the deepest one within the stack.
 

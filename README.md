@@ -39,6 +39,9 @@ The notation has `+ - +- * / ^ _ ! ' %`, the relations `= != < <= > >= ~`, comma
 `pi`, `inf`, `deg`, and common Greek letters such as `theta`. Symbols such as `√ × ÷ ± ≤ π ²` work
 too. NOTES.md says how doubtful cases are read.
 
+`log10(x)`, with no spaces, means `log_10(x)`, and so for any other number. `log10 x` and
+`log 2(x + 1)` can each be read two ways, so they're refused with advice.
+
 ## Typing a shape
 
     fraction containing a square root

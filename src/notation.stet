@@ -220,11 +220,44 @@ fn Parser.variable(edit self, letter: Char) -> Formula {
 
 fn Parser.call(edit self, name: Str) -> Formula {
   was_in_name = replace(edit @is_in_name, true)
-  lowered = @with_subscript(:atom(:function(name)))
+  function: Formula = :atom(:function(name))
+  lowered = if name == "log" { @with_base(function) } else { @with_subscript(function) }
   head = @with_exponent(lowered)
   @is_in_name = was_in_name
   if @next() is :open(_) { return :pair(:call, head, unwrapped(@primary())) }
   :pair(:call, head, @signed((edit parser) => parser.factors(is_bare_argument: true)))
+}
+
+// Calculators write log_10(x) as log10(x), with no spaces.
+fn Parser.with_base(edit self, take log: Formula) -> Formula {
+  :atom(number) = @next() else return @with_subscript(log)
+  if number is not :number(_) | :number_blank { return log }
+
+  touches_log = not @tokens[@position].is_after_space
+  after = @tokens[@position + 1]
+  if touches_log and after.symbol == :open(:parentheses) and not after.is_after_space {
+    @position += 1
+    return :pair(:subscript, log, :atom(number))
+  }
+
+  if after.symbol is :open(_) or (touches_log and @may_start_argument(@position + 1)) {
+    digits = number.spelling()
+    fail @mistake("this can be read two ways: write it like log_{digits}(x) or like log({digits}x)")
+  }
+
+  log
+}
+
+// Says whether log10 may have its argument here, as in log10 x and log10^2(x), but not in log10x.
+fn Parser.may_start_argument(self, position: Size) -> Bool {
+  token = @tokens[position]
+  match token.symbol {
+    :open(_) | :atom(:function(_)) => true
+    :bar => not @is_in_bars
+    :atom(_) | :prefix(_) | :cube_root | :any_root => token.is_after_space
+    :caret => @tokens[position + 1].symbol is :atom(_) and @may_start_argument(position + 2)
+    else => false
+  }
 }
 
 fn Parser.prefix_operand(edit self) -> Formula {

@@ -77,7 +77,7 @@ test "the deepest formulas are read, and a longer one is refused" {
 
 const spellings = [
   "x", "f", "2", "(", ")", "[", "]", "|", "+", "-", "*", "/", "^", "_", ",", "=", "!", "'", "sin",
-  "sqrt", "root", "÷",
+  "sqrt", "root", "÷", "log", "log2", "log2(",
 ]
 
 test "any symbols are read or refused, without a panic" (choices: List<u8>) {
@@ -149,4 +149,14 @@ test "a number after log is read as it was meant, or else refused with advice" {
 
     expect readings(text) == readings(around.replace("@", meant))
   }
+}
+
+test "a bar after log2 may open its argument, or close an absolute value" {
+  expect parse(each("log2|x|", "log2\u{a0}x", "log2²(x)")) fails Mistake { offset: 3, .. }
+  expect tree("|log2|") == "bars(call(log 2))" and tree("log 2|x|") == tree("log(2|x|)")
+}
+
+test "only log takes a base" {
+  expect tree("ln2(x)") == tree("ln(2)(x)") and tree("sin2 x") == tree("sin(2x)")
+  expect tree("log_2 3(x)") == tree("log_2(3)(x)")
 }

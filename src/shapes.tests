@@ -126,3 +126,5 @@ test "a letter before parentheses is still a factor" {
 test "a function contains what's between its parentheses" {
   expect finds("function with root", "h(sqrt t)") and not finds("function with root", "h(t) sqrt t")
 }
+
+expect finds("log#(?)", "log_2(x + 1)") and not finds("log#(?)", "log(2)(x)")

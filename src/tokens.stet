@@ -19,7 +19,7 @@ pub type Symbol =
   | end
 
 // `offset` counts the characters that come before.
-pub data Token { symbol: Symbol, offset: Size }
+pub data Token { symbol: Symbol, offset: Size, is_after_space: Bool = false }
 pub data Mistake { message: Text, offset: Size }
 
 const function_names =
@@ -133,6 +133,8 @@ fn raised_number(chars: [Char]) -> Text {
   digits
 }
 
+fn is_space(char: Char) -> Bool { char.is_space() or char == '\u{a0}' }
+
 // The last token is always `:end`.
 pub fn split(text: Str) -> List<Token> {
   chars = text.char_list()
@@ -140,10 +142,11 @@ pub fn split(text: Str) -> List<Token> {
   while offset < chars.size {
     rest = chars[offset..]
     exponent = raised_number(rest)
-    if rest[0].is_space() or rest[0] == '\u{a0}' {
+    is_after_space = offset > 0 and is_space(chars[offset - 1])
+    if is_space(rest[0]) {
       offset += 1
     } else if not exponent.is_empty() {
-      found.push(Token { symbol: :caret, offset })
+      found.push(Token { symbol: :caret, offset, is_after_space })
       found.push(Token { symbol: :atom(:number(exponent)), offset })
       offset += exponent.size
     } else if rest is ['!', '=', ..] and offset > 0 and not chars[offset - 1].is_space() {
@@ -154,7 +157,7 @@ pub fn split(text: Str) -> List<Token> {
     } else {
       (symbol, length) = first_symbol(rest)
         else fail Mistake { message: "'{rest[0]}' isn't a known symbol", offset }
-      found.push(Token { symbol, offset })
+      found.push(Token { symbol, offset, is_after_space })
       offset += length
     }
   }
