@@ -111,3 +111,9 @@ test "log10(x) is found as log_10(x) is" {
   lines = "L: log10(x) + log2(8)\nU: log_10(x)\nT: log(10)(x)"
   expect listed(each("log_10(x)", "log10(y)"), lines) == "L U"
 }
+
+test "what follows d/dx isn't in its denominator" {
+  lines = "A: d/dx (x^2 + 1)\nB: d/dx(x^2+1)\nC: d/(dx(x^2 + 1))"
+  expect listed("denominator containing sum", lines) == "C"
+  expect listed("d/dt (t^2 + 1)", lines) == "A B"
+}

@@ -166,8 +166,10 @@ test "any keys work in any window" (choices: List<u8>, columns: u8, rows: u8) {
   }
 }
 
-// The rows of block letters for the whole formula.
-fn block_letters(text: Str) -> List<Text> { after("\r", text, size: 1, window: (160, 30))[1..28] }
+// The rows of block letters, once the formula is open and these keys are typed.
+fn block_letters(text: Str, keys: Str = "") -> List<Text> {
+  after("\r{keys}", text, size: 1, window: (160, 30))[1..28]
+}
 
 test "log10(x) is shown with its base" {
   expect block_letters("L: log10(x) + log2(8)") == block_letters("L: log_10(x) + log_2(8)")
@@ -180,4 +182,17 @@ test "a number after log that may be a base is reported" {
   expect rows[2].starts_with("  line 2,") and rows[2].contains("log_2(x)")
   expect block_letters("C: log 2x") == block_letters("C: log(2x)")
   expect block_letters("D: log 100") == block_letters("D: log(100)")
+}
+
+test "D opens just the dx of a derivative" {
+  (text, below) = each(
+    ("d/dx (x^2 + 1)", "dx"),
+    ("d/dx(x^2+1)", "dx"),
+    ("d/dt sin t", "dt"),
+    ("d^2/dx^2 (x^3)", "dx^2"),
+    ("dy/dx = 2x", "dx"),
+    ("-b/2a", "2a"),
+    ("P(x)/Q(x)", "Q(x)"),
+  )
+  expect block_letters(text, keys: "d") == block_letters(below)
 }
