@@ -160,3 +160,42 @@ test "only log takes a base" {
   expect tree("ln2(x)") == tree("ln(2)(x)") and tree("sin2 x") == tree("sin(2x)")
   expect tree("log_2 3(x)") == tree("log_2(3)(x)")
 }
+
+const operands = [
+  "(x^2 + 1)", "[x]", "x", "3x^2", "sin x", "f(x)g(x)", "h(x)", "|x|", "sqrt x", "1/x",
+  "(x + 1)/(x - 1)", "sin(x)/x", "d/dy y",
+]
+
+test "a derivative is a fraction by itself, and what follows stands beside it" {
+  letter = each("x", "f", "d", "θ", "theta", "x_1")
+  order = each("", "^2", "²", "^12", "^n", "^g", "^(n + 1)")
+  (above, below) = ("d{order}", "d{letter}{order}")
+  meant = readings("({above})/({below})").shown
+  for slash in ["/", " / "] {
+    derivative = "{above}{slash}{below}"
+    expect parse(derivative) == meant
+    for operand in operands {
+      beside = readings(operand)
+
+      // A digit that touches the order would be part of it.
+      for gap in if operand[0].is_digit() { [" ", "  "] } else { [" ", ""] } {
+        found = readings("{derivative}{gap}{operand}")
+        expect found.shown == :chain(:beside, meant, beside.shown)
+        expect found.searched == :chain(:beside, meant, beside.searched)
+      }
+    }
+  }
+}
+
+test "a derivative stays whole, whatever is around it" {
+  around = each(surroundings)
+  before = each("", "y", "y^2 ", "sin y ", "(y)", "y/2 * ", "-")
+  found = tree(around.replace("@", " {before}d/dx (x + 1)"))
+  expect found.contains("beside(fraction(d beside(d x)) parentheses(plus(x 1)))")
+    and not found.contains("call(sin beside(")
+}
+
+test "a derivative isn't put under another bar without parentheses" {
+  text = each("1/r d/dr (r u)", "d/dx f(x) / d/dx g(x)", "a/-d/dx y", "1/sin x d^2/dx^2 y")
+  expect parse(text) fails Mistake { .. }
+}
