@@ -1,7 +1,9 @@
 # Notes
 
 ## Open questions
-There are none.
+- Should near misses of a derivative's spelling be refused when a factor follows, as in
+  `d^2/dx (x^3)`, `d/dx^2 (x^3)`, `d/(dx) (x^3)` and `dy/dx (x + 1)`? For now they're read like any
+  other slash, so that factor goes under the bar.
 
 ## Rules that must always hold
 1. Folding never changes what my formula means.
@@ -11,9 +13,10 @@ There are none.
    says where I am.
 5. A shape search goes by structure, whatever the spacing or the variables' names. Other letters, in
    my exercises or in a shape that I type, never change what it finds. That includes f and g. Only
-   letters that make a fixed spelling, such as `pi`, are excepted.
+   letters that make a fixed spelling, such as `pi` or `d/dx`, are excepted.
 6. No exercise of mine goes missing without my being told.
-7. A logarithm's base is shown as I meant it, or the line is refused and I'm told.
+7. A logarithm's base and a derivative are shown as I meant them, or the line is refused and I'm
+   told.
 
 ## Other rules
 Reading a file:
@@ -23,8 +26,11 @@ Reading a file:
 - Letters that spell no known name are single variables, so words belong in the title.
 - Factors that stand side by side bind tighter than a slash: `-b/2a` has 2a as its denominator.
   `÷` ranks with `*`, and is drawn as a fraction.
+- A derivative's spelling may have spaces, a subscript or a letter for its order, as in `d / dx_1`
+  and `d^n/dx^n`. A whole fraction can stand beside it, as in `d/dx 1/x`. `dd/dt` is read like `dy/dt`.
+- A derivative among the factors after a slash, as in `1/r d/dr (r u)`, is refused with advice.
 - Without parentheses, `^` and `sqrt` take one factor. A function takes the factors up to the next
-  function or parenthesis, as in `sin 2x cos x`.
+  function, parenthesis or derivative, as in `sin 2x cos x`.
 - What people write with two meanings is refused, with advice: `1/2x`, `n/2(a+b)`, `2 1/2`, `x2` and
   `n!=6`.
 - A number after `log` that may be a base is refused, with advice: `log10 x`, `log10 (x)`,
@@ -59,4 +65,5 @@ Searching:
 - A word with more than three variables in a row, Greek ones too, is refused as a misspelling.
 - A repeated letter needn't be the same variable, so `x + x` finds `a + b`.
 - The order of terms and factors is part of a shape, so `x^2 + 1` doesn't find `1 + x^2`.
+- The letters of `d/dx` count as variables, but the parentheses after it don't make a function.
 - A difference counts as a sum. `and` binds more loosely than `containing`.

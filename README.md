@@ -42,6 +42,10 @@ too. NOTES.md says how doubtful cases are read.
 `log10(x)`, with no spaces, means `log_10(x)`, and so for any other number. `log10 x` and
 `log 2(x + 1)` can each be read two ways, so they're refused with advice.
 
+`d/dx`, with any letter in place of x, is a fixed spelling, and so are `d^2/dx^2` and higher orders.
+It's a fraction by itself, and what follows stands beside it, as in `d/dx (x^2 + 1)`. After any other
+slash, factors that stand side by side all go under the bar, as in `-b/2a`, `dy/dx` and `P(x)/Q(x)`.
+
 ## Typing a shape
 
     fraction containing a square root

@@ -3,12 +3,14 @@
 // The teacher's parentheses are kept, even redundant ones, since they may be the point of an
 // exercise. Only a pair whose job is taken over by a bar, a root or a raised or lowered position
 // is dropped.
-import ./formula { Formula, Level, Link, Wrapper }
+import ./formula { Atom, Formula, Level, Link, Wrapper }
 import ./tokens { Mistake, Symbol, Token }
 
 // A formula can be as deep as it is long, and every walk over one recurses. This keeps them all
 // well within the stack.
 pub const max_symbols = 2000
+
+const letter_d: Atom = :variable('d')
 
 type Parser {
   tokens: [Token],
@@ -19,7 +21,7 @@ type Parser {
   letter_end: Size? = none,
   // A | after an operand closes an absolute value, and doesn't open one.
   is_in_bars: Bool = false,
-  // Parentheses after a letter aren't that letter's, as in log_b(x) and sin^n(x).
+  // Parentheses after a letter aren't that letter's, as in log_b(x), sin^n(x) and d/dx(y).
   is_in_name: Bool = false,
 }
 
@@ -129,6 +131,13 @@ fn Parser.quotient(edit self) -> Formula {
     doubt = @mistake("this can be read two ways: write it like (1/2)x or like 1/(2x)")
     below = @signed((edit parser) => parser.factors())
     if may_be_coefficient(part, below) { fail doubt }
+    if has_derivative(below) {
+      fail Mistake {
+        ..doubt,
+        message: "this can be read two ways: write it like (1/x) d/dx y or like 1/(x d/dx y)",
+      }
+    }
+
     part = fraction(part, below)
   }
 
@@ -149,20 +158,85 @@ fn starts_with_group(part: Formula) -> Bool {
   }
 }
 
-// An argument without parentheses ends at the next function or group, as in sin 2x cos x.
+// Among factors that stand side by side, only a derivative is a fraction without parentheses.
+fn has_derivative(factors: Formula) -> Bool {
+  match factors {
+    :signed(_, operand) => has_derivative(operand)
+    :chain(_, first, rest) => has_derivative(first) or has_derivative(rest)
+    else => factors is :pair(:fraction, _, _)
+  }
+}
+
+// An argument without parentheses ends at the next function, group or derivative, as in
+// sin 2x cos x.
 fn Parser.factors(edit self, is_bare_argument: Bool = false) -> Formula {
+  if @is_at_derivative() { return @derivative() }
+
   first = @factor()
-  link: Link = match @next() {
-    :atom(:number(_)) => fail @mistake("put +, * or ^ before this number")
-    :atom(:function(_)) | :open(_) if is_bare_argument => return first
+  if @is_at_derivative() {
+    // dd/dt is the derivative of d, as dy/dt is of y.
+    if first == :atom(letter_d) { return :chain(:beside, first, @factor()) }
+    if is_bare_argument { return first }
+  }
+
+  if @next() is :atom(:number(_)) { fail @mistake("put +, * or ^ before this number") }
+  if is_bare_argument and @next() is :atom(:function(_)) | :open(_) { return first }
+  link = @implied_link() else return first
+  :chain(link, first, @factors(is_bare_argument))
+}
+
+// Returns none unless another factor starts here.
+fn Parser.implied_link(self) -> Link? {
+  match @next() {
     :atom(_) | :open(_) | :prefix(_) => :beside
     :bar if not @is_in_bars => :beside
     // Without a dot, a root's index would look like an exponent of the factor before it.
     :cube_root | :any_root => :times
-    else => return first
+    else => none
+  }
+}
+
+// Looks for d/dx, with any letter for x, or for d^n/dx^n, with the same order twice.
+fn Parser.is_at_derivative(self) -> Bool {
+  if @next() != :atom(letter_d) { return false }
+
+  slash = @end_of_script(:caret, @position + 1)
+  middle = @tokens[slash..].first_items(3).map(token => token.symbol)
+  if middle is not [:slash, :atom(:variable('d')), :atom(:variable(_))] { return false }
+
+  name_end = @end_of_script(:underscore, slash + 3)
+  @symbols(@position + 1, slash) == @symbols(name_end, @end_of_script(:caret, name_end))
+}
+
+fn Parser.symbols(self, start: Size, end: Size) -> List<Symbol> {
+  @tokens[start..end].map(token => token.symbol)
+}
+
+// If `marker` is at `start`, skips it and the one symbol or group that it raises or lowers.
+fn Parser.end_of_script(self, marker: Symbol, start: Size) -> Size {
+  if @tokens[start].symbol != marker { return start }
+
+  var position = start + 1, depth = 0
+  while @tokens[position].symbol != :end {
+    if @tokens[position].symbol is :open(_) { depth += 1 }
+    if @tokens[position].symbol is :close(_) { depth -= 1 }
+    position += 1
+    if depth <= 0 { break }
   }
 
-  :chain(link, first, @factors(is_bare_argument))
+  position
+}
+
+// Reads d/dx and what stands beside it. That's a whole quotient, so that d/dx 1/x isn't (d/dx 1)/x.
+fn Parser.derivative(edit self) -> Formula {
+  was_in_name = replace(edit @is_in_name, true)
+  above = @factor()
+  @position += 2  // the slash and the d after it
+  operator = fraction(above, :chain(:beside, :atom(letter_d), @factor()))
+  @is_in_name = was_in_name
+
+  link = @implied_link() else return operator
+  :chain(link, operator, @quotient())
 }
 
 fn Parser.factor(edit self) -> Formula {

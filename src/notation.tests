@@ -77,7 +77,7 @@ test "the deepest formulas are read, and a longer one is refused" {
 
 const spellings = [
   "x", "f", "2", "(", ")", "[", "]", "|", "+", "-", "*", "/", "^", "_", ",", "=", "!", "'", "sin",
-  "sqrt", "root", "÷", "log", "log2", "log2(",
+  "sqrt", "root", "÷", "log", "log2", "log2(", "d", "d^", "/d", "d/dx",
 ]
 
 test "any symbols are read or refused, without a panic" (choices: List<u8>) {
@@ -198,4 +198,23 @@ test "a derivative stays whole, whatever is around it" {
 test "a derivative isn't put under another bar without parentheses" {
   text = each("1/r d/dr (r u)", "d/dx f(x) / d/dx g(x)", "a/-d/dx y", "1/sin x d^2/dx^2 y")
   expect parse(text) fails Mistake { .. }
+}
+
+test "any other slash takes the factors after it" {
+  (above, below) = each(
+    ("dy", "dx (x + 1)"),
+    ("d^2y", "dx^2"),
+    ("dd", "dt"),
+    ("dv_d", "dt"),
+    ("d", "2x y"),
+    ("d", "d pi y"),
+    ("a", "ax (y)"),
+    ("d^2", "dx^3 (y)"),
+    ("d", "dx^2 (y)"),
+  )
+  expect parse("{above}/{below}") == parse("({above})/({below})")
+}
+
+test "an unfinished derivative is refused" {
+  expect parse(each("d/", "d^", "d^(", "d/dx_", "d/dx^(", "d^2/dx^")) fails Mistake { .. }
 }

@@ -128,3 +128,5 @@ test "a function contains what's between its parentheses" {
 }
 
 expect finds("log#(?)", "log_2(x + 1)") and not finds("log#(?)", "log(2)(x)")
+
+expect not finds(each("function", "f(?)"), each("d/dx(x + 1)", "d/df(f + 1)", "d^n/dx^n(y)"))
