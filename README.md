@@ -80,7 +80,7 @@ letter directly before parentheses is the same shape whichever letter it is, f a
 
 ## What's only tested
 
-Reading plain notation, and telling exercises from headings and comments. Drawing the symbols as
-block letters of the chosen size. That folding finds a view that fits. Which key opens which part,
-that every piece can be reached, and the line that says where you are. Filters and shape searches,
-including that names and spacing make no difference.
+Reading plain notation, including bases and derivatives, and telling exercises from headings and
+comments. Drawing the symbols as block letters of the chosen size. That folding finds a view that
+fits. Which key opens which part, that every piece can be reached, and the line that says where you
+are. Filters and shape searches, including that names and spacing make no difference.

@@ -61,9 +61,14 @@ for name, formula, first_piece in [
     ("roots", "sqrt " * 1999 + "x", "> under the root"),
     ("fractions", "x" + "/x" * 999, "> numerator"),
     ("tower", "x" + "^x" * 999, "> base"),
+    ("letters", "h(" * 666 + "x" + ")" * 666, "factor 1 of 2"),
+    ("logarithms", "log2(" * 499 + "x" + ")" * 499, "> function"),
+    ("derivatives", "d/dx " * 499 + "x", "factor 1 of 500"),
+    ("orders", "d^(" * 499 + "x" + ")" * 499, "> base"),
 ]:
     run(name, f"Big: {formula}", [
         ("", "1 of 1"),
+        ("/" + "function with " * 6 + "f(?) with trig\r", "None"),
         ("/? containing variable\r", "1 of 1"),
         ("\r", "whole formula"),
         (DOWN, first_piece),
