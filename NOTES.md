@@ -1,9 +1,7 @@
 # Notes
 
 ## Open questions
-- Should near misses of a derivative's spelling be refused when a factor follows, as in
-  `d^2/dx (x^3)`, `d/dx^2 (x^3)`, `d/(dx) (x^3)` and `dy/dx (x + 1)`? For now they're read like any
-  other slash, so that factor goes under the bar.
+None.
 
 ## Rules that must always hold
 1. Folding never changes what my formula means.
@@ -15,8 +13,8 @@
    my exercises or in a shape that I type, never change what it finds. That includes f and g. Only
    letters that make a fixed spelling, such as `pi` or `d/dx`, are excepted.
 6. No exercise of mine goes missing without my being told.
-7. A logarithm's base and a derivative are shown as I meant them, or the line is refused and I'm
-   told.
+7. A logarithm's base, and a derivative in a fixed spelling such as `d/dx`, are shown as I meant
+   them, or the line is refused and I'm told.
 
 ## Other rules
 Reading a file:
@@ -28,6 +26,8 @@ Reading a file:
   `÷` ranks with `*`, and is drawn as a fraction.
 - A derivative's spelling may have spaces, a subscript or a letter for its order, as in `d / dx_1`
   and `d^n/dx^n`. A whole fraction can stand beside it, as in `d/dx 1/x`. `dd/dt` is read like `dy/dt`.
+- Near misses of that spelling, such as `d^2/dx (x^3)`, `d/(dx) (x^3)` and `dy/dx (x + 1)`, are read
+  like any other slash, so the factor that follows goes under the bar.
 - A derivative among the factors after a slash, as in `1/r d/dr (r u)`, is refused with advice.
 - Without parentheses, `^` and `sqrt` take one factor. A function takes the factors up to the next
   function, parenthesis or derivative, as in `sin 2x cos x`.

@@ -45,6 +45,7 @@ too. NOTES.md says how doubtful cases are read.
 `d/dx`, with any letter in place of x, is a fixed spelling, and so are `d^2/dx^2` and higher orders.
 It's a fraction by itself, and what follows stands beside it, as in `d/dx (x^2 + 1)`. After any other
 slash, factors that stand side by side all go under the bar, as in `-b/2a`, `dy/dx` and `P(x)/Q(x)`.
+So write the chain rule as `dy/du * du/dx`. Without the `*`, the second fraction is misread.
 
 ## Typing a shape
 

@@ -215,6 +215,10 @@ test "any other slash takes the factors after it" {
   expect parse("{above}/{below}") == parse("({above})/({below})")
 }
 
+test "with its *, the chain rule is a product of two fractions" {
+  expect parse("dy/du * du/dx") == :chain(:times, parse("dy/du"), parse("du/dx"))
+}
+
 test "an unfinished derivative is refused" {
   expect parse(each("d/", "d^", "d^(", "d/dx_", "d/dx^(", "d^2/dx^")) fails Mistake { .. }
 }
