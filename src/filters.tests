@@ -117,3 +117,32 @@ test "what follows d/dx isn't in its denominator" {
   expect listed("denominator containing sum", lines) == "C"
   expect listed("d/dt (t^2 + 1)", lines) == "A B"
 }
+
+test "a name finds the samples that give its function a base or a power" {
+  expect titles(Filter {}.with_shape("log")) == ["Combine logs"]
+  expect titles(Filter {}.with_shape("sin")) == ["Identity", "Half angle"]
+  expect titles(Filter {}.with_shape("cos")) == ["Identity", "Law of cosines", "Half angle"]
+}
+
+test "log finds any base, unless it's typed with an argument" {
+  lines = "A: log_2(x + 3) = 4\nB: log10(x/4)\nC: log x\nD: ln x"
+  expect listed("log", lines) == "A B C"
+  expect listed("log containing fraction", lines) == "B"
+  expect listed("equation containing log", lines) == "A"
+  expect listed("log(x)", lines) == "C" and listed("log(?)", lines) == "C"
+  expect listed("logarithm", lines) == "A B C D"
+}
+
+const sines = """
+  E: sin^2 x + cos^2 x = 1
+  F: sin(x)^2 + cos(x)^2 = 1
+  G: sin 2x
+  H: sinh x + arcsin x
+  I: sin^-1(x/2)
+  """
+
+test "sin finds any power, and no other function" {
+  expect listed(each("sin", "sine"), sines) == "E F G I"
+  expect listed("sin and cos", sines) == "E F"
+  expect listed("sin containing fraction", sines) == "I"
+}
