@@ -146,3 +146,88 @@ test "sin finds any power, and no other function" {
   expect listed("sin and cos", sines) == "E F"
   expect listed("sin containing fraction", sines) == "I"
 }
+
+// Each row has the names of one function.
+const named_functions = """
+  sin sine
+  cos cosine
+  tan tangent
+  csc cosec
+  sec
+  cot
+  sinh
+  cosh
+  tanh
+  arcsin
+  arccos
+  arctan
+  log
+  ln
+  exp
+  min
+  max
+  gcd
+  lcm
+  sqrt √
+  cbrt ∛
+  abs
+  """
+
+// The ways to write a use of a function, with @ for its argument.
+fn uses_of(name: Str) -> List<Text> {
+  forms = match name {
+    "sqrt" | "√" => "$(@) $(@)^2 root(2,@)"
+    "cbrt" | "∛" => "$(@) $(@)^2 root(3,@)"
+    "abs" => "$(@) $(@)^2 |(@)|"
+    "sine" | "cosine" | "tangent" => ""
+    else => "$(@) $[@] $2(@) $(@)^2 $^2(@) $²(@) $^-1(@) $^n(@) $_2(@) $_b^(n+1)(@)"
+  }
+
+  // Only after log does a number give a base.
+  forms.words()
+    .filter(form => name == "log" or form != "$2(@)")
+    .map(form => form.replace("$", name))
+}
+
+test "each name finds every use of its function, and of no other" {
+  rows = named_functions.lines()
+  var lines = "", expected = List.filled(rows.size, List<Text>())
+  for position, row in rows {
+    for use in row.words().list().flat_map(name => uses_of(name)) {
+      for text in [use.replace("@", "x"), "1 + e^({use.replace("@", "y/2")})"] {
+        lines.add("{text}\n")
+        expected[position].push(text)
+      }
+    }
+  }
+
+  loaded = exercises.read(lines).exercises
+  for position, row in rows {
+    for name in row.words() {
+      found = Filter {}.with_shape(name).apply(loaded).map(each => loaded[each].title)
+      expect found == expected[position]
+    }
+  }
+}
+
+test "names find functions inside each other, with 'containing' and 'and'" (calls: List<(u8, u8)>) {
+  rows = named_functions.lines()
+  var text = "@", outermost_first = List<Str>()
+  for (row_choice, use_choice) in calls.first_items(4) {
+    name = rows[row_choice % rows.size].cut(' ').0
+    uses = uses_of(name)
+    text = text.replace("@", "1 + {uses[use_choice % uses.size]}")
+    outermost_first.push(name)
+  }
+
+  line = "A: {text.replace("@", "x")}"
+  for outer in outermost_first + ["log", "sin"] {
+    for inner in outermost_first + ["ln", "cos"] {
+      depth = outermost_first.find(outer)
+      has_both = depth is not none and outermost_first.has(inner)
+      is_inside = depth is some(at) and outermost_first[at + 1..].has(inner)
+      expect (listed("{outer} and {inner}", line) == "A") == has_both
+      expect (listed("{outer} containing {inner}", line) == "A") == is_inside
+    }
+  }
+}
