@@ -15,6 +15,7 @@ None.
 6. No exercise of mine goes missing without my being told.
 7. A logarithm's base, and a derivative in a fixed spelling such as `d/dx`, are shown as I meant
    them, or the line is refused and I'm told.
+8. A function's name finds every exercise of mine that uses that function, and no other.
 
 ## Other rules
 Reading a file:
@@ -62,6 +63,8 @@ Searching:
   stands for all the rest.
 - A letter before parentheses may have primes or a subscript, as in `y'(0)`. After such a letter,
   `function containing` looks only between the parentheses.
+- As names alone, `csc` and `cosec` find each other, and `sqrt` finds `root(2, x)`. A name doesn't
+  find a power that has the same value, so `sqrt` doesn't find `x^(1/2)`, nor `exp` `e^x`.
 - A word with more than three variables in a row, Greek ones too, is refused as a misspelling.
 - A repeated letter needn't be the same variable, so `x + x` finds `a + b`.
 - The order of terms and factors is part of a shape, so `x^2 + 1` doesn't find `1 + x^2`.

@@ -58,7 +58,12 @@ So write the chain rule as `dy/du * du/dx`. Without the `*`, the second fraction
 In an example, a letter stands for any variable, `#` for any number and `?` for any part. The words
 are fraction, numerator, denominator, root, square root, power, square, cube, base, exponent, sum,
 difference, product, equation, inequality, absolute value, factorial, parentheses, function, trig,
-logarithm, subscript, variable and number. A function's name, such as `sin`, works too.
+logarithm, subscript, variable and number.
+
+A function's name alone, such as `log`, `sin` or `sqrt`, works too, and so do sine, cosine and
+tangent. It finds that function with any base, power or argument, and no other function: `sin`
+doesn't find sinh or arcsin, and `log` doesn't find ln. In an example with an argument the base
+counts, so `log(x)` doesn't find `log_2(x)`.
 
 Plain notation can't tell the function in `h(t)` from the product in `a(x + 1)`. So for a search, a
 letter directly before parentheses is the same shape whichever letter it is, f and g included.

@@ -32,8 +32,8 @@ pub type Kind =
   | variable
   | number
 
-// A pattern describes one part of a formula.
-pub type Pattern = kind(Kind) | example(Formula)
+// A pattern describes one part of a formula. `call` is any call of the function with that name.
+pub type Pattern = kind(Kind) | call(Text) | example(Formula)
 pub type Shape = single(Pattern) | containing(Pattern, Shape) | both(Shape, Shape)
 
 pub type NotAShape { pub message: Text }
@@ -63,8 +63,20 @@ fn parse_pattern(words: [Str]) -> Pattern {
   joined = name.join("_")
   singular = joined.trim_suffix("s")
   if (Kind.from_name(joined) else Kind.from_name(singular)) is some(kind) { return :kind(kind) }
-  if singular is "sine" | "cosine" | "tangent" { return :example(parse_example([singular[..3]])) }
-  :example(parse_example(words))
+  if singular is "sine" | "cosine" | "tangent" { return :call(singular[..3]) }
+  function_named(words.join(" ")) else :example(parse_example(words))
+}
+
+// A function's name alone, such as log or sqrt, finds it with any base, power or argument.
+fn function_named(name: Str) -> Pattern? {
+  found = tokens.split(name) catch _ { return none }
+  match found.map(token => token.symbol) {
+    [:atom(:function(spelling)), :end] => :call(spelling)
+    [:prefix(:square_root), :end] => :kind(:square_root)
+    [:prefix(:bars), :end] => :kind(:absolute_value)
+    [:cube_root, :end] => :example(:pair(:root, :atom(:number("3")), :atom(:blank)))
+    else => none
+  }
 }
 
 fn parse_example(words: [Str]) -> Formula {
@@ -77,10 +89,7 @@ fn parse_example(words: [Str]) -> Formula {
       }
     }
 
-    // A function's name alone, such as sin or sqrt, finds it with any argument.
-    symbols = tokens.split(text).map(token => token.symbol)
-    is_lone_name = symbols is [:atom(:function(_)) | :prefix(_) | :cube_root, :end]
-    notation.readings(if is_lone_name { "{text} ?" } else { text }).searched
+    notation.readings(text).searched
   } catch Mistake(mistake) {
     fail NotAShape { message: mistake.message }
   }
@@ -104,7 +113,7 @@ pub fn Shape.is_in(self, part: Formula) -> Bool {
         inner.is_in(inside) or @is_in(outside)
       (:kind(:denominator | :exponent | :subscript), :pair(_, outside, inside)) =>
         inner.is_in(inside) or @is_in(outside)
-      (:kind(_), _) => inner.is_in_a_piece(part)
+      (:kind(_) | :call(_), _) => inner.is_in_a_piece(part)
       (:example(_), _) => inner.is_in_a_piece(ungrouped(part))
     }
   }
@@ -126,6 +135,7 @@ fn Shape.is_in_a_piece(self, part: Formula) -> Bool {
 fn Pattern.describes(self, part: Formula) -> Bool {
   match self {
     :kind(kind) => is_of_kind(part, kind)
+    :call(name) => is_same_function(name, called_name(part))
     :example(example) => resembles(example, part, may_go_on: true) or is_same_call(example, part)
   }
 }
@@ -169,6 +179,10 @@ fn called_name(part: Formula) -> Str {
   var head: read Formula = function
   while head is :pair(_, base, _) { head = base }
   if head is :atom(:function(name)) { name } else { "" }
+}
+
+fn is_same_function(one: Str, other: Str) -> Bool {
+  one == other or (one is "csc" | "cosec" and other is "csc" | "cosec")
 }
 
 fn ungrouped(part: Formula) -> read Formula {
