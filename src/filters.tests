@@ -231,3 +231,16 @@ test "names find functions inside each other, with 'containing' and 'and'" (call
     }
   }
 }
+
+test "sin^2 x is found as a power of sin x" {
+  expect titles(Filter {}.with_shape("power containing trig")) == ["Identity"]
+  expect titles(Filter {}.with_shape("?^2 + ?^2")).has("Identity")
+
+  shape = each("?^2 + ?^2", "square containing trig", "sin^2 x", "sin(x)^2", "sin x")
+  expect listed(shape, sines) == "E F"
+}
+
+test "a function's power needs no parentheses, and may be an inverse" {
+  expect listed("parentheses", sines) == ""
+  expect listed(each("sin(?)^-1", "sin^-1 ?"), sines) == "I"
+}

@@ -3,6 +3,7 @@ import ./exercises
 import ./folding
 import ./helpers
 import ./picture { LetterSize, Room }
+import ./typeset
 
 const up = "\x1b[A"
 const down = "\x1b[B"
@@ -195,4 +196,15 @@ test "D opens just the dx of a derivative" {
     ("P(x)/Q(x)", "Q(x)"),
   )
   expect block_letters(text, keys: "d") == block_letters(below)
+}
+
+test "a function's power is drawn and opened where she wrote it" {
+  text = "E: sin^2 x + cos^2 x = 1"
+  expect block_letters(text) != block_letters("F: sin(x)^2 + cos(x)^2 = 1")
+  expect block_letters(text, keys: "e") == block_letters("2")
+  expect after("\re", text, window: (160, 30))[0]
+    == "E > left side > term 1 of 2 > function > exponent"
+
+  shown = exercises.read(text).exercises[0].formula
+  expect helpers.written(typeset.marks(shown, [], [])) == `sin^{2}(x)+cos^{2}(x)=1`
 }
