@@ -244,3 +244,64 @@ test "a function's power needs no parentheses, and may be an inverse" {
   expect listed("parentheses", sines) == ""
   expect listed(each("sin(?)^-1", "sin^-1 ?"), sines) == "I"
 }
+
+// Each @ takes a function with a power.
+const power_places = "@ @+@=1 @-@ -@ 2@ @·@ @@ @(y) @(y+1) @[y] @/@ 1/@(y) e^@ e^@(y) √@ ln@ ln@(y) (@)^2 |@+1| h(@) d/dx@ log_(@)(y)"
+const powers = "2 3 -1 0.5 n f -n n_1 n' pi (n) (n+1) (1/2) 2^k"
+const powered_functions = "sin cos arctan ln log log_2 log_b"
+const bare_arguments: List<Text> = ["x", "2x", "f", "x_1", "x^2", "pi"]
+
+// Returns the spelling sin(x)^2, and then those with the power on the name.
+fn power_spellings(function: Str, power: Str, argument: Str) -> List<Text> {
+  enclosed: List<Text> = ["{function}({argument})^{power}", "{function}^{power}({argument})"]
+  if not bare_arguments.has(argument) { return enclosed }
+  enclosed + [Text("{function}^{power} {argument}")]
+}
+
+test "where a function's power is written never changes what's found" (
+  argument_choice: u8,
+  calls: List<(u8, u8, u8, u8)>,
+  outer: shapes.Kind,
+) {
+  places = power_places.words().list()
+  (functions, exponents) = (powered_functions.words().list(), powers.words().list())
+  var usual: Text = bare_arguments[argument_choice % bare_arguments.size]
+  var respelled = usual
+  for (place_choice, function_choice, power_choice, spelling_choice) in calls.first_items(3) {
+    place = places[place_choice % places.size]
+    function = functions[function_choice % functions.size]
+    power = exponents[power_choice % exponents.size]
+    spellings = power_spellings(function, power, respelled)
+    usual = place.replace("@", " {power_spellings(function, power, usual)[0]} ")
+    respelled = place.replace("@", " {spellings[spelling_choice % spellings.size]} ")
+  }
+
+  lines = "A: {usual}\nB: {respelled}"
+  expect listed(usual, lines) == "A B" and listed(respelled, lines) == "A B"
+  for inner in shapes.Kind.all {
+    for words in [inner.name, "{outer.name} with {inner.name}", "sin with {inner.name}"] {
+      expect listed(words, lines) is "A B" | ""
+    }
+  }
+}
+
+test "each spelling of each power is one shape, wherever it stands" {
+  place = each(power_places.words().list())
+  for power in powers.words() {
+    texts = power_spellings("sin", power, "x").map(text => place.replace("@", " {text} "))
+    lines = "A: {texts[0]}\nB: {texts[1]}\nC: {texts[2]}"
+    for shape in texts + [Text("power with sin"), "base with trig", "(sin ?)^?"] {
+      expect listed(shape, lines) == "A B C"
+    }
+
+    // The x of sin^2 x (y) stands before parentheses, and so does the n of sin(x)^n (y).
+    for shape in ["f(?)", "f'(?)", "function with sum", "sin with number", "parentheses"] {
+      expect listed(shape, lines) is "A B C" | ""
+    }
+
+    without_parentheses = "D: {texts[0].replace("(y)", " y")}"
+    expect texts.all(
+      shape => listed(shape, without_parentheses) == listed(texts[0], without_parentheses)
+    )
+  }
+}
