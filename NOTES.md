@@ -1,7 +1,8 @@
 # Notes
 
 ## Open questions
-None.
+- Should `f(x)` find `sin^2 f(x)`? For now it doesn't. By rule 5 that's the same shape as
+  `sin^2 x (y)`, and so by rule 9 as `sin(x)^2 (y)`, which has no letter before parentheses.
 
 ## Rules that must always hold
 1. Folding never changes what my formula means.
@@ -16,6 +17,8 @@ None.
 7. A logarithm's base, and a derivative in a fixed spelling such as `d/dx`, are shown as I meant
    them, or the line is refused and I'm told.
 8. A function's name finds every exercise of mine that uses that function, and no other.
+9. Whether I write `sin^2 x` or `sin(x)^2`, in an exercise or in a shape, never changes what a search
+   finds.
 
 ## Other rules
 Reading a file:
@@ -65,6 +68,7 @@ Searching:
   `function containing` looks only between the parentheses.
 - As names alone, `csc` and `cosec` find each other, and `sqrt` finds `root(2, x)`. A name doesn't
   find a power that has the same value, so `sqrt` doesn't find `x^(1/2)`, nor `exp` `e^x`.
+- A function contains its base, but not its power, so `sin containing number` doesn't find `sin^2 x`.
 - A word with more than three variables in a row, Greek ones too, is refused as a misspelling.
 - A repeated letter needn't be the same variable, so `x + x` finds `a + b`.
 - The order of terms and factors is part of a shape, so `x^2 + 1` doesn't find `1 + x^2`.

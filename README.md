@@ -65,6 +65,10 @@ tangent. It finds that function with any base, power or argument, and no other f
 doesn't find sinh or arcsin, and `log` doesn't find ln. In an example with an argument the base
 counts, so `log(x)` doesn't find `log_2(x)`.
 
+For a search, a named function with a power, as in `sin^2 x`, is the same shape as `sin(x)^2`, both
+in exercises and in what you type. That goes for every power, so a search doesn't tell the inverse
+in `sin^-1 x` from a power.
+
 Plain notation can't tell the function in `h(t)` from the product in `a(x + 1)`. So for a search, a
 letter directly before parentheses is the same shape whichever letter it is, f and g included.
 - `function` finds the named functions, such as sin and log, and any letter directly before
@@ -73,6 +77,8 @@ letter directly before parentheses is the same shape whichever letter it is, f a
 - Otherwise the letter is searched as a factor. `?^2 - ?^2` doesn't find `f(x)^2 - g(x)^2`, and
   `exponent containing function` doesn't find `e^f(x)`, unless the exercises say `(f(x))^2` and
   `e^(f(x))`.
+- `sin^2 x (y + 1)` is searched as `sin(x)^2 (y + 1)`, where no letter stands before parentheses. So
+  `f(x)` doesn't find `sin^2 f(x)` either, unless the exercise says `sin^2(f(x))`.
 
 ## What's proved
 

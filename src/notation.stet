@@ -14,10 +14,10 @@ const letter_d: Atom = :variable('d')
 
 type Parser {
   tokens: [Token],
-  // Before parentheses, these letters name functions. Any other letter multiplies.
-  function_letters: [Char],
+  // Which of the two Readings this makes.
+  is_for_search: Bool,
   position: Size = 0,
-  // The position after the latest letter, with its subscript and primes.
+  // Parentheses that open here are searched as a letter's, which may have a subscript and primes.
   letter_end: Size? = none,
   // A | after an operand closes an absolute value, and doesn't open one.
   is_in_bars: Bool = false,
@@ -25,7 +25,8 @@ type Parser {
   is_in_name: Bool = false,
 }
 
-// f and g are shown as functions, but for a search no letter differs from another.
+// f and g are shown as functions, but for a search no letter differs from another. And sin^2 x is
+// shown as it's written, but searched as sin(x)^2.
 pub data Readings { shown: Formula, searched: Formula }
 
 pub fn readings(text: Str) -> Readings {
@@ -37,13 +38,16 @@ pub fn readings(text: Str) -> Readings {
     }
   }
 
-  Readings { searched: parse_tokens(found, []), shown: parse_tokens(found, ['f', 'g']) }
+  Readings {
+    searched: parse_tokens(found, is_for_search: true),
+    shown: parse_tokens(found, is_for_search: false),
+  }
 }
 
 pub fn parse(text: Str) -> Formula { readings(text).shown }
 
-fn parse_tokens(found: [Token], function_letters: [Char]) -> Formula {
-  var parser = Parser { tokens: found, function_letters }
+fn parse_tokens(found: [Token], is_for_search: Bool) -> Formula {
+  var parser = Parser { tokens: found, is_for_search }
   whole = parser.list()
   if parser.next() is :close(_) { fail parser.mistake("this closes nothing") }
   if parser.next() != :end { fail parser.mistake("this symbol doesn't belong here") }
@@ -234,6 +238,7 @@ fn Parser.derivative(edit self) -> Formula {
   @position += 2  // the slash and the d after it
   operator = fraction(above, :chain(:beside, :atom(letter_d), @factor()))
   @is_in_name = was_in_name
+  @letter_end = none
 
   link = @implied_link() else return operator
   :chain(link, operator, @quotient())
@@ -282,10 +287,10 @@ fn Parser.primary(edit self) -> Formula {
 fn Parser.variable(edit self, letter: Char) -> Formula {
   var name = @with_subscript(:atom(:variable(letter)))
   while @eat(:suffix(:prime)) { name = :wrapped(:prime, name) }
-  if @is_in_name { return name }
-
   @letter_end = @position
-  if @function_letters.has(letter) and @eat(:open(:parentheses)) {
+  if @is_in_name or @is_for_search { return name }
+
+  if letter is 'f' | 'g' and @eat(:open(:parentheses)) {
     return :pair(:call, name, @enclosed(:close(:parentheses)))
   }
 
@@ -298,8 +303,22 @@ fn Parser.call(edit self, name: Str) -> Formula {
   lowered = if name == "log" { @with_base(function) } else { @with_subscript(function) }
   head = @with_exponent(lowered)
   @is_in_name = was_in_name
-  if @next() is :open(_) { return :pair(:call, head, unwrapped(@primary())) }
-  :pair(:call, head, @signed((edit parser) => parser.factors(is_bare_argument: true)))
+  head_ends_in_letter = @letter_end == @position
+  @letter_end = none
+
+  argument = @argument()
+  if @is_for_search and head is :pair(:power, base, exponent) {
+    // Whatever comes next stands after the exponent, as it does in sin(x)^n.
+    @letter_end = if head_ends_in_letter { @position } else { none }
+    return :pair(:power, :pair(:call, base, argument), exponent)
+  }
+
+  :pair(:call, head, argument)
+}
+
+fn Parser.argument(edit self) -> Formula {
+  if @next() is :open(_) { return unwrapped(@primary()) }
+  @signed((edit parser) => parser.factors(is_bare_argument: true))
 }
 
 // Calculators write log_10(x) as log10(x), with no spaces.

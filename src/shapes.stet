@@ -173,7 +173,7 @@ fn has_subtracted_term(terms: Formula) -> Bool {
   }
 }
 
-// Returns "" unless the part calls a named function, as sin^2(x) and log_2(x) do.
+// Returns "" unless the part calls a named function, as sin(x) and log_2(x) do.
 fn called_name(part: Formula) -> Str {
   :pair(:call, function, _) = part else return ""
   var head: read Formula = function
