@@ -305,3 +305,16 @@ test "each spelling of each power is one shape, wherever it stands" {
     )
   }
 }
+
+test "a capital doesn't turn a function's name into letters" {
+  lines = "C: log x\nR: sqrt(x)\nJ: x y z"
+  expect listed(each("Log", "LOG"), lines) == "C"
+  expect listed("Sqrt", lines) == "R"
+  expect listed("a b c", lines) == "J"
+}
+
+test "in an exercise or a longer example, a name with a capital is still letters" {
+  lines = "C: log x\nL: Log(x)\nJ: x y z"
+  expect listed("log", lines) == "C" and listed("Log(x)", lines) == "L"
+  expect listed("L o g", lines) == "L J" and listed("Log x", lines) == "L"
+}
