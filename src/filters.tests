@@ -318,3 +318,27 @@ test "in an exercise or a longer example, a name with a capital is still letters
   expect listed("log", lines) == "C" and listed("Log(x)", lines) == "L"
   expect listed("L o g", lines) == "L J" and listed("Log x", lines) == "L"
 }
+
+// Each bit of `capitals` stands for one letter.
+fn capitalized(word: Str, capitals: u8) -> Text {
+  var text = ""
+  for position, char in word.char_list() {
+    letter = "{char}"
+    text.add(if (capitals >> (position % 8)) & 1 == 1 { letter.upper_ascii() } else { letter })
+  }
+
+  text
+}
+
+test "any word or name is the same shape with any capitals, or after an article" (capitals: u8) {
+  kinds = shapes.Kind.all.map(kind => kind.name.replace("_", " "))
+  for word in kinds + named_functions.words().map(name => Text(name)) {
+    for around in ["@", "@ containing x", "fraction with @", "@ and @"] {
+      meant = shapes.parse(around.replace("@", word))
+      for article in ["", "a ", "The "] {
+        typed = "{article}{capitalized(word, capitals)}"
+        expect shapes.parse(around.replace("@", typed)) == meant
+      }
+    }
+  }
+}
