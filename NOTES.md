@@ -12,7 +12,8 @@
    says where I am.
 5. A shape search goes by structure, whatever the spacing or the variables' names. Other letters, in
    my exercises or in a shape that I type, never change what it finds. That includes f and g. Only
-   letters that make a fixed spelling, such as `pi` or `d/dx`, are excepted.
+   letters that make a fixed spelling are excepted, such as `pi`, `d/dx`, or a function's name that
+   I type alone with any capitals.
 6. No exercise of mine goes missing without my being told.
 7. A logarithm's base, and a derivative in a fixed spelling such as `d/dx`, are shown as I meant
    them, or the line is refused and I'm told.
@@ -66,6 +67,7 @@ Searching:
   stands for all the rest.
 - A letter before parentheses may have primes or a subscript, as in `y'(0)`. After such a letter,
   `function containing` looks only between the parentheses.
+- A word or a function's name may follow a, an or the. A name has no plural, so `logs` is `log s`.
 - As names alone, `csc` and `cosec` find each other, and `sqrt` finds `root(2, x)`. A name doesn't
   find a power that has the same value, so `sqrt` doesn't find `x^(1/2)`, nor `exp` `e^x`.
 - A function contains its base, but not its power, so `sin containing number` doesn't find `sin^2 x`.

@@ -65,6 +65,9 @@ tangent. It finds that function with any base, power or argument, and no other f
 doesn't find sinh or arcsin, and `log` doesn't find ln. In an example with an argument the base
 counts, so `log(x)` doesn't find `log_2(x)`.
 
+The words, and a name alone, may have any capitals, as in `Log` or `SQRT`. In an exercise or a longer
+example, a name has to be in small letters, since `Log x` is a product of four letters.
+
 For a search, a named function with a power, as in `sin^2 x`, is the same shape as `sin(x)^2`, both
 in exercises and in what you type. That goes for every power, so a search doesn't tell the inverse
 in `sin^-1 x` from a power.

@@ -64,7 +64,7 @@ fn parse_pattern(words: [Str]) -> Pattern {
   singular = joined.trim_suffix("s")
   if (Kind.from_name(joined) else Kind.from_name(singular)) is some(kind) { return :kind(kind) }
   if singular is "sine" | "cosine" | "tangent" { return :call(singular[..3]) }
-  function_named(words.join(" ")) else :example(parse_example(words))
+  function_named(joined) else :example(parse_example(words))
 }
 
 // A function's name alone, such as log or sqrt, finds it with any base, power or argument.
