@@ -63,12 +63,16 @@ for name, formula, first_piece in [
     ("tower", "x" + "^x" * 999, "> base"),
     ("letters", "h(" * 666 + "x" + ")" * 666, "factor 1 of 2"),
     ("logarithms", "log2(" * 499 + "x" + ")" * 499, "> function"),
+    ("powers", "sin^2 " * 666 + "x", "> function"),
+    ("raised powers", "sin^(" * 399 + "x" + ")x" * 399, "> function"),
     ("derivatives", "d/dx " * 499 + "x", "factor 1 of 500"),
     ("orders", "d^(" * 499 + "x" + ")" * 499, "> base"),
 ]:
     run(name, f"Big: {formula}", [
         ("", "1 of 1"),
         ("/" + "function with " * 6 + "f(?) with trig\r", "None"),
+        ("/? containing variable\r", "1 of 1"),
+        ("/" + "Sin with " * 6 + "Log with cos^2 ?\r", "None"),
         ("/? containing variable\r", "1 of 1"),
         ("\r", "whole formula"),
         (DOWN, first_piece),
@@ -77,6 +81,8 @@ for name, formula, first_piece in [
 lines = (f"# Week {n // 100}\nNo. {n}: x = (-b + sqrt(b^2 - {n}c))/(2a)\n" for n in range(50_000))
 run("many", "".join(lines), [
     ("", "1 of 50000"),
+    ("/Log\r", "None"),
+    ("/Sqrt\r", "1 of 50000"),
     ("s", "fraction containing square root (50000)"),
     ("\rt", "Week 0 (100)"),
     (f"{END}\r\r{RIGHT}n", "No. 49901 > right side > numerator"),
