@@ -98,4 +98,5 @@ letter directly before parentheses is the same shape whichever letter it is, f a
 Reading plain notation, including bases and derivatives, and telling exercises from headings and
 comments. Drawing the symbols as block letters of the chosen size. That folding finds a view that
 fits. Which key opens which part, that every piece can be reached, and the line that says where you
-are. Filters and shape searches, including that names and spacing make no difference.
+are. Filters and shape searches, including that a function's name finds all its uses, and that
+variables' names, spacing and where a function's power is written make no difference.

@@ -21,7 +21,7 @@ type Parser {
   letter_end: Size? = none,
   // A | after an operand closes an absolute value, and doesn't open one.
   is_in_bars: Bool = false,
-  // Parentheses after a letter aren't that letter's, as in log_b(x), sin^n(x) and d/dx(y).
+  // f and g don't take the parentheses after them, as in log_g(x), sin^f(x) and d/df(y).
   is_in_name: Bool = false,
 }
 
