@@ -29,7 +29,12 @@ pub type App {
 pub fn App.new(take sheet: Sheet, size: LetterSize) -> App {
   // She's told first of each line that couldn't be read.
   claim sheet.problems.is_empty()
-    or (result.message is some(report) and report.lines.size == sheet.problems.size)
+    or (result.message is some(report)
+      and report.lines == sheet.problems.map(problem => problem.text()))
+
+  // All the others are listed, in the file's order.
+  claim result.sheet.exercises == sheet.exercises
+  claim result.listed == range_list(0, sheet.exercises.size)
 
   listed = Filter {}.apply(sheet.exercises)
   App { message: problem_report(sheet), sheet: Frozen.of(sheet), size, listed }

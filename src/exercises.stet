@@ -20,10 +20,26 @@ pub fn read(contents: [u8]) -> Sheet {
   )
 }
 
+// What she's promised is an exercise: any line but a blank one, a comment or a heading. This is
+// what `kind_of` is checked against, so neither may use the other.
+spec fn is_exercise(line: Str) -> Bool {
+  text = unicode.trim(line)
+  has_numbered_title = text.size >= 2 and text[1].is_digit() and line.has(':')
+  text.size > 0 and not text.starts_with("//") and (not text.starts_with("#") or has_numbered_title)
+}
+
+spec fn is_from(exercise: Exercise, line: Str) -> Bool {
+  exercise.notation == unicode.trim(line.cut(':').1 else line)
+}
+
 fn read_lines(lines: [Str]) -> Sheet {
-  // Each exercise is either loaded or reported.
-  claim result.exercises.size + result.problems.size
-    == lines.count(line => kind_of(line) is :exercise)
+  // Each exercise is either loaded or reported by its line's number, and nothing else is.
+  claim result.exercises.size + result.problems.size == lines.count(line => is_exercise(line))
+  claim every index, line in lines {
+    not is_exercise(line)
+      or result.exercises.any(exercise => is_from(exercise, line))
+      or result.problems.any(problem => problem.line == index + 1)
+  }
 
   var sheet = Sheet {}, topic: Text = no_topic
   for index, line in lines {
@@ -49,6 +65,8 @@ fn read_lines(lines: [Str]) -> Sheet {
 type LineKind = ignored | heading | exercise
 
 fn kind_of(line: Str) -> LineKind {
+  claim (result is :exercise) == is_exercise(line)
+
   match unicode.trim(line).bytes {
     [] | ['/', '/', ..] => :ignored
     ['#', '0'..='9', ..] if line.has(':') => :exercise  // as in "#3: x + 1"
@@ -58,6 +76,8 @@ fn kind_of(line: Str) -> LineKind {
 }
 
 fn read_exercise(line: Str, topic: Str) -> Exercise {
+  claim if succeeds { is_from(result, line) }
+
   (before, after) = line.cut(':')
   text = after else line
   parsed = notation.readings(text) catch mistake {

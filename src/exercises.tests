@@ -26,3 +26,51 @@ test "a byte that isn't UTF-8 spoils only a formula that it's in" {
 }
 
 expect read(samples).problems.is_empty() and read(samples).exercises.size == 24
+
+// What becomes of a line. A loaded one has its title and its notation, as `listed` writes them.
+type Fate = skipped | topic(Text) | loaded(Text) | reported
+
+const fates: List<(Text, Fate)> = [
+  ("", :skipped),
+  (" \t\u{a0}", :skipped),
+  ("//", :skipped),
+  (" // A: x + 1", :skipped),
+  ("# Roots", :topic("Roots")),
+  (" ## Week 2: sums ##", :topic("Week 2: sums")),
+  ("# 3: x", :topic("3: x")),
+  ("#2D shapes", :topic("2D shapes")),
+  ("#", :topic("No topic")),
+  ("x", :loaded("x/x")),
+  ("\u{a0}2 + # ", :loaded("2 + #/2 + #")),
+  (": y", :loaded("y/y")),
+  (" #10b: x^2", :loaded("#10b/x^2")),
+  ("No. #4 // hard: z", :loaded("No. #4 // hard/z")),
+  ("/ 2", :reported),
+  ("x // later", :reported),
+  ("#3:", :reported),
+  ("Ratio: 1:2", :reported),
+]
+
+const line_ends = ["\n", "\r\n", "\r"]
+
+test "each line of a file is loaded under its topic, reported by its number, or meant to be skipped" (
+  choices: List<u8>,
+  has_final_line_end: Bool,
+) {
+  var lines = List<Text>(), topic = "No topic", loaded = List<Text>(), reported = List<Int>()
+  for (line, fate) in choices.first_items(20).map(choice => fates[choice % fates.size]) + fates {
+    lines.push(line)
+    match fate {
+      :skipped => {}
+      :topic(name) => topic = name
+      :loaded(exercise) => loaded.push("{topic}/{exercise}")
+      :reported => reported.push(lines.size)
+    }
+  }
+
+  if has_final_line_end { lines.push("") }
+  for end in line_ends {
+    expect listed(lines.join(end)) == loaded
+    expect read(lines.join(end)).problems.map(problem => problem.line) == reported
+  }
+}

@@ -44,6 +44,8 @@ fn Filter.allows(self, exercise: Exercise) -> Bool {
 
 // Returns the positions of the exercises that pass, in the file's order.
 pub fn Filter.apply(self, all_exercises: [Exercise]) -> List<Size> {
+  claim if @topic is none and @search is none { result == range_list(0, all_exercises.size) }
+
   var positions = List<Size>()
   for position, exercise in all_exercises {
     if @allows(exercise) { positions.push(position) }
