@@ -14,10 +14,13 @@ pub data Sheet { exercises: List<Exercise> = [], problems: List<Problem> = [] }
 pub const samples: [u8] = embed "samples.txt"
 const no_topic = "No topic"
 
+// The last three come with text that's pasted from a word processor.
+const other_line_ends = ["\r\n", "\r", "\u{b}", "\u{2028}", "\u{2029}"]
+
 pub fn read(contents: [u8]) -> Sheet {
-  read_lines(
-    contents.utf8_lossy().trim_prefix("\u{feff}").replace("\r\n", "\n").replace("\r", "\n").lines()
-  )
+  var text: Text = contents.utf8_lossy().trim_prefix("\u{feff}")
+  for end in other_line_ends { text = text.replace(end, "\n") }
+  read_lines(text.lines())
 }
 
 // What she's promised is an exercise: any line but a blank one, a comment or a heading. This is

@@ -51,7 +51,7 @@ const fates: List<(Text, Fate)> = [
   ("Ratio: 1:2", :reported),
 ]
 
-const line_ends = ["\n", "\r\n", "\r"]
+const line_ends = ["\n", "\r\n", "\r", "\u{b}", "\u{2028}", "\u{2029}"]
 
 test "each line of a file is loaded under its topic, reported by its number, or meant to be skipped" (
   choices: List<u8>,
@@ -73,4 +73,10 @@ test "each line of a file is loaded under its topic, reported by its number, or 
     expect listed(lines.join(end)) == loaded
     expect read(lines.join(end)).problems.map(problem => problem.line) == reported
   }
+}
+
+test "a word processor's line break doesn't hide an exercise in the line before it" {
+  end = each("\u{b}", "\u{2028}", "\u{2029}")
+  expect listed("# Sums{end}A: 1 + 1\n// later{end}x{end}y")
+    == ["Sums/A/1 + 1", "Sums/x/x", "Sums/y/y"]
 }
