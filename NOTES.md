@@ -51,6 +51,7 @@ Showing a formula:
   a function's power, as in `log_g(x)` and `sin^f(x)`, they're letters like any other.
 - Her own parentheses are kept even if they're redundant, unless a fraction's bar, a root, an
   exponent or a subscript takes over their job.
+- A subscript that starts with a root's index gets parentheses, as the base in `log_(cbrt 2)(x)` does.
 - The folded rest of a sum keeps its signs: `a - b + c` becomes `a + A`, where A is `-b + c`.
 - Parentheses and relations stay outside boxes if they can. As a last resort a box takes in its
   parentheses or the rest of a chain such as `0 < x < 1`, and a fraction goes on one line as `N/D`.

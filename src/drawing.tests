@@ -55,3 +55,8 @@ test "the font has every character that a formula can hold" {
     if part is :atom(_) { expect font.glyph(char) != missing }
   }
 }
+
+test "the index of a root in a subscript isn't taken for the subscript" {
+  expect drawn("x_(cbrt y)") != drawn("root(x_3, y)")
+  expect drawn("log_(cbrt(2) + 1)(x)") == drawn("log_((cbrt(2) + 1))(x)")
+}

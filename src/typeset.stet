@@ -69,9 +69,16 @@ pub fn marks(whole: Formula, place: Place, boxes: [Place]) -> Row {
         :fraction | :root => :list
       }
 
-      [:pair(pairing, operand(whole, first, boxes, needed), operand(whole, second, boxes, :list))]
+      // Without parentheses, the base in log_cbrt(2) would look like a 3.
+      is_misleading = pairing == :subscript and starts_with_index(whole.at(second))
+      other = operand(whole, second, boxes, if is_misleading { :unit } else { :list })
+      [:pair(pairing, operand(whole, first, boxes, needed), other)]
     }
   }
+}
+
+fn starts_with_index(part: Formula) -> Bool {
+  if part is :chain(_, first, _) { starts_with_index(first) } else { part is :pair(:root, _, _) }
 }
 
 // Adds parentheses if the part is too loose for where it stands. They stay if the part is folded.
