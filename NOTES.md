@@ -52,6 +52,7 @@ Showing a formula:
 - Her own parentheses are kept even if they're redundant, unless a fraction's bar, a root, an
   exponent or a subscript takes over their job.
 - A subscript that starts with a root's index gets parentheses, as the base in `log_(cbrt 2)(x)` does.
+- The bars of an absolute value are taller than any between them.
 - The folded rest of a sum keeps its signs: `a - b + c` becomes `a + A`, where A is `-b + c`.
 - Parentheses and relations stay outside boxes if they can. As a last resort a box takes in its
   parentheses or the rest of a chain such as `0 < x < 1`, and a fraction goes on one line as `N/D`.

@@ -16,7 +16,8 @@ fn draw_mark(mark: Mark, names: Map<Place, Char>) -> Picture {
     :sign(sign) => letter(sign.symbol)
     :link(:comma) => beside([letter(','), space(1)])
     :link(link) => word(link.symbol)
-    :wrapped(wrapper, inner) => wrapped(wrapper, draw(inner, names))
+    :wrapped(wrapper, inner) =>
+      wrapped(wrapper, draw(inner, names), is_nested: wrapper == :bars and has_bars(inner))
     :pair(pairing, first, second) => {
       (one, other) = (draw(first, names), draw(second, names))
       match pairing {
@@ -30,9 +31,14 @@ fn draw_mark(mark: Mark, names: Map<Place, Char>) -> Picture {
   }
 }
 
-fn wrapped(wrapper: Wrapper, take inner: Picture) -> Picture {
+fn has_bars(row: [Mark]) -> Bool {
+  row.any(mark => mark is :wrapped(wrapper, inner) and (wrapper == :bars or has_bars(inner)))
+}
+
+fn wrapped(wrapper: Wrapper, take inner: Picture, is_nested: Bool = false) -> Picture {
   // Around one line, a fence reaches beyond the letters, so that it isn't taken for one of them.
-  overhang = if inner.height == font.capital_height { 1 } else { 0 }
+  // Bars also reach beyond those inside them, since only their heights say which belong together.
+  overhang = if inner.height == font.capital_height or is_nested { 1 } else { 0 }
   (height, axis) = (inner.height + 2 * overhang, inner.axis + overhang)
   match wrapper {
     :parentheses | :after_letter =>

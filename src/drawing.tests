@@ -60,3 +60,14 @@ test "the index of a root in a subscript isn't taken for the subscript" {
   expect drawn("x_(cbrt y)") != drawn("root(x_3, y)")
   expect drawn("log_(cbrt(2) + 1)(x)") == drawn("log_((cbrt(2) + 1))(x)")
 }
+
+test "nested bars are told apart by their heights" {
+  expect drawn("abs(a abs(b) c)") == """
+    █        ▄         ▄       █
+    █        █  █      █       █
+    █   ▀▀▀▄ █  █▀▀▀▄  █ ▄▀▀▀  █
+    █  ▄▀▀▀█ █  █   █  █ █     █
+    █   ▀▀▀▀ █  ▀▀▀▀   █  ▀▀▀  █
+    ▀                          ▀
+    """
+}
