@@ -1,4 +1,6 @@
+import ./helpers { nested_forms, notations, written }
 import ./notation
+import ./sight
 
 fn drawn(text: Str) -> Text {
   sketch = draw(typeset.marks(notation.parse(text), [], []), Map())
@@ -70,4 +72,19 @@ test "nested bars are told apart by their heights" {
     █   ▀▀▀▀ █  ▀▀▀▀   █  ▀▀▀  █
     ▀                          ▀
     """
+}
+
+fn expect_readable(text: Str) {
+  seen = sight.read_cells(drawn(text).lines().map(line => Text(line)))
+  expect seen == written(typeset.marks(notation.parse(text), [], []))
+}
+
+test "each form inside each other can be read back from its cells" {
+  texts = nested_forms()
+  expect texts.size > 3000
+  for text in texts { expect_readable(text) }
+}
+
+test "any formula can be read back from its cells" (seed: u64) {
+  for text in notations(seed, count: 5, max_size: 8) { expect_readable(text) }
 }

@@ -1,32 +1,37 @@
+import random { Rng }
 import ./formula { Place, Side }
+import ./notation
 import ./typeset { Mark }
 
-// Writes marks on one line. Braces show what a bar, a root or a raised position covers.
-pub fn written(row: [Mark]) -> Text { row.map(written_mark).join("") }
+// Writes marks on one line. Braces show what a bar, a root or a raised position covers, and what
+// an absolute value holds.
+pub fn written(row: [Mark], names: Map<Place, Char> = Map()) -> Text {
+  row.map(mark => written_mark(mark, names)).join("")
+}
 
-fn written_mark(mark: Mark) -> Text {
+fn written_mark(mark: Mark, names: Map<Place, Char>) -> Text {
   match mark {
     :atom(atom) => atom.spelling()
-    :box(_) => "□"
+    :box(place) => if names.get(place) is some(name) { "□{name}" } else { "□" }
     :sign(sign) => "{sign.symbol}"
     :link(link) => link.symbol
-    :wrapped(:parentheses | :after_letter, inner) => "({written(inner)})"
-    :wrapped(:brackets, inner) => "[{written(inner)}]"
-    :wrapped(:bars, inner) => "|{written(inner)}|"
-    :wrapped(:square_root, inner) => "√{braced(inner)}"
-    :wrapped(:factorial, inner) => "{written(inner)}!"
-    :wrapped(:prime, inner) => "{written(inner)}'"
-    :wrapped(:degrees, inner) => "{written(inner)}°"
-    :wrapped(:percent, inner) => "{written(inner)}%"
-    :pair(:fraction, above, below) => "{braced(above)}/{braced(below)}"
-    :pair(:power, base, exponent) => "{written(base)}^{braced(exponent)}"
-    :pair(:subscript, name, subscript) => "{written(name)}_{braced(subscript)}"
-    :pair(:root, index, under) => "{braced(index)}√{braced(under)}"
-    :pair(:call, function, argument) => "{written(function)}({written(argument)})"
+    :wrapped(:parentheses | :after_letter, inner) => "({written(inner, names)})"
+    :wrapped(:brackets, inner) => "[{written(inner, names)}]"
+    :wrapped(:bars, inner) => "|{braced(inner, names)}|"
+    :wrapped(:square_root, inner) => "√{braced(inner, names)}"
+    :wrapped(:factorial, inner) => "{written(inner, names)}!"
+    :wrapped(:prime, inner) => "{written(inner, names)}'"
+    :wrapped(:degrees, inner) => "{written(inner, names)}°"
+    :wrapped(:percent, inner) => "{written(inner, names)}%"
+    :pair(:fraction, above, below) => "{braced(above, names)}/{braced(below, names)}"
+    :pair(:power, base, exponent) => "{written(base, names)}^{braced(exponent, names)}"
+    :pair(:subscript, name, subscript) => "{written(name, names)}_{braced(subscript, names)}"
+    :pair(:root, index, under) => "{braced(index, names)}√{braced(under, names)}"
+    :pair(:call, function, argument) => "{written(function, names)}({written(argument, names)})"
   }
 }
 
-fn braced(row: [Mark]) -> Text { "\{{written(row)}}" }
+fn braced(row: [Mark], names: Map<Place, Char>) -> Text { "\{{written(row, names)}}" }
 
 // 1 and 2 stand for the first and the second side.
 pub fn place_of(digits: Str) -> Place {
@@ -55,4 +60,59 @@ pub fn sample_notation(choices: [u8]) -> Text {
   }
 
   text
+}
+
+// All that the notation has. Each @ takes another form, or else one of the ends.
+const forms = """
+  @+@ @-@ @+-@ -@ +@ @*@ @/@ @÷@ @@ 2@ @+@-@ (@)(@) (@)/(@) (@)/(@) (@) [@] |@| abs(@) (@,@)
+  @,@ @=@ @<@ @≤@≠@ @>@ @≥@ @~@ @^@ (@)^(@) x^(@) e^-@ x_(@) y_(@)^(@) @! (@)' @° @%
+  sqrt(@) √@ cbrt(@) root(@,@) sin@ ln(@) cos^2@ tan^(@)(@) log_(@)(@) log10(@)
+  f(@) g'(@) f_1(@) h(@) d/dx@ d²/dt²(@)
+  """
+const ends = "x x y y f g n Q θ β pi inf ? # 1 2 17 100 2.5 .5 2x xy"
+
+// The notation has about `size` forms, and may be one that's refused.
+pub fn any_notation(edit rng: Rng, size: Int) -> Text {
+  options = (if size > 0 { forms } else { ends }).words().list()
+  parts = options[rng.below(options.size)].split('@').list()
+  var text: Text = parts[0], left = size - 1
+  for position in 1..parts.size {
+    share = if position == parts.size - 1 { left } else { rng.between(0, left) }
+    left -= share
+    text.add(" {any_notation(edit rng, share)} {parts[position]}")
+  }
+
+  text
+}
+
+// None of these is refused.
+pub fn notations(seed: u64, count: Size, max_size: Int) -> List<Text> {
+  var rng = random.new(seed), found = List<Text>()
+  while found.size < count {
+    size = rng.between(1, max_size)
+    text = any_notation(edit rng, size)
+    if is_accepted(text) { found.push(text) }
+  }
+
+  found
+}
+
+// Each form in each place of each form, except for what's refused.
+pub fn nested_forms() -> List<Text> {
+  var found = List<Text>()
+  for outer in forms.words() {
+    for position, byte in outer.bytes {
+      if byte != '@' { continue }
+      for inner in forms.words() {
+        found.push("{outer[..position]} {inner} {outer[position + 1..]}".replace("@", " x "))
+      }
+    }
+  }
+
+  found.filter(text => is_accepted(text))
+}
+
+fn is_accepted(text: Str) -> Bool {
+  _ = notation.parse(text) catch _ { return false }
+  true
 }
