@@ -84,11 +84,11 @@ fn fraction(take above: Picture, take below: Picture) -> Picture {
   beside([space(0), stack, space(0)])
 }
 
-// For a window that's too low for a stacked fraction.
-pub fn slanted_fraction(above: Mark, below: Mark, names: Map<Place, Char>) -> Picture {
-  require above is :atom(_) | :box(_), below is :atom(_) | :box(_)
-
-  beside([draw_mark(above, names), letter('/'), draw_mark(below, names)])
+// Returns none unless the row is a fraction that needs no parentheses on one line.
+pub fn slanted_fraction(row: [Mark], names: Map<Place, Char>) -> Picture? {
+  [:pair(:fraction, above, below)] = row else return none
+  if above is not [:atom(_) | :box(_)] or below is not [:atom(_) | :box(_)] { return none }
+  beside([draw(above, names), letter('/'), draw(below, names)])
 }
 
 // How many rows an exponent or an index shares with what it belongs to.

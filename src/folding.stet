@@ -17,6 +17,20 @@ pub type Folded {
   pub readonly row: Row,
   pub readonly picture: Picture,
 }
+  // The picture that she reads is of this row, whose meaning the claims below are about.
+  claim @picture == drawing.draw(@row, @names) or is_on_one_line(@picture, @row, @names)
+
+// A slash doesn't group as a bar does, so each side of it has to be one number, name or box.
+spec fn is_on_one_line(seen: Picture, row: Row, names: Map<Place, Char>) -> Bool {
+  row is [:pair(:fraction, above, below)]
+    and above is [:atom(_) | :box(_)]
+    and below is [:atom(_) | :box(_)]
+    and seen == picture.beside([
+      drawing.draw(above, names),
+      picture.letter('/'),
+      drawing.draw(below, names),
+    ])
+}
 
 // Shows as much of the part at `focus` as there's room for. That part is never itself a box, so if
 // even its outline is too large, the result doesn't fit.
@@ -38,12 +52,18 @@ pub fn fold(whole: Formula, focus: Place, room: Room) -> Folded {
   operands = children(whole, focus).filter(child => is_worth_folding(whole.at(child)))
   tightest = with_boxes(whole, focus, operands) else panic("there are names for two boxes")
   tight = unfolded(tightest, whole, focus, room)
-  if not tight.picture.fits(room) and tightest.row is [:pair(:fraction, [above], [below])] {
-    on_one_line = drawing.slanted_fraction(above, below, tightest.names)
-    if on_one_line.fits(room) { return Folded { ..tightest, picture: on_one_line } }
+  if not tight.picture.fits(room)
+      and on_one_line(tightest) is some(flat)
+      and flat.picture.fits(room) {
+    return flat
   }
 
   tight
+}
+
+// For a window that's too low for a stacked fraction.
+fn on_one_line(view: Folded) -> Folded? {
+  Folded { ..view, picture: try drawing.slanted_fraction(view.row, view.names) }
 }
 
 // Opens boxes from the shallowest to the deepest, and from left to right, while there's room.

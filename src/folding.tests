@@ -1,5 +1,7 @@
-import ./helpers { place_of, sample_notation, written }
+import random
+import ./helpers { all_places, notations, place_of, sample_notation, written }
 import ./notation { parse }
+import ./sight
 
 const quadratic = "x = (-b +- sqrt(b^2 - 4ac))/(2a)"
 
@@ -86,4 +88,29 @@ test "copying each box's contents into its place gives back the formula" (
   whole = parse(sample_notation(choices))
   copied = pieced_together(whole, [], Room { width: width % 80, height: height % 40 })
   expect copied.replace("+−", "−") == written(typeset.marks(whole, [], []))
+}
+
+fn seen(view: Folded) -> Text {
+  sight.read_cells(view.picture.enlarged(1, Room { width: 999, height: 999 }))
+}
+
+test "on one line, the numerator comes before the slash" {
+  (text, meant) = each(("(a + b)/(c + d)", "□N/□D"), ("1/(2x)", "1/□D"), ("(-y)/x", "□N/x"))
+  expect seen(fold(parse(text), [], Room { width: 99, height: 14 })) == meant
+}
+
+test "any part's picture, in any room, can be read back as its row and its boxes" (seed: u64) {
+  var rng = random.new(seed)
+  for text in notations(seed, count: 1, max_size: 8) {
+    whole = parse(text)
+    for focus in all_places(whole) {
+      view = fold(whole, focus, Room { width: rng.below(80), height: rng.below(40) })
+      expect Set.of(view.names.values()).size == view.names.size
+
+      found = seen(view)
+      expect found == written(view.row, view.names)
+        or (view.row is [:pair(:fraction, above, below)]
+          and found == "{written(above, view.names)}/{written(below, view.names)}")
+    }
+  }
 }

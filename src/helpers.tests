@@ -1,5 +1,5 @@
 import random { Rng }
-import ./formula { Place, Side }
+import ./formula { Formula, Place, Side }
 import ./notation
 import ./typeset { Mark }
 
@@ -115,4 +115,15 @@ pub fn nested_forms() -> List<Text> {
 fn is_accepted(text: Str) -> Bool {
   _ = notation.parse(text) catch _ { return false }
   true
+}
+
+// The place of each part, starting with the whole's.
+pub fn all_places(part: Formula) -> List<Place> {
+  var found: List<Place> = [[]]
+  for side in Side.all {
+    child = part.child(side) else continue
+    for place in all_places(child) { found.push([side] + place) }
+  }
+
+  found
 }

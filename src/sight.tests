@@ -38,7 +38,7 @@ fn Blot.has(self, x: Int, y: Int) -> Bool { @dots.has(Dot { x, y }) }
 fn Blot.item(self, text: Str, axis: Int) -> Item { Item { text, axis, top: @top, bottom: @bottom } }
 
 const capitals = "ABCDEFGHIJKLMNOPQRSTUVWXYZ"
-const others = "abcdefghijklmnopqrstuvwxyz0123456789αβγδΔεθλμπρσφω+−±·=≈≠<>≤≥∞!'°%?#,"
+const others = "abcdefghijklmnopqrstuvwxyz0123456789αβγδΔεθλμπρσφω+−±·=≈≠<>≤≥∞!'°%?#,/"
 
 // The letters and the boxes, by their shapes.
 const known_shapes: Map<List<Dot>, Item> = learn_shapes()
