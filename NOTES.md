@@ -56,6 +56,7 @@ Showing a formula:
 - The folded rest of a sum keeps its signs: `a - b + c` becomes `a + A`, where A is `-b + c`.
 - Parentheses and relations stay outside boxes if they can. As a last resort a box takes in its
   parentheses or the rest of a chain such as `0 < x < 1`, and a fraction goes on one line as `N/D`.
+  Even a single letter is folded, if that's the only way to fit.
 - N, D, E and R open the outermost such part, and then the leftmost. They reach into a box only if
   none is in view. Other boxes are lettered from A, and a view has at most 16 of those.
 - A view that can't be folded any further keeps its letter size, and Space pages through it.

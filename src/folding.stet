@@ -37,6 +37,12 @@ spec fn is_on_one_line(seen: Picture, row: Row, names: Map<Place, Char>) -> Bool
 pub fn fold(whole: Formula, focus: Place, room: Room) -> Folded {
   claim part_at(whole, focus) is some(meant) and reads_as(result.row, meant, whole)
 
+  // It never gives up on a view that would fit with each of its sides in a box.
+  claim if with_boxes(whole, focus, children(whole, focus)) is some(least)
+      and least.picture.fits(room) {
+    result.picture.fits(room)
+  }
+
   if may_fit(whole.at(focus), room)
       and with_boxes(whole, focus, []) is some(plain)
       and plain.picture.fits(room) {
@@ -52,13 +58,27 @@ pub fn fold(whole: Formula, focus: Place, room: Room) -> Folded {
   operands = children(whole, focus).filter(child => is_worth_folding(whole.at(child)))
   tightest = with_boxes(whole, focus, operands) else panic("there are names for two boxes")
   tight = unfolded(tightest, whole, focus, room)
-  if not tight.picture.fits(room)
-      and on_one_line(tightest) is some(flat)
-      and flat.picture.fits(room) {
-    return flat
+  if tight.picture.fits(room) { return tight }
+
+  // Even a letter may need a box, as the tail of a y reaches below the box beside it.
+  for boxes in [operands] + last_resorts(whole, focus, room) {
+    view = with_boxes(whole, focus, boxes) else panic("there are names for two boxes")
+    if view.picture.fits(room) { return unfolded(view, whole, focus, room) }
+    if on_one_line(view) is some(flat) and flat.picture.fits(room) { return flat }
   }
 
   tight
+}
+
+// The ways to make each side either one box or wholly open, from the most open to the least.
+fn last_resorts(whole: Formula, focus: Place, room: Room) -> List<List<Place>> {
+  claim result.last() == children(whole, focus)
+
+  sides = children(whole, focus)
+  narrow = sides.filter(side => may_fit(whole.at(side), room))
+  var choices: List<List<Place>> = if narrow == sides { [[]] } else { [] }
+  for open in narrow { choices.push(sides.filter(side => side != open)) }
+  choices + [sides]
 }
 
 // For a window that's too low for a stacked fraction.

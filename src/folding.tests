@@ -114,3 +114,72 @@ test "any part's picture, in any room, can be read back as its row and its boxes
     }
   }
 }
+
+// Every choice of boxes below this place, in which none is inside another.
+fn all_foldings(whole: Formula, place: Place) -> List<List<Place>> {
+  var found: List<List<Place>> = [[]]
+  for side in Side.all {
+    if whole.at(place).child(side) is none { continue }
+    child = place + [side]
+    var options = all_foldings(whole, child)
+    options.push([child])
+    found = found.flat_map(boxes => options.map(more => boxes + more))
+  }
+
+  found
+}
+
+// The room that each folding takes, as it's usually drawn and on one line.
+fn rooms_that_suffice(whole: Formula, focus: Place) -> Set<Room> {
+  var rooms = Set<Room>()
+  for boxes in all_foldings(whole, focus) {
+    (row, names) = (typeset.marks(whole, focus, boxes), Map.of(boxes, box => (box, Char('A'))))
+    for option in [some(drawing.draw(row, names)), drawing.slanted_fraction(row, names)] {
+      if option is some(drawn) { rooms.add(Room { width: drawn.width, height: drawn.height }) }
+    }
+  }
+
+  rooms
+}
+
+test "any opened part fits wherever some folding of it would" (seed: u64) {
+  var rng = random.new(seed)
+  whole = parse(notations(seed, count: 1, max_size: 4)[0])
+  for focus in all_places(whole) {
+    for exact in rooms_that_suffice(whole, focus) {
+      for room in [
+        exact,
+        Room { width: exact.width + rng.below(12), height: exact.height + rng.below(3) },
+      ] {
+        expect fold(whole, focus, room).picture.fits(room)
+      }
+    }
+  }
+}
+
+test "a letter with a tail is folded if that makes the view fit" {
+  expect folded("y = 2x + 1", 25, height: 10) == "y=[A]"
+  expect folded("y = 2x + 1", 25, height: 9) == "[A]=[B]"
+  expect folded("y/(x + 1)", 25, height: 9) == `{[N]}/{[D]}`
+}
+
+test "a base doesn't use up the width that a lower exponent needs" {
+  expect folded("(a + b + c)^(n - pi)", 28, height: 13) == `[A]^{n−π}`
+}
+
+test "a window that's too low for a box still shows a fraction of numbers" {
+  expect seen(fold(parse("2.5/100"), [], Room { width: 40, height: 7 })) == "2.5/100"
+}
+
+test "a deep but narrow formula isn't folded" {
+  expect folded("1" + "!".repeat(20), 43, height: 7) == "1" + "!".repeat(20)
+}
+
+// The widest outline is ([A])^[B], and the tallest is a root with both its sides in boxes.
+test "any opened part but a long number or name fits 27 by 17 dots" (seed: u64) {
+  room = Room { width: 27, height: 17 }
+  whole = parse(notations(seed, count: 1, max_size: 12)[0])
+  for focus in all_places(whole) {
+    expect whole.at(focus) is :atom(_) or fold(whole, focus, room).picture.fits(room)
+  }
+}
