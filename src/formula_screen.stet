@@ -32,7 +32,10 @@ pub fn show(edit app: App, reader: Reader, columns: Size, rows: Size) {
     "? help  ↑ back  ↓ first piece  ←→ next  W where  +/- size  Q quit",
   )
 
-  handle_moves(edit app, reader, targets)
+  for key in moving_keys(targets) {
+    if ui.is_pressed(key) { press(edit app, key, targets) }
+  }
+
   if widgets.is_typed("w") {
     app.message = Message {
       heading: "Where you are",
@@ -62,35 +65,102 @@ fn legend_for(reader: Reader, targets: Map<Place, Char>) -> List<Text> {
   entries
 }
 
-fn handle_moves(edit app: App, reader: Reader, targets: Map<Place, Char>) {
-  var moved = copy reader
-  for place, key in targets {
-    if widgets.is_typed("{key}") { moved.open(copy place) }
+fn moving_keys(targets: Map<Place, Char>) -> List<tui.Key> {
+  var keys: List<tui.Key> = [:down, :enter, :up, :backspace, :escape, :left, :right, :home]
+  for letter in targets.values() + places.Role.all.map(role => role.key) {
+    keys.push_unique(:char(letter.lower_ascii()))
+    keys.push_unique(:char(letter))
   }
 
-  for role in places.Role.all {
-    if widgets.is_typed("{role.key}") { app.notice = "There's no {role.name} in this part." }
-  }
-
-  if (ui.is_pressed(:down) or ui.is_pressed(:enter)) and not moved.open_first_piece() {
-    app.notice = "This has no smaller pieces."
-  }
-
-  is_leaving = (ui.is_pressed(:up) or widgets.is_back_pressed()) and not moved.go_back()
-  app.screen = if is_leaving { :list } else { :reading(moved) }
-  if ui.is_pressed(:left) { step(edit app, reader, :previous) }
-  if ui.is_pressed(:right) { step(edit app, reader, :next) }
-  if ui.is_pressed(:home) { app.read_selected() }
+  keys
 }
 
-fn step(edit app: App, take reader: Reader, direction: Direction) {
-  if reader.focus.is_empty() {
-    app.read_neighbor(direction)
-  } else if reader.step(direction) {
-    app.screen = :reading(reader)
-  } else {
-    app.notice = "There's no {direction.name} piece. ↑ goes back."
+// What a key does while she's reading. `targets` has the letters that open a part of this view.
+fn press(edit app: App, key: tui.Key, targets: Map<Place, Char>) {
+  claim app.size == old app.size
+
+  // A letter opens a part that has that letter, or else leaves her where she is.
+  claim if key is :char(letter) and app.screen != old app.screen {
+    app.screen is :reading(now)
+      and targets.get(now.focus) is some(name)
+      and name.lower_ascii() == letter.lower_ascii()
   }
+
+  :reading(start) = app.screen else return
+  var reader = copy start
+  match key {
+    :left | :right if reader.trail.is_empty() => return app.read_neighbor(direction_of(key))
+    :left | :right => if not reader.step(direction_of(key)) {
+      app.notice = "There's no {direction_of(key).name} piece. ↑ goes back."
+    }
+    :down | :enter => if not reader.open_first_piece() {
+      app.notice = "This has no smaller pieces."
+    }
+    :char(letter) => if opened_by(letter, targets) is some(place) {
+      reader.open(place)
+    } else if places.Role.all.first_where(each => is_same_letter(each.key, letter)) is some(role) {
+      app.notice = "There's no {role.name} in this part."
+    }
+    :up | :backspace | :escape => if not reader.go_back() {
+      app.screen = :list
+      return
+    }
+    :home => return app.read_selected()
+    else => {}
+  }
+
+  app.screen = :reading(reader)
+}
+
+fn direction_of(arrow: tui.Key) -> Direction {
+  if arrow == :left { :previous } else { :next }
+}
+
+fn is_same_letter(one: Char, other: Char) -> Bool { one.lower_ascii() == other.lower_ascii() }
+
+fn opened_by(letter: Char, targets: Map<Place, Char>) -> Place? {
+  for place, name in targets {
+    if is_same_letter(name, letter) { return place }
+  }
+
+  none
+}
+
+// A part's letter, ↓ or Enter opens a part. After any steps sideways from there, one ↑, Backspace
+// or Esc returns to the same place in the same exercise, with the same way back.
+pub fn back_undoes_opening(
+  start: App,
+  opening: tui.Key,
+  arrows: [Direction],
+  back: tui.Key,
+  targets: Map<Place, Char>,
+  later_targets: Map<Place, Char>,
+) -> Bool {
+  require back is :up | :backspace | :escape
+  claim result
+
+  :reading(before) = start.screen else return true
+  can_open = match opening {
+    :down | :enter => before.whole.at(before.focus) is not :atom(_)
+    :char(letter) => targets.any((_, name) => name == letter or name.lower_ascii() == letter)
+    else => false
+  }
+
+  if not can_open { return true }
+
+  var app = copy start
+  press(edit app, opening, targets)
+  for arrow in arrows {
+    invariant app.screen is :reading(now)
+      and now.whole == before.whole
+      and now.trail == before.trail + [before.focus]
+    invariant app.selected == start.selected
+
+    press(edit app, if arrow == :next { :right } else { :left }, later_targets)
+  }
+
+  press(edit app, back, later_targets)
+  app.screen == start.screen and app.selected == start.selected
 }
 
 // If the line is too long, its start gives way, since its end says where she is.
