@@ -1,4 +1,4 @@
-import ./helpers { place_of }
+import ./helpers { all_places, notations, place_of }
 import ./notation { parse }
 
 const quadratic = "x = (-b +- sqrt(b^2 - 4ac))/(2a)"
@@ -11,6 +11,22 @@ test "a route names each step in a teacher's words" {
   expect named(quadratic, "2121112")
     == "right side > numerator > term 2 of 2 > after the ± sign > under the root > term 1 of 2 > exponent"
   expect named("0 < f(x, y) <= 1", "2122") == "side 2 of 3 > argument > item 2 of 2"
+}
+
+test named {
+  "x_1", "1"         => "name"
+  "x_1", "2"         => "subscript"
+  "x^2", "1"         => "base"
+  "root(n, x)", "1"  => "index"
+  "root(n, x)", "2"  => "under the root"
+  "[(abs x)]", "111" => "in brackets > in parentheses > in the absolute value"
+  "x'!°%", "1111"    => "percent > degrees > before the factorial > before the prime"
+}
+
+test "no two places have the same route" (seed: u64) {
+  whole = parse(notations(seed, count: 1, max_size: 10)[0])
+  routes = all_places(whole).map(place => route(whole, place))
+  expect Set.of(routes).size == routes.size
 }
 
 test "a chain's pieces are counted across it" {

@@ -1,0 +1,157 @@
+// These tests type into the whole view, and know only what's on its screen.
+import random
+import ./exercises
+import ./formula { Formula }
+import ./helpers { all_places, notations, written }
+import ./notation
+import ./picture { LetterSize }
+import ./sight
+import ./typeset
+import ./view
+
+const up = "\x1b[A"
+const down = "\x1b[B"
+const right = "\x1b[C"
+const left = "\x1b[D"
+const home = "\x1b[H"
+const back_keys = [up, "\x7f", "\x1b"]
+
+type Window { app: App, session: ui.Session, rows: List<Text> = [] }
+
+// Opens the second of three exercises, with room for this many dots.
+fn Window.new(text: Str, size: LetterSize, width: Int, height: Int) -> Window {
+  var window = Window {
+    app: App.new(exercises.read("One: 1\nTwo: {text}\nThree: 3"), size),
+    session: ui.Session.new((width * size, (height * size).ceil_div(2) + 3)),
+  }
+
+  window.send("{down}\r")
+  window
+}
+
+fn Window.send(edit self, keys: Str) {
+  @session.send_keys(keys, uses_alt: false)
+  frame = @session.render((edit provider) => with ui.View = edit provider { view.show(edit @app) })
+  @rows = frame.text().lines().map(line => Text(line.trim_end()))
+}
+
+fn Window.above_footer(self) -> List<Text> { copy @rows[..@rows.size - 1] }
+fn Window.footer(self) -> Str { @rows[@rows.size - 1] }
+
+// Reads the block letters, and presses the letter in each box to read what it stands for.
+fn Window.read_through(edit self, size: LetterSize) -> Text {
+  var seen = sight.read_cells(@rows, size)
+  if not seen.has('{') and seen.cut('/') is (above, some(below)) { seen = "\{{above}}/\{{below}}" }
+
+  parts = seen.split_text("□").list()
+  var text: Text = parts[0]
+  for turn, part in parts[1..] {
+    before = copy @rows
+    @send(if turn % 2 == 0 { part[..1].lower_ascii() } else { Text(part[..1]) })
+    expect @rows != before
+    text.add("{@read_through(size)}{part[1..]}")
+    @send(back_keys[turn % 3])
+    expect @rows == before
+  }
+
+  text
+}
+
+fn expect_readable(text: Str, size: LetterSize, width: Int, height: Int) {
+  var window = Window(text, size, width, height)
+
+  // The folded rest of a sum is added, and has its own sign inside its box.
+  copied = window.read_through(size).replace("+−", "−").replace("+±", "±")
+  expect copied == written(typeset.marks(notation.parse(text), [], []))
+}
+
+test "she can copy any formula from the screen, box by box, in letters of her size" (seed: u64) {
+  var rng = random.new(seed)
+  text = notations(seed, count: 1, max_size: 8)[0]
+  (size, width, height) = (rng.between(1, 3), rng.between(27, 60), rng.between(17, 30))
+  expect_readable(text, size, width, height)
+}
+
+test "no box has the letter of a command, or of another box" {
+  expect_readable("1/0" + List.filled_by(20, number => " - x/{number}").join(""), 1, 300, 10)
+}
+
+// Reads on from here with only ↓, → and ↑.
+fn Window.atoms_reached(edit self) -> List<Text> {
+  owner: Text = @rows[0].trim_suffix(" > whole formula")
+  @send(down)
+  if @footer() == "This has no smaller pieces." { return [sight.read_cells(@rows)] }
+
+  var found = List<Text>()
+  while @rows[0].starts_with("{owner} > ") and not @footer().contains("There's no next piece") {
+    found.append(@atoms_reached())
+    @send(right)
+  }
+
+  @send(up)
+  found
+}
+
+fn atoms(whole: Formula) -> List<Text> {
+  all_places(whole)
+    .filter_map(place => if whole.at(place) is :atom(atom) { some(atom.spelling()) } else { none })
+}
+
+test "the arrows reach every number and name, in order" (seed: u64) {
+  text = notations(seed, count: 1, max_size: 5)[0]
+  var window = Window(text, size: 1, width: 400, height: 10)
+  expect window.atoms_reached() == atoms(notation.parse(text))
+}
+
+// Each of these should leave her where she was.
+const detours = ["w\x1b", "w{up}\r", "?{down}\x7f", "+-", "tsio/1", " \t"]
+
+test "whatever she does in a part, going back shows the screen that she opened it from" (
+  seed: u64,
+) {
+  var rng = random.new(seed), opened_from = List<List<Text>>()
+  var window = Window(notations(seed, count: 1, max_size: 10)[0], size: 2, width: 30, height: 18)
+  whole = window.above_footer()
+  for _ in 0..20 {
+    before = window.above_footer()
+    match rng.below(12) {
+      0..=4 => {
+        boxes =
+          sight.read_cells(window.rows, 2).split_text("□").map(part => Text(part.first_bytes(1)))
+        keys = boxes[1..] + [Text(down), "\r", "n", "d", "E", "R"]
+        window.send(keys[rng.below(keys.size)])
+        if window.footer().starts_with("? help") {
+          opened_from.push(before)
+        } else {
+          expect window.above_footer() == before
+        }
+      }
+      5 | 6 => if opened_from.pop() is some(earlier) {
+        window.send(back_keys[rng.below(3)])
+        expect window.above_footer() == earlier
+      }
+      7 | 8 if opened_from.is_empty() => {
+        window.send(["{right}{left}", "{left}{right}"][rng.below(2)])
+        expect window.above_footer() == whole
+      }
+      7 | 8 => window.send([left, right][rng.below(2)])
+      9 => {
+        window.send(home)
+        opened_from.clear()
+        expect window.above_footer() == whole
+      }
+      else => {
+        window.send(detours[rng.below(detours.size)])
+        expect window.above_footer() == before
+      }
+    }
+  }
+
+  for earlier in reverse opened_from {
+    window.send(back_keys[rng.below(3)])
+    expect window.above_footer() == earlier
+  }
+
+  window.send(back_keys[rng.below(3)])
+  expect window.rows[0] == "2 of 3: all topics, any shape"
+}
