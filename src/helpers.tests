@@ -63,23 +63,28 @@ pub fn sample_notation(choices: [u8]) -> Text {
 }
 
 // All that the notation has. Each @ takes another form, or else one of the ends.
-const forms = """
+const all_forms = """
   @+@ @-@ @+-@ -@ +@ @*@ @/@ @÷@ @@ 2@ @+@-@ (@)(@) (@)/(@) (@)/(@) (@) [@] |@| abs(@) (@,@)
   @,@ @=@ @<@ @≤@≠@ @>@ @≥@ @~@ @^@ (@)^(@) x^(@) e^-@ x_(@) y_(@)^(@) @! (@)' @° @%
   sqrt(@) √@ cbrt(@) root(@,@) sin@ ln(@) cos^2@ tan^(@)(@) log_(@)(@) log10(@)
   f(@) g'(@) f_1(@) h(@) d/dx@ d²/dt²(@)
   """
-const ends = "x x y y f g n Q θ β pi inf ? # 1 2 17 100 2.5 .5 2x xy"
+const all_ends = "x x y y f g n Q θ β pi inf ? # 1 2 17 100 2.5 .5 2x xy"
 
 // The notation has about `size` forms, and may be one that's refused.
-pub fn any_notation(edit rng: Rng, size: Int) -> Text {
+pub fn any_notation(
+  edit rng: Rng,
+  size: Int,
+  forms: Str = all_forms,
+  ends: Str = all_ends,
+) -> Text {
   options = (if size > 0 { forms } else { ends }).words().list()
   parts = options[rng.below(options.size)].split('@').list()
   var text: Text = parts[0], left = size - 1
   for position in 1..parts.size {
     share = if position == parts.size - 1 { left } else { rng.between(0, left) }
     left -= share
-    text.add(" {any_notation(edit rng, share)} {parts[position]}")
+    text.add(" {any_notation(edit rng, share, forms, ends)} {parts[position]}")
   }
 
   text
@@ -100,10 +105,10 @@ pub fn notations(seed: u64, count: Size, max_size: Int) -> List<Text> {
 // Each form in each place of each form, except for what's refused.
 pub fn nested_forms() -> List<Text> {
   var found = List<Text>()
-  for outer in forms.words() {
+  for outer in all_forms.words() {
     for position, byte in outer.bytes {
       if byte != '@' { continue }
-      for inner in forms.words() {
+      for inner in all_forms.words() {
         found.push("{outer[..position]} {inner} {outer[position + 1..]}".replace("@", " x "))
       }
     }

@@ -213,10 +213,18 @@ fn resembles(example: Formula, part: Formula, may_go_on: Bool = false) -> Bool {
       :chain(seen, first, rest) = found else return false
       if not is_same_operation(link, seen) or not resembles(one, first) { return false }
       if ungrouped(example).has_more_links() { return resembles(others, rest, may_go_on) }
-      resembles(others, rest)
-        or (may_go_on and found.has_more_links() and resembles(others, rest.at([:first])))
+      if not may_go_on { return resembles(others, rest) }
+
+      is_open_ended = others is not :wrapped(:after_letter, _) and continues(link, others)
+      resembles(others, rest, may_go_on: is_open_ended)
+        or (continues(link, rest) and resembles(others, ungrouped(rest).at([:first])))
     }
   }
+}
+
+// Says whether a chain has several more pieces after this link, even if they're in parentheses.
+fn continues(link: Link, rest: Formula) -> Bool {
+  ungrouped(rest) is :chain(next, _, _) and next.level == link.level
 }
 
 // Lets f(x) find h(t)^2 and e^h(t), whose letter and parentheses aren't factors of one product.

@@ -1,4 +1,6 @@
-import ./helpers { sample_notation }
+import random { Rng }
+import ./helpers { any_notation, sample_notation }
+import ./shape_model
 
 fn finds(shape: Str, text: Str) -> Bool { parse(shape).is_in(notation.readings(text).searched) }
 
@@ -74,6 +76,23 @@ test "? stands for any part, and # for any number" {
   expect finds("cosine", "cos(2x)") and finds("square roots", "sqrt 2")
 }
 
+test "neighbors are found across parentheses around the last terms or factors" {
+  expect finds("a + (b + c)", "x + y + z + 1") and finds("a + (b + c)", "x + (y + z) + 1")
+  expect finds("a + 1", "x + (1 + y)") and finds("#a", "2(xy)")
+  expect not finds("sqrt(a + 1)", "sqrt(x + (1 + y))") and not finds("a(2b)", "x(2yz)")
+}
+
+// NOTES.md has an open question on each of the next two.
+test "parentheses around earlier terms make them one term" {
+  expect finds("? + 1", "(x + y) + 1") and not finds("a + b + 1", "(x + y) + 1")
+  expect not finds("(a + b) + 1", "x + y + 1")
+}
+
+test "an example contains the terms after those that it matches" {
+  expect finds("a + b with root", "x + y + sqrt z")
+    and not finds("a + b with root", "sqrt z + x + y")
+}
+
 test "what isn't a shape is refused" {
   expect parse("fracton") fails NotAShape { message: "'fracton' isn't the name of a shape" }
   expect parse(each("fraction containing", "and", "x +", "(", "$")) fails NotAShape { .. }
@@ -130,3 +149,90 @@ test "a function contains what's between its parentheses" {
 expect finds("log#(?)", "log_2(x + 1)") and not finds("log#(?)", "log(2)(x)")
 
 expect not finds(each("function", "f(?)"), each("d/dx(x + 1)", "d/df(f + 1)", "d^n/dx^n(y)"))
+
+// With few forms and ends, an example often nearly matches.
+const chain_forms =
+  "@+@ @+@ @-@ @+@+@ @+(@) (@)+@ @*@ @@ @(@) @[@] (@) @<@ @=@ @,@ √(@) (@)^2 x(@)^2 e^x'(@)"
+
+const chain_ends = "x y 1 2"
+const edits = "? ? ? # # z 2 + - * < (?) ?+? ?? z+? (z+?) (z?)".words().list()
+
+// Some of the exercise's words in a row, with a few of them changed or left out.
+fn example_from(edit rng: Rng, text: Str) -> Text {
+  words = text.words().list()
+  start = rng.below(words.size)
+  var kept = copy words[start..rng.between(start + 1, words.size)]
+  for _ in 0..rng.below(3) {
+    at = rng.below(kept.size)
+    if rng.chance(0.4) { kept.remove_range(at, rng.between(at, kept.size - 1)) }
+    kept[at] = edits[rng.below(edits.size)]
+  }
+
+  kept.join(" ")
+}
+
+// Returns what the two agreed on, for each example.
+fn compare_with_model(seed: u64) -> List<Bool> {
+  var rng = random.new(seed), answers = List<Bool>(), disputed = List<Text>()
+  for text in [any_notation(edit rng, 5), any_notation(edit rng, 6, chain_forms, chain_ends)] {
+    exercise = notation.readings(text).searched catch _ { continue }
+    for turn in 0..30 {
+      typed = if turn < 20 {
+        example_from(edit rng, text)
+      } else {
+        any_notation(edit rng, 1 + turn % 2, chain_forms, "x ? ? #")
+      }
+
+      example = notation.readings(typed).searched catch _ { continue }
+      expected = shape_model.finds(example, exercise)
+      if parse(typed).is_in(exercise) != expected {
+        disputed.push("{typed} in {text} should be {expected}")
+      }
+
+      answers.push(expected)
+    }
+  }
+
+  expect disputed == []
+  answers
+}
+
+test "an example finds just what the model does" (seed: u64) { _ = compare_with_model(seed) }
+
+test "the comparison with the model has many of each answer" {
+  var answers = List<Bool>()
+  for seed in 0..200 { answers.append(compare_with_model(u64(seed))) }
+  expect answers.count(found => found) > 1000 and answers.count(found => not found) > 1000
+}
+
+// Every chain of this many ends, with parentheses around any runs of them.
+fn chains(count: Int, ends: [Str], link: Str) -> List<Text> {
+  if count == 1 { return ends.map(end => Text(end)) }
+
+  var found = List<Text>()
+  for taken in 1..count {
+    for first in chains(taken, ends, link) {
+      start = if taken == 1 { "{first}{link}" } else { "({first}){link}" }
+      for rest in chains(count - taken, ends, link) {
+        found.push("{start}{rest}")
+        if count - taken > 1 { found.push("{start}({rest})") }
+      }
+    }
+  }
+
+  found
+}
+
+test "each grouping of a short chain finds just the groupings that the model does" {
+  (link, around) = (each("+", " ", "<"), each("@", "√(@)"))
+  texts = [2, 3, 4, 5].flat_map(count => chains(count, ["y"], link))
+  exercises = texts.map(text => notation.readings(around.replace("@", text)).searched)
+  for chain in chains(each(2, 3, 4), ["x", "?"], link) {
+    typed = around.replace("@", chain)
+    (shape, example) = (parse(typed), notation.readings(typed).searched)
+    disputed = exercises.find_where(
+      exercise => shape.is_in(exercise) != shape_model.finds(example, exercise)
+    )
+    expect disputed.map(at => "{chain} in {texts[at]}") == none
+  }
+}

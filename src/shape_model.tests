@@ -1,0 +1,131 @@
+// A slow model of matching an example, written from NOTES.md. It tries every run of neighbors in
+// every part, and deliberately shares no code with src/shapes.
+import ./formula { Formula, Link }
+
+// A sum has all its terms as parts, and `link` is what joins a part to the one before it.
+// Parentheses are no node of their own.
+type Node {
+  label: Text,
+  parts: List<Node> = [],
+  link: Text = "",
+  has_parentheses: Bool = false,
+  is_after_letter: Bool = false,
+}
+
+table chain_label(link: Link) -> Str {
+  :plus             => "sum"
+  :times or :beside => "product"
+  :comma            => "list"
+  else              => "relation"
+}
+
+fn node(part: Formula) -> Node {
+  match part {
+    :atom(:variable(_)) => Node { label: "letter" }
+    :atom(atom) => Node { label: atom.spelling() }
+    :signed(sign, operand) => Node { label: sign.name, parts: [node(operand)] }
+    :wrapped(:parentheses | :brackets, inner) => Node { ..node(inner), has_parentheses: true }
+    :wrapped(:after_letter, inner) => Node {
+      ..node(inner),
+      has_parentheses: true,
+      is_after_letter: true,
+    }
+    :wrapped(wrapper, inner) => Node { label: wrapper.name, parts: [node(inner)] }
+    :pair(pairing, first, second) => Node {
+      label: pairing.name,
+      parts: [node(first), node(second)],
+    }
+    :chain(link, first, second) => {
+      (label, rest) = (chain_label(link), node(second))
+      var others: List<Node> = if rest.label == label and not rest.has_parentheses {
+        rest.parts
+      } else {
+        [rest]
+      }
+
+      others[0].link = if label == "product" { "·" } else { link.symbol }
+      Node { label, parts: [node(first)] + others }
+    }
+  }
+}
+
+fn Node.is_chain(self) -> Bool { @label is "sum" | "product" | "list" | "relation" }
+
+fn Node.with_all_below(self) -> List<Node> {
+  [self] + @parts.flat_map(part => part.with_all_below())
+}
+
+// A chain's parts, with and without any parentheses around the last few, as in a + (b + c).
+fn Node.groupings(self, is_example: Bool) -> List<List<Node>> {
+  var found: List<List<Node>> = [@parts]
+  last = @parts[@parts.size - 1]
+  if last.label != @label or (is_example and last.is_after_letter) { return found }
+
+  for inner in last.groupings(is_example) {
+    found.push(@parts[..@parts.size - 1] + [Node { ..inner[0], link: last.link }] + inner[1..])
+  }
+
+  found
+}
+
+fn is_match(example: Node, part: Node) -> Bool {
+  if example.is_after_letter and not part.has_parentheses { return false }
+  if example.label == "?" { return true }
+  if example.label == "#" and part.label[0] is '0'..='9' | '.' { return true }
+  if example.label != part.label { return false }
+  if not example.is_chain() { return begins_with(part.parts, example.parts) }
+
+  example.groupings(is_example: true).any(wanted => {
+    last = wanted[wanted.size - 1]
+    takes_the_rest = last.label == "?" and not last.is_after_letter
+    part.groupings(is_example: false)
+      .any(found => begins_with(found, wanted) and (takes_the_rest or found.size == wanted.size))
+  })
+}
+
+fn begins_with(found: [Node], wanted: [Node]) -> Bool {
+  if found.size < wanted.size { return false }
+  for at, example in wanted {
+    if not is_match(example, found[at]) or (at > 0 and example.link != found[at].link) {
+      return false
+    }
+  }
+
+  true
+}
+
+fn is_among_neighbors(example: Node, part: Node) -> Bool {
+  if not example.is_chain() or example.label != part.label { return false }
+  for wanted in example.groupings(is_example: true) {
+    for found in part.groupings(is_example: false) {
+      for start in 0..found.size {
+        if begins_with(found[start..], wanted) { return true }
+      }
+    }
+  }
+
+  false
+}
+
+// Reads from left to right, and pairs each letter's parentheses with the name that ended last.
+fn collect_calls(part: Node, edit name: Node, edit calls: List<List<Node>>) {
+  if part.is_after_letter { calls.push([name, part]) }
+  for inner in part.parts { collect_calls(inner, edit name, edit calls) }
+  if part.label is "letter" | "subscript" | "prime" { name = part }
+}
+
+fn is_among_calls(example: Node, whole: Node) -> Bool {
+  [wanted_name, argument] = example.parts else return false
+  if not argument.is_after_letter { return false }
+
+  var name = Node { label: "nothing" }, calls = List<List<Node>>()
+  collect_calls(whole, edit name, edit calls)
+  calls.any(call => is_match(wanted_name, call[0]) and is_match(argument, call[1]))
+}
+
+pub fn finds(shape: Formula, exercise: Formula) -> Bool {
+  (example, whole) = (node(shape), node(exercise))
+  is_among_calls(example, whole)
+    or whole.with_all_below()
+      .any(part => is_match(example, part) or is_among_neighbors(example, part))
+}
