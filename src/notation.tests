@@ -1,3 +1,6 @@
+import random
+import ./helpers { any_notation, nested_forms, notations }
+
 fn outline(part: Formula) -> Text {
   match part {
     :atom(atom) => atom.spelling()
@@ -221,4 +224,85 @@ test "with its *, the chain rule is a product of two fractions" {
 
 test "an unfinished derivative is refused" {
   expect parse(each("d/", "d^", "d^(", "d/dx_", "d/dx^(", "d^2/dx^")) fails Mistake { .. }
+}
+
+// Takes out the differences that the two readings are meant to have without f and g: where a
+// function's power stands, and so which parentheses follow a letter.
+fn in_common(part: Formula) -> Formula {
+  match part {
+    :atom(_) => part
+    :signed(sign, operand) => :signed(sign, in_common(operand))
+    :chain(link, first, rest) => :chain(link, in_common(first), in_common(rest))
+    :wrapped(:after_letter, inner) => :wrapped(:parentheses, in_common(inner))
+    :wrapped(wrapper, inner) => :wrapped(wrapper, in_common(inner))
+    :pair(:call, :pair(:power, function, exponent), argument) =>
+      in_common(:pair(:power, :pair(:call, function, argument), exponent))
+    :pair(pairing, first, second) => :pair(pairing, in_common(first), in_common(second))
+  }
+}
+
+// Runs one of the two parses by itself. Returns an outline, or else why the line is refused.
+fn reading(found: [Token], is_for_search: Bool) -> Text {
+  outline(in_common(parse_tokens(found, is_for_search))) catch mistake {
+    "refused at {mistake.offset}: {mistake.message}"
+  }
+}
+
+// No outline has a capital F or G of its own.
+fn without_f_and_g(found: [Token]) -> List<Token> {
+  found.map(token => match token.symbol {
+    :atom(:variable('f')) => Token { ..token, symbol: :atom(:variable('F')) }
+    :atom(:variable('g')) => Token { ..token, symbol: :atom(:variable('G')) }
+    else => token
+  })
+}
+
+fn expect_one_formula(found: [Token]) {
+  (shown, searched) = (reading(found, is_for_search: false), reading(found, is_for_search: true))
+  expect shown.starts_with("refused") == searched.starts_with("refused")
+
+  with_other_letters = reading(without_f_and_g(found), is_for_search: false)
+  expect searched == with_other_letters.replace("F", "f").replace("G", "g")
+}
+
+test "each form inside each other is searched as it would be shown with other letters" {
+  for text in nested_forms() { expect_one_formula(tokens.split(text)) }
+}
+
+test "any line, even with slips, is searched as it would be shown with other letters" (seed: u64) {
+  var rng = random.new(seed)
+  var words = any_notation(edit rng, 1 + Int(seed % 8)).words().map(word => Text(word))
+  for _ in 0..5 {
+    expect_one_formula(tokens.split(words.join(" ")))
+    at = rng.below(words.size)
+    if rng.chance(0.5) { _ = words.remove(at) }
+    words.insert(at, spellings[rng.below(spellings.size)])
+  }
+}
+
+test "whatever stands around f(x), it's searched as h(x) is shown" {
+  (before, call) = (each(spellings), each("f(x)", "g'(x)", "f_1(x)"))
+  for start in ["", "x", "sin", "1/2", "d/"] {
+    for after in spellings {
+      for end in ["", "2"] {
+        expect_one_formula(tokens.split("{start} {before} {call} {after} {end}"))
+      }
+    }
+  }
+}
+
+// A subscript holds to its letter as a call does, so it says how a formula with calls should look.
+test "a call of f or g is shown as one piece, and all around it as it's searched" (seed: u64) {
+  letter = ["f", "g"][seed % 2]
+  for text in notations(seed, count: 5, max_size: 8) {
+    marked = text
+      .replace(" f ", " $(x) ")
+      .replace(" g ", " $(1, y) ")
+      .replace("f(", "$(")
+      .replace("g'(", "$(")
+      .replace("f_1(", "$(")
+    shown = reading(tokens.split(marked.replace("$", letter)), is_for_search: false)
+    searched = reading(tokens.split(marked.replace("$", "F_")), is_for_search: true)
+    expect shown == searched.replace("subscript(F ", "call({letter} ")
+  }
 }
