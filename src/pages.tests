@@ -26,3 +26,22 @@ test "a page stays inside any window" (size: LetterSize, columns: u8, rows: u8, 
   page = of_text("Été: x + 1", size, picture.room(columns, rows, size), turns)
   expect page.rows.size <= rows and page.rows.all(row => row.char_count() <= columns)
 }
+
+test "each screenful is the next part of the picture, at full size" (width: u8, height: u8) {
+  room = Room { width: 1 + width % 50, height: 1 + height % 12 }
+  word = picture.word("12345y")
+
+  // At size 2, a dot is two columns of one row.
+  cells = word.enlarged(2, Room { width: 999, height: 999 }).map(row => row.char_list())
+  var turns = 0
+  for top in starts(word.height, room.height) {
+    for left in starts(word.width, room.width) {
+      part = cells[top..].first_items(room.height)
+        .map(row => copy row[2 * left..].first_items(2 * room.width))
+      expect of_pictures([word], 2, room, turns).rows.map(row => row.char_list()) == part
+      turns += 1
+    }
+  }
+
+  expect of_pictures([word], 2, room, 0).count == turns and (turns == 1) == word.fits(room)
+}
