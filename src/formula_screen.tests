@@ -73,7 +73,15 @@ test "she can copy any formula from the screen, box by box, in letters of her si
 }
 
 test "no box has the letter of a command, or of another box" {
-  expect_readable("1/0" + List.filled_by(20, number => " - x/{number}").join(""), 1, 300, 10)
+  text = "1/0" + List.filled_by(20, number => " - x/{number}").join("")
+  expect_readable(text, size: 1, width: 300, height: 10)
+
+  var window = Window(text, size: 1, width: 300, height: 10)
+  expect sight.read_cells(window.rows).count("□") == 16
+  window.send("w")
+  expect window.rows[0] == "Where you are"
+  window.send("\x7fq")
+  expect window.session.has_quit()
 }
 
 // Reads on from here with only ↓, → and ↑.

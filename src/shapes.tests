@@ -82,6 +82,15 @@ test "neighbors are found across parentheses around the last terms or factors" {
   expect not finds("sqrt(a + 1)", "sqrt(x + (1 + y))") and not finds("a(2b)", "x(2yz)")
 }
 
+test "only the whole of an example may match part of a longer chain" {
+  around =
+    each("(@)/2", "2/(@)", "(@)^2", "e^(@)", "-(@)", "|@|", "sin(@)", "(@)=1", "1=(@)", "h(@)")
+  (short, long) = each(("x + 1", "x + 1 + y"), ("2x", "2xy"))
+  expect finds(short, around.replace("@", long))
+  expect finds(around.replace("@", short), around.replace("@", short))
+  expect not finds(around.replace("@", short), around.replace("@", long))
+}
+
 // NOTES.md has an open question on each of the next two.
 test "parentheses around earlier terms make them one term" {
   expect finds("? + 1", "(x + y) + 1") and not finds("a + b + 1", "(x + y) + 1")
