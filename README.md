@@ -85,18 +85,50 @@ letter directly before parentheses is the same shape whichever letter it is, f a
 
 ## What's proved
 
-- Whichever parts are folded, the symbols that are chosen for a view mean just what that part of the
-  formula does, when they're read by the order of operations with each box standing for its part. So
-  no parenthesis that the order of operations needs is missing. src/reading.stet defines that reading.
-- Unfolding more to fill spare room never makes a view that fitted stop fitting.
-- Going back returns to the place that a part was opened from, even after steps to its neighbors.
-- The loaded exercises and the unreadable lines add up to all the lines that were taken for
-  exercises, and the opening message has as many lines as were unreadable.
+Each of these is about calls that return, so none rules out a panic.
+
+- **Meaning.** Whichever parts are folded, the symbols that are chosen for a view mean just what that
+  part of the formula does, when they're read by the order of operations with each box standing for
+  its part. So no parenthesis that the order of operations needs is missing. src/reading.stet defines
+  that reading.
+- **The picture.** A view's picture is the drawing of those symbols, or else a fraction on one line,
+  with its numerator first and just one number, name or box on each side of the slash. That a drawing
+  looks like its symbols is only tested.
+- **Fit.** A view fits if it would with each side of its main operation in a box. Unfolding more to
+  fill spare room never makes a view that fitted stop fitting. How much room a view needs is only
+  tested.
+- **Going back.** After ↓, Enter or a letter opens a part, and any number of ← and →, one ↑,
+  Backspace or Esc returns to the same place in the same exercise. A letter opens only a part that
+  was given that letter, and none of these keys changes the letter size. Giving out the letters, and
+  getting each key from the terminal, are only tested.
+- **No missing exercise.** Each line that isn't blank, a `//` comment or a `#` heading is either
+  loaded with its notation or reported by its number, and the two counts add up to those lines. The
+  opening message has each report, and the first list has each loaded exercise. Cutting the file into
+  lines, the titles and topics, and showing the message are only tested.
 
 ## What's only tested
 
-Reading plain notation, including bases and derivatives, and telling exercises from headings and
-comments. Drawing the symbols as block letters of the chosen size. That folding finds a view that
-fits. Which key opens which part, that every piece can be reached, and the line that says where you
-are. Filters and shape searches, including that a function's name finds all its uses, and that
-variables' names, spacing and where a function's power is written make no difference.
+On generated formulas or files:
+- The cells of a drawn formula can be read back as its symbols, by a reader that goes by the shapes
+  and positions of the ink (src/sight.tests). It reads letters and not words, so it can't tell sin
+  from the product `s i n`.
+- A formula can be copied from the screen by pressing each box's letter, at letter sizes 1 to 3, with
+  every dot at full size.
+- A short formula, and each opened part of it, fits in any room in which some choice of boxes would.
+  Any part but a long number or name fits in 27 by 17 dots.
+- The arrows reach every number and name, no two places have the same description, and going back
+  shows the earlier screen, even after help, W or a change of size and back.
+- An example finds just what a separate model does (src/shape_model.tests). A function's name finds
+  all its uses, and variables' names, spacing and where a function's power is written make no
+  difference.
+- The formula that's searched is the one that's shown, apart from where a function's power stands
+  and what f and g take as their argument.
+
+Mostly on chosen cases: reading plain notation, including bases and derivatives; the words of a
+shape, `containing` and the filters; what N, D, E and R open; the words that say where you are; and
+paging.
+
+## What's checked at run time
+
+That a place belongs to the formula that's being read, and that each box has a letter. Either failing
+would be a bug, and panics.
