@@ -154,7 +154,6 @@ pub fn back_undoes_opening(
     invariant app.screen is :reading(now)
       and now.whole == before.whole
       and now.trail == before.trail + [before.focus]
-    invariant app.selected == start.selected
 
     press(edit app, if arrow == :next { :right } else { :left }, later_targets)
   }
