@@ -95,8 +95,8 @@ Each of these is about calls that return, so none rules out a panic.
   with its numerator first and just one number, name or box on each side of the slash. That a drawing
   looks like its symbols is only tested.
 - **Fit.** A view fits if it would with each side of its main operation in a box. Unfolding more to
-  fill spare room never makes a view that fitted stop fitting. How much room a view needs is only
-  tested.
+  fill spare room never makes a view that fitted stop fitting. That the chosen parts do become boxes,
+  and how much room a view needs, are only tested.
 - **Going back.** After ↓, Enter or a letter opens a part, and any number of ← and →, one ↑,
   Backspace or Esc returns to the same place in the same exercise. A letter opens only a part that
   was given that letter, and none of these keys changes the letter size. Giving out the letters, and
@@ -104,7 +104,8 @@ Each of these is about calls that return, so none rules out a panic.
 - **No missing exercise.** Each line that isn't blank, a `//` comment or a `#` heading is either
   loaded with its notation or reported by its number, and the two counts add up to those lines. The
   opening message has each report, and the first list has each loaded exercise. Cutting the file into
-  lines, the titles and topics, and showing the message are only tested.
+  lines, which lines are readable, the titles and topics, and wording and showing the message are only
+  tested.
 
 ## What's only tested
 

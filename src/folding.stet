@@ -133,6 +133,12 @@ fn overflows_no_more(after: Picture, before: Picture, room: Room) -> Bool {
 }
 
 fn children(whole: Formula, place: Place) -> List<Place> {
+  claim part_at(whole, place) is some(part) and match part {
+    :atom(_) => result.is_empty()
+    :signed(_, _) | :wrapped(_, _) => result == [place + [Side.first]]
+    :chain(_, _, _) | :pair(_, _, _) => result == [place + [Side.first], place + [Side.second]]
+  }
+
   Side.all.filter(side => whole.at(place).child(side) is not none).map(side => place + [side])
 }
 
