@@ -40,3 +40,9 @@ test "a logarithm's base may be f or g" {
   expect shown("log_g(x) + 1") == `log_{g}(x)+1`
   expect shown("log_(f(x)^2)(y)") == `log_{(f(x))^{2}}(y)`
 }
+
+test "a subscript doesn't take in what follows it" {
+  expect shown("y_p'' + y_p") == `y_{p}''+y_{p}`
+  expect shown("v_f(t - 1)") == `v_{f}(t−1)`
+  expect shown("y_max - 1") == `y_{max}−1`
+}
