@@ -306,3 +306,25 @@ test "a call of f or g is shown as one piece, and all around it as it's searched
     expect shown == searched.replace("subscript(F ", "call({letter} ")
   }
 }
+
+test "a subscript of one number or name needs no parentheses, whatever follows it" {
+  (letter, subscript) = (each("y", "f"), each("1", "p", "f", "g", "θ", "pi", "?", "i_j", "i_f"))
+  for after in spellings {
+    for end in ["", "x", "x)", "(x)"] {
+      bare = tokens.split("{letter}_{subscript} {after} {end}")
+      enclosed = tokens.split("{letter}_({subscript}) {after} {end}")
+      for is_for_search in [false, true] {
+        meant = reading(enclosed, is_for_search)
+        expect meant.starts_with("refused") or reading(bare, is_for_search) == meant
+      }
+    }
+  }
+}
+
+test "a function's name in a subscript is only a label, whatever follows it" {
+  (name, after) = (each("max", "min", "exp", "log"), each(spellings))
+  for end in ["", "x", "x)", "(x)"] {
+    meant = tree("y_7 {after} {end}") catch _ { continue }
+    expect tree("y_{name} {after} {end}") == meant.replace("7", name)
+  }
+}
