@@ -45,6 +45,8 @@ Reading a file:
 - A derivative among the factors after a slash, as in `1/r d/dr (r u)`, is refused with advice.
 - Without parentheses, `^` and `sqrt` take one factor. A function takes the factors up to the next
   function, parenthesis or derivative, as in `sin 2x cos x`.
+- Without parentheses, a letter's subscript is one number or name, as in `y_p''`, `v_f(t)` and
+  `y_max - 1`. That name may have a subscript of its own.
 - What people write with two meanings is refused, with advice: `1/2x`, `n/2(a+b)`, `2 1/2`, `x2` and
   `n!=6`.
 - A number after `log` that may be a base is refused, with advice: `log10 x`, `log10 (x)`,

@@ -285,7 +285,7 @@ fn Parser.primary(edit self) -> Formula {
 }
 
 fn Parser.variable(edit self, letter: Char) -> Formula {
-  var name = @with_subscript(:atom(:variable(letter)))
+  var name = @labeled(:variable(letter))
   while @eat(:suffix(:prime)) { name = :wrapped(:prime, name) }
   @letter_end = @position
   if @is_in_name or @is_for_search { return name }
@@ -295,6 +295,15 @@ fn Parser.variable(edit self, letter: Char) -> Formula {
   }
 
   name
+}
+
+// Reads any subscript of a letter. It's only a label, so the primes in y_p'' and the parentheses in
+// v_f(t) are no part of it.
+fn Parser.labeled(edit self, name: Atom) -> Formula {
+  if name is not :variable(_) or not @eat(:underscore) { return :atom(name) }
+  :atom(label) = @next() else return :pair(:subscript, :atom(name), unwrapped(@primary()))
+  @position += 1
+  :pair(:subscript, :atom(name), @labeled(label))
 }
 
 fn Parser.call(edit self, name: Str) -> Formula {
