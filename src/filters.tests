@@ -342,3 +342,8 @@ test "any word or name is the same shape with any capitals, or after an article"
     }
   }
 }
+
+test "coth, arcsec and arcsinh aren't cot, sec and arcsin" {
+  lines = "A: coth x\nB: arcsec x\nC: arcsinh x\nD: 1 - sech^2 x"
+  expect listed(each("cot", "sec", "arcsin", "product"), lines) == ""
+}
