@@ -158,9 +158,21 @@ const named_functions = """
   sinh
   cosh
   tanh
+  csch cosech
+  sech
+  coth
   arcsin
   arccos
   arctan
+  arccsc arccosec
+  arcsec
+  arccot
+  arcsinh arsinh
+  arccosh arcosh
+  arctanh artanh
+  arccsch arccosech arcsch arcosech
+  arcsech arsech
+  arccoth arcoth
   log
   ln
   exp

@@ -12,6 +12,12 @@ test "each name is one symbol" {
   for (name, letter) in greek_letters { expect symbols(name) == [:atom(:variable(letter)), :end] }
 }
 
+test "each trig function's inverse and hyperbolic forms are one symbol too" {
+  stem = each("sin", "cos", "tan", "sec", "csc", "cosec", "cot")
+  name = each("@", "@h", "arc@", "arc@h", "ar@h").replace("@", stem)
+  expect symbols(name) == [:atom(:function(name)), :end]
+}
+
 test "a number keeps its digits as they were written" {
   number = each("007", "2.50", ".5", "123456789012345678901234567890")
   expect symbols(number) == [:atom(:number(number)), :end]
