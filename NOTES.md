@@ -83,8 +83,9 @@ Searching:
 - A letter before parentheses may have primes or a subscript, as in `y'(0)`. After such a letter,
   `function containing` looks only between the parentheses.
 - A word or a function's name may follow a, an or the. A name has no plural, so `logs` is `log s`.
-- As names alone, `csc` and `cosec` find each other, and `sqrt` finds `root(2, x)`. A name doesn't
-  find a power that has the same value, so `sqrt` doesn't find `x^(1/2)`, nor `exp` `e^x`.
+- As names alone, the spellings of one function, such as `csc` and `cosec`, find each other, and
+  `sqrt` finds `root(2, x)`. A name doesn't find a power that has the same value, so `sqrt` doesn't
+  find `x^(1/2)`, nor `exp` `e^x`.
 - A function contains its base, but not its power, so `sin containing number` doesn't find `sin^2 x`.
 - A word with more than three variables in a row, Greek ones too, is refused as a misspelling.
 - A repeated letter needn't be the same variable, so `x + x` finds `a + b`.

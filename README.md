@@ -37,7 +37,8 @@ boxes, and pressing a box's letter opens it.
 The notation has `+ - +- * / ^ _ ! ' %`, the relations `= != < <= > >= ~`, commas, `( ) [ ] | |`,
 `sqrt(x)`, `cbrt(x)`, `root(n, x)`, `abs(x)`, the usual functions as in `sin^2 x` and `log_2(x)`,
 `pi`, `inf`, `deg`, and common Greek letters such as `theta`. Symbols such as `√ × ÷ ± ≤ π ²` work
-too. NOTES.md says how doubtful cases are read.
+too. Each of the six trig functions has its inverse and hyperbolic forms, as in `arcsec`, `coth`,
+and `arcsinh` or `arsinh`. NOTES.md says how doubtful cases are read.
 
 `log10(x)`, with no spaces, means `log_10(x)`, and so for any other number. `log10 x` and
 `log 2(x + 1)` can each be read two ways, so they're refused with advice.

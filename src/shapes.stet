@@ -135,7 +135,7 @@ fn Shape.is_in_a_piece(self, part: Formula) -> Bool {
 fn Pattern.describes(self, part: Formula) -> Bool {
   match self {
     :kind(kind) => is_of_kind(part, kind)
-    :call(name) => is_same_function(name, called_name(part))
+    :call(name) => tokens.is_same_function(name, called_name(part))
     :example(example) => resembles(example, part, may_go_on: true) or is_same_call(example, part)
   }
 }
@@ -179,10 +179,6 @@ fn called_name(part: Formula) -> Str {
   var head: read Formula = function
   while head is :pair(_, base, _) { head = base }
   if head is :atom(:function(name)) { name } else { "" }
-}
-
-fn is_same_function(one: Str, other: Str) -> Bool {
-  one == other or (one is "csc" | "cosec" and other is "csc" | "cosec")
 }
 
 fn ungrouped(part: Formula) -> read Formula {

@@ -22,8 +22,31 @@ pub type Symbol =
 pub data Token { symbol: Symbol, offset: Size, is_after_space: Bool = false }
 pub data Mistake { message: Text, offset: Size }
 
-const function_names =
-  "arcsin arccos arctan sinh cosh tanh sin cos tan cosec sec csc cot log ln exp min max gcd lcm"
+// Slashes join the spellings of one function.
+const function_names = """
+  sin cos tan sec csc/cosec cot
+  sinh cosh tanh sech csch/cosech coth
+  arcsin arccos arctan arcsec arccsc/arccosec arccot
+  arcsinh/arsinh arccosh/arcosh arctanh/artanh arcsech/arsech arccoth/arcoth
+  arccsch/arcsch/arccosech/arcosech
+  log ln exp min max gcd lcm
+  """
+
+// For each spelling of a function, the first one that it has.
+const usual_spellings: Map<Text, Text> = list_spellings()
+
+fn list_spellings() -> Map<Text, Text> {
+  var found = Map<Text, Text>()
+  for function in function_names.words() {
+    for spelling in function.split('/') { found[spelling] = function.cut('/').0 }
+  }
+
+  found
+}
+
+pub fn is_same_function(one: Str, other: Str) -> Bool {
+  usual_spellings.get(one) is some(usual) and usual_spellings.get(other) == usual
+}
 
 const greek_letters = [
   ("alpha", 'α'),
@@ -42,7 +65,7 @@ const greek_letters = [
 ]
 
 const raised_digits: List<Char> = "⁰¹²³⁴⁵⁶⁷⁸⁹".char_list()
-const longest_spelling = "infinity".size
+const longest_spelling = "arccosech".size
 
 table symbol_spelled(spelling: Str) -> Symbol? {
   "+"                        => :sign(:plus)
@@ -82,7 +105,7 @@ table symbol_spelled(spelling: Str) -> Symbol? {
 }
 
 fn name_spelled(spelling: Str) -> Symbol? {
-  if function_names.words().has(spelling) { return :atom(:function(spelling)) }
+  if usual_spellings.has(spelling) { return :atom(:function(spelling)) }
   if spelling.size == 1 and spelling[0].is_letter() { return :atom(:variable(Char(spelling[0]))) }
   for (name, letter) in greek_letters {
     if spelling == name or spelling == "{letter}" { return :atom(:variable(letter)) }

@@ -8,7 +8,7 @@ test "letters are split into known names and single variables" {
 }
 
 test "each name is one symbol" {
-  for name in function_names.words() { expect symbols(name) == [:atom(:function(name)), :end] }
+  for name in usual_spellings.keys() { expect symbols(name) == [:atom(:function(name)), :end] }
   for (name, letter) in greek_letters { expect symbols(name) == [:atom(:variable(letter)), :end] }
 }
 
