@@ -359,3 +359,8 @@ test "coth, arcsec and arcsinh aren't cot, sec and arcsin" {
   lines = "A: coth x\nB: arcsec x\nC: arcsinh x\nD: 1 - sech^2 x"
   expect listed(each("cot", "sec", "arcsin", "product"), lines) == ""
 }
+
+test "secant and arcsine find their functions" {
+  lines = "A: sec x\nB: arcsin(2x)"
+  expect listed("secant", lines) == "A" and listed("arcsine", lines) == "B"
+}
