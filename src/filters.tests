@@ -152,21 +152,21 @@ const named_functions = """
   sin sine
   cos cosine
   tan tangent
-  csc cosec
-  sec
-  cot
+  csc cosec cosecant
+  sec secant
+  cot cotangent
   sinh
   cosh
   tanh
   csch cosech
   sech
   coth
-  arcsin
-  arccos
-  arctan
-  arccsc arccosec
-  arcsec
-  arccot
+  arcsin arcsine
+  arccos arccosine
+  arctan arctangent
+  arccsc arccosec arccosecant
+  arcsec arcsecant
+  arccot arccotangent
   arcsinh arsinh
   arccosh arcosh
   arctanh artanh
@@ -191,7 +191,7 @@ fn uses_of(name: Str) -> List<Text> {
     "sqrt" | "√" => "$(@) $(@)^2 root(2,@)"
     "cbrt" | "∛" => "$(@) $(@)^2 root(3,@)"
     "abs" => "$(@) $(@)^2 |(@)|"
-    "sine" | "cosine" | "tangent" => ""
+    _ if ["sine", "secant", "tangent"].any(full => name.ends_with(full)) => ""
     else => "$(@) $[@] $2(@) $(@)^2 $^2(@) $²(@) $^-1(@) $^n(@) $_2(@) $_b^(n+1)(@)"
   }
 
