@@ -61,10 +61,10 @@ are fraction, numerator, denominator, root, square root, power, square, cube, ba
 difference, product, equation, inequality, absolute value, factorial, parentheses, function, trig,
 logarithm, subscript, variable and number.
 
-A function's name alone, such as `log`, `sin` or `sqrt`, works too, and so do sine, cosine and
-tangent. It finds that function with any base, power or argument, and no other function: `sin`
-doesn't find sinh or arcsin, and `log` doesn't find ln. In an example with an argument the base
-counts, so `log(x)` doesn't find `log_2(x)`.
+A function's name alone, such as `log`, `sin` or `sqrt`, works too, and so do full names such as
+sine, secant and arctangent. It finds that function with any base, power or argument, and no other
+function: `sin` doesn't find sinh or arcsin, and `log` doesn't find ln. In an example with an
+argument the base counts, so `log(x)` doesn't find `log_2(x)`.
 
 The words, and a name alone, may have any capitals, as in `Log` or `SQRT`. In an exercise or a longer
 example, a name has to be in small letters, since `Log x` is a product of four letters.

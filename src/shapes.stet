@@ -63,8 +63,24 @@ fn parse_pattern(words: [Str]) -> Pattern {
   joined = name.join("_")
   singular = joined.trim_suffix("s")
   if (Kind.from_name(joined) else Kind.from_name(singular)) is some(kind) { return :kind(kind) }
-  if singular is "sine" | "cosine" | "tangent" { return :call(singular[..3]) }
+  if abbreviation(singular) is some(function) { return :call(function) }
   function_named(joined) else :example(parse_example(words))
+}
+
+table abbreviation(full_name: Str) -> Str? {
+  "sine"         => "sin"
+  "cosine"       => "cos"
+  "tangent"      => "tan"
+  "secant"       => "sec"
+  "cosecant"     => "csc"
+  "cotangent"    => "cot"
+  "arcsine"      => "arcsin"
+  "arccosine"    => "arccos"
+  "arctangent"   => "arctan"
+  "arcsecant"    => "arcsec"
+  "arccosecant"  => "arccsc"
+  "arccotangent" => "arccot"
+  else           => none
 }
 
 // A function's name alone, such as log or sqrt, finds it with any base, power or argument.
