@@ -364,3 +364,8 @@ test "secant and arcsine find their functions" {
   lines = "A: sec x\nB: arcsin(2x)"
   expect listed("secant", lines) == "A" and listed("arcsine", lines) == "B"
 }
+
+test "absinC is ab times a sine" {
+  lines = "Area: A = (1/2)absinC"
+  expect listed("sin", lines) == "Area" and listed("abs", lines) == ""
+}
