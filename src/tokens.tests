@@ -18,6 +18,20 @@ test "each trig function's inverse and hyperbolic forms are one symbol too" {
   expect symbols(name) == [:atom(:function(name)), :end]
 }
 
+test "the usual coefficients need no space before a name" {
+  letters = "abcdhkmnpqxyz".char_list()
+  name = each(
+    usual_spellings.keys() + "abs sqrt cbrt root pi theta sigma".words().map(word => Text(word))
+  )
+  for first in letters {
+    for second in letters {
+      expect symbols("{first}{second}{name}") == symbols("{first} {second} {name}")
+    }
+  }
+}
+
+expect symbols("absx") == symbols("abs x") and symbols("abssinx") == symbols("abs sin x")
+
 test "a number keeps its digits as they were written" {
   number = each("007", "2.50", ".5", "123456789012345678901234567890")
   expect symbols(number) == [:atom(:number(number)), :end]
