@@ -36,6 +36,7 @@ Reading a file:
 - A line that starts with `#` and a digit, and has a colon, is an exercise, as in `#3: x + 1`.
 - A title ends at the first colon, so a ratio has to be written as a fraction.
 - Letters that spell no known name are single variables, so words belong in the title.
+  The longest name wins, except that `abs` leaves its s to another name, as in `absinC`.
 - Factors that stand side by side bind tighter than a slash: `-b/2a` has 2a as its denominator.
   `÷` ranks with `*`, and is drawn as a fraction.
 - A derivative's spelling may have spaces, a subscript or a letter for its order, as in `d / dx_1`

@@ -125,6 +125,13 @@ fn first_symbol(chars: [Char]) -> (Symbol, Size)? {
   digits = number_length(chars)
   if digits > 0 { return (:atom(:number(text_of(chars[..digits]))), digits) }
 
+  // The s in absinC belongs to sin.
+  if chars is ['a', 'b', 's', ..]
+      and first_symbol(chars[2..]) is some((_, letters))
+      and letters > 1 {
+    return (:atom(:variable('a')), 1)
+  }
+
   for length in reverse 1..min(longest_spelling, chars.size) + 1 {
     spelling = text_of(chars[..length])
     if (symbol_spelled(spelling) else name_spelled(spelling)) is some(symbol) {
