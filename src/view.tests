@@ -208,3 +208,8 @@ test "a function's power is drawn and opened where she wrote it" {
   shown = exercises.read(text).exercises[0].formula
   expect helpers.written(typeset.marks(shown, [], [])) == `sin^{2}(x)+cos^{2}(x)=1`
 }
+
+test "a letter after log, or a number with any power, is reported if it may be a base" {
+  rows = after("", "x\nloga(xy)\nloge x\nlog10^-1(x)\nlog2^(2)(x)")
+  expect rows[0] == "4 lines couldn't be read. The rest are loaded."
+}
