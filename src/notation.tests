@@ -159,6 +159,35 @@ test "a bar after log2 may open its argument, or close an absolute value" {
   expect tree("|log2|") == "bars(call(log 2))" and tree("log 2|x|") == tree("log(2|x|)")
 }
 
+test "a base that has lost its underscore is read as a base, or else refused with advice" {
+  base = each("2", "10", "a", "e", "f", "θ", "pi")
+  power = each("", "^2", "²", "^n", "^-1", "^(2)", "^(-1)", "^-(n + 1)", "^n_1", "^2^k")
+  for argument in ["(x + 1)", " (x)", "[x]", "|x|", " x", " sqrt x"] {
+    for around in surroundings.filter(around => not around.has('|')) {
+      found = readings(around.replace("@", "log{base}{power}{argument}")) catch mistake {
+        expect mistake.message.starts_with("this can be read two ways: write it like log_")
+        continue
+      }
+
+      expect found == readings(around.replace("@", "log_{base}{power}{argument}"))
+    }
+  }
+}
+
+test "a letter after log is its argument if a space comes before it, or no other argument follows" {
+  (text, meant) = each(
+    ("logx + logy", "log(x) + log(y)"),
+    ("logxy", "log(xy)"),
+    ("logx^-2", "log(x^-2)"),
+    ("logx_1", "log(x_1)"),
+    ("logx logy", "log(x) log(y)"),
+    ("|logx|", "|log(x)|"),
+    ("log x y", "log(xy)"),
+    ("log x (y)", "log(x)(y)"),
+  )
+  expect in_common(parse(text)) == parse(meant)
+}
+
 test "only log takes a base" {
   expect tree("ln2(x)") == tree("ln(2)(x)") and tree("sin2 x") == tree("sin(2x)")
   expect tree("log_2 3(x)") == tree("log_2(3)(x)")
