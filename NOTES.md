@@ -51,8 +51,10 @@ Reading a file:
 - What people write with two meanings is refused, with advice: `1/2x`, `n/2(a+b)`, `2 1/2`, `x2` and
   `n!=6`.
 - A number after `log` that may be a base is refused, with advice: `log10 x`, `log10 (x)`,
-  `log 2(x + 1)`, `log2[x]`, `log2|x|`, `log2sin x` and `log2^2(x)`. In `log 2x`, `log2x`, `log 100`
+  `log 2(x + 1)`, `log2[x]`, `log2|x|`, `log2sin x` and `log2^-1(x)`. In `log 2x`, `log2x`, `log 100`
   and `log2 + 1`, it belongs to the argument.
+- So is a letter that touches `log` and may be a base: `loga(xy)`, `loge x` and `logf(x)`. In `logxy`,
+  `logx logy` and `log f(x)`, it belongs to the argument.
 - `+-` is ±, while `+ -` adds a negative. A comma always separates items, and is never part of a number.
 - A formula can have 2,000 symbols, which keeps the deepest one within the stack.
 

@@ -40,8 +40,8 @@ The notation has `+ - +- * / ^ _ ! ' %`, the relations `= != < <= > >= ~`, comma
 too. Each of the six trig functions has its inverse and hyperbolic forms, as in `arcsec`, `coth`,
 and `arcsinh` or `arsinh`. NOTES.md says how doubtful cases are read.
 
-`log10(x)`, with no spaces, means `log_10(x)`, and so for any other number. `log10 x` and
-`log 2(x + 1)` can each be read two ways, so they're refused with advice.
+`log10(x)`, with no spaces, means `log_10(x)`, and so for any other number. `log10 x`,
+`log 2(x + 1)` and `loga(x)` can each be read two ways, so they're refused with advice.
 
 `d/dx`, with any letter in place of x, is a fixed spelling, and so are `d^2/dx^2` and higher orders.
 It's a fraction by itself, and what follows stands beside it, as in `d/dx (x^2 + 1)`. After any other

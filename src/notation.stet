@@ -218,9 +218,12 @@ fn Parser.symbols(self, start: Size, end: Size) -> List<Symbol> {
 
 // If `marker` is at `start`, skips it and the one symbol or group that it raises or lowers.
 fn Parser.end_of_script(self, marker: Symbol, start: Size) -> Size {
-  if @tokens[start].symbol != marker { return start }
+  if @tokens[start].symbol == marker { @end_of_group(start + 1) } else { start }
+}
 
-  var position = start + 1, depth = 0
+// Skips one symbol, and if that opens a group, the rest of the group.
+fn Parser.end_of_group(self, start: Size) -> Size {
+  var position = start, depth = 0
   while @tokens[position].symbol != :end {
     if @tokens[position].symbol is :open(_) { depth += 1 }
     if @tokens[position].symbol is :close(_) { depth -= 1 }
@@ -332,32 +335,42 @@ fn Parser.argument(edit self) -> Formula {
 
 // Calculators write log_10(x) as log10(x), with no spaces.
 fn Parser.with_base(edit self, take log: Formula) -> Formula {
-  :atom(number) = @next() else return @with_subscript(log)
-  if number is not :number(_) | :number_blank { return log }
+  :atom(atom) = @next() else return @with_subscript(log)
+  if atom is :function(_) { return log }
 
+  is_number = atom is :number(_) | :number_blank
   touches_log = not @tokens[@position].is_after_space
   after = @tokens[@position + 1]
-  if touches_log and after.symbol == :open(:parentheses) and not after.is_after_space {
+  if is_number
+      and touches_log
+      and after.symbol == :open(:parentheses)
+      and not after.is_after_space {
     @position += 1
-    return :pair(:subscript, log, :atom(number))
+    return :pair(:subscript, log, :atom(atom))
   }
 
-  if after.symbol is :open(_) or (touches_log and @may_start_argument(@position + 1)) {
-    digits = number.spelling()
-    fail @mistake("this can be read two ways: write it like log_{digits}(x) or like log({digits}x)")
+  if (is_number and after.symbol is :open(_))
+      or (touches_log and @may_start_argument(@position + 1, is_after_number: is_number)) {
+    base = atom.spelling()
+    fail @mistake("this can be read two ways: write it like log_{base}(x) or like log({base}x)")
   }
 
   log
 }
 
 // Says whether log10 may have its argument here, as in log10 x and log10^2(x), but not in log10x.
-fn Parser.may_start_argument(self, position: Size) -> Bool {
+fn Parser.may_start_argument(self, position: Size, is_after_number: Bool) -> Bool {
   token = @tokens[position]
   match token.symbol {
-    :open(_) | :atom(:function(_)) => true
+    :open(_) => true
+    :atom(:function(_)) => is_after_number  // logx logy is a product.
     :bar => not @is_in_bars
     :atom(_) | :prefix(_) | :cube_root | :any_root => token.is_after_space
-    :caret => @tokens[position + 1].symbol is :atom(_) and @may_start_argument(position + 2)
+    :caret | :underscore => {
+      start = if @tokens[position + 1].symbol is :sign(_) { position + 2 } else { position + 1 }
+      @tokens[start].symbol is :atom(_) | :open(_)
+        and @may_start_argument(@end_of_group(start), is_after_number)
+    }
     else => false
   }
 }

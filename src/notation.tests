@@ -181,6 +181,7 @@ test "a letter after log is its argument if a space comes before it, or no other
     ("logx^-2", "log(x^-2)"),
     ("logx_1", "log(x_1)"),
     ("logx logy", "log(x) log(y)"),
+    ("logx^2 logy", "log(x^2) log(y)"),
     ("|logx|", "|log(x)|"),
     ("log x y", "log(xy)"),
     ("log x (y)", "log(x)(y)"),
