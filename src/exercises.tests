@@ -80,3 +80,7 @@ test "a word processor's line break doesn't hide an exercise in the line before 
   expect listed("# Sums{end}A: 1 + 1\n// later{end}x{end}y")
     == ["Sums/A/1 + 1", "Sums/x/x", "Sums/y/y"]
 }
+
+test "24 ÷ 4(3) is reported, as 24/4(3) is" {
+  expect read("24/4(3)\n24 ÷ 4(3)").problems.map(problem => problem.line) == [1, 2]
+}
