@@ -62,6 +62,17 @@ test "what could be read two ways is refused" {
   ) fails Mistake { .. }
 }
 
+test "one division of factors is read or refused alike, with either sign" {
+  (above, around) = (each("6", "n", "12x", "(a + b)", "x^2"), each(surroundings))
+  for first in ["2", "x", "(2)", "2^3"] {
+    for rest in ["", "y", "(1 + 2)", "(y)^2", "[y]", "sin y", "* y"] {
+      text = around.replace("@", "+ {above} / {first} {rest}")
+      expect reading(tokens.split(text.replace(" / ", " ÷ ")), is_for_search: false)
+        == reading(tokens.split(text), is_for_search: false)
+    }
+  }
+}
+
 test "a mistake says what's wrong, and where" {
   expect parse("(x + 1") fails Mistake { message: "a ) is missing here", offset: 6 }
   expect parse("x + 1)") fails Mistake { message: "this closes nothing", offset: 5 }
