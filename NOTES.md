@@ -48,8 +48,8 @@ Reading a file:
   function, parenthesis or derivative, as in `sin 2x cos x`.
 - Without parentheses, a letter's subscript is one number or name, as in `y_p''`, `v_f(t)` and
   `y_max - 1`. That name may have a subscript of its own.
-- What people write with two meanings is refused, with advice: `1/2x`, `n/2(a+b)`, `2 1/2`, `x2` and
-  `n!=6`.
+- What people write with two meanings is refused, with advice: `1/2x`, `n/2(a+b)`, the same with `÷`,
+  `2 1/2`, `x2` and `n!=6`.
 - A number after `log` that may be a base is refused, with advice: `log10 x`, `log10 (x)`,
   `log 2(x + 1)`, `log2[x]`, `log2|x|`, `log2sin x` and `log2^-1(x)`. In `log 2x`, `log2x`, `log 100`
   and `log2 + 1`, it belongs to the argument.

@@ -109,7 +109,11 @@ fn Parser.sum(edit self, is_after_plus: Bool) -> Formula {
 
 fn Parser.product(edit self) -> Formula {
   var first = @quotient()
-  while @eat(:divide) { first = fraction(first, @quotient()) }
+  while @eat(:divide) {
+    offset = @tokens[@position].offset
+    first = divided(first, @quotient(), offset)
+  }
+
   link = @eat_link(:product) else return first
   multiplied(first, link, @product())
 }
@@ -132,20 +136,31 @@ fn without_bare_sign(take part: Formula) -> Formula {
 fn Parser.quotient(edit self) -> Formula {
   var part = @signed((edit parser) => parser.factors())
   while @eat(:slash) {
-    doubt = @mistake("this can be read two ways: write it like (1/2)x or like 1/(2x)")
+    offset = @tokens[@position].offset
     below = @signed((edit parser) => parser.factors())
-    if may_be_coefficient(part, below) { fail doubt }
     if has_derivative(below) {
       fail Mistake {
-        ..doubt,
         message: "this can be read two ways: write it like (1/x) d/dx y or like 1/(x d/dx y)",
+        offset,
       }
     }
 
-    part = fraction(part, below)
+    part = divided(part, below, offset)
   }
 
   part
+}
+
+// `offset` is where `below` starts.
+fn divided(take above: Formula, take below: Formula, offset: Size) -> Formula {
+  if may_be_coefficient(above, below) {
+    fail Mistake {
+      message: "this can be read two ways: write it like (1/2)x or like 1/(2x)",
+      offset,
+    }
+  }
+
+  fraction(above, below)
 }
 
 // People write 1/2x and n/2(a+b) for either reading, so neither is guessed.
