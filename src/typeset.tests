@@ -46,3 +46,7 @@ test "a subscript doesn't take in what follows it" {
   expect shown("v_f(t - 1)") == `v_{f}(t−1)`
   expect shown("y_max - 1") == `y_{max}−1`
 }
+
+test "what follows raised digits isn't raised with them" {
+  expect shown("n²!") == `(n^{2})!` and shown("x²^3") == `(x^{2})^{3}`
+}
