@@ -1,5 +1,5 @@
 import random
-import ./helpers { any_notation, nested_forms, notations }
+import ./helpers { all_places, any_notation, nested_forms, notations }
 
 fn outline(part: Formula) -> Text {
   match part {
@@ -367,5 +367,16 @@ test "a function's name in a subscript is only a label, whatever follows it" {
   for end in ["", "x", "x)", "(x)"] {
     meant = tree("y_7 {after} {end}") catch _ { continue }
     expect tree("y_{name} {after} {end}") == meant.replace("7", name)
+  }
+}
+
+test "raised digits are a whole exponent, whatever follows them" {
+  (base, after) = (each("x", "2", "(x)", "x!", "e^x", "sin", "sin(x)", "log_2"), each(spellings))
+  for end in ["", "2", "x)", "(x)", "2 x"] {
+    both = readings("{base}⁷ {after} {end}") catch _ { continue }
+    for whole in [both.shown, both.searched] {
+      expect all_places(whole)
+        .any(place => whole.at(place) is :pair(:power, _, :atom(:number("7"))))
+    }
   }
 }
