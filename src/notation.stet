@@ -264,16 +264,22 @@ fn Parser.derivative(edit self) -> Formula {
 
 fn Parser.factor(edit self) -> Formula {
   var base = @primary()
-  while @next() is :suffix(suffix) {
-    @position += 1
-    base = :wrapped(suffix, base)
+  loop {
+    if @next() is :suffix(suffix) {
+      @position += 1
+      base = :wrapped(suffix, base)
+    } else if @next() == :caret {
+      base = @with_exponent(base)
+    } else {
+      return base
+    }
   }
-
-  @with_exponent(base)
 }
 
 fn Parser.with_exponent(edit self, take base: Formula) -> Formula {
+  has_raised_digits = @tokens[@position].is_implied
   if not @eat(:caret) { return base }
+  if has_raised_digits { return :pair(:power, base, @primary()) }
   :pair(:power, base, unwrapped(@signed((edit parser) => parser.factor())))
 }
 

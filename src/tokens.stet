@@ -18,8 +18,15 @@ pub type Symbol =
   | any_root
   | end
 
-// `offset` counts the characters that come before.
-pub data Token { symbol: Symbol, offset: Size, is_after_space: Bool = false }
+// `offset` counts the characters that come before. The ² in x² is a caret that `is_implied`, and
+// a 2.
+pub data Token {
+  symbol: Symbol,
+  offset: Size,
+  is_after_space: Bool = false,
+  is_implied: Bool = false,
+}
+
 pub data Mistake { message: Text, offset: Size }
 
 // Slashes join the spellings of one function.
@@ -176,7 +183,7 @@ pub fn split(text: Str) -> List<Token> {
     if is_space(rest[0]) {
       offset += 1
     } else if not exponent.is_empty() {
-      found.push(Token { symbol: :caret, offset, is_after_space })
+      found.push(Token { symbol: :caret, offset, is_after_space, is_implied: true })
       found.push(Token { symbol: :atom(:number(exponent)), offset })
       offset += exponent.size
     } else if rest is ['!', '=', ..] and offset > 0 and not chars[offset - 1].is_space() {
