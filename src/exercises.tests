@@ -84,3 +84,7 @@ test "a word processor's line break doesn't hide an exercise in the line before 
 test "24 ÷ 4(3) is reported, as 24/4(3) is" {
   expect read("24/4(3)\n24 ÷ 4(3)").problems.map(problem => problem.line) == [1, 2]
 }
+
+test "a page break doesn't hide an exercise in the heading before it" {
+  expect listed("# Sums\u{c}A: 1 + 1") == ["Sums/A/1 + 1"]
+}
