@@ -88,3 +88,13 @@ test "24 ÷ 4(3) is reported, as 24/4(3) is" {
 test "a page break doesn't hide an exercise in the heading before it" {
   expect listed("# Sums\u{c}A: 1 + 1") == ["Sums/A/1 + 1"]
 }
+
+test "all of Unicode's white space ends a line, except for tabs and spaces" {
+  for code in 0..=0x3000 {
+    char = Char.of(u32(code)) else panic("these are below the surrogates")
+    if not unicode.trim("{char}").is_empty() { continue }
+
+    stays_on_line = char == '\t' or unicode.category(char).label == "Zs"
+    expect read("// later{char}x").exercises.is_empty() == stays_on_line
+  }
+}
