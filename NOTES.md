@@ -32,7 +32,7 @@
 Reading a file:
 - Unreadable lines are listed first, by line and column, and the rest are loaded. If there's no
   exercise to show, the program says why and exits with 1.
-- A word processor's line or paragraph break ends a line too.
+- A word processor's line, paragraph or page break ends a line too.
 - A line that starts with `#` and a digit, and has a colon, is an exercise, as in `#3: x + 1`.
 - A title ends at the first colon, so a ratio has to be written as a fraction.
 - Letters that spell no known name are single variables, so words belong in the title.

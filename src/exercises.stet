@@ -14,8 +14,8 @@ pub data Sheet { exercises: List<Exercise> = [], problems: List<Problem> = [] }
 pub const samples: [u8] = embed "samples.txt"
 const no_topic = "No topic"
 
-// The last three come with text that's pasted from a word processor.
-const other_line_ends = ["\r\n", "\r", "\u{b}", "\u{2028}", "\u{2029}"]
+// All but the first two come with text that's pasted from a word processor.
+const other_line_ends = ["\r\n", "\r", "\u{b}", "\u{c}", "\u{85}", "\u{2028}", "\u{2029}"]
 
 pub fn read(contents: [u8]) -> Sheet {
   var text: Text = contents.utf8_lossy().trim_prefix("\u{feff}")
