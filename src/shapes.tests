@@ -91,15 +91,18 @@ test "only the whole of an example may match part of a longer chain" {
   expect not finds(around.replace("@", short), around.replace("@", long))
 }
 
-// NOTES.md has an open question on each of the next two.
+// NOTES.md has an open question on this.
 test "parentheses around earlier terms make them one term" {
   expect finds("? + 1", "(x + y) + 1") and not finds("a + b + 1", "(x + y) + 1")
   expect not finds("(a + b) + 1", "x + y + 1")
 }
 
-test "an example contains the terms after those that it matches" {
-  expect finds("a + b with root", "x + y + sqrt z")
-    and not finds("a + b with root", "sqrt z + x + y")
+test "an example contains only what it matches" {
+  expect not finds("f(?) with root", each("sqrt h(t)", "h(t) sqrt t", "h(t)^sqrt 2"))
+  expect finds("f(?) with root", each("h(sqrt t)^2", "h(t) k(sqrt t) y", "h(t)^k(sqrt t)"))
+  expect not finds("?^2 + ?^2 with trig", each("x^2 + y^2 + sin z", "sin z + x^2 + y^2"))
+  expect finds("?^2 + ?^2 with trig", "x^2 + y^2 + sin^2 z + 1")
+  expect finds("1 + ? with root", "1 + y + sqrt z")
 }
 
 test "what isn't a shape is refused" {
