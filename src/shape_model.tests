@@ -76,11 +76,14 @@ fn is_match(example: Node, part: Node) -> Bool {
   if not example.is_chain() { return begins_with(part.parts, example.parts) }
 
   example.groupings(is_example: true).any(wanted => {
-    last = wanted[wanted.size - 1]
-    takes_the_rest = last.label == "?" and not last.is_after_letter
     part.groupings(is_example: false)
-      .any(found => begins_with(found, wanted) and (takes_the_rest or found.size == wanted.size))
+      .any(found => begins_with(found, wanted) and (takes_the_rest(wanted) or found.size == wanted.size))
   })
+}
+
+fn takes_the_rest(wanted: [Node]) -> Bool {
+  last = wanted[wanted.size - 1]
+  last.label == "?" and not last.is_after_letter
 }
 
 fn begins_with(found: [Node], wanted: [Node]) -> Bool {
@@ -94,17 +97,21 @@ fn begins_with(found: [Node], wanted: [Node]) -> Bool {
   true
 }
 
-fn is_among_neighbors(example: Node, part: Node) -> Bool {
-  if not example.is_chain() or example.label != part.label { return false }
+// Each run of a chain's parts that the example matches.
+fn matched_neighbors(example: Node, part: Node) -> List<List<Node>> {
+  var runs = List<List<Node>>()
+  if not example.is_chain() or example.label != part.label { return runs }
   for wanted in example.groupings(is_example: true) {
     for found in part.groupings(is_example: false) {
       for start in 0..found.size {
-        if begins_with(found[start..], wanted) { return true }
+        if not begins_with(found[start..], wanted) { continue }
+        end = if takes_the_rest(wanted) { found.size } else { start + wanted.size }
+        runs.push(copy found[start..end])
       }
     }
   }
 
-  false
+  runs
 }
 
 // Reads from left to right, and pairs each letter's parentheses with the name that ended last.
@@ -114,18 +121,32 @@ fn collect_calls(part: Node, edit name: Node, edit calls: List<List<Node>>) {
   if part.label is "letter" | "subscript" | "prime" { name = part }
 }
 
-fn is_among_calls(example: Node, whole: Node) -> Bool {
-  [wanted_name, argument] = example.parts else return false
-  if not argument.is_after_letter { return false }
+fn matched_calls(example: Node, whole: Node) -> List<List<Node>> {
+  [wanted_name, argument] = example.parts else return []
+  if not argument.is_after_letter { return [] }
 
   var name = Node { label: "nothing" }, calls = List<List<Node>>()
   collect_calls(whole, edit name, edit calls)
-  calls.any(call => is_match(wanted_name, call[0]) and is_match(argument, call[1]))
+  calls.filter(call => is_match(wanted_name, call[0]) and is_match(argument, call[1]))
 }
 
-pub fn finds(shape: Formula, exercise: Formula) -> Bool {
+// The pieces of each match.
+fn matches(shape: Formula, exercise: Formula) -> List<List<Node>> {
   (example, whole) = (node(shape), node(exercise))
-  is_among_calls(example, whole)
-    or whole.with_all_below()
-      .any(part => is_match(example, part) or is_among_neighbors(example, part))
+  var found = matched_calls(example, whole)
+  for part in whole.with_all_below() {
+    if is_match(example, part) { found.push(part.parts) }
+    found.append(matched_neighbors(example, part))
+  }
+
+  found
+}
+
+pub fn finds(shape: Formula, exercise: Formula) -> Bool { not matches(shape, exercise).is_empty() }
+
+// The numbers, constants and other labels that are inside some match.
+pub fn contents(shape: Formula, exercise: Formula) -> List<Text> {
+  matches(shape, exercise)
+    .flat_map(pieces => pieces.flat_map(piece => piece.with_all_below()))
+    .map(part => part.label)
 }

@@ -201,6 +201,13 @@ fn compare_with_model(seed: u64) -> List<Bool> {
         disputed.push("{typed} in {text} should be {expected}")
       }
 
+      contents = shape_model.contents(example, exercise)
+      for number in ["1", "2"] {
+        if parse("{typed} containing {number}").is_in(exercise) != contents.has(number) {
+          disputed.push("{typed} containing {number} in {text} should be {contents.has(number)}")
+        }
+      }
+
       answers.push(expected)
     }
   }
@@ -246,5 +253,25 @@ test "each grouping of a short chain finds just the groupings that the model doe
       exercise => shape.is_in(exercise) != shape_model.finds(example, exercise)
     )
     expect disputed.map(at => "{chain} in {texts[at]}") == none
+  }
+}
+
+test "each grouping of a short chain contains just the pieces that the model says" {
+  (link, count) = (each("+", "*", "<"), each(3, 4, 5))
+  examples = [2, 3].flat_map(size => chains(size, ["#", "1", "?"], link))
+  for chain in chains(count, ["@"], link) {
+    var text = ""
+    for position, part in chain.split('@').list() {
+      text.add(if position == 0 { "{part}" } else { "{position}{part}" })
+    }
+
+    exercise = notation.readings(text).searched
+    for typed in examples {
+      contents = shape_model.contents(notation.readings(typed).searched, exercise)
+      for number in 1..=count {
+        found = parse("{typed} containing {number}").is_in(exercise)
+        expect (typed, text, number, found) == (typed, text, number, contents.has("{number}"))
+      }
+    }
   }
 }
