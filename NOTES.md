@@ -6,8 +6,6 @@
 - Should `a + b + c` find `(x + y) + z`, and `(a + b) + c` find `x + y + z`? An example is meant to
   ignore parentheses, but grouping can be an exercise's point. For now neither does, though the
   parentheses in `x + (y + z)` are ignored. Products are alike.
-- Should `a + b containing root` find `x + y + sqrt z`? For now it does, since an example contains
-  the terms or factors after those that it matches. It doesn't find `sqrt z + x + y`.
 - Is `#3 x + 1`, with no colon, an exercise? For now it's a heading, as `#2D shapes` is, so she isn't
   told. If she meant an exercise, that goes against rule 6.
 
@@ -82,6 +80,8 @@ Searching:
 - An example ignores whether a product has its dot, and any parentheses but those directly after a
   letter. It may match neighboring terms of a longer sum or product, and a `?` at the end of one
   stands for all the rest.
+- An example contains only the pieces that it matches, so `f(?) containing root` doesn't find
+  `h(t) sqrt t`, nor `?^2 + ?^2 containing trig` `x^2 + y^2 + sin z`. With `and`, both do.
 - An example may match neighbors in a chain of relations or a list too, so `x < 1` finds `0 < y < 1`.
 - A letter before parentheses may have primes or a subscript, as in `y'(0)`. After such a letter,
   `function containing` looks only between the parentheses.

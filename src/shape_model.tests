@@ -76,8 +76,9 @@ fn is_match(example: Node, part: Node) -> Bool {
   if not example.is_chain() { return begins_with(part.parts, example.parts) }
 
   example.groupings(is_example: true).any(wanted => {
-    part.groupings(is_example: false)
-      .any(found => begins_with(found, wanted) and (takes_the_rest(wanted) or found.size == wanted.size))
+    part.groupings(is_example: false).any(
+      found => begins_with(found, wanted) and (takes_the_rest(wanted) or found.size == wanted.size)
+    )
   })
 }
 

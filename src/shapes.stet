@@ -1,7 +1,7 @@
 // Searches by structure. A shape is written in words, such as "fraction containing square root", or
 // as an example, such as "a^2 - ?".
 import unicode
-import ./formula { Atom, Formula, Link, Side }
+import ./formula { Atom, Formula, Link, Place, Side }
 import ./notation
 import ./tokens { Mistake }
 
@@ -122,6 +122,10 @@ pub fn Shape.is_in(self, part: Formula) -> Bool {
   match self {
     :single(pattern) => pattern.describes(part) or @is_below(part)
     :both(one, other) => one.is_in(part) and other.is_in(part)
+    :containing(:example(example), inner) => {
+      var place: Place = [], matched = Set<Place>()
+      inner.is_in_a_match(example, part, edit place, edit matched)
+    }
     :containing(outer, _) if not outer.describes(part) => @is_below(part)
     // Where `inner` has been sought in vain, no smaller container can hold it either.
     :containing(outer, inner) => match (outer, part) {
@@ -129,8 +133,7 @@ pub fn Shape.is_in(self, part: Formula) -> Bool {
         inner.is_in(inside) or @is_in(outside)
       (:kind(:denominator | :exponent | :subscript), :pair(_, outside, inside)) =>
         inner.is_in(inside) or @is_in(outside)
-      (:kind(_) | :call(_), _) => inner.is_in_a_piece(part)
-      (:example(_), _) => inner.is_in_a_piece(ungrouped(part))
+      else => inner.is_in_a_piece(part)
     }
   }
 }
@@ -148,11 +151,38 @@ fn Shape.is_in_a_piece(self, part: Formula) -> Bool {
   @is_below(part)
 }
 
+// An example contains only the pieces that it matches. Matches can overlap, so `matched` gathers
+// the places of their pieces on the way down, and each is searched once.
+fn Shape.is_in_a_match(
+  self,
+  example: Formula,
+  part: Formula,
+  edit place: Place,
+  edit matched: Set<Place>,
+) -> Bool {
+  if matched.has(place) { return @is_in(part) }
+  if resembles(example, part) { return @is_in_a_piece(ungrouped(part)) }
+
+  for piece in matched_neighbors(example, part) + matched_call(example, part) {
+    matched.add(copy place + piece)
+  }
+
+  for side in Side.all {
+    child = part.child(side) else continue
+    place.push(side)
+    if @is_in_a_match(example, child, edit place, edit matched) { return true }
+    _ = place.pop()
+  }
+
+  false
+}
+
 fn Pattern.describes(self, part: Formula) -> Bool {
   match self {
     :kind(kind) => is_of_kind(part, kind)
     :call(name) => tokens.is_same_function(name, called_name(part))
-    :example(example) => resembles(example, part, may_go_on: true) or is_same_call(example, part)
+    :example(example) =>
+      resembles(example, part, may_go_on: true) or not matched_call(example, part).is_empty()
   }
 }
 
@@ -227,8 +257,7 @@ fn resembles(example: Formula, part: Formula, may_go_on: Bool = false) -> Bool {
       if ungrouped(example).has_more_links() { return resembles(others, rest, may_go_on) }
       if not may_go_on { return resembles(others, rest) }
 
-      is_open_ended = others is not :wrapped(:after_letter, _) and continues(link, others)
-      resembles(others, rest, may_go_on: is_open_ended)
+      resembles(others, rest, may_go_on: is_open_ended(link, others))
         or (continues(link, rest) and resembles(others, ungrouped(rest).at([:first])))
     }
   }
@@ -239,23 +268,66 @@ fn continues(link: Link, rest: Formula) -> Bool {
   ungrouped(rest) is :chain(next, _, _) and next.level == link.level
 }
 
-// Lets f(x) find h(t)^2 and e^h(t), whose letter and parentheses aren't factors of one product.
-fn is_same_call(example: Formula, part: Formula) -> Bool {
-  :chain(:beside, name, argument) = ungrouped(example) else return false
-  :chain(:beside, before, after) = part else return false
-  argument is :wrapped(:after_letter, _)
-    and leading_argument(after) is some(found)
-    and resembles(argument, found)
-    and resembles(name, trailing_name(before))
+// What an example has in a letter's parentheses has to match all of what's between them.
+fn is_open_ended(link: Link, others: Formula) -> Bool {
+  others is not :wrapped(:after_letter, _) and continues(link, others)
 }
 
-fn leading_argument(part: Formula) -> read Formula? {
-  if part is :wrapped(:after_letter, _) { part } else { leading_argument(try part.child(:first)) }
+// The places of the pieces that an example matches at the start of a chain that it doesn't match
+// as a whole.
+fn matched_neighbors(example: Formula, part: Formula) -> List<Place> {
+  if not resembles(example, part, may_go_on: true) { return [] }
+
+  var wanted: read Formula = example, chain = past_parentheses(part, []), pieces = List<Place>()
+  loop {
+    pieces.push(chain + [Side.first])
+    :chain(link, _, others) = ungrouped(wanted) else panic("only a chain can go on")
+    rest = chain + [Side.second]
+    has_more = is_open_ended(link, others) and resembles(others, part.at(rest), may_go_on: true)
+    chain = past_parentheses(part, rest)
+    if not has_more { return pieces + [chain + [Side.first]] }
+    wanted = others
+  }
 }
 
-fn trailing_name(part: Formula) -> read Formula {
-  if part is :atom(_) | :pair(:subscript, _, _) | :wrapped(:prime, _) { return part }
-  trailing_name(part.child(:second) else part.at([:first]))
+fn past_parentheses(whole: Formula, take place: Place) -> Place {
+  while is_of_kind(whole.at(place), :parentheses) { place.push(:first) }
+  place
+}
+
+// The places of a letter and its parentheses, if they're what the example asks for. This lets f(x)
+// find h(t)^2 and e^h(t), in which the two aren't factors of one product.
+fn matched_call(example: Formula, part: Formula) -> List<Place> {
+  :chain(:beside, name, argument) = ungrouped(example) else return []
+  if argument is not :wrapped(:after_letter, _) or part is not :chain(:beside, _, _) { return [] }
+
+  after = leading_argument(part) else return []
+  before = trailing_name(part)
+  if not resembles(argument, part.at(after)) or not resembles(name, part.at(before)) { return [] }
+  [before, after]
+}
+
+// The place of a letter's parentheses, if the rest of a product starts with them.
+fn leading_argument(product: Formula) -> Place? {
+  var place: Place = [:second], part: read Formula = product.at([:second])
+  while part is not :wrapped(:after_letter, _) {
+    part = try part.child(:first)
+    place.push(:first)
+  }
+
+  place
+}
+
+// The place of the name that a product's first factor ends with.
+fn trailing_name(product: Formula) -> Place {
+  var place: Place = [:first], part: read Formula = product.at([:first])
+  while part is not :atom(_) | :pair(:subscript, _, _) | :wrapped(:prime, _) {
+    last: Side = if part.child(:second) is none { :first } else { :second }
+    part = part.at([last])
+    place.push(last)
+  }
+
+  place
 }
 
 fn is_same_operation(one: Link, other: Link) -> Bool {

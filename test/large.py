@@ -62,6 +62,8 @@ for name, formula, first_piece in [
     ("fractions", "x" + "/x" * 999, "> numerator"),
     ("tower", "x" + "^x" * 999, "> base"),
     ("letters", "h(" * 666 + "x" + ")" * 666, "factor 1 of 2"),
+    ("squared letters", "h(" * 399 + "x" + ")²" * 399, "factor 1 of 2"),
+    ("subscripts", "x" + "_x" * 999, "> name"),
     ("logarithms", "log2(" * 499 + "x" + ")" * 499, "> function"),
     ("powers", "sin^2 " * 666 + "x", "> function"),
     ("raised powers", "sin^(" * 399 + "x" + ")x" * 399, "> function"),
@@ -73,6 +75,8 @@ for name, formula, first_piece in [
         ("/" + "function with " * 6 + "f(?) with trig\r", "None"),
         ("/? containing variable\r", "1 of 1"),
         ("/" + "Sin with " * 6 + "Log with cos^2 ?\r", "None"),
+        ("/? containing variable\r", "1 of 1"),
+        ("/" + "f(?) with ?x with " * 3 + "cos\r", "None"),
         ("/? containing variable\r", "1 of 1"),
         ("\r", "whole formula"),
         (DOWN, first_piece),
