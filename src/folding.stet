@@ -39,8 +39,9 @@ pub fn fold(whole: Formula, focus: Place, room: Room) -> Folded {
 
   // It never gives up on a view that would fit with each of its sides in a box.
   claim if with_boxes(whole, focus, children(whole, focus)) is some(least)
-      and least.picture.fits(room) {
-    result.picture.fits(room)
+      and least.picture.width <= room.width
+      and least.picture.height <= room.height {
+    result.picture.width <= room.width and result.picture.height <= room.height
   }
 
   if may_fit(whole.at(focus), room)

@@ -24,6 +24,7 @@ pub const letter_axis = font.capital_height / 2
 
 pub fn room(columns: Size, rows: Size, size: LetterSize) -> Room {
   claim result.width * size <= columns and result.height * size <= 2 * rows
+  claim (result.width + 1) * size > columns and (result.height + 1) * size > 2 * rows
 
   Room { width: columns / size, height: 2 * rows / size }
 }
