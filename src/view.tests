@@ -53,6 +53,14 @@ test "menus filter by shape and by topic, and A lists everything again" {
   expect after("t{down}\x1b") == after("")
 }
 
+test "a filtered list shows and opens the selected exercise, as she wrote it" {
+  kept = "B: sin^2 x\nD: g(y)^3"
+  contents = "A: 1\n" + kept.replace("\n", "\nC: 2\n")
+  keys = each("", down, "\r", "{down}\r", "\r{right}", "\r{right}e{home}")
+  expect after("/power\r{keys}", contents, size: 1)[1..] == after(keys, kept, size: 1)[1..]
+  expect after("", "sin^2 x", size: 1)[2..] != after("", "sin(x)^2", size: 1)[2..]
+}
+
 test "a typed shape may hold the letters of commands" {
   expect shows_in_block_letters(after("/q+s"), "q+s", 2)
   expect after("/q^2 - s^2\r\r")[0] == "Two squares > whole formula"
