@@ -7,7 +7,20 @@
   ignore parentheses, but grouping can be an exercise's point. For now neither does, though the
   parentheses in `x + (y + z)` are ignored. Products are alike.
 - Is `#3 x + 1`, with no colon, an exercise? For now it's a heading, as `#2D shapes` is, so she isn't
-  told. If she meant an exercise, that goes against rule 6.
+  told. If she meant an exercise, that goes against rule 6. Reporting it would report
+  `#1 Quadratics` too.
+- Should `|3|x| - 2|` be refused? For now a bar closes as soon as it can, so that's |3| times x times
+  |-2|, with no warning. `|3 abs(x) - 2|` is read as meant. Refusing it would refuse `|a|b|c|` too.
+- Should these be refused? For now `cos 2(x - 30°)` is cos(2) times (x - 30°), `ln h(x)` is ln(h)
+  times (x), `sin pi/2` is half of sin(π), and `cos y dy/dx` is cos(y dy) over dx. Each follows the
+  rules below, but probably isn't what she means.
+- Are `asin`, `acos` and `atan` inverses? For now each is a times a function, as in `y = asin(bx)`,
+  so `tan` finds `atan(x)`.
+- Should `equation containing root` find `sqrt x < y = 1`? For now it doesn't, but it finds
+  `y = 1 < sqrt x`: in a mixed chain, an equation or an inequality runs on to the chain's end. It
+  could hold the whole chain, or just its own sides.
+- Should Space move in smaller steps when the letters nearly fill the window? For now it moves about
+  half a screenful, so at size 6 in 80 by 24 cells, the 2 of `2 + 3xy` lacks its top or its foot.
 
 ## Rules that must always hold
 1. Folding never changes what my formula means.
@@ -90,8 +103,9 @@ Searching:
   `sqrt` finds `root(2, x)`. A name doesn't find a power that has the same value, so `sqrt` doesn't
   find `x^(1/2)`, nor `exp` `e^x`.
 - A function contains its base, but not its power, so `sin containing number` doesn't find `sin^2 x`.
-- A word with more than three variables in a row, Greek ones too, is refused as a misspelling.
+- A word with more than three variables in it, Greek ones too, is refused as a misspelling.
 - A repeated letter needn't be the same variable, so `x + x` finds `a + b`.
 - The order of terms and factors is part of a shape, so `x^2 + 1` doesn't find `1 + x^2`.
 - The letters of `d/dx` count as variables, but the parentheses after it don't make a function.
-- A difference counts as a sum. `and` binds more loosely than `containing`.
+- A difference counts as a sum, and inverse and hyperbolic functions count as `trig`.
+- `and` binds more loosely than `containing`.

@@ -102,6 +102,8 @@ Each of these is about calls that return, so none rules out a panic.
   Backspace or Esc returns to the same place in the same exercise. A letter opens only a part that
   was given that letter, and none of these keys changes the letter size. Giving out the letters, and
   getting each key from the terminal, are only tested.
+- **The right exercise.** Under any filter, opening the selected row gives that exercise's formula.
+  The list's preview of it is only tested.
 - **No missing exercise.** Each line that isn't blank, a `//` comment or a `#` heading is either
   loaded with its notation or reported by its number, and the two counts add up to those lines. The
   opening message has each report, and the first list has each loaded exercise. Cutting the file into
@@ -120,15 +122,15 @@ On generated formulas or files:
   Any part but a long number or name fits in 27 by 17 dots.
 - The arrows reach every number and name, no two places have the same description, and going back
   shows the earlier screen, even after help, W or a change of size and back.
-- An example finds just what a separate model does (src/shape_model.tests). A function's name finds
-  all its uses, and variables' names, spacing and where a function's power is written make no
-  difference.
+- An example finds and contains just what a separate model says (src/shape_model.tests). A function's
+  name finds all its uses, and variables' names, spacing and where a function's power is written make
+  no difference.
 - The formula that's searched is the one that's shown, apart from where a function's power stands
   and what f and g take as their argument.
 
 Mostly on chosen cases: reading plain notation, including bases and derivatives; the words of a
-shape, `containing` and the filters; what N, D, E and R open; the words that say where you are; and
-paging.
+shape and what they contain; the filters; what N, D, E and R open; the words that say where you are;
+and paging.
 
 ## What's checked at run time
 

@@ -5,7 +5,8 @@ import ./picture { LetterSize, Picture, Room }
 // `number` counts from 1.
 pub data Page { rows: List<Text>, number: Int, count: Int }
 
-// Screenfuls overlap, so that a letter that's cut by the edge of one is whole in the next.
+// Screenfuls overlap, so that a letter that's cut by the edge of one is whole in the next. They
+// overlap by about half at most, so in a small room a letter may be cut in both.
 const overlap = 8
 const line_height = font.capital_height + font.descent
 
