@@ -98,3 +98,19 @@ test "all of Unicode's white space ends a line, except for tabs and spaces" {
     expect read("// later{char}x").exercises.is_empty() == stays_on_line
   }
 }
+
+test "a function's argument that may go on is reported, and not cut short" {
+  text = each(
+    "sin pi/6",
+    "cos 2pi / 3",
+    "ln x ÷ 2",
+    "sin^2 x/2",
+    "y = 3cos 2(x - 30°)",
+    "ln h(x)",
+    "ln f(x)",
+    "log_2 x [x + 1]",
+    "sin x (1 + cos x)",
+  )
+  expect read("A: x\nB: {text}").problems is [Problem { line: 2, message, .. }]
+    and message.starts_with("this can be read two ways")
+}

@@ -275,3 +275,7 @@ test "each grouping of a short chain contains just the pieces that the model say
     }
   }
 }
+
+test "a function's argument isn't cut short in a typed shape" {
+  expect parse(each("sin x/2", "sin x/#", "sin f(x)", "root with sin ?/2")) fails NotAShape { .. }
+}
