@@ -380,3 +380,73 @@ test "raised digits are a whole exponent, whatever follows them" {
     }
   }
 }
+
+const function_heads = ["sin", "ln", "exp", "sin^2", "cos²", "tan^-1", "log_2", "log_g^f"]
+
+const bare_arguments =
+  "x f g' f_1 ? 2 2pi 2f -x x^2 x² e^f x^(n+1) 30° -(x) |x|y |x|^2 √x sqrt(x) abs(x) cos(x)"
+
+// What may be more of an argument that has no parentheses, and what can't be.
+const doubtful_sequels = ["/2", "/ .5", "÷ 2", "/#", "/2y", "/-2", "/2^n", "(y)", "[y]", "(y)^2"]
+
+const clear_sequels = [
+  "", "/y", "÷ pi", "/(2)", "/-y", "/cos y", "/sqrt 2", "* (y)", "+ 2", "= (y)", "cos(y)", "d/dy y",
+]
+
+// Each way that the advice shows has to load, and to mean something else than the other.
+fn expect_two_ways(text: Str) {
+  advice = outline(parse(text)) catch mistake { mistake.message }
+  expect advice.starts_with("this can be read two ways: write it like ")
+
+  ways = advice.split_text("like ").map(way => Text(way.trim_suffix(" or ")))
+  expect ways.size == 3 and parse(ways[1]) != parse(ways[2])
+}
+
+test "an argument without parentheses ends where it clearly does, or else is refused with advice" {
+  (head, gap) = (each(function_heads), each("", " "))
+  for index, argument in bare_arguments.words().list() {
+    around = surroundings[index % surroundings.size]
+    for sequel in doubtful_sequels {
+      expect_two_ways(around.replace("@", "{head} {argument}{gap}{sequel}"))
+    }
+
+    for sequel in clear_sequels {
+      expect readings(around.replace("@", "{head} {argument}{gap}{sequel}"))
+        == readings(around.replace("@", "{head}({argument}){gap}{sequel}"))
+    }
+  }
+}
+
+test "an argument in parentheses, brackets or bars ends with them, whatever follows" {
+  (head, around) = (each(function_heads), each(surroundings))
+  for argument in ["(x + 1)", "[x]", "|x|"] {
+    call = parse("{head}{argument}")
+    for sequel in doubtful_sequels[..] + clear_sequels {
+      whole = parse(around.replace("@", "{head} {argument} {sequel}"))
+      expect all_places(whole).any(place => whole.at(place) == call)
+    }
+  }
+}
+
+test "a root or abs takes one factor, whatever follows" {
+  (name, sequel) = (each("sqrt", "cbrt", "abs"), each(doubtful_sequels))
+  expect tree("{name} 3 {sequel}") == tree("{name}(3) {sequel}")
+}
+
+test "what has only one reading is read that way" {
+  (text, meant) = each(
+    ("sin(pi/6)", "call(sin fraction(π 6))"),
+    ("sin(pi)/6", "fraction(call(sin π) 6)"),
+    ("(1 - cos x)/2", "fraction(plus(1 minus(call(cos x))) 2)"),
+    ("sin x/x", "fraction(call(sin x) x)"),
+    ("sin x/cos x", "fraction(call(sin x) call(cos x))"),
+    ("log 8/log 2", "fraction(call(log 8) call(log 2))"),
+    ("ln|x|/2", "fraction(call(ln bars(x)) 2)"),
+    ("sqrt 3/2", "fraction(square_root(3) 2)"),
+    ("cos(2(x - 30°))", "call(cos beside(2 parentheses(plus(x minus(degrees(30))))))"),
+    ("sin x * (1 + cos x)", "times(call(sin x) parentheses(plus(1 call(cos x))))"),
+    ("sin x cos(x)", "beside(call(sin x) call(cos x))"),
+    ("ln x^(n + 1)", "call(ln power(x plus(n 1)))"),
+  )
+  expect tree(text) == meant
+}
