@@ -1,8 +1,6 @@
 # Notes
 
 ## Open questions
-- Should `f(x)` find `sin^2 f(x)`? For now it doesn't. By rule 5 that's the same shape as
-  `sin^2 x (y)`, and so by rule 9 as `sin(x)^2 (y)`, which has no letter before parentheses.
 - Should `a + b + c` find `(x + y) + z`, and `(a + b) + c` find `x + y + z`? An example is meant to
   ignore parentheses, but grouping can be an exercise's point. For now neither does, though the
   parentheses in `x + (y + z)` are ignored. Products are alike.
@@ -11,9 +9,7 @@
   `#1 Quadratics` too.
 - Should `|3|x| - 2|` be refused? For now a bar closes as soon as it can, so that's |3| times x times
   |-2|, with no warning. `|3 abs(x) - 2|` is read as meant. Refusing it would refuse `|a|b|c|` too.
-- Should these be refused? For now `cos 2(x - 30°)` is cos(2) times (x - 30°), `ln h(x)` is ln(h)
-  times (x), `sin pi/2` is half of sin(π), and `cos y dy/dx` is cos(y dy) over dx. Each follows the
-  rules below, but probably isn't what she means.
+- Should `cos y dy/dx` be refused? For now it's cos(y dy) over dx.
 - Are `asin`, `acos` and `atan` inverses? For now each is a times a function, as in `y = asin(bx)`,
   so `tan` finds `atan(x)`.
 - Should `equation containing root` find `sqrt x < y = 1`? For now it doesn't, but it finds
@@ -38,6 +34,8 @@
 8. A function's name finds every exercise of mine that uses that function, and no other.
 9. Whether I write `sin^2 x` or `sin(x)^2`, in an exercise or in a shape, never changes what a search
    finds.
+10. A function's argument is never guessed where a division by a number, or a factor in parentheses
+    or brackets, follows it. Unless it's wholly inside parentheses, brackets or bars, I'm told.
 
 ## Other rules
 Reading a file:
@@ -56,7 +54,10 @@ Reading a file:
   like any other slash, so the factor that follows goes under the bar.
 - A derivative among the factors after a slash, as in `1/r d/dr (r u)`, is refused with advice.
 - Without parentheses, `^` and `sqrt` take one factor. A function takes the factors up to the next
-  function, parenthesis or derivative, as in `sin 2x cos x`.
+  function or derivative, as in `sin 2x cos x`.
+- For rule 10, a number may have a sign, a power or more factors, so `sin x/-2` and `sin x/2y` are
+  refused, while `sin x/pi` and `sin x/(2)` divide the sine. The argument has to be written inside
+  its parentheses or bars, so `ln abs(x)/2`, `ln sqrt(x)/2` and `ln|x|^2/2` are refused.
 - Without parentheses, a letter's subscript is one number or name, as in `y_p''`, `v_f(t)` and
   `y_max - 1`. That name may have a subscript of its own.
 - What people write with two meanings is refused, with advice: `1/2x`, `n/2(a+b)`, the same with `÷`,
@@ -65,7 +66,7 @@ Reading a file:
   `log 2(x + 1)`, `log2[x]`, `log2|x|`, `log2sin x` and `log2^-1(x)`. In `log 2x`, `log2x`, `log 100`
   and `log2 + 1`, it belongs to the argument.
 - So is a letter that touches `log` and may be a base: `loga(xy)`, `loge x` and `logf(x)`. In `logxy`,
-  `logx logy` and `log f(x)`, it belongs to the argument.
+  `logx logy` and `log x y`, it belongs to the argument.
 - `+-` is ±, while `+ -` adds a negative. A comma always separates items, and is never part of a number.
 - A formula can have 2,000 symbols, which keeps the deepest one within the stack.
 

@@ -43,6 +43,12 @@ and `arcsinh` or `arsinh`. NOTES.md says how doubtful cases are read.
 `log10(x)`, with no spaces, means `log_10(x)`, and so for any other number. `log10 x`,
 `log 2(x + 1)` and `loga(x)` can each be read two ways, so they're refused with advice.
 
+A function's argument needs parentheses, brackets or bars if it's followed by a division by a
+number, or by a factor in parentheses or brackets. So `sin pi/6`, `cos 2(x - 30°)`, `ln f(x)` and
+`sin x (1 + cos x)` are refused with advice, in a typed shape too. Write `sin(pi/6)` or `sin(pi)/6`,
+`cos(2(x - 30°))`, `ln(f(x))` and `sin x * (1 + cos x)`. A root or `abs` takes one factor, so
+`sqrt 3/2` is half of √3.
+
 `d/dx`, with any letter in place of x, is a fixed spelling, and so are `d^2/dx^2` and higher orders.
 It's a fraction by itself, and what follows stands beside it, as in `d/dx (x^2 + 1)`. After any other
 slash, factors that stand side by side all go under the bar, as in `-b/2a`, `dy/dx` and `P(x)/Q(x)`.
@@ -81,8 +87,6 @@ letter directly before parentheses is the same shape whichever letter it is, f a
 - Otherwise the letter is searched as a factor. `?^2 - ?^2` doesn't find `f(x)^2 - g(x)^2`, and
   `exponent containing function` doesn't find `e^f(x)`, unless the exercises say `(f(x))^2` and
   `e^(f(x))`.
-- `sin^2 x (y + 1)` is searched as `sin(x)^2 (y + 1)`, where no letter stands before parentheses. So
-  `f(x)` doesn't find `sin^2 f(x)` either, unless the exercise says `sin^2(f(x))`.
 
 ## What's proved
 
@@ -128,7 +132,7 @@ On generated formulas or files:
 - The formula that's searched is the one that's shown, apart from where a function's power stands
   and what f and g take as their argument.
 
-Mostly on chosen cases: reading plain notation, including bases and derivatives; the words of a
+Mostly on chosen cases: reading plain notation, including bases, derivatives and where a function's argument ends; the words of a
 shape and what they contain; the filters; what N, D, E and R open; the words that say where you are;
 and paging.
 

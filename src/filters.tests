@@ -43,7 +43,7 @@ test "a power after the parentheses is one shape too" {
 
 // Notation in which each $ takes a letter. The forms put one before parentheses wherever a letter
 // can stand, and each @ takes another form.
-const lettered_forms = "$(@) $'(@) $_1(@) $_$(@) $(@)^2 $(@)! $^$(@) $^-$(@) sqrt$(@) sin$(@) sin2$(@)$ sin^$(@) log_$(@) log_$'(@) $[@] $*(@) @+@ @-2 2$(@)$(@) (@)/$(@) abs(@) $$$$"
+const lettered_forms = "$(@) $'(@) $_1(@) $_$(@) $(@)^2 $(@)! $^$(@) $^-$(@) sqrt$(@) sin$(@) sin2$(@)$ sin($(@)) sin(2$(@)$) sin^$(@) log_$(@) log_$'(@) $[@] $*(@) @+@ @-2 2$(@)$(@) (@)/$(@) abs(@) $$$$"
 const letters: List<Char> = "fgfgakxFθ".char_list()
 
 // With no `names`, every letter is x.
@@ -100,7 +100,7 @@ test "each form is loaded and found under any letter, in an exercise or in a sha
   letter = each("f", "g", "a", "θ")
   (plain, renamed) = (form.replace("$", "x"), form.replace("$", letter))
   lines = "A: {plain}\nB: {renamed}".replace("@", "y")
-  expect listed("?", lines) == "A B"
+  expect listed("?", lines) == if form is "sin$(@)" | "sin2$(@)$" { "" } else { "A B" }
 
   expected = search_result(plain.replace("@", "?"), plain.replace("@", "y"))
   expect search_result(renamed.replace("@", "?"), plain.replace("@", "y")) == expected
@@ -258,15 +258,23 @@ test "a function's power needs no parentheses, and may be an inverse" {
 }
 
 // Each @ takes a function with a power.
-const power_places = "@ @+@=1 @-@ -@ 2@ @·@ @@ @(y) @(y+1) @[y] @/@ 1/@(y) e^@ e^@(y) √@ ln@ ln@(y) (@)^2 |@+1| h(@) d/dx@ log_(@)(y)"
+const power_places = "@ @+@=1 @-@ -@ 2@ @·@ @@ @(y) @(y+1) @[y] @/@ 1/@(y) e^@ e^@(y) √@ ln@ ln(@)(y) (@)^2 |@+1| h(@) d/dx@ log_(@)(y)"
 const powers = "2 3 -1 0.5 n f -n n_1 n' pi (n) (n+1) (1/2) 2^k"
 const powered_functions = "sin cos arctan ln log log_2 log_b"
 const bare_arguments: List<Text> = ["x", "2x", "f", "x_1", "x^2", "pi"]
 
+// There, an argument without parentheses is refused.
+fn is_before_group(place: Str) -> Bool { place.contains("@(") or place.contains("@[") }
+
 // Returns the spelling sin(x)^2, and then those with the power on the name.
-fn power_spellings(function: Str, power: Str, argument: Str) -> List<Text> {
+fn power_spellings(
+  function: Str,
+  power: Str,
+  argument: Str,
+  may_be_bare: Bool = true,
+) -> List<Text> {
   enclosed: List<Text> = ["{function}({argument})^{power}", "{function}^{power}({argument})"]
-  if not bare_arguments.has(argument) { return enclosed }
+  if not may_be_bare or not bare_arguments.has(argument) { return enclosed }
   enclosed + [Text("{function}^{power} {argument}")]
 }
 
@@ -283,7 +291,7 @@ test "where a function's power is written never changes what's found" (
     place = places[place_choice % places.size]
     function = functions[function_choice % functions.size]
     power = exponents[power_choice % exponents.size]
-    spellings = power_spellings(function, power, respelled)
+    spellings = power_spellings(function, power, respelled, may_be_bare: not is_before_group(place))
     usual = place.replace("@", " {power_spellings(function, power, usual)[0]} ")
     respelled = place.replace("@", " {spellings[spelling_choice % spellings.size]} ")
   }
@@ -302,17 +310,24 @@ test "each spelling of each power is one shape, wherever it stands" {
   for power in powers.words() {
     texts = power_spellings("sin", power, "x").map(text => place.replace("@", " {text} "))
     lines = "A: {texts[0]}\nB: {texts[1]}\nC: {texts[2]}"
-    for shape in texts + [Text("power with sin"), "base with trig", "(sin ?)^?"] {
-      expect listed(shape, lines) == "A B C"
+    (loaded, titles) = if is_before_group(place) {
+      (texts[..2], "A B")
+    } else {
+      (texts[..], "A B C")
     }
 
-    // The x of sin^2 x (y) stands before parentheses, and so does the n of sin(x)^n (y).
+    expect exercises.read(lines).problems.size == texts.size - loaded.size
+    for shape in loaded + [Text("power with sin"), "base with trig", "(sin ?)^?"] {
+      expect listed(shape, lines) == titles
+    }
+
+    // The n of sin(x)^n (y) stands before parentheses, and so does that of sin^n(x) (y).
     for shape in ["f(?)", "f'(?)", "function with sum", "sin with number", "parentheses"] {
-      expect listed(shape, lines) is "A B C" | ""
+      expect [titles, ""].has(listed(shape, lines))
     }
 
     without_parentheses = "D: {texts[0].replace("(y)", " y")}"
-    expect texts.all(
+    expect loaded.all(
       shape => listed(shape, without_parentheses) == listed(texts[0], without_parentheses)
     )
   }

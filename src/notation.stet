@@ -38,6 +38,7 @@ pub fn readings(text: Str) -> Readings {
     }
   }
 
+  // The search's reading goes first, so that sin f(x) is refused just as sin h(x) is.
   Readings {
     searched: parse_tokens(found, is_for_search: true),
     shown: parse_tokens(found, is_for_search: false),
@@ -58,6 +59,10 @@ fn Parser.next(self) -> Symbol { @tokens[@position].symbol }
 
 fn Parser.mistake(self, message: Str) -> Mistake {
   Mistake { message, offset: @tokens[@position].offset }
+}
+
+fn Parser.two_ways(self, one: Str, other: Str) -> Mistake {
+  @mistake("this can be read two ways: write it like {one} or like {other}")
 }
 
 fn Parser.eat(edit self, symbol: Symbol) -> Bool {
@@ -339,7 +344,7 @@ fn Parser.call(edit self, name: Str) -> Formula {
   head_ends_in_letter = @letter_end == @position
   @letter_end = none
 
-  argument = @argument()
+  argument = @argument(name)
   if @is_for_search and head is :pair(:power, base, exponent) {
     // Whatever comes next stands after the exponent, as it does in sin(x)^n.
     @letter_end = if head_ends_in_letter { @position } else { none }
@@ -349,9 +354,23 @@ fn Parser.call(edit self, name: Str) -> Formula {
   :pair(:call, head, argument)
 }
 
-fn Parser.argument(edit self) -> Formula {
+fn Parser.argument(edit self, name: Str) -> Formula {
   if @next() is :open(_) { return unwrapped(@primary()) }
-  @signed((edit parser) => parser.factors(is_bare_argument: true))
+
+  starts_with_bar = @next() == :bar
+  bare = @signed((edit parser) => parser.factors(is_bare_argument: true))
+  if starts_with_bar and bare is :wrapped(:bars, _) { return bare }
+
+  // People write sin x/2 and sin a(x + 1) for either reading, so neither is guessed.
+  if @is_at_division_by_number() { fail @two_ways("{name}(x/2)", "{name}(x)/2") }
+  if @next() is :open(_) { fail @two_ways("{name}(a(x + 1))", "{name}(a) * (x + 1)") }
+  bare
+}
+
+fn Parser.is_at_division_by_number(self) -> Bool {
+  @next() is :slash | :divide
+    and @tokens[@position + 1..].first_where(token => token.symbol is not :sign(_)) is some(below)
+    and below.symbol is :atom(:number(_) | :number_blank)
 }
 
 // Calculators write log_10(x) as log10(x), with no spaces.
@@ -373,7 +392,7 @@ fn Parser.with_base(edit self, take log: Formula) -> Formula {
   if (is_number and after.symbol is :open(_))
       or (touches_log and @may_start_argument(@position + 1, is_after_number: is_number)) {
     base = atom.spelling()
-    fail @mistake("this can be read two ways: write it like log_{base}(x) or like log({base}x)")
+    fail @two_ways("log_{base}(x)", "log({base}x)")
   }
 
   log

@@ -195,14 +195,15 @@ test "a letter after log is its argument if a space comes before it, or no other
     ("logx^2 logy", "log(x^2) log(y)"),
     ("|logx|", "|log(x)|"),
     ("log x y", "log(xy)"),
-    ("log x (y)", "log(x)(y)"),
+    ("log x * (y)", "log(x) * (y)"),
   )
   expect in_common(parse(text)) == parse(meant)
 }
 
 test "only log takes a base" {
-  expect tree("ln2(x)") == tree("ln(2)(x)") and tree("sin2 x") == tree("sin(2x)")
-  expect tree("log_2 3(x)") == tree("log_2(3)(x)")
+  expect tree("sin2 x") == tree("sin(2x)") and tree("log_2 3 x") == tree("log_2(3x)")
+  expect parse(each("ln2(x)", "log_2 3(x)", "log x (y)")) fails Mistake { message, .. }
+    and message.ends_with("(a) * (x + 1)")
 }
 
 const operands = [
@@ -300,7 +301,10 @@ fn without_f_and_g(found: [Token]) -> List<Token> {
 
 fn expect_one_formula(found: [Token]) {
   (shown, searched) = (reading(found, is_for_search: false), reading(found, is_for_search: true))
+
+  // The search's reading alone refuses sin f(x), which is enough to refuse the line.
   expect shown.starts_with("refused") == searched.starts_with("refused")
+    or searched.ends_with("(a) * (x + 1)")
 
   with_other_letters = reading(without_f_and_g(found), is_for_search: false)
   expect searched == with_other_letters.replace("F", "f").replace("G", "g")

@@ -91,7 +91,6 @@ test "only the whole of an example may match part of a longer chain" {
   expect not finds(around.replace("@", short), around.replace("@", long))
 }
 
-// NOTES.md has an open question on this.
 test "parentheses around earlier terms make them one term" {
   expect finds("? + 1", "(x + y) + 1") and not finds("a + b + 1", "(x + y) + 1")
   expect not finds("(a + b) + 1", "x + y + 1")
@@ -126,7 +125,7 @@ test "names and spacing never change what's found" (
 }
 
 test "a letter before parentheses is found wherever it stands" {
-  text = each("$(t)", "$ (t)", "2$(t)y", "$(t)^2", "$(t)!", "e^$(t)", "sqrt $(t)", "ln 2$(t) y")
+  text = each("$(t)", "$ (t)", "2$(t)y", "$(t)^2", "$(t)!", "e^$(t)", "sqrt $(t)", "ln(2$(t) y)")
     .replace("$", each("f", "k"))
   expect finds("function", text) and finds("f(x)", text) and finds("a(?)", text)
   expect not finds("f(x + 1)", text) and not finds("f'(x)", text)
