@@ -7,7 +7,16 @@ test "headings give topics, and a bare formula is its own title" {
     == ["No topic/x + 1/x + 1", "Roots/Easy/sqrt 4", "Roots/#3/y"]
 }
 
-expect listed("#2D shapes\nA: pi r^2") == ["2D shapes/A/pi r^2"]
+test "# and a digit with no colon is reported, and isn't a topic" {
+  contents = "# Algebra\n#3 x + 1\n#4: x + 2\n#2D shapes\nA: y\n# 2D shapes\nB: pi r^2"
+  expect listed(contents) == ["Algebra/#4/x + 2", "Algebra/A/y", "2D shapes/B/pi r^2"]
+
+  problems = read(contents).problems
+  expect problems.map(problem => problem.line) == [2, 4]
+  expect problems.all(
+    problem => problem.message.contains("#3:") and problem.message.contains("# 3")
+  )
+}
 
 test "line endings and a byte-order mark don't matter" {
   end = each("\n", "\r\n", "\r")
