@@ -27,8 +27,8 @@ pub fn read(contents: [u8]) -> Sheet {
 // what `kind_of` is checked against, so neither may use the other.
 spec fn is_exercise(line: Str) -> Bool {
   text = unicode.trim(line)
-  has_numbered_title = text.size >= 2 and text[1].is_digit() and line.has(':')
-  text.size > 0 and not text.starts_with("//") and (not text.starts_with("#") or has_numbered_title)
+  is_numbered = text.size >= 2 and text[1].is_digit()
+  text.size > 0 and not text.starts_with("//") and (not text.starts_with("#") or is_numbered)
 }
 
 spec fn is_from(exercise: Exercise, line: Str) -> Bool {

@@ -47,7 +47,8 @@ const fates: List<(Text, Fate)> = [
   ("# Roots", :topic("Roots")),
   (" ## Week 2: sums ##", :topic("Week 2: sums")),
   ("# 3: x", :topic("3: x")),
-  ("#2D shapes", :topic("2D shapes")),
+  ("# 2D shapes", :topic("2D shapes")),
+  ("##2D shapes", :topic("2D shapes")),
   ("#", :topic("No topic")),
   ("x", :loaded("x/x")),
   ("\u{a0}2 + # ", :loaded("2 + #/2 + #")),
@@ -57,6 +58,9 @@ const fates: List<(Text, Fate)> = [
   ("/ 2", :reported),
   ("x // later", :reported),
   ("#3:", :reported),
+  ("#0", :reported),
+  ("#2D shapes", :reported),
+  (" \t#19. x + 1", :reported),
   ("Ratio: 1:2", :reported),
 ]
 
