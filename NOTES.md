@@ -4,9 +4,6 @@
 - Should `a + b + c` find `(x + y) + z`, and `(a + b) + c` find `x + y + z`? An example is meant to
   ignore parentheses, but grouping can be an exercise's point. For now neither does, though the
   parentheses in `x + (y + z)` are ignored. Products are alike.
-- Is `#3 x + 1`, with no colon, an exercise? For now it's a heading, as `#2D shapes` is, so she isn't
-  told. If she meant an exercise, that goes against rule 6. Reporting it would report
-  `#1 Quadratics` too.
 - Should `|3|x| - 2|` be refused? For now a bar closes as soon as it can, so that's |3| times x times
   |-2|, with no warning. `|3 abs(x) - 2|` is read as meant. Refusing it would refuse `|a|b|c|` too.
 - Should `cos y dy/dx` be refused? For now it's cos(y dy) over dx.
@@ -42,7 +39,6 @@ Reading a file:
 - Unreadable lines are listed first, by line and column, and the rest are loaded. If there's no
   exercise to show, the program says why and exits with 1.
 - A word processor's line, paragraph or page break ends a line too.
-- A line that starts with `#` and a digit, and has a colon, is an exercise, as in `#3: x + 1`.
 - A title ends at the first colon, so a ratio has to be written as a fraction.
 - Letters that spell no known name are single variables, so words belong in the title.
   The longest name wins, except that `abs` leaves its s to another name, as in `absinC`.

@@ -34,6 +34,9 @@ boxes, and pressing a box's letter opens it.
     // A line that starts with # names a topic. A title is optional.
     |2x - 5| <= 9
 
+A line that starts with `#` and then directly a digit is never a topic. `#3: x + 1` is an exercise,
+and `# 2D shapes` is a topic, while `#3 x + 1` and `#2D shapes` are reported with advice.
+
 The notation has `+ - +- * / ^ _ ! ' %`, the relations `= != < <= > >= ~`, commas, `( ) [ ] | |`,
 `sqrt(x)`, `cbrt(x)`, `root(n, x)`, `abs(x)`, the usual functions as in `sin^2 x` and `log_2(x)`,
 `pi`, `inf`, `deg`, and common Greek letters such as `theta`. Symbols such as `√ × ÷ ± ≤ π ²` work
@@ -109,10 +112,10 @@ Each of these is about calls that return, so none rules out a panic.
 - **The right exercise.** Under any filter, opening the selected row gives that exercise's formula.
   The list's preview of it is only tested.
 - **No missing exercise.** Each line that isn't blank, a `//` comment or a `#` heading is either
-  loaded with its notation or reported by its number, and the two counts add up to those lines. The
-  opening message has each report, and the first list has each loaded exercise. Cutting the file into
-  lines, which lines are readable, the titles and topics, and wording and showing the message are only
-  tested.
+  loaded with its notation or reported by its number, and the two counts add up to those lines. A
+  line with a digit directly after its opening `#` doesn't count as a heading. The opening message has
+  each report, and the first list has each loaded exercise. Cutting the file into lines, which lines
+  are readable, the titles and topics, and wording and showing the message are only tested.
 
 ## What's only tested
 

@@ -72,7 +72,7 @@ fn kind_of(line: Str) -> LineKind {
 
   match unicode.trim(line).bytes {
     [] | ['/', '/', ..] => :ignored
-    ['#', '0'..='9', ..] if line.has(':') => :exercise  // as in "#3: x + 1"
+    ['#', '0'..='9', ..] => :exercise  // as in "#3: x + 1"
     ['#', ..] => :heading
     else => :exercise
   }
@@ -82,6 +82,13 @@ fn read_exercise(line: Str, topic: Str) -> Exercise {
   claim if succeeds { is_from(result, line) }
 
   (before, after) = line.cut(':')
+  if after is none and unicode.trim(line).starts_with("#") {
+    fail tokens.Mistake {
+      message: "write #3: for an exercise, or # 3 for a topic",
+      offset: line.cut('#').0.char_count(),
+    }
+  }
+
   text = after else line
   parsed = notation.readings(text) catch mistake {
     fail tokens.Mistake {
