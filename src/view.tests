@@ -1,4 +1,5 @@
 // A Session runs the view with no terminal.
+import ./dots { Dots }
 import ./exercises
 import ./folding
 import ./helpers
@@ -220,4 +221,31 @@ test "a function's power is drawn and opened where she wrote it" {
 test "a letter after log, or a number with any power, is reported if it may be a base" {
   rows = after("", "x\nloga(xy)\nloge x\nlog10^-1(x)\nlog2^(2)(x)")
   expect rows[0] == "4 lines couldn't be read. The rest are loaded."
+}
+
+// The rows of each screenful, as Space goes round.
+fn screenfuls(edit session: ui.Session, edit app: App, keys: Str) -> List<List<Text>> {
+  var found: List<List<Text>> = [press(edit session, edit app, keys)]
+  loop {
+    rows = press(edit session, edit app, " ")
+    if rows == found[0] { return found }
+    found.push(rows)
+  }
+}
+
+// The dots of each screenful in 80 by 24 cells, after these keys.
+fn dots_after(keys: Str, contents: [u8], size: LetterSize) -> List<Dots> {
+  var app = App.new(exercises.read(contents), size), session = ui.Session.new((80, 24))
+  screenfuls(edit session, edit app, keys).map(rows => dots.on_screen(rows, size))
+}
+
+test "at size 6, the 2 and the + of 2 + 3xy are each whole on some screenful" {
+  seen = dots_after("\r", "2 + 3xy", size: 6)
+  for char in "2+".chars {
+    expect seen.any(screenful => screenful.shows(dots.of_char(char)))
+  }
+}
+
+test "at size 12, no screenful of the first sample is blank" {
+  expect dots_after(each("", "\r"), exercises.samples, size: 12).all(seen => not seen.is_blank())
 }
