@@ -52,3 +52,33 @@ pub fn Dots.shows(self, shape: Dots) -> Bool {
 
   false
 }
+
+// Every dot of rows that were drawn at size 2.
+pub fn at_size_2(rows: [Text]) -> Dots {
+  Dots { rows: rows.map(row => row.replace("██", "#").replace("  ", ".")) }
+}
+
+// As a box's letter is shown.
+pub fn Dots.cut_out(self) -> Dots {
+  Dots { rows: @rows.map(row => line(row.bytes.map(dot => dot == '.'))) }
+}
+
+// The smallest rectangle around each patch of ink whose dots touch.
+pub fn Dots.patches(self) -> List<Dots> {
+  var seen = Set<(Int, Int)>(), found = List<Dots>()
+  for top, row in @rows {
+    for column in 0..row.size {
+      var waiting: List<(Int, Int)> = [(column, top)], left: Int = column, right = -1, bottom = -1
+      while waiting.pop() is some((x, y)) {
+        if @rows.get(y) is not some(dots) or dots.get(x) != '#' or seen.has((x, y)) { continue }
+        seen.add((x, y))
+        (left, right, bottom) = (min(left, x), max(right, x), max(bottom, y))
+        for step in 0..9 { waiting.push((x + step % 3 - 1, y + step / 3 - 1)) }
+      }
+
+      if right >= 0 { found.push(@part(left, top, right + 1 - left, bottom + 1 - top)) }
+    }
+  }
+
+  found
+}

@@ -1,3 +1,9 @@
+import random
+import ./dots { Dots }
+import ./folding
+import ./helpers { notations, written }
+import ./notation
+
 test "what fits is one page" {
   room = Room { width: 40, height: 20 }
   word = picture.word("12")
@@ -44,4 +50,53 @@ test "each screenful is the next part of the picture, at full size" (width: u8, 
   }
 
   expect of_pictures([word], 2, room, 0).count == turns and (turns == 1) == word.fits(room)
+}
+
+fn screenfuls(page_for: fn(Size) -> Page) -> List<Dots> {
+  List.filled_by(page_for(0).count, turns => dots.at_size_2(page_for(turns).rows))
+}
+
+fn expect_whole_and_never_blank(shapes: [Dots], room: Room, seen: [Dots]) {
+  expect seen.all(screenful => not screenful.is_blank())
+  for shape in shapes {
+    if shape.width() > room.width or shape.height() > room.height { continue }
+    expect (room, shape, seen.any(screenful => screenful.shows(shape))) == (room, shape, true)
+  }
+}
+
+const characters: List<Char> = "0123456789AQWagijpxyβπω+−=≤∞!'°.,;_|(]□".char_list()
+
+test "each character of a text is whole on some screenful if it fits, and none is blank" (
+  seed: u64,
+) {
+  var rng = random.new(seed), chosen = copy characters
+  rng.shuffle(edit chosen)
+  chosen.truncate(rng.between(1, 6))
+  text = chosen.map(char => if rng.chance(0.3) { "{char} " } else { "{char}" }).join("")
+  room = Room { width: rng.between(1, 30), height: rng.between(1, 11) }
+  seen = screenfuls(turns => of_text(text, 2, room, turns))
+  expect_whole_and_never_blank(chosen.map(char => dots.of_char(char)), room, seen)
+}
+
+// The letters, digits and signs, the letters in the boxes, and what's taller than those: the
+// parentheses, brackets, bars, root signs and boxes.
+fn characters_of(view: folding.Folded) -> List<Dots> {
+  letters = written(view.row).char_list().filter(char => not "()[]|\{}/^_√□".contains("{char}"))
+  whole = dots.at_size_2(view.picture.enlarged(2, Room { width: 999, height: 999 }))
+  letters.map(char => dots.of_char(char))
+    + view.names.values().map(name => dots.of_char(name).cut_out())
+    + whole.patches().filter(patch => patch.height() > font.capital_height)
+}
+
+test "each character of a formula is whole on some screenful if it fits, and none is blank" (
+  seed: u64,
+) {
+  var rng = random.new(seed)
+  whole = notation.parse(notations(seed, count: 1, max_size: 3)[0])
+  for _ in 0..5 {
+    room = Room { width: rng.between(2, 26), height: rng.between(2, 16) }
+    view = folding.fold(whole, [], room)
+    seen = screenfuls(turns => of_pictures([view.picture], 2, room, turns))
+    expect_whole_and_never_blank(characters_of(view), room, seen)
+  }
 }
