@@ -12,8 +12,6 @@
 - Should `equation containing root` find `sqrt x < y = 1`? For now it doesn't, but it finds
   `y = 1 < sqrt x`: in a mixed chain, an equation or an inequality runs on to the chain's end. It
   could hold the whole chain, or just its own sides.
-- Should Space move in smaller steps when the letters nearly fill the window? For now it moves about
-  half a screenful, so at size 6 in 80 by 24 cells, the 2 of `2 + 3xy` lacks its top or its foot.
 
 ## Rules that must always hold
 1. Folding never changes what my formula means.
@@ -33,6 +31,7 @@
    finds.
 10. A function's argument is never guessed where a division by a number, or a factor in parentheses
     or brackets, follows it. Unless it's wholly inside parentheses, brackets or bars, I'm told.
+11. Any character that can fit on my screen is whole on some screenful.
 
 ## Other rules
 Reading a file:
@@ -80,6 +79,9 @@ Showing a formula:
 - N, D, E and R open the outermost such part, and then the leftmost. They reach into a box only if
   none is in view. Other boxes are lettered from A, and a view has at most 16 of those.
 - A view that can't be folded any further keeps its letter size, and Space pages through it.
+- Screenfuls overlap, and go across and then down. Space takes a shorter step where a character would
+  otherwise never be whole, and skips what's blank. A character fits if its ink does, and that goes
+  for parentheses, root signs, boxes and their letters too.
 - Exponents are as large as other letters. Sizes go from 1 to 99.
 - The letter size isn't saved. It starts at 2, or at `--size`.
 - Block letters leave out accents, and show an empty frame for a character that they lack.

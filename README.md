@@ -105,6 +105,9 @@ Each of these is about calls that return, so none rules out a panic.
 - **Fit.** A view fits if it would with each side of its main operation in a box. Unfolding more to
   fill spare room never makes a view that fitted stop fitting. That the chosen parts do become boxes,
   and how much room a view needs, are only tested.
+- **Paging.** Across and down, Space never steps over a piece that was found to fit the room: some
+  step takes in all its columns, and some step all its rows. Finding those pieces, skipping blank
+  screenfuls and drawing the rest are only tested.
 - **Going back.** After ↓, Enter or a letter opens a part, and any number of ← and →, one ↑,
   Backspace or Esc returns to the same place in the same exercise. A letter opens only a part that
   was given that letter, and none of these keys changes the letter size. Giving out the letters, and
@@ -127,6 +130,8 @@ On generated formulas or files:
   every dot at full size.
 - A short formula, and each opened part of it, fits in any room in which some choice of boxes would.
   Any part but a long number or name fits in 27 by 17 dots.
+- Each character of a text or a formula that fits the room is whole on some screenful, and no
+  screenful is blank.
 - The arrows reach every number and name, no two places have the same description, and going back
   shows the earlier screen, even after help, W or a change of size and back.
 - An example finds and contains just what a separate model says (src/shape_model.tests). A function's
@@ -136,8 +141,8 @@ On generated formulas or files:
   and what f and g take as their argument.
 
 Mostly on chosen cases: reading plain notation, including bases, derivatives and where a function's argument ends; the words of a
-shape and what they contain; the filters; what N, D, E and R open; the words that say where you are;
-and paging.
+shape and what they contain; the filters; what N, D, E and R open; and the words that say where you
+are.
 
 ## What's checked at run time
 

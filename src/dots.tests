@@ -20,7 +20,9 @@ pub fn on_screen(rows: [Text], size: Int) -> Dots {
   Dots { rows: found }
 }
 
-fn line(ink: [Bool]) -> Text { ink.map(is_ink => if is_ink { "#" } else { "." }).join("") }
+fn line(ink: [Bool]) -> Text {
+  ink.map(is_ink => if is_ink { "#" } else { "." }).join("")
+}
 
 // Just the rows and columns that the character's ink reaches.
 pub fn of_char(char: Char) -> Dots {
@@ -76,7 +78,9 @@ pub fn Dots.patches(self) -> List<Dots> {
         for step in 0..9 { waiting.push((x + step % 3 - 1, y + step / 3 - 1)) }
       }
 
-      if right >= 0 { found.push(@part(left, top, right + 1 - left, bottom + 1 - top)) }
+      if right >= 0 {
+        found.push(@part(left, top, right + 1 - left, bottom + 1 - top))
+      }
     }
   }
 

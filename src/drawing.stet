@@ -111,13 +111,15 @@ fn indexed(take index: Picture, take root: Picture) -> Picture {
 
 fn radical(take under: Picture) -> Picture {
   (width, height, axis) = (under.width, under.height + 2, under.axis + 2)
-  sign = group(axis, [
+
+  // The hook is a piece by itself, so that paging keeps it whole even if the bar is too long.
+  hook = group(axis, [
     solid(1, 1).at(0, height - 4),
     solid(1, 2).at(1, height - 3),
     solid(1, 1).at(2, height - 1),
     solid(1, 3).at(3, height - 4),
     solid(1, height - 4).at(4, 0),
-    solid(width + 3, 1).at(4, 0),
   ])
+  sign = group(axis, [hook.at(0, 0), solid(width + 3, 1).at(4, 0)])
   group(axis, [sign.at(0, 0), under.at(6, 2)])
 }

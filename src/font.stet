@@ -4,8 +4,9 @@ import unicode
 pub const capital_height = 7
 pub const descent = 2
 
-// A glyph's top is level with a capital's. It has more rows only if it goes below the baseline.
-pub data Glyph { width: Int, dots: List<List<Bool>> }
+// A glyph's top is level with a capital's. It has more rows only if it goes below the baseline. Its
+// ink is in the rows from `ink_start` up to `ink_end`.
+pub data Glyph { width: Int, dots: List<List<Bool>>, ink_start: Int, ink_end: Int }
 
 const sheet: [u8] = embed "font.txt"
 const glyphs: Map<Char, Glyph> = read_sheet(sheet.utf8() else panic("font.txt isn't UTF-8"))
@@ -18,7 +19,9 @@ fn read_sheet(text: Str) -> Map<Char, Glyph> {
     for column, name in lines[0].words().list() {
       var dots = rows.map(row => row[column].bytes.map(dot => dot == '#'))
       if not dots[capital_height..].any(row => row.has(true)) { dots.truncate(capital_height) }
-      found[name.char_list()[0]] = Glyph { width: dots[0].size, dots }
+      ink_start = dots.find_where(row => row.has(true)) else panic("each character has ink")
+      ink_end = (dots.find_last_where(row => row.has(true)) else ink_start) + 1
+      found[name.char_list()[0]] = Glyph { width: dots[0].size, dots, ink_start, ink_end }
     }
   }
 

@@ -1,39 +1,84 @@
 // Shows what's too large for the window a screenful at a time, at full size.
 import ./font
-import ./picture { LetterSize, Picture, Room }
+import ./picture { LetterSize, Picture, Room, Span }
 
 // `number` counts from 1.
 pub data Page { rows: List<Text>, number: Int, count: Int }
 
-// Screenfuls overlap, so that a letter that's cut by the edge of one is whole in the next. They
-// overlap by about half at most, so in a small room a letter may be cut in both.
+// Screenfuls overlap, so that she can find her place in the next one.
 const overlap = 8
 const line_height = font.capital_height + font.descent
 
 // `turns` is how often she has asked for more. After the last screenful comes the first.
 pub fn of_pictures(pictures: [Picture], size: LetterSize, room: Room, turns: Size) -> Page {
-  require not pictures.is_empty()
-
-  var corners = List<(Size, Int, Int)>()
+  var screenfuls = List<(Size, Int, Int)>()
   for index, each in pictures {
-    for top in starts(each.height, room.height) {
-      for left in starts(each.width, room.width) { corners.push((index, left, top)) }
-    }
+    for (left, top) in corners(each, room) { screenfuls.push((index, left, top)) }
   }
 
-  shown = turns % corners.size
-  (index, left, top) = corners[shown]
+  if screenfuls.is_empty() { return Page { rows: [], number: 1, count: 1 } }
+
+  shown = turns % screenfuls.size
+  (index, left, top) = screenfuls[shown]
   Page {
     rows: pictures[index].enlarged(size, room, left, top),
     number: shown + 1,
-    count: corners.size,
+    count: screenfuls.size,
   }
 }
 
-fn starts(length: Int, available: Int) -> List<Int> {
+// The left and top of each screenful that isn't blank, in reading order.
+fn corners(whole: Picture, room: Room) -> List<(Int, Int)> {
+  if room.width <= 0 or room.height <= 0 { return [] }
+  if whole.fits(room) { return [(0, 0)] }
+
+  (pieces, dots) = (whole.pieces_that_fit(room), whole.dots())
+  lefts = starts(whole.width, room.width, pieces.map(piece => piece.columns))
+  var found = List<(Int, Int)>()
+  for top in starts(whole.height, room.height, pieces.map(piece => piece.rows)) {
+    rows = dots[top..].first_items(room.height)
+    for left in lefts {
+      if rows.any(row => row[left..].first_items(room.width).has(true)) { found.push((left, top)) }
+    }
+  }
+
+  found
+}
+
+spec fn is_whole_in_one(piece: Span, screenfuls: [Int], available: Int) -> Bool {
+  screenfuls.any(start => start <= piece.start and piece.end <= start + available)
+}
+
+// Where the screenfuls start, across or down. A step is shorter if it would pass over a piece.
+fn starts(length: Int, available: Int, take pieces: List<Span>) -> List<Int> {
+  require available > 0
+  require every piece in pieces {
+    0 <= piece.start and piece.end <= length and piece.end - piece.start <= available
+  }
+
+  // Each piece is whole in some screenful.
+  claim every piece in old pieces { is_whole_in_one(piece, result, available) }
+
   stride = max(available - overlap, max(available / 2, 1))
-  last = if available > 0 { max(length - available, 0) } else { 0 }
-  List.filled_by(last.ceil_div(stride) + 1, index => min(index * stride, last))
+  last = max(length - available, 0)
+  pieces.push(Span { start: last, end: length })
+  pieces.sort_by_int(piece => piece.start)
+
+  var found: List<Int> = [0], start = 0
+  for at, piece in pieces {
+    invariant found.last() == start and every later in pieces[at..] { start <= later.start }
+    invariant every done in pieces[..at] { is_whole_in_one(done, found, available) }
+
+    while start + available < piece.end {
+      invariant found.last() == start and start <= piece.start
+      invariant every done in pieces[..at] { is_whole_in_one(done, found, available) }
+
+      start = min(start + stride, min(piece.start, last))
+      found.push(start)
+    }
+  }
+
+  found
 }
 
 // Words in block letters, wrapped into lines.

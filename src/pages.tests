@@ -1,8 +1,10 @@
 import random
 import ./dots { Dots }
+import ./drawing
 import ./folding
 import ./helpers { notations, written }
 import ./notation
+import ./typeset
 
 test "what fits is one page" {
   room = Room { width: 40, height: 20 }
@@ -13,7 +15,7 @@ test "what fits is one page" {
 
 test "the screenfuls cover every dot" (length: u8, spare: u8) {
   available = Int(spare) + 1
-  found = starts(length, available)
+  found = starts(length, available, [])
   for dot in 0..Int(length) { expect found.any(start => start <= dot < start + available) }
 }
 
@@ -33,23 +35,27 @@ test "a page stays inside any window" (size: LetterSize, columns: u8, rows: u8, 
   expect page.rows.size <= rows and page.rows.all(row => row.char_count() <= columns)
 }
 
-test "each screenful is the next part of the picture, at full size" (width: u8, height: u8) {
+test "each screenful is the next part of the picture, at full size, and no ink is left out" (
+  width: u8,
+  height: u8,
+) {
   room = Room { width: 1 + width % 50, height: 1 + height % 12 }
   word = picture.word("12345y")
+  whole = dots.at_size_2(word.enlarged(2, Room { width: 999, height: 999 }))
+  found = corners(word, room)
+  expect found.map(((left, top)) => (top, left)).is_sorted() and Set.of(found).size == found.size
+  expect (found.size == 1) == word.fits(room)
+  expect screenfuls(turns => of_pictures([word], 2, room, turns))
+    == found.map(((left, top)) => whole.part(left, top, room.width, room.height))
 
-  // At size 2, a dot is two columns of one row.
-  cells = word.enlarged(2, Room { width: 999, height: 999 }).map(row => row.char_list())
-  var turns = 0
-  for top in starts(word.height, room.height) {
-    for left in starts(word.width, room.width) {
-      part = cells[top..].first_items(room.height)
-        .map(row => copy row[2 * left..].first_items(2 * room.width))
-      expect of_pictures([word], 2, room, turns).rows.map(row => row.char_list()) == part
-      turns += 1
+  for y, row in whole.rows {
+    for x, dot in row.bytes {
+      expect dot == '.'
+        or found.any(
+          ((left, top)) => left <= x < left + room.width and top <= y < top + room.height
+        )
     }
   }
-
-  expect of_pictures([word], 2, room, 0).count == turns and (turns == 1) == word.fits(room)
 }
 
 fn screenfuls(page_for: fn(Size) -> Page) -> List<Dots> {
@@ -99,4 +105,19 @@ test "each character of a formula is whole on some screenful if it fits, and non
     seen = screenfuls(turns => of_pictures([view.picture], 2, room, turns))
     expect_whole_and_never_blank(characters_of(view), room, seen)
   }
+}
+
+test "a root's hook is whole on some screenful, even if its bar is too long" {
+  room = Room { width: each(5..12), height: 14 }
+  root = drawing.draw(typeset.marks(notation.parse(each("1", "2", "c") + "√12345"), [], []), Map())
+  hook = Dots {
+    rows: "....# ....# ....# ....# ....# #..#. .#.#. .#.#. ..#..".words().map(row => Text(row)),
+  }
+
+  expect screenfuls(turns => of_pictures([root], 2, room, turns)).any(seen => seen.shows(hook))
+}
+
+test "where there's no room, there's nothing to page" {
+  room = each(Room { width: 0, height: 5 }, Room { width: 5, height: 0 })
+  expect of_text("right side", 2, room, each(0, 1)) == Page { rows: [], number: 1, count: 1 }
 }

@@ -18,6 +18,10 @@ pub type Picture {
 
 pub data Placed { left: Int, top: Int, picture: Picture }
 
+// The columns or the rows from `start` up to `end`.
+pub data Span { start: Int, end: Int }
+pub data Area { columns: Span, rows: Span }
+
 type Ink = solid | letter(Char) | cut_out_letter(Char) | parts(List<Placed>)
 
 pub const letter_axis = font.capital_height / 2
@@ -77,6 +81,39 @@ pub fn beside(take pictures: List<Picture>) -> Picture {
 
 pub fn Picture.fits(self, available: Room) -> Bool {
   @width <= available.width and @height <= available.height
+}
+
+// Where each of the largest pieces that fit the room is. Every character that fits is in one.
+pub fn Picture.pieces_that_fit(self, available: Room) -> List<Area> {
+  var found = List<Area>()
+  @find_pieces(0, 0, available, edit found)
+  found
+}
+
+fn Picture.find_pieces(self, left: Int, top: Int, available: Room, edit found: List<Area>) {
+  var rows = Span { start: top, end: top + @height }
+  match @ink {
+    :parts(parts) if not @fits(available) => for part in parts {
+      part.picture.find_pieces(left + part.left, top + part.top, available, edit found)
+    }
+    // A character such as + or x needs only the rows that have its ink.
+    :letter(char) | :cut_out_letter(char) => {
+      glyph = font.glyph(char)
+      rows = Span { start: top + glyph.ink_start, end: top + glyph.ink_end }
+    }
+    else => {}
+  }
+
+  if @width <= available.width and rows.end - rows.start <= available.height {
+    found.push(Area { columns: Span { start: left, end: left + @width }, rows })
+  }
+}
+
+// Row by row, true where there's ink.
+pub fn Picture.dots(self) -> List<List<Bool>> {
+  var dots = List.filled(@height, List.filled(@width, false))
+  @paint(0, 0, edit dots)
+  dots
 }
 
 // Dots that fall outside `dots` are left out.
