@@ -249,3 +249,11 @@ test "at size 6, the 2 and the + of 2 + 3xy are each whole on some screenful" {
 test "at size 12, no screenful of the first sample is blank" {
   expect dots_after(each("", "\r"), exercises.samples, size: 12).all(seen => not seen.is_blank())
 }
+
+test "a character that fits the formula's screen is whole in a menu and in a message too" {
+  (size, keys) = (each(4, 6, 8), each("t{down}", "\rw{up}"))
+  (room, seen) = (picture.room(80, 21, size), dots_after(keys, "# 2Aaj\n2Aaj: x", size))
+  for shape in "2Aaj".char_list().map(char => dots.of_char(char)) {
+    expect shape.height() > room.height or seen.any(screenful => screenful.shows(shape))
+  }
+}
