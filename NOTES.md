@@ -82,6 +82,8 @@ Showing a formula:
 - Screenfuls overlap, and go across and then down. Space takes a shorter step where a character would
   otherwise never be whole, and skips what's blank. A character fits if its ink does, and that goes
   for parentheses, root signs, boxes and their letters too.
+- In a menu or a message, the list shrinks to as little as one row if a line of block letters needs
+  the room. The list of exercises keeps its three rows, since Enter gives a formula all the room.
 - Exponents are as large as other letters. Sizes go from 1 to 99.
 - The letter size isn't saved. It starts at 2, or at `--size`.
 - Block letters leave out accents, and show an empty frame for a character that they lack.

@@ -4,7 +4,7 @@ import ./app { App, Menu, Message }
 import ./filters { Filter }
 import ./folding
 import ./pages { Page }
-import ./picture { Room }
+import ./picture { LetterSize, Room }
 import ./widgets
 
 pub fn exercise_list(edit app: App, columns: Size, rows: Size) {
@@ -23,7 +23,7 @@ pub fn exercise_list(edit app: App, columns: Size, rows: Size) {
   })
 
   keys = "? help  Enter read  T topic  S shape  / type a shape  A all  Q quit"
-  preview(app, keys, columns, rows, room => {
+  preview(app, keys, columns, usual_rows(rows, app.size), room => {
     if app.listed.is_empty() { return pages.of_text("No match", app.size, room, app.turns) }
     folded = folding.fold(app.exercise(app.selected).formula, [], room)
     pages.of_pictures([folded.picture], app.size, room, app.turns)
@@ -46,14 +46,7 @@ pub fn menu(edit app: App, shown: Menu, columns: Size, rows: Size) {
   labels = shown.choices.map(choice => "{choice.label} ({choice.count})")
   ui.label(shown.heading, style: widgets.strong)
   selected = choices(shown.heading, labels.size, shown.selected, row => labels[row])
-  keys = "↑↓ choose  Enter filter  Esc cancel"
-  preview(
-    app,
-    keys,
-    columns,
-    rows,
-    room => pages.of_text(labels[selected], app.size, room, app.turns),
-  )
+  text_preview(app, "↑↓ choose  Enter filter  Esc cancel", columns, rows, labels[selected])
 
   app.screen = :menu(Menu { ..shown, selected })
   if ui.is_pressed(:enter) { app.set_filter(shown.choices[selected].filter) }
@@ -66,7 +59,9 @@ pub fn shape_prompt(edit app: App, take typed: Text, columns: Size, rows: Size) 
   ui.label("Such as:  root containing sum    a^2 + b^2    #/sqrt(?)", style: widgets.strong)
   ui.spacer()
   keys = "Enter search  Esc cancel  ? is any part  # is any number"
-  preview(app, keys, columns, rows, room => pages.end_of_text(typed, app.size, room))
+  preview(app, keys, columns, usual_rows(rows, app.size), room => {
+    pages.end_of_text(typed, app.size, room)
+  })
 
   app.screen = :typing_shape(typed)
   if is_entered { app.search(typed) }
@@ -76,9 +71,7 @@ pub fn shape_prompt(edit app: App, take typed: Text, columns: Size, rows: Size) 
 pub fn message(edit app: App, shown: Message, columns: Size, rows: Size) {
   ui.label(shown.heading, style: widgets.strong)
   selected = choices(shown.heading, shown.lines.size, shown.selected, row => shown.lines[row])
-  preview(app, "↑↓ read on  Esc back", columns, rows, room => {
-    pages.of_text(shown.lines[selected], app.size, room, app.turns)
-  })
+  text_preview(app, "↑↓ read on  Esc back", columns, rows, shown.lines[selected])
 
   is_done = widgets.is_back_pressed() or ui.is_pressed(:enter)
   app.message = if is_done { none } else { Message { ..shown, selected } }
@@ -92,15 +85,28 @@ fn choices(name: Str, count: Size, selected: Size, label: fn(Size) -> Text) -> S
   })
 }
 
-// The heading, three choices and the footer.
+// The heading and the footer, with three choices or with one.
 const text_rows = 5
+const fewest_text_rows = 3
 
 // In dots, enough for a fraction with exponents.
 const preview_height = 28
 
+fn usual_rows(rows: Size, size: LetterSize) -> Size {
+  min(preview_height * size / 2, max(rows - text_rows, 0))
+}
+
+// No other screen has these words in block letters, so the list gives way if they need its rows.
+fn text_preview(app: App, keys: Str, columns: Size, rows: Size, text: Str) {
+  most = picture.room(columns, max(rows - fewest_text_rows, 0), app.size)
+  needed = (min(most.height, pages.line_height) * app.size).ceil_div(2)
+  preview(app, keys, columns, max(usual_rows(rows, app.size), needed), room => {
+    pages.of_text(text, app.size, room, app.turns)
+  })
+}
+
 // Shows the selected choice in block letters below the list, and then the footer.
-fn preview(app: App, keys: Str, columns: Size, rows: Size, page_for: fn(Room) -> Page) {
-  preview_rows = min(preview_height * app.size / 2, max(rows - text_rows, 0))
+fn preview(app: App, keys: Str, columns: Size, preview_rows: Size, page_for: fn(Room) -> Page) {
   page = page_for(picture.room(columns, preview_rows, app.size))
   widgets.block_letters(page, preview_rows)
   widgets.footer(app.notice, page, keys)

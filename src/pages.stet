@@ -7,7 +7,7 @@ pub data Page { rows: List<Text>, number: Int, count: Int }
 
 // Screenfuls overlap, so that she can find her place in the next one.
 const overlap = 8
-const line_height = font.capital_height + font.descent
+pub const line_height = font.capital_height + font.descent
 
 // `turns` is how often she has asked for more. After the last screenful comes the first.
 pub fn of_pictures(pictures: [Picture], size: LetterSize, room: Room, turns: Size) -> Page {
