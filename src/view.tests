@@ -257,3 +257,10 @@ test "a character that fits the formula's screen is whole in a menu and in a mes
     expect shape.height() > room.height or seen.any(screenful => screenful.shows(shape))
   }
 }
+
+test "the advice for log10 x is in block letters, and Esc returns to the prompt" {
+  typed = "/fraction\r/log10 x"
+  expect shows_in_block_letters(after("{typed}\r"), "this can", 2)
+  expect after("{typed}\r\x1b") == after(typed) and after(typed)[1].contains("log10 x")
+  expect after("{typed}\r\x1b\x1b") == after("/fraction\r")
+}
