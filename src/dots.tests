@@ -24,14 +24,17 @@ fn line(ink: [Bool]) -> Text {
   ink.map(is_ink => if is_ink { "#" } else { "." }).join("")
 }
 
-// Just the rows and columns that the character's ink reaches.
 pub fn of_char(char: Char) -> Dots {
-  rows = font.glyph(char).dots.map(row => line(row))
-  top = rows.find_where(row => row.has('#')) else panic("each character has ink")
-  bottom = rows.find_last_where(row => row.has('#')) else top
-  left = rows.filter_map(row => row.find('#')).min() else 0
-  right = rows.filter_map(row => row.find_last('#')).max() else left
-  Dots { rows }.part(left, top, right + 1 - left, bottom + 1 - top)
+  Dots { rows: font.glyph(char).dots.map(row => line(row)) }.trimmed()
+}
+
+// Just the rows and columns that the ink reaches.
+pub fn Dots.trimmed(self) -> Dots {
+  top = @rows.find_where(row => row.has('#')) else panic("there's no ink")
+  bottom = @rows.find_last_where(row => row.has('#')) else top
+  left = @rows.filter_map(row => row.find('#')).min() else 0
+  right = @rows.filter_map(row => row.find_last('#')).max() else left
+  @part(left, top, right + 1 - left, bottom + 1 - top)
 }
 
 pub fn Dots.width(self) -> Int { @rows.first()?.size else 0 }

@@ -4,6 +4,7 @@ import ./exercises
 import ./folding
 import ./helpers
 import ./picture { LetterSize, Room }
+import ./shapes
 import ./typeset
 
 const up = "\x1b[A"
@@ -226,6 +227,7 @@ test "a letter after log, or a number with any power, is reported if it may be a
 // The rows of each screenful, as Space goes round.
 fn screenfuls(edit session: ui.Session, edit app: App, keys: Str) -> List<List<Text>> {
   var found: List<List<Text>> = [press(edit session, edit app, keys)]
+  if not found[0].any(row => row.starts_with("Space: more")) { return found }
   loop {
     rows = press(edit session, edit app, " ")
     if rows == found[0] { return found }
@@ -263,4 +265,34 @@ test "the advice for log10 x is in block letters, and Esc returns to the prompt"
   expect shows_in_block_letters(after("{typed}\r"), "this can", 2)
   expect after("{typed}\r\x1b") == after(typed) and after(typed)[1].contains("log10 x")
   expect after("{typed}\r\x1b\x1b") == after("/fraction\r")
+}
+
+// One for each reason that a shape can be refused.
+const refused_shapes = [
+  "fractio", "root with", "x +", "(x", "x)", "2_3", "x2", "$", "n!=6", "root(2)", "1/2x", "log10 x",
+  "1/r d/dr u", "sin x/#", "sin f(x)",
+]
+
+test "she can read every word of any refusal at her size, and go back to what she typed" {
+  (typed, size) = (each(refused_shapes), each(2, 4))
+  var advice = ""
+  _ = shapes.parse(typed) catch refusal { advice = refusal.message }
+  expect not advice.is_empty()
+
+  var app = App.new(exercises.read(exercises.samples), size)
+  var session = ui.Session.new((80 * size, 24))
+  list = press(edit session, edit app, "t{down}{down}\r/power\r")
+  prompt = press(edit session, edit app, "/{typed}")
+  for back in ["\x1b", backspace, "\r"] {
+    seen = screenfuls(edit session, edit app, "\r").map(rows => dots.on_screen(rows, size))
+    for word in advice.words() {
+      shape =
+        dots.at_size_2(picture.word(word).enlarged(2, Room { width: 99, height: 9 })).trimmed()
+      expect seen.any(screenful => screenful.shows(shape))
+    }
+
+    expect press(edit session, edit app, back) == prompt
+  }
+
+  expect press(edit session, edit app, "\x1b") == list
 }
