@@ -70,6 +70,9 @@ are fraction, numerator, denominator, root, square root, power, square, cube, ba
 difference, product, equation, inequality, absolute value, factorial, parentheses, function, trig,
 logarithm, subscript, variable and number.
 
+If a shape is refused, the advice is shown in block letters. Esc, Backspace or Enter then returns to
+what you typed, and the filter is unchanged.
+
 A function's name alone, such as `log`, `sin` or `sqrt`, works too, and so do full names such as
 sine, secant and arctangent. It finds that function with any base, power or argument, and no other
 function: `sin` doesn't find sinh or arcsin, and `log` doesn't find ln. In an example with an
@@ -141,7 +144,7 @@ On generated formulas or files:
   and what f and g take as their argument.
 
 Mostly on chosen cases: reading plain notation, including bases, derivatives and where a function's argument ends; the words of a
-shape and what they contain; the filters; what N, D, E and R open; and the words that say where you
+shape and what they contain; the filters; the advice on a refused shape; what N, D, E and R open; and the words that say where you
 are.
 
 ## What's checked at run time

@@ -67,7 +67,7 @@ pub fn App.open_menu(edit self, heading: Str, take choices: List<Choice>) {
 pub fn App.search(edit self, words: Str) {
   if words.is_blank() { return @set_filter(Filter { ..@filter, search: none }) }
   @set_filter(@filter.with_shape(words)) catch refusal {
-    @notice = "Not a shape: {refusal.message}."
+    @message = Message { heading: "Not a shape", lines: [refusal.message] }
   }
 }
 

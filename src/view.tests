@@ -69,8 +69,8 @@ test "a typed shape may hold the letters of commands" {
 }
 
 test "a mistyped shape stays there to be corrected" {
-  expect after("/fractio\r")[23] == "Not a shape: 'fractio' isn't the name of a shape."
-  expect after("/fractio\rn\r")[0].ends_with("all topics, fraction")
+  expect after("/fractio\r")[..2] == ["Not a shape", "> 'fractio' isn't the name of a shape"]
+  expect after("/fractio\r\x1bn\r")[0].ends_with("all topics, fraction")
 }
 
 test "a search that finds nothing says so" {
@@ -262,7 +262,8 @@ test "a character that fits the formula's screen is whole in a menu and in a mes
 
 test "the advice for log10 x is in block letters, and Esc returns to the prompt" {
   typed = "/fraction\r/log10 x"
-  expect shows_in_block_letters(after("{typed}\r"), "this can", 2)
+  expect shows_in_block_letters(after("{typed}\r"), each("this", "can be"), 2)
+  expect shows_in_block_letters(after("{typed}\r "), "read", 2)
   expect after("{typed}\r\x1b") == after(typed) and after(typed)[1].contains("log10 x")
   expect after("{typed}\r\x1b\x1b") == after("/fraction\r")
 }
