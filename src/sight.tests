@@ -60,6 +60,12 @@ fn learn_shapes() -> Map<List<Dot>, Item> {
     if char is 'A'..='Z' {
       found[box.shape()] = box.item("□{char}", font.capital_height / 2)
     }
+
+    // A box with no letter.
+    if char == 'A' {
+      plain = Blot((tile + ink).sorted_by(dot => (dot.x, dot.y)))
+      found[plain.shape()] = plain.item("□", font.capital_height / 2)
+    }
   }
 
   found

@@ -5,6 +5,7 @@ import ./folding
 import ./helpers
 import ./picture { LetterSize, Room }
 import ./shapes
+import ./sight
 import ./typeset
 
 const up = "\x1b[A"
@@ -296,4 +297,9 @@ test "she can read every word of any refusal at her size, and go back to what sh
   }
 
   expect press(edit session, edit app, "\x1b") == list
+}
+
+test "the first sample's preview has a box with no letter, and after Enter each box has one" {
+  expect sight.read_cells(after(""), 2) == "x=□"
+  expect sight.read_cells(after("\r"), 2) == `x={□N}/{2a}`
 }
