@@ -303,3 +303,17 @@ test "the first sample's preview has a box with no letter, and after Enter each 
   expect sight.read_cells(after(""), 2) == "x=□"
   expect sight.read_cells(after("\r"), 2) == `x={□N}/{2a}`
 }
+
+test "any preview is the opened formula's view in that room, but offers no key" (
+  seed: u64,
+  extra: u8,
+) {
+  text = helpers.notations(seed, count: 1, max_size: 10)[0]
+  columns = 27 + extra % 40
+
+  // Each of these has 14 rows for block letters.
+  opened = sight.read_cells(after("\r", "A: {text}", size: 1, window: (columns, 17)))
+  preview = sight.read_cells(after("", "A: {text}", size: 1, window: (columns, 24)))
+  parts = opened.split_text("□").list()
+  expect preview == parts[0] + parts[1..].map(part => "□{part[1..]}").join("")
+}
