@@ -2,7 +2,7 @@
 
 A terminal program for a mathematics teacher with low vision. It finds exercises by topic or by
 shape, and shows each formula in large block letters. Parts that don't fit are folded into lettered
-boxes, and pressing a box's letter opens it.
+boxes, and pressing a box's letter opens it. In the list's preview, the boxes have no letters.
 
     stet build
     tmp/main                              # some sample exercises
@@ -131,6 +131,7 @@ On generated formulas or files:
   from the product `s i n`.
 - A formula can be copied from the screen by pressing each box's letter, at letter sizes 1 to 3, with
   every dot at full size.
+- The list's preview is the same view as an opened formula in that room, with no letters in its boxes.
 - A short formula, and each opened part of it, fits in any room in which some choice of boxes would.
   Any part but a long number or name fits in 27 by 17 dots.
 - Each character of a text or a formula that fits the room is whole on some screenful, and no

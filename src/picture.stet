@@ -52,6 +52,14 @@ pub fn box(name: Char) -> Picture {
   group(letter_axis + 1, [solid(hole.width + 4, hole.height + 2).at(0, 0), hole.at(2, 1)])
 }
 
+// Leaves each box a plain tile, for a screen on which its letter wouldn't open it.
+pub fn Picture.erase_box_letters(edit self) {
+  if @ink is :cut_out_letter(_) { @ink = :solid }
+  if edit @ink is :parts(parts) {
+    for edit part in parts { part.picture.erase_box_letters() }
+  }
+}
+
 pub fn Picture.at(take self, left: Int, top: Int) -> Placed { Placed { left, top, picture: self } }
 
 // The result is just large enough for its parts, which may be placed above row 0.
