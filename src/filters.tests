@@ -384,3 +384,8 @@ test "absinC is ab times a sine" {
   lines = "Area: A = (1/2)absinC"
   expect listed("sin", lines) == "Area" and listed("abs", lines) == ""
 }
+
+test "a number finds the same value, however it's written" {
+  lines = "A: 0.5x\nB: .5x\nC: 0.50x\nD: 5x\nE: 50x"
+  expect listed(each("0.5x", ".5x"), lines) == "A B C" and listed("5.0x", lines) == "D"
+}

@@ -317,3 +317,7 @@ test "any preview is the opened formula's view in that room, but offers no key" 
   parts = opened.split_text("□").list()
   expect preview == parts[0] + parts[1..].map(part => "□{part[1..]}").join("")
 }
+
+test "a number that's found by its value is drawn as she wrote it" {
+  expect shows_in_block_letters(after("/0.5x\r" + each("", "\r"), "A: 5x\nB: .5x"), ".5x", 2)
+}
