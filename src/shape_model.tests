@@ -22,6 +22,8 @@ table chain_label(link: Link) -> Str {
 fn node(part: Formula) -> Node {
   match part {
     :atom(:variable(_)) => Node { label: "letter" }
+    // A float is exact enough for the short numbers that the model is given.
+    :atom(:number(digits)) => Node { label: "{digits.to_float() else panic("a number is digits")}" }
     :atom(atom) => Node { label: atom.spelling() }
     :signed(sign, operand) => Node { label: sign.name, parts: [node(operand)] }
     :wrapped(:parentheses | :brackets, inner) => Node { ..node(inner), has_parentheses: true }
@@ -71,7 +73,7 @@ fn Node.groupings(self, is_example: Bool) -> List<List<Node>> {
 fn is_match(example: Node, part: Node) -> Bool {
   if example.is_after_letter and not part.has_parentheses { return false }
   if example.label == "?" { return true }
-  if example.label == "#" and part.label[0] is '0'..='9' | '.' { return true }
+  if example.label == "#" and part.label[0] is '0'..='9' { return true }
   if example.label != part.label { return false }
   if not example.is_chain() { return begins_with(part.parts, example.parts) }
 

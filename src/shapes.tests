@@ -166,7 +166,7 @@ const chain_forms =
   "@+@ @+@ @-@ @+@+@ @+(@) (@)+@ @*@ @@ @(@) @[@] (@) @<@ @=@ @,@ √(@) (@)^2 x(@)^2 e^x'(@)"
 
 const chain_ends = "x y 1 2"
-const edits = "? ? ? # # z 2 + - * < (?) ?+? ?? z+? (z+?) (z?)".words().list()
+const edits = "? ? ? # # z 2 2.0 01 0.50 + - * < (?) ?+? ?? z+? (z+?) (z?)".words().list()
 
 // Some of the exercise's words in a row, with a few of them changed or left out.
 fn example_from(edit rng: Rng, text: Str) -> Text {
@@ -277,4 +277,43 @@ test "each grouping of a short chain contains just the pieces that the model say
 
 test "a function's argument isn't cut short in a typed shape" {
   expect parse(each("sin x/2", "sin x/#", "sin f(x)", "root with sin ?/2")) fails NotAShape { .. }
+}
+
+// Ways to write the digits with this many of them after the point.
+fn number_spellings(digits: Str, places: Size) -> List<Text> {
+  padded = digits.pad_start(places, '0')
+  (whole, part) = (padded[..padded.size - places], padded[padded.size - places..])
+  ["", "0", "00"].flat_map(before => ["", "0", "00"].map(after => {
+    "{before}{whole}.{part}{after}".trim_suffix(".")
+  }))
+}
+
+test "a number finds exactly the numbers of its value" {
+  // The long ones are too close together for a float to tell apart.
+  long = "9".repeat(30)
+  values: List<(Text, Size)> = [
+    ("0", 0),
+    ("1", 0),
+    ("10", 0),
+    ("100", 0),
+    ("1", 1),
+    ("1", 2),
+    ("11", 1),
+    ("101", 2),
+    ("101", 1),
+    ("{long}1", 0),
+    ("{long}2", 0),
+    (long, 30),
+    ("{long}1", 31),
+  ]
+  (sought, around) = (each(0..values.size), each("@", "y^@ + 1"))
+  for typed in number_spellings(values[sought].0, values[sought].1) {
+    shape = parse(around.replace("@", typed))
+    for position, (digits, places) in values {
+      for text in number_spellings(digits, places) {
+        found = shape.is_in(notation.readings(around.replace("@", text)).searched)
+        expect (typed, text, found) == (typed, text, position == sought)
+      }
+    }
+  }
 }
