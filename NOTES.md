@@ -105,6 +105,8 @@ Searching:
   find `x^(1/2)`, nor `exp` `e^x`.
 - A function contains its base, but not its power, so `sin containing number` doesn't find `sin^2 x`.
 - A word with more than three variables in it, Greek ones too, is refused as a misspelling.
+- An example's numbers go by value in exponents, bases and subscripts too, but `0.5` doesn't find
+  `1/2`. The words `square`, `cube` and `square root` need a plain 2 or 3, and not `2.0`.
 - A repeated letter needn't be the same variable, so `x + x` finds `a + b`.
 - The order of terms and factors is part of a shape, so `x^2 + 1` doesn't find `1 + x^2`.
 - The letters of `d/dx` count as variables, but the parentheses after it don't make a function.

@@ -65,10 +65,12 @@ So write the chain rule as `dy/du * du/dx`. Without the `*`, the second fraction
     x^2 + #x + #
     root containing ?^2 + ?^2
 
-In an example, a letter stands for any variable, `#` for any number and `?` for any part. The words
-are fraction, numerator, denominator, root, square root, power, square, cube, base, exponent, sum,
-difference, product, equation, inequality, absolute value, factorial, parentheses, function, trig,
-logarithm, subscript, variable and number.
+In an example, a letter stands for any variable, `#` for any number and `?` for any part. A number
+finds any number of exactly the same value, so `0.5x` finds `.5x` and `0.50x`.
+
+The words are fraction, numerator, denominator, root, square root, power, square, cube, base,
+exponent, sum, difference, product, equation, inequality, absolute value, factorial, parentheses,
+function, trig, logarithm, subscript, variable and number.
 
 If a shape is refused, the advice is shown in block letters. Esc, Backspace or Enter then returns to
 what you typed, and the filter is unchanged.

@@ -337,7 +337,16 @@ fn is_same_operation(one: Link, other: Link) -> Bool {
 fn stands_for(wanted: Atom, atom: Atom) -> Bool {
   match wanted {
     :variable(_) => atom is :variable(_)
+    :number(one) => atom is :number(other) and significant_digits(one) == significant_digits(other)
     :number_blank => atom is :number(_) | :number_blank
     else => atom == wanted
   }
+}
+
+// The digits before and after the point, without the zeros that don't change the value.
+fn significant_digits(number: Str) -> (Str, Str) {
+  var whole: Str = number.cut('.').0, places: Str = number.cut('.').1 else ""
+  while whole.strip_prefix("0") is some(rest) { whole = rest }
+  while places.strip_suffix("0") is some(rest) { places = rest }
+  (whole, places)
 }
