@@ -389,3 +389,9 @@ test "a number finds the same value, however it's written" {
   lines = "A: 0.5x\nB: .5x\nC: 0.50x\nD: 5x\nE: 50x"
   expect listed(each("0.5x", ".5x"), lines) == "A B C" and listed("5.0x", lines) == "D"
 }
+
+test "an equation or an inequality contains the sides before its sign in a mixed chain" {
+  lines = "G: sqrt x < y = 1\nH: y = 1 < sqrt x\nI: sqrt x = y < 1\nJ: sqrt x < 1"
+  expect listed("equation containing root", lines) == "G H I"
+  expect listed("inequality containing root", lines) == "G H I J"
+}
