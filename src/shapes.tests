@@ -317,3 +317,24 @@ test "a number finds exactly the numbers of its value" {
     }
   }
 }
+
+test "a chain is an equation or an inequality by any of its signs, and contains just its own sides" {
+  relations = ["=", "~", "!=", "<", "<=", ">", ">="]
+  signs = [each(relations), each(relations), each(relations)][..each(1..=3)].map(sign => Text(sign))
+  var chain = "0"
+  for position, sign in signs { chain.add(" {sign} {position + 1}") }
+
+  for (word, is_one) in [
+    ("equation", signs.has("=")),
+    ("inequality", signs.any(sign => sign is not "=" | "~")),
+  ] {
+    for around in ["@", "9, @, 9", "9 ~ (@)", "9 + [@]"] {
+      text = around.replace("@", chain)
+      expect finds(word, text) == is_one
+      for side in 0..=signs.size { expect finds("{word} containing {side}", text) == is_one }
+      for other in ["9", "equation", "inequality"] {
+        expect not finds("{word} containing {other}", text)
+      }
+    }
+  }
+}
