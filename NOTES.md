@@ -9,9 +9,6 @@
 - Should `cos y dy/dx` be refused? For now it's cos(y dy) over dx.
 - Are `asin`, `acos` and `atan` inverses? For now each is a times a function, as in `y = asin(bx)`,
   so `tan` finds `atan(x)`.
-- Should `equation containing root` find `sqrt x < y = 1`? For now it doesn't, but it finds
-  `y = 1 < sqrt x`: in a mixed chain, an equation or an inequality runs on to the chain's end. It
-  could hold the whole chain, or just its own sides.
 
 ## Rules that must always hold
 1. Folding never changes what my formula means.

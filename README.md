@@ -70,7 +70,8 @@ finds any number of exactly the same value, so `0.5x` finds `.5x` and `0.50x`.
 
 The words are fraction, numerator, denominator, root, square root, power, square, cube, base,
 exponent, sum, difference, product, equation, inequality, absolute value, factorial, parentheses,
-function, trig, logarithm, subscript, variable and number.
+function, trig, logarithm, subscript, variable and number. A mixed chain such as `sqrt x < y = 1` is
+both an equation and an inequality, and each contains every side of it.
 
 If a shape is refused, the advice is shown in block letters. Esc, Backspace or Enter then returns to
 what you typed, and the filter is unchanged.

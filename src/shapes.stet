@@ -197,8 +197,8 @@ fn is_of_kind(part: Formula, kind: Kind) -> Bool {
     :sum => part is :chain(:plus, _, _)
     :difference => part is :chain(:plus, _, rest) and has_subtracted_term(rest)
     :product => part is :chain(:times | :beside, _, _)
-    :equation => part is :chain(:equal, _, _)
-    :inequality => part is :chain(:less | :at_most | :greater | :at_least | :unequal, _, _)
+    :equation => has_relation(part, [:equal])
+    :inequality => has_relation(part, [:less, :at_most, :greater, :at_least, :unequal])
     :absolute_value => part is :wrapped(:bars, _)
     :factorial => part is :wrapped(:factorial, _)
     :parentheses => part is :wrapped(:parentheses | :after_letter | :brackets, _)
@@ -210,6 +210,13 @@ fn is_of_kind(part: Formula, kind: Kind) -> Bool {
     :variable => part is :atom(:variable(_))
     :number => part is :atom(:number(_))
   }
+}
+
+// Any sign in a chain of relations counts, so that a < b = c is an equation from its first side on.
+fn has_relation(part: Formula, wanted: [Link]) -> Bool {
+  part is :chain(link, _, rest)
+    and link.level == :relation
+    and (wanted.has(link) or has_relation(rest, wanted))
 }
 
 fn has_subtracted_term(terms: Formula) -> Bool {
