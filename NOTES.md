@@ -1,14 +1,12 @@
 # Notes
 
 ## Open questions
-- Should `a + b + c` find `(x + y) + z`, and `(a + b) + c` find `x + y + z`? An example is meant to
-  ignore parentheses, but grouping can be an exercise's point. For now neither does, though the
-  parentheses in `x + (y + z)` are ignored. Products are alike.
-- Should `|3|x| - 2|` be refused? For now a bar closes as soon as it can, so that's |3| times x times
-  |-2|, with no warning. `|3 abs(x) - 2|` is read as meant. Refusing it would refuse `|a|b|c|` too.
-- Should `cos y dy/dx` be refused? For now it's cos(y dy) over dx.
-- Are `asin`, `acos` and `atan` inverses? For now each is a times a function, as in `y = asin(bx)`,
-  so `tan` finds `atan(x)`.
+- Should `ln abs(x)/2` load, as `ln|x|/2` does? For now it's refused, as `ln sqrt(x)/2` is, since the
+  argument isn't written inside bars.
+- Should `sin x/pi` and `sin x/(2)` be refused? For now each divides the sine, as `sin x/x` does,
+  since no number comes directly after the slash.
+- Should the prompt make room for whole letters? It shows the end of what she's typing and can't page,
+  since Space types a space. So from size 6 in 80 by 24 cells, its letters lack their feet.
 
 ## Rules that must always hold
 1. Folding never changes what my formula means.
@@ -48,8 +46,7 @@ Reading a file:
 - Without parentheses, `^` and `sqrt` take one factor. A function takes the factors up to the next
   function or derivative, as in `sin 2x cos x`.
 - For rule 10, a number may have a sign, a power or more factors, so `sin x/-2` and `sin x/2y` are
-  refused, while `sin x/pi` and `sin x/(2)` divide the sine. The argument has to be written inside
-  its parentheses or bars, so `ln abs(x)/2`, `ln sqrt(x)/2` and `ln|x|^2/2` are refused.
+  refused. So are `sin -(x)/2` and `ln|x|^2/2`, in which only a part of the argument is enclosed.
 - Without parentheses, a letter's subscript is one number or name, as in `y_p''`, `v_f(t)` and
   `y_max - 1`. That name may have a subscript of its own.
 - What people write with two meanings is refused, with advice: `1/2x`, `n/2(a+b)`, the same with `÷`,

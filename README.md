@@ -57,6 +57,12 @@ It's a fraction by itself, and what follows stands beside it, as in `d/dx (x^2 +
 slash, factors that stand side by side all go under the bar, as in `-b/2a`, `dy/dx` and `P(x)/Q(x)`.
 So write the chain rule as `dy/du * du/dx`. Without the `*`, the second fraction is misread.
 
+These load with no warning, but may not be read as you mean them:
+- A bar closes as soon as it can, so `|3|x| - 2|` is |3| times x times |−2|. Write `|3 abs(x) - 2|`.
+- `asin`, `acos` and `atan` are a times a function, as in `y = asin(bx)`. For the inverses, write
+  `arcsin`, `arccos` and `arctan`.
+- `cos y dy/dx` is cos(y dy) over dx. Write `cos y * dy/dx`.
+
 ## Typing a shape
 
     fraction containing a square root
@@ -72,6 +78,9 @@ The words are fraction, numerator, denominator, root, square root, power, square
 exponent, sum, difference, product, equation, inequality, absolute value, factorial, parentheses,
 function, trig, logarithm, subscript, variable and number. A mixed chain such as `sqrt x < y = 1` is
 both an equation and an inequality, and each contains every side of it.
+
+Parentheses around earlier terms make them one term. So `a + b + c` doesn't find `(x + y) + z`, which
+needs `(a + b) + c`, and that doesn't find `x + y + z`. Products are alike: `(xy)z` needs `(ab)c`.
 
 If a shape is refused, the advice is shown in block letters. Esc, Backspace or Enter then returns to
 what you typed, and the filter is unchanged.

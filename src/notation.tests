@@ -454,3 +454,14 @@ test "what has only one reading is read that way" {
   )
   expect tree(text) == meant
 }
+
+test "the limits in README.md are read as it says, and so is what to write instead" {
+  (text, meant) = each(
+    ("|3|x| - 2|", "abs(3) x abs(-2)"),
+    ("|3 abs(x) - 2|", "abs(3 abs(x) - 2)"),
+    ("asin(x) + acos(x) + atan(x)", "a sin(x) + a cos(x) + a tan(x)"),
+    ("cos y dy/dx", "(cos(y dy))/(dx)"),
+    ("cos y * dy/dx", "cos(y) * (dy)/(dx)"),
+  )
+  expect parse(text) == parse(meant)
+}

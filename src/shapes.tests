@@ -93,7 +93,8 @@ test "only the whole of an example may match part of a longer chain" {
 
 test "parentheses around earlier terms make them one term" {
   expect finds("? + 1", "(x + y) + 1") and not finds("a + b + 1", "(x + y) + 1")
-  expect not finds("(a + b) + 1", "x + y + 1")
+  expect not finds("(a + b) + 1", "x + y + 1") and finds("(a + b) + c", "(x + y) + z")
+  expect not finds("abc", "(xy)z") and finds("(ab)c", "(xy)z")
 }
 
 test "an example contains only what it matches" {
