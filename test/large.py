@@ -78,9 +78,19 @@ for name, formula, first_piece in [
         ("/? containing variable\r", "1 of 1"),
         ("/" + "f(?) with ?x with " * 3 + "cos\r", "None"),
         ("/? containing variable\r", "1 of 1"),
+        ("/" + "equation with " * 3 + "inequality with 0.50\r", "None"),
+        ("/? containing variable\r", "1 of 1"),
         ("\r", "whole formula"),
         (DOWN, first_piece),
     ])
+
+# A number is one symbol, however long it is.
+run("number", "Big: " + "0" * 50_000 + "7." + "0" * 50_000, [
+    ("", "Space: more (1 of"),
+    ("/7\r", "1 of 1: all topics, 7"),
+    ("/" + "sin " * 1997 + "x/2\r", "sin(x)/2"),
+    ("\x7f\x15\r\r", "whole formula"),
+])
 
 lines = (f"# Week {n // 100}\nNo. {n}: x = (-b + sqrt(b^2 - {n}c))/(2a)\n" for n in range(50_000))
 run("many", "".join(lines), [
