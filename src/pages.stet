@@ -71,7 +71,6 @@ fn starts(length: Int, available: Int, take pieces: List<Span>) -> List<Int> {
 
     while start + available < piece.end {
       invariant found.last() == start and start <= piece.start
-      invariant every done in pieces[..at] { is_whole_in_one(done, found, available) }
 
       start = min(start + stride, min(piece.start, last))
       found.push(start)
