@@ -23,7 +23,7 @@
    them, or the line is refused and I'm told.
 8. A function's name finds every exercise of mine that uses that function, and no other.
 9. Whether I write `sin^2 x` or `sin(x)^2`, in an exercise or in a shape, never changes what a search
-   finds.
+   finds. A spelling that rule 10 refuses, such as `sin^2 x/2`, isn't searched, and I'm told.
 10. A function's argument is never guessed where a division by a number, or a factor in parentheses
     or brackets, follows it. Unless it's wholly inside parentheses, brackets or bars, I'm told.
 11. Any character that can fit on my screen is whole on some screenful.
