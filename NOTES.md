@@ -1,12 +1,8 @@
 # Notes
 
 ## Open questions
-- Should `ln abs(x)/2` load, as `ln|x|/2` does? For now it's refused, as `ln sqrt(x)/2` is, since the
-  argument isn't written inside bars.
-- Should `sin x/pi` and `sin x/(2)` be refused? For now each divides the sine, as `sin x/x` does,
-  since no number comes directly after the slash.
-- Should the prompt make room for whole letters? It shows the end of what she's typing and can't page,
-  since Space types a space. So from size 6 in 80 by 24 cells, its letters lack their feet.
+- Should the prompt do more for a letter with a tail? It shows the end of what she's typing and can't
+  page, since Space types a space. So from size 5 in 80 by 24 cells, a y still lacks its tail.
 
 ## Rules that must always hold
 1. Folding never changes what my formula means.
@@ -27,6 +23,9 @@
 10. A function's argument is never guessed where a division by a number, or a factor in parentheses
     or brackets, follows it. Unless it's wholly inside parentheses, brackets or bars, I'm told.
 11. Any character that can fit on my screen is whole on some screenful.
+12. Read from top to bottom, the lines are exactly my formula. No sign is lost, doubled or changed at
+    a break.
+13. Where a view fits on one line, several lines never hide anything that it shows.
 
 ## Other rules
 Reading a file:
@@ -47,6 +46,7 @@ Reading a file:
   function or derivative, as in `sin 2x cos x`.
 - For rule 10, a number may have a sign, a power or more factors, so `sin x/-2` and `sin x/2y` are
   refused. So are `sin -(x)/2` and `ln|x|^2/2`, in which only a part of the argument is enclosed.
+  So is `ln abs(x)/2`, whose argument isn't written inside bars.
 - Without parentheses, a letter's subscript is one number or name, as in `y_p''`, `v_f(t)` and
   `y_max - 1`. That name may have a subscript of its own.
 - What people write with two meanings is refused, with advice: `1/2x`, `n/2(a+b)`, the same with `÷`,
@@ -71,18 +71,36 @@ Showing a formula:
   parentheses or the rest of a chain such as `0 < x < 1`, and a fraction goes on one line as `N/D`.
   Even a single letter is folded, if that's the only way to fit.
 - N, D, E and R open the outermost such part, and then the leftmost. They reach into a box only if
-  none is in view. Other boxes are lettered from A, and a view has at most 16 of those.
-- A view that can't be folded any further keeps its letter size, and Space pages through it.
+  none is in view. Other boxes are lettered from A, and a view has at most 16 of those. They skip
+  any capital that's a variable in the exercise, until no other letter is left.
+- A named function's name is never in a box while its argument's parentheses show. The whole call is
+  boxed instead, unless it's the opened part and fits no other way. f and g aren't named functions.
+- A view that fits no way keeps its letter size and stays on one line, and Space pages through it.
 - Screenfuls overlap, and go across and then down. Space takes a shorter step where a character would
   otherwise never be whole, and skips what's blank. A character fits if its ink does, and that goes
   for parentheses, root signs, boxes and their letters too.
 - In a menu or a message, the list shrinks to as little as one row if a line of block letters needs
   the room. The list of exercises keeps its three rows, since Enter gives a formula all the room.
+- The shape prompt gives up its blank row, and then its examples, while the letters that it shows
+  need those rows.
 - Exponents are as large as other letters. Sizes go from 1 to 99.
 - The letter size isn't saved. It starts at 2, or at `--size`.
 - Block letters leave out accents, and show an empty frame for a character that they lack.
 - The terminal's own colors are used. Its cursor rests on the selected line or the line that says
   where she is, for a screen magnifier to follow.
+
+Several lines:
+- A line breaks only at the view's outer level: before a relation, before the +, − or ± between two
+  terms, or after a list's comma. Lines start at the left, with two blank dots between them.
+- A line that starts in the middle of a side, or of a list's item, ends by the end of that side or
+  item. So `+ 7 = 9` and `= 5, a − b` are never lines.
+- Of the ways that fit, a view takes the fewest lines, then the fewest breaks before a sign, then the
+  fewest before a relation, and then the fullest earlier lines.
+- A view has no box if lines can hold all of it. Otherwise it starts from what one line would show,
+  and opens boxes while lines can hold them. If it can fit on lines, it's never paged.
+- Breaks make no new pieces, so they change neither the keys nor the words for where she is.
+- Tab switches between several lines and one, only in the list and on a formula. It keeps her place,
+  and the last row says which she has until the next key. The choice lasts until she quits.
 
 Searching:
 - An example ignores whether a product has its dot, and any parentheses but those directly after a
