@@ -62,6 +62,8 @@ These load with no warning, but may not be read as you mean them:
 - `asin`, `acos` and `atan` are a times a function, as in `y = asin(bx)`. For the inverses, write
   `arcsin`, `arccos` and `arctan`.
 - `cos y dy/dx` is cos(y dy) over dx. Write `cos y * dy/dx`.
+- `sin x/pi` and `sin x/(2)` divide the sine, as `sin x/x` does. To divide x, write `sin(x/pi)` or
+  `sin(x/2)`.
 
 ## Typing a shape
 

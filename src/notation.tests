@@ -462,6 +462,10 @@ test "the limits in README.md are read as it says, and so is what to write inste
     ("asin(x) + acos(x) + atan(x)", "a sin(x) + a cos(x) + a tan(x)"),
     ("cos y dy/dx", "(cos(y dy))/(dx)"),
     ("cos y * dy/dx", "cos(y) * (dy)/(dx)"),
+    ("sin x/pi", "(sin(x))/pi"),
+    ("sin x/(2)", "(sin(x))/2"),
   )
   expect parse(text) == parse(meant)
 }
+
+test "abs without bars doesn't enclose an argument" { expect_two_ways("ln abs(x)/2") }
