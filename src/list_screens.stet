@@ -57,12 +57,17 @@ pub fn menu(edit app: App, shown: Menu, columns: Size, rows: Size) {
 pub fn shape_prompt(edit app: App, take typed: Text, columns: Size, rows: Size) {
   ui.label("Type a shape", style: widgets.strong)
   is_entered = ui.text_input("shape", edit typed)
-  ui.label("Such as:  root containing sum    a^2 + b^2    #/sqrt(?)", style: widgets.strong)
+
+  // The blank row gives way to the letters that she types, and then so do the examples.
+  most_rows = max(rows - fewest_text_rows, 0)
+  page = pages.end_of_text(typed, app.size, picture.room(columns, most_rows, app.size))
+  if page.rows.is_empty() or page.rows.size < most_rows {
+    ui.label("Such as:  root containing sum    a^2 + b^2    #/sqrt(?)", style: widgets.strong)
+  }
+
   ui.spacer()
-  keys = "Enter search  Esc cancel  ? is any part  # is any number"
-  preview(app, keys, columns, usual_rows(rows, app.size), room => {
-    pages.end_of_text(typed, app.size, room)
-  })
+  widgets.block_letters(page, max(usual_rows(rows, app.size), page.rows.size))
+  widgets.footer(app.notice, page, "Enter search  Esc cancel  ? is any part  # is any number")
 
   app.screen = :typing_shape(typed)
   if is_entered { app.search(typed) }

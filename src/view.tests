@@ -321,3 +321,29 @@ test "any preview is the opened formula's view in that room, but offers no key" 
 test "a number that's found by its value is drawn as she wrote it" {
   expect shows_in_block_letters(after("/0.5x\r" + each("", "\r"), "A: 5x\nB: .5x"), ".5x", 2)
 }
+
+test "at size 6, the whole 2 that she types is on the prompt's screen" {
+  rows = after("/2", size: 6)
+  expect shows_in_block_letters(rows, "2", 6)
+  expect rows[0] == "Type a shape" and rows[1].contains("2") and rows[23].starts_with("Enter")
+}
+
+test "the prompt gives up its blank row and then its examples, only if her letters need them" {
+  (typed, size, height, has_examples, first_letter_row) = each(
+    ("2", 2, 24, true, 5),
+    ("2", 5, 24, true, 5),
+    ("2", 6, 26, true, 4),
+    ("2", 6, 25, true, 3),
+    ("2", 6, 24, false, 2),
+    ("2y", 4, 23, true, 4),
+    ("2y", 4, 21, false, 2),
+  )
+  rows = after("/{typed}", size: size, window: (80, height))
+  expect shows_in_block_letters(rows, typed, size) and rows[height - 1].starts_with("Enter")
+  expect rows[2].starts_with("Such as:") == has_examples
+  expect rows.find_where(row => row.contains("█")) == first_letter_row
+}
+
+test "the prompt has its examples until she types" {
+  expect after("/" + each("", "2{backspace}"), size: 6)[2].starts_with("Such as:")
+}
