@@ -177,13 +177,15 @@ fn with_boxes(whole: Formula, focus: Place, boxes: [Place]) -> Folded? {
     part_at(whole, focus) is some(meant) and reads_as(view.row, meant, whole)
   }
 
-  names = try name_boxes(places.shortcuts(whole, focus, boxes), boxes)
+  names = try name_boxes(whole, places.shortcuts(whole, focus, boxes), boxes)
   row = typeset.marks(whole, focus, boxes)
   Folded { picture: drawing.draw(row, names), names, row }
 }
 
-fn name_boxes(shortcuts: Map<Place, Char>, boxes: [Place]) -> Map<Place, Char>? {
-  var names = Map<Place, Char>(), unused = spare_names.reversed()
+// The exercise's own variables come last, so that it doesn't seem to say A = A.
+fn name_boxes(whole: Formula, shortcuts: Map<Place, Char>, boxes: [Place]) -> Map<Place, Char>? {
+  var names = Map<Place, Char>()
+  var unused = spare_names.sorted_by(name => whole.has_variable(name)).reversed()
   for box in boxes { names[box] = shortcuts.get(box) else try unused.pop() }
   names
 }

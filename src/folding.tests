@@ -63,6 +63,17 @@ test "there are never more boxes than names" {
   expect view.names.values() == spare_names
 }
 
+test "a box skips the exercise's capitals, even those that aren't in view" {
+  expect folded("A = P(1 + r/n)^(nt)", 26, height: 14) == "A=[B]"
+  expect folded("(a + b + c)(d + e + x_B) = A", 40, focus: "1") == "([C])([F])"
+  expect folded("(a + b + c)/(N + D + x)", 20) == `{[N]}/{[D]}`
+}
+
+test "a box takes a variable's letter only when no other is left" {
+  view = fold(parse("A/C" + " + 1/x".repeat(40)), [], Room { width: 9999, height: 10 })
+  expect view.names.values() == "BFGHJKLMPUVXYZAC".char_list()
+}
+
 test "any formula fits a modest window" (choices: List<u8>, extra_width: u8, extra_height: u8) {
   room = Room { width: 28 + extra_width % 60, height: 17 + extra_height % 20 }
   view = fold(parse(sample_notation(choices)), [], room)

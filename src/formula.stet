@@ -105,6 +105,15 @@ pub fn Formula.at(self, place: [Side]) -> read Formula {
   part
 }
 
+pub fn Formula.has_variable(self, letter: Char) -> Bool {
+  match self {
+    :atom(atom) => atom == :variable(letter)
+    :signed(_, inner) | :wrapped(_, inner) => inner.has_variable(letter)
+    :chain(_, first, second) | :pair(_, first, second) =>
+      first.has_variable(letter) or second.has_variable(letter)
+  }
+}
+
 // True for a chain of three or more pieces, whose second side is the rest of it and not one piece.
 pub fn Formula.has_more_links(self) -> Bool {
   self is :chain(link, _, :chain(next, _, _)) and next.level == link.level

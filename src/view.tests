@@ -347,3 +347,15 @@ test "the prompt gives up its blank row and then its examples, only if her lette
 test "the prompt has its examples until she types" {
   expect after("/" + each("", "2{backspace}"), size: 6)[2].starts_with("Such as:")
 }
+
+// Opens the sample that has this title.
+fn opening(title: Str) -> Text {
+  listed = exercises.read(exercises.samples).exercises
+  down.repeat(listed.find_where(each => each.title == title) else panic("no such sample")) + "\r"
+}
+
+test "at size 3, Compound interest is A = box B, and B opens the right side" {
+  keys = opening("Compound interest")
+  expect sight.read_cells(after(keys, size: 3), 3) == "A=□B"
+  expect after("{keys}b", size: 3)[0] == "Compound interest > right side"
+}
