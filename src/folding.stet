@@ -55,6 +55,14 @@ pub fn fold(whole: Formula, focus: Place, room: Room) -> Folded {
     if usual.picture.fits(room) { return usual }
   }
 
+  // A function's name goes into a box only if nothing else helps.
+  if around_name(whole, focus) is some(parts) {
+    for boxes in last_resorts(whole, parts, room) {
+      view = with_boxes(whole, focus, boxes) else panic("there are names for three boxes")
+      if view.picture.fits(room) { return unfolded(view, whole, focus, room) }
+    }
+  }
+
   // Now a box also takes in its sign or its parentheses, or the rest of a chain of relations.
   operands = children(whole, focus).filter(child => is_worth_folding(whole.at(child)))
   tightest = with_boxes(whole, focus, operands) else panic("there are names for two boxes")
@@ -62,7 +70,7 @@ pub fn fold(whole: Formula, focus: Place, room: Room) -> Folded {
   if tight.picture.fits(room) { return tight }
 
   // Even a letter may need a box, as the tail of a y reaches below the box beside it.
-  for boxes in [operands] + last_resorts(whole, focus, room) {
+  for boxes in [operands] + last_resorts(whole, children(whole, focus), room) {
     view = with_boxes(whole, focus, boxes) else panic("there are names for two boxes")
     if view.picture.fits(room) { return unfolded(view, whole, focus, room) }
     if on_one_line(view) is some(flat) and flat.picture.fits(room) { return flat }
@@ -71,15 +79,14 @@ pub fn fold(whole: Formula, focus: Place, room: Room) -> Folded {
   tight
 }
 
-// The ways to make each side either one box or wholly open, from the most open to the least.
-fn last_resorts(whole: Formula, focus: Place, room: Room) -> List<List<Place>> {
-  claim result.last() == children(whole, focus)
+// The ways to make each part either one box or wholly open, from the most open to the least.
+fn last_resorts(whole: Formula, parts: [Place], room: Room) -> List<List<Place>> {
+  claim result.last() == parts
 
-  sides = children(whole, focus)
-  narrow = sides.filter(side => may_fit(whole.at(side), room))
-  var choices: List<List<Place>> = if narrow == sides { [[]] } else { [] }
-  for open in narrow { choices.push(sides.filter(side => side != open)) }
-  choices + [sides]
+  last = parts.last() else return [[]]
+  earlier = last_resorts(whole, parts[..parts.size - 1], room)
+  may_be_open = may_fit(whole.at(last), room)
+  earlier.flat_map(boxes => if may_be_open { [boxes, boxes + [last]] } else { [boxes + [last]] })
 }
 
 // For a window that's too low for a stacked fraction.
@@ -143,15 +150,29 @@ fn children(whole: Formula, place: Place) -> List<Place> {
   Side.all.filter(side => whole.at(place).child(side) is not none).map(side => place + [side])
 }
 
+// For a call of a named function such as log, the places of its base, its power and its argument.
+fn around_name(whole: Formula, place: Place) -> List<Place>? {
+  if whole.at(place) is not :pair(:call, _, _) { return none }
+
+  var parts = List<Place>(), head = copy place
+  while whole.at(head) is :pair(_, _, _) {
+    parts.insert(0, head + [Side.second])
+    head.push(:first)
+  }
+
+  if whole.at(head) is :atom(:function(_)) { parts } else { none }
+}
+
 fn is_worth_folding(part: Formula) -> Bool {
   :atom(atom) = part else return true
   picture.word(atom.spelling()).width > box_width
 }
 
-// The boxes that leave only the outline of this part.
+// The boxes that leave only the outline of this part. That has a function's name, since a box
+// before parentheses would look like a factor.
 fn boxes_inside(whole: Formula, place: Place) -> List<Place> {
   var boxes = List<Place>()
-  for child in take children(whole, place) {
+  for child in around_name(whole, place) else children(whole, place) {
     part = whole.at(child)
     if stays_in_view(part) {
       boxes.append(boxes_inside(whole, child))

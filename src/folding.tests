@@ -1,5 +1,5 @@
 import random
-import ./helpers { all_places, notations, place_of, sample_notation, written }
+import ./helpers { all_places, any_notation, notations, place_of, sample_notation, written }
 import ./notation { parse }
 import ./sight
 
@@ -192,5 +192,55 @@ test "any opened part but a long number or name fits 27 by 17 dots" (seed: u64) 
   whole = parse(notations(seed, count: 1, max_size: 12)[0])
   for focus in all_places(whole) {
     expect whole.at(focus) is :atom(_) or fold(whole, focus, room).picture.fits(room)
+  }
+}
+
+test "a call is boxed whole if there's no room for its function's name" {
+  expect folded("sin^2 theta + 1", 40) == "[A]+1"
+  expect folded("log_2(x + 3) + 1", 40) == "[A]+1"
+  expect folded("log_2(x + 3) + 1", 50) == `log_{2}([A])+1`
+}
+
+test "an opened call hides its name only if it fits no other way" {
+  expect folded("sin((a + b))", 33) == "sin([A])"
+  expect folded("sin^(-x)(y)", 39) == `sin^{[E]}(y)`
+  expect folded("sin(a + b)", 32) == "[A]([B])"
+}
+
+fn is_named_function(head: Formula) -> Bool {
+  if head is :pair(_, first, _) { is_named_function(first) } else { head is :atom(:function(_)) }
+}
+
+// The calls in view whose names aren't.
+fn calls_without_names(whole: Formula, focus: Place, boxes: [Place]) -> List<Place> {
+  all_places(whole.at(focus)).map(below => focus + below).filter(place => {
+    whole.at(place) is :pair(:call, head, _)
+      and is_named_function(head)
+      and boxes.any(
+        box => box.size > place.size
+          and box == place + List.filled(box.size - place.size, Side.first)
+      )
+  })
+}
+
+const call_forms = "sin(@) cos^(@)(@) log_(@)(@) log_(@)^(@)(@) arcsinh(@) @+@ -@ (@) @=@ (@)/(@)"
+
+test "no view hides a function's name, unless that call is opened and fits no other way" (
+  seed: u64,
+) {
+  var rng = random.new(seed)
+  text = any_notation(edit rng, rng.between(1, 4), call_forms)
+  whole = parse(text) catch _ { return }
+  for focus in all_places(whole) {
+    room = Room { width: rng.between(15, 70), height: rng.between(7, 25) }
+    nameless = calls_without_names(whole, focus, fold(whole, focus, room).names.keys())
+    if nameless.is_empty() { continue }
+
+    expect nameless == [focus]
+    for boxes in all_foldings(whole, focus) {
+      drawn =
+        drawing.draw(typeset.marks(whole, focus, boxes), Map.of(boxes, box => (box, Char('A'))))
+      expect not drawn.fits(room) or calls_without_names(whole, focus, boxes).has(focus)
+    }
   }
 }
