@@ -2,19 +2,36 @@
 import ./font
 import ./formula { Place, Wrapper }
 import ./picture { Picture, beside, group, letter, solid, space, word }
-import ./typeset { Mark }
+import ./typeset { Mark, Row }
+
+// In blank dots. Other marks are one dot apart.
+pub const gap_after_comma = 3
+pub const line_gap = 2
+
+// One line below another, each starting at the left.
+pub fn stacked(lines: [Row], names: Map<Place, Char>) -> Picture {
+  var parts = List<picture.Placed>(), top = 0
+  for line in lines {
+    drawn = draw(line, names)
+    height = drawn.height
+    parts.push(drawn.at(0, top))
+    top += height + line_gap
+  }
+
+  group(0, parts)
+}
 
 // `names` needs a letter for each box in the row.
 pub fn draw(row: [Mark], names: Map<Place, Char>) -> Picture {
-  beside(row.map(mark => draw_mark(mark, names)))
+  beside(List.filled_by(row.size, at => draw_mark(row[at], names, is_last: at == row.size - 1)))
 }
 
-fn draw_mark(mark: Mark, names: Map<Place, Char>) -> Picture {
+fn draw_mark(mark: Mark, names: Map<Place, Char>, is_last: Bool) -> Picture {
   match mark {
     :atom(atom) => word(atom.spelling())
     :box(place) => picture.box(names[place])
     :sign(sign) => letter(sign.symbol)
-    :link(:comma) => beside([letter(','), space(1)])
+    :link(:comma) if not is_last => beside([letter(','), space(gap_after_comma - 2)])
     :link(link) => word(link.symbol)
     :wrapped(wrapper, inner) =>
       wrapped(wrapper, draw(inner, names), is_nested: wrapper == :bars and has_bars(inner))

@@ -69,6 +69,12 @@ const all_forms = """
   sqrt(@) √@ cbrt(@) root(@,@) sin@ ln(@) cos^2@ tan^(@)(@) log_(@)(@) log10(@)
   f(@) g'(@) f_1(@) h(@) d/dx@ d²/dt²(@)
   """
+
+// Mostly what a line may break at, between parts of different heights.
+pub const outer_forms = """
+  @+@ @+@ @-@ @-@ @+-@ @+@-@ @=@ @=@ @<@ @≥@ @,@ @,@ -@ 2@ (@) (@)/(@) x^(@) x_(@) sin(@) √(@)
+  """
+
 const all_ends = "x x y y f g n Q θ β pi inf ? # 1 2 17 100 2.5 .5 2x xy"
 
 // The notation has about `size` forms, and may be one that's refused.

@@ -10,7 +10,8 @@ data Blot { dots: List<Dot>, left: Int, right: Int, top: Int, bottom: Int, has_i
 // Something that has been read, and the row that it's centered on.
 data Item { text: Text, axis: Int, top: Int, bottom: Int }
 
-// Writes what it sees as `helpers.written` does. Each dot has to be a square of this size.
+// Writes what it sees as `helpers.written` does, with a ¦ between lines. Each dot has to be a
+// square of this size.
 pub fn read_cells(rows: [Text], size: Int = 1) -> Text {
   var halves = List<Dot>()
   for row, line in rows {
@@ -24,7 +25,30 @@ pub fn read_cells(rows: [Text], size: Int = 1) -> Text {
   var counts = Map<Dot, Int>()
   for half in Blot(halves).shape() { counts.increment(Dot { x: half.x / size, y: half.y / size }) }
   expect counts.all((_, count) => count == size * size)
-  read_dots(counts.keys()).text
+  lines_of(counts.keys()).map(line => read_dots(line).text).join("¦")
+}
+
+// Cuts the ink at two blank rows, except beside a fraction's bar, where a low letter leaves those.
+fn lines_of(dots: [Dot]) -> List<List<Dot>> {
+  ink = Set.of(dots)
+  var taken = Set.of(dots.map(dot => dot.y))
+  for dot in dots {
+    if starts_wide_bar(dot, ink) { taken.extend([dot.y - 2, dot.y + 2]) }
+  }
+
+  tops = taken.keys().filter(y => not taken.has(y - 1) and not taken.has(y - 2))
+  var lines = List.filled(tops.size, List<Dot>())
+  for dot in dots { lines[tops.count(top => top <= dot.y) - 1].push(dot) }
+  lines
+}
+
+// It's longer than a minus sign, and unlike a root's bar, it starts clear of other ink.
+fn starts_wide_bar(start: Dot, ink: Set<Dot>) -> Bool {
+  for x in start.x..start.x + 6 {
+    if [-1, 0, 1].any(step => ink.has(Dot { x, y: start.y + step }) != (step == 0)) { return false }
+  }
+
+  not ink.has(Dot { x: start.x - 1, y: start.y })
 }
 
 fn Blot.new(take dots: List<Dot>) -> Blot {
