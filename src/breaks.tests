@@ -1,5 +1,4 @@
 import random
-import ./formula { Link }
 import ./helpers { any_notation, outer_forms, written }
 import ./notation
 import ./sight

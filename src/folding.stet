@@ -1,5 +1,7 @@
 // Chooses which parts to fold so that a view fits, and names their boxes.
+import ./breaks
 import ./drawing
+import ./font
 import ./formula { Formula, Place, Side, part_at }
 import ./picture { Picture, Room }
 import ./places
@@ -11,17 +13,20 @@ import ./typeset { Row }
 const spare_names: List<Char> = "ABCFGHJKLMPUVXYZ".char_list()
 const box_width: Int = picture.box('A').width
 
+pub type Layout = several_lines | one_line
+
 // `names` has the boxes in reading order.
 pub type Folded {
   pub readonly names: Map<Place, Char>,
   pub readonly row: Row,
+  pub readonly lines: List<Row>,
   pub readonly picture: Picture,
 }
   // The picture that she reads is of this row, whose meaning the claims below are about.
-  claim @picture == drawing.draw(@row, @names) or is_on_one_line(@picture, @row, @names)
+  claim @picture == drawing.stacked(@lines, @names) or is_slanted(@picture, @row, @names)
 
 // A slash doesn't group as a bar does, so each side of it has to be one number, name or box.
-spec fn is_on_one_line(seen: Picture, row: Row, names: Map<Place, Char>) -> Bool {
+spec fn is_slanted(seen: Picture, row: Row, names: Map<Place, Char>) -> Bool {
   row is [:pair(:fraction, above, below)]
     and above is [:atom(_) | :box(_)]
     and below is [:atom(_) | :box(_)]
@@ -34,7 +39,7 @@ spec fn is_on_one_line(seen: Picture, row: Row, names: Map<Place, Char>) -> Bool
 
 // Shows as much of the part at `focus` as there's room for. That part is never itself a box, so if
 // even its outline is too large, the result doesn't fit.
-pub fn fold(whole: Formula, focus: Place, room: Room) -> Folded {
+pub fn fold(whole: Formula, focus: Place, room: Room, layout: Layout) -> Folded {
   claim part_at(whole, focus) is some(meant) and reads_as(result.row, meant, whole)
 
   // It never gives up on a view that would fit with each of its sides in a box.
@@ -44,58 +49,154 @@ pub fn fold(whole: Formula, focus: Place, room: Room) -> Folded {
     result.picture.width <= room.width and result.picture.height <= room.height
   }
 
-  if may_fit(whole.at(focus), room)
+  single = on_one_line(whole, focus, room)
+  if layout == :one_line or not may_break(whole.at(focus)) { return single }
+  on_several_lines(single, whole, focus, room)
+}
+
+fn on_one_line(whole: Formula, focus: Place, room: Room) -> Folded {
+  claim part_at(whole, focus) is some(meant) and reads_as(result.row, meant, whole)
+
+  claim if with_boxes(whole, focus, children(whole, focus)) is some(least)
+      and least.picture.width <= room.width
+      and least.picture.height <= room.height {
+    result.picture.width <= room.width and result.picture.height <= room.height
+  }
+
+  if may_fit(whole.at(focus), room, :one_line)
       and with_boxes(whole, focus, []) is some(plain)
       and plain.picture.fits(room) {
     return plain
   }
 
   if with_boxes(whole, focus, boxes_inside(whole, focus)) is some(outline) {
-    usual = unfolded(outline, whole, focus, room)
+    usual = unfolded(outline, whole, focus, room, :one_line)
     if usual.picture.fits(room) { return usual }
   }
 
   // A function's name goes into a box only if nothing else helps.
   if around_name(whole, focus) is some(parts) {
-    for boxes in last_resorts(whole, parts, room) {
+    for boxes in last_resorts(whole, parts, room, :one_line) {
       view = with_boxes(whole, focus, boxes) else panic("there are names for three boxes")
-      if view.picture.fits(room) { return unfolded(view, whole, focus, room) }
+      if view.picture.fits(room) { return unfolded(view, whole, focus, room, :one_line) }
     }
   }
 
   // Now a box also takes in its sign or its parentheses, or the rest of a chain of relations.
-  operands = children(whole, focus).filter(child => is_worth_folding(whole.at(child)))
-  tightest = with_boxes(whole, focus, operands) else panic("there are names for two boxes")
-  tight = unfolded(tightest, whole, focus, room)
+  sides = operands(whole, focus)
+  tightest = with_boxes(whole, focus, sides) else panic("there are names for two boxes")
+  tight = unfolded(tightest, whole, focus, room, :one_line)
   if tight.picture.fits(room) { return tight }
 
   // Even a letter may need a box, as the tail of a y reaches below the box beside it.
-  for boxes in [operands] + last_resorts(whole, children(whole, focus), room) {
+  for boxes in [sides] + last_resorts(whole, children(whole, focus), room, :one_line) {
     view = with_boxes(whole, focus, boxes) else panic("there are names for two boxes")
-    if view.picture.fits(room) { return unfolded(view, whole, focus, room) }
-    if on_one_line(view) is some(flat) and flat.picture.fits(room) { return flat }
+    if view.picture.fits(room) { return unfolded(view, whole, focus, room, :one_line) }
+    if slanted(view) is some(flat) and flat.picture.fits(room) { return flat }
   }
 
   tight
 }
 
+// Goes on from `single`, the view for one line. That's also the result if no lines fit.
+fn on_several_lines(take single: Folded, whole: Formula, focus: Place, room: Room) -> Folded {
+  if may_fit(whole.at(focus), room, :several_lines)
+      and fitted(whole, focus, [], room) is some(plain) {
+    return plain
+  }
+
+  // Signs, parentheses and relations come out of their boxes first.
+  boxes = single.names.keys()
+  let_out = boxes.flat_map(box => if stays_in_view(whole.at(box)) {
+    boxes_inside(whole, box)
+  } else {
+    [box]
+  })
+
+  if fitted(whole, focus, let_out, room) is some(view) { return filled(view, whole, focus, room) }
+
+  usual = broken(single, room)
+  if usual.picture.fits(room) { return filled(usual, whole, focus, room) }
+
+  // A box may fit only further along the chain, since < is narrower than =.
+  for first in along_chain(whole, focus, :first) {
+    for rest in along_chain(whole, focus, :second).first_items(most_lines(room)) {
+      for resort in last_resorts(whole, [first, rest], room, :several_lines) {
+        if fitted(whole, focus, resort, room) is some(view) {
+          return filled(view, whole, focus, room)
+        }
+      }
+    }
+  }
+
+  usual
+}
+
+// Returns none unless the view with these boxes fits on one line or several.
+fn fitted(whole: Formula, focus: Place, boxes: [Place], room: Room) -> Folded? {
+  view = broken(try with_boxes(whole, focus, boxes), room)
+  if view.picture.fits(room) { view } else { none }
+}
+
+// Leaves the view as it is, unless it needs several lines and fits on them.
+fn broken(take view: Folded, room: Room) -> Folded {
+  if view.picture.fits(room) { return view }
+  lines = breaks.into_lines(view.row, view.names, room) else return view
+  Folded { ..view, picture: drawing.stacked(lines, view.names), lines }
+}
+
+// A box that had to stay shut may open once others have given up their letters or their height.
+fn filled(take start: Folded, whole: Formula, focus: Place, room: Room) -> Folded {
+  var view = start
+  loop {
+    boxes = view.names.keys()
+    view = unfolded(view, whole, focus, room, :several_lines)
+    if view.names.keys() == boxes { return view }
+  }
+}
+
+// This side of the part at `place`, the same side of that, and so on while a line may break there.
+fn along_chain(whole: Formula, place: Place, side: Side) -> List<Place> {
+  var found = List<Place>(), next = copy place
+  while may_break(whole.at(next)) {
+    next.push(side)
+    found.push(next)
+  }
+
+  found
+}
+
+fn may_break(part: Formula) -> Bool {
+  part is :chain(link, _, _) and link.level is :list | :relation | :sum
+}
+
+fn most_lines(room: Room) -> Size {
+  max(room.height + drawing.line_gap, 0) / (font.capital_height + drawing.line_gap)
+}
+
 // The ways to make each part either one box or wholly open, from the most open to the least.
-fn last_resorts(whole: Formula, parts: [Place], room: Room) -> List<List<Place>> {
+fn last_resorts(whole: Formula, parts: [Place], room: Room, layout: Layout) -> List<List<Place>> {
   claim result.last() == parts
 
   last = parts.last() else return [[]]
-  earlier = last_resorts(whole, parts[..parts.size - 1], room)
-  may_be_open = may_fit(whole.at(last), room)
+  earlier = last_resorts(whole, parts[..parts.size - 1], room, layout)
+  may_be_open = may_fit(whole.at(last), room, layout)
   earlier.flat_map(boxes => if may_be_open { [boxes, boxes + [last]] } else { [boxes + [last]] })
 }
 
 // For a window that's too low for a stacked fraction.
-fn on_one_line(view: Folded) -> Folded? {
+fn slanted(view: Folded) -> Folded? {
   Folded { ..view, picture: try drawing.slanted_fraction(view.row, view.names) }
 }
 
 // Opens boxes from the shallowest to the deepest, and from left to right, while there's room.
-fn unfolded(take start: Folded, whole: Formula, focus: Place, room: Room) -> Folded {
+fn unfolded(
+  take start: Folded,
+  whole: Formula,
+  focus: Place,
+  room: Room,
+  layout: Layout,
+) -> Folded {
   proved require part_at(whole, focus) is some(meant) and reads_as(start.row, meant, whole)
   claim part_at(whole, focus) is some(meant) and reads_as(result.row, meant, whole)
   claim if start.picture.fits(room) { result.picture.fits(room) }
@@ -103,9 +204,10 @@ fn unfolded(take start: Folded, whole: Formula, focus: Place, room: Room) -> Fol
   var view = start, kept = Set<Place>()
   while next_to_open(whole, view.names.keys().filter(box => not kept.has(box))) is some(box) {
     kept.add(box)
-    for inner in openings(whole, box, room) {
+    for inner in openings(whole, box, room, layout) {
       boxes = view.names.keys().flat_map(each => if each == box { inner } else { [each] })
-      opened = with_boxes(whole, focus, boxes) else continue
+      var opened = with_boxes(whole, focus, boxes) else continue
+      if layout == :several_lines { opened = broken(opened, room) }
       if overflows_no_more(opened.picture, view.picture, room) {
         view = opened
         break
@@ -117,13 +219,24 @@ fn unfolded(take start: Folded, whole: Formula, focus: Place, room: Room) -> Fol
 }
 
 // The boxes that could take this one's place: none at all, or else those that leave its outline.
-fn openings(whole: Formula, box: Place, room: Room) -> List<List<Place>> {
-  outline = boxes_inside(whole, box)
-  if not outline.is_empty() and may_fit(whole.at(box), room) { [[], outline] } else { [outline] }
+fn openings(whole: Formula, box: Place, room: Room, layout: Layout) -> List<List<Place>> {
+  (part, outline) = (whole.at(box), boxes_inside(whole, box))
+  var choices: List<List<Place>> = if may_fit(part, room, layout) { [[]] } else { [] }
+  choices.push_unique(outline)
+
+  // Lines may hold the next side of a chain of relations, even if they can't hold every side.
+  if layout == :several_lines and part is :chain(link, _, _) and link.level == :relation {
+    choices.push_unique(operands(whole, box))
+  }
+
+  choices
 }
 
 // Each level of a formula adds at least two dots to its width, so a deep one needn't be laid out.
-fn may_fit(part: Formula, room: Room) -> Bool { not is_deeper_than(part, room.width / 2) }
+fn may_fit(part: Formula, room: Room, layout: Layout) -> Bool {
+  lines = if layout == :several_lines and may_break(part) { most_lines(room) } else { 1 }
+  not is_deeper_than(part, lines * room.width / 2)
+}
 
 fn is_deeper_than(part: Formula, levels: Int) -> Bool {
   levels < 0
@@ -148,6 +261,10 @@ fn children(whole: Formula, place: Place) -> List<Place> {
   }
 
   Side.all.filter(side => whole.at(place).child(side) is not none).map(side => place + [side])
+}
+
+fn operands(whole: Formula, place: Place) -> List<Place> {
+  children(whole, place).filter(child => is_worth_folding(whole.at(child)))
 }
 
 // For a call of a named function such as log, the places of its base, its power and its argument.
@@ -200,7 +317,8 @@ fn with_boxes(whole: Formula, focus: Place, boxes: [Place]) -> Folded? {
 
   names = try name_boxes(whole, places.shortcuts(whole, focus, boxes), boxes)
   row = typeset.marks(whole, focus, boxes)
-  Folded { picture: drawing.draw(row, names), names, row }
+  lines: List<Row> = [row]
+  Folded { picture: drawing.stacked(lines, names), names, row, lines }
 }
 
 // The exercise's own variables come last, so that it doesn't seem to say A = A.

@@ -1,5 +1,7 @@
 import random
-import ./helpers { all_places, any_notation, notations, place_of, sample_notation, written }
+import ./helpers {
+  all_places, any_notation, notations, outer_forms, place_of, sample_notation, written,
+}
 import ./notation { parse }
 import ./sight
 
@@ -18,7 +20,7 @@ fn with_each_box(view: Folded, content: fn(Place, Char) -> Text) -> Text {
 }
 
 fn folded(text: Str, width: Int, height: Int = 99, focus: Str = "") -> Text {
-  view = fold(parse(text), place_of(focus), Room { width, height })
+  view = fold(parse(text), place_of(focus), Room { width, height }, :one_line)
   expect view.picture.fits(Room { width, height })
   with_each_box(view, (_, name) => "[{name}]")
 }
@@ -49,7 +51,7 @@ test "a chain of relations keeps each relation in view if it can" {
 }
 
 test "a fraction goes on one line if it can't be stacked" {
-  view = fold(parse("(a + b)/(c + d)"), [], Room { width: 26, height: 14 })
+  view = fold(parse("(a + b)/(c + d)"), [], Room { width: 26, height: 14 }, :one_line)
   expect (view.picture.width, view.picture.height) == (25, 9) and view.names.values() == ['N', 'D']
 }
 
@@ -59,7 +61,7 @@ test "a long number is folded only if it has to be" {
 }
 
 test "there are never more boxes than names" {
-  view = fold(parse("1/x" + " + 1/x".repeat(40)), [], Room { width: 9999, height: 10 })
+  view = fold(parse("1/x" + " + 1/x".repeat(40)), [], Room { width: 9999, height: 10 }, :one_line)
   expect view.names.values() == spare_names
 }
 
@@ -70,13 +72,13 @@ test "a box skips the exercise's capitals, even those that aren't in view" {
 }
 
 test "a box takes a variable's letter only when no other is left" {
-  view = fold(parse("A/C" + " + 1/x".repeat(40)), [], Room { width: 9999, height: 10 })
+  view = fold(parse("A/C" + " + 1/x".repeat(40)), [], Room { width: 9999, height: 10 }, :one_line)
   expect view.names.values() == "BFGHJKLMPUVXYZAC".char_list()
 }
 
 test "any formula fits a modest window" (choices: List<u8>, extra_width: u8, extra_height: u8) {
   room = Room { width: 28 + extra_width % 60, height: 17 + extra_height % 20 }
-  view = fold(parse(sample_notation(choices)), [], room)
+  view = fold(parse(sample_notation(choices)), [], room, each(Layout.all))
   expect view.picture.fits(room)
   expect Set.of(view.names.values()).size == view.names.size
 }
@@ -84,11 +86,15 @@ test "any formula fits a modest window" (choices: List<u8>, extra_width: u8, ext
 test "nothing is folded if the whole formula just fits" (choices: List<u8>) {
   whole = parse(sample_notation(choices))
   plain = drawing.draw(typeset.marks(whole, [], []), Map())
-  expect fold(whole, [], Room { width: plain.width, height: plain.height }).names.is_empty()
+  expect fold(whole, [], Room { width: plain.width, height: plain.height }, each(Layout.all)).names
+    .is_empty()
 }
 
-fn pieced_together(whole: Formula, focus: Place, room: Room) -> Text {
-  with_each_box(fold(whole, focus, room), (box, _) => pieced_together(whole, box, room))
+fn pieced_together(whole: Formula, focus: Place, room: Room, layout: Layout) -> Text {
+  with_each_box(
+    fold(whole, focus, room, layout),
+    (box, _) => pieced_together(whole, box, room, layout),
+  )
 }
 
 test "copying each box's contents into its place gives back the formula" (
@@ -97,7 +103,8 @@ test "copying each box's contents into its place gives back the formula" (
   height: u8,
 ) {
   whole = parse(sample_notation(choices))
-  copied = pieced_together(whole, [], Room { width: width % 80, height: height % 40 })
+  copied =
+    pieced_together(whole, [], Room { width: width % 80, height: height % 40 }, each(Layout.all))
   expect copied.replace("+−", "−") == written(typeset.marks(whole, [], []))
 }
 
@@ -107,7 +114,7 @@ fn seen(view: Folded) -> Text {
 
 test "on one line, the numerator comes before the slash" {
   (text, meant) = each(("(a + b)/(c + d)", "□N/□D"), ("1/(2x)", "1/□D"), ("(-y)/x", "□N/x"))
-  expect seen(fold(parse(text), [], Room { width: 99, height: 14 })) == meant
+  expect seen(fold(parse(text), [], Room { width: 99, height: 14 }, :one_line)) == meant
 }
 
 test "any part's picture, in any room, can be read back as its row and its boxes" (seed: u64) {
@@ -115,7 +122,7 @@ test "any part's picture, in any room, can be read back as its row and its boxes
   for text in notations(seed, count: 1, max_size: 8) {
     whole = parse(text)
     for focus in all_places(whole) {
-      view = fold(whole, focus, Room { width: rng.below(80), height: rng.below(40) })
+      view = fold(whole, focus, Room { width: rng.below(80), height: rng.below(40) }, :one_line)
       expect Set.of(view.names.values()).size == view.names.size
 
       found = seen(view)
@@ -162,7 +169,7 @@ test "any opened part fits wherever some folding of it would" (seed: u64) {
         exact,
         Room { width: exact.width + rng.below(12), height: exact.height + rng.below(3) },
       ] {
-        expect fold(whole, focus, room).picture.fits(room)
+        expect fold(whole, focus, room, :one_line).picture.fits(room)
       }
     }
   }
@@ -179,7 +186,7 @@ test "a base doesn't use up the width that a lower exponent needs" {
 }
 
 test "a window that's too low for a box still shows a fraction of numbers" {
-  expect seen(fold(parse("2.5/100"), [], Room { width: 40, height: 7 })) == "2.5/100"
+  expect seen(fold(parse("2.5/100"), [], Room { width: 40, height: 7 }, :one_line)) == "2.5/100"
 }
 
 test "a deep but narrow formula isn't folded" {
@@ -191,7 +198,7 @@ test "any opened part but a long number or name fits 27 by 17 dots" (seed: u64) 
   room = Room { width: 27, height: 17 }
   whole = parse(notations(seed, count: 1, max_size: 12)[0])
   for focus in all_places(whole) {
-    expect whole.at(focus) is :atom(_) or fold(whole, focus, room).picture.fits(room)
+    expect whole.at(focus) is :atom(_) or fold(whole, focus, room, :one_line).picture.fits(room)
   }
 }
 
@@ -229,11 +236,12 @@ test "no view hides a function's name, unless that call is opened and fits no ot
   seed: u64,
 ) {
   var rng = random.new(seed)
+  layout = each(Layout.all)
   text = any_notation(edit rng, rng.between(1, 4), call_forms)
   whole = parse(text) catch _ { return }
   for focus in all_places(whole) {
     room = Room { width: rng.between(15, 70), height: rng.between(7, 25) }
-    nameless = calls_without_names(whole, focus, fold(whole, focus, room).names.keys())
+    nameless = calls_without_names(whole, focus, fold(whole, focus, room, layout).names.keys())
     if nameless.is_empty() { continue }
 
     expect nameless == [focus]
@@ -241,6 +249,85 @@ test "no view hides a function's name, unless that call is opened and fits no ot
       drawn =
         drawing.draw(typeset.marks(whole, focus, boxes), Map.of(boxes, box => (box, Char('A'))))
       expect not drawn.fits(room) or calls_without_names(whole, focus, boxes).has(focus)
+    }
+  }
+}
+
+fn on_lines(text: Str, width: Int, height: Int) -> Text {
+  view = fold(parse(text), [], Room { width, height }, :several_lines)
+  expect view.picture.fits(Room { width, height })
+  seen(view)
+}
+
+test "lines take the place of boxes" {
+  sum = "10x - 9y - 8z + 7u - 6v"
+  expect on_lines(sum, 52, height: 20) == "10x−9y−8z¦+7u−6v"
+  expect on_lines(sum, 36, height: 20) == "10x−9y¦−8z+□A"
+  expect on_lines(sum, 52, height: 17) == "10x−9y+□A"
+}
+
+test "lines hold as many sides of a long chain as they can" {
+  expect on_lines("1 < 2 < 3 < 4 < 5 < 6 < 7 < 8", 26, height: 18) == "1<2<3¦<4<□A"
+}
+
+test "relations come out of a box before anything else does" {
+  expect on_lines("a + b + c + d < 2x + 1 < 3z + 1", 25, height: 20) == "□A<□B¦<□C+1"
+}
+
+test "a long sum fills its lines, though it has more terms than there are letters" {
+  text = "1" + " - 22".repeat(60)
+  expect on_lines(text, 190, height: 36).count("−22") == 39
+}
+
+test "a box goes wherever it makes a narrow view fit" {
+  expect on_lines("x = z < 100 + 200", 14, height: 27) == "x¦=z¦<□A"
+  expect on_lines("100 < 1, x", 11, height: 29) == "□A¦<1,¦x"
+}
+
+// A formula that's mostly a list, a relation or a sum.
+fn breakable(edit rng: random.Rng, max_size: Int) -> Formula {
+  loop {
+    return parse(any_notation(edit rng, rng.between(1, max_size), outer_forms)) catch _ { continue }
+  }
+}
+
+fn fits_on_lines(whole: Formula, focus: Place, boxes: [Place], room: Room) -> Bool {
+  names = Map.of(boxes, box => (box, Char('A')))
+  breaks.into_lines(typeset.marks(whole, focus, boxes), names, room) is not none
+}
+
+test "a view is paged only if no folding fits on lines, and then it's as on one line" (seed: u64) {
+  var rng = random.new(seed)
+  whole = breakable(edit rng, max_size: 4)
+  foldings = all_foldings(whole, [])
+  for _ in 0..4 {
+    room = Room { width: rng.between(8, 26), height: rng.between(7, 50) }
+    view = fold(whole, [], room, :several_lines)
+    if view.picture.fits(room) { continue }
+
+    expect view == fold(whole, [], room, :one_line)
+    expect not foldings.any(boxes => fits_on_lines(whole, [], boxes, room))
+  }
+}
+
+test "lines show all that one line does, and leave no box that they could hold open" (seed: u64) {
+  var rng = random.new(seed)
+  whole = breakable(edit rng, max_size: 12)
+  for focus in all_places(whole).filter(place => place.size <= 2) {
+    room = Room { width: rng.between(12, 80), height: rng.between(9, 60) }
+    (view, single) = (fold(whole, focus, room, :several_lines), fold(whole, focus, room, :one_line))
+    boxes = view.names.keys()
+    expect boxes.is_empty() or not fits_on_lines(whole, focus, [], room)
+    if not view.picture.fits(room) or not may_break(whole.at(focus)) {
+      expect view == single
+      continue
+    }
+
+    expect seen(view).replace("¦", "") == written(view.row, view.names)
+    for box in boxes {
+      expect not fits_on_lines(whole, focus, boxes.filter(other => other != box), room)
+      expect not single.picture.fits(room)
+        or single.names.keys().any(outer => box.first_items(outer.size) == outer)
     }
   }
 }

@@ -101,7 +101,7 @@ test "each character of a formula is whole on some screenful if it fits, and non
   whole = notation.parse(notations(seed, count: 1, max_size: 3)[0])
   for _ in 0..5 {
     room = Room { width: rng.between(2, 26), height: rng.between(2, 16) }
-    view = folding.fold(whole, [], room)
+    view = folding.fold(whole, [], room, :one_line)
     seen = screenfuls(turns => of_pictures([view.picture], 2, room, turns))
     expect_whole_and_never_blank(characters_of(view), room, seen)
   }

@@ -123,7 +123,12 @@ test "each box's letter opens that box" (choices: List<u8>, columns: u8) {
   var app = App.new(exercises.read(helpers.sample_notation(choices)), 1)
   var session = ui.Session.new((columns, 12))
   _ = press(edit session, edit app, "\r")
-  for place, name in folding.fold(app.exercise(0).formula, [], picture.room(columns, 9, 1)).names {
+  for place, name in folding.fold(
+    app.exercise(0).formula,
+    [],
+    picture.room(columns, 9, 1),
+    :one_line,
+  ).names {
     _ = press(edit session, edit app, "{name.lower_ascii()}")
     expect app.screen is :reading(reader) and reader.focus == place
     _ = press(edit session, edit app, backspace)
