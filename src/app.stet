@@ -1,6 +1,7 @@
 // The program's state, and what she can do to it. This module knows nothing about the terminal.
 import ./exercises { Exercise, Sheet }
 import ./filters { Choice, Filter }
+import ./folding { Layout }
 import ./picture { LetterSize }
 import ./places { Direction }
 import ./reader { Reader }
@@ -14,6 +15,7 @@ pub data Message { heading: Text, lines: List<Text>, selected: Size = 0 }
 pub type App {
   pub readonly sheet: Frozen<Sheet>,
   pub readonly size: LetterSize,
+  pub readonly layout: Layout = :several_lines,
   pub readonly filter: Filter = Filter {},
   // The positions in the sheet of the exercises that pass the filter.
   pub readonly listed: List<Size>,

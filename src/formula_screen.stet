@@ -16,7 +16,7 @@ const text_rows = 3
 pub fn show(edit app: App, reader: Reader, columns: Size, rows: Size) {
   picture_rows = max(rows - text_rows, 0)
   room = picture.room(columns, picture_rows, app.size)
-  folded = folding.fold(reader.whole, reader.focus, room, :one_line)
+  folded = folding.fold(reader.whole, reader.focus, room, app.layout)
   page = pages.of_pictures([folded.picture], app.size, room, app.turns)
 
   targets = letter_keys(reader, folded.names)

@@ -2,7 +2,7 @@
 import random
 import ./exercises
 import ./formula { Formula }
-import ./helpers { all_places, notations, written }
+import ./helpers { all_places, any_notation, notations, outer_forms, written }
 import ./notation
 import ./picture { LetterSize }
 import ./sight
@@ -40,7 +40,7 @@ fn Window.footer(self) -> Str { @rows[@rows.size - 1] }
 
 // Reads the block letters, and presses the letter in each box to read what it stands for.
 fn Window.read_through(edit self, size: LetterSize) -> Text {
-  var seen = sight.read_cells(@rows, size)
+  var seen = sight.read_cells(@rows, size).replace("¦", "")
   if not seen.has('{') and seen.cut('/') is (above, some(below)) { seen = "\{{above}}/\{{below}}" }
 
   parts = seen.split_text("□").list()
@@ -70,6 +70,13 @@ test "she can copy any formula from the screen, box by box, in letters of her si
   text = notations(seed, count: 1, max_size: 8)[0]
   (size, width, height) = (rng.between(1, 3), rng.between(27, 60), rng.between(17, 30))
   expect_readable(text, size, width, height)
+}
+
+test "she can copy a long formula from its lines, with no sign lost or doubled" (seed: u64) {
+  var rng = random.new(seed)
+  text = any_notation(edit rng, rng.between(4, 12), outer_forms)
+  _ = notation.parse(text) catch _ { return }
+  expect_readable(text, rng.between(1, 3), rng.between(27, 60), rng.between(17, 60))
 }
 
 test "no box has the letter of a command, or of another box" {

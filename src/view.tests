@@ -127,7 +127,7 @@ test "each box's letter opens that box" (choices: List<u8>, columns: u8) {
     app.exercise(0).formula,
     [],
     picture.room(columns, 9, 1),
-    :one_line,
+    app.layout,
   ).names {
     _ = press(edit session, edit app, "{name.lower_ascii()}")
     expect app.screen is :reading(reader) and reader.focus == place
@@ -363,4 +363,60 @@ test "at size 3, Compound interest is A = box B, and B opens the right side" {
   keys = opening("Compound interest")
   expect sight.read_cells(after(keys, size: 3), 3) == "A=□B"
   expect after("{keys}b", size: 3)[0] == "Compound interest > right side"
+}
+
+const large = (120, 35)
+
+// What the block letters say after these keys, in 120 by 35 cells at size 2.
+fn seen_after(keys: Str, contents: [u8] = exercises.samples) -> Text {
+  sight.read_cells(after(keys, contents, window: large), 2)
+}
+
+test "samples that fit on lines have no box" {
+  (title, meant) = each(
+    ("Two squares", `p^{2}−q^{2}¦=(p+q)(p−q)`),
+    ("Mind the signs", `7a−(3b−2a)¦−4(a−(b−5))¦+9`),
+    ("Law of cosines", `c^{2}=a^{2}+b^{2}¦−2abcos(γ)`),
+    ("Factor", `x^{2}+5x+6=0`),
+  )
+  expect seen_after(opening(title)) == meant
+}
+
+test "a line breaks before a sign, before a relation or after a comma" {
+  expect seen_after("\r", "12a + 34b + 56c + 7 = 9") == "12a+34b¦+56c+7¦=9"
+  expect seen_after("\r", "a + b = 5, a - b = 1") == "a+b=5,¦a−b=1"
+  expect sight.read_cells(after("\r", "3x + 5 = 2x - 7"), 2) == "3x+5¦=2x−7"
+}
+
+test "a product and a fraction stay on one line" {
+  expect seen_after("\r", "(12a + 34b)(5c + 6)") == "(12a+□A)(□B)"
+  expect seen_after("\r", "(12a + 34b + 56c + 78d)/2") == `{12a+34b+□A}/{2}`
+}
+
+test "an opened part has lines too, and they make no new pieces" {
+  text = "F: (12a + 34b + 56c + 78d)/2"
+  expect seen_after("\rn", text) == "12a+34b¦+56c+78d"
+  expect seen_after("\rn{down}", text) == "12a"
+  expect after("\rn{down}", text, window: large)[0] == "F > numerator > term 1 of 4"
+  expect after("\rn{down}{up}{up}", text, window: large) == after("\r", text, window: large)
+}
+
+test "Long polynomial has two lines, and each box on them opens by its letter" {
+  keys = opening("Long polynomial")
+  expect seen_after(keys) == `3x^{6}−5x^{5}¦+2x^{4}−□A+□B`
+  expect seen_after("{keys}a") == `7x^{3}` and seen_after("{keys}b") == `x^{2}−11x+13`
+}
+
+test "a view that fits on lines isn't paged" {
+  rows = after(opening("Two squares"), size: 4, window: (80, 60))
+  expect sight.read_cells(rows, 4) == "□A¦=□B" and rows[59].starts_with("? help")
+}
+
+test "the preview has lines too" {
+  expect seen_after(down.repeat(3)) == `p^{2}−q^{2}¦=(p+q)(p−q)`
+}
+
+test "Identity and Combine logs show a function's name wherever they show its parentheses" {
+  expect seen_after(opening("Identity")) == `sin^{2}(θ)+□A¦=1`
+  expect seen_after(opening("Combine logs")) == `log_{2}(x+3)¦+□A¦=4`
 }
