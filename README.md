@@ -1,12 +1,15 @@
 # Large Print Formula Browser
 
 A terminal program for a mathematics teacher with low vision. It finds exercises by topic or by
-shape, and shows each formula in large block letters. Parts that don't fit are folded into lettered
-boxes, and pressing a box's letter opens it. In the list's preview, the boxes have no letters.
+shape, and shows each formula in large block letters. A long formula goes on in further lines, which
+break before a relation, before the sign between two terms, or after a list's comma. Parts that still
+don't fit are folded into lettered boxes, and pressing a box's letter opens it. In the list's preview,
+the boxes have no letters.
 
     stet build
     tmp/main                              # some sample exercises
     tmp/main src/samples.txt --size 3     # a file of your own, in larger letters
+    tmp/main --one-line                   # start with each formula on one line
 
 ## Keys
 
@@ -23,6 +26,7 @@ boxes, and pressing a box's letter opens it. In the list's preview, the boxes ha
 | | ↑, Backspace or Esc | Go back |
 | | Home | Return to the whole formula |
 | | W | Read where you are, and what each letter opens, in block letters |
+| Both of those | Tab | Switch between several lines and one, until you quit |
 | Anywhere | + − | Larger or smaller letters |
 | | Space | The next screenful, when the last line says that there's more |
 | | ?, Q | Help, and quit |

@@ -15,7 +15,7 @@ pub data Message { heading: Text, lines: List<Text>, selected: Size = 0 }
 pub type App {
   pub readonly sheet: Frozen<Sheet>,
   pub readonly size: LetterSize,
-  pub readonly layout: Layout = :several_lines,
+  pub readonly layout: Layout,
   pub readonly filter: Filter = Filter {},
   // The positions in the sheet of the exercises that pass the filter.
   pub readonly listed: List<Size>,
@@ -28,7 +28,7 @@ pub type App {
   pub notice: Text = "",
 }
 
-pub fn App.new(take sheet: Sheet, size: LetterSize) -> App {
+pub fn App.new(take sheet: Sheet, size: LetterSize, layout: Layout = :several_lines) -> App {
   // She's told first of each line that couldn't be read.
   claim sheet.problems.is_empty()
     or (result.message is some(report)
@@ -39,7 +39,7 @@ pub fn App.new(take sheet: Sheet, size: LetterSize) -> App {
   claim result.listed == range_list(0, sheet.exercises.size)
 
   listed = Filter {}.apply(sheet.exercises)
-  App { message: problem_report(sheet), sheet: Frozen.of(sheet), size, listed }
+  App { message: problem_report(sheet), sheet: Frozen.of(sheet), size, layout, listed }
 }
 
 fn problem_report(sheet: Sheet) -> Message? {
@@ -95,4 +95,15 @@ pub fn App.read_neighbor(edit self, direction: Direction) {
 pub fn App.change_size(edit self, change: Int) {
   if LetterSize.of(@size + change) is some(size) { @size = size }
   @notice = "Letter size {@size}."
+}
+
+pub fn App.switch_layout(edit self) {
+  // She keeps her place and her letter size.
+  claim @screen == old @screen and @selected == old @selected and @size == old @size
+  claim @layout != old @layout
+
+  (@layout, @notice) = match @layout {
+    :several_lines => (Layout.one_line, "One line.")
+    :one_line => (Layout.several_lines, "Several lines.")
+  }
 }

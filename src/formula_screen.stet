@@ -36,6 +36,7 @@ pub fn show(edit app: App, reader: Reader, columns: Size, rows: Size) {
     if ui.is_pressed(key) { press(edit app, key, targets) }
   }
 
+  if ui.is_pressed(:tab) { app.switch_layout() }
   if widgets.is_typed("w") {
     app.message = Message {
       heading: "Where you are",

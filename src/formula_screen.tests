@@ -57,8 +57,9 @@ fn Window.read_through(edit self, size: LetterSize) -> Text {
   text
 }
 
-fn expect_readable(text: Str, size: LetterSize, width: Int, height: Int) {
+fn expect_readable(text: Str, size: LetterSize, width: Int, height: Int, keys: Str = "") {
   var window = Window(text, size, width, height)
+  window.send(keys)
 
   // The folded rest of a sum is added, and has its own sign inside its box.
   copied = window.read_through(size).replace("+−", "−").replace("+±", "±")
@@ -69,7 +70,9 @@ test "she can copy any formula from the screen, box by box, in letters of her si
   var rng = random.new(seed)
   text = notations(seed, count: 1, max_size: 8)[0]
   (size, width, height) = (rng.between(1, 3), rng.between(27, 60), rng.between(17, 30))
-  expect_readable(text, size, width, height)
+
+  // Home clears the notice that Tab leaves.
+  expect_readable(text, size, width, height, keys: each("", "\t{home}"))
 }
 
 test "she can copy a long formula from its lines, with no sign lost or doubled" (seed: u64) {
@@ -119,7 +122,7 @@ test "the arrows reach every number and name, in order" (seed: u64) {
 }
 
 // Each of these should leave her where she was.
-const detours = ["w\x1b", "w{up}\r", "?{down}\x7f", "+-", "tsio/1", " \t"]
+const detours = ["w\x1b", "w{up}\r", "?{down}\x7f", "+-", "tsio/1", " \t\t"]
 
 test "whatever she does in a part, going back shows the screen that she opened it from" (
   seed: u64,

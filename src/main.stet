@@ -1,4 +1,4 @@
-// formulas [FILE] [--size N]
+// formulas [FILE] [--size N] [--one-line]
 //
 // Lists a teacher's exercises, and shows each formula piece by piece in block letters.
 import cli
@@ -17,9 +17,12 @@ import ./widgets
 data Options {
   file: cli.File?,
   size: LetterSize = 2,  // the letter size to start with
+  is_one_line: Bool,     // start with formulas on one line; Tab switches to several lines and back
 }
 
-Options is cli.Cli { file as "FILE", size as "-s --size" }
+Options is cli.Cli {
+  file as "FILE", size as "-s --size", is_one_line as "--one-line"
+}
 
 // How long the program has to finish after a signal such as SIGTERM.
 const time_to_stop = 5s
@@ -52,7 +55,8 @@ fn main() -> u8 {
     return io.report(1, "formulas: that file has no exercise that can be read")
   }
 
-  var app = App.new(sheet, options.size)
+  var app =
+    App.new(sheet, options.size, if options.is_one_line { :one_line } else { :several_lines })
   ending = run_on_screen(edit app) catch e {
     return io.report(1, "formulas: can't use the terminal: {e}")
   }

@@ -60,3 +60,12 @@ test "a file with nothing to show is reported, with its mistakes" {
   Env.arguments = ["week.txt"]
   expect main() == 1 and Log.lines.any(line => line.contains("line 2, column 4"))
 }
+
+test "--one-line starts with one line, and Tab then gives several" {
+  run_as_written()
+  (arguments, notice) = each(("--one-line", "Several"), ("--size=2", "One"))
+  Env.arguments = [arguments]
+  Stdin.after(1s, "\t")
+  Stdin.after(2s, "q")
+  expect main() == 0 and Stdout.out.contains(notice)
+}

@@ -20,6 +20,7 @@ const help: List<Text> = [
   "Home: the whole formula",
   "W: where I am, and what each letter opens",
   "+, -: larger or smaller letters",
+  "Tab: several lines or one line. --one-line starts with one",
   "Space: the next screenful",
   "Q: quit",
 ]

@@ -420,3 +420,38 @@ test "Identity and Combine logs show a function's name wherever they show its pa
   expect seen_after(opening("Identity")) == `sin^{2}(θ)+□A¦=1`
   expect seen_after(opening("Combine logs")) == `log_{2}(x+3)¦+□A¦=4`
 }
+
+test "after Tab, a view that needs lines is on one line and paged" {
+  rows = after(opening("Two squares") + "\t", size: 4, window: (80, 60))
+  expect rows[59] == "Space: more (1 of 2)  One line."
+}
+
+test "Tab in the list gives the preview one line, and the choice lasts" {
+  keys = down.repeat(3) + "\t"
+  expect seen_after(keys) == `p^{2}−q^{2}=□`
+  expect seen_after(keys + each("\r", "\r{left}{right}", "t\x1ba?\x1b\r")) == `p^{2}−q^{2}=□A`
+}
+
+test "Tab keeps her place, and the last row says which she has" {
+  keys = down.repeat(3) + "\t\ra\t"
+  rows = after(keys, window: large)
+  expect rows[0] == "Two squares > right side" and rows[34] == "Several lines."
+  expect seen_after(keys + up) == `p^{2}−q^{2}¦=(p+q)(p−q)`
+  expect after("\t")[23] == "One line." and after("\t\t")[23] == "Several lines."
+}
+
+test "Tab does nothing in a menu, a message or the prompt" {
+  keys = down.repeat(3) + each("t", "?", "/x")
+  expect after("{keys}\t") == after(keys)
+  expect after("{keys}\t\x1b", window: large) == after(down.repeat(3), window: large)
+}
+
+test "on one line, Identity and Combine logs box a whole call" {
+  expect seen_after("\t" + opening("Identity")) == "□A+□B=1"
+  expect seen_after("\t" + opening("Combine logs")) == "□A+□B=4"
+}
+
+test "help gives Tab and --one-line" {
+  expect after("?", size: 1, window: (80, 40))
+    .any(row => row.contains("Tab") and row.contains("--one-line"))
+}
