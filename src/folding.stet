@@ -204,9 +204,14 @@ fn unfolded(
   var view = start, kept = Set<Place>()
   while next_to_open(whole, view.names.keys().filter(box => not kept.has(box))) is some(box) {
     kept.add(box)
-    for inner in openings(whole, box, room, layout) {
-      boxes = view.names.keys().flat_map(each => if each == box { inner } else { [each] })
-      var opened = with_boxes(whole, focus, boxes) else continue
+    boxes = view.names.keys()
+    choices = match layout {
+      :one_line => openings(whole, box, room)
+      :several_lines => openings_on_lines(whole, focus, boxes, box, room)
+    }
+
+    for inner in choices {
+      var opened = with_boxes(whole, focus, replaced(boxes, box, inner)) else continue
       if layout == :several_lines { opened = broken(opened, room) }
       if overflows_no_more(opened.picture, view.picture, room) {
         view = opened
@@ -218,24 +223,65 @@ fn unfolded(
   view
 }
 
-// The boxes that could take this one's place: none at all, or else those that leave its outline.
-fn openings(whole: Formula, box: Place, room: Room, layout: Layout) -> List<List<Place>> {
-  (part, outline) = (whole.at(box), boxes_inside(whole, box))
-  var choices: List<List<Place>> = if may_fit(part, room, layout) { [[]] } else { [] }
-  choices.push_unique(outline)
+fn replaced(boxes: [Place], box: Place, inner: [Place]) -> List<Place> {
+  boxes.flat_map(each => if each == box { copy inner } else { [each] })
+}
 
-  // Lines may hold the next side of a chain of relations, even if they can't hold every side.
-  if layout == :several_lines and part is :chain(link, _, _) and link.level == :relation {
-    choices.push_unique(operands(whole, box))
+// The boxes that could take this one's place: none at all, or else those that leave its outline.
+fn openings(whole: Formula, box: Place, room: Room) -> List<List<Place>> {
+  outline = boxes_inside(whole, box)
+  may_be_open = may_fit(whole.at(box), room, :one_line)
+  if not outline.is_empty() and may_be_open { [[], outline] } else { [outline] }
+}
+
+// Lines may also hold the front of a chain, with one box for its rest.
+fn openings_on_lines(
+  whole: Formula,
+  focus: Place,
+  boxes: [Place],
+  box: Place,
+  room: Room,
+) -> List<List<Place>> {
+  part = whole.at(box)
+  if not may_break(part) { return openings(whole, box, room) }
+
+  // Relations stay outside boxes if they can, so their outline comes before a run.
+  var choices = List<List<Place>>()
+  if may_fit(part, room, :several_lines) {
+    choices.push([])
+    if stays_in_view(part) { choices.push_unique(boxes_inside(whole, box)) }
   }
 
+  if rest_after_run(whole, focus, boxes, box, room) is some(rest) { choices.push([rest]) }
+  choices.push_unique(
+    if stays_in_view(part) { operands(whole, box) } else { boxes_inside(whole, box) }
+  )
   choices
 }
 
-// Each level of a formula adds at least two dots to its width, so a deep one needn't be laid out.
+// The rest of the chain in `box`, after a run of whole pieces that lines can hold. The run doubles,
+// so that a long chain isn't laid out again for each of its pieces.
+fn rest_after_run(whole: Formula, focus: Place, boxes: [Place], box: Place, room: Room) -> Place? {
+  var found: Place? = none, rest = copy box, run = 1
+  while whole.at(rest).has_more_links() {
+    rest.push(:second)
+    if rest.size - box.size < run { continue }
+    if fitted(whole, focus, replaced(boxes, box, [copy rest]), room) is none { break }
+    found = rest
+    run *= 2
+  }
+
+  found
+}
+
+// Says whether a part is worth laying out. Each level of a formula adds at least two dots to its
+// width, and each piece of a chain after a line's first at least nine, as <1 does.
 fn may_fit(part: Formula, room: Room, layout: Layout) -> Bool {
-  lines = if layout == :several_lines and may_break(part) { most_lines(room) } else { 1 }
-  not is_deeper_than(part, lines * room.width / 2)
+  if layout == :several_lines and may_break(part) {
+    places.piece_count(part) <= most_lines(room) * (1 + room.width / 9)
+  } else {
+    not is_deeper_than(part, room.width / 2)
+  }
 }
 
 fn is_deeper_than(part: Formula, levels: Int) -> Bool {
@@ -323,8 +369,9 @@ fn with_boxes(whole: Formula, focus: Place, boxes: [Place]) -> Folded? {
 
 // The exercise's own variables come last, so that it doesn't seem to say A = A.
 fn name_boxes(whole: Formula, shortcuts: Map<Place, Char>, boxes: [Place]) -> Map<Place, Char>? {
-  var names = Map<Place, Char>()
-  var unused = spare_names.sorted_by(name => whole.has_variable(name)).reversed()
+  var names = Map<Place, Char>(), variables = Set<Char>()
+  whole.find_variables(edit variables)
+  var unused = spare_names.sorted_by(name => variables.has(name)).reversed()
   for box in boxes { names[box] = shortcuts.get(box) else try unused.pop() }
   names
 }

@@ -331,3 +331,13 @@ test "lines show all that one line does, and leave no box that they could hold o
     }
   }
 }
+
+test "a chain of the narrowest pieces has no box if it just fits its lines" {
+  (link, width) = (each("<", ",", "+"), each(11..32))
+  for count in 2..10 {
+    whole = parse("1" + "{link}1".repeat(count))
+    room = Room { width, height: 27 }
+    expect not fits_on_lines(whole, [], [], room)
+      or fold(whole, [], room, :several_lines).names.is_empty()
+  }
+}

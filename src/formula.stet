@@ -105,12 +105,10 @@ pub fn Formula.at(self, place: [Side]) -> read Formula {
   part
 }
 
-pub fn Formula.has_variable(self, letter: Char) -> Bool {
-  match self {
-    :atom(atom) => atom == :variable(letter)
-    :signed(_, inner) | :wrapped(_, inner) => inner.has_variable(letter)
-    :chain(_, first, second) | :pair(_, first, second) =>
-      first.has_variable(letter) or second.has_variable(letter)
+pub fn Formula.find_variables(self, edit found: Set<Char>) {
+  if self is :atom(:variable(letter)) { found.add(letter) }
+  for side in Side.all {
+    if @child(side) is some(child) { child.find_variables(edit found) }
   }
 }
 

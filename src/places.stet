@@ -79,7 +79,7 @@ fn seek(role: Role, part: Formula, edit place: Place, boxes: [Place]) -> Bool {
 }
 
 // A part's pieces are a sum's terms, a fraction's numerator and denominator, and so on.
-fn piece_count(part: Formula) -> Int {
+pub fn piece_count(part: Formula) -> Int {
   match part {
     :atom(_) => 0
     :signed(_, _) | :wrapped(_, _) => 1

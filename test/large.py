@@ -84,6 +84,23 @@ for name, formula, first_piece in [
         (DOWN, first_piece),
     ])
 
+# These fill every line, or only just fail to fit on them.
+for name, formula in [
+    ("many terms", "1" + "+1" * 999),
+    ("terms that just overflow", "1" + "+1" * 370),
+    ("many items", "1" + ",1" * 999),
+    ("many sides", "11x" + "<11x" * 665),
+    ("many equations", "x=1+2" + ",x=1+2" * 332),
+    ("uneven terms", "1" + "-x^2+1/x-y" * 199),
+]:
+    run(name, f"Big: {formula}", [
+        ("", "1 of 1"),
+        ("\r", "whole formula"),
+        ("\t", "whole formula"),
+        ("\t", "whole formula"),
+        (DOWN + RIGHT, " 2 of "),
+    ])
+
 # A number is one symbol, however long it is.
 run("number", "Big: " + "0" * 50_000 + "7." + "0" * 50_000, [
     ("", "Space: more (1 of"),
