@@ -23,8 +23,12 @@ type Plan {
 
 // Returns none if no lines can hold the row. `names` needs a letter for each box in it.
 pub fn into_lines(row: [Mark], names: Map<Place, Char>, room: Room) -> List<Row>? {
+  claim if result is some(found) { found.flat_map(line => line) == row }
+
   var lines = List<Row>(), start: Size = 0
   for end in try best_breaks(stretches_of(row, names), room) {
+    invariant start <= row.size and lines.flat_map(line => line) == row[..start]
+
     lines.push(copy row[start..end])
     start = end
   }

@@ -25,6 +25,9 @@ pub type Folded {
   // The picture that she reads is of this row, whose meaning the claims below are about.
   claim @picture == drawing.stacked(@lines, @names) or is_slanted(@picture, @row, @names)
 
+  // From top to bottom, the lines have each mark of the row once, in its order.
+  claim @lines.flat_map(line => line) == @row
+
 // A slash doesn't group as a bar does, so each side of it has to be one number, name or box.
 spec fn is_slanted(seen: Picture, row: Row, names: Map<Place, Char>) -> Bool {
   row is [:pair(:fraction, above, below)]
@@ -35,6 +38,17 @@ spec fn is_slanted(seen: Picture, row: Row, names: Map<Place, Char>) -> Bool {
       picture.letter('/'),
       drawing.draw(below, names),
     ])
+}
+
+spec fn is_inside(place: [Side], outer: [Side]) -> Bool {
+  outer.size <= place.size and place[..outer.size] == outer
+}
+
+// Says that `boxes` hide nothing that isn't hidden by `others`.
+spec fn are_inside(boxes: [Place], others: [Place]) -> Bool {
+  every box in boxes {
+    any outer in others { is_inside(box, outer) }
+  }
 }
 
 // Shows as much of the part at `focus` as there's room for. That part is never itself a box, so if
@@ -49,14 +63,21 @@ pub fn fold(whole: Formula, focus: Place, room: Room, layout: Layout) -> Folded 
     result.picture.width <= room.width and result.picture.height <= room.height
   }
 
+  // Where a view fits on one line, it fits with several too, and they hide nothing that it shows.
+  spec usual = on_one_line(whole, focus, room)
+  claim if layout == :one_line { result == usual }
+  claim if usual.picture.fits(room) {
+    result.picture.fits(room) and are_inside(result.names.keys(), usual.names.keys())
+  }
+
   single = on_one_line(whole, focus, room)
   if layout == :one_line or not may_break(whole.at(focus)) { return single }
   on_several_lines(single, whole, focus, room)
 }
 
+// The view that she has after Tab, and the one that several lines start from.
 fn on_one_line(whole: Formula, focus: Place, room: Room) -> Folded {
   claim part_at(whole, focus) is some(meant) and reads_as(result.row, meant, whole)
-
   claim if with_boxes(whole, focus, children(whole, focus)) is some(least)
       and least.picture.width <= room.width
       and least.picture.height <= room.height {
@@ -99,7 +120,13 @@ fn on_one_line(whole: Formula, focus: Place, room: Room) -> Folded {
 }
 
 // Goes on from `single`, the view for one line. That's also the result if no lines fit.
-fn on_several_lines(take single: Folded, whole: Formula, focus: Place, room: Room) -> Folded {
+fn on_several_lines(single: Folded, whole: Formula, focus: Place, room: Room) -> Folded {
+  proved require part_at(whole, focus) is some(meant) and reads_as(single.row, meant, whole)
+  claim part_at(whole, focus) is some(meant) and reads_as(result.row, meant, whole)
+  claim if single.picture.fits(room) {
+    result.picture.fits(room) and are_inside(result.names.keys(), single.names.keys())
+  }
+
   if may_fit(whole.at(focus), room, :several_lines)
       and fitted(whole, focus, [], room) is some(plain) {
     return plain
@@ -134,12 +161,23 @@ fn on_several_lines(take single: Folded, whole: Formula, focus: Place, room: Roo
 
 // Returns none unless the view with these boxes fits on one line or several.
 fn fitted(whole: Formula, focus: Place, boxes: [Place], room: Room) -> Folded? {
+  claim if result is some(view) {
+    part_at(whole, focus) is some(meant) and reads_as(view.row, meant, whole)
+  }
+
+  claim if result is some(view) {
+    view.picture.fits(room) and every box in view.names.keys() { boxes.has(box) }
+  }
+
   view = broken(try with_boxes(whole, focus, boxes), room)
   if view.picture.fits(room) { view } else { none }
 }
 
 // Leaves the view as it is, unless it needs several lines and fits on them.
 fn broken(take view: Folded, room: Room) -> Folded {
+  claim result.row == old view.row and identical(result.names, old view.names)
+  claim if (old view).picture.fits(room) { result.picture.fits(room) }
+
   if view.picture.fits(room) { return view }
   lines = breaks.into_lines(view.row, view.names, room) else return view
   Folded { ..view, picture: drawing.stacked(lines, view.names), lines }
@@ -147,6 +185,11 @@ fn broken(take view: Folded, room: Room) -> Folded {
 
 // A box that had to stay shut may open once others have given up their letters or their height.
 fn filled(take start: Folded, whole: Formula, focus: Place, room: Room) -> Folded {
+  proved require part_at(whole, focus) is some(meant) and reads_as(start.row, meant, whole)
+  claim part_at(whole, focus) is some(meant) and reads_as(result.row, meant, whole)
+  claim if start.picture.fits(room) { result.picture.fits(room) }
+  claim are_inside(result.names.keys(), start.names.keys())
+
   var view = start
   loop {
     boxes = view.names.keys()
@@ -200,9 +243,12 @@ fn unfolded(
   proved require part_at(whole, focus) is some(meant) and reads_as(start.row, meant, whole)
   claim part_at(whole, focus) is some(meant) and reads_as(result.row, meant, whole)
   claim if start.picture.fits(room) { result.picture.fits(room) }
+  claim are_inside(result.names.keys(), start.names.keys())
 
   var view = start, kept = Set<Place>()
   while next_to_open(whole, view.names.keys().filter(box => not kept.has(box))) is some(box) {
+    invariant are_inside(view.names.keys(), (old start).names.keys())
+
     kept.add(box)
     boxes = view.names.keys()
     choices = match layout {
@@ -224,11 +270,17 @@ fn unfolded(
 }
 
 fn replaced(boxes: [Place], box: Place, inner: [Place]) -> List<Place> {
+  claim every each in result { boxes.has(each) or inner.has(each) }
+
   boxes.flat_map(each => if each == box { copy inner } else { [each] })
 }
 
 // The boxes that could take this one's place: none at all, or else those that leave its outline.
 fn openings(whole: Formula, box: Place, room: Room) -> List<List<Place>> {
+  claim every choice in result {
+    every inner in choice { is_inside(inner, box) }
+  }
+
   outline = boxes_inside(whole, box)
   may_be_open = may_fit(whole.at(box), room, :one_line)
   if not outline.is_empty() and may_be_open { [[], outline] } else { [outline] }
@@ -242,6 +294,10 @@ fn openings_on_lines(
   box: Place,
   room: Room,
 ) -> List<List<Place>> {
+  claim every choice in result {
+    every inner in choice { is_inside(inner, box) }
+  }
+
   part = whole.at(box)
   if not may_break(part) { return openings(whole, box, room) }
 
@@ -262,6 +318,8 @@ fn openings_on_lines(
 // The rest of the chain in `box`, after a run of whole pieces that lines can hold. The run doubles,
 // so that a long chain isn't laid out again for each of its pieces.
 fn rest_after_run(whole: Formula, focus: Place, boxes: [Place], box: Place, room: Room) -> Place? {
+  claim if result is some(inner) { is_inside(inner, box) }
+
   var found: Place? = none, rest = copy box, run = 1
   while whole.at(rest).has_more_links() {
     rest.push(:second)
@@ -334,6 +392,8 @@ fn is_worth_folding(part: Formula) -> Bool {
 // The boxes that leave only the outline of this part. That has a function's name, since a box
 // before parentheses would look like a factor.
 fn boxes_inside(whole: Formula, place: Place) -> List<Place> {
+  claim every box in result { is_inside(box, place) }
+
   var boxes = List<Place>()
   for child in around_name(whole, place) else children(whole, place) {
     part = whole.at(child)
@@ -361,6 +421,10 @@ fn with_boxes(whole: Formula, focus: Place, boxes: [Place]) -> Folded? {
     part_at(whole, focus) is some(meant) and reads_as(view.row, meant, whole)
   }
 
+  claim if result is some(view) {
+    every box in view.names.keys() { boxes.has(box) }
+  }
+
   names = try name_boxes(whole, places.shortcuts(whole, focus, boxes), boxes)
   row = typeset.marks(whole, focus, boxes)
   lines: List<Row> = [row]
@@ -369,6 +433,10 @@ fn with_boxes(whole: Formula, focus: Place, boxes: [Place]) -> Folded? {
 
 // The exercise's own variables come last, so that it doesn't seem to say A = A.
 fn name_boxes(whole: Formula, shortcuts: Map<Place, Char>, boxes: [Place]) -> Map<Place, Char>? {
+  claim if result is some(named) {
+    every box in named.keys() { boxes.has(box) }
+  }
+
   var names = Map<Place, Char>(), variables = Set<Char>()
   whole.find_variables(edit variables)
   var unused = spare_names.sorted_by(name => variables.has(name)).reversed()
