@@ -74,7 +74,8 @@ Showing a formula:
   none is in view. Other boxes are lettered from A, and a view has at most 16 of those. They skip
   any capital that's a variable in the exercise, until no other letter is left.
 - A named function's name is never in a box while its argument's parentheses show. The whole call is
-  boxed instead, unless it's the opened part and fits no other way. f and g aren't named functions.
+  boxed instead, unless it's the opened part and only that makes it fit. So a paged call shows its
+  name. f and g aren't named functions.
 - A view that fits no way keeps its letter size and stays on one line, and Space pages through it.
 - Screenfuls overlap, and go across and then down. Space takes a shorter step where a character would
   otherwise never be whole, and skips what's blank. A character fits if its ink does, and that goes

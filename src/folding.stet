@@ -116,7 +116,11 @@ fn on_one_line(whole: Formula, focus: Place, room: Room) -> Folded {
     if slanted(view) is some(flat) and flat.picture.fits(room) { return flat }
   }
 
-  tight
+  // It has to be paged, so nothing is gained by hiding a function's name.
+  parts = around_name(whole, focus) else return tight
+  boxes = parts.filter(part => is_worth_folding(whole.at(part)))
+  named = with_boxes(whole, focus, boxes) else panic("there are names for three boxes")
+  unfolded(named, whole, focus, room, :one_line)
 }
 
 // Goes on from `single`, the view for one line. That's also the result if no lines fit.

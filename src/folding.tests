@@ -214,6 +214,11 @@ test "an opened call hides its name only if it fits no other way" {
   expect folded("sin(a + b)", 32) == "[A]([B])"
 }
 
+test "a call that's paged anyway shows its name" {
+  room = Room { width: 20, height: 10 }
+  expect seen(fold(parse("sin(a + b)"), [], room, each(Layout.all))) == "sin(□A)"
+}
+
 fn is_named_function(head: Formula) -> Bool {
   if head is :pair(_, first, _) { is_named_function(first) } else { head is :atom(:function(_)) }
 }
@@ -241,10 +246,11 @@ test "no view hides a function's name, unless that call is opened and fits no ot
   whole = parse(text) catch _ { return }
   for focus in all_places(whole) {
     room = Room { width: rng.between(15, 70), height: rng.between(7, 25) }
-    nameless = calls_without_names(whole, focus, fold(whole, focus, room, layout).names.keys())
+    view = fold(whole, focus, room, layout)
+    nameless = calls_without_names(whole, focus, view.names.keys())
     if nameless.is_empty() { continue }
 
-    expect nameless == [focus]
+    expect nameless == [focus] and view.picture.fits(room)
     for boxes in all_foldings(whole, focus) {
       drawn =
         drawing.draw(typeset.marks(whole, focus, boxes), Map.of(boxes, box => (box, Char('A'))))
