@@ -93,12 +93,15 @@ Showing a formula:
 Several lines:
 - A line breaks only at the view's outer level: before a relation, before the +, − or ± between two
   terms, or after a list's comma. Lines start at the left, with two blank dots between them.
+  Those are counted from the top of a capital, so a line of low letters has a little more above it.
 - A line that starts in the middle of a side, or of a list's item, ends by the end of that side or
   item. So `+ 7 = 9` and `= 5, a − b` are never lines.
 - Of the ways that fit, a view takes the fewest lines, then the fewest breaks before a sign, then the
   fewest before a relation, and then the fullest earlier lines.
 - A view has no box if lines can hold all of it. Otherwise it starts from what one line would show,
   and opens boxes while lines can hold them. If it can fit on lines, it's never paged.
+- Signs, parentheses and relations come out of their boxes first. After that, the spare lines go to
+  whole terms, sides or items from the left, and the rest of the chain stays in one box.
 - Breaks make no new pieces, so they change neither the keys nor the words for where she is.
 - Tab switches between several lines and one, only in the list and on a formula. It keeps her place,
   and the last row says which she has until the next key. The choice lasts until she quits.

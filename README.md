@@ -120,9 +120,12 @@ Each of these is about calls that return, so none rules out a panic.
   part of the formula does, when they're read by the order of operations with each box standing for
   its part. So no parenthesis that the order of operations needs is missing. src/reading.stet defines
   that reading.
-- **The picture.** A view's picture is the drawing of those symbols, or else a fraction on one line,
-  with its numerator first and just one number, name or box on each side of the slash. That a drawing
-  looks like its symbols is only tested.
+- **The picture.** A view's lines, from top to bottom, have each of those symbols once and in order,
+  so no sign is lost, doubled or changed at a break. Its picture is the drawing of those lines, or
+  else a fraction on one line, with its numerator first and just one number, name or box on each side
+  of the slash. Where the lines break, and that a drawing looks like its symbols, are only tested.
+- **Several lines hide no more.** If a view fits on one line, it fits with several too, and each part
+  that's then given a box lies within one that's given a box on one line.
 - **Fit.** A view fits if it would with each side of its main operation in a box. Unfolding more to
   fill spare room never makes a view that fitted stop fitting. That the chosen parts do become boxes,
   and how much room a view needs, are only tested.
@@ -131,8 +134,9 @@ Each of these is about calls that return, so none rules out a panic.
   screenfuls and drawing the rest are only tested.
 - **Going back.** After ↓, Enter or a letter opens a part, and any number of ← and →, one ↑,
   Backspace or Esc returns to the same place in the same exercise. A letter opens only a part that
-  was given that letter, and none of these keys changes the letter size. Giving out the letters, and
-  getting each key from the terminal, are only tested.
+  was given that letter, and none of these keys changes the letter size. Switching between several
+  lines and one keeps your place and your letter size. Giving out the letters, and getting each key
+  from the terminal, are only tested.
 - **The right exercise.** Under any filter, opening the selected row gives that exercise's formula.
   The list's preview of it is only tested.
 - **No missing exercise.** Each line that isn't blank, a `//` comment or a `#` heading is either
@@ -148,7 +152,12 @@ On generated formulas or files:
   and positions of the ink (src/sight.tests). It reads letters and not words, so it can't tell sin
   from the product `s i n`.
 - A formula can be copied from the screen by pressing each box's letter, at letter sizes 1 to 3, with
-  every dot at full size.
+  every dot at full size, on one line or several.
+- A short formula's breaks are those that a separate model picks by trying every set of breaks
+  (src/breaks.tests). It's paged only if no choice of boxes fits on lines.
+- With several lines, a sum, a relation or a list keeps no box whose contents the lines could hold.
+- No box hides a function's name before its argument's parentheses, unless that call is the opened
+  part and only that makes it fit.
 - The list's preview is the same view as an opened formula in that room, with no letters in its boxes.
 - A short formula, and each opened part of it, fits in any room in which some choice of boxes would.
   Any part but a long number or name fits in 27 by 17 dots.
@@ -162,9 +171,10 @@ On generated formulas or files:
 - The formula that's searched is the one that's shown, apart from where a function's power stands
   and what f and g take as their argument.
 
-Mostly on chosen cases: reading plain notation, including bases, derivatives and where a function's argument ends; the words of a
-shape and what they contain; the filters; the advice on a refused shape; what N, D, E and R open; and the words that say where you
-are.
+Mostly on chosen cases: reading plain notation, including bases, derivatives and where a function's
+argument ends; the words of a shape and what they contain; the filters; the advice on a refused
+shape; the prompt's rows; the boxes' letters; what N, D, E and R open; and the words that say where
+you are.
 
 ## What's checked at run time
 
