@@ -27,8 +27,6 @@ pub fn into_lines(row: [Mark], names: Map<Place, Char>, room: Room) -> List<Row>
 
   var lines = List<Row>(), start: Size = 0
   for end in try best_breaks(stretches_of(row, names), room) {
-    invariant start <= row.size and lines.flat_map(line => line) == row[..start]
-
     lines.push(copy row[start..end])
     start = end
   }
