@@ -1,8 +1,11 @@
 # Notes
 
 ## Open questions
-- Should the prompt do more for a letter with a tail? It shows the end of what she's typing and can't
-  page, since Space types a space. So from size 5 in 80 by 24 cells, a y still lacks its tail.
+- Is it right that `sin(x) y` keeps its parentheses? Drawn as sin xy, it would read as sin(xy), which
+  rules 1 and 2 forbid. So they stay before a factor or a box that could be taken for more of the
+  argument. The other way would be to add a multiplication dot, as in sin x·y.
+- Should f and g have the gap before a function's name too? They aren't named functions, so `2f(x)`
+  has none.
 
 ## Rules that must always hold
 1. Folding never changes what my formula means.
@@ -26,6 +29,9 @@
 12. Read from top to bottom, the lines are exactly my formula. No sign is lost, doubled or changed at
     a break.
 13. Where a view fits on one line, several lines never hide anything that it shows.
+14. Whether I type `sin x` or `sin(x)`, I see the same picture.
+15. How a function is drawn never changes what a search finds, nor which pieces the arrows reach and
+    what they're called.
 
 ## Other rules
 Reading a file:
@@ -63,7 +69,12 @@ Showing a formula:
 - Before parentheses, f and g are shown as functions, and any other letter as a factor. In a base or
   a function's power, as in `log_g(x)` and `sin^f(x)`, they're letters like any other.
 - Her own parentheses are kept even if they're redundant, unless a fraction's bar, a root, an
-  exponent or a subscript takes over their job.
+  exponent or a subscript takes over their job, or they're a named function's, around one letter or
+  number. ∞ is neither, and a second pair, as in `sin((x))`, keeps both.
+- That letter or number keeps its parentheses if a factor follows with no dot, unless the factor shows
+  a named function's name or both d's of a derivative. It keeps them if the name is in a box, too.
+- Three blank dots stand before such an argument, and between a factor or a box and a named function.
+  Beside a fraction, they're counted from the end of its bar.
 - A subscript that starts with a root's index gets parentheses, as the base in `log_(cbrt 2)(x)` does.
 - The bars of an absolute value are taller than any between them.
 - The folded rest of a sum keeps its signs: `a - b + c` becomes `a + A`, where A is `-b + c`.
@@ -83,7 +94,8 @@ Showing a formula:
 - In a menu or a message, the list shrinks to as little as one row if a line of block letters needs
   the room. The list of exercises keeps its three rows, since Enter gives a formula all the room.
 - The shape prompt gives up its blank row, and then its examples, while the letters that it shows
-  need those rows.
+  need those rows. If they're still too tall, they move up by as few dots as make the last one whole,
+  unless it can't fit. A space doesn't count as the last one.
 - Exponents are as large as other letters. Sizes go from 1 to 99.
 - The letter size isn't saved. It starts at 2, or at `--size`.
 - Block letters leave out accents, and show an empty frame for a character that they lack.
