@@ -6,6 +6,7 @@ import ./typeset { Mark, Row }
 
 // In blank dots. Other marks are one dot apart.
 pub const gap_after_comma = 3
+const gap_beside_name = 3
 pub const line_gap = 2
 
 // One line below another, each starting at the left.
@@ -23,7 +24,26 @@ pub fn stacked(lines: [Row], names: Map<Place, Char>) -> Picture {
 
 // `names` needs a letter for each box in the row.
 pub fn draw(row: [Mark], names: Map<Place, Char>) -> Picture {
-  beside(List.filled_by(row.size, at => draw_mark(row[at], names, is_last: at == row.size - 1)))
+  var parts = List<Picture>()
+  for at, mark in row {
+    is_after_factor = at > 0 and row[at - 1] is not :sign(_) | :link(_)
+    if is_after_factor and mark.starts_with_name() { parts.push(gap_after(row[..at])) }
+    parts.push(draw_mark(mark, names, is_last: at == row.size - 1))
+  }
+
+  beside(parts)
+}
+
+// Sets a function's name apart. `beside` adds a dot on each side of this.
+fn gap_after(row: [Mark]) -> Picture { space(gap_beside_name - 2 - right_margin(row)) }
+
+// The blank dots that a row's picture ends with, which only a fraction has.
+fn right_margin(row: [Mark]) -> Int {
+  match row {
+    [.., :pair(:fraction, _, _)] => 1
+    [.., :pair(:power | :subscript, _, script)] => right_margin(script)
+    else => 0
+  }
 }
 
 fn draw_mark(mark: Mark, names: Map<Place, Char>, is_last: Bool) -> Picture {

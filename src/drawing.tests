@@ -74,9 +74,32 @@ test "nested bars are told apart by their heights" {
     """
 }
 
+fn seen(text: Str) -> Text {
+  sight.read_cells(drawn(text).lines().map(line => Text(line)))
+}
+
+fn width_of(text: Str) -> Int {
+  draw(typeset.marks(notation.parse(text), [], []), Map()).width
+}
+
+test "three blank dots stand between a factor and a function's name" {
+  (text, meant) = each(
+    ("2 sin(x + 1)", "2␣sin(x+1)"),
+    ("(a + b) log_2(3x) cos^2(2x)", `(a+b)␣log_{2}(3x)␣cos^{2}(2x)`),
+    ("e^(x ln 2x)", `e^{x␣ln(2x)}`),
+    ("d/dx sin 2x", `{d}/{dx}␣sin(2x)`),
+    ("x^(1/2) sin 2x", `x^{{1}/{2}}␣sin(2x)`),
+  )
+  expect seen(text) == meant
+}
+
+test "after a dot, a sign or a relation, and before f or g, there's one blank dot" {
+  (before, after) = each(("2 *", "sin 2x"), ("2 -", "sin 2x"), ("2 =", "sin 2x"), ("2", "f(x)"))
+  expect width_of("{before} {after}") == width_of("{before} x") - width_of("x") + width_of(after)
+}
+
 fn expect_readable(text: Str) {
-  seen = sight.read_cells(drawn(text).lines().map(line => Text(line)))
-  expect seen == written(typeset.marks(notation.parse(text), [], []))
+  expect seen(text) == written(typeset.marks(notation.parse(text), [], []))
 }
 
 test "each form inside each other can be read back from its cells" {

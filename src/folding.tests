@@ -105,7 +105,8 @@ test "copying each box's contents into its place gives back the formula" (
   whole = parse(sample_notation(choices))
   copied =
     pieced_together(whole, [], Room { width: width % 80, height: height % 40 }, each(Layout.all))
-  expect copied.replace("+−", "−") == written(typeset.marks(whole, [], []))
+  expect copied.replace("+−", "−").replace("␣", "")
+    == written(typeset.marks(whole, [], [])).replace("␣", "")
 }
 
 fn seen(view: Folded) -> Text {

@@ -63,7 +63,8 @@ fn expect_readable(text: Str, size: LetterSize, width: Int, height: Int, keys: S
 
   // The folded rest of a sum is added, and has its own sign inside its box.
   copied = window.read_through(size).replace("+−", "−").replace("+±", "±")
-  expect copied == written(typeset.marks(notation.parse(text), [], []))
+  expect copied.replace("␣", "")
+    == written(typeset.marks(notation.parse(text), [], [])).replace("␣", "")
 }
 
 test "she can copy any formula from the screen, box by box, in letters of her size" (seed: u64) {

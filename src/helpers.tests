@@ -1,12 +1,32 @@
 import random { Rng }
 import ./formula { Formula, Place, Side }
 import ./notation
+import ./tokens
 import ./typeset { Mark }
 
 // Writes marks on one line. Braces show what a bar, a root or a raised position covers, and what
-// an absolute value holds.
+// an absolute value holds. A ␣ stands for three blank dots, other than those after a comma.
 pub fn written(row: [Mark], names: Map<Place, Char> = Map()) -> Text {
-  row.map(mark => written_mark(mark, names)).join("")
+  var text = ""
+  for at, mark in row {
+    next = written_mark(mark, names)
+    is_after_factor = at > 0 and row[at - 1] is :atom(_) | :box(_) | :wrapped(_, _) | :pair(_, _, _)
+    text.add(if is_after_factor and starts_with_function(next) { "␣{next}" } else { next })
+  }
+
+  text
+}
+
+// The letters and digits that the text starts with.
+fn first_word(text: Str) -> Text {
+  text.char_list()
+    .split_where(char => char is not '0'..='9' | '.' | 'a'..='z' | 'A'..='Z' | 'Δ'..='ω')[0]
+    .map(char => "{char}")
+    .join("")
+}
+
+fn starts_with_function(text: Str) -> Bool {
+  tokens.is_same_function(first_word(text), first_word(text))
 }
 
 fn written_mark(mark: Mark, names: Map<Place, Char>) -> Text {

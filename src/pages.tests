@@ -87,7 +87,7 @@ test "each character of a text is whole on some screenful if it fits, and none i
 // The letters, digits and signs, the letters in the boxes, and what's taller than those: the
 // parentheses, brackets, bars, root signs and boxes.
 fn characters_of(view: folding.Folded) -> List<Dots> {
-  letters = written(view.row).char_list().filter(char => not "()[]|\{}/^_√□".contains("{char}"))
+  letters = written(view.row).char_list().filter(char => not "()[]|\{}/^_√□␣".contains("{char}"))
   whole = dots.at_size_2(view.picture.enlarged(2, Room { width: 999, height: 999 }))
   letters.map(char => dots.of_char(char))
     + view.names.values().map(name => dots.of_char(name).cut_out())

@@ -5,7 +5,15 @@ import ./font
 data Dot { x: Int, y: Int }
 
 // Some ink, in order of columns, and the first and last column and row that it reaches.
-data Blot { dots: List<Dot>, left: Int, right: Int, top: Int, bottom: Int, has_index: Bool = false }
+data Blot {
+  dots: List<Dot>,
+  left: Int,
+  right: Int,
+  top: Int,
+  bottom: Int,
+  has_index: Bool = false,
+  blanks_before: Int = 0,
+}
 
 // Something that has been read, and the row that it's centered on.
 data Item { text: Text, axis: Int, top: Int, bottom: Int }
@@ -109,7 +117,12 @@ fn blots(dots: [Dot]) -> List<Blot> {
 }
 
 fn read_dots(dots: [Dot]) -> Item {
-  var unread = blots(dots).reversed()
+  var unread = blots(dots)
+  for at in 1..unread.size {
+    unread[at].blanks_before = unread[at].left - unread[at - 1].right - 1
+  }
+
+  unread.reverse()
   read_line(edit unread, opener: none)
 }
 
@@ -118,7 +131,9 @@ fn read_line(edit unread: List<Blot>, opener: Item?) -> Item {
   var items = List<Item>()
   while unread.pop() is some(blot) {
     if letter_of(blot) is some(letter) {
-      items.push(as_decimal_point(letter, unread) else letter)
+      var item = as_decimal_point(letter, unread) else letter
+      if blot.blanks_before == 3 and items.last()?.text != "," { item.text.insert(0, "␣") }
+      items.push(item)
     } else if fence_of(blot) is some(fence) {
       if opener is some(open) and closes(fence, open) {
         return enclosed(open, joined(items), fence)

@@ -13,6 +13,20 @@ pub type Mark =
 // Marks that stand side by side on one line.
 pub type Row = List<Mark>
 
+// True for a call that shows a name such as sin or log. f and g aren't such names.
+pub fn Mark.starts_with_name(self) -> Bool {
+  self is :pair(:call, head, _) and first_atom(head) is :function(_)
+}
+
+// What the row starts with, under any exponent or subscript.
+fn first_atom(row: [Mark]) -> Atom? {
+  match row {
+    [:atom(atom), ..] => atom
+    [:pair(:power | :subscript, base, _), ..] => first_atom(base)
+    else => none
+  }
+}
+
 fn level_of(part: Formula) -> Level {
   match part {
     :chain(link, _, _) => link.level

@@ -376,7 +376,7 @@ test "samples that fit on lines have no box" {
   (title, meant) = each(
     ("Two squares", `p^{2}−q^{2}¦=(p+q)(p−q)`),
     ("Mind the signs", `7a−(3b−2a)¦−4(a−(b−5))¦+9`),
-    ("Law of cosines", `c^{2}=a^{2}+b^{2}¦−2abcos(γ)`),
+    ("Law of cosines", `c^{2}=a^{2}+b^{2}¦−2ab␣cos(γ)`),
     ("Factor", `x^{2}+5x+6=0`),
   )
   expect seen_after(opening(title)) == meant
