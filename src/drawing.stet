@@ -65,6 +65,8 @@ fn draw_mark(mark: Mark, names: Map<Place, Char>, is_last: Bool) -> Picture {
         :call => beside([one, wrapped(:parentheses, other)])
       }
     }
+    :bare_call(head, argument) =>
+      beside([draw(head, names), gap_after(head), word(argument.spelling())])
   }
 }
 

@@ -93,6 +93,17 @@ test "three blank dots stand between a factor and a function's name" {
   expect seen(text) == meant
 }
 
+test "three blank dots stand between a name, with any power or base, and its one letter" {
+  expect drawn(each("sin x", "sin(x)")) == """
+           ▀
+    ▄▀▀▀▀ ▀█  █▀▀▀▄   ▀▄ ▄▀
+     ▀▀▀▄  █  █   █    ▄▀▄
+    ▀▀▀▀  ▀▀▀ ▀   ▀   ▀   ▀
+    """
+  expect width_of("sin x") == 23
+  expect seen("log_(1/2) 8 + sin^2 x") == `log_{{1}/{2}}␣8+sin^{2}␣x`
+}
+
 test "after a dot, a sign or a relation, and before f or g, there's one blank dot" {
   (before, after) = each(("2 *", "sin 2x"), ("2 -", "sin 2x"), ("2 =", "sin 2x"), ("2", "f(x)"))
   expect width_of("{before} {after}") == width_of("{before} x") - width_of("x") + width_of(after)

@@ -1,14 +1,15 @@
 import random
 import ./helpers {
-  all_places, any_notation, notations, outer_forms, place_of, sample_notation, written,
+  all_places, any_notation, notations, outer_forms, place_of, sample_notation, with_parentheses,
+  written,
 }
 import ./notation { parse }
 import ./sight
 
 const quadratic = "x = (-b +- sqrt(b^2 - 4ac))/(2a)"
 
-fn with_each_box(view: Folded, content: fn(Place, Char) -> Text) -> Text {
-  gaps = written(view.row)
+// `gaps` is the view's row as it's written.
+fn with_each_box(view: Folded, gaps: Str, content: fn(Place, Char) -> Text) -> Text {
   var text = ""
   boxes = view.names.entry_list()
   for index, part in gaps.split_text("□").list() {
@@ -22,7 +23,7 @@ fn with_each_box(view: Folded, content: fn(Place, Char) -> Text) -> Text {
 fn folded(text: Str, width: Int, height: Int = 99, focus: Str = "") -> Text {
   view = fold(parse(text), place_of(focus), Room { width, height }, :one_line)
   expect view.picture.fits(Room { width, height })
-  with_each_box(view, (_, name) => "[{name}]")
+  with_each_box(view, written(view.row), (_, name) => "[{name}]")
 }
 
 test "the deepest parts are folded first" {
@@ -91,8 +92,10 @@ test "nothing is folded if the whole formula just fits" (choices: List<u8>) {
 }
 
 fn pieced_together(whole: Formula, focus: Place, room: Room, layout: Layout) -> Text {
+  view = fold(whole, focus, room, layout)
   with_each_box(
-    fold(whole, focus, room, layout),
+    view,
+    with_parentheses(written(view.row)),
     (box, _) => pieced_together(whole, box, room, layout),
   )
 }
@@ -105,8 +108,7 @@ test "copying each box's contents into its place gives back the formula" (
   whole = parse(sample_notation(choices))
   copied =
     pieced_together(whole, [], Room { width: width % 80, height: height % 40 }, each(Layout.all))
-  expect copied.replace("+−", "−").replace("␣", "")
-    == written(typeset.marks(whole, [], [])).replace("␣", "")
+  expect copied.replace("+−", "−") == with_parentheses(written(typeset.marks(whole, [], [])))
 }
 
 fn seen(view: Folded) -> Text {
@@ -204,15 +206,23 @@ test "any opened part but a long number or name fits 27 by 17 dots" (seed: u64) 
 }
 
 test "a call is boxed whole if there's no room for its function's name" {
-  expect folded("sin^2 theta + 1", 40) == "[A]+1"
+  expect folded("sin^2 theta + 1", 38) == "[A]+1"
+  expect folded("sin^2 theta + 1", 39) == `sin^{2}␣θ+1`
   expect folded("log_2(x + 3) + 1", 40) == "[A]+1"
   expect folded("log_2(x + 3) + 1", 50) == `log_{2}([A])+1`
 }
 
 test "an opened call hides its name only if it fits no other way" {
   expect folded("sin((a + b))", 33) == "sin([A])"
-  expect folded("sin^(-x)(y)", 39) == `sin^{[E]}(y)`
+  expect folded("sin^(-x)(y)", 33) == `sin^{[E]}␣y`
   expect folded("sin(a + b)", 32) == "[A]([B])"
+  expect folded("arcsin x", 30) == "[A](x)"
+}
+
+test "an argument has its parentheses while the next function is in a box" {
+  expect folded("sin x cos x", 50) == "sin␣x␣cos␣x"
+  expect folded("sin x cos x", 49) == "sin(x)[A]"
+  expect folded("sin x cos x", 38) == "[A]␣cos␣x"
 }
 
 test "a call that's paged anyway shows its name" {

@@ -2,7 +2,7 @@
 import random
 import ./exercises
 import ./formula { Formula }
-import ./helpers { all_places, any_notation, notations, outer_forms, written }
+import ./helpers { all_places, any_notation, notations, outer_forms, with_parentheses, written }
 import ./notation
 import ./picture { LetterSize }
 import ./sight
@@ -40,7 +40,7 @@ fn Window.footer(self) -> Str { @rows[@rows.size - 1] }
 
 // Reads the block letters, and presses the letter in each box to read what it stands for.
 fn Window.read_through(edit self, size: LetterSize) -> Text {
-  var seen = sight.read_cells(@rows, size).replace("¦", "")
+  var seen = with_parentheses(sight.read_cells(@rows, size)).replace("¦", "")
   if not seen.has('{') and seen.cut('/') is (above, some(below)) { seen = "\{{above}}/\{{below}}" }
 
   parts = seen.split_text("□").list()
@@ -63,8 +63,7 @@ fn expect_readable(text: Str, size: LetterSize, width: Int, height: Int, keys: S
 
   // The folded rest of a sum is added, and has its own sign inside its box.
   copied = window.read_through(size).replace("+−", "−").replace("+±", "±")
-  expect copied.replace("␣", "")
-    == written(typeset.marks(notation.parse(text), [], [])).replace("␣", "")
+  expect copied == with_parentheses(written(typeset.marks(notation.parse(text), [], [])))
 }
 
 test "she can copy any formula from the screen, box by box, in letters of her size" (seed: u64) {

@@ -10,11 +10,30 @@ pub fn written(row: [Mark], names: Map<Place, Char> = Map()) -> Text {
   var text = ""
   for at, mark in row {
     next = written_mark(mark, names)
-    is_after_factor = at > 0 and row[at - 1] is :atom(_) | :box(_) | :wrapped(_, _) | :pair(_, _, _)
+    is_after_factor = at > 0 and row[at - 1] is not :sign(_) | :link(_)
     text.add(if is_after_factor and starts_with_function(next) { "␣{next}" } else { next })
   }
 
   text
+}
+
+// Takes out each ␣, and puts an argument that has no parentheses into them. As for a reader, that's
+// all the letters and digits that follow the name, and no other factor may touch them.
+pub fn with_parentheses(text: Str) -> Text {
+  parts = text.split_text("␣").list()
+  var found: Text = parts[0]
+  for part in parts[1..] {
+    argument = first_word(part)
+    rest = part[argument.size..]
+    if starts_with_function(part) {
+      found.add(part)
+    } else {
+      expect not ["(", "[", "|\{", "√", "□", "∞", "?", "#"].any(start => rest.starts_with(start))
+      found.add("({argument}){rest}")
+    }
+  }
+
+  found
 }
 
 // The letters and digits that the text starts with.
@@ -48,6 +67,7 @@ fn written_mark(mark: Mark, names: Map<Place, Char>) -> Text {
     :pair(:subscript, name, subscript) => "{written(name, names)}_{braced(subscript, names)}"
     :pair(:root, index, under) => "{braced(index, names)}√{braced(under, names)}"
     :pair(:call, function, argument) => "{written(function, names)}({written(argument, names)})"
+    :bare_call(function, argument) => "{written(function, names)}␣{argument.spelling()}"
   }
 }
 

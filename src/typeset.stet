@@ -9,13 +9,14 @@ pub type Mark =
   | link(Link)
   | wrapped(Wrapper, Row)
   | pair(Pairing, Row, Row)
+  | bare_call(Row, Atom)  // a call with no parentheses, as in sin x
 
 // Marks that stand side by side on one line.
 pub type Row = List<Mark>
 
 // True for a call that shows a name such as sin or log. f and g aren't such names.
 pub fn Mark.starts_with_name(self) -> Bool {
-  self is :pair(:call, head, _) and first_atom(head) is :function(_)
+  self is :pair(:call, head, _) | :bare_call(head, _) and first_atom(head) is :function(_)
 }
 
 // What the row starts with, under any exponent or subscript.
@@ -70,7 +71,9 @@ pub fn marks(whole: Formula, place: Place, boxes: [Place]) -> Row {
     :signed(sign, _) => with_sign(sign, operand(whole, first, boxes, :product))
     :chain(link, _, _) => {
       before = operand(whole, first, boxes, level_before(link.level))
-      linked(link, before, operand(whole, second, boxes, link.level))
+      after = operand(whole, second, boxes, link.level)
+      may_run_on = link == :beside and not ends_argument(after[0])
+      linked(link, if may_run_on { with_argument_enclosed(before) } else { before }, after)
     }
     :wrapped(wrapper, _) => {
       is_suffix = wrapper is :factorial | :prime | :degrees | :percent
@@ -85,10 +88,33 @@ pub fn marks(whole: Formula, place: Place, boxes: [Place]) -> Row {
 
       // Without parentheses, the base in log_cbrt(2) would look like a 3.
       is_misleading = pairing == :subscript and starts_with_index(whole.at(second))
+      one = operand(whole, first, boxes, needed)
       other = operand(whole, second, boxes, if is_misleading { :unit } else { :list })
-      [:pair(pairing, operand(whole, first, boxes, needed), other)]
+      [if pairing == :call { call(one, other) } else { :pair(pairing, one, other) }]
     }
   }
+}
+
+// If the name is in a box, only the parentheses say that it's a function.
+fn call(take head: Row, take argument: Row) -> Mark {
+  if first_atom(head) is :function(_)
+      and argument is [:atom(atom)]
+      and atom is :number(_) | :variable(_) | :constant('π') {
+    return :bare_call(head, atom)
+  }
+
+  :pair(:call, head, argument)
+}
+
+// An argument without parentheses goes on up to the next function or derivative.
+fn ends_argument(factor: Mark) -> Bool {
+  :pair(:fraction, above, below) = factor else return factor.starts_with_name()
+  first_atom(above) is :variable('d') and first_atom(below) is :variable('d')
+}
+
+// sin(x) y needs its parentheses, since sin xy is sin(xy).
+fn with_argument_enclosed(take row: Row) -> Row {
+  if row is [:bare_call(head, argument)] { [:pair(:call, head, [:atom(argument)])] } else { row }
 }
 
 fn starts_with_index(part: Formula) -> Bool {

@@ -23,12 +23,12 @@ test "parentheses are added where the marks would mislead without them" {
   expect shown("2 * -3") == "2·(−3)"
   expect shown("2 - -3") == "2−(−3)"
   expect shown("sqrt(x)^2") == `(√{x})^{2}`
-  expect shown("sin(x)^2") == `(sin(x))^{2}`
+  expect shown("sin(x)^2") == `(sin␣x)^{2}`
 }
 
 test "no others are added" {
   expect shown("x = (-b +- sqrt(b^2 - 4ac))/(2a)") == `x={−b±√{b^{2}−4ac}}/{2a}`
-  expect shown("x_1^2 + n!! - sin^2 x") == `x_{1}^{2}+n!!−sin^{2}(x)`
+  expect shown("x_1^2 + n!! - sin^2 x") == `x_{1}^{2}+n!!−sin^{2}␣x`
 }
 
 test "f and g are shown as functions, and other letters as factors" {
@@ -37,8 +37,8 @@ test "f and g are shown as functions, and other letters as factors" {
 }
 
 test "a logarithm's base may be f or g" {
-  expect shown("log_g(x) + 1") == `log_{g}(x)+1`
-  expect shown("log_(f(x)^2)(y)") == `log_{(f(x))^{2}}(y)`
+  expect shown("log_g(x) + 1") == `log_{g}␣x+1`
+  expect shown("log_(f(x)^2)(y)") == `log_{(f(x))^{2}}␣y`
 }
 
 test "a subscript doesn't take in what follows it" {
@@ -49,4 +49,46 @@ test "a subscript doesn't take in what follows it" {
 
 test "what follows raised digits isn't raised with them" {
   expect shown("n²!") == `(n^{2})!` and shown("x²^3") == `(x^{2})^{3}`
+}
+
+test "a named function's one letter or number has no parentheses, whether or not she typed them" {
+  (name, head) = each(("sin", "sin"), ("cos^-1", `cos^{−1}`), ("log_b^2", `log_{b}^{2}`))
+  (argument, meant) = each(("x", "x"), ("C", "C"), ("theta", "θ"), ("pi", "π"), ("12.5", "12.5"))
+  expect shown(each("{name} {argument}", "{name}({argument})")) == "{head}␣{meant}"
+}
+
+test "any other argument keeps its parentheses, and so do f and g" {
+  (text, meant) = each(
+    ("sin 2x", "sin(2x)"),
+    ("sin(-x)", "sin(−x)"),
+    ("sin 30°", "sin(30°)"),
+    ("sin x_1", `sin(x_{1})`),
+    ("sin x^2", `sin(x^{2})`),
+    ("ln|x|", `ln(|{x}|)`),
+    ("ln ln x", "ln(ln␣x)"),
+    ("arctan inf", "arctan(∞)"),
+    ("sin((x))", "sin((x))"),
+    ("f(x)", "f(x)"),
+    ("2g_max(1)", `2g_{max}(1)`),
+  )
+  expect shown(text) == meant
+}
+
+test "a box for the argument or the name brings the parentheses back" {
+  expect shown("ln 100", "2") == "ln(□)" and shown("ln 100", "1") == "□(100)"
+  expect shown("sin^2 x", "11") == `□^{2}(x)` and shown("sin^2 x", "12") == `sin^{□}␣x`
+}
+
+test "parentheses stay before a factor that would be taken for more of the argument" {
+  factor = each("y", "pi", "e^x", "(x + 1)", "[y]", "|y|", "sqrt(y)", "f(y)", "cos(y)^2", "(1/2)")
+  expect shown("ln(2) {factor}") == "ln(2){shown(factor)}"
+  expect shown("2 sin x cos x", "22") == "2␣sin(x)□"
+  expect shown("sin x d/dx y", "212") == `sin(x){d}/{□}y`
+}
+
+test "a function, a derivative, a dot or a sign ends an argument without them" {
+  expect shown("sin x cos 2x tan y") == "sin␣x␣cos(2x)␣tan␣y"
+  expect shown("sin x d^2/dx^2 y") == `sin␣x{d^{2}}/{dx^{2}}y`
+  expect shown("sin x * y - cos x + 1") == "sin␣x·y−cos␣x+1"
+  expect shown("e^(sin x) sqrt(ln 2) y") == `e^{sin␣x}√{ln␣2}y`
 }

@@ -222,7 +222,7 @@ test "a function's power is drawn and opened where she wrote it" {
     == "E > left side > term 1 of 2 > function > exponent"
 
   shown = exercises.read(text).exercises[0].formula
-  expect helpers.written(typeset.marks(shown, [], [])) == `sin^{2}(x)+cos^{2}(x)=1`
+  expect helpers.written(typeset.marks(shown, [], [])) == `sin^{2}␣x+cos^{2}␣x=1`
 }
 
 test "a letter after log, or a number with any power, is reported if it may be a base" {
@@ -376,7 +376,7 @@ test "samples that fit on lines have no box" {
   (title, meant) = each(
     ("Two squares", `p^{2}−q^{2}¦=(p+q)(p−q)`),
     ("Mind the signs", `7a−(3b−2a)¦−4(a−(b−5))¦+9`),
-    ("Law of cosines", `c^{2}=a^{2}+b^{2}¦−2ab␣cos(γ)`),
+    ("Law of cosines", `c^{2}=a^{2}+b^{2}¦−2ab␣cos␣γ`),
     ("Factor", `x^{2}+5x+6=0`),
   )
   expect seen_after(opening(title)) == meant
@@ -417,7 +417,7 @@ test "the preview has lines too" {
 }
 
 test "Identity and Combine logs show a function's name wherever they show its parentheses" {
-  expect seen_after(opening("Identity")) == `sin^{2}(θ)+□A¦=1`
+  expect seen_after(opening("Identity")) == `sin^{2}␣θ+□A=1`
   expect seen_after(opening("Combine logs")) == `log_{2}(x+3)¦+□A¦=4`
 }
 
@@ -447,11 +447,51 @@ test "Tab does nothing in a menu, a message or the prompt" {
 }
 
 test "on one line, Identity and Combine logs box a whole call" {
-  expect seen_after("\t" + opening("Identity")) == "□A+□B=1"
+  expect seen_after("\t" + opening("Identity")) == `sin^{2}␣θ+□A=1`
   expect seen_after("\t" + opening("Combine logs")) == "□A+□B=4"
 }
 
 test "help gives Tab and --one-line" {
   expect after("?", size: 1, window: (80, 40))
     .any(row => row.contains("Tab") and row.contains("--one-line"))
+}
+
+test "at size 3, sin x has no box, and the arrows reach its function and its argument" {
+  text = "A: " + each("sin x", "sin(x)")
+  expect sight.read_cells(after("\r", text, size: 3), 3) == "sin␣x"
+  expect after("\r{down}", text, size: 3)[0] == "A > function"
+  expect after("\r{down}{right}", text, size: 3)[0] == "A > argument"
+  expect after("\r{down}{right}{up}", text, size: 3) == after("\r", "A: sin x", size: 3)
+}
+
+test "a function is drawn as in a textbook, in the preview and once it's opened" {
+  (text, meant) = each(
+    ("sin x", "sin␣x"),
+    ("sin(x)", "sin␣x"),
+    ("2 sin x cos x", "2␣sin␣x␣cos␣x"),
+    ("sin x + cos x", "sin␣x+cos␣x"),
+    ("log_2(8) = 3", `log_{2}␣8=3`),
+    ("ln(100)", "ln␣100"),
+    ("cos pi", "cos␣π"),
+    ("ab sin C", "ab␣sin␣C"),
+    ("2 sin(x + 1)", "2␣sin(x+1)"),
+    ("2 * sin x", "2·sin␣x"),
+  )
+  expect seen_after(each("", "\r", "\t\r"), "A: {text}") == meant
+  expect seen_after("\rn", "A: ({text})/2") == meant
+}
+
+test "at size 1, Identity is whole on one line" {
+  expect sight.read_cells(after(opening("Identity"), size: 1)) == `sin^{2}␣θ+cos^{2}␣θ=1`
+}
+
+test "in 22 rows, sin x/cos x is stacked and has no box" {
+  expect sight.read_cells(after("\r", "sin x/cos x", window: (80, 22)), 2) == `{sin␣x}/{cos␣x}`
+}
+
+test "a search finds sin x and sin(x) alike, and no parentheses in either" {
+  contents = "A: sin x\nB: sin(x)"
+  shape = each("sin x", "sin(x)", "function containing variable")
+  expect after("/{shape}\r", contents)[0].starts_with("1 of 2:")
+  expect after("/parentheses\r", contents)[0].starts_with("None:")
 }
