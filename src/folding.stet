@@ -287,7 +287,16 @@ fn openings(whole: Formula, box: Place, room: Room) -> List<List<Place>> {
 
   outline = boxes_inside(whole, box)
   may_be_open = may_fit(whole.at(box), room, :one_line)
-  if not outline.is_empty() and may_be_open { [[], outline] } else { [outline] }
+  var choices: List<List<Place>> = if may_be_open { [[]] } else { [] }
+  choices.push_unique(outline)
+
+  // The 20 in ln 20 is wider than a box, but takes less room than a box in parentheses.
+  if whole.at(box) is :pair(:call, _, :atom(_)) {
+    argument = box + [Side.second]
+    choices.push_unique(outline.filter(inner => inner != argument))
+  }
+
+  choices
 }
 
 // Lines may also hold the front of a chain, with one box for its rest.

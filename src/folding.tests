@@ -225,6 +225,13 @@ test "an argument has its parentheses while the next function is in a box" {
   expect folded("sin x cos x", 38) == "[A]␣cos␣x"
 }
 
+test "a short number stays in view where its box and parentheses wouldn't fit" {
+  expect folded("log_(a + b)(20) + 1", 49) == `log_{[A]}␣20+1`
+  expect folded("log_(a + b)(20)", 39) == `log_{[A]}␣20`
+  expect folded("ln(20000) + 1", 37) == "ln([A])+1"
+  expect folded("ln(100) x", 38) == "ln([A])x"
+}
+
 test "a call that's paged anyway shows its name" {
   room = Room { width: 20, height: 10 }
   expect seen(fold(parse("sin(a + b)"), [], room, each(Layout.all))) == "sin(□A)"
