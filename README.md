@@ -91,6 +91,11 @@ needs `(a + b) + c`, and that doesn't find `x + y + z`. Products are alike: `(xy
 If a shape is refused, the advice is shown in block letters. Esc, Backspace or Enter then returns to
 what you typed, and the filter is unchanged.
 
+What you type is shown in block letters too. If they're too tall for the window, they move up just
+enough for the last one to be whole, so the others may lose their tops. A letter that's taller than
+the room stays cut off at the bottom. In 80 by 24 cells, j, β and φ are whole up to size 4, digits,
+capitals and letters such as y, g and p up to size 6, and low letters such as x up to size 8.
+
 A function's name alone, such as `log`, `sin` or `sqrt`, works too, and so do full names such as
 sine, secant and arctangent. It finds that function with any base, power or argument, and no other
 function: `sin` doesn't find sinh or arcsin, and `log` doesn't find ln. In an example with an

@@ -95,7 +95,14 @@ pub fn end_of_text(text: Str, size: LetterSize, room: Room) -> Page {
     end = "{char}{end}"
   }
 
-  Page { rows: picture.word(end).enlarged(size, room), number: 1, count: 1 }
+  last = end.char_list().filter(char => char != ' ').last()
+  top = if last is some(char) { lift_for(font.glyph(char), room.height) } else { 0 }
+  Page { rows: picture.word(end).enlarged(size, room, top: top), number: 1, count: 1 }
+}
+
+// How many dots a line has to move up for this letter to be whole, or 0 if it can't be.
+fn lift_for(letter: font.Glyph, height: Int) -> Int {
+  if letter.ink_end - letter.ink_start > height { 0 } else { max(letter.ink_end - height, 0) }
 }
 
 fn stacked(lines: [Text]) -> Picture {

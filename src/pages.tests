@@ -84,6 +84,21 @@ test "each character of a text is whole on some screenful if it fits, and none i
   expect_whole_and_never_blank(chosen.map(char => dots.of_char(char)), room, seen)
 }
 
+test "typed letters move up just enough for the last to be whole, unless it can't fit" {
+  (last, room) = (each(characters), Room { width: 99, height: each(1..=10) })
+  text = "2y{last}" + each("", " ")
+  line = dots.at_size_2(picture.word(text).enlarged(2, Room { width: 99, height: 99 }))
+  left = picture.word("2y").width + 1
+  shape = dots.of_char(last)
+  choices = List.filled_by(line.height(), top => line.part(0, top, room.width, room.height))
+  least = choices.first_where(
+    choice => ink_count(choice.part(left, 0, shape.width(), room.height)) == ink_count(shape)
+  )
+  expect dots.at_size_2(end_of_text(text, 2, room).rows) == (least else choices[0])
+}
+
+fn ink_count(shape: Dots) -> Int { shape.rows.sum(row => row.count("#")) }
+
 // The letters, digits and signs, the letters in the boxes, and what's taller than those: the
 // parentheses, brackets, bars, root signs and boxes.
 fn characters_of(view: folding.Folded) -> List<Dots> {

@@ -349,6 +349,45 @@ test "the prompt gives up its blank row and then its examples, only if her lette
   expect rows.find_where(row => row.contains("█")) == first_letter_row
 }
 
+// The dots of the letters at the prompt, in 80 by 24 cells.
+fn prompt_dots(typed: Str, size: LetterSize) -> Dots {
+  rows = after("/{typed}", size: size)
+  expect rows[0] == "Type a shape" and rows[23].starts_with("Enter")
+
+  var halves = List<List<Bool>>()
+  for row in rows {
+    for half in "▀▄".chars {
+      halves.push(row.char_list().map(cell => cell == '█' or cell == half))
+    }
+  }
+
+  var found = List<Text>()
+  for y in (halves.find_where(half => half.has(true)) else 0)..halves.size by size {
+    cells = List.filled_by(80 / size, x => halves[y].get(x * size + size / 2) == true)
+    found.push(cells.map(is_ink => if is_ink { "#" } else { "." }).join(""))
+  }
+
+  Dots { rows: found }
+}
+
+test "at size 5, the last letter that she types is whole, tail included" {
+  (typed, last) = each(("y", 'y'), ("2y", 'y'), ("y2", '2'), ("2y ", 'y'))
+  expect prompt_dots(typed, size: 5).shows(dots.of_char(last))
+}
+
+test "in 80 by 24 cells, each letter at the prompt is whole up to the size that README.md gives" {
+  (letters, largest) = each(("jβφ", 4), ("2Aygp", 6), ("x", 8))
+  for letter in letters.chars {
+    expect prompt_dots("{letter}", largest).shows(dots.of_char(letter))
+    expect not prompt_dots("{letter}", largest + 1).shows(dots.of_char(letter))
+  }
+}
+
+test "at size 2, the prompt's letters don't move" {
+  expect shows_in_block_letters(after("/2y"), "2y", 2)
+  expect after("/2y").find_where(row => row.contains("█")) == 5
+}
+
 test "the prompt has its examples until she types" {
   expect after("/" + each("", "2{backspace}"), size: 6)[2].starts_with("Such as:")
 }
