@@ -123,8 +123,10 @@ Each of these is about calls that return, so none rules out a panic.
 
 - **Meaning.** Whichever parts are folded, the symbols that are chosen for a view mean just what that
   part of the formula does, when they're read by the order of operations with each box standing for
-  its part. So no parenthesis that the order of operations needs is missing. src/reading.stet defines
-  that reading.
+  its part. So no parenthesis that the order of operations needs is missing. A function's argument
+  lacks them only if it's one symbol, the function's name is in view, and any factor that follows with
+  no dot shows a function's name or a derivative's d's. src/reading.stet defines that reading. That
+  they're left out wherever they can be is only tested.
 - **The picture.** A view's lines, from top to bottom, have each of those symbols once and in order,
   so no sign is lost, doubled or changed at a break. Its picture is the drawing of those lines, or
   else a fraction on one line, with its numerator first and just one number, name or box on each side

@@ -1,6 +1,6 @@
 // How a person reads a row of marks, by the order of operations. Only claims use this. It's written
 // from a reader's side, and deliberately shares no table of precedence with the typesetter.
-import ./formula { Formula, Link, part_at }
+import ./formula { Atom, Formula, Link, part_at }
 import ./typeset { Mark }
 
 pub const comma_rank = 0
@@ -48,6 +48,25 @@ pub spec fn main_operation(row: [Mark]) -> (Link, [Mark], [Mark])? {
 pub spec fn is_closed(row: [Mark]) -> Bool {
   row is [mark]
     and mark is not :wrapped(:square_root, _) | :pair(:fraction | :power | :root | :call, _, _)
+    and mark is not :bare_call(_, _)
+}
+
+// The number or name that she meets first, unless a box or some other mark comes before it.
+pub spec fn leading_atom(row: [Mark]) -> Atom? {
+  mark = try row.first()
+  if mark is :pair(:power | :subscript, base, _) { return leading_atom(base) }
+  if mark is :atom(atom) { atom } else { none }
+}
+
+// An argument with no parentheses takes in the factors after it, as in sin xy. It stops only where
+// she can see that another function or a derivative starts.
+pub spec fn runs_on(before: [Mark], after: [Mark]) -> Bool {
+  before.last() is :bare_call(_, _) and match after.first() {
+    :bare_call(name, _) | :pair(:call, name, _) => leading_atom(name) is not :function(_)
+    :pair(:fraction, above, below) =>
+      leading_atom(above) is not :variable('d') or leading_atom(below) is not :variable('d')
+    else => true
+  }
 }
 
 // Says that a reader understands `row` as `part`, if each box stands for what's at its place in
@@ -68,6 +87,7 @@ pub spec fn reads_exactly_as(row: [Mark], part: Formula, whole: Formula) -> Bool
       and reads_as(row[1..], operand, whole)
     :chain(link, first, rest) => main_operation(row) is some((seen, before, after))
       and seen == link
+      and not (link == :beside and runs_on(before, after))
       and reads_as(before, first, whole)
       and reads_as(after, rest, whole)
     :wrapped(wrapper, inner) => row is [:wrapped(seen, inside)]
@@ -75,6 +95,11 @@ pub spec fn reads_exactly_as(row: [Mark], part: Formula, whole: Formula) -> Bool
       and (wrapper is :parentheses | :after_letter | :brackets | :bars | :square_root
         or is_closed(inside))
       and reads_as(inside, inner, whole)
+    // Without parentheses, only a function's name tells a call from a product.
+    :pair(:call, first, second) if row is [:bare_call(name, argument)] => name.size == 1
+      and leading_atom(name) is :function(_)
+      and reads_as(name, first, whole)
+      and second == :atom(argument)
     :pair(pairing, first, second) => row is [:pair(seen, one, other)]
       and seen == pairing
       and match pairing {

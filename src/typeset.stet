@@ -21,6 +21,8 @@ pub fn Mark.starts_with_name(self) -> Bool {
 
 // What the row starts with, under any exponent or subscript.
 fn first_atom(row: [Mark]) -> Atom? {
+  claim result == reading.leading_atom(row)
+
   match row {
     [:atom(atom), ..] => atom
     [:pair(:power | :subscript, base, _), ..] => first_atom(base)
