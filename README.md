@@ -69,6 +69,19 @@ These load with no warning, but may not be read as you mean them:
 - `sin x/pi` and `sin x/(2)` divide the sine, as `sin x/x` does. To divide x, write `sin(x/pi)` or
   `sin(x/2)`.
 
+## How functions are drawn
+
+A named function such as sin or log has no parentheses around a single letter or number, whether or
+not you typed them: sin x, ln 2, cos π, log₂ 8. Three blank dots stand between the name, with any
+power or base, and that argument. They also stand between the name and a factor before it that has
+no multiplication dot, as in ab sin C and 2 sin(x + 1).
+
+Any other argument has parentheses, as in sin(2x), sin(30°) and ln(|x|). So does one that's in a
+box, and so do f and g. They also stay wherever the formula would be misread without them:
+- before a factor with no dot, since `sin(x) y` isn't sin xy. Another named function or `d/dx` ends
+  the argument by itself, as in sin x cos x, unless a box hides that name or one of the d's.
+- after a function's name that's in a box, which would otherwise look like a factor.
+
 ## Typing a shape
 
     fraction containing a square root
@@ -156,8 +169,8 @@ Each of these is about calls that return, so none rules out a panic.
 
 On generated formulas or files:
 - The cells of a drawn formula can be read back as its symbols, by a reader that goes by the shapes
-  and positions of the ink (src/sight.tests). It reads letters and not words, so it can't tell sin
-  from the product `s i n`.
+  and positions of the ink (src/sight.tests). That includes the three blank dots beside a function's
+  name. It reads letters and not words, so it can't tell sin from the product `s i n`.
 - A formula can be copied from the screen by pressing each box's letter, at letter sizes 1 to 3, with
   every dot at full size, on one line or several.
 - A short formula's breaks are those that a separate model picks by trying every set of breaks
@@ -179,9 +192,9 @@ On generated formulas or files:
   and what f and g take as their argument.
 
 Mostly on chosen cases: reading plain notation, including bases, derivatives and where a function's
-argument ends; the words of a shape and what they contain; the filters; the advice on a refused
-shape; the prompt's rows; the boxes' letters; what N, D, E and R open; and the words that say where
-you are.
+argument ends; which arguments are drawn without parentheses; the words of a shape and what they
+contain; the filters; the advice on a refused shape; the prompt's rows, and how far its letters move
+up; the boxes' letters; what N, D, E and R open; and the words that say where you are.
 
 ## What's checked at run time
 

@@ -66,6 +66,7 @@ for name, formula, first_piece in [
     ("subscripts", "x" + "_x" * 999, "> name"),
     ("logarithms", "log2(" * 499 + "x" + ")" * 499, "> function"),
     ("powers", "sin^2 " * 666 + "x", "> function"),
+    ("functions", "sin x " * 1000, "factor 1 of 1000"),
     ("raised powers", "sin^(" * 399 + "x" + ")x" * 399, "> function"),
     ("derivatives", "d/dx " * 499 + "x", "factor 1 of 500"),
     ("orders", "d^(" * 499 + "x" + ")" * 499, "> base"),
@@ -91,6 +92,7 @@ for name, formula in [
     ("many items", "1" + ",1" * 999),
     ("many sides", "11x" + "<11x" * 665),
     ("many equations", "x=1+2" + ",x=1+2" * 332),
+    ("many calls", "ln 20" + "+2 ln x ln 20" * 333),
     ("uneven terms", "1" + "-x^2+1/x-y" * 199),
 ]:
     run(name, f"Big: {formula}", [
