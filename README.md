@@ -132,38 +132,45 @@ letter directly before parentheses is the same shape whichever letter it is, f a
 
 ## What's proved
 
-Each of these is about calls that return, so none rules out a panic.
+These rules are about a formula as the program has read it, and the symbols that it chooses to show.
+That it reads your notation as you meant it, draws those symbols correctly (parentheses included) and
+gets each key from the terminal is only tested. So is what a search finds. No proof rules out a crash
+or a hang.
 
-- **Meaning.** Whichever parts are folded, the symbols that are chosen for a view mean just what that
-  part of the formula does, when they're read by the order of operations with each box standing for
-  its part. So no parenthesis that the order of operations needs is missing. A function's argument
-  lacks them only if it's one symbol, the function's name is in view, and any factor that follows with
-  no dot shows a function's name or a derivative's d's. src/reading.stet defines that reading. That
-  they're left out wherever they can be is only tested.
-- **The picture.** A view's lines, from top to bottom, have each of those symbols once and in order,
-  so no sign is lost, doubled or changed at a break. Its picture is the drawing of those lines, or
-  else a fraction on one line, with its numerator first and just one number, name or box on each side
-  of the slash. Where the lines break, and that a drawing looks like its symbols, are only tested.
-- **Several lines hide no more.** If a view fits on one line, it fits with several too, and each part
-  that's then given a box lies within one that's given a box on one line.
+A *view* is the whole formula or an opened part, with its boxes.
+
+- **Meaning.** However a view is folded, it means just what that part of the formula does, if you
+  read it by the order of operations, with each box standing for its part. So no parenthesis that the
+  order of operations needs is missing. src/reading.stet defines that reading.
+- **A function's argument.** It goes without parentheses only if it's one number or symbol and the
+  function's name is in view. Any factor directly after it then shows a function's name or both d's
+  of a derivative. A multiplication dot counts as ending the argument, so ln 2·3 means ln(2) times 3.
+  That the parentheses really are left out of sin x is only tested.
+- **Line breaks.** From top to bottom, a view's lines have each of its symbols once and in order, so
+  no sign is lost, doubled or changed at a break. Where the lines break is only tested.
+- **A fraction with a slash.** If a fraction is drawn on one line, its numerator comes first, and
+  each side of the slash is just one number, name or box.
+- **Several lines hide no more.** If a view fits on one line, it fits with several too, and they put
+  nothing in a box that one line shows.
 - **Fit.** A view fits if it would with each side of its main operation in a box. Unfolding more to
-  fill spare room never makes a view that fitted stop fitting. That the chosen parts do become boxes,
-  and how much room a view needs, are only tested.
-- **Paging.** Across and down, Space never steps over a piece that was found to fit the room: some
-  step takes in all its columns, and some step all its rows. Finding those pieces, skipping blank
-  screenfuls and drawing the rest are only tested.
+  fill spare room never makes it stop fitting. For this rule and the one before, it's only tested that
+  the parts chosen for folding do become boxes, and that the view and the window are measured
+  correctly.
+- **Paging.** If a piece of a paged view was found to fit the window, some screenful is planned to
+  take in all its columns, and some screenful all its rows. Finding those pieces, and that Space then
+  shows each one whole, are only tested.
 - **Going back.** After ↓, Enter or a letter opens a part, and any number of ← and →, one ↑,
-  Backspace or Esc returns to the same place in the same exercise. A letter opens only a part that
-  was given that letter, and none of these keys changes the letter size. Switching between several
-  lines and one keeps your place and your letter size. Giving out the letters, and getting each key
-  from the terminal, are only tested.
+  Backspace or Esc returns to the same place in the same exercise. None of these keys changes the
+  letter size. Switching between several lines and one keeps your place and your letter size.
+- **Letters.** A letter opens only a part that was given that letter. That a box shows the letter
+  that opens it is only tested.
 - **The right exercise.** Under any filter, opening the selected row gives that exercise's formula.
-  The list's preview of it is only tested.
-- **No missing exercise.** Each line that isn't blank, a `//` comment or a `#` heading is either
-  loaded with its notation or reported by its number, and the two counts add up to those lines. A
-  line with a digit directly after its opening `#` doesn't count as a heading. The opening message has
-  each report, and the first list has each loaded exercise. Cutting the file into lines, which lines
-  are readable, the titles and topics, and wording and showing the message are only tested.
+  That the row's text and its preview show the same exercise is only tested.
+- **No missing exercise.** Each line that isn't blank, a `//` comment or a topic is either loaded or
+  reported by its number. Any line that starts with `#` counts as a topic, even `# 3: x + 1`, unless a
+  digit comes directly after the `#`. The opening message has each report, and the first list has each
+  loaded exercise. Cutting the file into lines, which lines are readable, the titles and topics that
+  exercises get, and wording and showing the message are only tested.
 
 ## What's only tested
 
