@@ -56,3 +56,71 @@ These look deliberate, but could mislead her, and none gives a warning.
 - **Empty frames.** At the prompt, `√`, `²`, `×` and `~` are all the same empty frame in block
   letters, though each is valid notation.
 - **"Outermost".** In `sqrt(1/x) + a/b`, with no box, N opens the 1 under the root and not the a.
+
+## 2027-01-08, at 857aa11
+
+A second look at the same code, where the review above didn't go. Its findings aren't repeated.
+Through a pseudo-terminal, I tried:
+- long numbers screenful by screenful, what a box takes in beside a derivative, and about 45 more
+  formulas and 30 shapes
+- 320 generated formulas as shapes with other letters. Each found itself, and renaming changed no list.
+- 60 runs of keys, sent at once and one at a time, which ended on the same screens
+- pasting and editing at the prompt, reopening menus and help, an empty list, and the cursor's place
+- Ctrl-Z and `fg`, signals, a closed terminal, pipes, a folder for a file, and bad options
+
+Nothing panicked or hung.
+
+### Bugs, worst first
+These are in 80 by 24 cells at size 2, unless they say otherwise.
+
+1. **Different numbers look exactly alike when they're paged.** Open `Light: c = 300000000`, and
+   press A and then Space. Do the same with `30000000` and `300000000000`. She should be able to read
+   which number she has, since NOTES.md promises every piece of a formula. But all three give the same
+   two screenfuls, cell for cell, down to "(1 of 2)". Nothing says how far they overlap, so the zeros
+   can't be counted, and ↓ says "This has no smaller pieces". Only the list's small print differs.
+
+   | Window and size | Numbers with identical screenfuls |
+   |-|-|
+   | 80 by 24, size 2 | `0.0000005` and `0.0000000005` |
+   | 80 by 24, size 3 | `300000` and `3000000`, or `0.00005` and `0.000005` |
+   | 120 by 35, size 4 | `300000` and `30000000` |
+
+2. **Folding changes what a derivative applies to.** Open `d/dx(x^2) * sin x`, a term of the product
+   rule, which is 2x sin x. By rule 1, the sine should stay outside what d/dx applies to, as it does in
+   120 by 35 cells. Instead she sees d/dx and one box, A, which opens to (x²)·sin x with the sine
+   boxed. That reads as the derivative of the whole product, 2x sin x + x² cos x. `d/dx(x^2) * y` and
+   `d/dx(x^2) * e^x` do the same. The proved rule "Meaning" permits it, as d/dx is only a factor there.
+3. **A last `?` doesn't stand for the rest of a sum after a minus.** NOTES.md says that a `?` at the
+   end of a sum "stands for all the rest", and that a difference counts as a sum. So the last column
+   should find these too, but it leaves them out with no warning.
+
+   | Exercise | Finds it | Doesn't find it |
+   |-|-|-|
+   | `x^2 - 5x + 6 = 0` | `x^2 + ? = 0`, `x^2 - ?` | `x^2 - ? = 0` |
+   | `sqrt(1 - x^2 - y^2)` | `sqrt(1 + ?)` | `sqrt(1 - ?)` |
+   | `x^2 - 5x + sqrt 2` | `x^2 + ? containing root` | `x^2 - ? containing root` |
+
+4. **A logarithm's base is lost after a letter's power.** By rule 7, `log^n_2(x)` should be shown with
+   the base 2, or refused. It loads with no warning, and is drawn with the power n₂ and no base.
+
+### For the owner to decide
+These look deliberate, but could mislead her, and none gives a warning.
+- **A factor after a fraction.** `1/2 + sqrt(3)/2 i` has 2i under the bar, `(a+b)/2 h` has 2h, and
+  `x^2/2 ln x` has 2 ln x. README.md gives that rule, but `1/2x` is refused for the same doubt.
+- **A `*` before a slash.** `sqrt(3)*x/2` is √3 times x/2, so `fraction containing square root` misses
+  it, and finds `sqrt(3)x/2`. The shape `n(n+1)/2` misses `n*(n+1)/2`, though NOTES.md says that an
+  example ignores a product's dot.
+- **A sign after an argument.** `sin(2x + 30)°` is drawn as (sin(2x + 30))°, with the degrees on the
+  sine. `ln(x+1)^2` is drawn as (ln(x + 1))², where a textbook often means 2 ln(x + 1).
+- **Other misreadings.** `(3, 4)/5` loses the vector's parentheses, `e^2x` is e²x, `a_ij` is aᵢ times j,
+  and `lg(x+1)^2` is l(g(x + 1))². In `y = x^2 # easy`, the remark becomes five more factors.
+- **Searches that miss.** `a^2 + b^2` doesn't find `x_1^2 + x_2^2`, though she may take x₁ for a
+  variable's name. `function` doesn't find `f^-1(x)`, nor `base containing number` `log_2(x)`.
+  `sin x or cos x` and `fraction?` are searched as formulas.
+- **Editing at the prompt.** The block letters show only the end of the text. After `a^2+b^2+c^2+d`,
+  Home and `z`, they haven't changed, so she can't see a correction in large print.
+- **Titles from a word processor.** In block letters, the ’ and – of `Pythagoras’ theorem – 1` are
+  empty frames, though a formula may have both.
+- **Nothing to look at.** At size 50, a formula's screen has no block letters and doesn't say why.
+  After a search with no match, the cursor that a magnifier follows is hidden on the last row, far
+  from "No match".
