@@ -82,6 +82,39 @@ test "she can copy a long formula from its lines, with no sign lost or doubled" 
   expect_readable(text, rng.between(1, 3), rng.between(27, 60), rng.between(17, 60))
 }
 
+// All that each box holds, in this view and in those that its boxes open. None may be paged.
+fn Window.contents_of_boxes(edit self, size: LetterSize) -> List<Text> {
+  expect not @footer().starts_with("Space: more")
+
+  var found = List<Text>()
+  seen = sight.read_cells(@rows, size)
+  for part in seen.split_text("□").list()[1..] {
+    @send(part[..1])
+    found.push(@read_through(size))
+    found.append(@contents_of_boxes(size))
+    @send(up)
+  }
+
+  found
+}
+
+test "a box that lacks the d/dx doesn't hold both its factor and what follows the dot" {
+  // Each of these is 80 by 24 cells.
+  (size, width, height) = each((2, 40, 21), (3, 26, 14))
+  (text, after_dot) = each(
+    ("d/dx(x^2) * sin x", "sin"),
+    ("d/dx(x^2) * y", "y"),
+    ("d/dx(x^2) * e^x", "e"),
+    ("2 d/dx(x^2) * y", "y"),
+  )
+  expect_readable(text, size, width, height)
+
+  var window = Window(text, size, width, height)
+  for held in window.contents_of_boxes(size) {
+    expect held.contains(`{d}/{dx}`) or not (held.contains(`x^{2}`) and held.contains(after_dot))
+  }
+}
+
 test "no box has the letter of a command, or of another box" {
   text = "1/0" + List.filled_by(20, number => " - x/{number}").join("")
   expect_readable(text, size: 1, width: 300, height: 10)
