@@ -365,3 +365,71 @@ test "a chain of the narrowest pieces has no box if it just fits its lines" {
       or fold(whole, [], room, :several_lines).names.is_empty()
   }
 }
+
+// Each @ takes a capital of its own.
+const derivative_signs = "d/d@ d/d@ d^2/d@^2 d^n/d@^n (d/d@)"
+const factor_forms = "@ @ (@+1) @^2 e^@ sin(@) sqrt(@) cbrt(@) f(@) (2*@)"
+
+// A product, and for the capital of each d/dx in it, those of the factors up to the next *.
+fn product_with_derivatives(edit rng: random.Rng) -> (Text, Map<Char, Text>) {
+  var text = "", reaches = Map<Char, Text>(), applying = List<Char>(), needs_factor = true
+  capitals = "ABCDEFG".char_list()[..rng.between(3, 7)]
+  for at, capital in capitals {
+    if not needs_factor and rng.chance(0.4) {
+      text.add(" *")
+      applying.clear()
+    }
+
+    for sign in applying { reaches[sign].push_char(capital) }
+    needs_factor = at < capitals.size - 1 and rng.chance(0.35)
+    if needs_factor {
+      reaches[capital] = ""
+      applying.push(capital)
+    }
+
+    forms = (if needs_factor { derivative_signs } else { factor_forms }).words().list()
+    text.add(" " + forms[rng.below(forms.size)].replace("@", "{capital}"))
+  }
+
+  (text, reaches)
+}
+
+// Copies each box's contents into its place, between brackets.
+fn with_boxes_marked(whole: Formula, focus: Place, room: Room, layout: Layout) -> Text {
+  view = fold(whole, focus, room, layout)
+  with_each_box(
+    view,
+    written(view.row),
+    (box, _) => "[{with_boxes_marked(whole, box, room, layout)}]",
+  )
+}
+
+// The capitals that a reader takes this d/dx to apply to. She stops at a dot, or at the end of the
+// box or the parentheses that hold both the d/dx and its first factor.
+fn seeming_reach(copied: Str, sign: Char) -> Text {
+  var found = "", depth = 0, own_depth = 0
+  for char in copied.cut_text("{sign}").1?.char_list() else panic("a capital is lost") {
+    if char is '(' | '[' | '{' { depth += 1 }
+    if char is ')' | ']' | '}' { depth -= 1 }
+    if found.is_empty() { own_depth = min(own_depth, depth) }
+    if depth < own_depth or (char == '·' and depth == own_depth) { break }
+    if char is 'A'..='Z' { found.push_char(char) }
+  }
+
+  found
+}
+
+test "however it's folded, each d/dx seems to apply to just the factors up to her next *" (
+  seed: u64,
+) {
+  var rng = random.new(seed)
+  (product, reaches) = product_with_derivatives(edit rng)
+  text = ["@", "1 - @ = y", "(@)/2", "e^(@)"][rng.below(4)].replace("@", product)
+  for width in [rng.between(15, 40), rng.between(40, 100), 999] {
+    room = Room { width, height: rng.between(9, 40) }
+    copied = with_boxes_marked(parse(text), [], room, Layout.all[rng.below(2)])
+    for sign, meant in reaches {
+      expect (text, copied, seeming_reach(copied, sign)) == (text, copied, meant)
+    }
+  }
+}

@@ -116,3 +116,26 @@ pub fn Formula.find_variables(self, edit found: Set<Char>) {
 pub fn Formula.has_more_links(self) -> Bool {
   self is :chain(link, _, :chain(next, _, _)) and next.level == link.level
 }
+
+// True for d/dx with any letter or order, even in parentheses, but not for dy/dx.
+pub fn Formula.is_derivative_sign(self) -> Bool {
+  match self {
+    :wrapped(:parentheses | :after_letter | :brackets, inner) => inner.is_derivative_sign()
+    :pair(:fraction, above, :chain(:beside, :atom(:variable('d')), _)) =>
+      above is :atom(:variable('d')) | :pair(:power, :atom(:variable('d')), _)
+    else => false
+  }
+}
+
+// True for d/dx together with what it applies to, which is all the rest of its chain.
+pub fn Formula.is_derivative(self) -> Bool {
+  self is :chain(:beside, first, _) and first.is_derivative_sign()
+}
+
+// True for a product with a dot between two of its factors, other than inside a derivative.
+pub fn Formula.has_dot(self) -> Bool {
+  match self {
+    :chain(:beside, _, rest) => not @is_derivative() and rest.has_dot()
+    else => self is :chain(:times, _, _)
+  }
+}

@@ -44,6 +44,13 @@ pub spec fn main_operation(row: [Mark]) -> (Link, [Mark], [Mark])? {
   }
 }
 
+// d/dx applies to the factors up to the next dot, so a product that starts with it is cut there.
+pub spec fn at_first_dot(row: [Mark]) -> ([Mark], [Mark])? {
+  if row.any(mark => rank(mark) < product_rank) { return none }
+  at = try row.find_where(mark => mark is :link(:times))
+  (row[..at], row[at + 1..])
+}
+
 // An exponent or a ! applies to all of such a row, and can't be taken for part of what's inside it.
 pub spec fn is_closed(row: [Mark]) -> Bool {
   row is [mark]
@@ -85,9 +92,15 @@ pub spec fn reads_exactly_as(row: [Mark], part: Formula, whole: Formula) -> Bool
       and seen == sign
       and main_operation(row) is none
       and reads_as(row[1..], operand, whole)
+    :chain(:times, first, rest) if first.is_derivative() => at_first_dot(row)
+        is some((before, after))
+      and reads_as(before, first, whole)
+      and reads_as(after, rest, whole)
     :chain(link, first, rest) => main_operation(row) is some((seen, before, after))
       and seen == link
       and not (link == :beside and runs_on(before, after))
+      // A dot would end the derivative, and a box mustn't hide that.
+      and not (part.is_derivative() and rest.has_dot() and after is not [:wrapped(:parentheses, _)])
       and reads_as(before, first, whole)
       and reads_as(after, rest, whole)
     :wrapped(wrapper, inner) => row is [:wrapped(seen, inside)]
