@@ -32,6 +32,8 @@
 14. Whether I type `sin x` or `sin(x)`, I see the same picture.
 15. How a function is drawn never changes what a search finds, nor which pieces the arrows reach and
     what they're called.
+16. Folded or not, a view never makes a function, a derivative or a power seem to apply to more than
+    it does in my exercise.
 
 ## Other rules
 Reading a file:
@@ -77,6 +79,9 @@ Showing a formula:
   Beside a fraction, they're counted from the end of its bar.
 - A subscript that starts with a root's index gets parentheses, as the base in `log_(cbrt 2)(x)` does.
 - The bars of an absolute value are taller than any between them.
+- A derivative before a `*` is one piece, and has no parentheses around it. `(d/dx)` counts as `d/dx`.
+- The dot that's drawn before a root's index isn't her `*`, and mustn't end a derivative. So the
+  factors of `d/dx 2cbrt(x)` get parentheses, and those of `d/dx cbrt(x)` get them in place of the dot.
 - The folded rest of a sum keeps its signs: `a - b + c` becomes `a + A`, where A is `-b + c`.
 - Parentheses and relations stay outside boxes if they can. As a last resort a box takes in its
   parentheses or the rest of a chain such as `0 < x < 1`, and a fraction goes on one line as `N/D`.

@@ -61,6 +61,10 @@ It's a fraction by itself, and what follows stands beside it, as in `d/dx (x^2 +
 slash, factors that stand side by side all go under the bar, as in `-b/2a`, `dy/dx` and `P(x)/Q(x)`.
 So write the chain rule as `dy/du * du/dx`. Without the `*`, the second fraction is misread.
 
+`d/dx` applies to the factors after it, up to the next multiplication dot that you write, so
+`d/dx(x^2) * sin x` is 2x sin x. No box holds both one of those factors and something after that dot,
+unless it holds the `d/dx` too. Without the `*`, `d/dx(x^2) sin x` is the derivative of the product.
+
 These load with no warning, but may not be read as you mean them:
 - A bar closes as soon as it can, so `|3|x| - 2|` is |3| times x times |−2|. Write `|3 abs(x) - 2|`.
 - `asin`, `acos` and `atan` are a times a function, as in `y = asin(bx)`. For the inverses, write
@@ -146,6 +150,9 @@ A *view* is the whole formula or an opened part, with its boxes.
   function's name is in view. Any factor directly after it then shows a function's name or both d's
   of a derivative. A multiplication dot counts as ending the argument, so ln 2·3 means ln(2) times 3.
   That the parentheses really are left out of sin x is only tested.
+- **A derivative.** Read as applying up to the next dot, `d/dx` takes in just the factors that it does
+  in the formula, and no box after it hides that dot. Recognizing a `d/dx`, and finding a dot among the
+  factors after it, are only tested.
 - **Line breaks.** From top to bottom, a view's lines have each of its symbols once and in order, so
   no sign is lost, doubled or changed at a break. Where the lines break is only tested.
 - **A fraction with a slash.** If a fraction is drawn on one line, its numerator comes first, and
@@ -185,6 +192,7 @@ On generated formulas or files:
 - With several lines, a sum, a relation or a list keeps no box whose contents the lines could hold.
 - No box hides a function's name before its argument's parentheses, unless that call is the opened
   part and only that makes it fit.
+- However a product is folded, each `d/dx` in it seems to apply to just the factors up to your next `*`.
 - The list's preview is the same view as an opened formula in that room, with no letters in its boxes.
 - A short formula, and each opened part of it, fits in any room in which some choice of boxes would.
   Any part but a long number or name fits in 27 by 17 dots.
@@ -195,8 +203,8 @@ On generated formulas or files:
 - An example finds and contains just what a separate model says (src/shape_model.tests). A function's
   name finds all its uses, and variables' names, spacing and where a function's power is written make
   no difference.
-- The formula that's searched is the one that's shown, apart from where a function's power stands
-  and what f and g take as their argument.
+- The formula that's searched is the one that's shown, apart from where a function's power stands,
+  what f and g take as their argument, and whether a derivative before a dot is one factor.
 
 Mostly on chosen cases: reading plain notation, including bases, derivatives and where a function's
 argument ends; which arguments are drawn without parentheses; the words of a shape and what they

@@ -118,6 +118,11 @@ test "what follows d/dx isn't in its denominator" {
   expect listed("d/dt (t^2 + 1)", lines) == "A B"
 }
 
+test "a derivative before a dot is searched as neighboring factors" {
+  line = "A: d/dx(x^2) * sin x"
+  expect listed(each("d/dx (x^2)", "product containing sin", "x^2 sin x"), line) == "A"
+}
+
 test "a name finds the samples that give its function a base or a power" {
   expect titles(Filter {}.with_shape("log")) == ["Combine logs"]
   expect titles(Filter {}.with_shape("sin")) == ["Identity", "Half angle"]

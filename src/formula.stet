@@ -2,7 +2,8 @@
 
 // A sum, a product, a relation or a list is a chain that nests to the right, and a term that's
 // subtracted carries its own sign: a - b - c is a + (-b + -c). So the rest of a chain is a formula
-// in its own right, and can be folded into a box without changing any sign.
+// in its own right, and can be folded into a box without changing any sign. Only a derivative
+// before a dot nests to the left: d/dx u · v is (d/dx u) · v.
 pub type Formula =
   | atom(Atom)
   | signed(Sign, Formula)

@@ -26,7 +26,8 @@ type Parser {
 }
 
 // f and g are shown as functions, but for a search no letter differs from another. And sin^2 x is
-// shown as it's written, but searched as sin(x)^2.
+// shown as it's written, but searched as sin(x)^2. A derivative before a * is shown as one factor,
+// but searched as several.
 pub data Readings { shown: Formula, searched: Formula }
 
 pub fn readings(text: Str) -> Readings {
@@ -120,13 +121,16 @@ fn Parser.product(edit self) -> Formula {
   }
 
   link = @eat_link(:product) else return first
-  multiplied(first, link, @product())
+  rest = @product()
+  @multiplied(first, link, rest)
 }
 
-// Makes 2x * y one chain of three factors, as 2xy is.
-fn multiplied(left: Formula, link: Link, take right: Formula) -> Formula {
-  if left is :chain(inner, first, rest) and inner.level == :product {
-    return :chain(inner, first, multiplied(rest, link, right))
+// Makes 2x * y one chain of three factors, as 2xy is. But a derivative ends at the *, so it's shown
+// as one factor, and no box can hold its last factors together with what follows.
+fn Parser.multiplied(self, left: Formula, link: Link, take right: Formula) -> Formula {
+  stays_whole = left.is_derivative() and not @is_for_search
+  if left is :chain(inner, first, rest) and inner.level == :product and not stays_whole {
+    return :chain(inner, first, @multiplied(rest, link, right))
   }
 
   :chain(link, without_bare_sign(left), without_bare_sign(right))
@@ -205,17 +209,18 @@ fn Parser.factors(edit self, is_bare_argument: Bool = false) -> Formula {
 
   if @next() is :atom(:number(_)) { fail @mistake("put +, * or ^ before this number") }
   if is_bare_argument and @next() is :atom(:function(_)) | :open(_) { return first }
-  link = @implied_link() else return first
+  link = @implied_link(first) else return first
   :chain(link, first, @factors(is_bare_argument))
 }
 
 // Returns none unless another factor starts here.
-fn Parser.implied_link(self) -> Link? {
+fn Parser.implied_link(self, before: Formula) -> Link? {
   match @next() {
     :atom(_) | :open(_) | :prefix(_) => :beside
     :bar if not @is_in_bars => :beside
-    // Without a dot, a root's index would look like an exponent of the factor before it.
-    :cube_root | :any_root => :times
+    // Without a dot, a root's index would look like an exponent of the factor before it. A dot
+    // would end a derivative, so there the root is drawn in parentheses instead.
+    :cube_root | :any_root => if before.is_derivative_sign() { :beside } else { :times }
     else => none
   }
 }
@@ -263,7 +268,7 @@ fn Parser.derivative(edit self) -> Formula {
   @is_in_name = was_in_name
   @letter_end = none
 
-  link = @implied_link() else return operator
+  link = @implied_link(operator) else return operator
   :chain(link, operator, @quotient())
 }
 

@@ -269,11 +269,14 @@ test "an unfinished derivative is refused" {
 }
 
 // Takes out the differences that the two readings are meant to have without f and g: where a
-// function's power stands, and so which parentheses follow a letter.
+// function's power stands, and so which parentheses follow a letter, and whether a derivative
+// before a dot is one factor.
 fn in_common(part: Formula) -> Formula {
   match part {
     :atom(_) => part
     :signed(sign, operand) => :signed(sign, in_common(operand))
+    :chain(:times, :chain(link, first, middle), rest) if link.level == :product =>
+      :chain(link, in_common(first), in_common(:chain(:times, middle, rest)))
     :chain(link, first, rest) => :chain(link, in_common(first), in_common(rest))
     :wrapped(:after_letter, inner) => :wrapped(:parentheses, in_common(inner))
     :wrapped(wrapper, inner) => :wrapped(wrapper, in_common(inner))

@@ -1,6 +1,6 @@
 // Turns a formula into the marks that are written for it, with some parts folded into boxes.
 import ./formula { Atom, Formula, Level, Link, Pairing, Place, Side, Sign, Wrapper, part_at }
-import ./reading { is_closed, main_operation, rank, reads_as, reads_exactly_as }
+import ./reading { at_first_dot, is_closed, main_operation, rank, reads_as, reads_exactly_as }
 
 pub type Mark =
   | atom(Atom)
@@ -57,11 +57,20 @@ spec fn holds_together(row: [Mark], level: Level) -> Bool {
     and every at in 1..row.size { rank(row[at]) >= min(Int(level), reading.product_rank) }
 }
 
+spec fn shows_no_dot(row: [Mark]) -> Bool {
+  every mark in row { mark is not :link(:times) }
+}
+
+spec fn is_without_dot(part: Formula) -> Bool {
+  Int(level_of(part)) >= Int(Level.product) and not part.has_dot()
+}
+
 // Writes the part of `whole` that's at `place`, with a box for each part that `boxes` lists.
 pub fn marks(whole: Formula, place: Place, boxes: [Place]) -> Row {
   // Whichever parts are folded, the marks mean just what the part does.
   claim part_at(whole, place) is some(meant) and reads_exactly_as(result, meant, whole)
   claim part_at(whole, place) is some(meant) and holds_together(result, level_of(meant))
+  claim if part_at(whole, place) is some(meant) and is_without_dot(meant) { shows_no_dot(result) }
 
   part = whole.at(place)
   if boxes.has(place) { return [:box(place)] }
@@ -71,9 +80,13 @@ pub fn marks(whole: Formula, place: Place, boxes: [Place]) -> Row {
   match part {
     :atom(atom) => [:atom(atom)]
     :signed(sign, _) => with_sign(sign, operand(whole, first, boxes, :product))
-    :chain(link, _, _) => {
+    :chain(:times, left, _) if left.is_derivative() =>
+      dotted(marks(whole, first, boxes), operand(whole, second, boxes, :product))
+    :chain(link, _, rest) => {
+      // d/dx would seem to stop at a dot, or to have a root's index as its exponent.
+      is_misleading = part.is_derivative() and (rest.has_dot() or starts_with_index(rest))
       before = operand(whole, first, boxes, level_before(link.level))
-      after = operand(whole, second, boxes, link.level)
+      after = operand(whole, second, boxes, if is_misleading { :unit } else { link.level })
       may_run_on = link == :beside and not ends_argument(after[0])
       linked(link, if may_run_on { with_argument_enclosed(before) } else { before }, after)
     }
@@ -127,6 +140,7 @@ fn starts_with_index(part: Formula) -> Bool {
 fn operand(whole: Formula, place: Place, boxes: [Place], needed: Level) -> Row {
   claim part_at(whole, place) is some(meant) and reads_as(result, meant, whole)
   claim holds_together(result, needed)
+  claim if part_at(whole, place) is some(meant) and is_without_dot(meant) { shows_no_dot(result) }
 
   row = marks(whole, place, boxes)
   if Int(level_of(whole.at(place))) < Int(needed) { [:wrapped(:parentheses, row)] } else { row }
@@ -139,6 +153,16 @@ fn with_sign(sign: Sign, take row: Row) -> Row {
 
   front: Row = [:sign(sign)]
   front + row
+}
+
+// A derivative needs no parentheses before a dot, since that's where it ends.
+fn dotted(take derivative: Row, take after: Row) -> Row {
+  proved require holds_together(derivative, :product) and shows_no_dot(derivative)
+  proved require holds_together(after, :product)
+  claim at_first_dot(result) is some((left, right)) and left == derivative and right == after
+  claim holds_together(result, :product)
+
+  derivative + [Mark.link(:times)] + after
 }
 
 fn linked(link: Link, take before: Row, take after: Row) -> Row {

@@ -92,3 +92,13 @@ test "a function, a derivative, a dot or a sign ends an argument without them" {
   expect shown("sin x * y - cos x + 1") == "sin␣x·y−cos␣x+1"
   expect shown("e^(sin x) sqrt(ln 2) y") == `e^{sin␣x}√{ln␣2}y`
 }
+
+test "a derivative has no parentheses before a dot, folded or not" {
+  expect shown("2 d/dx u v * w") == `2{d}/{dx}uv·w`
+  expect shown("d/dx u v * w", "12") == `{d}/{dx}□·w` and shown("d/dx u v * w", "1") == "□·w"
+}
+
+test "the dot that a root's index needs doesn't end a derivative" {
+  expect shown("d/dx 2cbrt(x) * y") == `{d}/{dx}(2·{3}√{x})·y`
+  expect shown("d/dx cbrt(x)") == `{d}/{dx}({3}√{x})`
+}

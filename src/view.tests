@@ -214,6 +214,16 @@ test "D opens just the dx of a derivative" {
   expect block_letters(text, keys: "d") == block_letters(below)
 }
 
+test "a derivative is one piece before a dot, and otherwise applies to all its factors" {
+  text = "A: d/dx(x^2) * sin x"
+  expect sight.read_cells(after("\r{down}", text), 2) == `{d}/{dx}(x^{2})`
+  expect after("\r{down}{right}", text)[0] == "A > factor 2 of 2"
+
+  product = "A: d/dx (x+1)(x-1)"
+  expect sight.read_cells(after("\r", product), 2) == `{d}/{dx}□A`
+  expect after("\ra", product)[0] == "A > factors 2 to 3"
+}
+
 test "a function's power is drawn and opened where she wrote it" {
   text = "E: sin^2 x + cos^2 x = 1"
   expect block_letters(text) != block_letters("F: sin(x)^2 + cos(x)^2 = 1")
