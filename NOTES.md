@@ -79,7 +79,8 @@ Showing a formula:
   Beside a fraction, they're counted from the end of its bar.
 - A subscript that starts with a root's index gets parentheses, as the base in `log_(cbrt 2)(x)` does.
 - The bars of an absolute value are taller than any between them.
-- A derivative before a `*` is one piece, and has no parentheses around it. `(d/dx)` counts as `d/dx`.
+- A derivative before a `*` is one piece, and has no parentheses around it. Among other factors, it
+  stays in one box until there's room for its `d/dx`. `(d/dx)` counts as `d/dx`.
 - The dot that's drawn before a root's index isn't her `*`, and mustn't end a derivative. So the
   factors of `d/dx 2cbrt(x)` get parentheses, and those of `d/dx cbrt(x)` get them in place of the dot.
 - The folded rest of a sum keeps its signs: `a - b + c` becomes `a + A`, where A is `-b + c`.

@@ -285,7 +285,11 @@ fn openings(whole: Formula, box: Place, room: Room) -> List<List<Place>> {
     every inner in choice { is_inside(inner, box) }
   }
 
-  outline = boxes_inside(whole, box)
+  var outline = boxes_inside(whole, box)
+
+  // With its d/dx in a box, a derivative before a dot would take up room and show nothing.
+  if is_derivative_before_dot(whole, box) { outline.retain(inner => inner[box.size] == :second) }
+
   may_be_open = may_fit(whole.at(box), room, :one_line)
   var choices: List<List<Place>> = if may_be_open { [[]] } else { [] }
   choices.push_unique(outline)
@@ -297,6 +301,12 @@ fn openings(whole: Formula, box: Place, room: Room) -> List<List<Place>> {
   }
 
   choices
+}
+
+fn is_derivative_before_dot(whole: Formula, place: Place) -> Bool {
+  place.last() == :first
+    and whole.at(place).is_derivative()
+    and whole.at(place[..place.size - 1]) is :chain(:times, _, _)
 }
 
 // Lines may also hold the front of a chain, with one box for its rest.

@@ -232,6 +232,11 @@ test "a short number stays in view where its box and parentheses wouldn't fit" {
   expect folded("ln(100) x", 38) == "ln([A])x"
 }
 
+test "a derivative before a dot stays in one box until there's room for its d/dx" {
+  expect folded("d/dx(x^2 + 1) * sin x", 45) == "[A]·sin␣x"
+  expect folded("d/dx(x^2 + 1) * sin x", 46) == `{d}/{dx}([A])·[B]`
+}
+
 test "a call that's paged anyway shows its name" {
   room = Room { width: 20, height: 10 }
   expect seen(fold(parse("sin(a + b)"), [], room, each(Layout.all))) == "sin(□A)"

@@ -216,6 +216,7 @@ test "D opens just the dx of a derivative" {
 
 test "a derivative is one piece before a dot, and otherwise applies to all its factors" {
   text = "A: d/dx(x^2) * sin x"
+  expect sight.read_cells(after("\r", text), 2) == "□A·sin␣x"
   expect sight.read_cells(after("\r{down}", text), 2) == `{d}/{dx}(x^{2})`
   expect after("\r{down}{right}", text)[0] == "A > factor 2 of 2"
 
