@@ -531,6 +531,19 @@ test "a function is drawn as in a textbook, in the preview and once it's opened"
   expect seen_after("\rn", "A: ({text})/2") == meant
 }
 
+test "before a dot, an argument keeps its parentheses unless a function or a derivative follows" {
+  (text, meant) = each(
+    ("ln(2) * 3", "ln(2)·3"),
+    ("ln 2 * 3", "ln(2)·3"),
+    ("sin(x) * y", "sin(x)·y"),
+    ("cos(x) * 2x", "cos(x)·2x"),
+    ("sin x * (1 + cos x)", "sin(x)·(1+cos␣x)"),
+    ("sin x * cos x", "sin␣x·cos␣x"),
+    ("cos y * dy/dx", `cos␣y·{dy}/{dx}`),
+  )
+  expect sight.read_cells(after("\r", text, size: 1)) == meant
+}
+
 test "at size 1, Identity is whole on one line" {
   expect sight.read_cells(after(opening("Identity"), size: 1)) == `sin^{2}␣θ+cos^{2}␣θ=1`
 }
