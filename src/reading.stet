@@ -65,13 +65,19 @@ pub spec fn leading_atom(row: [Mark]) -> Atom? {
   if mark is :atom(atom) { atom } else { none }
 }
 
-// An argument with no parentheses takes in the factors after it, as in sin xy. It stops only where
-// she can see that another function or a derivative starts.
+// One side of a derivative, such as d, dy or d²y. The sides of d₁/d₂ and (d + 1)/(d − 1) aren't.
+pub spec fn is_differential(row: [Mark]) -> Bool {
+  row is [:atom(:variable('d')) | :pair(:power, [:atom(:variable('d'))], _), ..]
+    and every mark in row { mark is not :link(_) | :sign(_) }
+}
+
+// An argument with no parentheses takes in the factors after it, as in sin xy and ln 2·3. It stops
+// only where she can see that another function or a derivative starts.
 pub spec fn runs_on(before: [Mark], after: [Mark]) -> Bool {
   before.last() is :bare_call(_, _) and match after.first() {
     :bare_call(name, _) | :pair(:call, name, _) => leading_atom(name) is not :function(_)
     :pair(:fraction, above, below) =>
-      leading_atom(above) is not :variable('d') or leading_atom(below) is not :variable('d')
+      not (is_differential(above) and is_differential(below) and below.size > 1)
     else => true
   }
 }
@@ -94,11 +100,12 @@ pub spec fn reads_exactly_as(row: [Mark], part: Formula, whole: Formula) -> Bool
       and reads_as(row[1..], operand, whole)
     :chain(:times, first, rest) if first.is_derivative() => at_first_dot(row)
         is some((before, after))
+      and not runs_on(before, after)
       and reads_as(before, first, whole)
       and reads_as(after, rest, whole)
     :chain(link, first, rest) => main_operation(row) is some((seen, before, after))
       and seen == link
-      and not (link == :beside and runs_on(before, after))
+      and not (link is :beside | :times and runs_on(before, after))
       // A dot would end the derivative, and a box mustn't hide that.
       and not (part.is_derivative() and rest.has_dot() and after is not [:wrapped(:parentheses, _)])
       and reads_as(before, first, whole)
