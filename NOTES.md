@@ -1,12 +1,5 @@
 # Notes
 
-## Open questions
-- Is it right that `sin(x) y` keeps its parentheses? Drawn as sin xy, it would read as sin(xy), which
-  rules 1 and 2 forbid. So they stay before a factor or a box that could be taken for more of the
-  argument. The other way would be to add a multiplication dot, as in sin x·y.
-- Should f and g have the gap before a function's name too? They aren't named functions, so `2f(x)`
-  has none.
-
 ## Rules that must always hold
 1. Folding never changes what my formula means.
 2. Parentheses stay wherever they're needed.
@@ -73,10 +66,11 @@ Showing a formula:
 - Her own parentheses are kept even if they're redundant, unless a fraction's bar, a root, an
   exponent or a subscript takes over their job, or they're a named function's, around one letter or
   number. ∞ is neither, and a second pair, as in `sin((x))`, keeps both.
-- That letter or number keeps its parentheses if a factor follows with no dot, unless the factor shows
-  a named function's name or both d's of a derivative. It keeps them if the name is in a box, too.
+- That letter or number keeps its parentheses if a factor follows, with a dot or without, unless the
+  factor shows a named function's name or both d's of a derivative. Those of `d_1/d_2` and
+  `(d + 1)/(d - 1)` don't count. It keeps them if the name is in a box, too. `sin(x) y` gets no dot.
 - Three blank dots stand before such an argument, and between a factor or a box and a named function.
-  Beside a fraction, they're counted from the end of its bar.
+  Beside a fraction, they're counted from the end of its bar. f and g have no such gap.
 - A subscript that starts with a root's index gets parentheses, as the base in `log_(cbrt 2)(x)` does.
 - The bars of an absolute value are taller than any between them.
 - A derivative before a `*` is one piece, and has no parentheses around it. Among other factors, it

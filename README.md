@@ -82,8 +82,9 @@ no multiplication dot, as in ab sin C and 2 sin(x + 1).
 
 Any other argument has parentheses, as in sin(2x), sin(30°) and ln(|x|). So does one that's in a
 box, and so do f and g. They also stay wherever the formula would be misread without them:
-- before a factor with no dot, since `sin(x) y` isn't sin xy. Another named function or `d/dx` ends
-  the argument by itself, as in sin x cos x, unless a box hides that name or one of the d's.
+- before another factor, with a dot or without, since `sin(x) y` isn't sin xy and `ln(2) * 3` isn't
+  ln 6. Another named function or a derivative ends the argument by itself, as in sin x cos x and
+  cos y·dy/dx, unless a box hides that name or one of the d's.
 - after a function's name that's in a box, which would otherwise look like a factor.
 
 ## Typing a shape
@@ -147,9 +148,8 @@ A *view* is the whole formula or an opened part, with its boxes.
   read it by the order of operations, with each box standing for its part. So no parenthesis that the
   order of operations needs is missing. src/reading.stet defines that reading.
 - **A function's argument.** It goes without parentheses only if it's one number or symbol and the
-  function's name is in view. Any factor directly after it then shows a function's name or both d's
-  of a derivative. A multiplication dot counts as ending the argument, so ln 2·3 means ln(2) times 3.
-  That the parentheses really are left out of sin x is only tested.
+  function's name is in view. Any next factor, with a dot or without, then shows a function's name or
+  both d's of a derivative. That the parentheses really are left out of sin x is only tested.
 - **A derivative.** Read as applying up to the next dot, `d/dx` takes in just the factors that it does
   in the formula, and no box after it hides that dot. Recognizing a `d/dx`, and finding a dot among the
   factors after it, are only tested.

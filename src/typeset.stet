@@ -66,11 +66,14 @@ spec fn is_without_dot(part: Formula) -> Bool {
 }
 
 // Writes the part of `whole` that's at `place`, with a box for each part that `boxes` lists.
-pub fn marks(whole: Formula, place: Place, boxes: [Place]) -> Row {
+// `may_run_on` says that the factor after it would be taken for more of an argument without
+// parentheses, as the y in sin(x) y and the 3 in ln(2) * 3 would.
+pub fn marks(whole: Formula, place: Place, boxes: [Place], may_run_on: Bool = false) -> Row {
   // Whichever parts are folded, the marks mean just what the part does.
   claim part_at(whole, place) is some(meant) and reads_exactly_as(result, meant, whole)
   claim part_at(whole, place) is some(meant) and holds_together(result, level_of(meant))
   claim if part_at(whole, place) is some(meant) and is_without_dot(meant) { shows_no_dot(result) }
+  claim if may_run_on { result.last() is not :bare_call(_, _) }
 
   part = whole.at(place)
   if boxes.has(place) { return [:box(place)] }
@@ -79,16 +82,18 @@ pub fn marks(whole: Formula, place: Place, boxes: [Place]) -> Row {
   second = place + [Side.second]
   match part {
     :atom(atom) => [:atom(atom)]
-    :signed(sign, _) => with_sign(sign, operand(whole, first, boxes, :product))
-    :chain(:times, left, _) if left.is_derivative() =>
-      dotted(marks(whole, first, boxes), operand(whole, second, boxes, :product))
-    :chain(link, _, rest) => {
+    :signed(sign, _) => with_sign(sign, operand(whole, first, boxes, :product, may_run_on))
+    :chain(link, left, rest) => {
       // d/dx would seem to stop at a dot, or to have a root's index as its exponent.
       is_misleading = part.is_derivative() and (rest.has_dot() or starts_with_index(rest))
-      before = operand(whole, first, boxes, level_before(link.level))
-      after = operand(whole, second, boxes, if is_misleading { :unit } else { link.level })
-      may_run_on = link == :beside and not ends_argument(after[0])
-      linked(link, if may_run_on { with_argument_enclosed(before) } else { before }, after)
+      after =
+        operand(whole, second, boxes, if is_misleading { :unit } else { link.level }, may_run_on)
+      runs_into_rest = link.level == :product and not ends_argument(after[0])
+      if link == :times and left.is_derivative() {
+        dotted(marks(whole, first, boxes, runs_into_rest), after)
+      } else {
+        linked(link, operand(whole, first, boxes, level_before(link.level), runs_into_rest), after)
+      }
     }
     :wrapped(wrapper, _) => {
       is_suffix = wrapper is :factorial | :prime | :degrees | :percent
@@ -105,7 +110,8 @@ pub fn marks(whole: Formula, place: Place, boxes: [Place]) -> Row {
       is_misleading = pairing == :subscript and starts_with_index(whole.at(second))
       one = operand(whole, first, boxes, needed)
       other = operand(whole, second, boxes, if is_misleading { :unit } else { :list })
-      [if pairing == :call { call(one, other) } else { :pair(pairing, one, other) }]
+      may_be_bare = pairing == :call and not may_run_on
+      [if may_be_bare { call(one, other) } else { :pair(pairing, one, other) }]
     }
   }
 }
@@ -124,12 +130,12 @@ fn call(take head: Row, take argument: Row) -> Mark {
 // An argument without parentheses goes on up to the next function or derivative.
 fn ends_argument(factor: Mark) -> Bool {
   :pair(:fraction, above, below) = factor else return factor.starts_with_name()
-  first_atom(above) is :variable('d') and first_atom(below) is :variable('d')
+  is_differential(above) and is_differential(below) and below.size > 1
 }
 
-// sin(x) y needs its parentheses, since sin xy is sin(xy).
-fn with_argument_enclosed(take row: Row) -> Row {
-  if row is [:bare_call(head, argument)] { [:pair(:call, head, [:atom(argument)])] } else { row }
+fn is_differential(row: [Mark]) -> Bool {
+  row is [:atom(:variable('d')) | :pair(:power, [:atom(:variable('d'))], _), ..]
+    and not row.any(mark => mark is :link(_) | :sign(_))
 }
 
 fn starts_with_index(part: Formula) -> Bool {
@@ -137,13 +143,23 @@ fn starts_with_index(part: Formula) -> Bool {
 }
 
 // Adds parentheses if the part is too loose for where it stands. They stay if the part is folded.
-fn operand(whole: Formula, place: Place, boxes: [Place], needed: Level) -> Row {
+fn operand(
+  whole: Formula,
+  place: Place,
+  boxes: [Place],
+  needed: Level,
+  may_run_on: Bool = false,
+) -> Row {
   claim part_at(whole, place) is some(meant) and reads_as(result, meant, whole)
   claim holds_together(result, needed)
   claim if part_at(whole, place) is some(meant) and is_without_dot(meant) { shows_no_dot(result) }
+  claim if may_run_on { result.last() is not :bare_call(_, _) }
 
-  row = marks(whole, place, boxes)
-  if Int(level_of(whole.at(place))) < Int(needed) { [:wrapped(:parentheses, row)] } else { row }
+  if Int(level_of(whole.at(place))) < Int(needed) {
+    [:wrapped(:parentheses, marks(whole, place, boxes))]
+  } else {
+    marks(whole, place, boxes, may_run_on)
+  }
 }
 
 fn with_sign(sign: Sign, take row: Row) -> Row {

@@ -86,10 +86,18 @@ test "parentheses stay before a factor that would be taken for more of the argum
   expect shown("sin x d/dx y", "212") == `sin(x){d}/{□}y`
 }
 
-test "a function, a derivative, a dot or a sign ends an argument without them" {
+test "they stay before a dot too, even at the end of a derivative" {
+  factor = each("3", "y", "e^x", "(x + 1)", "f(y)", "1/2", "d_1/d_2", "(d + 1)/(d - 1)", "2d/d")
+  expect shown("ln(2) * {factor}") == "ln(2)·{shown(factor)}"
+  expect shown("sin x * cos x", "2") == "sin(x)·□"
+  expect shown("d/dx sin x * y") == `{d}/{dx}␣sin(x)·y`
+  expect shown("d/dx sin x * d/dx y * z") == `{d}/{dx}␣sin␣x·{d}/{dx}y·z`
+}
+
+test "a function, a derivative or a sign ends an argument without them" {
   expect shown("sin x cos 2x tan y") == "sin␣x␣cos(2x)␣tan␣y"
   expect shown("sin x d^2/dx^2 y") == `sin␣x{d^{2}}/{dx^{2}}y`
-  expect shown("sin x * y - cos x + 1") == "sin␣x·y−cos␣x+1"
+  expect shown("sin x * tan y - cos x + 1") == "sin␣x·tan␣y−cos␣x+1"
   expect shown("e^(sin x) sqrt(ln 2) y") == `e^{sin␣x}√{ln␣2}y`
 }
 
