@@ -544,6 +544,26 @@ test "before a dot, an argument keeps its parentheses unless a function or a der
   expect sight.read_cells(after("\r", text, size: 1)) == meant
 }
 
+test "before a power or a factorial, f and g are shown like any other letter" {
+  (text, meant) = each(
+    ("mg(h - 1)^2", `mg(h−1)^{2}`),
+    ("f(x)^2", `f(x)^{2}`),
+    ("(f(x))^2", `(f(x))^{2}`),
+    ("g(n - 1)!", "g(n−1)!"),
+    ("2f(x)", "2f(x)"),
+  )
+  expect sight.read_cells(after("\r", text, size: 1)) == meant
+  expect after("/function\r", text)[0].starts_with("1 of 1:")
+}
+
+test "the g of gravity is a factor, and stays out of the box that's squared" {
+  text = "A: mg(h - 1)^2"
+  expect after("\r{down}", text, size: 1)[0] == "A > factor 1 of 3"
+  expect sight.read_cells(after("\r", text), 2) == `mg(□A)^{2}`
+  expect sight.read_cells(after("\ra", text), 2) == "h−1"
+  expect after("\r{down}{right}{down}", "A: 2f(x)")[0] == "A > factor 2 of 2 > function"
+}
+
 test "at size 1, Identity is whole on one line" {
   expect sight.read_cells(after(opening("Identity"), size: 1)) == `sin^{2}␣θ+cos^{2}␣θ=1`
 }
