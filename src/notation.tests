@@ -339,8 +339,22 @@ test "whatever stands around f(x), it's searched as h(x) is shown" {
   }
 }
 
+// Says whether a power or a factorial follows the parentheses that the text starts with.
+fn has_power_or_factorial(text: Str) -> Bool {
+  var depth = 0
+  for at, byte in text.bytes {
+    if byte == '(' { depth += 1 }
+    if byte == ')' { depth -= 1 }
+    if depth == 0 { return text[at + 1..].trim_start().get(0) is '^' | '!' }
+  }
+
+  panic("the parentheses aren't closed")
+}
+
 // A subscript holds to its letter as a call does, so it says how a formula with calls should look.
-test "a call of f or g is shown as one piece, and all around it as it's searched" (seed: u64) {
+test "f or g is a call unless a power or a factorial follows, and all else is as it's searched" (
+  seed: u64,
+) {
   letter = ["f", "g"][seed % 2]
   for text in notations(seed, count: 5, max_size: 8) {
     marked = text
@@ -350,8 +364,28 @@ test "a call of f or g is shown as one piece, and all around it as it's searched
       .replace("g'(", "$(")
       .replace("f_1(", "$(")
     shown = reading(tokens.split(marked.replace("$", letter)), is_for_search: false)
-    searched = reading(tokens.split(marked.replace("$", "F_")), is_for_search: true)
+    var modeled = marked
+    while modeled.cut('$') is (before, some(after)) {
+      modeled = "{before}{if has_power_or_factorial(after) { letter } else { "F_" }}{after}"
+    }
+
+    searched = reading(tokens.split(modeled), is_for_search: true)
     expect shown == searched.replace("subscript(F ", "call({letter} ")
+  }
+}
+
+test "under a power or a factorial, f and g have the pieces that any other letter has" {
+  (before, name) = (each(spellings), each("$", "$'", "$_1"))
+  for start in ["", "x", "1/2", "e^"] {
+    for group in ["(x)", " (x - 1) ", "([x](y))"] {
+      for sequel in ["^2", "²", "**-1", "^(n + 1) y", "!", "!^2"] {
+        text = "{start} {before} {name}{group}{sequel}"
+        meant = parse(text.replace("$", "H")) catch _ { continue }
+        for letter in ["f", "g"] {
+          expect tree(text.replace("$", letter)) == outline(meant).replace("H", letter)
+        }
+      }
+    }
   }
 }
 
