@@ -62,7 +62,9 @@ Reading a file:
 
 Showing a formula:
 - Before parentheses, f and g are shown as functions, and any other letter as a factor. In a base or
-  a function's power, as in `log_g(x)` and `sin^f(x)`, they're letters like any other.
+  a function's power, as in `log_g(x)` and `sin^f(x)`, they're letters like any other. So they are
+  where a power or a factorial directly follows their parentheses, even with primes or a subscript,
+  as in `f'(x)^2`. `e^f(x)^2` and `sqrt f(x)^2` then have only the f in the exponent or under the root.
 - Her own parentheses are kept even if they're redundant, unless a fraction's bar, a root, an
   exponent or a subscript takes over their job, or they're a named function's, around one letter or
   number. ∞ is neither, and a second pair, as in `sin((x))`, keeps both.

@@ -87,6 +87,11 @@ box, and so do f and g. They also stay wherever the formula would be misread wit
   cos y·dy/dx, unless a box hides that name or one of the d's.
 - after a function's name that's in a box, which would otherwise look like a factor.
 
+f and g before parentheses are functions, unless a power or a factorial follows those parentheses.
+Plain notation can't tell the function in `g(x)^2` from gravity in `mg(h - 1)^2`, so there they're
+shown like any other letter, and nothing is added. Write `(f(x))^2` to keep a function's value
+together under a power.
+
 ## Typing a shape
 
     fraction containing a square root
@@ -193,6 +198,7 @@ On generated formulas or files:
 - No box hides a function's name before its argument's parentheses, unless that call is the opened
   part and only that makes it fit.
 - However a product is folded, each `d/dx` in it seems to apply to just the factors up to your next `*`.
+- f and g are calls just where no power or factorial follows their parentheses.
 - The list's preview is the same view as an opened formula in that room, with no letters in its boxes.
 - A short formula, and each opened part of it, fits in any room in which some choice of boxes would.
   Any part but a long number or name fits in 27 by 17 dots.

@@ -25,9 +25,9 @@ type Parser {
   is_in_name: Bool = false,
 }
 
-// f and g are shown as functions, but for a search no letter differs from another. And sin^2 x is
-// shown as it's written, but searched as sin(x)^2. A derivative before a * is shown as one factor,
-// but searched as several.
+// f and g may be shown as functions, but for a search no letter differs from another. And sin^2 x
+// is shown as it's written, but searched as sin(x)^2. A derivative before a * is shown as one
+// factor, but searched as several.
 pub data Readings { shown: Formula, searched: Formula }
 
 pub fn readings(text: Str) -> Readings {
@@ -324,11 +324,13 @@ fn Parser.variable(edit self, letter: Char) -> Formula {
   @letter_end = @position
   if @is_in_name or @is_for_search { return name }
 
-  if letter is 'f' | 'g' and @eat(:open(:parentheses)) {
-    return :pair(:call, name, @enclosed(:close(:parentheses)))
-  }
+  if letter is not 'f' | 'g' or @next() != :open(:parentheses) { return name }
 
-  name
+  // A call would put the g of mg(h - 1)^2 under the power too.
+  if @tokens[@end_of_group(@position)].symbol is :caret | :suffix(:factorial) { return name }
+
+  @position += 1
+  :pair(:call, name, @enclosed(:close(:parentheses)))
 }
 
 // Reads any subscript of a letter. It's only a label, so the primes in y_p'' and the parentheses in

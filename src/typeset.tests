@@ -32,13 +32,14 @@ test "no others are added" {
 }
 
 test "f and g are shown as functions, and other letters as factors" {
-  expect shown("g(t + 1)^2") == `(g(t+1))^{2}` and shown("a(t + 1)^2") == `a(t+1)^{2}`
+  expect shown("g(t + 1)'") == "(g(t+1))'" and shown("a(t + 1)'") == "a(t+1)'"
   expect shown("e^f(x)") == `e^{f(x)}` and shown("e^x(x)") == `e^{x}(x)`
 }
 
 test "a logarithm's base may be f or g" {
   expect shown("log_g(x) + 1") == `log_{g}␣x+1`
-  expect shown("log_(f(x)^2)(y)") == `log_{(f(x))^{2}}␣y`
+  expect shown("log_(f(x)^2)(y)") == `log_{f(x)^{2}}␣y`
+    and shown("log_(e^f(x))(y)") == `log_{e^{f(x)}}␣y`
 }
 
 test "a subscript doesn't take in what follows it" {
