@@ -170,6 +170,30 @@ test "a number that's too long is paged at full size" {
   expect after("\r ", "8888888888")[23].starts_with("Space: more (2 of 2)")
 }
 
+test "the line that says where she is counts the digits of a paged number" {
+  (text, keys, size, start, first, second) = each(
+    ("Light: c = 300000000", "a", 2, "Light > right side", "1 to 6 of 9", "4 to 9 of 9"),
+    ("Light: c = 30000000", "a", 2, "Light > right side", "1 to 6 of 8", "3 to 8 of 8"),
+    ("Light: c = 300000000000", "a", 2, "Light > right side", "1 to 6 of 12", "7 to 12 of 12"),
+    ("T: 0.0000005", "", 2, "T > whole formula", "1 to 6 of 8", "3 to 8 of 8"),
+    ("T: 3000000", "", 3, "T > whole formula", "1 to 4 of 7", "4 to 7 of 7"),
+  )
+  expect after("\r{keys}", text, size: size)[0] == "{start}, digits {first}"
+  expect after("\r{keys} ", text, size: size)[0] == "{start}, digits {second}"
+}
+
+test "W counts the digits of a paged number in block letters" {
+  rows = after("\raw", "Light: c = 300000000")
+  expect rows[1..4] == ["  Light", "  right side", "> 9 digits"]
+  expect shows_in_block_letters(rows, "9 digits", 2)
+}
+
+test "no digits are counted unless the view is one number and is paged" {
+  (text, size) = each(("T: 3000000", 1), ("T: 30 + 40", 9), ("T: x", 9))
+  expect after("\r", text, size: size)[0] == "T > whole formula"
+  expect not after("\rw", text, size: size).any(row => row.contains("digit"))
+}
+
 test "any keys work in any window" (choices: List<u8>, columns: u8, rows: u8) {
   var app = App.new(exercises.read(exercises.samples), 2)
   var session = ui.Session.new((columns, rows % 60))
