@@ -1,5 +1,6 @@
 // These tests type into the whole view, and know only what's on its screen.
 import random
+import ./dots
 import ./exercises
 import ./formula { Formula }
 import ./helpers { all_places, any_notation, notations, outer_forms, with_parentheses, written }
@@ -205,4 +206,67 @@ test "whatever she does in a part, going back shows the screen that she opened i
 
   window.send(back_keys[rng.below(3)])
   expect window.rows[0] == "2 of 3: all topics, any shape"
+}
+
+// The digits that are whole among the block letters, from left to right. The size has to be even.
+fn Window.whole_digits(self, size: LetterSize) -> Text {
+  seen = dots.on_screen(@rows, size)
+  var found = ""
+  for x in 0..seen.width() {
+    for digit in "0123456789".chars {
+      shape = dots.of_char(digit)
+      if seen.part(x, 0, shape.width(), shape.height()) == shape { found.push_char(digit) }
+    }
+  }
+
+  found
+}
+
+// The first line has to name just the digits that are whole. Writes those in their places.
+fn Window.copy_digits(self, size: LetterSize, edit copied: List<Char>) {
+  (whole, count) = (@whole_digits(size), copied.size)
+  if whole.is_empty() {
+    expect @rows[0].ends_with(" {count.with_noun("digit")}")
+    return
+  }
+
+  first = @rows[0].words().filter_map(word => word.to_int()).first() else 0
+  named = if whole.size == 1 {
+    "digit {first}"
+  } else {
+    "digits {first} to {first + whole.size - 1}"
+  }
+
+  expect @rows[0].ends_with(" {named} of {count}")
+  for at, digit in whole.char_list() {
+    expect copied[first - 1 + at] == '?' or copied[first - 1 + at] == digit
+    copied[first - 1 + at] = digit
+  }
+}
+
+test "she can copy any paged number exactly, by the line that says where she is" (seed: u64) {
+  var rng = random.new(seed), digits = ""
+  choices = ["0123456789", "00001"][rng.below(2)]
+  for _ in 0..rng.between(1, 20) { digits.push(choices[rng.below(choices.size)]) }
+  point = rng.below(2 * digits.size)
+  number = if point < digits.size { "{digits[..point]}.{digits[point..]}" } else { digits }
+
+  // The longest count needs 24 columns.
+  size: LetterSize = 2 * rng.between(1, 4)
+  (width, height) = (rng.between(24 / size, 80 / size), rng.between(5, 12))
+  var window = Window(number, size, width, height), copied = List.filled(digits.size, Char('?'))
+  if not window.footer().starts_with("Space: more") {
+    expect window.whole_digits(size) == digits and not window.rows[0].contains("digit")
+    return
+  }
+
+  start = copy window.rows
+  loop {
+    window.copy_digits(size, edit copied)
+    window.send(" ")
+    if window.rows == start { break }
+  }
+
+  // A digit takes 5 by 7 dots.
+  expect copied == digits.char_list() or width < 5 or height < 7
 }
