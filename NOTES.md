@@ -27,6 +27,7 @@
     what they're called.
 16. Folded or not, a view never makes a function, a derivative or a power seem to apply to more than
     it does in my exercise.
+17. I can tell from the screen exactly which number I have, however it's paged.
 
 ## Other rules
 Reading a file:
@@ -93,6 +94,9 @@ Showing a formula:
 - Screenfuls overlap, and go across and then down. Space takes a shorter step where a character would
   otherwise never be whole, and skips what's blank. A character fits if its ink does, and that goes
   for parentheses, root signs, boxes and their letters too.
+- The decimal point isn't counted among a paged number's digits. If the line that counts them is too
+  long even with one step, it loses words from its start. W opens on the count, below where she is.
+  The list's preview has no such line, and counts nothing.
 - In a menu or a message, the list shrinks to as little as one row if a line of block letters needs
   the room. The list of exercises keeps its three rows, since Enter gives a formula all the room.
 - The shape prompt gives up its blank row, and then its examples, while the letters that it shows

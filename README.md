@@ -31,6 +31,11 @@ the boxes have no letters.
 | | Space | The next screenful, when the last line says that there's more |
 | | ?, Q | Help, and quit |
 
+A number that's too large for the window is paged. The line that says where you are then ends with the
+digits that are whole on this screenful, counted from the left, and how many the number has:
+`digits 4 to 9 of 9`, `digit 3 of 9`, or `9 digits` if none is whole. W gives that count in block
+letters.
+
 ## Writing exercises
 
     # Quadratics
@@ -204,6 +209,8 @@ On generated formulas or files:
   Any part but a long number or name fits in 27 by 17 dots.
 - Each character of a text or a formula that fits the room is whole on some screenful, and no
   screenful is blank.
+- On each screenful of a paged number, the first line names just the digits that are whole, so the
+  number can be copied exactly wherever a digit fits.
 - The arrows reach every number and name, no two places have the same description, and going back
   shows the earlier screen, even after help, W or a change of size and back.
 - An example finds and contains just what a separate model says (src/shape_model.tests). A function's

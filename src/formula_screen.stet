@@ -2,6 +2,7 @@
 import extra/term_ui as ui
 import extra/tui
 import ./app { App, Message }
+import ./digits
 import ./folding
 import ./formula { Place }
 import ./pages
@@ -22,8 +23,14 @@ pub fn show(edit app: App, reader: Reader, columns: Size, rows: Size) {
   targets = letter_keys(reader, folded.names)
   legend = legend_for(reader, targets)
   route = [app.exercise(app.selected).title] + reader.route()
+  is_paged_number = page.count > 1 and reader.whole.at(reader.focus) is :atom(:number(_))
+  counted = if is_paged_number { some(digits.on_page(folded.picture, page, room)) } else { none }
 
-  widgets.followed_line(where_line(route, columns))
+  widgets.followed_line(match counted {
+    some(found) => where_line_ending_in(found.in_view(), route, columns)
+    none => where_line(route, columns)
+  })
+
   widgets.block_letters(page, picture_rows)
   ui.label(legend.join("   "), style: widgets.strong)
   widgets.footer(
@@ -38,10 +45,11 @@ pub fn show(edit app: App, reader: Reader, columns: Size, rows: Size) {
 
   if ui.is_pressed(:tab) { app.switch_layout() }
   if widgets.is_typed("w") {
+    said = if counted is some(found) { route + [found.total()] } else { route }
     app.message = Message {
       heading: "Where you are",
-      lines: route + legend,
-      selected: route.size - 1,
+      lines: said + legend,
+      selected: said.size - 1,
     }
   }
 }
@@ -173,6 +181,17 @@ fn where_line(steps: [Text], columns: Size) -> Text {
     longer = "… > " + steps[first..].join(" > ")
     if tui.display_width(longer) > columns { break }
     line = longer
+  }
+
+  line
+}
+
+// The ending mustn't be cut off, so even the last step gives way to it, a word at a time.
+fn where_line_ending_in(ending: Str, steps: [Text], columns: Size) -> Text {
+  last = steps.size - 1
+  var line = where_line(steps[..last] + [Text("{steps[last]}, {ending}")], columns)
+  while tui.display_width(line) > columns and line.trim_prefix("… ").cut(' ') is (_, some(rest)) {
+    line = "… {rest}"
   }
 
   line

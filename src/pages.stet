@@ -2,8 +2,8 @@
 import ./font
 import ./picture { LetterSize, Picture, Room, Span }
 
-// `number` counts from 1.
-pub data Page { rows: List<Text>, number: Int, count: Int }
+// `number` counts from 1. `left` and `top` are the dot of its picture that the screenful starts at.
+pub data Page { rows: List<Text>, number: Int, count: Int, left: Int = 0, top: Int = 0 }
 
 // Screenfuls overlap, so that she can find her place in the next one.
 const overlap = 8
@@ -24,6 +24,8 @@ pub fn of_pictures(pictures: [Picture], size: LetterSize, room: Room, turns: Siz
     rows: pictures[index].enlarged(size, room, left, top),
     number: shown + 1,
     count: screenfuls.size,
+    left,
+    top,
   }
 }
 
@@ -97,7 +99,7 @@ pub fn end_of_text(text: Str, size: LetterSize, room: Room) -> Page {
 
   last = end.char_list().filter(char => char != ' ').last()
   top = if last is some(char) { lift_for(font.glyph(char), room.height) } else { 0 }
-  Page { rows: picture.word(end).enlarged(size, room, top: top), number: 1, count: 1 }
+  Page { rows: picture.word(end).enlarged(size, room, top: top), number: 1, count: 1, top }
 }
 
 // How many dots a line has to move up for this letter to be whole, or 0 if it can't be.

@@ -22,6 +22,10 @@ pub data Placed { left: Int, top: Int, picture: Picture }
 pub data Span { start: Int, end: Int }
 pub data Area { columns: Span, rows: Span }
 
+pub fn Span.is_within(self, start: Int, length: Int) -> Bool {
+  start <= @start and @end <= start + length
+}
+
 type Ink = solid | letter(Char) | cut_out_letter(Char) | parts(List<Placed>)
 
 pub const letter_axis = font.capital_height / 2
@@ -114,6 +118,20 @@ fn Picture.find_pieces(self, left: Int, top: Int, available: Room, edit found: L
 
   if @width <= available.width and rows.end - rows.start <= available.height {
     found.push(Area { columns: Span { start: left, end: left + @width }, rows })
+  }
+}
+
+// Each letter and where it is, if the picture's corner is at the given dot.
+pub fn Picture.letters(self, left: Int = 0, top: Int = 0) -> List<(Char, Area)> {
+  area = Area {
+    columns: Span { start: left, end: left + @width },
+    rows: Span { start: top, end: top + @height },
+  }
+
+  match @ink {
+    :letter(char) => [(char, area)]
+    :parts(parts) => parts.flat_map(part => part.picture.letters(left + part.left, top + part.top))
+    :solid | :cut_out_letter(_) => []
   }
 }
 

@@ -182,6 +182,18 @@ test "the line that says where she is counts the digits of a paged number" {
   expect after("\r{keys} ", text, size: size)[0] == "{start}, digits {second}"
 }
 
+test "the count of digits may name one or none, and outlasts the start of the line" {
+  (keys, size, window, meant) = each(
+    ("    ", 12, (80, 48), "Light > right side, digit 3 of 9"),
+    ("", 7, (80, 24), "Light > right side, 9 digits"),
+    ("", 1, (37, 24), "… > right side, digits 1 to 6 of 9"),
+    ("", 1, (30, 24), "right side, digits 1 to 5 of 9"),
+    ("", 1, (29, 24), "… side, digits 1 to 5 of 9"),
+    ("", 1, (14, 24), "… 1 to 2 of 9"),
+  )
+  expect after("\r{down}{right}{keys}", "Light: c = 300000000", size, window)[0] == meant
+}
+
 test "W counts the digits of a paged number in block letters" {
   rows = after("\raw", "Light: c = 300000000")
   expect rows[1..4] == ["  Light", "  right side", "> 9 digits"]

@@ -108,7 +108,8 @@ run("number", "Big: " + "0" * 50_000 + "7." + "0" * 50_000, [
     ("", "Space: more (1 of"),
     ("/7\r", "1 of 1: all topics, 7"),
     ("/" + "sin " * 1997 + "x/2\r", "sin(x)/2"),
-    ("\x7f\x15\r\r", "whole formula"),
+    ("\x7f\x15\r\r", "whole formula, digits 1 to 40 of 100001"),
+    ("w", "100001 digits"),
 ])
 
 lines = (f"# Week {n // 100}\nNo. {n}: x = (-b + sqrt(b^2 - {n}c))/(2a)\n" for n in range(50_000))
