@@ -400,3 +400,17 @@ test "an equation or an inequality contains the sides before its sign in a mixed
   expect listed("equation containing root", lines) == "G H I"
   expect listed("inequality containing root", lines) == "G H I J"
 }
+
+test "a last ? stands for all the rest of a sum, if that begins with the sign before it" {
+  lines = "A: x^2 - 5x + 6 = 0\nB: x^2 - 9 = 0\nC: x^2 + 5x - 6 = 0\nD: x^2 +- 3x + 1 = 0"
+  expect listed("x^2 - ? = 0", lines) == "A B"
+  expect listed("x^2 +- ? = 0", lines) == "D"
+  expect listed("x^2 + ? = 0", lines) == "A B C D"
+
+  roots = "A: sqrt(1 - x^2 - y^2)\nB: sqrt(1 - x^2)\nC: sqrt(1 + x^2 - y^2)"
+  expect listed("sqrt(1 - ?)", roots) == "A B"
+}
+
+test "an example that ends in - ? contains all the rest of the sum" {
+  expect listed("x^2 - ? containing root", "A: x^2 - 5x + sqrt 2\nB: x^2 - 5x + 2") == "A"
+}
