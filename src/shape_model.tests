@@ -84,8 +84,10 @@ fn is_match(example: Node, part: Node) -> Bool {
   })
 }
 
+// At the end of a sum, the ? may come after a minus or a ±, which the rest then has to begin with.
 fn takes_the_rest(wanted: [Node]) -> Bool {
   last = wanted[wanted.size - 1]
+  if last.link == "+" and last.label is "minus" | "plus_minus" { return last.parts[0].label == "?" }
   last.label == "?" and not last.is_after_letter
 }
 

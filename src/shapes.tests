@@ -167,7 +167,9 @@ const chain_forms =
   "@+@ @+@ @-@ @+@+@ @+(@) (@)+@ @*@ @@ @(@) @[@] (@) @<@ @=@ @,@ √(@) (@)^2 x(@)^2 e^x'(@)"
 
 const chain_ends = "x y 1 2"
-const edits = "? ? ? # # z 2 2.0 01 0.50 + - * < (?) ?+? ?? z+? (z+?) (z?)".words().list()
+
+const edits =
+  "? ? ? # # z 2 2.0 01 0.50 + - * < (?) ?+? ?? z+? (z+?) (z?) -? z-? (z-?) (-?)".words().list()
 
 // Some of the exercise's words in a row, with a few of them changed or left out.
 fn example_from(edit rng: Rng, text: Str) -> Text {
@@ -242,6 +244,17 @@ fn chains(count: Int, ends: [Str], link: Str) -> List<Text> {
   found
 }
 
+// Each way to put a sign for each $.
+fn with_each_sign(text: Str) -> List<Text> {
+  (before, some(after)) = text.cut('$') else return [text]
+  with_each_sign(after).flat_map(rest => ["+", "-", "±"].map(sign => "{before}{sign}{rest}"))
+}
+
+fn with_last_as_7(sum: Str) -> Text {
+  (before, after) = sum.cut_last('y')
+  "{before}7{after else ""}"
+}
+
 test "each grouping of a short chain finds just the groupings that the model does" {
   (link, around) = (each("+", " ", "<"), each("@", "√(@)"))
   texts = [2, 3, 4, 5].flat_map(count => chains(count, ["y"], link))
@@ -272,6 +285,26 @@ test "each grouping of a short chain contains just the pieces that the model say
         found = parse("{typed} containing {number}").is_in(exercise)
         expect (typed, text, number, found) == (typed, text, number, contents.has("{number}"))
       }
+    }
+  }
+}
+
+test "with any signs, each grouping of a short sum finds and contains what the model says" {
+  around = each("@", "√(@)", "@ = 0")
+  sums = [2, 3, 4].flat_map(count => chains(count, ["y"], " $ ")).map(sum => with_last_as_7(sum))
+  texts = sums.flat_map(sum => with_each_sign(sum)).map(sum => around.replace("@", sum))
+  for example in with_each_sign(
+    each("x $ ?", "x $ (?)", "? $ ?", "x $ x $ ?", "x $ (x $ ?)", "x $ ? $ ?", "$ ?", "x = $ ?")
+  ) {
+    typed = around.replace("@", example)
+    (shape, container) = (parse(typed), parse("{typed} containing 7"))
+    sought = notation.readings(typed).searched
+    for text in texts {
+      exercise = notation.readings(text).searched
+      expect (typed, text, shape.is_in(exercise))
+        == (typed, text, shape_model.finds(sought, exercise))
+      expect (typed, text, container.is_in(exercise))
+        == (typed, text, shape_model.contents(sought, exercise).has("7"))
     }
   }
 }
