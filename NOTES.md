@@ -28,6 +28,7 @@
 16. Folded or not, a view never makes a function, a derivative or a power seem to apply to more than
     it does in my exercise.
 17. I can tell from the screen exactly which number I have, however it's paged.
+18. A `?` at the end of a sum stands for all the rest, whichever sign is before it.
 
 ## Other rules
 Reading a file:
@@ -127,7 +128,7 @@ Several lines:
 Searching:
 - An example ignores whether a product has its dot, and any parentheses but those directly after a
   letter. It may match neighboring terms of a longer sum or product, and a `?` at the end of one
-  stands for all the rest.
+  stands for all the rest. A sign's `?` outside a sum, as in `-? = 0`, stands for one term.
 - An example contains only the pieces that it matches, so `f(?) containing root` doesn't find
   `h(t) sqrt t`, nor `?^2 + ?^2 containing trig` `x^2 + y^2 + sin z`. With `and`, both do.
 - An example may match neighbors in a chain of relations or a list too, so `x < 1` finds `0 < y < 1`.

@@ -108,6 +108,10 @@ together under a power.
 In an example, a letter stands for any variable, `#` for any number and `?` for any part. A number
 finds any number of exactly the same value, so `0.5x` finds `.5x` and `0.50x`.
 
+A `?` at the end of a sum stands for all the rest. After a minus or a ±, that rest has to begin with
+the same sign, so `x^2 - ? = 0` finds `x^2 - 5x + 6 = 0` and not `x^2 + 5x - 6 = 0`. `x^2 + ? = 0`
+finds both.
+
 The words are fraction, numerator, denominator, root, square root, power, square, cube, base,
 exponent, sum, difference, product, equation, inequality, absolute value, factorial, parentheses,
 function, trig, logarithm, subscript, variable and number. A mixed chain such as `sqrt x < y = 1` is

@@ -262,12 +262,21 @@ fn resembles(example: Formula, part: Formula, may_go_on: Bool = false) -> Bool {
       :chain(seen, first, rest) = found else return false
       if not is_same_operation(link, seen) or not resembles(one, first) { return false }
       if ungrouped(example).has_more_links() { return resembles(others, rest, may_go_on) }
-      if not may_go_on { return resembles(others, rest) }
+      if not may_go_on and not stands_for_signed_rest(link, others) {
+        return resembles(others, rest)
+      }
 
       resembles(others, rest, may_go_on: is_open_ended(link, others))
         or (continues(link, rest) and resembles(others, ungrouped(rest).at([:first])))
     }
   }
+}
+
+// The last ? of x - ? stands for all the rest of a sum, so only its first term needs that sign.
+fn stands_for_signed_rest(link: Link, last: Formula) -> Bool {
+  link == :plus
+    and ungrouped(last) is :signed(:minus | :plus_minus, operand)
+    and ungrouped(operand) is :atom(:blank)
 }
 
 // Says whether a chain has several more pieces after this link, even if they're in parentheses.
