@@ -1,5 +1,11 @@
 # Notes
 
+## Open questions
+- Should the list's preview count the digits of a paged number too? It has no line that says where she
+  is, so there only the row's small print tells 30000000 from 300000000, until she presses Enter.
+- Does the dot that the program draws before a root's index end a derivative? It's taken not to, since
+  she wrote no `*`. So `d/dx 2cbrt(x)` is drawn as d/dx (2·∛x), with added parentheses.
+
 ## Rules that must always hold
 1. Folding never changes what my formula means.
 2. Parentheses stay wherever they're needed.
@@ -97,7 +103,6 @@ Showing a formula:
   for parentheses, root signs, boxes and their letters too.
 - The decimal point isn't counted among a paged number's digits. If the line that counts them is too
   long even with one step, it loses words from its start. W opens on the count, below where she is.
-  The list's preview has no such line, and counts nothing.
 - In a menu or a message, the list shrinks to as little as one row if a line of block letters needs
   the room. The list of exercises keeps its three rows, since Enter gives a formula all the room.
 - The shape prompt gives up its blank row, and then its examples, while the letters that it shows
@@ -128,7 +133,7 @@ Several lines:
 Searching:
 - An example ignores whether a product has its dot, and any parentheses but those directly after a
   letter. It may match neighboring terms of a longer sum or product, and a `?` at the end of one
-  stands for all the rest. A sign's `?` outside a sum, as in `-? = 0`, stands for one term.
+  stands for all the rest. `-?` by itself isn't a sum, so `-? = 0` doesn't find `-x + 1 = 0`.
 - An example contains only the pieces that it matches, so `f(?) containing root` doesn't find
   `h(t) sqrt t`, nor `?^2 + ?^2 containing trig` `x^2 + y^2 + sin z`. With `and`, both do.
 - An example may match neighbors in a chain of relations or a list too, so `x < 1` finds `0 < y < 1`.

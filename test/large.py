@@ -69,6 +69,8 @@ for name, formula, first_piece in [
     ("functions", "sin x " * 1000, "factor 1 of 1000"),
     ("raised powers", "sin^(" * 399 + "x" + ")x" * 399, "> function"),
     ("derivatives", "d/dx " * 499 + "x", "factor 1 of 500"),
+    ("derivatives with dots", "d/dx x * " * 333 + "x", "factor 1 of 334"),
+    ("squared f", "f(" * 399 + "x" + ")²" * 399, "factor 1 of 2"),
     ("orders", "d^(" * 499 + "x" + ")" * 499, "> base"),
 ]:
     run(name, f"Big: {formula}", [
