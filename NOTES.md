@@ -70,9 +70,10 @@ Reading a file:
 
 Showing a formula:
 - Before parentheses, f and g are shown as functions, and any other letter as a factor. In a base or
-  a function's power, as in `log_g(x)` and `sin^f(x)`, they're letters like any other. So they are
-  where a power or a factorial directly follows their parentheses, even with primes or a subscript,
-  as in `f'(x)^2`. `e^f(x)^2` and `sqrt f(x)^2` then have only the f in the exponent or under the root.
+  a function's power, as in `log_g(x)` and `sin^f(x)`, they're letters like any other. That also
+  holds where a power or a factorial directly follows their parentheses, even with primes or a
+  subscript, as in `f'(x)^2`. So `e^f(x)^2` has only the f in its exponent, and `sqrt f(x)^2` only the
+  f under its root.
 - Her own parentheses are kept even if they're redundant, unless a fraction's bar, a root, an
   exponent or a subscript takes over their job, or they're a named function's, around one letter or
   number. ∞ is neither, and a second pair, as in `sin((x))`, keeps both.
@@ -85,8 +86,8 @@ Showing a formula:
 - The bars of an absolute value are taller than any between them.
 - A derivative before a `*` is one piece, and has no parentheses around it. Among other factors, it
   stays in one box until there's room for its `d/dx`. `(d/dx)` counts as `d/dx`.
-- The dot that's drawn before a root's index isn't her `*`, and mustn't end a derivative. So the
-  factors of `d/dx 2cbrt(x)` get parentheses, and those of `d/dx cbrt(x)` get them in place of the dot.
+- Where the dot before a root's index would seem to end a derivative, its factors get parentheses, as
+  in `d/dx 2cbrt(x)`. Directly after `d/dx`, they take the place of that dot.
 - The folded rest of a sum keeps its signs: `a - b + c` becomes `a + A`, where A is `-b + c`.
 - Parentheses and relations stay outside boxes if they can. As a last resort a box takes in its
   parentheses or the rest of a chain such as `0 < x < 1`, and a fraction goes on one line as `N/D`.

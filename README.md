@@ -207,7 +207,7 @@ On generated formulas or files:
 - No box hides a function's name before its argument's parentheses, unless that call is the opened
   part and only that makes it fit.
 - However a product is folded, each `d/dx` in it seems to apply to just the factors up to your next `*`.
-- f and g are calls just where no power or factorial follows their parentheses.
+- f and g have any other letter's pieces wherever a power or a factorial follows their parentheses.
 - The list's preview is the same view as an opened formula in that room, with no letters in its boxes.
 - A short formula, and each opened part of it, fits in any room in which some choice of boxes would.
   Any part but a long number or name fits in 27 by 17 dots.
