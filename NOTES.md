@@ -1,40 +1,28 @@
 # Notes
 
-## Open questions
-- Should the list's preview count the digits of a paged number too? It has no line that says where she
-  is, so there only the row's small print tells 30000000 from 300000000, until she presses Enter.
-- Does the dot that the program draws before a root's index end a derivative? It's taken not to, since
-  she wrote no `*`. So `d/dx 2cbrt(x)` is drawn as d/dx (2·∛x), with added parentheses.
-
 ## Rules that must always hold
-1. Folding never changes what my formula means.
-2. Parentheses stay wherever they're needed.
-3. Parts are folded until the view fits, and my letters never shrink.
-4. I can reach every piece of a formula. One key opens a part, another takes me back, and a line
+1. However it's folded or broken into lines, a view means just what my formula does. Parentheses stay
+   wherever they're needed, no sign is lost, doubled or changed at a break, and no function,
+   derivative or power seems to apply to more than it does in my exercise.
+2. Parts are folded until the view fits, and my letters never shrink. Where a view fits on one line,
+   several lines never hide anything that it shows.
+3. I can reach every piece of a formula. One key opens a part, another takes me back, and a line
    says where I am.
-5. A shape search goes by structure, whatever the spacing or the variables' names. Other letters, in
-   my exercises or in a shape that I type, never change what it finds. That includes f and g. Only
-   letters that make a fixed spelling are excepted, such as `pi`, `d/dx`, or a function's name that
-   I type alone with any capitals.
-6. No exercise of mine goes missing without my being told.
-7. A logarithm's base, and a derivative in a fixed spelling such as `d/dx`, are shown as I meant
-   them, or the line is refused and I'm told.
-8. A function's name finds every exercise of mine that uses that function, and no other.
-9. Whether I write `sin^2 x` or `sin(x)^2`, in an exercise or in a shape, never changes what a search
-   finds. A spelling that rule 10 refuses, such as `sin^2 x/2`, isn't searched, and I'm told.
-10. A function's argument is never guessed where a division by a number, or a factor in parentheses
-    or brackets, follows it. Unless it's wholly inside parentheses, brackets or bars, I'm told.
-11. Any character that can fit on my screen is whole on some screenful.
-12. Read from top to bottom, the lines are exactly my formula. No sign is lost, doubled or changed at
-    a break.
-13. Where a view fits on one line, several lines never hide anything that it shows.
-14. Whether I type `sin x` or `sin(x)`, I see the same picture.
-15. How a function is drawn never changes what a search finds, nor which pieces the arrows reach and
-    what they're called.
-16. Folded or not, a view never makes a function, a derivative or a power seem to apply to more than
-    it does in my exercise.
-17. I can tell from the screen exactly which number I have, however it's paged.
-18. A `?` at the end of a sum stands for all the rest, whichever sign is before it.
+4. Paging loses nothing. Any character that can fit on my screen is whole on some screenful, and I
+   can tell from the screen exactly which number I have.
+5. A shape search goes by structure. Spacing, other letters (f and g too), how a function is drawn,
+   and writing `sin^2 x` for `sin(x)^2` never change what it finds, in my exercises or in a shape that
+   I type. Only letters that make a fixed spelling are excepted, such as `pi`, `d/dx`, or a function's
+   name that I type alone with any capitals. A spelling that rule 9 refuses isn't searched.
+6. A function's name finds every exercise of mine that uses that function, and no other.
+7. A `?` at the end of a sum stands for all the rest, whichever sign is before it.
+8. No exercise of mine goes missing without my being told.
+9. A logarithm's base, and a derivative in a fixed spelling such as `d/dx`, are shown as I meant
+   them, or the line is refused and I'm told. Nor is a function's argument guessed where a division by
+   a number, or a factor in parentheses or brackets, follows it. Unless it's wholly inside
+   parentheses, brackets or bars, I'm told.
+10. Whether I type `sin x` or `sin(x)`, I see the same picture. With its parentheses or without, the
+    arrows reach the same pieces, by the same names.
 
 ## Other rules
 Reading a file:
@@ -53,7 +41,7 @@ Reading a file:
 - A derivative among the factors after a slash, as in `1/r d/dr (r u)`, is refused with advice.
 - Without parentheses, `^` and `sqrt` take one factor. A function takes the factors up to the next
   function or derivative, as in `sin 2x cos x`.
-- For rule 10, a number may have a sign, a power or more factors, so `sin x/-2` and `sin x/2y` are
+- For rule 9, a number may have a sign, a power or more factors, so `sin x/-2` and `sin x/2y` are
   refused. So are `sin -(x)/2` and `ln|x|^2/2`, in which only a part of the argument is enclosed.
   So is `ln abs(x)/2`, whose argument isn't written inside bars.
 - Without parentheses, a letter's subscript is one number or name, as in `y_p''`, `v_f(t)` and
@@ -86,8 +74,9 @@ Showing a formula:
 - The bars of an absolute value are taller than any between them.
 - A derivative before a `*` is one piece, and has no parentheses around it. Among other factors, it
   stays in one box until there's room for its `d/dx`. `(d/dx)` counts as `d/dx`.
-- Where the dot before a root's index would seem to end a derivative, its factors get parentheses, as
-  in `d/dx 2cbrt(x)`. Directly after `d/dx`, they take the place of that dot.
+- Only a `*` that she writes ends a derivative. Where the dot that's drawn before a root's index would
+  seem to, as in `d/dx 2cbrt(x)`, the derivative's factors get parentheses. Directly after `d/dx`, they
+  take the place of that dot.
 - The folded rest of a sum keeps its signs: `a - b + c` becomes `a + A`, where A is `-b + c`.
 - Parentheses and relations stay outside boxes if they can. As a last resort a box takes in its
   parentheses or the rest of a chain such as `0 < x < 1`, and a fraction goes on one line as `N/D`.
@@ -104,6 +93,7 @@ Showing a formula:
   for parentheses, root signs, boxes and their letters too.
 - The decimal point isn't counted among a paged number's digits. If the line that counts them is too
   long even with one step, it loses words from its start. W opens on the count, below where she is.
+  The list's preview doesn't count digits, since Enter does.
 - In a menu or a message, the list shrinks to as little as one row if a line of block letters needs
   the room. The list of exercises keeps its three rows, since Enter gives a formula all the room.
 - The shape prompt gives up its blank row, and then its examples, while the letters that it shows
