@@ -1,43 +1,23 @@
 // These tests type into the whole view, and know only what's on its screen.
 import random
 import ./dots
-import ./exercises
 import ./formula { Formula }
 import ./helpers { all_places, any_notation, notations, outer_forms, with_parentheses, written }
 import ./notation
 import ./picture { LetterSize }
 import ./sight
 import ./typeset
-import ./view
+import ./window { Window, backspace, down, home, left, right, up }
 
-const up = "\x1b[A"
-const down = "\x1b[B"
-const right = "\x1b[C"
-const left = "\x1b[D"
-const home = "\x1b[H"
-const back_keys = [up, "\x7f", "\x1b"]
-
-type Window { app: App, session: ui.Session, rows: List<Text> = [] }
+const back_keys = [up, backspace, "\x1b"]
 
 // Opens the second of three exercises, with room for this many dots.
-fn Window.new(text: Str, size: LetterSize, width: Int, height: Int) -> Window {
-  var window = Window {
-    app: App.new(exercises.read("One: 1\nTwo: {text}\nThree: 3"), size),
-    session: ui.Session.new((width * size, (height * size).ceil_div(2) + 3)),
-  }
-
+fn opened(text: Str, size: LetterSize, width: Int, height: Int) -> Window {
+  cells = (width * size, (height * size).ceil_div(2) + 3)
+  var window = Window("One: 1\nTwo: {text}\nThree: 3", size, cells)
   window.send("{down}\r")
   window
 }
-
-fn Window.send(edit self, keys: Str) {
-  @session.send_keys(keys, uses_alt: false)
-  frame = @session.render((edit provider) => with ui.View = edit provider { view.show(edit @app) })
-  @rows = frame.text().lines().map(line => Text(line.trim_end()))
-}
-
-fn Window.above_footer(self) -> List<Text> { copy @rows[..@rows.size - 1] }
-fn Window.footer(self) -> Str { @rows[@rows.size - 1] }
 
 // Reads the block letters, and presses the letter in each box to read what it stands for.
 fn Window.read_through(edit self, size: LetterSize) -> Text {
@@ -59,7 +39,7 @@ fn Window.read_through(edit self, size: LetterSize) -> Text {
 }
 
 fn expect_readable(text: Str, size: LetterSize, width: Int, height: Int, keys: Str = "") {
-  var window = Window(text, size, width, height)
+  var window = opened(text, size, width, height)
   window.send(keys)
 
   // The folded rest of a sum is added, and has its own sign inside its box.
@@ -110,7 +90,7 @@ test "a box that lacks the d/dx doesn't hold both its factor and what follows th
   )
   expect_readable(text, size, width, height)
 
-  var window = Window(text, size, width, height)
+  var window = opened(text, size, width, height)
   for held in window.contents_of_boxes(size) {
     expect held.contains(`{d}/{dx}`) or not (held.contains(`x^{2}`) and held.contains(after_dot))
   }
@@ -120,7 +100,7 @@ test "no box has the letter of a command, or of another box" {
   text = "1/0" + List.filled_by(20, number => " - x/{number}").join("")
   expect_readable(text, size: 1, width: 300, height: 10)
 
-  var window = Window(text, size: 1, width: 300, height: 10)
+  var window = opened(text, size: 1, width: 300, height: 10)
   expect sight.read_cells(window.rows).count("□") == 16
   window.send("w")
   expect window.rows[0] == "Where you are"
@@ -151,7 +131,7 @@ fn atoms(whole: Formula) -> List<Text> {
 
 test "the arrows reach every number and name, in order" (seed: u64) {
   text = notations(seed, count: 1, max_size: 5)[0]
-  var window = Window(text, size: 1, width: 400, height: 10)
+  var window = opened(text, size: 1, width: 400, height: 10)
   expect window.atoms_reached() == atoms(notation.parse(text))
 }
 
@@ -162,7 +142,7 @@ test "whatever she does in a part, going back shows the screen that she opened i
   seed: u64,
 ) {
   var rng = random.new(seed), opened_from = List<List<Text>>()
-  var window = Window(notations(seed, count: 1, max_size: 10)[0], size: 2, width: 30, height: 18)
+  var window = opened(notations(seed, count: 1, max_size: 10)[0], size: 2, width: 30, height: 18)
   whole = window.above_footer()
   for _ in 0..20 {
     before = window.above_footer()
@@ -254,7 +234,7 @@ test "she can copy any paged number exactly, by the line that says where she is"
   // The longest count needs 24 columns.
   size: LetterSize = 2 * rng.between(1, 4)
   (width, height) = (rng.between(24 / size, 80 / size), rng.between(5, 12))
-  var window = Window(number, size, width, height), copied = List.filled(digits.size, Char('?'))
+  var window = opened(number, size, width, height), copied = List.filled(digits.size, Char('?'))
   if not window.footer().starts_with("Space: more") {
     expect window.whole_digits(size) == digits and not window.rows[0].contains("digit")
     return

@@ -1,4 +1,3 @@
-// A Session runs the view with no terminal.
 import ./dots { Dots }
 import ./exercises
 import ./folding
@@ -7,36 +6,9 @@ import ./picture { LetterSize, Room }
 import ./shapes
 import ./sight
 import ./typeset
-
-const up = "\x1b[A"
-const down = "\x1b[B"
-const right = "\x1b[C"
-const left = "\x1b[D"
-const home = "\x1b[H"
-const backspace = "\x7f"
-
-fn press(edit session: ui.Session, edit app: App, keys: Str) -> List<Text> {
-  session.send_keys(keys, uses_alt: false)
-  frame = session.render((edit provider) => with ui.View = edit provider { show(edit app) })
-  frame.text().lines().map(line => Text(line.trim_end()))
-}
-
-// Returns the rows on the screen after these keys are typed.
-fn after(
-  keys: Str,
-  contents: [u8] = exercises.samples,
-  size: LetterSize = 2,
-  window: (Int, Int) = (80, 24),
-) -> List<Text> {
-  var app = App.new(exercises.read(contents), size), session = ui.Session.new(window)
-  press(edit session, edit app, keys)
-}
-
-fn shows_in_block_letters(rows: [Text], text: Str, size: LetterSize) -> Bool {
-  expected = picture.word(text).enlarged(size, Room { width: 999, height: 999 })
-  ["\n", "\n "].any(
-    row_start => rows.join("\n").contains(expected.map(row => row.trim_end()).join(row_start))
-  )
+import ./window {
+  Window, after, backspace, down, home, large, left, opening, right, seen_after,
+  shows_in_block_letters, up,
 }
 
 test "the list shows the selected formula in block letters" {
@@ -101,7 +73,7 @@ test "a legend says what each letter opens" {
 }
 
 test "W says where she is in block letters, with nothing left out" {
-  rows = after("\rnew", size: 1, window: (80, 40))
+  rows = after("\rnew", size: 1, cells: (80, 40))
   expect rows[1] == "  Quadratic formula" and rows[8] == "> exponent"
   expect shows_in_block_letters(rows, "exponent", 1)
   expect after("\rnew\x1b") == after("\rne")
@@ -120,18 +92,13 @@ test "lines that couldn't be read are shown first" {
 }
 
 test "each box's letter opens that box" (choices: List<u8>, columns: u8) {
-  var app = App.new(exercises.read(helpers.sample_notation(choices)), 1)
-  var session = ui.Session.new((columns, 12))
-  _ = press(edit session, edit app, "\r")
-  for place, name in folding.fold(
-    app.exercise(0).formula,
-    [],
-    picture.room(columns, 9, 1),
-    app.layout,
-  ).names {
-    _ = press(edit session, edit app, "{name.lower_ascii()}")
-    expect app.screen is :reading(reader) and reader.focus == place
-    _ = press(edit session, edit app, backspace)
+  var window = Window(helpers.sample_notation(choices), size: 1, cells: (columns, 12))
+  window.send("\r")
+  whole = window.app.exercise(0).formula
+  for place, name in folding.fold(whole, [], picture.room(columns, 9, 1), window.app.layout).names {
+    window.send("{name.lower_ascii()}")
+    expect window.app.screen is :reading(reader) and reader.focus == place
+    window.send(backspace)
   }
 }
 
@@ -152,17 +119,17 @@ test "only + and - change the letter size" {
   expect shows_in_block_letters(after("\rd"), "2a", 2)
   expect shows_in_block_letters(after("++\rd"), "2a", 4)
   expect shows_in_block_letters(after("\rd---"), "2a", 1)
-  expect shows_in_block_letters(after("\rd", window: (22, 10)), "2a", 2)
+  expect shows_in_block_letters(after("\rd", cells: (22, 10)), "2a", 2)
 }
 
 test "a smaller window folds more, and a larger one unfolds it again" {
-  var app = App.new(exercises.read(exercises.samples), 2), session = ui.Session.new((200, 50))
-  wide = press(edit session, edit app, "\r")
+  var window = Window(cells: (200, 50))
+  wide = window.after("\r")
   expect wide[48].starts_with("N: numerator")
-  session.resize((80, 12))
-  expect press(edit session, edit app, "")[10].starts_with("A: right side")
-  session.resize((200, 50))
-  expect press(edit session, edit app, "") == wide
+  window.session.resize((80, 12))
+  expect window.after("")[10].starts_with("A: right side")
+  window.session.resize((200, 50))
+  expect window.after("") == wide
 }
 
 test "a number that's too long is paged at full size" {
@@ -183,7 +150,7 @@ test "the line that says where she is counts the digits of a paged number" {
 }
 
 test "the count of digits may name one or none, and outlasts the start of the line" {
-  (keys, size, window, meant) = each(
+  (keys, size, cells, meant) = each(
     ("    ", 12, (80, 48), "Light > right side, digit 3 of 9"),
     ("", 7, (80, 24), "Light > right side, 9 digits"),
     ("", 1, (37, 24), "… > right side, digits 1 to 6 of 9"),
@@ -191,7 +158,7 @@ test "the count of digits may name one or none, and outlasts the start of the li
     ("", 1, (29, 24), "… side, digits 1 to 5 of 9"),
     ("", 1, (14, 24), "… 1 to 2 of 9"),
   )
-  expect after("\r{down}{right}{keys}", "Light: c = 300000000", size, window)[0] == meant
+  expect after("\r{down}{right}{keys}", "Light: c = 300000000", size, cells)[0] == meant
 }
 
 test "W counts the digits of a paged number in block letters" {
@@ -207,21 +174,20 @@ test "no digits are counted unless the view is one number and is paged" {
 }
 
 test "any keys work in any window" (choices: List<u8>, columns: u8, rows: u8) {
-  var app = App.new(exercises.read(exercises.samples), 2)
-  var session = ui.Session.new((columns, rows % 60))
-  _ = press(edit session, edit app, each("", "\r"))
+  var window = Window(cells: (columns, rows % 60))
+  window.send(each("", "\r"))
   for choice in choices.first_items(30) {
-    events = session.active_events()
-    (event, size) = (events[choice % events.size], app.size)
-    session.send_event(event)
-    _ = press(edit session, edit app, "")
-    expect app.size >= size or event is :key(:char('-'), _)
+    events = window.session.active_events()
+    (event, size) = (events[choice % events.size], window.app.size)
+    window.session.send_event(event)
+    window.send("")
+    expect window.app.size >= size or event is :key(:char('-'), _)
   }
 }
 
 // The rows of block letters, once the formula is open and these keys are typed.
 fn block_letters(text: Str, keys: Str = "") -> List<Text> {
-  after("\r{keys}", text, size: 1, window: (160, 30))[1..28]
+  after("\r{keys}", text, size: 1, cells: (160, 30))[1..28]
 }
 
 test "log10(x) is shown with its base" {
@@ -229,7 +195,7 @@ test "log10(x) is shown with its base" {
 }
 
 test "a number after log that may be a base is reported" {
-  rows = after("", "A: log10 x\nB: log 2(x + 1)\nC: log 2x\nD: log 100", window: (120, 24))
+  rows = after("", "A: log10 x\nB: log 2(x + 1)\nC: log 2x\nD: log 100", cells: (120, 24))
   expect rows[0] == "2 lines couldn't be read. The rest are loaded."
   expect rows[1].starts_with("> line 1,") and rows[1].contains("log_10(x)")
   expect rows[2].starts_with("  line 2,") and rows[2].contains("log_2(x)")
@@ -265,7 +231,7 @@ test "a function's power is drawn and opened where she wrote it" {
   text = "E: sin^2 x + cos^2 x = 1"
   expect block_letters(text) != block_letters("F: sin(x)^2 + cos(x)^2 = 1")
   expect block_letters(text, keys: "e") == block_letters("2")
-  expect after("\re", text, window: (160, 30))[0]
+  expect after("\re", text, cells: (160, 30))[0]
     == "E > left side > term 1 of 2 > function > exponent"
 
   shown = exercises.read(text).exercises[0].formula
@@ -277,21 +243,10 @@ test "a letter after log, or a number with any power, is reported if it may be a
   expect rows[0] == "4 lines couldn't be read. The rest are loaded."
 }
 
-// The rows of each screenful, as Space goes round.
-fn screenfuls(edit session: ui.Session, edit app: App, keys: Str) -> List<List<Text>> {
-  var found: List<List<Text>> = [press(edit session, edit app, keys)]
-  if not found[0].any(row => row.starts_with("Space: more")) { return found }
-  loop {
-    rows = press(edit session, edit app, " ")
-    if rows == found[0] { return found }
-    found.push(rows)
-  }
-}
-
 // The dots of each screenful in 80 by 24 cells, after these keys.
 fn dots_after(keys: Str, contents: [u8], size: LetterSize) -> List<Dots> {
-  var app = App.new(exercises.read(contents), size), session = ui.Session.new((80, 24))
-  screenfuls(edit session, edit app, keys).map(rows => dots.on_screen(rows, size))
+  var window = Window(contents, size)
+  window.screenfuls(keys).map(rows => dots.on_screen(rows, size))
 }
 
 test "at size 6, the 2 and the + of 2 + 3xy are each whole on some screenful" {
@@ -333,22 +288,21 @@ test "she can read every word of any refusal at her size, and go back to what sh
   _ = shapes.parse(typed) catch refusal { advice = refusal.message }
   expect not advice.is_empty()
 
-  var app = App.new(exercises.read(exercises.samples), size)
-  var session = ui.Session.new((80 * size, 24))
-  list = press(edit session, edit app, "t{down}{down}\r/power\r")
-  prompt = press(edit session, edit app, "/{typed}")
+  var window = Window(size: size, cells: (80 * size, 24))
+  list = window.after("t{down}{down}\r/power\r")
+  prompt = window.after("/{typed}")
   for back in ["\x1b", backspace, "\r"] {
-    seen = screenfuls(edit session, edit app, "\r").map(rows => dots.on_screen(rows, size))
+    seen = window.screenfuls("\r").map(rows => dots.on_screen(rows, size))
     for word in advice.words() {
       shape =
         dots.at_size_2(picture.word(word).enlarged(2, Room { width: 99, height: 9 })).trimmed()
       expect seen.any(screenful => screenful.shows(shape))
     }
 
-    expect press(edit session, edit app, back) == prompt
+    expect window.after(back) == prompt
   }
 
-  expect press(edit session, edit app, "\x1b") == list
+  expect window.after("\x1b") == list
 }
 
 test "the first sample's preview has a box with no letter, and after Enter each box has one" {
@@ -364,8 +318,8 @@ test "any preview is the opened formula's view in that room, but offers no key" 
   columns = 27 + extra % 40
 
   // Each of these has 14 rows for block letters.
-  opened = sight.read_cells(after("\r", "A: {text}", size: 1, window: (columns, 17)))
-  preview = sight.read_cells(after("", "A: {text}", size: 1, window: (columns, 24)))
+  opened = sight.read_cells(after("\r", "A: {text}", size: 1, cells: (columns, 17)))
+  preview = sight.read_cells(after("", "A: {text}", size: 1, cells: (columns, 24)))
   parts = opened.split_text("□").list()
   expect preview == parts[0] + parts[1..].map(part => "□{part[1..]}").join("")
 }
@@ -390,7 +344,7 @@ test "the prompt gives up its blank row and then its examples, only if her lette
     ("2y", 4, 23, true, 4),
     ("2y", 4, 21, false, 2),
   )
-  rows = after("/{typed}", size: size, window: (80, height))
+  rows = after("/{typed}", size: size, cells: (80, height))
   expect shows_in_block_letters(rows, typed, size) and rows[height - 1].starts_with("Enter")
   expect rows[2].starts_with("Such as:") == has_examples
   expect rows.find_where(row => row.contains("█")) == first_letter_row
@@ -439,23 +393,10 @@ test "the prompt has its examples until she types" {
   expect after("/" + each("", "2{backspace}"), size: 6)[2].starts_with("Such as:")
 }
 
-// Opens the sample that has this title.
-fn opening(title: Str) -> Text {
-  listed = exercises.read(exercises.samples).exercises
-  down.repeat(listed.find_where(each => each.title == title) else panic("no such sample")) + "\r"
-}
-
 test "at size 3, Compound interest is A = box B, and B opens the right side" {
   keys = opening("Compound interest")
   expect sight.read_cells(after(keys, size: 3), 3) == "A=□B"
   expect after("{keys}b", size: 3)[0] == "Compound interest > right side"
-}
-
-const large = (120, 35)
-
-// What the block letters say after these keys, in 120 by 35 cells at size 2.
-fn seen_after(keys: Str, contents: [u8] = exercises.samples) -> Text {
-  sight.read_cells(after(keys, contents, window: large), 2)
 }
 
 test "samples that fit on lines have no box" {
@@ -483,8 +424,8 @@ test "an opened part has lines too, and they make no new pieces" {
   text = "F: (12a + 34b + 56c + 78d)/2"
   expect seen_after("\rn", text) == "12a+34b¦+56c+78d"
   expect seen_after("\rn{down}", text) == "12a"
-  expect after("\rn{down}", text, window: large)[0] == "F > numerator > term 1 of 4"
-  expect after("\rn{down}{up}{up}", text, window: large) == after("\r", text, window: large)
+  expect after("\rn{down}", text, cells: large)[0] == "F > numerator > term 1 of 4"
+  expect after("\rn{down}{up}{up}", text, cells: large) == after("\r", text, cells: large)
 }
 
 test "Long polynomial has two lines, and each box on them opens by its letter" {
@@ -494,7 +435,7 @@ test "Long polynomial has two lines, and each box on them opens by its letter" {
 }
 
 test "a view that fits on lines isn't paged" {
-  rows = after(opening("Two squares"), size: 4, window: (80, 60))
+  rows = after(opening("Two squares"), size: 4, cells: (80, 60))
   expect sight.read_cells(rows, 4) == "□A¦=□B" and rows[59].starts_with("? help")
 }
 
@@ -508,7 +449,7 @@ test "Identity and Combine logs show a function's name wherever they show its pa
 }
 
 test "after Tab, a view that needs lines is on one line and paged" {
-  rows = after(opening("Two squares") + "\t", size: 4, window: (80, 60))
+  rows = after(opening("Two squares") + "\t", size: 4, cells: (80, 60))
   expect rows[59] == "Space: more (1 of 2)  One line."
 }
 
@@ -520,7 +461,7 @@ test "Tab in the list gives the preview one line, and the choice lasts" {
 
 test "Tab keeps her place, and the last row says which she has" {
   keys = down.repeat(3) + "\t\ra\t"
-  rows = after(keys, window: large)
+  rows = after(keys, cells: large)
   expect rows[0] == "Two squares > right side" and rows[34] == "Several lines."
   expect seen_after(keys + up) == `p^{2}−q^{2}¦=(p+q)(p−q)`
   expect after("\t")[23] == "One line." and after("\t\t")[23] == "Several lines."
@@ -529,7 +470,7 @@ test "Tab keeps her place, and the last row says which she has" {
 test "Tab does nothing in a menu, a message or the prompt" {
   keys = down.repeat(3) + each("t", "?", "/x")
   expect after("{keys}\t") == after(keys)
-  expect after("{keys}\t\x1b", window: large) == after(down.repeat(3), window: large)
+  expect after("{keys}\t\x1b", cells: large) == after(down.repeat(3), cells: large)
 }
 
 test "on one line, Identity and Combine logs box a whole call" {
@@ -538,7 +479,7 @@ test "on one line, Identity and Combine logs box a whole call" {
 }
 
 test "help gives Tab and --one-line" {
-  expect after("?", size: 1, window: (80, 40))
+  expect after("?", size: 1, cells: (80, 40))
     .any(row => row.contains("Tab") and row.contains("--one-line"))
 }
 
@@ -605,7 +546,7 @@ test "at size 1, Identity is whole on one line" {
 }
 
 test "in 22 rows, sin x/cos x is stacked and has no box" {
-  expect sight.read_cells(after("\r", "sin x/cos x", window: (80, 22)), 2) == `{sin␣x}/{cos␣x}`
+  expect sight.read_cells(after("\r", "sin x/cos x", cells: (80, 22)), 2) == `{sin␣x}/{cos␣x}`
 }
 
 test "a search finds sin x and sin(x) alike, and no parentheses in either" {
