@@ -2,22 +2,51 @@
 // src/pages.
 import ./font
 
-// Rows of equal length, with # for ink and . for none.
+// Rows of equal length, with # for ink and . for none. A ? is a dot that's only partly inked.
 pub data Dots { rows: List<Text> }
 
-// Starts at the first row and column that have ink. The size has to be even.
-pub fn on_screen(rows: [Text], size: Int) -> Dots {
-  cells = rows.map(row => row.char_list())
-  top = cells.find_where(row => row.has('█')) else 0
-  left = cells.filter_map(row => row.find('█')).min() else 0
-  width = (cells.map(row => row.size).max() else 0).ceil_div(size)
+// Every dot of cells that were drawn at this size. The first starts in the column `left` and the
+// half row `top`.
+pub fn of_cells(rows: [Text], size: Int, left: Int = 0, top: Int = 0) -> Dots {
+  halves = half_rows(rows)
+  width = (halves.map(half => half.size).max() else 0).ceil_div(size)
 
   var found = List<Text>()
-  for y in top..cells.size by size / 2 {
-    found.push(line(List.filled_by(width, x => cells[y].get(left + x * size) == '█')))
+  for band in halves[top..].chunks(size) {
+    found.push(List.filled_by(width, x => dot_at(band, left + x * size, size)).join(""))
   }
 
   Dots { rows: found }
+}
+
+// Starts at the first row and column that have ink.
+pub fn on_screen(rows: [Text], size: Int) -> Dots {
+  halves = half_rows(rows)
+  left = halves.filter_map(half => half.find(true)).min() else 0
+  of_cells(rows, size, left, top: halves.find_where(half => half.has(true)) else 0)
+}
+
+// The upper and the lower half of each row, with true where there's ink.
+fn half_rows(rows: [Text]) -> List<List<Bool>> {
+  var halves = List<List<Bool>>()
+  for row in rows {
+    for half in "▀▄".chars {
+      halves.push(row.char_list().map(cell => cell == '█' or cell == half))
+    }
+  }
+
+  halves
+}
+
+fn dot_at(band: [List<Bool>], left: Int, size: Int) -> Str {
+  var ink = 0
+  for half in band {
+    for column in left..left + size {
+      if half.get(column) == true { ink += 1 }
+    }
+  }
+
+  if ink == 0 { "." } else if ink == size * size { "#" } else { "?" }
 }
 
 fn line(ink: [Bool]) -> Text {
@@ -56,11 +85,6 @@ pub fn Dots.shows(self, shape: Dots) -> Bool {
   }
 
   false
-}
-
-// Every dot of rows that were drawn at size 2.
-pub fn at_size_2(rows: [Text]) -> Dots {
-  Dots { rows: rows.map(row => row.replace("██", "#").replace("  ", ".")) }
 }
 
 // As a box's letter is shown.

@@ -188,7 +188,7 @@ test "whatever she does in a part, going back shows the screen that she opened i
   expect window.rows[0] == "2 of 3: all topics, any shape"
 }
 
-// The digits that are whole among the block letters, from left to right. The size has to be even.
+// The digits that are whole among the block letters, from left to right.
 fn Window.whole_digits(self, size: LetterSize) -> Text {
   seen = dots.on_screen(@rows, size)
   var found = ""

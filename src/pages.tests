@@ -41,7 +41,7 @@ test "each screenful is the next part of the picture, at full size, and no ink i
 ) {
   room = Room { width: 1 + width % 50, height: 1 + height % 12 }
   word = picture.word("12345y")
-  whole = dots.at_size_2(word.enlarged(2, Room { width: 999, height: 999 }))
+  whole = dots.of_cells(word.enlarged(2, Room { width: 999, height: 999 }), 2)
   found = corners(word, room)
   expect found.map(((left, top)) => (top, left)).is_sorted() and Set.of(found).size == found.size
   expect (found.size == 1) == word.fits(room)
@@ -59,7 +59,7 @@ test "each screenful is the next part of the picture, at full size, and no ink i
 }
 
 fn screenfuls(page_for: fn(Size) -> Page) -> List<Dots> {
-  List.filled_by(page_for(0).count, turns => dots.at_size_2(page_for(turns).rows))
+  List.filled_by(page_for(0).count, turns => dots.of_cells(page_for(turns).rows, 2))
 }
 
 fn expect_whole_and_never_blank(shapes: [Dots], room: Room, seen: [Dots]) {
@@ -87,14 +87,14 @@ test "each character of a text is whole on some screenful if it fits, and none i
 test "typed letters move up just enough for the last to be whole, unless it can't fit" {
   (last, room) = (each(characters), Room { width: 99, height: each(1..=10) })
   text = "2y{last}" + each("", " ")
-  line = dots.at_size_2(picture.word(text).enlarged(2, Room { width: 99, height: 99 }))
+  line = dots.of_cells(picture.word(text).enlarged(2, Room { width: 99, height: 99 }), 2)
   left = picture.word("2y").width + 1
   shape = dots.of_char(last)
   choices = List.filled_by(line.height(), top => line.part(0, top, room.width, room.height))
   least = choices.first_where(
     choice => ink_count(choice.part(left, 0, shape.width(), room.height)) == ink_count(shape)
   )
-  expect dots.at_size_2(end_of_text(text, 2, room).rows) == (least else choices[0])
+  expect dots.of_cells(end_of_text(text, 2, room).rows, 2) == (least else choices[0])
 }
 
 fn ink_count(shape: Dots) -> Int { shape.rows.sum(row => row.count("#")) }
@@ -103,7 +103,7 @@ fn ink_count(shape: Dots) -> Int { shape.rows.sum(row => row.count("#")) }
 // parentheses, brackets, bars, root signs and boxes.
 fn characters_of(view: folding.Folded) -> List<Dots> {
   letters = written(view.row).char_list().filter(char => not "()[]|\{}/^_√□␣".contains("{char}"))
-  whole = dots.at_size_2(view.picture.enlarged(2, Room { width: 999, height: 999 }))
+  whole = dots.of_cells(view.picture.enlarged(2, Room { width: 999, height: 999 }), 2)
   letters.map(char => dots.of_char(char))
     + view.names.values().map(name => dots.of_char(name).cut_out())
     + whole.patches().filter(patch => patch.height() > font.capital_height)

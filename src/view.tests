@@ -295,7 +295,7 @@ test "she can read every word of any refusal at her size, and go back to what sh
     seen = window.screenfuls("\r").map(rows => dots.on_screen(rows, size))
     for word in advice.words() {
       shape =
-        dots.at_size_2(picture.word(word).enlarged(2, Room { width: 99, height: 9 })).trimmed()
+        dots.of_cells(picture.word(word).enlarged(2, Room { width: 99, height: 9 }), 2).trimmed()
       expect seen.any(screenful => screenful.shows(shape))
     }
 
@@ -354,21 +354,7 @@ test "the prompt gives up its blank row and then its examples, only if her lette
 fn prompt_dots(typed: Str, size: LetterSize) -> Dots {
   rows = after("/{typed}", size: size)
   expect rows[0] == "Type a shape" and rows[23].starts_with("Enter")
-
-  var halves = List<List<Bool>>()
-  for row in rows {
-    for half in "▀▄".chars {
-      halves.push(row.char_list().map(cell => cell == '█' or cell == half))
-    }
-  }
-
-  var found = List<Text>()
-  for y in (halves.find_where(half => half.has(true)) else 0)..halves.size by size {
-    cells = List.filled_by(80 / size, x => halves[y].get(x * size + size / 2) == true)
-    found.push(cells.map(is_ink => if is_ink { "#" } else { "." }).join(""))
-  }
-
-  Dots { rows: found }
+  dots.on_screen(rows, size)
 }
 
 test "at size 5, the last letter that she types is whole, tail included" {
