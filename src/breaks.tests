@@ -61,7 +61,8 @@ test "lines start at the left, with two blank dots between them" {
     == ["###..###.", ".........", ".........", "#####...."]
 }
 
-// The rest of this file is a slow model, from the ticket's words. It tries every set of breaks.
+// The rest of this file is a slow model of the rules under "Several lines" in NOTES.md. It tries
+// every set of breaks.
 
 fn is_relation(mark: Mark) -> Bool {
   mark is :link(:equal | :about | :unequal | :less | :at_most | :greater | :at_least)

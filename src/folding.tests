@@ -1,6 +1,6 @@
 import random
 import ./helpers {
-  all_places, any_notation, notations, outer_forms, place_of, sample_notation, with_parentheses,
+  all_places, any_notation, notations, outer_forms, place_of, plain_notation, with_parentheses,
   written,
 }
 import ./notation { parse }
@@ -77,15 +77,15 @@ test "a box takes a variable's letter only when no other is left" {
   expect view.names.values() == "BFGHJKLMPUVXYZAC".char_list()
 }
 
-test "any formula fits a modest window" (choices: List<u8>, extra_width: u8, extra_height: u8) {
+test "any formula fits a modest window" (seed: u64, extra_width: u8, extra_height: u8) {
   room = Room { width: 28 + extra_width % 60, height: 17 + extra_height % 20 }
-  view = fold(parse(sample_notation(choices)), [], room, each(Layout.all))
+  view = fold(parse(plain_notation(seed)), [], room, each(Layout.all))
   expect view.picture.fits(room)
   expect Set.of(view.names.values()).size == view.names.size
 }
 
-test "nothing is folded if the whole formula just fits" (choices: List<u8>) {
-  whole = parse(sample_notation(choices))
+test "nothing is folded if the whole formula just fits" (seed: u64) {
+  whole = parse(plain_notation(seed))
   plain = drawing.draw(typeset.marks(whole, [], []), Map())
   expect fold(whole, [], Room { width: plain.width, height: plain.height }, each(Layout.all)).names
     .is_empty()
@@ -101,11 +101,11 @@ fn pieced_together(whole: Formula, focus: Place, room: Room, layout: Layout) -> 
 }
 
 test "copying each box's contents into its place gives back the formula" (
-  choices: List<u8>,
+  seed: u64,
   width: u8,
   height: u8,
 ) {
-  whole = parse(sample_notation(choices))
+  whole = parse(plain_notation(seed))
   copied =
     pieced_together(whole, [], Room { width: width % 80, height: height % 40 }, each(Layout.all))
   expect copied.replace("+−", "−") == with_parentheses(written(typeset.marks(whole, [], [])))

@@ -78,30 +78,6 @@ pub fn place_of(digits: Str) -> Place {
   digits.bytes.map(digit => if digit == '1' { Side.first } else { Side.second })
 }
 
-// Each @ takes another piece of notation.
-const templates = "@+@ @-@ @-(@) (@)(@) (@)/(@) (@)^(@) sqrt(@) @*@ -@ 2(@) x^(@) sin(@) abs(@) (@)! root(3,@) (@<@<=@) f(@,@) @+@-@+@"
-const leaves = "x y z 2 17 3.14159 2xy y^2 x_1"
-
-// Makes valid notation out of any bytes. Its variables are x, y and z.
-pub fn sample_notation(choices: [u8]) -> Text {
-  var text = "@"
-  for turn, choice in choices.first_items(10) {
-    var parts: List<Text> = text.split('@').map(part => Text(part))
-    options = templates.words().list()
-    hole = (Int(choice) + turn) % (parts.size - 1)
-    after = parts.remove(hole + 1)
-    parts[hole] += " {options[(Int(choice) + 5 * turn) % options.size]} {after}"
-    text = parts.join("@")
-  }
-
-  options = leaves.words().list()
-  while text.cut('@') is (before, some(after)) {
-    text = "{before}{options[(text.size + before.size) % options.size]}{after}"
-  }
-
-  text
-}
-
 // All that the notation has. Each @ takes another form, or else one of the ends.
 const all_forms = """
   @+@ @-@ @+-@ -@ +@ @*@ @/@ @÷@ @@ 2@ @+@-@ (@)(@) (@)/(@) (@)/(@) (@) [@] |@| abs(@) (@,@)
@@ -134,6 +110,20 @@ pub fn any_notation(
   }
 
   text
+}
+
+// No mixture of these is refused, and each number and name in its tree is written out.
+const plain_forms = """
+  @+@ @-@ @-(@) (@)(@) (@)/(@) (@)^(@) sqrt(@) @*@ -@ 2(@) x^(@) sin(@) abs(@) (@)! root(3,@)
+  (@<@<=@) f(@,@) @+@-@+@
+  """
+
+const plain_ends = "x y z 2 17 3.14159 2xy y^2 x_1"
+
+// Its variables are x, y and z.
+pub fn plain_notation(seed: u64, max_size: Int = 10) -> Text {
+  var rng = random.new(seed)
+  any_notation(edit rng, rng.between(0, max_size), plain_forms, plain_ends)
 }
 
 // None of these is refused.

@@ -1,4 +1,4 @@
-import ./helpers { sample_notation }
+import ./helpers { plain_notation }
 import ./notation { parse }
 import ./tokens
 
@@ -26,8 +26,8 @@ fn atoms_reached(edit reader: Reader) -> List<formula.Atom> {
   found
 }
 
-test "every number and name can be reached, in the order it was written" (choices: List<u8>) {
-  text = sample_notation(choices)
+test "every number and name can be reached, in the order it was written" (seed: u64) {
+  text = plain_notation(seed)
   var reader = Reader.new(parse(text))
   written = tokens.split(text)
     .filter_map(token => if token.symbol is :atom(atom) { some(atom) } else { none })

@@ -1,5 +1,5 @@
 import random { Rng }
-import ./helpers { any_notation, sample_notation }
+import ./helpers { any_notation, plain_notation }
 import ./shape_model
 
 fn finds(shape: Str, text: Str) -> Bool { parse(shape).is_in(notation.readings(text).searched) }
@@ -111,14 +111,14 @@ test "what isn't a shape is refused" {
 }
 
 test "names and spacing never change what's found" (
-  sought: List<u8>,
-  choices: List<u8>,
+  example_seed: u64,
+  seed: u64,
   outer: Kind,
   inner: Kind,
 ) {
-  text = sample_notation(choices)
+  text = plain_notation(seed)
   respelled = text.replace("x", " θ ").replace("y", "x").replace("z", "x").replace("(", " (  ")
-  example = sample_notation(sought.first_items(2))
+  example = plain_notation(example_seed, max_size: 2)
   words = "{outer.name} containing {inner.name}".replace("_", " ")
   expect finds(words, text) == finds(words, respelled)
   expect finds(example, text) == finds(example, respelled)

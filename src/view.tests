@@ -91,8 +91,8 @@ test "lines that couldn't be read are shown first" {
   expect after("\r\r", contents)[0] == "Good > whole formula"
 }
 
-test "each box's letter opens that box" (choices: List<u8>, columns: u8) {
-  var window = Window(helpers.sample_notation(choices), size: 1, cells: (columns, 12))
+test "each box's letter opens that box" (seed: u64, columns: u8) {
+  var window = Window(helpers.plain_notation(seed), size: 1, cells: (columns, 12))
   window.send("\r")
   whole = window.app.exercise(0).formula
   for place, name in folding.fold(whole, [], picture.room(columns, 9, 1), window.app.layout).names {
