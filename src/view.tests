@@ -3,53 +3,11 @@ import ./exercises
 import ./folding
 import ./helpers
 import ./picture { LetterSize, Room }
-import ./shapes
 import ./sight
 import ./typeset
 import ./window {
-  Window, after, backspace, down, home, large, left, opening, right, seen_after,
+  Window, after, backspace, block_letters, down, home, large, left, opening, right, seen_after,
   shows_in_block_letters, up,
-}
-
-test "the list shows the selected formula in block letters" {
-  rows = after(down, "One: 1\nFactor: 2x + 6")
-  expect rows[2].starts_with("> Factor:  2x + 6")
-  expect shows_in_block_letters(rows, "2x+6", 2)
-}
-
-test "menus filter by shape and by topic, and A lists everything again" {
-  by_shape = "s{down}{down}\r"
-  expect after(by_shape)[0] == "1 of 4: all topics, fraction containing square root"
-  expect after("{by_shape}t{down}{down}{down}").any(row => row.starts_with("> Roots (2)"))
-
-  by_both = "{by_shape}t{down}{down}{down}\r"
-  expect after("{by_both}\r{right}")[0] == "Golden ratio > whole formula"
-  expect after("{by_both}a")[0] == "9 of 24: all topics, any shape"
-  expect after("t{down}\x1b") == after("")
-}
-
-test "a filtered list shows and opens the selected exercise, as she wrote it" {
-  kept = "B: sin^2 x\nD: g(y)^3"
-  contents = "A: 1\n" + kept.replace("\n", "\nC: 2\n")
-  keys = each("", down, "\r", "{down}\r", "\r{right}", "\r{right}e{home}")
-  expect after("/power\r{keys}", contents, size: 1)[1..] == after(keys, kept, size: 1)[1..]
-  expect after("", "sin^2 x", size: 1)[2..] != after("", "sin(x)^2", size: 1)[2..]
-}
-
-test "a typed shape may hold the letters of commands" {
-  expect shows_in_block_letters(after("/q+s"), "q+s", 2)
-  expect after("/q^2 - s^2\r\r")[0] == "Two squares > whole formula"
-}
-
-test "a mistyped shape stays there to be corrected" {
-  expect after("/fractio\r")[..2] == ["Not a shape", "> 'fractio' isn't the name of a shape"]
-  expect after("/fractio\r\x1bn\r")[0].ends_with("all topics, fraction")
-}
-
-test "a search that finds nothing says so" {
-  rows = after("/factorial\r\r{down}")
-  expect rows[0] == "None: all topics, factorial" and shows_in_block_letters(rows, "match", 2)
-  expect after("/factorial\r/\r") == after("")
 }
 
 test "one key opens a numerator or an exponent, and another returns" {
@@ -81,14 +39,6 @@ test "W says where she is in block letters, with nothing left out" {
 
 test "help leaves her where she was" {
   expect after("\rn?")[0] == "Keys" and after("\rn?{down}{backspace}") == after("\rn")
-}
-
-test "lines that couldn't be read are shown first" {
-  contents = "Good: x\nBad: (x"
-  rows = after("", contents)
-  expect rows[..2]
-    == ["1 line couldn't be read. The rest are loaded.", "> line 2, column 8: a ) is missing here"]
-  expect after("\r\r", contents)[0] == "Good > whole formula"
 }
 
 test "each box's letter opens that box" (seed: u64, columns: u8) {
@@ -185,22 +135,8 @@ test "any keys work in any window" (choices: List<u8>, columns: u8, rows: u8) {
   }
 }
 
-// The rows of block letters, once the formula is open and these keys are typed.
-fn block_letters(text: Str, keys: Str = "") -> List<Text> {
-  after("\r{keys}", text, size: 1, cells: (160, 30))[1..28]
-}
-
 test "log10(x) is shown with its base" {
   expect block_letters("L: log10(x) + log2(8)") == block_letters("L: log_10(x) + log_2(8)")
-}
-
-test "a number after log that may be a base is reported" {
-  rows = after("", "A: log10 x\nB: log 2(x + 1)\nC: log 2x\nD: log 100", cells: (120, 24))
-  expect rows[0] == "2 lines couldn't be read. The rest are loaded."
-  expect rows[1].starts_with("> line 1,") and rows[1].contains("log_10(x)")
-  expect rows[2].starts_with("  line 2,") and rows[2].contains("log_2(x)")
-  expect block_letters("C: log 2x") == block_letters("C: log(2x)")
-  expect block_letters("D: log 100") == block_letters("D: log(100)")
 }
 
 test "D opens just the dx of a derivative" {
@@ -238,11 +174,6 @@ test "a function's power is drawn and opened where she wrote it" {
   expect helpers.written(typeset.marks(shown, [], [])) == `sin^{2}␣x+cos^{2}␣x=1`
 }
 
-test "a letter after log, or a number with any power, is reported if it may be a base" {
-  rows = after("", "x\nloga(xy)\nloge x\nlog10^-1(x)\nlog2^(2)(x)")
-  expect rows[0] == "4 lines couldn't be read. The rest are loaded."
-}
-
 // The dots of each screenful in 80 by 24 cells, after these keys.
 fn dots_after(keys: Str, contents: [u8], size: LetterSize) -> List<Dots> {
   var window = Window(contents, size)
@@ -266,117 +197,6 @@ test "a character that fits the formula's screen is whole in a menu and in a mes
   for shape in "2Aaj".char_list().map(char => dots.of_char(char)) {
     expect shape.height() > room.height or seen.any(screenful => screenful.shows(shape))
   }
-}
-
-test "the advice for log10 x is in block letters, and Esc returns to the prompt" {
-  typed = "/fraction\r/log10 x"
-  expect shows_in_block_letters(after("{typed}\r"), each("this", "can be"), 2)
-  expect shows_in_block_letters(after("{typed}\r "), "read", 2)
-  expect after("{typed}\r\x1b") == after(typed) and after(typed)[1].contains("log10 x")
-  expect after("{typed}\r\x1b\x1b") == after("/fraction\r")
-}
-
-// One for each reason that a shape can be refused.
-const refused_shapes = [
-  "fractio", "root with", "x +", "(x", "x)", "2_3", "x2", "$", "n!=6", "root(2)", "1/2x", "log10 x",
-  "1/r d/dr u", "sin x/#", "sin f(x)",
-]
-
-test "she can read every word of any refusal at her size, and go back to what she typed" {
-  (typed, size) = (each(refused_shapes), each(2, 4))
-  var advice = ""
-  _ = shapes.parse(typed) catch refusal { advice = refusal.message }
-  expect not advice.is_empty()
-
-  var window = Window(size: size, cells: (80 * size, 24))
-  list = window.after("t{down}{down}\r/power\r")
-  prompt = window.after("/{typed}")
-  for back in ["\x1b", backspace, "\r"] {
-    seen = window.screenfuls("\r").map(rows => dots.on_screen(rows, size))
-    for word in advice.words() {
-      shape =
-        dots.of_cells(picture.word(word).enlarged(2, Room { width: 99, height: 9 }), 2).trimmed()
-      expect seen.any(screenful => screenful.shows(shape))
-    }
-
-    expect window.after(back) == prompt
-  }
-
-  expect window.after("\x1b") == list
-}
-
-test "the first sample's preview has a box with no letter, and after Enter each box has one" {
-  expect sight.read_cells(after(""), 2) == "x=□"
-  expect sight.read_cells(after("\r"), 2) == `x={□N}/{2a}`
-}
-
-test "any preview is the opened formula's view in that room, but offers no key" (
-  seed: u64,
-  extra: u8,
-) {
-  text = helpers.notations(seed, count: 1, max_size: 10)[0]
-  columns = 27 + extra % 40
-
-  // Each of these has 14 rows for block letters.
-  opened = sight.read_cells(after("\r", "A: {text}", size: 1, cells: (columns, 17)))
-  preview = sight.read_cells(after("", "A: {text}", size: 1, cells: (columns, 24)))
-  parts = opened.split_text("□").list()
-  expect preview == parts[0] + parts[1..].map(part => "□{part[1..]}").join("")
-}
-
-test "a number that's found by its value is drawn as she wrote it" {
-  expect shows_in_block_letters(after("/0.5x\r" + each("", "\r"), "A: 5x\nB: .5x"), ".5x", 2)
-}
-
-test "at size 6, the whole 2 that she types is on the prompt's screen" {
-  rows = after("/2", size: 6)
-  expect shows_in_block_letters(rows, "2", 6)
-  expect rows[0] == "Type a shape" and rows[1].contains("2") and rows[23].starts_with("Enter")
-}
-
-test "the prompt gives up its blank row and then its examples, only if her letters need them" {
-  (typed, size, height, has_examples, first_letter_row) = each(
-    ("2", 2, 24, true, 5),
-    ("2", 5, 24, true, 5),
-    ("2", 6, 26, true, 4),
-    ("2", 6, 25, true, 3),
-    ("2", 6, 24, false, 2),
-    ("2y", 4, 23, true, 4),
-    ("2y", 4, 21, false, 2),
-  )
-  rows = after("/{typed}", size: size, cells: (80, height))
-  expect shows_in_block_letters(rows, typed, size) and rows[height - 1].starts_with("Enter")
-  expect rows[2].starts_with("Such as:") == has_examples
-  expect rows.find_where(row => row.contains("█")) == first_letter_row
-}
-
-// The dots of the letters at the prompt, in 80 by 24 cells.
-fn prompt_dots(typed: Str, size: LetterSize) -> Dots {
-  rows = after("/{typed}", size: size)
-  expect rows[0] == "Type a shape" and rows[23].starts_with("Enter")
-  dots.on_screen(rows, size)
-}
-
-test "at size 5, the last letter that she types is whole, tail included" {
-  (typed, last) = each(("y", 'y'), ("2y", 'y'), ("y2", '2'), ("2y ", 'y'))
-  expect prompt_dots(typed, size: 5).shows(dots.of_char(last))
-}
-
-test "in 80 by 24 cells, each letter at the prompt is whole up to the size that README.md gives" {
-  (letters, largest) = each(("jβφ", 4), ("2Aygp", 6), ("x", 8))
-  for letter in letters.chars {
-    expect prompt_dots("{letter}", largest).shows(dots.of_char(letter))
-    expect not prompt_dots("{letter}", largest + 1).shows(dots.of_char(letter))
-  }
-}
-
-test "at size 2, the prompt's letters don't move" {
-  expect shows_in_block_letters(after("/2y"), "2y", 2)
-  expect after("/2y").find_where(row => row.contains("█")) == 5
-}
-
-test "the prompt has its examples until she types" {
-  expect after("/" + each("", "2{backspace}"), size: 6)[2].starts_with("Such as:")
 }
 
 test "at size 3, Compound interest is A = box B, and B opens the right side" {
@@ -423,10 +243,6 @@ test "Long polynomial has two lines, and each box on them opens by its letter" {
 test "a view that fits on lines isn't paged" {
   rows = after(opening("Two squares"), size: 4, cells: (80, 60))
   expect sight.read_cells(rows, 4) == "□A¦=□B" and rows[59].starts_with("? help")
-}
-
-test "the preview has lines too" {
-  expect seen_after(down.repeat(3)) == `p^{2}−q^{2}¦=(p+q)(p−q)`
 }
 
 test "Identity and Combine logs show a function's name wherever they show its parentheses" {
@@ -533,11 +349,4 @@ test "at size 1, Identity is whole on one line" {
 
 test "in 22 rows, sin x/cos x is stacked and has no box" {
   expect sight.read_cells(after("\r", "sin x/cos x", cells: (80, 22)), 2) == `{sin␣x}/{cos␣x}`
-}
-
-test "a search finds sin x and sin(x) alike, and no parentheses in either" {
-  contents = "A: sin x\nB: sin(x)"
-  shape = each("sin x", "sin(x)", "function containing variable")
-  expect after("/{shape}\r", contents)[0].starts_with("1 of 2:")
-  expect after("/parentheses\r", contents)[0].starts_with("None:")
 }

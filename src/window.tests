@@ -81,3 +81,8 @@ pub fn opening(title: Str) -> Text {
   listed = exercises.read(exercises.samples).exercises
   down.repeat(listed.find_where(each => each.title == title) else panic("no such sample")) + "\r"
 }
+
+// The rows of block letters, once the formula is open and these keys are typed.
+pub fn block_letters(text: Str, keys: Str = "") -> List<Text> {
+  after("\r{keys}", text, size: 1, cells: (160, 30))[1..28]
+}
