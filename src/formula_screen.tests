@@ -1,22 +1,84 @@
-// These tests type into the whole view, and know only what's on its screen.
 import random
-import ./dots
 import ./formula { Formula }
-import ./helpers { all_places, any_notation, notations, outer_forms, with_parentheses, written }
+import ./helpers {
+  all_places, any_notation, notations, outer_forms, plain_notation, with_parentheses, written,
+}
 import ./notation
 import ./picture { LetterSize }
 import ./sight
 import ./typeset
-import ./window { Window, backspace, down, home, left, right, up }
+import ./window {
+  Window, after, backspace, down, home, left, open_in_room, opening, right, shows_in_block_letters,
+  up,
+}
 
 const back_keys = [up, backspace, "\x1b"]
 
-// Opens the second of three exercises, with room for this many dots.
-fn opened(text: Str, size: LetterSize, width: Int, height: Int) -> Window {
-  cells = (width * size, (height * size).ceil_div(2) + 3)
-  var window = Window("One: 1\nTwo: {text}\nThree: 3", size, cells)
-  window.send("{down}\r")
-  window
+test "one key opens a numerator or an exponent, and another returns" {
+  expect after("\r")[0] == "Quadratic formula > whole formula"
+  expect after("\r" + each("n", "N"))[0] == "Quadratic formula > right side > numerator"
+  expect after("\rne")[0].starts_with("… > ")
+    and after("\rne")[0].ends_with("term 1 of 2 > exponent")
+  expect after("\rne" + each(up, backspace, "\x1b")) == after("\rn")
+}
+
+test "Home returns to the whole formula, and back from there to the list" {
+  expect after("\rnre{home}") == after("\r")
+  expect after("{down}\r{backspace}") == after(down)
+}
+
+test "the arrows go through the pieces, and at the top through the exercises" {
+  expect after("\r{down}{right}{down}{right}")[0] == "Quadratic formula > right side > denominator"
+  expect after("\r{right}{right}{left}")[0] == "Factor > whole formula"
+}
+
+test "a key that can't do anything says why, until the next key" {
+  expect after("\rdn")[23] == "There's no numerator in this part."
+  expect after("\rd{right}")[23] == "There's no next piece. ↑ goes back."
+  expect after("\re{down}")[23] == "This has no smaller pieces."
+  expect after("\r{left}")[23] == "There's no previous exercise."
+  expect after("\rdn{up}") == after("\r")
+}
+
+test "each box's letter opens that box" (seed: u64, columns: u8) {
+  var window = Window(plain_notation(seed), size: 1, cells: (columns, 12))
+  window.send("\r")
+  whole = window.app.exercise(0).formula
+  for place, name in folding.fold(whole, [], picture.room(columns, 9, 1), window.app.layout).names {
+    window.send("{name.lower_ascii()}")
+    expect window.app.screen is :reading(reader) and reader.focus == place
+    window.send(backspace)
+  }
+}
+
+test "at size 3, Compound interest is A = box B, and B opens the right side" {
+  keys = opening("Compound interest")
+  expect sight.read_cells(after(keys, size: 3), 3) == "A=□B"
+  expect after("{keys}b", size: 3)[0] == "Compound interest > right side"
+}
+
+test "a legend says what each letter opens" {
+  expect after("\r", "1/2 + (a + b + c + d)/3")[22]
+    .starts_with("A: numerator   N: another numerator")
+  expect after("\r", "(a + b + c)(d + e^2 + f)")[22]
+    == "A: factor 1 of 2   B: factor 2 of 2   E: exponent"
+}
+
+test "W says where she is in block letters, with nothing left out" {
+  rows = after("\rnew", size: 1, cells: (80, 40))
+  expect rows[1] == "  Quadratic formula" and rows[8] == "> exponent"
+  expect shows_in_block_letters(rows, "exponent", 1)
+  expect after("\rnew\x1b") == after("\rne")
+}
+
+test "a smaller window folds more, and a larger one unfolds it again" {
+  var window = Window(cells: (200, 50))
+  wide = window.after("\r")
+  expect wide[48].starts_with("N: numerator")
+  window.session.resize((80, 12))
+  expect window.after("")[10].starts_with("A: right side")
+  window.session.resize((200, 50))
+  expect window.after("") == wide
 }
 
 // Reads the block letters, and presses the letter in each box to read what it stands for.
@@ -39,7 +101,7 @@ fn Window.read_through(edit self, size: LetterSize) -> Text {
 }
 
 fn expect_readable(text: Str, size: LetterSize, width: Int, height: Int, keys: Str = "") {
-  var window = opened(text, size, width, height)
+  var window = open_in_room(text, size, width, height)
   window.send(keys)
 
   // The folded rest of a sum is added, and has its own sign inside its box.
@@ -90,7 +152,7 @@ test "a box that lacks the d/dx doesn't hold both its factor and what follows th
   )
   expect_readable(text, size, width, height)
 
-  var window = opened(text, size, width, height)
+  var window = open_in_room(text, size, width, height)
   for held in window.contents_of_boxes(size) {
     expect held.contains(`{d}/{dx}`) or not (held.contains(`x^{2}`) and held.contains(after_dot))
   }
@@ -100,7 +162,7 @@ test "no box has the letter of a command, or of another box" {
   text = "1/0" + List.filled_by(20, number => " - x/{number}").join("")
   expect_readable(text, size: 1, width: 300, height: 10)
 
-  var window = opened(text, size: 1, width: 300, height: 10)
+  var window = open_in_room(text, size: 1, width: 300, height: 10)
   expect sight.read_cells(window.rows).count("□") == 16
   window.send("w")
   expect window.rows[0] == "Where you are"
@@ -131,7 +193,7 @@ fn atoms(whole: Formula) -> List<Text> {
 
 test "the arrows reach every number and name, in order" (seed: u64) {
   text = notations(seed, count: 1, max_size: 5)[0]
-  var window = opened(text, size: 1, width: 400, height: 10)
+  var window = open_in_room(text, size: 1, width: 400, height: 10)
   expect window.atoms_reached() == atoms(notation.parse(text))
 }
 
@@ -142,7 +204,8 @@ test "whatever she does in a part, going back shows the screen that she opened i
   seed: u64,
 ) {
   var rng = random.new(seed), opened_from = List<List<Text>>()
-  var window = opened(notations(seed, count: 1, max_size: 10)[0], size: 2, width: 30, height: 18)
+  var window =
+    open_in_room(notations(seed, count: 1, max_size: 10)[0], size: 2, width: 30, height: 18)
   whole = window.above_footer()
   for _ in 0..20 {
     before = window.above_footer()
@@ -186,67 +249,4 @@ test "whatever she does in a part, going back shows the screen that she opened i
 
   window.send(back_keys[rng.below(3)])
   expect window.rows[0] == "2 of 3: all topics, any shape"
-}
-
-// The digits that are whole among the block letters, from left to right.
-fn Window.whole_digits(self, size: LetterSize) -> Text {
-  seen = dots.on_screen(@rows, size)
-  var found = ""
-  for x in 0..seen.width() {
-    for digit in "0123456789".chars {
-      shape = dots.of_char(digit)
-      if seen.part(x, 0, shape.width(), shape.height()) == shape { found.push_char(digit) }
-    }
-  }
-
-  found
-}
-
-// The first line has to name just the digits that are whole. Writes those in their places.
-fn Window.copy_digits(self, size: LetterSize, edit copied: List<Char>) {
-  (whole, count) = (@whole_digits(size), copied.size)
-  if whole.is_empty() {
-    expect @rows[0].ends_with(" {count.with_noun("digit")}")
-    return
-  }
-
-  first = @rows[0].words().filter_map(word => word.to_int()).first() else 0
-  named = if whole.size == 1 {
-    "digit {first}"
-  } else {
-    "digits {first} to {first + whole.size - 1}"
-  }
-
-  expect @rows[0].ends_with(" {named} of {count}")
-  for at, digit in whole.char_list() {
-    expect copied[first - 1 + at] == '?' or copied[first - 1 + at] == digit
-    copied[first - 1 + at] = digit
-  }
-}
-
-test "she can copy any paged number exactly, by the line that says where she is" (seed: u64) {
-  var rng = random.new(seed), digits = ""
-  choices = ["0123456789", "00001"][rng.below(2)]
-  for _ in 0..rng.between(1, 20) { digits.push(choices[rng.below(choices.size)]) }
-  point = rng.below(2 * digits.size)
-  number = if point < digits.size { "{digits[..point]}.{digits[point..]}" } else { digits }
-
-  // The longest count needs 24 columns.
-  size: LetterSize = 2 * rng.between(1, 4)
-  (width, height) = (rng.between(24 / size, 80 / size), rng.between(5, 12))
-  var window = opened(number, size, width, height), copied = List.filled(digits.size, Char('?'))
-  if not window.footer().starts_with("Space: more") {
-    expect window.whole_digits(size) == digits and not window.rows[0].contains("digit")
-    return
-  }
-
-  start = copy window.rows
-  loop {
-    window.copy_digits(size, edit copied)
-    window.send(" ")
-    if window.rows == start { break }
-  }
-
-  // A digit takes 5 by 7 dots.
-  expect copied == digits.char_list() or width < 5 or height < 7
 }

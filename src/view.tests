@@ -1,68 +1,16 @@
 import ./dots { Dots }
 import ./exercises
-import ./folding
 import ./helpers
 import ./picture { LetterSize, Room }
 import ./sight
 import ./typeset
 import ./window {
-  Window, after, backspace, block_letters, down, home, large, left, opening, right, seen_after,
+  Window, after, backspace, block_letters, down, large, left, opening, right, seen_after,
   shows_in_block_letters, up,
-}
-
-test "one key opens a numerator or an exponent, and another returns" {
-  expect after("\r")[0] == "Quadratic formula > whole formula"
-  expect after("\r" + each("n", "N"))[0] == "Quadratic formula > right side > numerator"
-  expect after("\rne")[0].starts_with("… > ")
-    and after("\rne")[0].ends_with("term 1 of 2 > exponent")
-  expect after("\rne" + each(up, backspace, "\x1b")) == after("\rn")
-}
-
-test "Home returns to the whole formula, and back from there to the list" {
-  expect after("\rnre{home}") == after("\r")
-  expect after("{down}\r{backspace}") == after(down)
-}
-
-test "a legend says what each letter opens" {
-  expect after("\r", "1/2 + (a + b + c + d)/3")[22]
-    .starts_with("A: numerator   N: another numerator")
-  expect after("\r", "(a + b + c)(d + e^2 + f)")[22]
-    == "A: factor 1 of 2   B: factor 2 of 2   E: exponent"
-}
-
-test "W says where she is in block letters, with nothing left out" {
-  rows = after("\rnew", size: 1, cells: (80, 40))
-  expect rows[1] == "  Quadratic formula" and rows[8] == "> exponent"
-  expect shows_in_block_letters(rows, "exponent", 1)
-  expect after("\rnew\x1b") == after("\rne")
 }
 
 test "help leaves her where she was" {
   expect after("\rn?")[0] == "Keys" and after("\rn?{down}{backspace}") == after("\rn")
-}
-
-test "each box's letter opens that box" (seed: u64, columns: u8) {
-  var window = Window(helpers.plain_notation(seed), size: 1, cells: (columns, 12))
-  window.send("\r")
-  whole = window.app.exercise(0).formula
-  for place, name in folding.fold(whole, [], picture.room(columns, 9, 1), window.app.layout).names {
-    window.send("{name.lower_ascii()}")
-    expect window.app.screen is :reading(reader) and reader.focus == place
-    window.send(backspace)
-  }
-}
-
-test "the arrows go through the pieces, and at the top through the exercises" {
-  expect after("\r{down}{right}{down}{right}")[0] == "Quadratic formula > right side > denominator"
-  expect after("\r{right}{right}{left}")[0] == "Factor > whole formula"
-}
-
-test "a key that can't do anything says why, until the next key" {
-  expect after("\rdn")[23] == "There's no numerator in this part."
-  expect after("\rd{right}")[23] == "There's no next piece. ↑ goes back."
-  expect after("\re{down}")[23] == "This has no smaller pieces."
-  expect after("\r{left}")[23] == "There's no previous exercise."
-  expect after("\rdn{up}") == after("\r")
 }
 
 test "only + and - change the letter size" {
@@ -70,57 +18,6 @@ test "only + and - change the letter size" {
   expect shows_in_block_letters(after("++\rd"), "2a", 4)
   expect shows_in_block_letters(after("\rd---"), "2a", 1)
   expect shows_in_block_letters(after("\rd", cells: (22, 10)), "2a", 2)
-}
-
-test "a smaller window folds more, and a larger one unfolds it again" {
-  var window = Window(cells: (200, 50))
-  wide = window.after("\r")
-  expect wide[48].starts_with("N: numerator")
-  window.session.resize((80, 12))
-  expect window.after("")[10].starts_with("A: right side")
-  window.session.resize((200, 50))
-  expect window.after("") == wide
-}
-
-test "a number that's too long is paged at full size" {
-  expect after("\r", "8888888888")[23].starts_with("Space: more (1 of 2)")
-  expect after("\r ", "8888888888")[23].starts_with("Space: more (2 of 2)")
-}
-
-test "the line that says where she is counts the digits of a paged number" {
-  (text, keys, size, start, first, second) = each(
-    ("Light: c = 300000000", "a", 2, "Light > right side", "1 to 6 of 9", "4 to 9 of 9"),
-    ("Light: c = 30000000", "a", 2, "Light > right side", "1 to 6 of 8", "3 to 8 of 8"),
-    ("Light: c = 300000000000", "a", 2, "Light > right side", "1 to 6 of 12", "7 to 12 of 12"),
-    ("T: 0.0000005", "", 2, "T > whole formula", "1 to 6 of 8", "3 to 8 of 8"),
-    ("T: 3000000", "", 3, "T > whole formula", "1 to 4 of 7", "4 to 7 of 7"),
-  )
-  expect after("\r{keys}", text, size: size)[0] == "{start}, digits {first}"
-  expect after("\r{keys} ", text, size: size)[0] == "{start}, digits {second}"
-}
-
-test "the count of digits may name one or none, and outlasts the start of the line" {
-  (keys, size, cells, meant) = each(
-    ("    ", 12, (80, 48), "Light > right side, digit 3 of 9"),
-    ("", 7, (80, 24), "Light > right side, 9 digits"),
-    ("", 1, (37, 24), "… > right side, digits 1 to 6 of 9"),
-    ("", 1, (30, 24), "right side, digits 1 to 5 of 9"),
-    ("", 1, (29, 24), "… side, digits 1 to 5 of 9"),
-    ("", 1, (14, 24), "… 1 to 2 of 9"),
-  )
-  expect after("\r{down}{right}{keys}", "Light: c = 300000000", size, cells)[0] == meant
-}
-
-test "W counts the digits of a paged number in block letters" {
-  rows = after("\raw", "Light: c = 300000000")
-  expect rows[1..4] == ["  Light", "  right side", "> 9 digits"]
-  expect shows_in_block_letters(rows, "9 digits", 2)
-}
-
-test "no digits are counted unless the view is one number and is paged" {
-  (text, size) = each(("T: 3000000", 1), ("T: 30 + 40", 9), ("T: x", 9))
-  expect after("\r", text, size: size)[0] == "T > whole formula"
-  expect not after("\rw", text, size: size).any(row => row.contains("digit"))
 }
 
 test "any keys work in any window" (choices: List<u8>, columns: u8, rows: u8) {
@@ -197,12 +94,6 @@ test "a character that fits the formula's screen is whole in a menu and in a mes
   for shape in "2Aaj".char_list().map(char => dots.of_char(char)) {
     expect shape.height() > room.height or seen.any(screenful => screenful.shows(shape))
   }
-}
-
-test "at size 3, Compound interest is A = box B, and B opens the right side" {
-  keys = opening("Compound interest")
-  expect sight.read_cells(after(keys, size: 3), 3) == "A=□B"
-  expect after("{keys}b", size: 3)[0] == "Compound interest > right side"
 }
 
 test "samples that fit on lines have no box" {

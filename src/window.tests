@@ -86,3 +86,11 @@ pub fn opening(title: Str) -> Text {
 pub fn block_letters(text: Str, keys: Str = "") -> List<Text> {
   after("\r{keys}", text, size: 1, cells: (160, 30))[1..28]
 }
+
+// Opens the second of three exercises, with room for this many dots.
+pub fn open_in_room(text: Str, size: LetterSize, width: Int, height: Int) -> Window {
+  cells = (width * size, (height * size).ceil_div(2) + 3)
+  var window = Window("One: 1\nTwo: {text}\nThree: 3", size, cells)
+  window.send("{down}\r")
+  window
+}
