@@ -1,8 +1,7 @@
 import random { Rng }
 import ./helpers { any_notation, plain_notation }
+import ./searches { finds, listed }
 import ./shape_model
-
-fn finds(shape: Str, text: Str) -> Bool { parse(shape).is_in(notation.readings(text).searched) }
 
 test "containing goes by what's inside what" {
   shape = "A fraction containing a square root"
@@ -124,43 +123,6 @@ test "names and spacing never change what's found" (
   expect finds(example, text) == finds(example, respelled)
   expect finds(text, respelled) and finds(respelled, "1 + sqrt({text})")
 }
-
-test "a letter before parentheses is found wherever it stands" {
-  text = each("$(t)", "$ (t)", "2$(t)y", "$(t)^2", "$(t)!", "e^$(t)", "sqrt $(t)", "ln(2$(t) y)")
-    .replace("$", each("f", "k"))
-  expect finds("function", text) and finds("f(x)", text) and finds("a(?)", text)
-  expect not finds("f(x + 1)", text) and not finds("f'(x)", text)
-}
-
-test "a letter keeps its primes and its subscript" {
-  expect finds("function", each("y'(0)", "a_1(x + 1)")) and finds("f'(x)", "h'(t)^2")
-  expect not finds("f(x)", each("h'(t)", "h_1(t)"))
-}
-
-test "other parentheses don't make a function" {
-  text = each("2(x)", "pi(x)", "a*(x)", "a[x]", "(a)(x)", "sqrt(a)(x)", "e^(a)(x)", "a^2(x)", "mgh")
-  expect not finds("function", text)
-  expect not finds("f(x)", each("log_b(x)", "sin^n(x)"))
-}
-
-test "a typed letter before parentheses needs them to be there" {
-  expect not finds(each("f(x)", "a(?)", "a(bc)"), "mgh") and not finds("a(x)^2", "ax^2")
-  expect finds("a(b + 1)", each("x * (y + 1)", "x[y + 1]"))
-}
-
-test "a letter before parentheses is still a factor" {
-  text = each("a(t + 1)^2", "g(t + 1)^2")
-  expect finds(each("product", "parentheses with sum", "base with sum", "(x + 1)^2"), text)
-  expect finds("e^x", "e^t(t + 1)") and not finds("exponent with sum", "e^t(t + 1)")
-}
-
-test "a function contains what's between its parentheses" {
-  expect finds("function with root", "h(sqrt t)") and not finds("function with root", "h(t) sqrt t")
-}
-
-expect finds("log#(?)", "log_2(x + 1)") and not finds("log#(?)", "log(2)(x)")
-
-expect not finds(each("function", "f(?)"), each("d/dx(x + 1)", "d/df(f + 1)", "d^n/dx^n(y)"))
 
 // With few forms and ends, an example often nearly matches.
 const chain_forms =
@@ -371,4 +333,29 @@ test "a chain is an equation or an inequality by any of its signs, and contains 
       }
     }
   }
+}
+
+test "a number finds the same value, however it's written" {
+  lines = "A: 0.5x\nB: .5x\nC: 0.50x\nD: 5x\nE: 50x"
+  expect listed(each("0.5x", ".5x"), lines) == "A B C" and listed("5.0x", lines) == "D"
+}
+
+test "an equation or an inequality contains the sides before its sign in a mixed chain" {
+  lines = "G: sqrt x < y = 1\nH: y = 1 < sqrt x\nI: sqrt x = y < 1\nJ: sqrt x < 1"
+  expect listed("equation containing root", lines) == "G H I"
+  expect listed("inequality containing root", lines) == "G H I J"
+}
+
+test "a last ? stands for all the rest of a sum, if that begins with the sign before it" {
+  lines = "A: x^2 - 5x + 6 = 0\nB: x^2 - 9 = 0\nC: x^2 + 5x - 6 = 0\nD: x^2 +- 3x + 1 = 0"
+  expect listed("x^2 - ? = 0", lines) == "A B"
+  expect listed("x^2 +- ? = 0", lines) == "D"
+  expect listed("x^2 + ? = 0", lines) == "A B C D"
+
+  roots = "A: sqrt(1 - x^2 - y^2)\nB: sqrt(1 - x^2)\nC: sqrt(1 + x^2 - y^2)"
+  expect listed("sqrt(1 - ?)", roots) == "A B"
+}
+
+test "an example that ends in - ? contains all the rest of the sum" {
+  expect listed("x^2 - ? containing root", "A: x^2 - 5x + sqrt 2\nB: x^2 - 5x + 2") == "A"
 }
