@@ -32,6 +32,20 @@ test "the count of digits may name one or none, and outlasts the start of the li
   expect after("\r{down}{right}{keys}", "Light: c = 300000000", size, cells)[0] == meant
 }
 
+test "a count may be one digit, or a thousand with no comma" {
+  expect after("\r", "T: 7", size: 7)[0] == "T > whole formula, 1 digit"
+
+  thousand = "T: " + "8".repeat(1000)
+  expect after("\r", thousand)[0] == "T > whole formula, digits 1 to 6 of 1000"
+  expect after("\rw", thousand)[3] == "> 1000 digits"
+}
+
+test "the list's preview doesn't count digits, since Enter does" {
+  rows = after("", "T: 300000000")
+  expect rows[23].starts_with("Space: more (1 of 2)") and not rows.any(row => row.contains("digit"))
+  expect after("\r", "T: 300000000")[0] == "T > whole formula, digits 1 to 6 of 9"
+}
+
 test "W counts the digits of a paged number in block letters" {
   rows = after("\raw", "Light: c = 300000000")
   expect rows[1..4] == ["  Light", "  right side", "> 9 digits"]

@@ -10,6 +10,11 @@ test "the list shows the selected formula in block letters" {
   expect shows_in_block_letters(rows, "2x+6", 2)
 }
 
+test "an exercise with no title has its formula for one, and shows it only once" {
+  expect after("", "x + 1")[1] == "> x + 1"
+  expect after("\r", "x + 1")[0] == "x + 1 > whole formula"
+}
+
 test "the first sample's preview has a box with no letter, and after Enter each box has one" {
   expect sight.read_cells(after(""), 2) == "x=□"
   expect sight.read_cells(after("\r"), 2) == `x={□N}/{2a}`
@@ -44,6 +49,13 @@ test "menus filter by shape and by topic, and A lists everything again" {
   expect after("{by_both}\r{right}")[0] == "Golden ratio > whole formula"
   expect after("{by_both}a")[0] == "9 of 24: all topics, any shape"
   expect after("t{down}\x1b") == after("")
+}
+
+test "the topic menu counts what the search finds, and has a topic with nothing too" {
+  (contents, keys) = ("# Sums\nA: x + 1\n# Roots\nB: sqrt x", "/root\rt")
+  expect after(keys, contents)[1..4] == ["> all topics (1)", "  Sums (0)", "  Roots (1)"]
+  expect after("{keys}{down}\r", contents)[0] == "None: Sums, root"
+  expect after("{keys}{down}\ra", contents)[1..3] == ["> A:  x + 1", "  B:  sqrt x"]
 }
 
 test "a filtered list shows and opens the selected exercise, as she wrote it" {

@@ -49,6 +49,11 @@ test "her own file is shown, at her own size" {
   expect main() == 0 and Stdout.out.contains("Homework") and Stdout.out.contains("█".repeat(15))
 }
 
+test "a size that isn't 1 to 99 is refused" {
+  Env.arguments = ["--size", each("0", "100")]
+  expect main() == 2 and Log.lines.any(line => line.contains("1 to 99"))
+}
+
 test "a missing file is reported" {
   Env.arguments = ["week.txt"]
   expect main() == 1 and Log.lines.any(line => line.contains("no such file"))

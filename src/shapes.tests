@@ -68,6 +68,20 @@ test "an example finds the same structure under other names" {
   expect not finds("sqrt(a + b)", "sqrt(a + b + c)") and not finds("x", "pi")
 }
 
+test "an example's order counts, but not whether a letter is repeated" {
+  expect finds("x + x", "a + b") and finds("x < 1", "0 < y < 1")
+  expect not finds("x^2 + 1", "1 + x^2")
+}
+
+test "-? by itself isn't the rest of a sum" {
+  expect finds("-? = 0", "-x = 0") and not finds("-? = 0", "-x + 1 = 0")
+}
+
+test "an example's digits go by value, but no other spelling of a value is found" {
+  expect finds("x^2", "x^2.0") and not finds("square", "x^2.0")
+  expect not finds("sqrt", "x^(1/2)") and not finds("exp", "e^x") and not finds("0.5", "1/2")
+}
+
 test "? stands for any part, and # for any number" {
   expect finds("?/sqrt(?)", "(a + 1)/sqrt(b - 2)") and finds("sqrt(a + ?)", "sqrt(x + 1 + 2)")
   expect finds("x^2 + #x + #", "t^2 + 5t + 6 = 0") and not finds("x^2 + #x + #", "t^2 + bt + c")

@@ -23,6 +23,32 @@ test "only + and - change the letter size" {
   expect shows_in_block_letters(after("\rd", cells: (22, 10)), "2a", 2)
 }
 
+test "+ and - stop at sizes 99 and 1, and = is a +" {
+  expect after("+", size: 99)[23].ends_with("Letter size 99.")
+  expect after("-", size: 1)[23].ends_with("Letter size 1.")
+  expect after("-=", size: 1)[23].ends_with("Letter size 2.")
+}
+
+test "Caps Lock makes no difference" {
+  (before, key) = each(("", "t"), ("", "s"), ("/root\r", "a"), ("\r", "w"))
+  expect after(before + key.upper_ascii()) == after(before + key)
+  expect after(before + key) != after(before)
+}
+
+test "the cursor is at the start of the selected line, or of the one that says where she is" {
+  (keys, line) = each(
+    ("", "> Quadratic formula"),
+    (down, "> Factor"),
+    ("\r", "Quadratic formula > whole formula"),
+    ("\rw", "> whole formula"),
+    ("t", "> all topics"),
+    ("t{down}", "> Quadratics"),
+  )
+  var window = Window()
+  window.send(keys)
+  expect window.cursor is some((0, row)) and window.rows[row].starts_with(line)
+}
+
 test "help leaves her where she was" {
   expect after("\rn?")[0] == "Keys" and after("\rn?{down}{backspace}") == after("\rn")
 }

@@ -16,8 +16,8 @@ pub const backspace = "\x7f"
 // In columns and rows.
 pub const large = (120, 35)
 
-// `rows` is the screen after the latest key.
-pub data Window { app: App, session: ui.Session, rows: List<Text> = [] }
+// `rows` is the screen after the latest key, and `cursor` is the column and the row of its cursor.
+pub data Window { app: App, session: ui.Session, rows: List<Text> = [], cursor: (Int, Int)? = none }
 
 // Starts the program on a file with these contents.
 pub fn Window.new(
@@ -32,6 +32,7 @@ pub fn Window.send(edit self, keys: Str) {
   @session.send_keys(keys, uses_alt: false)
   frame = @session.render((edit provider) => with ui.View = edit provider { view.show(edit @app) })
   @rows = frame.text().lines().map(line => Text(line.trim_end()))
+  @cursor = frame.cursor
 }
 
 pub fn Window.after(edit self, keys: Str) -> List<Text> {
