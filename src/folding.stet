@@ -1,5 +1,6 @@
 // Chooses which parts to fold so that a view fits, and names their boxes.
 import ./breaks
+import ./derivatives
 import ./drawing
 import ./font
 import ./formula { Formula, Place, Side, part_at }
@@ -288,7 +289,9 @@ fn openings(whole: Formula, box: Place, room: Room) -> List<List<Place>> {
   var outline = boxes_inside(whole, box)
 
   // With its d/dx in a box, a derivative before a dot would take up room and show nothing.
-  if is_derivative_before_dot(whole, box) { outline.retain(inner => inner[box.size] == :second) }
+  if derivatives.is_before_its_dot(whole, box) {
+    outline.retain(inner => inner[box.size] == :second)
+  }
 
   may_be_open = may_fit(whole.at(box), room, :one_line)
   var choices: List<List<Place>> = if may_be_open { [[]] } else { [] }
@@ -301,12 +304,6 @@ fn openings(whole: Formula, box: Place, room: Room) -> List<List<Place>> {
   }
 
   choices
-}
-
-fn is_derivative_before_dot(whole: Formula, place: Place) -> Bool {
-  place.last() == :first
-    and whole.at(place).is_derivative()
-    and whole.at(place[..place.size - 1]) is :chain(:times, _, _)
 }
 
 // Lines may also hold the front of a chain, with one box for its rest.

@@ -3,7 +3,7 @@
 // A sum, a product, a relation or a list is a chain that nests to the right, and a term that's
 // subtracted carries its own sign: a - b - c is a + (-b + -c). So the rest of a chain is a formula
 // in its own right, and can be folded into a box without changing any sign. Only a derivative
-// before a dot nests to the left: d/dx u · v is (d/dx u) · v.
+// before a dot nests to the left: d/dx u · v is (d/dx u) · v, as src/derivatives explains.
 pub type Formula =
   | atom(Atom)
   | signed(Sign, Formula)
@@ -118,25 +118,7 @@ pub fn Formula.has_more_links(self) -> Bool {
   self is :chain(link, _, :chain(next, _, _)) and next.level == link.level
 }
 
-// True for d/dx with any letter or order, even in parentheses, but not for dy/dx.
-pub fn Formula.is_derivative_sign(self) -> Bool {
-  match self {
-    :wrapped(:parentheses | :after_letter | :brackets, inner) => inner.is_derivative_sign()
-    :pair(:fraction, above, :chain(:beside, :atom(:variable('d')), _)) =>
-      above is :atom(:variable('d')) | :pair(:power, :atom(:variable('d')), _)
-    else => false
-  }
-}
-
-// True for d/dx together with what it applies to, which is all the rest of its chain.
-pub fn Formula.is_derivative(self) -> Bool {
-  self is :chain(:beside, first, _) and first.is_derivative_sign()
-}
-
-// True for a product with a dot between two of its factors, other than inside a derivative.
-pub fn Formula.has_dot(self) -> Bool {
-  match self {
-    :chain(:beside, _, rest) => not @is_derivative() and rest.has_dot()
-    else => self is :chain(:times, _, _)
-  }
+// True if the first thing that's drawn for it is a root's index, as the 3 in cbrt(x) y is.
+pub fn Formula.starts_with_index(self) -> Bool {
+  if self is :chain(_, first, _) { first.starts_with_index() } else { self is :pair(:root, _, _) }
 }

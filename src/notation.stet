@@ -3,6 +3,7 @@
 // The teacher's parentheses are kept, even redundant ones, since they may be the point of an
 // exercise. Only a pair whose job is taken over by a bar, a root or a raised or lowered position
 // is dropped.
+import ./derivatives
 import ./formula { Atom, Formula, Level, Link, Wrapper }
 import ./tokens { Mistake, Symbol, Token }
 
@@ -125,10 +126,9 @@ fn Parser.product(edit self) -> Formula {
   @multiplied(first, link, rest)
 }
 
-// Makes 2x * y one chain of three factors, as 2xy is. But a derivative ends at the *, so it's shown
-// as one factor, and no box can hold its last factors together with what follows.
+// Makes 2x * y one chain of three factors, as 2xy is. But a derivative is shown as one factor.
 fn Parser.multiplied(self, left: Formula, link: Link, take right: Formula) -> Formula {
-  stays_whole = left.is_derivative() and not @is_for_search
+  stays_whole = not @is_for_search and derivatives.ends_at(left, link)
   if left is :chain(inner, first, rest) and inner.level == :product and not stays_whole {
     return :chain(inner, first, @multiplied(rest, link, right))
   }
@@ -147,7 +147,9 @@ fn Parser.quotient(edit self) -> Formula {
   while @eat(:slash) {
     offset = @tokens[@position].offset
     below = @signed((edit parser) => parser.factors())
-    if has_derivative(below) {
+
+    // Among those factors, only d/dx can be a fraction without parentheses.
+    if has_bare_fraction(below) {
       fail Mistake {
         message: "this can be read two ways: write it like (1/x) d/dx y or like 1/(x d/dx y)",
         offset,
@@ -186,11 +188,10 @@ fn starts_with_group(part: Formula) -> Bool {
   }
 }
 
-// Among factors that stand side by side, only a derivative is a fraction without parentheses.
-fn has_derivative(factors: Formula) -> Bool {
+fn has_bare_fraction(factors: Formula) -> Bool {
   match factors {
-    :signed(_, operand) => has_derivative(operand)
-    :chain(_, first, rest) => has_derivative(first) or has_derivative(rest)
+    :signed(_, operand) => has_bare_fraction(operand)
+    :chain(_, first, rest) => has_bare_fraction(first) or has_bare_fraction(rest)
     else => factors is :pair(:fraction, _, _)
   }
 }
@@ -218,9 +219,7 @@ fn Parser.implied_link(self, before: Formula) -> Link? {
   match @next() {
     :atom(_) | :open(_) | :prefix(_) => :beside
     :bar if not @is_in_bars => :beside
-    // Without a dot, a root's index would look like an exponent of the factor before it. A dot
-    // would end a derivative, so there the root is drawn in parentheses instead.
-    :cube_root | :any_root => if before.is_derivative_sign() { :beside } else { :times }
+    :cube_root | :any_root => derivatives.link_before_index(before)
     else => none
   }
 }

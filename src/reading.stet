@@ -1,5 +1,6 @@
 // How a person reads a row of marks, by the order of operations. Only claims use this. It's written
 // from a reader's side, and deliberately shares no table of precedence with the typesetter.
+import ./derivatives { has_dot, is_derivative }
 import ./formula { Atom, Formula, Link, part_at }
 import ./typeset { Mark }
 
@@ -98,7 +99,7 @@ pub spec fn reads_exactly_as(row: [Mark], part: Formula, whole: Formula) -> Bool
       and seen == sign
       and main_operation(row) is none
       and reads_as(row[1..], operand, whole)
-    :chain(:times, first, rest) if first.is_derivative() => at_first_dot(row)
+    :chain(:times, first, rest) if is_derivative(first) => at_first_dot(row)
         is some((before, after))
       and not runs_on(before, after)
       and reads_as(before, first, whole)
@@ -107,7 +108,7 @@ pub spec fn reads_exactly_as(row: [Mark], part: Formula, whole: Formula) -> Bool
       and seen == link
       and not (link is :beside | :times and runs_on(before, after))
       // A dot would end the derivative, and a box mustn't hide that.
-      and not (part.is_derivative() and rest.has_dot() and after is not [:wrapped(:parentheses, _)])
+      and not (is_derivative(part) and has_dot(rest) and after is not [:wrapped(:parentheses, _)])
       and reads_as(before, first, whole)
       and reads_as(after, rest, whole)
     :wrapped(wrapper, inner) => row is [:wrapped(seen, inside)]

@@ -1,4 +1,5 @@
 // Turns a formula into the marks that are written for it, with some parts folded into boxes.
+import ./derivatives
 import ./formula { Atom, Formula, Level, Link, Pairing, Place, Side, Sign, Wrapper, part_at }
 import ./reading { at_first_dot, is_closed, main_operation, rank, reads_as, reads_exactly_as }
 
@@ -62,7 +63,7 @@ spec fn shows_no_dot(row: [Mark]) -> Bool {
 }
 
 spec fn is_without_dot(part: Formula) -> Bool {
-  Int(level_of(part)) >= Int(Level.product) and not part.has_dot()
+  Int(level_of(part)) >= Int(Level.product) and not derivatives.has_dot(part)
 }
 
 // Writes the part of `whole` that's at `place`, with a box for each part that `boxes` lists.
@@ -83,13 +84,12 @@ pub fn marks(whole: Formula, place: Place, boxes: [Place], may_run_on: Bool = fa
   match part {
     :atom(atom) => [:atom(atom)]
     :signed(sign, _) => with_sign(sign, operand(whole, first, boxes, :product, may_run_on))
-    :chain(link, left, rest) => {
-      // d/dx would seem to stop at a dot, or to have a root's index as its exponent.
-      is_misleading = part.is_derivative() and (rest.has_dot() or starts_with_index(rest))
+    :chain(link, left, _) => {
+      is_misleading = derivatives.needs_parentheses_around_factors(part)
       after =
         operand(whole, second, boxes, if is_misleading { :unit } else { link.level }, may_run_on)
       runs_into_rest = link.level == :product and not ends_argument(after[0])
-      if link == :times and left.is_derivative() {
+      if derivatives.ends_at(left, link) {
         dotted(marks(whole, first, boxes, runs_into_rest), after)
       } else {
         linked(link, operand(whole, first, boxes, level_before(link.level), runs_into_rest), after)
@@ -107,7 +107,7 @@ pub fn marks(whole: Formula, place: Place, boxes: [Place], may_run_on: Bool = fa
       }
 
       // Without parentheses, the base in log_cbrt(2) would look like a 3.
-      is_misleading = pairing == :subscript and starts_with_index(whole.at(second))
+      is_misleading = pairing == :subscript and whole.at(second).starts_with_index()
       one = operand(whole, first, boxes, needed)
       other = operand(whole, second, boxes, if is_misleading { :unit } else { :list })
       may_be_bare = pairing == :call and not may_run_on
@@ -136,10 +136,6 @@ fn ends_argument(factor: Mark) -> Bool {
 fn is_differential(row: [Mark]) -> Bool {
   row is [:atom(:variable('d')) | :pair(:power, [:atom(:variable('d'))], _), ..]
     and not row.any(mark => mark is :link(_) | :sign(_))
-}
-
-fn starts_with_index(part: Formula) -> Bool {
-  if part is :chain(_, first, _) { starts_with_index(first) } else { part is :pair(:root, _, _) }
 }
 
 // Adds parentheses if the part is too loose for where it stands. They stay if the part is folded.
