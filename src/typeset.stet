@@ -48,6 +48,30 @@ table level_before(link_level: Level) -> Level {
   else      => :factor
 }
 
+// The loosest that a part's first side can be without parentheses.
+fn level_for_first(part: Formula) -> Level {
+  match part {
+    :chain(link, first, _) if derivatives.ends_at(first, link) => :product
+    :chain(link, _, _) => level_before(link.level)
+    :signed(_, _) => :product
+    :pair(:call, _, _) => :factor
+    :wrapped(:factorial | :prime | :degrees | :percent, _) | :pair(:power | :subscript, _, _) =>
+      :unit
+    :atom(_) | :wrapped(_, _) | :pair(:fraction | :root, _, _) => :list
+  }
+}
+
+// The same for its second side.
+fn level_for_second(part: Formula) -> Level {
+  match part {
+    :chain(_, _, _) if derivatives.needs_parentheses_around_factors(part) => :unit
+    :chain(link, _, _) => link.level
+    // Without parentheses, the base in log_cbrt(2) would look like a 3.
+    :pair(:subscript, _, subscript) if subscript.starts_with_index() => :unit
+    else => :list
+  }
+}
+
 // Says that nothing in the row would make a reader cut it more loosely than at this level.
 spec fn holds_together(row: [Mark], level: Level) -> Bool {
   row.size >= 1
@@ -81,44 +105,28 @@ pub fn marks(whole: Formula, place: Place, boxes: [Place], may_run_on: Bool = fa
 
   first = place + [Side.first]
   second = place + [Side.second]
+  (first_level, second_level) = (level_for_first(part), level_for_second(part))
   match part {
     :atom(atom) => [:atom(atom)]
-    :signed(sign, _) => with_sign(sign, operand(whole, first, boxes, :product, may_run_on))
-    :chain(link, left, _) => {
-      is_misleading = derivatives.needs_parentheses_around_factors(part)
-      after =
-        operand(whole, second, boxes, if is_misleading { :unit } else { link.level }, may_run_on)
-      runs_into_rest = link.level == :product and not ends_argument(after[0])
-      if derivatives.ends_at(left, link) {
-        dotted(marks(whole, first, boxes, runs_into_rest), after)
-      } else {
-        linked(link, operand(whole, first, boxes, level_before(link.level), runs_into_rest), after)
-      }
+    :signed(sign, _) => with_sign(sign, operand(whole, first, boxes, first_level, may_run_on))
+    :chain(link, _, _) => {
+      after = operand(whole, second, boxes, second_level, may_run_on)
+      before = operand(whole, first, boxes, first_level, may_run_on_into(link, after[0]))
+      linked(link, before, after)
     }
-    :wrapped(wrapper, _) => {
-      is_suffix = wrapper is :factorial | :prime | :degrees | :percent
-      [:wrapped(wrapper, operand(whole, first, boxes, if is_suffix { :unit } else { :list }))]
-    }
+    :wrapped(wrapper, _) => [:wrapped(wrapper, operand(whole, first, boxes, first_level))]
     :pair(pairing, _, _) => {
-      needed: Level = match pairing {
-        :power | :subscript => :unit
-        :call => :factor
-        :fraction | :root => :list
-      }
-
-      // Without parentheses, the base in log_cbrt(2) would look like a 3.
-      is_misleading = pairing == :subscript and whole.at(second).starts_with_index()
-      one = operand(whole, first, boxes, needed)
-      other = operand(whole, second, boxes, if is_misleading { :unit } else { :list })
-      may_be_bare = pairing == :call and not may_run_on
-      [if may_be_bare { call(one, other) } else { :pair(pairing, one, other) }]
+      one = operand(whole, first, boxes, first_level)
+      other = operand(whole, second, boxes, second_level)
+      [if pairing == :call { call(one, other, may_run_on) } else { :pair(pairing, one, other) }]
     }
   }
 }
 
 // If the name is in a box, only the parentheses say that it's a function.
-fn call(take head: Row, take argument: Row) -> Mark {
-  if first_atom(head) is :function(_)
+fn call(take head: Row, take argument: Row, may_run_on: Bool) -> Mark {
+  if not may_run_on
+      and first_atom(head) is :function(_)
       and argument is [:atom(atom)]
       and atom is :number(_) | :variable(_) | :constant('π') {
     return :bare_call(head, atom)
@@ -127,10 +135,11 @@ fn call(take head: Row, take argument: Row) -> Mark {
   :pair(:call, head, argument)
 }
 
-// An argument without parentheses goes on up to the next function or derivative.
-fn ends_argument(factor: Mark) -> Bool {
-  :pair(:fraction, above, below) = factor else return factor.starts_with_name()
-  is_differential(above) and is_differential(below) and below.size > 1
+// An argument without parentheses goes on through a product, up to the next function or derivative.
+fn may_run_on_into(link: Link, next: Mark) -> Bool {
+  if link.level != :product { return false }
+  :pair(:fraction, above, below) = next else return not next.starts_with_name()
+  not (is_differential(above) and is_differential(below) and below.size > 1)
 }
 
 fn is_differential(row: [Mark]) -> Bool {
@@ -167,23 +176,22 @@ fn with_sign(sign: Sign, take row: Row) -> Row {
   front + row
 }
 
-// A derivative needs no parentheses before a dot, since that's where it ends.
-fn dotted(take derivative: Row, take after: Row) -> Row {
-  proved require holds_together(derivative, :product) and shows_no_dot(derivative)
-  proved require holds_together(after, :product)
-  claim at_first_dot(result) is some((left, right)) and left == derivative and right == after
-  claim holds_together(result, :product)
-
-  derivative + [Mark.link(:times)] + after
-}
-
 fn linked(link: Link, take before: Row, take after: Row) -> Row {
+  // Only a dot can have a whole product before it, which is a derivative that ends there.
   proved require holds_together(before, level_before(link.level))
+    or (link == :times and holds_together(before, :product))
   proved require holds_together(after, link.level)
-  claim main_operation(result) is some((seen, left, right))
-    and seen == link
-    and left == before
-    and right == after
+  claim if holds_together(before, level_before(link.level)) {
+    main_operation(result) is some((seen, left, right))
+      and seen == link
+      and left == before
+      and right == after
+  }
+
+  claim if link == :times and shows_no_dot(before) {
+    at_first_dot(result) is some((left, right)) and left == before and right == after
+  }
+
   claim holds_together(result, link.level)
 
   is_implied = link == :beside or (link == :plus and after is [:sign(_), ..])
