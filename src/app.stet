@@ -1,7 +1,7 @@
 // The program's state, and what she can do to it. This module knows nothing about the terminal.
 import ./exercises { Exercise, Sheet }
 import ./filters { Choice, Filter }
-import ./folding { Layout }
+import ./layouts { Layout }
 import ./picture { LetterSize }
 import ./places { Direction }
 import ./reader { Reader }

@@ -1,20 +1,18 @@
-// Chooses which parts to fold so that a view fits, and names their boxes.
+// Chooses which parts to fold so that a view fits.
+import ./box_names { name_boxes }
 import ./breaks
 import ./derivatives
 import ./drawing
-import ./font
 import ./formula { Formula, Place, Side, part_at }
+import ./layouts { Layout, may_break, may_fit, most_lines }
+import ./outlines {
+  are_inside, around_name, boxes_inside, children, is_inside, is_worth_folding, last_resorts,
+  operands, stays_in_view,
+}
 import ./picture { Picture, Room }
 import ./places
 import ./reading { reads_as }
 import ./typeset { Row }
-
-// A box's name is the key that opens it. These leave out the roles' keys, the commands, and I and
-// O, which look like digits.
-const spare_names: List<Char> = "ABCFGHJKLMPUVXYZ".char_list()
-const box_width: Int = picture.box('A').width
-
-pub type Layout = several_lines | one_line
 
 // `names` has the boxes in reading order.
 pub type Folded {
@@ -39,17 +37,6 @@ spec fn is_slanted(seen: Picture, row: Row, names: Map<Place, Char>) -> Bool {
       picture.letter('/'),
       drawing.draw(below, names),
     ])
-}
-
-spec fn is_inside(place: [Side], outer: [Side]) -> Bool {
-  outer.size <= place.size and place[..outer.size] == outer
-}
-
-// Says that `boxes` hide nothing that isn't hidden by `others`.
-spec fn are_inside(boxes: [Place], others: [Place]) -> Bool {
-  every box in boxes {
-    any outer in others { is_inside(box, outer) }
-  }
 }
 
 // Shows as much of the part at `focus` as there's room for. That part is never itself a box, so if
@@ -214,24 +201,6 @@ fn along_chain(whole: Formula, place: Place, side: Side) -> List<Place> {
   found
 }
 
-fn may_break(part: Formula) -> Bool {
-  part is :chain(link, _, _) and link.level is :list | :relation | :sum
-}
-
-fn most_lines(room: Room) -> Size {
-  max(room.height + drawing.line_gap, 0) / (font.capital_height + drawing.line_gap)
-}
-
-// The ways to make each part either one box or wholly open, from the most open to the least.
-fn last_resorts(whole: Formula, parts: [Place], room: Room, layout: Layout) -> List<List<Place>> {
-  claim result.last() == parts
-
-  last = parts.last() else return [[]]
-  earlier = last_resorts(whole, parts[..parts.size - 1], room, layout)
-  may_be_open = may_fit(whole.at(last), room, layout)
-  earlier.flat_map(boxes => if may_be_open { [boxes, boxes + [last]] } else { [boxes + [last]] })
-}
-
 // For a window that's too low for a stacked fraction.
 fn slanted(view: Folded) -> Folded? {
   Folded { ..view, picture: try drawing.slanted_fraction(view.row, view.names) }
@@ -352,21 +321,6 @@ fn rest_after_run(whole: Formula, focus: Place, boxes: [Place], box: Place, room
   found
 }
 
-// Says whether a part is worth laying out. Each level of a formula adds at least two dots to its
-// width, and each piece of a chain after a line's first at least nine, as <1 does.
-fn may_fit(part: Formula, room: Room, layout: Layout) -> Bool {
-  if layout == :several_lines and may_break(part) {
-    places.piece_count(part) <= most_lines(room) * (1 + room.width / 9)
-  } else {
-    not is_deeper_than(part, room.width / 2)
-  }
-}
-
-fn is_deeper_than(part: Formula, levels: Int) -> Bool {
-  levels < 0
-    or Side.all.any(side => part.child(side) is some(child) and is_deeper_than(child, levels - 1))
-}
-
 // A number or a name comes first, since its box would hide no structure.
 fn next_to_open(whole: Formula, boxes: [Place]) -> Place? {
   boxes.min_by(box => if whole.at(box) is :atom(_) { 0 } else { places.nesting(whole, box) })
@@ -375,64 +329,6 @@ fn next_to_open(whole: Formula, boxes: [Place]) -> Place? {
 // A box is taller than a letter, so opening one can also help a view that doesn't fit yet.
 fn overflows_no_more(after: Picture, before: Picture, room: Room) -> Bool {
   after.width <= max(before.width, room.width) and after.height <= max(before.height, room.height)
-}
-
-fn children(whole: Formula, place: Place) -> List<Place> {
-  claim part_at(whole, place) is some(part) and match part {
-    :atom(_) => result.is_empty()
-    :signed(_, _) | :wrapped(_, _) => result == [place + [Side.first]]
-    :chain(_, _, _) | :pair(_, _, _) => result == [place + [Side.first], place + [Side.second]]
-  }
-
-  Side.all.filter(side => whole.at(place).child(side) is not none).map(side => place + [side])
-}
-
-fn operands(whole: Formula, place: Place) -> List<Place> {
-  children(whole, place).filter(child => is_worth_folding(whole.at(child)))
-}
-
-// For a call of a named function such as log, the places of its base, its power and its argument.
-fn around_name(whole: Formula, place: Place) -> List<Place>? {
-  if whole.at(place) is not :pair(:call, _, _) { return none }
-
-  var parts = List<Place>(), head = copy place
-  while whole.at(head) is :pair(_, _, _) {
-    parts.insert(0, head + [Side.second])
-    head.push(:first)
-  }
-
-  if whole.at(head) is :atom(:function(_)) { parts } else { none }
-}
-
-fn is_worth_folding(part: Formula) -> Bool {
-  :atom(atom) = part else return true
-  picture.word(atom.spelling()).width > box_width
-}
-
-// The boxes that leave only the outline of this part. That has a function's name, since a box
-// before parentheses would look like a factor.
-fn boxes_inside(whole: Formula, place: Place) -> List<Place> {
-  claim every box in result { is_inside(box, place) }
-
-  var boxes = List<Place>()
-  for child in around_name(whole, place) else children(whole, place) {
-    part = whole.at(child)
-    if stays_in_view(part) {
-      boxes.append(boxes_inside(whole, child))
-    } else if is_worth_folding(part) {
-      boxes.push(child)
-    }
-  }
-
-  boxes
-}
-
-fn stays_in_view(part: Formula) -> Bool {
-  match part {
-    :signed(_, _) | :wrapped(:parentheses | :after_letter | :brackets, _) => true
-    :chain(link, _, _) => link.level == :relation
-    else => false
-  }
 }
 
 // Returns none if there are more boxes than names.
@@ -449,17 +345,4 @@ fn with_boxes(whole: Formula, focus: Place, boxes: [Place]) -> Folded? {
   row = typeset.marks(whole, focus, boxes)
   lines: List<Row> = [row]
   Folded { picture: drawing.stacked(lines, names), names, row, lines }
-}
-
-// The exercise's own variables come last, so that it doesn't seem to say A = A.
-fn name_boxes(whole: Formula, shortcuts: Map<Place, Char>, boxes: [Place]) -> Map<Place, Char>? {
-  claim if result is some(named) {
-    every box in named.keys() { boxes.has(box) }
-  }
-
-  var names = Map<Place, Char>(), variables = Set<Char>()
-  whole.find_variables(edit variables)
-  var unused = spare_names.sorted_by(name => variables.has(name)).reversed()
-  for box in boxes { names[box] = shortcuts.get(box) else try unused.pop() }
-  names
 }

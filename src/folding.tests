@@ -1,4 +1,5 @@
 import random
+import ./box_names { spare_names }
 import ./helpers {
   all_places, any_notation, notations, outer_forms, place_of, plain_notation, with_parentheses,
   written,

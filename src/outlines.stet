@@ -1,0 +1,91 @@
+// Sets of boxes to try for a part. An outline shows what kind of thing the part is, and little
+// more.
+import ./formula { Formula, Place, Side, part_at }
+import ./layouts { Layout, may_fit }
+import ./picture { Room }
+
+const box_width: Int = picture.box('A').width
+
+pub spec fn is_inside(place: [Side], outer: [Side]) -> Bool {
+  outer.size <= place.size and place[..outer.size] == outer
+}
+
+// Says that `boxes` hide nothing that isn't hidden by `others`.
+pub spec fn are_inside(boxes: [Place], others: [Place]) -> Bool {
+  every box in boxes {
+    any outer in others { is_inside(box, outer) }
+  }
+}
+
+// The boxes that leave only the outline of this part. That has a function's name, since a box
+// before parentheses would look like a factor.
+pub fn boxes_inside(whole: Formula, place: Place) -> List<Place> {
+  claim every box in result { is_inside(box, place) }
+
+  var boxes = List<Place>()
+  for child in around_name(whole, place) else children(whole, place) {
+    part = whole.at(child)
+    if stays_in_view(part) {
+      boxes.append(boxes_inside(whole, child))
+    } else if is_worth_folding(part) {
+      boxes.push(child)
+    }
+  }
+
+  boxes
+}
+
+pub fn stays_in_view(part: Formula) -> Bool {
+  match part {
+    :signed(_, _) | :wrapped(:parentheses | :after_letter | :brackets, _) => true
+    :chain(link, _, _) => link.level == :relation
+    else => false
+  }
+}
+
+pub fn is_worth_folding(part: Formula) -> Bool {
+  :atom(atom) = part else return true
+  picture.word(atom.spelling()).width > box_width
+}
+
+pub fn children(whole: Formula, place: Place) -> List<Place> {
+  claim part_at(whole, place) is some(part) and match part {
+    :atom(_) => result.is_empty()
+    :signed(_, _) | :wrapped(_, _) => result == [place + [Side.first]]
+    :chain(_, _, _) | :pair(_, _, _) => result == [place + [Side.first], place + [Side.second]]
+  }
+
+  Side.all.filter(side => whole.at(place).child(side) is not none).map(side => place + [side])
+}
+
+pub fn operands(whole: Formula, place: Place) -> List<Place> {
+  children(whole, place).filter(child => is_worth_folding(whole.at(child)))
+}
+
+// For a call of a named function such as log, the places of its base, its power and its argument.
+pub fn around_name(whole: Formula, place: Place) -> List<Place>? {
+  if whole.at(place) is not :pair(:call, _, _) { return none }
+
+  var parts = List<Place>(), head = copy place
+  while whole.at(head) is :pair(_, _, _) {
+    parts.insert(0, head + [Side.second])
+    head.push(:first)
+  }
+
+  if whole.at(head) is :atom(:function(_)) { parts } else { none }
+}
+
+// The ways to make each part either one box or wholly open, from the most open to the least.
+pub fn last_resorts(
+  whole: Formula,
+  parts: [Place],
+  room: Room,
+  layout: Layout,
+) -> List<List<Place>> {
+  claim result.last() == parts
+
+  last = parts.last() else return [[]]
+  earlier = last_resorts(whole, parts[..parts.size - 1], room, layout)
+  may_be_open = may_fit(whole.at(last), room, layout)
+  earlier.flat_map(boxes => if may_be_open { [boxes, boxes + [last]] } else { [boxes + [last]] })
+}
