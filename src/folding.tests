@@ -1,11 +1,14 @@
 import random
 import ./box_names { spare_names }
+import ./breaks
+import ./drawing
 import ./helpers {
   all_places, any_notation, notations, outer_forms, place_of, plain_notation, with_parentheses,
   written,
 }
 import ./notation { parse }
 import ./sight
+import ./typeset
 
 const quadratic = "x = (-b +- sqrt(b^2 - 4ac))/(2a)"
 

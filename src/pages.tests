@@ -1,6 +1,7 @@
 import random
 import ./dots { Dots }
 import ./drawing
+import ./folded_view { Folded }
 import ./folding
 import ./helpers { notations, written }
 import ./notation
@@ -101,7 +102,7 @@ fn ink_count(shape: Dots) -> Int { shape.rows.sum(row => row.count("#")) }
 
 // The letters, digits and signs, the letters in the boxes, and what's taller than those: the
 // parentheses, brackets, bars, root signs and boxes.
-fn characters_of(view: folding.Folded) -> List<Dots> {
+fn characters_of(view: Folded) -> List<Dots> {
   letters = written(view.row).char_list().filter(char => not "()[]|\{}/^_√□␣".contains("{char}"))
   whole = dots.of_cells(view.picture.enlarged(2, Room { width: 999, height: 999 }), 2)
   letters.map(char => dots.of_char(char))
