@@ -2,6 +2,7 @@ import random
 import ./box_names { spare_names }
 import ./breaks
 import ./drawing
+import ./formula { Side }
 import ./helpers {
   all_places, any_notation, notations, outer_forms, place_of, plain_notation, with_parentheses,
   written,
