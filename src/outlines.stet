@@ -1,5 +1,6 @@
 // Sets of boxes to try for a part. An outline shows what kind of thing the part is, and little
 // more.
+import ./derivatives
 import ./formula { Formula, Place, Side, part_at }
 import ./layouts { Layout, may_fit }
 import ./picture { Room }
@@ -33,6 +34,27 @@ pub fn boxes_inside(whole: Formula, place: Place) -> List<Place> {
   }
 
   boxes
+}
+
+// The outlines that the box at `place` may open to, in the order to try them.
+pub fn outlines_for_opening(whole: Formula, place: Place) -> List<List<Place>> {
+  claim every outline in result {
+    every box in outline { is_inside(box, place) }
+  }
+
+  boxes = boxes_inside(whole, place)
+  match whole.at(place) {
+    // With its d/dx in a box, a derivative before a dot would take up room and show nothing.
+    _ if derivatives.is_before_its_dot(whole, place) => [leaving_open(:first, place, boxes)]
+    // The 20 in ln 20 is wider than a box, but takes less room than a box in parentheses.
+    :pair(:call, _, :atom(_)) => [boxes, leaving_open(:second, place, boxes)]
+    else => [boxes]
+  }
+}
+
+// Drops the boxes that are on this side of the part at `place`.
+fn leaving_open(side: Side, place: Place, boxes: [Place]) -> List<Place> {
+  boxes.filter(box => box[place.size] != side)
 }
 
 pub fn stays_in_view(part: Formula) -> Bool {

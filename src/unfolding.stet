@@ -1,9 +1,10 @@
 // Opens a view's boxes to fill the room that's left.
-import ./derivatives
 import ./folded_view { Folded, fitting_on_lines, with_boxes, with_line_breaks }
-import ./formula { Formula, Place, Side, part_at }
+import ./formula { Formula, Place, part_at }
 import ./layouts { Layout, may_break, may_fit }
-import ./outlines { are_inside, boxes_inside, is_inside, operands, stays_in_view }
+import ./outlines {
+  are_inside, boxes_inside, is_inside, operands, outlines_for_opening, stays_in_view,
+}
 import ./picture { Picture, Room }
 import ./places
 import ./reading { reads_as }
@@ -84,23 +85,9 @@ fn openings(whole: Formula, box: Place, room: Room) -> List<List<Place>> {
     every inner in choice { is_inside(inner, box) }
   }
 
-  var outline = boxes_inside(whole, box)
-
-  // With its d/dx in a box, a derivative before a dot would take up room and show nothing.
-  if derivatives.is_before_its_dot(whole, box) {
-    outline.retain(inner => inner[box.size] == :second)
-  }
-
   may_be_open = may_fit(whole.at(box), room, :one_line)
   var choices: List<List<Place>> = if may_be_open { [[]] } else { [] }
-  choices.push_unique(outline)
-
-  // The 20 in ln 20 is wider than a box, but takes less room than a box in parentheses.
-  if whole.at(box) is :pair(:call, _, :atom(_)) {
-    argument = box + [Side.second]
-    choices.push_unique(outline.filter(inner => inner != argument))
-  }
-
+  for outline in outlines_for_opening(whole, box) { choices.push_unique(outline) }
   choices
 }
 
