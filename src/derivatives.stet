@@ -10,12 +10,8 @@ import ./formula { Formula, Link, Place }
 
 // True for d/dx with any letter or order, even in parentheses, but not for dy/dx.
 pub fn is_operator(part: Formula) -> Bool {
-  match part {
-    :wrapped(:parentheses | :after_letter | :brackets, inner) => is_operator(inner)
-    :pair(:fraction, above, :chain(:beside, :atom(:variable('d')), _)) =>
-      above is :atom(:variable('d')) | :pair(:power, :atom(:variable('d')), _)
-    else => false
-  }
+  part.ungrouped() is :pair(:fraction, above, :chain(:beside, :atom(:variable('d')), _))
+    and above is :atom(:variable('d')) | :pair(:power, :atom(:variable('d')), _)
 }
 
 // True for an operator together with what it applies to.

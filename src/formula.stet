@@ -118,6 +118,24 @@ pub fn Formula.has_more_links(self) -> Bool {
   self is :chain(link, _, :chain(next, _, _)) and next.level == link.level
 }
 
+// True for a part in parentheses or brackets.
+pub fn Formula.is_group(self) -> Bool {
+  self is :wrapped(:parentheses | :after_letter | :brackets, _)
+}
+
+// What's inside any parentheses and brackets around this part.
+pub fn Formula.ungrouped(self) -> read Formula {
+  if @is_group() and self is :wrapped(_, inner) { inner.ungrouped() } else { self }
+}
+
+// Returns none unless this is a call of a named function, as sin(x) and log_2(x) are.
+pub fn Formula.function_name(self) -> Str? {
+  :pair(:call, function, _) = self else return none
+  var head: read Formula = function
+  while head is :pair(_, base, _) { head = base }
+  if head is :atom(:function(name)) { name } else { none }
+}
+
 // True if the first thing that's drawn for it is a root's index, as the 3 in cbrt(x) y is.
 pub fn Formula.starts_with_index(self) -> Bool {
   if self is :chain(_, first, _) { first.starts_with_index() } else { self is :pair(:root, _, _) }

@@ -132,6 +132,12 @@ test "each name finds every use of its function, and of no other" {
   }
 }
 
+test "trig finds the six functions with their inverse and hyperbolic forms, and no other" {
+  name = each(named_functions.words().list())
+  is_trig = ["sin", "cos", "tan", "sec", "csc", "cot"].any(stem => name.contains(stem))
+  for use in uses_of(name) { expect finds("trig", use.replace("@", "x")) == is_trig }
+}
+
 test "names find functions inside each other, with 'containing' and 'and'" (calls: List<(u8, u8)>) {
   rows = named_functions.lines()
   var text = "@", outermost_first = List<Str>()

@@ -184,7 +184,7 @@ fn may_be_coefficient(above: Formula, below: Formula) -> Bool {
 fn starts_with_group(part: Formula) -> Bool {
   match part {
     :chain(_, first, _) | :pair(:power, first, _) => starts_with_group(first)
-    else => part is :wrapped(:parentheses | :brackets, _)
+    else => part.is_group()
   }
 }
 

@@ -57,12 +57,11 @@ fn leaving_open(side: Side, place: Place, boxes: [Place]) -> List<Place> {
   boxes.filter(box => box[place.size] != side)
 }
 
+// Signs, parentheses and relations stay outside boxes if they can.
 pub fn stays_in_view(part: Formula) -> Bool {
-  match part {
-    :signed(_, _) | :wrapped(:parentheses | :after_letter | :brackets, _) => true
-    :chain(link, _, _) => link.level == :relation
-    else => false
-  }
+  part.is_group()
+    or part is :signed(_, _)
+    or (part is :chain(link, _, _) and link.level == :relation)
 }
 
 pub fn is_worth_folding(part: Formula) -> Bool {
@@ -86,7 +85,7 @@ pub fn operands(whole: Formula, place: Place) -> List<Place> {
 
 // For a call of a named function such as log, the places of its base, its power and its argument.
 pub fn around_name(whole: Formula, place: Place) -> List<Place>? {
-  if whole.at(place) is not :pair(:call, _, _) { return none }
+  if whole.at(place).function_name() is none { return none }
 
   var parts = List<Place>(), head = copy place
   while whole.at(head) is :pair(_, _, _) {
@@ -94,7 +93,7 @@ pub fn around_name(whole: Formula, place: Place) -> List<Place>? {
     head.push(:first)
   }
 
-  if whole.at(head) is :atom(:function(_)) { parts } else { none }
+  parts
 }
 
 // The ways to make each part either one box or wholly open, from the most open to the least.

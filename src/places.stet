@@ -142,11 +142,11 @@ pub fn short_name(whole: Formula, focus: [Side], place: [Side]) -> Text {
   require place.size > focus.size
 
   taken = steps(whole, place)
-  step = taken.last_where(
-    each => each.depth <= focus.size
-      or whole.at(place[..each.depth]) is not :signed(_, _)
-        | :wrapped(:parentheses | :after_letter | :brackets, _)
-  ) else panic("the first step starts at the top")
+  step = taken.last_where(each => {
+    owner = whole.at(place[..each.depth])
+    each.depth <= focus.size or not (owner.is_group() or owner is :signed(_, _))
+  }) else panic("the first step starts at the top")
+
   step.name(whole.at(place[..step.depth]))
 }
 

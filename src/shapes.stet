@@ -161,7 +161,7 @@ fn Shape.is_in_a_match(
   edit matched: Set<Place>,
 ) -> Bool {
   if matched.has(place) { return @is_in(part) }
-  if resembles(example, part) { return @is_in_a_piece(ungrouped(part)) }
+  if resembles(example, part) { return @is_in_a_piece(part.ungrouped()) }
 
   for piece in matched_neighbors(example, part) + matched_call(example, part) {
     matched.add(copy place + piece)
@@ -180,7 +180,7 @@ fn Shape.is_in_a_match(
 fn Pattern.describes(self, part: Formula) -> Bool {
   match self {
     :kind(kind) => is_of_kind(part, kind)
-    :call(name) => tokens.is_same_function(name, called_name(part))
+    :call(name) => part.function_name() is some(called) and tokens.is_same_function(name, called)
     :example(example) =>
       resembles(example, part, may_go_on: true) or not matched_call(example, part).is_empty()
   }
@@ -201,11 +201,10 @@ fn is_of_kind(part: Formula, kind: Kind) -> Bool {
     :inequality => has_relation(part, [:less, :at_most, :greater, :at_least, :unequal])
     :absolute_value => part is :wrapped(:bars, _)
     :factorial => part is :wrapped(:factorial, _)
-    :parentheses => part is :wrapped(:parentheses | :after_letter | :brackets, _)
+    :parentheses => part.is_group()
     :function => part is :pair(:call, _, _) | :wrapped(:after_letter, _)
-    :trig =>
-      ["sin", "cos", "tan", "sec", "csc", "cot"].any(stem => called_name(part).contains(stem))
-    :logarithm => called_name(part) is "log" | "ln"
+    :trig => part.function_name() is some(name) and tokens.is_trig(name)
+    :logarithm => part.function_name() is "log" | "ln"
     :subscript => part is :pair(:subscript, _, _)
     :variable => part is :atom(:variable(_))
     :number => part is :atom(:number(_))
@@ -226,28 +225,12 @@ fn has_subtracted_term(terms: Formula) -> Bool {
   }
 }
 
-// Returns "" unless the part calls a named function, as sin(x) and log_2(x) do.
-fn called_name(part: Formula) -> Str {
-  :pair(:call, function, _) = part else return ""
-  var head: read Formula = function
-  while head is :pair(_, base, _) { head = base }
-  if head is :atom(:function(name)) { name } else { "" }
-}
-
-fn ungrouped(part: Formula) -> read Formula {
-  if part is :wrapped(:parentheses | :after_letter | :brackets, inner) {
-    ungrouped(inner)
-  } else {
-    part
-  }
-}
-
 // With `may_go_on`, a chain may have more pieces after those that the example asks for.
 fn resembles(example: Formula, part: Formula, may_go_on: Bool = false) -> Bool {
-  if example is :wrapped(:after_letter, _) and not is_of_kind(part, :parentheses) { return false }
+  if example is :wrapped(:after_letter, _) and not part.is_group() { return false }
 
-  found = ungrouped(part)
-  match ungrouped(example) {
+  found = part.ungrouped()
+  match example.ungrouped() {
     :atom(:blank) => true
     :atom(wanted) => found is :atom(atom) and stands_for(wanted, atom)
     :signed(sign, wanted) =>
@@ -261,13 +244,13 @@ fn resembles(example: Formula, part: Formula, may_go_on: Bool = false) -> Bool {
     :chain(link, one, others) => {
       :chain(seen, first, rest) = found else return false
       if not is_same_operation(link, seen) or not resembles(one, first) { return false }
-      if ungrouped(example).has_more_links() { return resembles(others, rest, may_go_on) }
+      if example.ungrouped().has_more_links() { return resembles(others, rest, may_go_on) }
       if not may_go_on and not stands_for_signed_rest(link, others) {
         return resembles(others, rest)
       }
 
       resembles(others, rest, may_go_on: is_open_ended(link, others))
-        or (continues(link, rest) and resembles(others, ungrouped(rest).at([:first])))
+        or (continues(link, rest) and resembles(others, rest.ungrouped().at([:first])))
     }
   }
 }
@@ -275,13 +258,13 @@ fn resembles(example: Formula, part: Formula, may_go_on: Bool = false) -> Bool {
 // The last ? of x - ? stands for all the rest of a sum, so only its first term needs that sign.
 fn stands_for_signed_rest(link: Link, last: Formula) -> Bool {
   link == :plus
-    and ungrouped(last) is :signed(:minus | :plus_minus, operand)
-    and ungrouped(operand) is :atom(:blank)
+    and last.ungrouped() is :signed(:minus | :plus_minus, operand)
+    and operand.ungrouped() is :atom(:blank)
 }
 
 // Says whether a chain has several more pieces after this link, even if they're in parentheses.
 fn continues(link: Link, rest: Formula) -> Bool {
-  ungrouped(rest) is :chain(next, _, _) and next.level == link.level
+  rest.ungrouped() is :chain(next, _, _) and next.level == link.level
 }
 
 // What an example has in a letter's parentheses has to match all of what's between them.
@@ -297,7 +280,7 @@ fn matched_neighbors(example: Formula, part: Formula) -> List<Place> {
   var wanted: read Formula = example, chain = past_parentheses(part, []), pieces = List<Place>()
   loop {
     pieces.push(chain + [Side.first])
-    :chain(link, _, others) = ungrouped(wanted) else panic("only a chain can go on")
+    :chain(link, _, others) = wanted.ungrouped() else panic("only a chain can go on")
     rest = chain + [Side.second]
     has_more = is_open_ended(link, others) and resembles(others, part.at(rest), may_go_on: true)
     chain = past_parentheses(part, rest)
@@ -307,14 +290,14 @@ fn matched_neighbors(example: Formula, part: Formula) -> List<Place> {
 }
 
 fn past_parentheses(whole: Formula, take place: Place) -> Place {
-  while is_of_kind(whole.at(place), :parentheses) { place.push(:first) }
+  while whole.at(place).is_group() { place.push(:first) }
   place
 }
 
 // The places of a letter and its parentheses, if they're what the example asks for. This lets f(x)
 // find h(t)^2 and e^h(t), in which the two aren't factors of one product.
 fn matched_call(example: Formula, part: Formula) -> List<Place> {
-  :chain(:beside, name, argument) = ungrouped(example) else return []
+  :chain(:beside, name, argument) = example.ungrouped() else return []
   if argument is not :wrapped(:after_letter, _) or part is not :chain(:beside, _, _) { return [] }
 
   after = leading_argument(part) else return []

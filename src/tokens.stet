@@ -29,27 +29,31 @@ pub data Token {
 
 pub data Mistake { message: Text, offset: Size }
 
-// Slashes join the spellings of one function.
-const function_names = """
+// Slashes join the spellings of one function. The inverse and hyperbolic ones count as trig.
+const trig_functions = """
   sin cos tan sec csc/cosec cot
   sinh cosh tanh sech csch/cosech coth
   arcsin arccos arctan arcsec arccsc/arccosec arccot
   arcsinh/arsinh arccosh/arcosh arctanh/artanh arcsech/arsech arccoth/arcoth
   arccsch/arcsch/arccosech/arcosech
-  log ln exp min max gcd lcm
   """
 
-// For each spelling of a function, the first one that it has.
-const usual_spellings: Map<Text, Text> = list_spellings()
+const other_functions = "log ln exp min max gcd lcm"
 
-fn list_spellings() -> Map<Text, Text> {
+// For each spelling of a function, the first one that it has.
+const usual_spellings: Map<Text, Text> = list_spellings("{trig_functions} {other_functions}")
+const trig_spellings: Map<Text, Text> = list_spellings(trig_functions)
+
+fn list_spellings(functions: Str) -> Map<Text, Text> {
   var found = Map<Text, Text>()
-  for function in function_names.words() {
+  for function in functions.words() {
     for spelling in function.split('/') { found[spelling] = function.cut('/').0 }
   }
 
   found
 }
+
+pub fn is_trig(function: Str) -> Bool { trig_spellings.has(function) }
 
 pub fn is_same_function(one: Str, other: Str) -> Bool {
   usual_spellings.get(one) is some(usual) and usual_spellings.get(other) == usual
