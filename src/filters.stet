@@ -1,6 +1,7 @@
 // Narrows the exercises down by topic and by shape.
 import ./exercises { Exercise }
 import ./shapes { Shape }
+import ./typed_shapes
 
 // A shape, and how it was worded.
 pub data Search { words: Text, shape: Shape }
@@ -30,7 +31,7 @@ const usual_shapes: List<Text> = [
 ]
 
 pub fn Filter.with_shape(self, words: Str) -> Filter {
-  Filter { ..self, search: Search { words: words.trim(), shape: shapes.parse(words) } }
+  Filter { ..self, search: Search { words: words.trim(), shape: typed_shapes.parse(words) } }
 }
 
 pub fn Filter.topic_label(self) -> Text { @topic else "all topics" }

@@ -1,8 +1,9 @@
 // Searches for named functions, however they're written.
 import ./exercises
 import ./filters { Filter }
+import ./kinds { Kind }
 import ./searches { finds, listed, titles }
-import ./shapes
+import ./typed_shapes
 
 // A name alone.
 
@@ -187,13 +188,13 @@ fn capitalized(word: Str, capitals: u8) -> Text {
 }
 
 test "any word or name is the same shape with any capitals, or after an article" (capitals: u8) {
-  kinds = shapes.Kind.all.map(kind => kind.name.replace("_", " "))
+  kinds = Kind.all.map(kind => kind.name.replace("_", " "))
   for word in kinds + named_functions.words().map(name => Text(name)) {
     for around in ["@", "@ containing x", "fraction with @", "@ and @"] {
-      meant = shapes.parse(around.replace("@", word))
+      meant = typed_shapes.parse(around.replace("@", word))
       for article in ["", "a ", "The "] {
         typed = "{article}{capitalized(word, capitals)}"
-        expect shapes.parse(around.replace("@", typed)) == meant
+        expect typed_shapes.parse(around.replace("@", typed)) == meant
       }
     }
   }
@@ -238,7 +239,7 @@ fn power_spellings(
 test "where a function's power is written never changes what's found" (
   argument_choice: u8,
   calls: List<(u8, u8, u8, u8)>,
-  outer: shapes.Kind,
+  outer: Kind,
 ) {
   places = power_places.words().list()
   (functions, exponents) = (powered_functions.words().list(), powers.words().list())
@@ -255,7 +256,7 @@ test "where a function's power is written never changes what's found" (
 
   lines = "A: {usual}\nB: {respelled}"
   expect listed(usual, lines) == "A B" and listed(respelled, lines) == "A B"
-  for inner in shapes.Kind.all {
+  for inner in Kind.all {
     for words in [inner.name, "{outer.name} with {inner.name}", "sin with {inner.name}"] {
       expect listed(words, lines) is "A B" | ""
     }

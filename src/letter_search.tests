@@ -1,6 +1,6 @@
 // For a search, no letter differs from another, even before parentheses.
+import ./kinds { Kind }
 import ./searches { finds, listed }
-import ./shapes
 
 test "a letter before parentheses is one shape, whichever letter it is" {
   lines = "F: f(x) = x^2 + 1\nH: h(t) = t^2 + 1\nG: m g(h + 1)\nK: m k(h + 1)\nM: mgh"
@@ -100,11 +100,11 @@ test "other letters never change what's loaded or found" (
   choices: List<u8>,
   sought: List<u8>,
   names: List<u8>,
-  outer: shapes.Kind,
+  outer: Kind,
 ) {
   (plain, renamed) = (lettered_notation(choices, []), lettered_notation(choices, names))
   expect listed("?", "A: {renamed}") == listed("?", "A: {plain}")
-  for inner in shapes.Kind.all {
+  for inner in Kind.all {
     for words in [inner.name, "{outer.name} with {inner.name}"] {
       expect listed(words, "A: {renamed}") == listed(words, "A: {plain}")
     }

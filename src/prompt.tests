@@ -1,7 +1,7 @@
 // The screen on which she types a shape, which src/list_screens draws.
 import ./dots { Dots }
 import ./picture { LetterSize, Room }
-import ./shapes
+import ./typed_shapes
 import ./window { Window, after, backspace, down, shows_in_block_letters }
 
 test "a typed shape may hold the letters of commands" {
@@ -84,7 +84,7 @@ const refused_shapes = [
 test "she can read every word of any refusal at her size, and go back to what she typed" {
   (typed, size) = (each(refused_shapes), each(2, 4))
   var advice = ""
-  _ = shapes.parse(typed) catch refusal { advice = refusal.message }
+  _ = typed_shapes.parse(typed) catch refusal { advice = refusal.message }
   expect not advice.is_empty()
 
   var window = Window(size: size, cells: (80 * size, 24))

@@ -2,10 +2,10 @@
 import ./exercises { Exercise }
 import ./filters { Filter }
 import ./notation
-import ./shapes
+import ./typed_shapes
 
 pub fn finds(shape: Str, text: Str) -> Bool {
-  shapes.parse(shape).is_in(notation.readings(text).searched)
+  typed_shapes.parse(shape).is_in(notation.readings(text).searched)
 }
 
 // Loads the lines as a file, and returns the titles that the shape lists.

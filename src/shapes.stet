@@ -1,121 +1,11 @@
-// Searches by structure. A shape is written in words, such as "fraction containing square root", or
-// as an example, such as "a^2 - ?".
-import unicode
+// Searches a formula by its structure.
 import ./formula { Atom, Formula, Link, Place, Side }
-import ./notation
-import ./tokens { Mistake }
-
-// Each is written as its name, with spaces for underscores.
-pub type Kind =
-  | fraction
-  | numerator
-  | denominator
-  | square_root
-  | root
-  | power
-  | square
-  | cube
-  | base
-  | exponent
-  | sum
-  | difference
-  | product
-  | equation
-  | inequality
-  | absolute_value
-  | factorial
-  | parentheses
-  | function
-  | trig
-  | logarithm
-  | subscript
-  | variable
-  | number
+import ./kinds { Kind }
+import ./tokens
 
 // A pattern describes one part of a formula. `call` is any call of the function with that name.
 pub type Pattern = kind(Kind) | call(Text) | example(Formula)
 pub type Shape = single(Pattern) | containing(Pattern, Shape) | both(Shape, Shape)
-
-pub type NotAShape { pub message: Text }
-
-pub fn parse(text: Str) -> Shape {
-  words = text.words().list()
-  if words.size > notation.max_symbols { fail NotAShape { message: "that's too long" } }
-  parse_words(words)
-}
-
-fn parse_words(words: [Str]) -> Shape {
-  lowered = words.map(word => word.lower_ascii())
-  if lowered.find("and") is some(at) {
-    return :both(parse_words(words[..at]), parse_words(words[at + 1..]))
-  }
-
-  if lowered.find_where(word => word is "containing" | "contains" | "with") is some(at) {
-    return :containing(parse_pattern(words[..at]), parse_words(words[at + 1..]))
-  }
-
-  :single(parse_pattern(words))
-}
-
-fn parse_pattern(words: [Str]) -> Pattern {
-  lowered = words.map(word => word.lower_ascii())
-  name = if lowered is ["a" | "an" | "the", _, ..] { lowered[1..] } else { lowered[..] }
-  joined = name.join("_")
-  singular = joined.trim_suffix("s")
-  if (Kind.from_name(joined) else Kind.from_name(singular)) is some(kind) { return :kind(kind) }
-  if abbreviation(singular) is some(function) { return :call(function) }
-  function_named(joined) else :example(parse_example(words))
-}
-
-table abbreviation(full_name: Str) -> Str? {
-  "sine"         => "sin"
-  "cosine"       => "cos"
-  "tangent"      => "tan"
-  "secant"       => "sec"
-  "cosecant"     => "csc"
-  "cotangent"    => "cot"
-  "arcsine"      => "arcsin"
-  "arccosine"    => "arccos"
-  "arctangent"   => "arctan"
-  "arcsecant"    => "arcsec"
-  "arccosecant"  => "arccsc"
-  "arccotangent" => "arccot"
-  else           => none
-}
-
-// A function's name alone, such as log or sqrt, finds it with any base, power or argument.
-fn function_named(name: Str) -> Pattern? {
-  found = tokens.split(name) catch _ { return none }
-  match found.map(token => token.symbol) {
-    [:atom(:function(spelling)), :end] => :call(spelling)
-    [:prefix(:square_root), :end] => :kind(:square_root)
-    [:prefix(:bars), :end] => :kind(:absolute_value)
-    [:cube_root, :end] => :example(:pair(:root, :atom(:number("3")), :atom(:blank)))
-    else => none
-  }
-}
-
-fn parse_example(words: [Str]) -> Formula {
-  text = words.join(" ")
-  if text.is_empty() { fail NotAShape { message: "a shape is missing" } }
-  {
-    for word in words {
-      if is_stray_word(word) {
-        fail NotAShape { message: "'{word}' isn't the name of a shape" }
-      }
-    }
-
-    notation.readings(text).searched
-  } catch Mistake(mistake) {
-    fail NotAShape { message: mistake.message }
-  }
-}
-
-// A misspelled word would otherwise be a product of its letters, and quietly find nothing.
-fn is_stray_word(word: Str) -> Bool {
-  word.char_list().all(unicode.is_letter)
-    and tokens.split(word).count(token => token.symbol is :atom(:variable(_))) > 3
-}
 
 // `part` has to be from a formula's `searched` reading, or its letters would make a difference.
 pub fn Shape.is_in(self, part: Formula) -> Bool {
@@ -179,49 +69,10 @@ fn Shape.is_in_a_match(
 
 fn Pattern.describes(self, part: Formula) -> Bool {
   match self {
-    :kind(kind) => is_of_kind(part, kind)
+    :kind(kind) => kind.describes(part)
     :call(name) => part.function_name() is some(called) and tokens.is_same_function(name, called)
     :example(example) =>
       resembles(example, part, may_go_on: true) or not matched_call(example, part).is_empty()
-  }
-}
-
-fn is_of_kind(part: Formula, kind: Kind) -> Bool {
-  match kind {
-    :fraction | :numerator | :denominator => part is :pair(:fraction, _, _)
-    :square_root => part is :wrapped(:square_root, _) | :pair(:root, :atom(:number("2")), _)
-    :root => part is :wrapped(:square_root, _) | :pair(:root, _, _)
-    :power | :base | :exponent => part is :pair(:power, _, _)
-    :square => part is :pair(:power, _, :atom(:number("2")))
-    :cube => part is :pair(:power, _, :atom(:number("3")))
-    :sum => part is :chain(:plus, _, _)
-    :difference => part is :chain(:plus, _, rest) and has_subtracted_term(rest)
-    :product => part is :chain(:times | :beside, _, _)
-    :equation => has_relation(part, [:equal])
-    :inequality => has_relation(part, [:less, :at_most, :greater, :at_least, :unequal])
-    :absolute_value => part is :wrapped(:bars, _)
-    :factorial => part is :wrapped(:factorial, _)
-    :parentheses => part.is_group()
-    :function => part is :pair(:call, _, _) | :wrapped(:after_letter, _)
-    :trig => part.function_name() is some(name) and tokens.is_trig(name)
-    :logarithm => part.function_name() is "log" | "ln"
-    :subscript => part is :pair(:subscript, _, _)
-    :variable => part is :atom(:variable(_))
-    :number => part is :atom(:number(_))
-  }
-}
-
-// Any sign in a chain of relations counts, so that a < b = c is an equation from its first side on.
-fn has_relation(part: Formula, wanted: [Link]) -> Bool {
-  part is :chain(link, _, rest)
-    and link.level == :relation
-    and (wanted.has(link) or has_relation(rest, wanted))
-}
-
-fn has_subtracted_term(terms: Formula) -> Bool {
-  match terms {
-    :chain(:plus, first, rest) => has_subtracted_term(first) or has_subtracted_term(rest)
-    else => terms is :signed(:minus | :plus_minus, _)
   }
 }
 

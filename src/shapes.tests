@@ -1,7 +1,9 @@
 import random { Rng }
 import ./helpers { any_notation, plain_notation }
+import ./notation
 import ./searches { finds, listed }
 import ./shape_model
+import ./typed_shapes
 
 test "containing goes by what's inside what" {
   shape = "A fraction containing a square root"
@@ -35,30 +37,6 @@ test "nothing contains itself" {
     and finds("fraction with fraction", "1/(1/2)")
   expect not finds("sum with sum", "a + b - c") and finds("sum with sum", "a + b - (c + d)")
   expect not finds("?/? with fraction", "(1/2)")
-}
-
-table instance(kind: Kind) -> Str {
-  :fraction or :numerator or :denominator => "1/2"
-  :square_root                            => "root(2, x)"
-  :root                                   => "cbrt x"
-  :power or :base or :exponent or :square => "x²"
-  :cube                                   => "x^3"
-  :sum or :difference                     => "a + b - c"
-  :product or :variable or :number        => "2x"
-  :equation                               => "0 < x = 1"
-  :inequality                             => "x >= 1"
-  :absolute_value                         => "abs(x)"
-  :factorial                              => "n!"
-  :parentheses                            => "2[x]"
-  :function                               => "f(x)"
-  :trig                                   => "cos^2 x"
-  :logarithm or :subscript                => "log_2 x"
-}
-
-test "each word finds its own kind" {
-  kind = each(Kind.all)
-  words = kind.name.replace("_", " ")
-  expect finds(words, instance(kind)) and not finds(words, "-pi")
 }
 
 test "an example finds the same structure under other names" {
@@ -118,11 +96,6 @@ test "an example contains only what it matches" {
   expect finds("1 + ? with root", "1 + y + sqrt z")
 }
 
-test "what isn't a shape is refused" {
-  expect parse("fracton") fails NotAShape { message: "'fracton' isn't the name of a shape" }
-  expect parse(each("fraction containing", "and", "x +", "(", "$")) fails NotAShape { .. }
-}
-
 test "names and spacing never change what's found" (
   example_seed: u64,
   seed: u64,
@@ -175,13 +148,14 @@ fn compare_with_model(seed: u64) -> List<Bool> {
 
       example = notation.readings(typed).searched catch _ { continue }
       expected = shape_model.finds(example, exercise)
-      if parse(typed).is_in(exercise) != expected {
+      if typed_shapes.parse(typed).is_in(exercise) != expected {
         disputed.push("{typed} in {text} should be {expected}")
       }
 
       contents = shape_model.contents(example, exercise)
       for number in ["1", "2"] {
-        if parse("{typed} containing {number}").is_in(exercise) != contents.has(number) {
+        if typed_shapes.parse("{typed} containing {number}").is_in(exercise)
+            != contents.has(number) {
           disputed.push("{typed} containing {number} in {text} should be {contents.has(number)}")
         }
       }
@@ -237,7 +211,7 @@ test "each grouping of a short chain finds just the groupings that the model doe
   exercises = texts.map(text => notation.readings(around.replace("@", text)).searched)
   for chain in chains(each(2, 3, 4), ["x", "?"], link) {
     typed = around.replace("@", chain)
-    (shape, example) = (parse(typed), notation.readings(typed).searched)
+    (shape, example) = (typed_shapes.parse(typed), notation.readings(typed).searched)
     disputed = exercises.find_where(
       exercise => shape.is_in(exercise) != shape_model.finds(example, exercise)
     )
@@ -258,7 +232,7 @@ test "each grouping of a short chain contains just the pieces that the model say
     for typed in examples {
       contents = shape_model.contents(notation.readings(typed).searched, exercise)
       for number in 1..=count {
-        found = parse("{typed} containing {number}").is_in(exercise)
+        found = typed_shapes.parse("{typed} containing {number}").is_in(exercise)
         expect (typed, text, number, found) == (typed, text, number, contents.has("{number}"))
       }
     }
@@ -273,7 +247,7 @@ test "with any signs, each grouping of a short sum finds and contains what the m
     each("x $ ?", "x $ (?)", "? $ ?", "x $ x $ ?", "x $ (x $ ?)", "x $ ? $ ?", "$ ?", "x = $ ?")
   ) {
     typed = around.replace("@", example)
-    (shape, container) = (parse(typed), parse("{typed} containing 7"))
+    (shape, container) = (typed_shapes.parse(typed), typed_shapes.parse("{typed} containing 7"))
     sought = notation.readings(typed).searched
     for text in texts {
       exercise = notation.readings(text).searched
@@ -283,10 +257,6 @@ test "with any signs, each grouping of a short sum finds and contains what the m
         == (typed, text, shape_model.contents(sought, exercise).has("7"))
     }
   }
-}
-
-test "a function's argument isn't cut short in a typed shape" {
-  expect parse(each("sin x/2", "sin x/#", "sin f(x)", "root with sin ?/2")) fails NotAShape { .. }
 }
 
 // Ways to write the digits with this many of them after the point.
@@ -318,7 +288,7 @@ test "a number finds exactly the numbers of its value" {
   ]
   (sought, around) = (each(0..values.size), each("@", "y^@ + 1"))
   for typed in number_spellings(values[sought].0, values[sought].1) {
-    shape = parse(around.replace("@", typed))
+    shape = typed_shapes.parse(around.replace("@", typed))
     for position, (digits, places) in values {
       for text in number_spellings(digits, places) {
         found = shape.is_in(notation.readings(around.replace("@", text)).searched)
@@ -328,36 +298,9 @@ test "a number finds exactly the numbers of its value" {
   }
 }
 
-test "a chain is an equation or an inequality by any of its signs, and contains just its own sides" {
-  relations = ["=", "~", "!=", "<", "<=", ">", ">="]
-  signs = [each(relations), each(relations), each(relations)][..each(1..=3)].map(sign => Text(sign))
-  var chain = "0"
-  for position, sign in signs { chain.add(" {sign} {position + 1}") }
-
-  for (word, is_one) in [
-    ("equation", signs.has("=")),
-    ("inequality", signs.any(sign => sign is not "=" | "~")),
-  ] {
-    for around in ["@", "9, @, 9", "9 ~ (@)", "9 + [@]"] {
-      text = around.replace("@", chain)
-      expect finds(word, text) == is_one
-      for side in 0..=signs.size { expect finds("{word} containing {side}", text) == is_one }
-      for other in ["9", "equation", "inequality"] {
-        expect not finds("{word} containing {other}", text)
-      }
-    }
-  }
-}
-
 test "a number finds the same value, however it's written" {
   lines = "A: 0.5x\nB: .5x\nC: 0.50x\nD: 5x\nE: 50x"
   expect listed(each("0.5x", ".5x"), lines) == "A B C" and listed("5.0x", lines) == "D"
-}
-
-test "an equation or an inequality contains the sides before its sign in a mixed chain" {
-  lines = "G: sqrt x < y = 1\nH: y = 1 < sqrt x\nI: sqrt x = y < 1\nJ: sqrt x < 1"
-  expect listed("equation containing root", lines) == "G H I"
-  expect listed("inequality containing root", lines) == "G H I J"
 }
 
 test "a last ? stands for all the rest of a sum, if that begins with the sign before it" {
