@@ -1,12 +1,15 @@
 // Matches an example, such as a^2 - ?, against one part of a formula.
 import ./formula { Atom, Formula, Link, Place, Side }
 
-// With `may_go_on`, a chain may have more pieces after those that the example asks for.
-pub fn resembles(example: Formula, part: Formula, may_go_on: Bool = false) -> Bool {
-  if example is :wrapped(:after_letter, _) and not part.is_group() { return false }
+// How much of a part an example matches. `first_pieces` is the start of a longer chain, as a + b is
+// of x + y + z.
+pub type Match = nothing | first_pieces(Size) | whole
+
+pub fn compare(example: Formula, part: Formula) -> Match {
+  if example is :wrapped(:after_letter, _) and not part.is_group() { return :nothing }
 
   found = part.ungrouped()
-  match example.ungrouped() {
+  is_alike = match example.ungrouped() {
     :atom(:blank) => true
     :atom(wanted) => found is :atom(atom) and stands_for(wanted, atom)
     :signed(sign, wanted) =>
@@ -18,24 +21,35 @@ pub fn resembles(example: Formula, part: Formula, may_go_on: Bool = false) -> Bo
       and resembles(one, first)
       and resembles(other, second)
     :chain(link, one, others) => {
-      :chain(seen, first, rest) = found else return false
-      if not is_same_operation(link, seen) or not resembles(one, first) { return false }
-      if example.ungrouped().has_more_links() { return resembles(others, rest, may_go_on) }
-      if not may_go_on and not stands_for_signed_rest(link, others) {
-        return resembles(others, rest)
-      }
-
-      resembles(others, rest, may_go_on: is_open_ended(link, others))
-        or (continues(link, rest) and resembles(others, rest.ungrouped().at([:first])))
+      :chain(seen, first, rest) = found else return :nothing
+      if not is_same_operation(link, seen) or not resembles(one, first) { return :nothing }
+      return compare_rest(link, others, rest)
     }
   }
+
+  if is_alike { :whole } else { :nothing }
 }
 
-// The last ? of x - ? stands for all the rest of a sum, so only its first term needs that sign.
-fn stands_for_signed_rest(link: Link, last: Formula) -> Bool {
-  link == :plus
-    and last.ungrouped() is :signed(:minus | :plus_minus, operand)
-    and operand.ungrouped() is :atom(:blank)
+fn resembles(example: Formula, part: Formula) -> Bool { compare(example, part) is :whole }
+
+// Says how far the match goes along a chain whose first piece has matched. `wanted` is what follows
+// the link in the example, and `rest` is what follows it in the chain.
+fn compare_rest(link: Link, wanted: Formula, rest: Formula) -> Match {
+  match compare(wanted, rest) {
+    :whole => return :whole
+    // What an example has in a letter's parentheses has to match all of what's between them.
+    :first_pieces(count) if continues(link, wanted) and wanted is not :wrapped(:after_letter, _) =>
+      return :first_pieces(count + 1)
+    else => {}
+  }
+
+  // Otherwise, the example's last piece may match just the next piece of a longer chain.
+  is_last_piece = wanted.is_group() or not continues(link, wanted)
+  if not (is_last_piece and continues(link, rest)) { return :nothing }
+  if not resembles(wanted, rest.ungrouped().at([:first])) { return :nothing }
+
+  // The last ? of x - ? stands for all the rest of a sum, so only its first term needs that sign.
+  if link == :plus and is_subtracted_blank(wanted) { :whole } else { :first_pieces(2) }
 }
 
 // Says whether a chain has several more pieces after this link, even if they're in parentheses.
@@ -43,9 +57,9 @@ fn continues(link: Link, rest: Formula) -> Bool {
   rest.ungrouped() is :chain(next, _, _) and next.level == link.level
 }
 
-// What an example has in a letter's parentheses has to match all of what's between them.
-fn is_open_ended(link: Link, others: Formula) -> Bool {
-  others is not :wrapped(:after_letter, _) and continues(link, others)
+fn is_subtracted_blank(term: Formula) -> Bool {
+  term.ungrouped() is :signed(:minus | :plus_minus, operand)
+    and operand.ungrouped() is :atom(:blank)
 }
 
 fn is_same_operation(one: Link, other: Link) -> Bool {
@@ -69,26 +83,17 @@ fn significant_digits(number: Str) -> (Str, Str) {
   (whole, places)
 }
 
-// The places of the pieces that an example matches at the start of a chain that it doesn't match
-// as a whole.
-pub fn matched_neighbors(example: Formula, part: Formula) -> List<Place> {
-  if not resembles(example, part, may_go_on: true) { return [] }
-
-  var wanted: read Formula = example, chain = past_parentheses(part, []), pieces = List<Place>()
-  loop {
-    pieces.push(chain + [Side.first])
-    :chain(link, _, others) = wanted.ungrouped() else panic("only a chain can go on")
-    rest = chain + [Side.second]
-    has_more = is_open_ended(link, others) and resembles(others, part.at(rest), may_go_on: true)
-    chain = past_parentheses(part, rest)
-    if not has_more { return pieces + [chain + [Side.first]] }
-    wanted = others
+// The places of a chain's first pieces, if it has more than `count`. Any parentheses around its
+// later pieces make no difference.
+pub fn first_pieces(chain: Formula, count: Size) -> List<Place> {
+  var pieces = List<Place>(), rest: Place = []
+  for _ in 0..count {
+    while chain.at(rest).is_group() { rest.push(:first) }
+    pieces.push(rest + [Side.first])
+    rest.push(:second)
   }
-}
 
-fn past_parentheses(whole: Formula, take place: Place) -> Place {
-  while whole.at(place).is_group() { place.push(:first) }
-  place
+  pieces
 }
 
 // The places of a letter and its parentheses, if they're what the example asks for. This lets f(x)

@@ -1,5 +1,5 @@
 // Searches a formula by its structure.
-import ./examples { matched_call, matched_neighbors, resembles }
+import ./examples
 import ./formula { Formula, Place, Side }
 import ./kinds { Kind }
 import ./tokens
@@ -52,11 +52,14 @@ fn Shape.is_in_a_match(
   edit matched: Set<Place>,
 ) -> Bool {
   if matched.has(place) { return @is_in(part) }
-  if resembles(example, part) { return @is_in_a_piece(part.ungrouped()) }
 
-  for piece in matched_neighbors(example, part) + matched_call(example, part) {
-    matched.add(copy place + piece)
+  neighbors: List<Place> = match examples.compare(example, part) {
+    :whole => return @is_in_a_piece(part.ungrouped())
+    :first_pieces(count) => examples.first_pieces(part, count)
+    :nothing => []
   }
+
+  for piece in neighbors + examples.matched_call(example, part) { matched.add(copy place + piece) }
 
   for side in Side.all {
     child = part.child(side) else continue
@@ -72,7 +75,7 @@ fn Pattern.describes(self, part: Formula) -> Bool {
   match self {
     :kind(kind) => kind.describes(part)
     :call(name) => part.function_name() is some(called) and tokens.is_same_function(name, called)
-    :example(example) =>
-      resembles(example, part, may_go_on: true) or not matched_call(example, part).is_empty()
+    :example(example) => examples.compare(example, part) is not :nothing
+      or not examples.matched_call(example, part).is_empty()
   }
 }
