@@ -5,9 +5,10 @@ import ./app { App, Message }
 import ./digits
 import ./folding
 import ./formula { Place }
+import ./formula_keys
 import ./pages
 import ./picture
-import ./places { Direction }
+import ./places
 import ./reader { Reader }
 import ./widgets
 
@@ -20,7 +21,7 @@ pub fn show(edit app: App, reader: Reader, columns: Size, rows: Size) {
   folded = folding.fold(reader.whole, reader.focus, room, app.layout)
   page = pages.of_pictures([folded.picture], app.size, room, app.turns)
 
-  targets = letter_keys(reader, folded.names)
+  targets = formula_keys.letter_keys(reader, folded.names)
   legend = legend_for(reader, targets)
   route = [app.exercise(app.selected).title] + reader.route()
   is_paged_number = page.count > 1 and reader.whole.at(reader.focus) is :atom(:number(_))
@@ -39,8 +40,8 @@ pub fn show(edit app: App, reader: Reader, columns: Size, rows: Size) {
     "? help  ↑ back  ↓ first piece  ←→ next  W where  +/- size  Q quit",
   )
 
-  for key in moving_keys(targets) {
-    if ui.is_pressed(key) { press(edit app, key, targets) }
+  for key in formula_keys.moving_keys(targets) {
+    if ui.is_pressed(key) { formula_keys.press(edit app, key, targets) }
   }
 
   if ui.is_pressed(:tab) { app.switch_layout() }
@@ -54,15 +55,6 @@ pub fn show(edit app: App, reader: Reader, columns: Size, rows: Size) {
   }
 }
 
-fn letter_keys(reader: Reader, boxes: Map<Place, Char>) -> Map<Place, Char> {
-  var targets = copy boxes
-  for place, key in places.shortcuts(reader.whole, reader.focus, boxes.keys()) {
-    targets[place] = key
-  }
-
-  targets
-}
-
 fn legend_for(reader: Reader, targets: Map<Place, Char>) -> List<Text> {
   var entries = List<Text>(), seen = Set<Text>()
   for place, key in targets {
@@ -72,103 +64,6 @@ fn legend_for(reader: Reader, targets: Map<Place, Char>) -> List<Text> {
   }
 
   entries
-}
-
-fn moving_keys(targets: Map<Place, Char>) -> List<tui.Key> {
-  var keys: List<tui.Key> = [:down, :enter, :up, :backspace, :escape, :left, :right, :home]
-  for letter in targets.values() + places.Role.all.map(role => role.key) {
-    keys.push_unique(:char(letter.lower_ascii()))
-    keys.push_unique(:char(letter))
-  }
-
-  keys
-}
-
-// What a key does while she's reading. `targets` has the letters that open a part of this view.
-fn press(edit app: App, key: tui.Key, targets: Map<Place, Char>) {
-  claim app.size == old app.size
-
-  // A letter opens a part that has that letter, or else leaves her where she is.
-  claim if key is :char(letter) and app.screen != old app.screen {
-    app.screen is :reading(now)
-      and targets.get(now.focus) is some(name)
-      and name.lower_ascii() == letter.lower_ascii()
-  }
-
-  :reading(start) = app.screen else return
-  var reader = copy start
-  match key {
-    :left | :right if reader.trail.is_empty() => return app.read_neighbor(direction_of(key))
-    :left | :right => if not reader.step(direction_of(key)) {
-      app.notice = "There's no {direction_of(key).name} piece. ↑ goes back."
-    }
-    :down | :enter => if not reader.open_first_piece() {
-      app.notice = "This has no smaller pieces."
-    }
-    :char(letter) => if opened_by(letter, targets) is some(place) {
-      reader.open(place)
-    } else if places.Role.all.first_where(each => is_same_letter(each.key, letter)) is some(role) {
-      app.notice = "There's no {role.name} in this part."
-    }
-    :up | :backspace | :escape => if not reader.go_back() {
-      app.screen = :list
-      return
-    }
-    :home => return app.read_selected()
-    else => {}
-  }
-
-  app.screen = :reading(reader)
-}
-
-fn direction_of(arrow: tui.Key) -> Direction {
-  if arrow == :left { :previous } else { :next }
-}
-
-fn is_same_letter(one: Char, other: Char) -> Bool { one.lower_ascii() == other.lower_ascii() }
-
-fn opened_by(letter: Char, targets: Map<Place, Char>) -> Place? {
-  for place, name in targets {
-    if is_same_letter(name, letter) { return place }
-  }
-
-  none
-}
-
-// A part's letter, ↓ or Enter opens a part. After any steps sideways from there, one ↑, Backspace
-// or Esc returns to the same place in the same exercise, with the same way back.
-pub fn back_undoes_opening(
-  start: App,
-  opening: tui.Key,
-  arrows: [Direction],
-  back: tui.Key,
-  targets: Map<Place, Char>,
-  later_targets: Map<Place, Char>,
-) -> Bool {
-  require back is :up | :backspace | :escape
-  claim result
-
-  :reading(before) = start.screen else return true
-  can_open = match opening {
-    :down | :enter => before.whole.at(before.focus) is not :atom(_)
-    :char(letter) => targets.any((_, name) => name == letter or name.lower_ascii() == letter)
-    else => false
-  }
-
-  if not can_open { return true }
-
-  var app = copy start
-  press(edit app, opening, targets)
-  for arrow in arrows {
-    invariant app.screen is :reading(now)
-      and now.whole == before.whole
-      and now.trail == before.trail + [before.focus]
-
-    press(edit app, if arrow == :next { :right } else { :left }, later_targets)
-  }
-
-  press(edit app, back, later_targets)
-  app.screen == start.screen and app.selected == start.selected
 }
 
 // If the line is too long, its start gives way, since its end says where she is.

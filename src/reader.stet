@@ -35,13 +35,3 @@ pub fn Reader.step(edit self, direction: Direction) -> Bool {
 pub fn Reader.route(self) -> List<Text> {
   if @focus.is_empty() { ["whole formula"] } else { places.route(@whole, @focus) }
 }
-
-// Going back returns to the view that a part was opened from, even after steps to its neighbors.
-pub fn going_back_undoes_opening(start: Reader, place: Place, steps: [Direction]) -> Bool {
-  claim result
-
-  var reader = copy start
-  reader.open(place)
-  for direction in steps { _ = reader.step(direction) }
-  reader.go_back() and reader == start
-}

@@ -12,6 +12,7 @@ pub const right = "\x1b[C"
 pub const left = "\x1b[D"
 pub const home = "\x1b[H"
 pub const backspace = "\x7f"
+pub const back_keys = [up, backspace, "\x1b"]
 
 // In columns and rows.
 pub const large = (120, 35)
