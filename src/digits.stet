@@ -1,14 +1,18 @@
 // Counts the digits of a paged number, since one screenful of zeros looks like any other.
+import ./formula { Formula }
 import ./pages { Page }
 import ./picture { Picture, Room }
 
 // `whole` has those that are whole on the screenful, counting from 1 at the left.
 pub type Digits { count: Size, whole: List<Size> }
 
-// `number` is the picture that the page shows a part of.
-pub fn on_page(number: Picture, page: Page, room: Room) -> Digits {
+// Returns none unless `part` is one number and is paged. The page shows some of `drawn`, its
+// picture.
+pub fn on_page(part: Formula, drawn: Picture, page: Page, room: Room) -> Digits? {
+  if page.count <= 1 or part is not :atom(:number(_)) { return none }
+
   var count: Size = 0, whole = List<Size>()
-  for (char, area) in number.letters() {
+  for (char, area) in drawn.letters() {
     if not char.is_digit() { continue }
     count += 1
     if area.columns.is_within(page.left, room.width)
@@ -20,9 +24,8 @@ pub fn on_page(number: Picture, page: Page, room: Room) -> Digits {
   Digits { count, whole }
 }
 
-pub fn Digits.total(self) -> Text {
-  if @count == 1 { "1 digit" } else { "{@count} digits" }
-}
+// A count of 1000 has no comma, here or in `in_view`.
+pub fn Digits.total(self) -> Text { @count.with_noun("digit").replace(",", "") }
 
 pub fn Digits.in_view(self) -> Text {
   match @whole {

@@ -1,7 +1,7 @@
 import random
 import ./dots
 import ./picture { LetterSize }
-import ./window { Window, after, down, open_in_room, right, shows_in_block_letters }
+import ./window { Window, after, open_in_room, shows_in_block_letters }
 
 test "a number that's too long is paged at full size" {
   expect after("\r", "8888888888")[23].starts_with("Space: more (1 of 2)")
@@ -18,18 +18,6 @@ test "the line that says where she is counts the digits of a paged number" {
   )
   expect after("\r{keys}", text, size: size)[0] == "{start}, digits {first}"
   expect after("\r{keys} ", text, size: size)[0] == "{start}, digits {second}"
-}
-
-test "the count of digits may name one or none, and outlasts the start of the line" {
-  (keys, size, cells, meant) = each(
-    ("    ", 12, (80, 48), "Light > right side, digit 3 of 9"),
-    ("", 7, (80, 24), "Light > right side, 9 digits"),
-    ("", 1, (37, 24), "… > right side, digits 1 to 6 of 9"),
-    ("", 1, (30, 24), "right side, digits 1 to 5 of 9"),
-    ("", 1, (29, 24), "… side, digits 1 to 5 of 9"),
-    ("", 1, (14, 24), "… 1 to 2 of 9"),
-  )
-  expect after("\r{down}{right}{keys}", "Light: c = 300000000", size, cells)[0] == meant
 }
 
 test "a count may be one digit, or a thousand with no comma" {

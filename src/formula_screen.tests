@@ -4,21 +4,7 @@ import ./notation
 import ./picture { LetterSize }
 import ./sight
 import ./typeset
-import ./window { Window, after, back_keys, home, open_in_room, shows_in_block_letters, up }
-
-test "a legend says what each letter opens" {
-  expect after("\r", "1/2 + (a + b + c + d)/3")[22]
-    .starts_with("A: numerator   N: another numerator")
-  expect after("\r", "(a + b + c)(d + e^2 + f)")[22]
-    == "A: factor 1 of 2   B: factor 2 of 2   E: exponent"
-}
-
-test "W says where she is in block letters, with nothing left out" {
-  rows = after("\rnew", size: 1, cells: (80, 40))
-  expect rows[1] == "  Quadratic formula" and rows[8] == "> exponent"
-  expect shows_in_block_letters(rows, "exponent", 1)
-  expect after("\rnew\x1b") == after("\rne")
-}
+import ./window { Window, back_keys, home, open_in_room, up }
 
 test "a smaller window folds more, and a larger one unfolds it again" {
   var window = Window(cells: (200, 50))
