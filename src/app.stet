@@ -76,10 +76,12 @@ pub fn App.search(edit self, words: Str) {
 pub fn App.read_selected(edit self) {
   // Whatever the filter, she reads the exercise on the selected row.
   claim if @listed.get(@selected) is some(position) {
-    @screen is :reading(opened) and opened.whole == @sheet.exercises[position].formula
+    @screen is :reading(opened) and opened.whole == @sheet.exercises[position].trees.shown
   }
 
-  if not @listed.is_empty() { @screen = :reading(Reader.new(@exercise(@selected).formula)) }
+  if not @listed.is_empty() {
+    @screen = :reading(Reader.new(@exercise(@selected).trees.shown))
+  }
 }
 
 pub fn App.read_neighbor(edit self, direction: Direction) {

@@ -1,10 +1,9 @@
 import random
-import ./helpers { any_notation, outer_forms, written }
-import ./notation
+import ./helpers { any_notation, outer_forms, shown_tree, written }
 import ./sight
 import ./typeset
 
-fn row_of(text: Str) -> Row { typeset.marks(notation.parse(text), [], []) }
+fn row_of(text: Str) -> Row { typeset.marks(shown_tree(text), [], []) }
 
 fn broken(text: Str, width: Int, height: Int = 99) -> Text? {
   lines = try into_lines(row_of(text), Map(), Room { width, height })

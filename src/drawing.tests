@@ -1,9 +1,8 @@
-import ./helpers { nested_forms, notations, written }
-import ./notation
+import ./helpers { nested_forms, notations, shown_tree, written }
 import ./sight
 
 fn drawn(text: Str) -> Text {
-  sketch = draw(typeset.marks(notation.parse(text), [], []), Map())
+  sketch = draw(typeset.marks(shown_tree(text), [], []), Map())
   sketch.enlarged(1, picture.Room { width: 999, height: 999 }).map(row => row.trim_end()).join("\n")
 }
 
@@ -53,7 +52,7 @@ test "the font has every character that a formula can hold" {
   for sign in formula.Sign.all { expect font.glyph(sign.symbol) != missing }
   for code in 0..0x2300 {
     char = try Char.of(u32(code))
-    part = notation.parse("{char}") catch _ { continue }
+    part = shown_tree("{char}") catch _ { continue }
     if part is :atom(_) { expect font.glyph(char) != missing }
   }
 }
@@ -78,9 +77,7 @@ fn seen(text: Str) -> Text {
   sight.read_cells(drawn(text).lines().map(line => Text(line)))
 }
 
-fn width_of(text: Str) -> Int {
-  draw(typeset.marks(notation.parse(text), [], []), Map()).width
-}
+fn width_of(text: Str) -> Int { draw(typeset.marks(shown_tree(text), [], []), Map()).width }
 
 test "three blank dots stand between a factor and a function's name" {
   (text, meant) = each(
@@ -110,7 +107,7 @@ test "after a dot, a sign or a relation, and before f or g, there's one blank do
 }
 
 fn expect_readable(text: Str) {
-  expect seen(text) == written(typeset.marks(notation.parse(text), [], []))
+  expect seen(text) == written(typeset.marks(shown_tree(text), [], []))
 }
 
 test "each form inside each other can be read back from its cells" {

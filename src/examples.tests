@@ -68,7 +68,7 @@ test "a number finds exactly the numbers of its value" {
     shape = typed_shapes.parse(around.replace("@", typed))
     for position, (digits, places) in values {
       for text in number_spellings(digits, places) {
-        found = shape.is_in(notation.readings(around.replace("@", text)).searched)
+        found = shape.is_in(notation.parse(around.replace("@", text)).searched)
         expect (typed, text, found) == (typed, text, position == sought)
       }
     }
@@ -153,7 +153,7 @@ fn example_from(edit rng: Rng, text: Str) -> Text {
 fn compare_with_model(seed: u64) -> List<Bool> {
   var rng = random.new(seed), answers = List<Bool>(), disputed = List<Text>()
   for text in [any_notation(edit rng, 5), any_notation(edit rng, 6, chain_forms, chain_ends)] {
-    exercise = notation.readings(text).searched catch _ { continue }
+    exercise = notation.parse(text).searched catch _ { continue }
     for turn in 0..30 {
       typed = if turn < 20 {
         example_from(edit rng, text)
@@ -161,7 +161,7 @@ fn compare_with_model(seed: u64) -> List<Bool> {
         any_notation(edit rng, 1 + turn % 2, chain_forms, "x ? ? #")
       }
 
-      example = notation.readings(typed).searched catch _ { continue }
+      example = notation.parse(typed).searched catch _ { continue }
       expected = shape_model.finds(example, exercise)
       if typed_shapes.parse(typed).is_in(exercise) != expected {
         disputed.push("{typed} in {text} should be {expected}")
@@ -223,10 +223,10 @@ fn with_last_as_7(sum: Str) -> Text {
 test "each grouping of a short chain finds just the groupings that the model does" {
   (link, around) = (each("+", " ", "<"), each("@", "√(@)"))
   texts = [2, 3, 4, 5].flat_map(count => chains(count, ["y"], link))
-  exercises = texts.map(text => notation.readings(around.replace("@", text)).searched)
+  exercises = texts.map(text => notation.parse(around.replace("@", text)).searched)
   for chain in chains(each(2, 3, 4), ["x", "?"], link) {
     typed = around.replace("@", chain)
-    (shape, example) = (typed_shapes.parse(typed), notation.readings(typed).searched)
+    (shape, example) = (typed_shapes.parse(typed), notation.parse(typed).searched)
     disputed = exercises.find_where(
       exercise => shape.is_in(exercise) != shape_model.finds(example, exercise)
     )
@@ -243,9 +243,9 @@ test "each grouping of a short chain contains just the pieces that the model say
       text.add(if position == 0 { "{part}" } else { "{position}{part}" })
     }
 
-    exercise = notation.readings(text).searched
+    exercise = notation.parse(text).searched
     for typed in examples {
-      contents = shape_model.contents(notation.readings(typed).searched, exercise)
+      contents = shape_model.contents(notation.parse(typed).searched, exercise)
       for number in 1..=count {
         found = typed_shapes.parse("{typed} containing {number}").is_in(exercise)
         expect (typed, text, number, found) == (typed, text, number, contents.has("{number}"))
@@ -263,9 +263,9 @@ test "with any signs, each grouping of a short sum finds and contains what the m
   ) {
     typed = around.replace("@", example)
     (shape, container) = (typed_shapes.parse(typed), typed_shapes.parse("{typed} containing 7"))
-    sought = notation.readings(typed).searched
+    sought = notation.parse(typed).searched
     for text in texts {
-      exercise = notation.readings(text).searched
+      exercise = notation.parse(text).searched
       expect (typed, text, shape.is_in(exercise))
         == (typed, text, shape_model.finds(sought, exercise))
       expect (typed, text, container.is_in(exercise))

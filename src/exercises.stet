@@ -1,11 +1,9 @@
 // Reads a file of exercises. A line is "# Topic", "Title: formula", a bare formula or a // comment.
 import unicode
-import ./formula { Formula }
-import ./notation
+import ./notation { Trees }
 import ./tokens
 
-// `formula` is shown, and `structure` is searched.
-pub data Exercise { topic: Text, title: Text, notation: Text, formula: Formula, structure: Formula }
+pub data Exercise { topic: Text, title: Text, notation: Text, trees: Trees }
 
 // Lines and columns count from 1.
 pub data Problem { line: Int, column: Int, message: Text }
@@ -90,7 +88,7 @@ fn read_exercise(line: Str, topic: Str) -> Exercise {
   }
 
   text = after else line
-  parsed = notation.readings(text) catch mistake {
+  trees = notation.parse(text) catch mistake {
     fail tokens.Mistake {
       ..mistake,
       offset: mistake.offset + line.char_count() - text.char_count(),
@@ -103,8 +101,7 @@ fn read_exercise(line: Str, topic: Str) -> Exercise {
     topic,
     title: if title.is_empty() { written } else { title },
     notation: written,
-    formula: parsed.shown,
-    structure: parsed.searched,
+    trees,
   }
 }
 

@@ -40,7 +40,7 @@ pub fn Filter.shape_label(self) -> Text { @search?.words else "any shape" }
 fn Filter.allows(self, exercise: Exercise) -> Bool {
   if @topic is some(topic) and exercise.topic != topic { return false }
   search = @search else return true
-  search.shape.is_in(exercise.structure)
+  search.shape.is_in(exercise.trees.searched)
 }
 
 // Returns the positions of the exercises that pass, in the file's order.

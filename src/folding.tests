@@ -4,10 +4,9 @@ import ./breaks
 import ./drawing
 import ./formula { Side }
 import ./helpers {
-  all_places, any_notation, notations, outer_forms, place_of, plain_notation, with_parentheses,
-  written,
+  all_places, any_notation, notations, outer_forms, place_of, plain_notation, shown_tree,
+  with_parentheses, written,
 }
-import ./notation { parse }
 import ./sight
 import ./typeset
 
@@ -26,7 +25,7 @@ fn with_each_box(view: Folded, gaps: Str, content: fn(Place, Char) -> Text) -> T
 }
 
 fn folded(text: Str, width: Int, height: Int = 99, focus: Str = "") -> Text {
-  view = fold(parse(text), place_of(focus), Room { width, height }, :one_line)
+  view = fold(shown_tree(text), place_of(focus), Room { width, height }, :one_line)
   expect view.picture.fits(Room { width, height })
   with_each_box(view, written(view.row), (_, name) => "[{name}]")
 }
@@ -57,7 +56,7 @@ test "a chain of relations keeps each relation in view if it can" {
 }
 
 test "a fraction goes on one line if it can't be stacked" {
-  view = fold(parse("(a + b)/(c + d)"), [], Room { width: 26, height: 14 }, :one_line)
+  view = fold(shown_tree("(a + b)/(c + d)"), [], Room { width: 26, height: 14 }, :one_line)
   expect (view.picture.width, view.picture.height) == (25, 9) and view.names.values() == ['N', 'D']
 }
 
@@ -67,7 +66,8 @@ test "a long number is folded only if it has to be" {
 }
 
 test "there are never more boxes than names" {
-  view = fold(parse("1/x" + " + 1/x".repeat(40)), [], Room { width: 9999, height: 10 }, :one_line)
+  view =
+    fold(shown_tree("1/x" + " + 1/x".repeat(40)), [], Room { width: 9999, height: 10 }, :one_line)
   expect view.names.values() == spare_names
 }
 
@@ -78,19 +78,20 @@ test "a box skips the exercise's capitals, even those that aren't in view" {
 }
 
 test "a box takes a variable's letter only when no other is left" {
-  view = fold(parse("A/C" + " + 1/x".repeat(40)), [], Room { width: 9999, height: 10 }, :one_line)
+  view =
+    fold(shown_tree("A/C" + " + 1/x".repeat(40)), [], Room { width: 9999, height: 10 }, :one_line)
   expect view.names.values() == "BFGHJKLMPUVXYZAC".char_list()
 }
 
 test "any formula fits a modest window" (seed: u64, extra_width: u8, extra_height: u8) {
   room = Room { width: 28 + extra_width % 60, height: 17 + extra_height % 20 }
-  view = fold(parse(plain_notation(seed)), [], room, each(Layout.all))
+  view = fold(shown_tree(plain_notation(seed)), [], room, each(Layout.all))
   expect view.picture.fits(room)
   expect Set.of(view.names.values()).size == view.names.size
 }
 
 test "nothing is folded if the whole formula just fits" (seed: u64) {
-  whole = parse(plain_notation(seed))
+  whole = shown_tree(plain_notation(seed))
   plain = drawing.draw(typeset.marks(whole, [], []), Map())
   expect fold(whole, [], Room { width: plain.width, height: plain.height }, each(Layout.all)).names
     .is_empty()
@@ -110,7 +111,7 @@ test "copying each box's contents into its place gives back the formula" (
   width: u8,
   height: u8,
 ) {
-  whole = parse(plain_notation(seed))
+  whole = shown_tree(plain_notation(seed))
   copied =
     pieced_together(whole, [], Room { width: width % 80, height: height % 40 }, each(Layout.all))
   expect copied.replace("+−", "−") == with_parentheses(written(typeset.marks(whole, [], [])))
@@ -122,13 +123,13 @@ fn seen(view: Folded) -> Text {
 
 test "on one line, the numerator comes before the slash" {
   (text, meant) = each(("(a + b)/(c + d)", "□N/□D"), ("1/(2x)", "1/□D"), ("(-y)/x", "□N/x"))
-  expect seen(fold(parse(text), [], Room { width: 99, height: 14 }, :one_line)) == meant
+  expect seen(fold(shown_tree(text), [], Room { width: 99, height: 14 }, :one_line)) == meant
 }
 
 test "any part's picture, in any room, can be read back as its row and its boxes" (seed: u64) {
   var rng = random.new(seed)
   for text in notations(seed, count: 1, max_size: 8) {
-    whole = parse(text)
+    whole = shown_tree(text)
     for focus in all_places(whole) {
       view = fold(whole, focus, Room { width: rng.below(80), height: rng.below(40) }, :one_line)
       expect Set.of(view.names.values()).size == view.names.size
@@ -170,7 +171,7 @@ fn rooms_that_suffice(whole: Formula, focus: Place) -> Set<Room> {
 
 test "any opened part fits wherever some folding of it would" (seed: u64) {
   var rng = random.new(seed)
-  whole = parse(notations(seed, count: 1, max_size: 4)[0])
+  whole = shown_tree(notations(seed, count: 1, max_size: 4)[0])
   for focus in all_places(whole) {
     for exact in rooms_that_suffice(whole, focus) {
       for room in [
@@ -194,7 +195,8 @@ test "a base doesn't use up the width that a lower exponent needs" {
 }
 
 test "a window that's too low for a box still shows a fraction of numbers" {
-  expect seen(fold(parse("2.5/100"), [], Room { width: 40, height: 7 }, :one_line)) == "2.5/100"
+  expect seen(fold(shown_tree("2.5/100"), [], Room { width: 40, height: 7 }, :one_line))
+    == "2.5/100"
 }
 
 test "a deep but narrow formula isn't folded" {
@@ -204,7 +206,7 @@ test "a deep but narrow formula isn't folded" {
 // The widest outline is ([A])^[B], and the tallest is a root with both its sides in boxes.
 test "any opened part but a long number or name fits 27 by 17 dots" (seed: u64) {
   room = Room { width: 27, height: 17 }
-  whole = parse(notations(seed, count: 1, max_size: 12)[0])
+  whole = shown_tree(notations(seed, count: 1, max_size: 12)[0])
   for focus in all_places(whole) {
     expect whole.at(focus) is :atom(_) or fold(whole, focus, room, :one_line).picture.fits(room)
   }
@@ -244,7 +246,7 @@ test "a derivative before a dot stays in one box until there's room for its d/dx
 
 test "a call that's paged anyway shows its name" {
   room = Room { width: 20, height: 10 }
-  expect seen(fold(parse("sin(a + b)"), [], room, each(Layout.all))) == "sin(□A)"
+  expect seen(fold(shown_tree("sin(a + b)"), [], room, each(Layout.all))) == "sin(□A)"
 }
 
 fn is_named_function(head: Formula) -> Bool {
@@ -271,7 +273,7 @@ test "no view hides a function's name, unless that call is opened and fits no ot
   var rng = random.new(seed)
   layout = each(Layout.all)
   text = any_notation(edit rng, rng.between(1, 4), call_forms)
-  whole = parse(text) catch _ { return }
+  whole = shown_tree(text) catch _ { return }
   for focus in all_places(whole) {
     room = Room { width: rng.between(15, 70), height: rng.between(7, 25) }
     view = fold(whole, focus, room, layout)
@@ -288,7 +290,7 @@ test "no view hides a function's name, unless that call is opened and fits no ot
 }
 
 fn on_lines(text: Str, width: Int, height: Int) -> Text {
-  view = fold(parse(text), [], Room { width, height }, :several_lines)
+  view = fold(shown_tree(text), [], Room { width, height }, :several_lines)
   expect view.picture.fits(Room { width, height })
   seen(view)
 }
@@ -321,7 +323,9 @@ test "a box goes wherever it makes a narrow view fit" {
 // A formula that's mostly a list, a relation or a sum.
 fn breakable(edit rng: random.Rng, max_size: Int) -> Formula {
   loop {
-    return parse(any_notation(edit rng, rng.between(1, max_size), outer_forms)) catch _ { continue }
+    return shown_tree(any_notation(edit rng, rng.between(1, max_size), outer_forms)) catch _ {
+      continue
+    }
   }
 }
 
@@ -369,7 +373,7 @@ test "lines show all that one line does, and leave no box that they could hold o
 test "a chain of the narrowest pieces has no box if it just fits its lines" {
   (link, width) = (each("<", ",", "+"), each(11..32))
   for count in 2..10 {
-    whole = parse("1" + "{link}1".repeat(count))
+    whole = shown_tree("1" + "{link}1".repeat(count))
     room = Room { width, height: 27 }
     expect not fits_on_lines(whole, [], [], room)
       or fold(whole, [], room, :several_lines).names.is_empty()
@@ -437,7 +441,7 @@ test "however it's folded, each d/dx seems to apply to just the factors up to he
   text = ["@", "1 - @ = y", "(@)/2", "e^(@)"][rng.below(4)].replace("@", product)
   for width in [rng.between(15, 40), rng.between(40, 100), 999] {
     room = Room { width, height: rng.between(9, 40) }
-    copied = with_boxes_marked(parse(text), [], room, Layout.all[rng.below(2)])
+    copied = with_boxes_marked(shown_tree(text), [], room, Layout.all[rng.below(2)])
     for sign, meant in reaches {
       expect (text, copied, seeming_reach(copied, sign)) == (text, copied, meant)
     }

@@ -1,8 +1,7 @@
 import random
 import ./folding
 import ./formula { Formula }
-import ./helpers { all_places, notations, plain_notation }
-import ./notation
+import ./helpers { all_places, notations, plain_notation, shown_tree }
 import ./picture
 import ./sight
 import ./window {
@@ -38,7 +37,7 @@ test "a key that can't do anything says why, until the next key" {
 test "each box's letter opens that box" (seed: u64, columns: u8) {
   var window = Window(plain_notation(seed), size: 1, cells: (columns, 12))
   window.send("\r")
-  whole = window.app.exercise(0).formula
+  whole = window.app.exercise(0).trees.shown
   for place, name in folding.fold(whole, [], picture.room(columns, 9, 1), window.app.layout).names {
     window.send("{name.lower_ascii()}")
     expect window.app.screen is :reading(reader) and reader.focus == place
@@ -76,7 +75,7 @@ fn atoms(whole: Formula) -> List<Text> {
 test "the arrows reach every number and name, in order" (seed: u64) {
   text = notations(seed, count: 1, max_size: 5)[0]
   var window = open_in_room(text, size: 1, width: 400, height: 10)
-  expect window.atoms_reached() == atoms(notation.parse(text))
+  expect window.atoms_reached() == atoms(shown_tree(text))
 }
 
 // Each of these should leave her where she was.

@@ -1,6 +1,5 @@
 import random
-import ./helpers { any_notation, notations, outer_forms, with_parentheses, written }
-import ./notation
+import ./helpers { any_notation, notations, outer_forms, shown_tree, with_parentheses, written }
 import ./picture { LetterSize }
 import ./sight
 import ./typeset
@@ -41,7 +40,7 @@ fn expect_readable(text: Str, size: LetterSize, width: Int, height: Int, keys: S
 
   // The folded rest of a sum is added, and has its own sign inside its box.
   copied = window.read_through(size).replace("+−", "−").replace("+±", "±")
-  expect copied == with_parentheses(written(typeset.marks(notation.parse(text), [], [])))
+  expect copied == with_parentheses(written(typeset.marks(shown_tree(text), [], [])))
 }
 
 test "she can copy any formula from the screen, box by box, in letters of her size" (seed: u64) {
@@ -56,7 +55,7 @@ test "she can copy any formula from the screen, box by box, in letters of her si
 test "she can copy a long formula from its lines, with no sign lost or doubled" (seed: u64) {
   var rng = random.new(seed)
   text = any_notation(edit rng, rng.between(4, 12), outer_forms)
-  _ = notation.parse(text) catch _ { return }
+  _ = shown_tree(text) catch _ { return }
   expect_readable(text, rng.between(1, 3), rng.between(27, 60), rng.between(17, 60))
 }
 

@@ -56,7 +56,7 @@ test "a function's power is drawn and opened where she wrote it" {
   expect after("\re", text, cells: (160, 30))[0]
     == "E > left side > term 1 of 2 > function > exponent"
 
-  shown = exercises.read(text).exercises[0].formula
+  shown = exercises.read(text).exercises[0].trees.shown
   expect helpers.written(typeset.marks(shown, [], [])) == `sin^{2}␣x+cos^{2}␣x=1`
 }
 

@@ -4,6 +4,9 @@ import ./notation
 import ./tokens
 import ./typeset { Mark }
 
+// The tree that's shown for this notation, without the one that's searched.
+pub fn shown_tree(text: Str) -> Formula { notation.parse(text).shown }
+
 // Writes marks on one line. Braces show what a bar, a root or a raised position covers, and what
 // an absolute value holds. A ␣ stands for three blank dots, other than those after a comma.
 pub fn written(row: [Mark], names: Map<Place, Char> = Map()) -> Text {

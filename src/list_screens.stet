@@ -25,7 +25,7 @@ pub fn exercise_list(edit app: App, columns: Size, rows: Size) {
   keys = "? help  Enter read  T topic  S shape  / type a shape  A all  Q quit"
   preview(app, keys, columns, usual_rows(rows, app.size), room => {
     if app.listed.is_empty() { return pages.of_text("No match", app.size, room, app.turns) }
-    var outline = folding.fold(app.exercise(app.selected).formula, [], room, app.layout).picture
+    var outline = folding.fold(app.exercise(app.selected).trees.shown, [], room, app.layout).picture
     outline.erase_box_letters()
     pages.of_pictures([outline], app.size, room, app.turns)
   })

@@ -15,7 +15,7 @@ const letter_d: Atom = :variable('d')
 
 type Parser {
   tokens: [Token],
-  // Which of the two Readings this makes.
+  // Which of the two Trees this makes.
   is_for_search: Bool,
   position: Size = 0,
   // Parentheses that open here are searched as a letter's, which may have a subscript and primes.
@@ -26,12 +26,12 @@ type Parser {
   is_in_name: Bool = false,
 }
 
-// f and g may be shown as functions, but for a search no letter differs from another. And sin^2 x
-// is shown as it's written, but searched as sin(x)^2. A derivative before a * is shown as one
-// factor, but searched as several.
-pub data Readings { shown: Formula, searched: Formula }
+// A formula is read into two trees. f and g may be shown as functions, but for a search no letter
+// differs from another. And sin^2 x is shown as it's written, but searched as sin(x)^2. A
+// derivative before a * is shown as one factor, but searched as several.
+pub data Trees { shown: Formula, searched: Formula }
 
-pub fn readings(text: Str) -> Readings {
+pub fn parse(text: Str) -> Trees {
   found = tokens.split(text)
   if found.get(max_symbols) is some(extra) and extra.symbol != :end {
     fail Mistake {
@@ -40,14 +40,12 @@ pub fn readings(text: Str) -> Readings {
     }
   }
 
-  // The search's reading goes first, so that sin f(x) is refused just as sin h(x) is.
-  Readings {
+  // The search's tree comes first, so that sin f(x) is refused just as sin h(x) is.
+  Trees {
     searched: parse_tokens(found, is_for_search: true),
     shown: parse_tokens(found, is_for_search: false),
   }
 }
-
-pub fn parse(text: Str) -> Formula { readings(text).shown }
 
 fn parse_tokens(found: [Token], is_for_search: Bool) -> Formula {
   var parser = Parser { tokens: found, is_for_search }

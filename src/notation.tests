@@ -1,5 +1,5 @@
 import random
-import ./helpers { all_places, any_notation, nested_forms, notations }
+import ./helpers { all_places, any_notation, nested_forms, notations, shown_tree }
 
 fn outline(part: Formula) -> Text {
   match part {
@@ -11,7 +11,7 @@ fn outline(part: Formula) -> Text {
   }
 }
 
-fn tree(text: Str) -> Text { outline(parse(text)) }
+fn tree(text: Str) -> Text { outline(shown_tree(text)) }
 
 test "a subtracted term carries its own sign" {
   expect tree("a - b - c") == "plus(a plus(minus(b) minus(c)))"
@@ -57,7 +57,7 @@ test "her own parentheses are kept, unless the layout takes over their job" {
 }
 
 test "what could be read two ways is refused" {
-  expect parse(
+  expect shown_tree(
     each("1/2x", "4/3 pi r^3", "2*-1/2x", "6/2(1+2)", "n/2(a+b)^2", "2 1/2", "x2")
   ) fails Mistake { .. }
 }
@@ -67,26 +67,26 @@ test "one division of factors is read or refused alike, with either sign" {
   for first in ["2", "x", "(2)", "2^3"] {
     for rest in ["", "y", "(1 + 2)", "(y)^2", "[y]", "sin y", "* y"] {
       text = around.replace("@", "+ {above} / {first} {rest}")
-      expect reading(tokens.split(text.replace(" / ", " ÷ ")), is_for_search: false)
-        == reading(tokens.split(text), is_for_search: false)
+      expect outline_or_refusal(tokens.split(text.replace(" / ", " ÷ ")), is_for_search: false)
+        == outline_or_refusal(tokens.split(text), is_for_search: false)
     }
   }
 }
 
 test "a mistake says what's wrong, and where" {
-  expect parse("(x + 1") fails Mistake { message: "a ) is missing here", offset: 6 }
-  expect parse("x + 1)") fails Mistake { message: "this closes nothing", offset: 5 }
-  expect parse("x + * 1") fails Mistake { offset: 4, .. }
-  expect parse(
+  expect shown_tree("(x + 1") fails Mistake { message: "a ) is missing here", offset: 6 }
+  expect shown_tree("x + 1)") fails Mistake { message: "this closes nothing", offset: 5 }
+  expect shown_tree("x + * 1") fails Mistake { offset: 4, .. }
+  expect shown_tree(
     each("", "sin", "x^", "[x)", "|x", "root(2)", "root(2, x, y)", "2_3")
   ) fails Mistake { .. }
 }
 
 test "the deepest formulas are read, and a longer one is refused" {
-  _ = parse("(".repeat(999) + "-x" + ")".repeat(999))
-  _ = parse(each("sqrt ", "sin ", "-", "x").repeat(1999) + "x")
-  expect parse("(".repeat(2000)) fails Mistake { offset: 2000, .. }
-  expect parse("x".repeat(2001)) fails Mistake { offset: 2000, .. }
+  _ = shown_tree("(".repeat(999) + "-x" + ")".repeat(999))
+  _ = shown_tree(each("sqrt ", "sin ", "-", "x").repeat(1999) + "x")
+  expect shown_tree("(".repeat(2000)) fails Mistake { offset: 2000, .. }
+  expect shown_tree("x".repeat(2001)) fails Mistake { offset: 2000, .. }
 }
 
 const spellings = [
@@ -96,7 +96,7 @@ const spellings = [
 
 test "any symbols are read or refused, without a panic" (choices: List<u8>) {
   text = choices.map(choice => spellings[choice % spellings.size]).join(" ")
-  _ = parse(text) catch mistake { expect mistake.offset <= text.char_count() }
+  _ = shown_tree(text) catch mistake { expect mistake.offset <= text.char_count() }
 }
 
 fn value(part: Formula) -> F64 {
@@ -126,7 +126,7 @@ test "arithmetic has the value that a calculator gives it" (keys: List<(u8, u8)>
     }
   }
 
-  expect value(parse(text)) == total + term
+  expect value(shown_tree(text)) == total + term
 }
 
 // Each has a place for a product.
@@ -156,17 +156,17 @@ test "a number after log is read as it was meant, or else refused with advice" {
       :first_factor => "log({number} {rest})"
       :doubtful => {
         message = "this can be read two ways: write it like log_{number}(x) or like log({number}x)"
-        expect readings(text) fails Mistake { message: (message), .. }
+        expect parse(text) fails Mistake { message: (message), .. }
         continue
       }
     }
 
-    expect readings(text) == readings(around.replace("@", meant))
+    expect parse(text) == parse(around.replace("@", meant))
   }
 }
 
 test "a bar after log2 may open its argument, or close an absolute value" {
-  expect parse(each("log2|x|", "log2\u{a0}x", "log2²(x)")) fails Mistake { offset: 3, .. }
+  expect shown_tree(each("log2|x|", "log2\u{a0}x", "log2²(x)")) fails Mistake { offset: 3, .. }
   expect tree("|log2|") == "bars(call(log 2))" and tree("log 2|x|") == tree("log(2|x|)")
 }
 
@@ -175,12 +175,12 @@ test "a base that has lost its underscore is read as a base, or else refused wit
   power = each("", "^2", "²", "^n", "^-1", "^(2)", "^(-1)", "^-(n + 1)", "^n_1", "^2^k")
   for argument in ["(x + 1)", " (x)", "[x]", "|x|", " x", " sqrt x"] {
     for around in surroundings.filter(around => not around.has('|')) {
-      found = readings(around.replace("@", "log{base}{power}{argument}")) catch mistake {
+      found = parse(around.replace("@", "log{base}{power}{argument}")) catch mistake {
         expect mistake.message.starts_with("this can be read two ways: write it like log_")
         continue
       }
 
-      expect found == readings(around.replace("@", "log_{base}{power}{argument}"))
+      expect found == parse(around.replace("@", "log_{base}{power}{argument}"))
     }
   }
 }
@@ -197,12 +197,12 @@ test "a letter after log is its argument if a space comes before it, or no other
     ("log x y", "log(xy)"),
     ("log x * (y)", "log(x) * (y)"),
   )
-  expect in_common(parse(text)) == parse(meant)
+  expect in_common(shown_tree(text)) == shown_tree(meant)
 }
 
 test "only log takes a base" {
   expect tree("sin2 x") == tree("sin(2x)") and tree("log_2 3 x") == tree("log_2(3x)")
-  expect parse(each("ln2(x)", "log_2 3(x)", "log x (y)")) fails Mistake { message, .. }
+  expect shown_tree(each("ln2(x)", "log_2 3(x)", "log x (y)")) fails Mistake { message, .. }
     and message.ends_with("(a) * (x + 1)")
 }
 
@@ -215,16 +215,16 @@ test "a derivative is a fraction by itself, and what follows stands beside it" {
   letter = each("x", "f", "d", "θ", "theta", "x_1")
   order = each("", "^2", "²", "^12", "^n", "^g", "^(n + 1)")
   (above, below) = ("d{order}", "d{letter}{order}")
-  meant = readings("({above})/({below})").shown
+  meant = parse("({above})/({below})").shown
   for slash in ["/", " / "] {
     derivative = "{above}{slash}{below}"
-    expect parse(derivative) == meant
+    expect shown_tree(derivative) == meant
     for operand in operands {
-      beside = readings(operand)
+      beside = parse(operand)
 
       // A digit that touches the order would be part of it.
       for gap in if operand[0].is_digit() { [" ", "  "] } else { [" ", ""] } {
-        found = readings("{derivative}{gap}{operand}")
+        found = parse("{derivative}{gap}{operand}")
         expect found.shown == :chain(:beside, meant, beside.shown)
         expect found.searched == :chain(:beside, meant, beside.searched)
       }
@@ -242,7 +242,7 @@ test "a derivative stays whole, whatever is around it" {
 
 test "a derivative isn't put under another bar without parentheses" {
   text = each("1/r d/dr (r u)", "d/dx f(x) / d/dx g(x)", "a/-d/dx y", "1/sin x d^2/dx^2 y")
-  expect parse(text) fails Mistake { .. }
+  expect shown_tree(text) fails Mistake { .. }
 }
 
 test "any other slash takes the factors after it" {
@@ -257,18 +257,18 @@ test "any other slash takes the factors after it" {
     ("d^2", "dx^3 (y)"),
     ("d", "dx^2 (y)"),
   )
-  expect parse("{above}/{below}") == parse("({above})/({below})")
+  expect shown_tree("{above}/{below}") == shown_tree("({above})/({below})")
 }
 
 test "with its *, the chain rule is a product of two fractions" {
-  expect parse("dy/du * du/dx") == :chain(:times, parse("dy/du"), parse("du/dx"))
+  expect shown_tree("dy/du * du/dx") == :chain(:times, shown_tree("dy/du"), shown_tree("du/dx"))
 }
 
 test "an unfinished derivative is refused" {
-  expect parse(each("d/", "d^", "d^(", "d/dx_", "d/dx^(", "d^2/dx^")) fails Mistake { .. }
+  expect shown_tree(each("d/", "d^", "d^(", "d/dx_", "d/dx^(", "d^2/dx^")) fails Mistake { .. }
 }
 
-// Takes out the differences that the two readings are meant to have without f and g: where a
+// Takes out the differences that the two trees are meant to have without f and g: where a
 // function's power stands, and so which parentheses follow a letter, and whether a derivative
 // before a dot is one factor.
 fn in_common(part: Formula) -> Formula {
@@ -287,7 +287,7 @@ fn in_common(part: Formula) -> Formula {
 }
 
 // Runs one of the two parses by itself. Returns an outline, or else why the line is refused.
-fn reading(found: [Token], is_for_search: Bool) -> Text {
+fn outline_or_refusal(found: [Token], is_for_search: Bool) -> Text {
   outline(in_common(parse_tokens(found, is_for_search))) catch mistake {
     "refused at {mistake.offset}: {mistake.message}"
   }
@@ -303,13 +303,16 @@ fn without_f_and_g(found: [Token]) -> List<Token> {
 }
 
 fn expect_one_formula(found: [Token]) {
-  (shown, searched) = (reading(found, is_for_search: false), reading(found, is_for_search: true))
+  (shown, searched) = (
+    outline_or_refusal(found, is_for_search: false),
+    outline_or_refusal(found, is_for_search: true),
+  )
 
-  // The search's reading alone refuses sin f(x), which is enough to refuse the line.
+  // The search's parse alone refuses sin f(x), which is enough to refuse the line.
   expect shown.starts_with("refused") == searched.starts_with("refused")
     or searched.ends_with("(a) * (x + 1)")
 
-  with_other_letters = reading(without_f_and_g(found), is_for_search: false)
+  with_other_letters = outline_or_refusal(without_f_and_g(found), is_for_search: false)
   expect searched == with_other_letters.replace("F", "f").replace("G", "g")
 }
 
@@ -363,13 +366,13 @@ test "f or g is a call unless a power or a factorial follows, and all else is as
       .replace("f(", "$(")
       .replace("g'(", "$(")
       .replace("f_1(", "$(")
-    shown = reading(tokens.split(marked.replace("$", letter)), is_for_search: false)
+    shown = outline_or_refusal(tokens.split(marked.replace("$", letter)), is_for_search: false)
     var modeled = marked
     while modeled.cut('$') is (before, some(after)) {
       modeled = "{before}{if has_power_or_factorial(after) { letter } else { "F_" }}{after}"
     }
 
-    searched = reading(tokens.split(modeled), is_for_search: true)
+    searched = outline_or_refusal(tokens.split(modeled), is_for_search: true)
     expect shown == searched.replace("subscript(F ", "call({letter} ")
   }
 }
@@ -380,7 +383,7 @@ test "under a power or a factorial, f and g have the pieces that any other lette
     for group in ["(x)", " (x - 1) ", "([x](y))"] {
       for sequel in ["^2", "²", "**-1", "^(n + 1) y", "!", "!^2"] {
         text = "{start} {before} {name}{group}{sequel}"
-        meant = parse(text.replace("$", "H")) catch _ { continue }
+        meant = shown_tree(text.replace("$", "H")) catch _ { continue }
         for letter in ["f", "g"] {
           expect tree(text.replace("$", letter)) == outline(meant).replace("H", letter)
         }
@@ -396,8 +399,8 @@ test "a subscript of one number or name needs no parentheses, whatever follows i
       bare = tokens.split("{letter}_{subscript} {after} {end}")
       enclosed = tokens.split("{letter}_({subscript}) {after} {end}")
       for is_for_search in [false, true] {
-        meant = reading(enclosed, is_for_search)
-        expect meant.starts_with("refused") or reading(bare, is_for_search) == meant
+        meant = outline_or_refusal(enclosed, is_for_search)
+        expect meant.starts_with("refused") or outline_or_refusal(bare, is_for_search) == meant
       }
     }
   }
@@ -414,7 +417,7 @@ test "a function's name in a subscript is only a label, whatever follows it" {
 test "raised digits are a whole exponent, whatever follows them" {
   (base, after) = (each("x", "2", "(x)", "x!", "e^x", "sin", "sin(x)", "log_2"), each(spellings))
   for end in ["", "2", "x)", "(x)", "2 x"] {
-    both = readings("{base}⁷ {after} {end}") catch _ { continue }
+    both = parse("{base}⁷ {after} {end}") catch _ { continue }
     for whole in [both.shown, both.searched] {
       expect all_places(whole)
         .any(place => whole.at(place) is :pair(:power, _, :atom(:number("7"))))
@@ -436,11 +439,11 @@ const clear_sequels = [
 
 // Each way that the advice shows has to load, and to mean something else than the other.
 fn expect_two_ways(text: Str) {
-  advice = outline(parse(text)) catch mistake { mistake.message }
+  advice = outline(shown_tree(text)) catch mistake { mistake.message }
   expect advice.starts_with("this can be read two ways: write it like ")
 
   ways = advice.split_text("like ").map(way => Text(way.trim_suffix(" or ")))
-  expect ways.size == 3 and parse(ways[1]) != parse(ways[2])
+  expect ways.size == 3 and shown_tree(ways[1]) != shown_tree(ways[2])
 }
 
 test "an argument without parentheses ends where it clearly does, or else is refused with advice" {
@@ -452,8 +455,8 @@ test "an argument without parentheses ends where it clearly does, or else is ref
     }
 
     for sequel in clear_sequels {
-      expect readings(around.replace("@", "{head} {argument}{gap}{sequel}"))
-        == readings(around.replace("@", "{head}({argument}){gap}{sequel}"))
+      expect parse(around.replace("@", "{head} {argument}{gap}{sequel}"))
+        == parse(around.replace("@", "{head}({argument}){gap}{sequel}"))
     }
   }
 }
@@ -461,9 +464,9 @@ test "an argument without parentheses ends where it clearly does, or else is ref
 test "an argument in parentheses, brackets or bars ends with them, whatever follows" {
   (head, around) = (each(function_heads), each(surroundings))
   for argument in ["(x + 1)", "[x]", "|x|"] {
-    call = parse("{head}{argument}")
+    call = shown_tree("{head}{argument}")
     for sequel in doubtful_sequels[..] + clear_sequels {
-      whole = parse(around.replace("@", "{head} {argument} {sequel}"))
+      whole = shown_tree(around.replace("@", "{head} {argument} {sequel}"))
       expect all_places(whole).any(place => whole.at(place) == call)
     }
   }
@@ -502,7 +505,7 @@ test "the limits in README.md are read as it says, and so is what to write inste
     ("sin x/pi", "(sin(x))/pi"),
     ("sin x/(2)", "(sin(x))/2"),
   )
-  expect parse(text) == parse(meant)
+  expect shown_tree(text) == shown_tree(meant)
 }
 
 test "abs without bars doesn't enclose an argument" { expect_two_ways("ln abs(x)/2") }

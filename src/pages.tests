@@ -3,8 +3,7 @@ import ./dots { Dots }
 import ./drawing
 import ./folded_view { Folded }
 import ./folding
-import ./helpers { notations, written }
-import ./notation
+import ./helpers { notations, shown_tree, written }
 import ./typeset
 
 test "what fits is one page" {
@@ -114,7 +113,7 @@ test "each character of a formula is whole on some screenful if it fits, and non
   seed: u64,
 ) {
   var rng = random.new(seed)
-  whole = notation.parse(notations(seed, count: 1, max_size: 3)[0])
+  whole = shown_tree(notations(seed, count: 1, max_size: 3)[0])
   for _ in 0..5 {
     room = Room { width: rng.between(2, 26), height: rng.between(2, 16) }
     view = folding.fold(whole, [], room, :one_line)
@@ -125,7 +124,7 @@ test "each character of a formula is whole on some screenful if it fits, and non
 
 test "a root's hook is whole on some screenful, even if its bar is too long" {
   room = Room { width: each(5..12), height: 14 }
-  root = drawing.draw(typeset.marks(notation.parse(each("1", "2", "c") + "√12345"), [], []), Map())
+  root = drawing.draw(typeset.marks(shown_tree(each("1", "2", "c") + "√12345"), [], []), Map())
   hook = Dots {
     rows: "....# ....# ....# ....# ....# #..#. .#.#. .#.#. ..#..".words().map(row => Text(row)),
   }

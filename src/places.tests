@@ -1,9 +1,8 @@
-import ./helpers { all_places, notations, place_of }
-import ./notation { parse }
+import ./helpers { all_places, notations, place_of, shown_tree }
 
 const quadratic = "x = (-b +- sqrt(b^2 - 4ac))/(2a)"
 
-fn named(text: Str, digits: Str) -> Text { route(parse(text), place_of(digits)).join(" > ") }
+fn named(text: Str, digits: Str) -> Text { route(shown_tree(text), place_of(digits)).join(" > ") }
 
 test "a route names each step in a teacher's words" {
   expect named(quadratic, "") == ""
@@ -24,7 +23,7 @@ test named {
 }
 
 test "no two places have the same route" (seed: u64) {
-  whole = parse(notations(seed, count: 1, max_size: 10)[0])
+  whole = shown_tree(notations(seed, count: 1, max_size: 10)[0])
   routes = all_places(whole).map(place => route(whole, place))
   expect Set.of(routes).size == routes.size
 }
@@ -37,17 +36,17 @@ test "a chain's pieces are counted across it" {
 }
 
 test "neighbors run along a chain, and stop at its ends" {
-  sum = parse("a + b + c")
+  sum = shown_tree("a + b + c")
   expect neighbor(sum, place_of("1"), :next) == place_of("21")
   expect neighbor(sum, place_of("21"), :next) == place_of("22")
   expect neighbor(sum, place_of("22"), :next) is none
   expect neighbor(sum, place_of("2"), :previous) == place_of("1")
   expect neighbor(sum, place_of("1"), :previous) is none
-  expect neighbor(parse("(a + b)(c + d)"), place_of("11"), :next) == place_of("2")
+  expect neighbor(shown_tree("(a + b)(c + d)"), place_of("11"), :next) == place_of("2")
 }
 
 fn opened_by(key: Char, text: Str, boxes: Str = "") -> Place? {
-  for place, name in shortcuts(parse(text), [], boxes.words().map(place_of)) {
+  for place, name in shortcuts(shown_tree(text), [], boxes.words().map(place_of)) {
     if name == key { return place }
   }
 

@@ -1,9 +1,8 @@
-import ./helpers { plain_notation }
-import ./notation { parse }
+import ./helpers { plain_notation, shown_tree }
 import ./tokens
 
 test "back returns in one step from a part that was opened from far above" {
-  var reader = Reader.new(parse("x = 1/(2 + y)"))
+  var reader = Reader.new(shown_tree("x = 1/(2 + y)"))
   reader.open([:second, :second])
   expect reader.route() == ["right side", "denominator"]
   expect reader.step(:previous) and reader.route() == ["right side", "numerator"]
@@ -28,7 +27,7 @@ fn atoms_reached(edit reader: Reader) -> List<formula.Atom> {
 
 test "every number and name can be reached, in the order it was written" (seed: u64) {
   text = plain_notation(seed)
-  var reader = Reader.new(parse(text))
+  var reader = Reader.new(shown_tree(text))
   written = tokens.split(text)
     .filter_map(token => if token.symbol is :atom(atom) { some(atom) } else { none })
   expect atoms_reached(edit reader) == written

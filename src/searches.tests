@@ -5,7 +5,7 @@ import ./notation
 import ./typed_shapes
 
 pub fn finds(shape: Str, text: Str) -> Bool {
-  typed_shapes.parse(shape).is_in(notation.readings(text).searched)
+  typed_shapes.parse(shape).is_in(notation.parse(text).searched)
 }
 
 // Loads the lines as a file, and returns the titles that the shape lists.

@@ -8,7 +8,7 @@ import ./tokens
 pub type Pattern = kind(Kind) | call(Text) | example(Formula)
 pub type Shape = single(Pattern) | containing(Pattern, Shape) | both(Shape, Shape)
 
-// `part` has to be from a formula's `searched` reading, or its letters would make a difference.
+// `part` has to be from a formula's `searched` tree, or its letters would make a difference.
 pub fn Shape.is_in(self, part: Formula) -> Bool {
   match self {
     :single(pattern) => pattern.describes(part) or @is_below(part)

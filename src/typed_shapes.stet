@@ -76,7 +76,7 @@ fn parse_example(words: [Str]) -> Formula {
       }
     }
 
-    notation.readings(text).searched
+    notation.parse(text).searched
   } catch Mistake(mistake) {
     fail NotAShape { message: mistake.message }
   }

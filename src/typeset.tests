@@ -1,15 +1,14 @@
-import ./helpers { place_of, written }
-import ./notation
+import ./helpers { place_of, shown_tree, written }
 
 fn shown(text: Str, boxes: Str = "") -> Text {
-  written(marks(notation.parse(text), [], boxes.words().map(place_of)))
+  written(marks(shown_tree(text), [], boxes.words().map(place_of)))
 }
 
 test "a sign takes the place of a plus" { expect shown("a - b +- c + d") == "a−b±c+d" }
 
 test "the folded rest of a sum is added, and keeps its minus inside" {
   expect shown("a - b + c", "2") == "a+□"
-  expect written(marks(notation.parse("a - b + c"), [:second], [])) == "−b+c"
+  expect written(marks(shown_tree("a - b + c"), [:second], [])) == "−b+c"
   expect shown("a - b + c", "211") == "a−□+c"
 }
 
