@@ -2,11 +2,11 @@
 import ./exercises { Exercise, Sheet }
 import ./filters { Choice, Filter }
 import ./layouts { Layout }
+import ./navigator { Navigator }
 import ./picture { LetterSize }
 import ./places { Direction }
-import ./reader { Reader }
 
-pub type Screen = list | menu(Menu) | typing_shape(Text) | reading(Reader)
+pub type Screen = list | menu(Menu) | typing_shape(Text) | formula(Navigator)
 pub data Menu { heading: Text, choices: List<Choice>, selected: Size }
 
 // Lines to read one at a time in block letters. They cover the screen until she goes back.
@@ -73,22 +73,22 @@ pub fn App.search(edit self, words: Str) {
   }
 }
 
-pub fn App.read_selected(edit self) {
+pub fn App.open_selected(edit self) {
   // Whatever the filter, she reads the exercise on the selected row.
   claim if @listed.get(@selected) is some(position) {
-    @screen is :reading(opened) and opened.whole == @sheet.exercises[position].trees.shown
+    @screen is :formula(opened) and opened.whole == @sheet.exercises[position].trees.shown
   }
 
   if not @listed.is_empty() {
-    @screen = :reading(Reader.new(@exercise(@selected).trees.shown))
+    @screen = :formula(Navigator.new(@exercise(@selected).trees.shown))
   }
 }
 
-pub fn App.read_neighbor(edit self, direction: Direction) {
+pub fn App.open_neighbor(edit self, direction: Direction) {
   row = @selected + if direction == :next { 1 } else { -1 }
   if 0 <= row < @listed.size {
     @selected = row
-    @read_selected()
+    @open_selected()
   } else {
     @notice = "There's no {direction.name} exercise."
   }

@@ -2,13 +2,13 @@
 import extra/tui
 import ./app { App }
 import ./formula { Place }
+import ./navigator { Navigator }
 import ./places { Direction }
-import ./reader { Reader }
 
 // The letter of each box, and of each part that N, D, E or R opens.
-pub fn letter_keys(reader: Reader, boxes: Map<Place, Char>) -> Map<Place, Char> {
+pub fn letter_keys(navigator: Navigator, boxes: Map<Place, Char>) -> Map<Place, Char> {
   var targets = copy boxes
-  for place, key in places.shortcuts(reader.whole, reader.focus, boxes.keys()) {
+  for place, key in places.shortcuts(navigator.whole, navigator.focus, boxes.keys()) {
     targets[place] = key
   }
 
@@ -31,35 +31,35 @@ pub fn press(edit app: App, key: tui.Key, targets: Map<Place, Char>) {
 
   // A letter opens a part that has that letter, or else leaves her where she is.
   claim if key is :char(letter) and app.screen != old app.screen {
-    app.screen is :reading(now)
+    app.screen is :formula(now)
       and targets.get(now.focus) is some(name)
       and name.lower_ascii() == letter.lower_ascii()
   }
 
-  :reading(start) = app.screen else return
-  var reader = copy start
+  :formula(start) = app.screen else return
+  var navigator = copy start
   match key {
-    :left | :right if reader.trail.is_empty() => return app.read_neighbor(direction_of(key))
-    :left | :right => if not reader.step(direction_of(key)) {
+    :left | :right if navigator.trail.is_empty() => return app.open_neighbor(direction_of(key))
+    :left | :right => if not navigator.step(direction_of(key)) {
       app.notice = "There's no {direction_of(key).name} piece. ↑ goes back."
     }
-    :down | :enter => if not reader.open_first_piece() {
+    :down | :enter => if not navigator.open_first_piece() {
       app.notice = "This has no smaller pieces."
     }
     :char(letter) => if opened_by(letter, targets) is some(place) {
-      reader.open(place)
+      navigator.open(place)
     } else if places.Role.all.first_where(each => is_same_letter(each.key, letter)) is some(role) {
       app.notice = "There's no {role.name} in this part."
     }
-    :up | :backspace | :escape => if not reader.go_back() {
+    :up | :backspace | :escape => if not navigator.go_back() {
       app.screen = :list
       return
     }
-    :home => return app.read_selected()
+    :home => return app.open_selected()
     else => {}
   }
 
-  app.screen = :reading(reader)
+  app.screen = :formula(navigator)
 }
 
 fn direction_of(arrow: tui.Key) -> Direction {
@@ -89,7 +89,7 @@ pub fn back_undoes_opening(
   require back is :up | :backspace | :escape
   claim result
 
-  :reading(before) = start.screen else return true
+  :formula(before) = start.screen else return true
   can_open = match opening {
     :down | :enter => before.whole.at(before.focus) is not :atom(_)
     :char(letter) => targets.any((_, name) => name == letter or name.lower_ascii() == letter)
@@ -101,7 +101,7 @@ pub fn back_undoes_opening(
   var app = copy start
   press(edit app, opening, targets)
   for arrow in arrows {
-    invariant app.screen is :reading(now)
+    invariant app.screen is :formula(now)
       and now.whole == before.whole
       and now.trail == before.trail + [before.focus]
 

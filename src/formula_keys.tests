@@ -40,7 +40,7 @@ test "each box's letter opens that box" (seed: u64, columns: u8) {
   whole = window.app.exercise(0).trees.shown
   for place, name in folding.fold(whole, [], picture.room(columns, 9, 1), window.app.layout).names {
     window.send("{name.lower_ascii()}")
-    expect window.app.screen is :reading(reader) and reader.focus == place
+    expect window.app.screen is :formula(navigator) and navigator.focus == place
     window.send(backspace)
   }
 }

@@ -4,9 +4,9 @@ import ./app { App }
 import ./digits
 import ./folding
 import ./formula_keys
+import ./navigator { Navigator }
 import ./pages
 import ./picture
-import ./reader { Reader }
 import ./whereabouts { Whereabouts }
 import ./widgets
 
@@ -14,16 +14,16 @@ import ./widgets
 const text_rows = 3
 const key_hints = "? help  ↑ back  ↓ first piece  ←→ next  W where  +/- size  Q quit"
 
-pub fn show(edit app: App, reader: Reader, columns: Size, rows: Size) {
+pub fn show(edit app: App, navigator: Navigator, columns: Size, rows: Size) {
   picture_rows = max(rows - text_rows, 0)
   room = picture.room(columns, picture_rows, app.size)
-  folded = folding.fold(reader.whole, reader.focus, room, app.layout)
+  folded = folding.fold(navigator.whole, navigator.focus, room, app.layout)
   page = pages.of_pictures([folded.picture], app.size, room, app.turns)
 
-  targets = formula_keys.letter_keys(reader, folded.names)
-  legend = whereabouts.legend(reader, targets)
-  counted = digits.on_page(reader.whole.at(reader.focus), folded.picture, page, room)
-  here = Whereabouts(app.exercise(app.selected).title, reader, counted)
+  targets = formula_keys.letter_keys(navigator, folded.names)
+  legend = whereabouts.legend(navigator, targets)
+  counted = digits.on_page(navigator.whole.at(navigator.focus), folded.picture, page, room)
+  here = Whereabouts(app.exercise(app.selected).title, navigator, counted)
 
   widgets.followed_line(here.line(columns))
   widgets.block_letters(page, picture_rows)

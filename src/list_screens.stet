@@ -30,7 +30,7 @@ pub fn exercise_list(edit app: App, columns: Size, rows: Size) {
     pages.of_pictures([outline], app.size, room, app.turns)
   })
 
-  if ui.is_pressed(:enter) { app.read_selected() }
+  if ui.is_pressed(:enter) { app.open_selected() }
   if ui.is_pressed(:tab) { app.switch_layout() }
   if widgets.is_typed("t") {
     app.open_menu("Choose a topic", app.filter.topic_choices(app.sheet.exercises))

@@ -37,7 +37,7 @@ pub fn show(edit app: App) {
     :list => list_screens.exercise_list(edit app, columns, rows)
     :menu(menu) => list_screens.menu(edit app, menu, columns, rows)
     :typing_shape(typed) => list_screens.shape_prompt(edit app, typed, columns, rows)
-    :reading(reader) => formula_screen.show(edit app, reader, columns, rows)
+    :formula(navigator) => formula_screen.show(edit app, navigator, columns, rows)
   })
 
   if widgets.is_typed(" ") { app.turns += 1 }

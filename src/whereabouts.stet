@@ -3,14 +3,18 @@ import extra/tui
 import ./app { Message }
 import ./digits { Digits }
 import ./formula { Place }
+import ./navigator { Navigator }
 import ./places
-import ./reader { Reader }
 
 // `steps` goes from the exercise's title down to her part. Only a paged number has `digits`.
 pub type Whereabouts { steps: List<Text>, digits: Digits? }
 
-pub fn Whereabouts.new(take title: Text, reader: Reader, take counted: Digits?) -> Whereabouts {
-  Whereabouts { steps: [title] + reader.route(), digits: counted }
+pub fn Whereabouts.new(
+  take title: Text,
+  navigator: Navigator,
+  take counted: Digits?,
+) -> Whereabouts {
+  Whereabouts { steps: [title] + navigator.route(), digits: counted }
 }
 
 // If the line is too long, its start gives way, since its end says where she is.
@@ -57,10 +61,10 @@ pub fn Whereabouts.message(self, legend_lines: List<Text>) -> Message {
 }
 
 // Says what each of these letters opens.
-pub fn legend(reader: Reader, targets: Map<Place, Char>) -> List<Text> {
+pub fn legend(navigator: Navigator, targets: Map<Place, Char>) -> List<Text> {
   var entries = List<Text>(), seen = Set<Text>()
   for place, key in targets {
-    name = places.short_name(reader.whole, reader.focus, place)
+    name = places.short_name(navigator.whole, navigator.focus, place)
     entries.push(if seen.has(name) { "{key}: another {name}" } else { "{key}: {name}" })
     seen.add(name)
   }
