@@ -22,10 +22,11 @@ pub fn on_one_line(whole: Formula, focus: Place, room: Room) -> Folded {
   if with_function_name(whole, focus, room) is some(view) { return view }
 
   // Now a box also takes in its sign or its parentheses, or the rest of a chain of relations.
-  tight = from_few_boxes(whole, focus, operands(whole, focus), room)
+  sides = operands(whole, focus)
+  tight = from_few_boxes(whole, focus, sides, room)
   if tight.picture.fits(room) { return tight }
 
-  as_last_resort(whole, focus, room) else paged_call(whole, focus, room) else tight
+  as_last_resort(whole, focus, sides, room) else paged_call(whole, focus, room) else tight
 }
 
 fn without_boxes(whole: Formula, focus: Place, room: Room) -> Folded? {
@@ -47,8 +48,8 @@ fn with_function_name(whole: Formula, focus: Place, room: Room) -> Folded? {
 }
 
 // Even a letter may need a box, as the tail of a y reaches below the box beside it.
-fn as_last_resort(whole: Formula, focus: Place, room: Room) -> Folded? {
-  choices = [operands(whole, focus)] + last_resorts(whole, children(whole, focus), room, :one_line)
+fn as_last_resort(whole: Formula, focus: Place, take sides: List<Place>, room: Room) -> Folded? {
+  choices = [sides] + last_resorts(whole, children(whole, focus), room, :one_line)
   first_that_fits(whole, focus, choices, room)
 }
 

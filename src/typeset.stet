@@ -105,19 +105,19 @@ pub fn marks(whole: Formula, place: Place, boxes: [Place], may_run_on: Bool = fa
 
   first = place + [Side.first]
   second = place + [Side.second]
-  (first_level, second_level) = (level_for_first(part), level_for_second(part))
   match part {
     :atom(atom) => [:atom(atom)]
-    :signed(sign, _) => with_sign(sign, operand(whole, first, boxes, first_level, may_run_on))
+    :signed(sign, _) =>
+      with_sign(sign, operand(whole, first, boxes, level_for_first(part), may_run_on))
     :chain(link, _, _) => {
-      after = operand(whole, second, boxes, second_level, may_run_on)
-      before = operand(whole, first, boxes, first_level, may_run_on_into(link, after[0]))
+      after = operand(whole, second, boxes, level_for_second(part), may_run_on)
+      before = operand(whole, first, boxes, level_for_first(part), may_run_on_into(link, after[0]))
       linked(link, before, after)
     }
-    :wrapped(wrapper, _) => [:wrapped(wrapper, operand(whole, first, boxes, first_level))]
+    :wrapped(wrapper, _) => [:wrapped(wrapper, operand(whole, first, boxes, level_for_first(part)))]
     :pair(pairing, _, _) => {
-      one = operand(whole, first, boxes, first_level)
-      other = operand(whole, second, boxes, second_level)
+      one = operand(whole, first, boxes, level_for_first(part))
+      other = operand(whole, second, boxes, level_for_second(part))
       [if pairing == :call { call(one, other, may_run_on) } else { :pair(pairing, one, other) }]
     }
   }

@@ -87,7 +87,7 @@ fn openings(whole: Formula, box: Place, room: Room) -> List<List<Place>> {
 
   may_be_open = may_fit(whole.at(box), room, :one_line)
   var choices: List<List<Place>> = if may_be_open { [[]] } else { [] }
-  for outline in outlines_for_opening(whole, box) { choices.push_unique(outline) }
+  for outline in take outlines_for_opening(whole, box) { choices.push_unique(outline) }
   choices
 }
 
