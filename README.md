@@ -1,15 +1,30 @@
 # Large Print Formula Browser
 
-A terminal program for a mathematics teacher with low vision. It finds exercises by topic or by
-shape, and shows each formula in large block letters. A long formula goes on in further lines, which
-break before a relation, before the sign between two terms, or after a list's comma. Parts that still
-don't fit are folded into lettered boxes, and pressing a box's letter opens it. In the list's preview,
-the boxes have no letters.
+This is a terminal program for a mathematics teacher with low vision. It finds your exercises by topic
+or by shape, and shows each formula in large block letters. It never shrinks those letters. Parts that
+don't fit are folded into lettered boxes, which you open one at a time, and the first line of the
+screen says where you are.
+
+## Try it
+
+Build the program, and start it with its sample exercises:
 
     stet build
-    tmp/main                              # some sample exercises
+    tmp/main
+
+Then find a fraction that contains a square root, open it, open its numerator, and come back.
+
+| Do this | The first line then says |
+|-|-|
+| Press `/`, type `fraction containing a square root`, and press Enter. | `1 of 4: all topics, fraction containing a square root` |
+| Press Enter to open the selected exercise. | `Quadratic formula > whole formula` |
+| Press N to open its numerator. | `Quadratic formula > right side > numerator` |
+| Press ↑ to come back. | `Quadratic formula > whole formula` |
+
+Another ↑ returns to the list, and Q quits. You can also start the program in these ways:
+
     tmp/main src/samples.txt --size 3     # a file of your own, in larger letters
-    tmp/main --one-line                   # start with each formula on one line
+    tmp/main --one-line                   # each formula on one line, until you press Tab
 
 ## Keys
 
@@ -22,21 +37,48 @@ the boxes have no letters.
 | A formula | A box's letter | Open that box |
 | | N, D, E, R | Open a numerator, a denominator, an exponent or a root |
 | | ↓ or Enter | Open the first piece |
-| | ← → | The previous or next piece, or from the whole formula, exercise |
+| | ← → | Go to the previous or next piece, or from the whole formula, exercise |
 | | ↑, Backspace or Esc | Go back |
 | | Home | Return to the whole formula |
 | | W | Read where you are, and what each letter opens, in block letters |
 | Both of those | Tab | Switch between several lines and one, until you quit |
-| Anywhere | + − | Larger or smaller letters |
-| | Space | The next screenful, when the last line says that there's more |
-| | ?, Q | Help, and quit |
+| Anywhere but in a shape that you're typing | + − | Make the letters larger or smaller |
+| | Space | Show the next screenful, when the last line says that there's more |
+| | ?, Q | Open help, and quit |
 
-A number that's too large for the window is paged. The line that says where you are then ends with the
-digits that are whole on this screenful, counted from the left, and how many the number has:
-`digits 4 to 9 of 9`, `digit 3 of 9`, or `9 digits` if none is whole. W gives that count in block
-letters.
+## Searching by shape
+
+After `/`, you can type words, a function's name or an example. `containing` and `and` join them.
+
+    fraction containing a square root
+    denominator containing variable and equation
+    log
+    x^2 + #x + #
+    root containing ?^2 + ?^2
+
+**The words** are fraction, numerator, denominator, root, square root, power, square, cube, base,
+exponent, sum, difference, product, equation, inequality, absolute value, factorial, parentheses,
+function, trig, logarithm, subscript, variable and number. They may have any capitals.
+
+**A function's name** alone, such as `log`, `Sqrt` or `arctangent`, finds that function with any base,
+power or argument. It finds no other function, so `sin` doesn't find sinh or arcsin, and `log` doesn't
+find ln. In an example the base counts, so `log(x)` doesn't find `log_2(x)`.
+
+**In an example,** a letter stands for any variable, `#` for any number and `?` for any part. A number
+finds any number of exactly the same value, so `0.5x` finds `.5x` and `0.50x`. An example may match
+neighboring terms of a longer sum, or factors of a longer product, with or without their dots.
+
+A `?` at the end of a sum stands for all the rest. After a minus or a ±, that rest has to begin with
+the same sign, so `x^2 - ? = 0` finds `x^2 - 5x + 6 = 0` and not `x^2 + 5x - 6 = 0`. `x^2 + ? = 0`
+finds both.
+
+If a shape is refused, the advice is shown in block letters. Esc, Backspace or Enter then returns to
+what you typed, and the filter is unchanged.
 
 ## Writing exercises
+
+A file has one exercise on each line. The program first reports any lines that it can't read, by line
+and column, and it loads the rest.
 
     # Quadratics
     Quadratic formula: x = (-b +- sqrt(b^2 - 4ac))/(2a)
@@ -50,104 +92,83 @@ The notation has `+ - +- * / ^ _ ! ' %`, the relations `= != < <= > >= ~`, comma
 `sqrt(x)`, `cbrt(x)`, `root(n, x)`, `abs(x)`, the usual functions as in `sin^2 x` and `log_2(x)`,
 `pi`, `inf`, `deg`, and common Greek letters such as `theta`. Symbols such as `√ × ÷ ± ≤ π ²` work
 too. Each of the six trig functions has its inverse and hyperbolic forms, as in `arcsec`, `coth`,
-and `arcsinh` or `arsinh`. NOTES.md says how doubtful cases are read.
+and `arcsinh` or `arsinh`. `log10(x)`, with no spaces, means `log_10(x)`, and so for any other number.
 
-`log10(x)`, with no spaces, means `log_10(x)`, and so for any other number. `log10 x`,
-`log 2(x + 1)` and `loga(x)` can each be read two ways, so they're refused with advice.
+After a slash, factors that stand side by side all go under the bar, as in `-b/2a`, `dy/dx` and
+`P(x)/Q(x)`. The exception is `d/dx`, with any letter in place of x, or a higher order such as
+`d^2/dx^2`. That's a fraction by itself, and it applies to the factors after it, up to the next `*`
+that you write. So `d/dx(x^2) * sin x` is 2x sin x, and `d/dx(x^2) sin x` is the derivative of the
+product.
 
-A function's argument needs parentheses, brackets or bars if it's followed by a division by a
-number, or by a factor in parentheses or brackets. So `sin pi/6`, `cos 2(x - 30°)`, `ln f(x)` and
-`sin x (1 + cos x)` are refused with advice, in a typed shape too. Write `sin(pi/6)` or `sin(pi)/6`,
-`cos(2(x - 30°))`, `ln(f(x))` and `sin x * (1 + cos x)`. A root or `abs` takes one factor, so
-`sqrt 3/2` is half of √3.
+Spellings that people use with two meanings, such as `1/2x`, `sin pi/6` and `log10 x`, are refused
+with advice, in a typed shape too. NOTES.md lists them, and has the finer rules for reading, drawing
+and searching.
 
-`d/dx`, with any letter in place of x, is a fixed spelling, and so are `d^2/dx^2` and higher orders.
-It's a fraction by itself, and what follows stands beside it, as in `d/dx (x^2 + 1)`. After any other
-slash, factors that stand side by side all go under the bar, as in `-b/2a`, `dy/dx` and `P(x)/Q(x)`.
-So write the chain rule as `dy/du * du/dx`. Without the `*`, the second fraction is misread.
+## What you see
 
-`d/dx` applies to the factors after it, up to the next multiplication dot that you write, so
-`d/dx(x^2) * sin x` is 2x sin x. No box holds both one of those factors and something after that dot,
-unless it holds the `d/dx` too. Without the `*`, `d/dx(x^2) sin x` is the derivative of the product.
+A long formula goes on in further lines, which break before a relation, before the sign between two
+terms, or after a list's comma. Parts that still don't fit become boxes. In the list's preview, the
+boxes have no letters.
 
-These load with no warning, but may not be read as you mean them:
-- A bar closes as soon as it can, so `|3|x| - 2|` is |3| times x times |−2|. Write `|3 abs(x) - 2|`.
-- `asin`, `acos` and `atan` are a times a function, as in `y = asin(bx)`. For the inverses, write
-  `arcsin`, `arccos` and `arctan`.
-- `cos y dy/dx` is cos(y dy) over dx. Write `cos y * dy/dx`.
-- `sin x/pi` and `sin x/(2)` divide the sine, as `sin x/x` does. To divide x, write `sin(x/pi)` or
-  `sin(x/2)`.
+A named function has no parentheses around a single letter or number, whether or not you typed them,
+as in sin x, cos π and log₂ 8. They stay wherever the formula would be misread without them, as in
+`sin(x) y` and `ln(2) * 3`.
 
-## How functions are drawn
+A number that's too large for the window is paged. The first line then ends with the digits that are
+whole on this screenful, counted from the left, and how many the number has. It says
+`digits 4 to 9 of 9`, `digit 3 of 9`, or `9 digits` if none is whole. W gives that count in block
+letters.
 
-A named function such as sin or log has no parentheses around a single letter or number, whether or
-not you typed them: sin x, ln 2, cos π, log₂ 8. Three blank dots stand between the name, with any
-power or base, and that argument. They also stand between the name and a factor before it that has
-no multiplication dot, as in ab sin C and 2 sin(x + 1).
+## Limits
 
-Any other argument has parentheses, as in sin(2x), sin(30°) and ln(|x|). So does one that's in a
-box, and so do f and g. They also stay wherever the formula would be misread without them:
-- before another factor, with a dot or without, since `sin(x) y` isn't sin xy and `ln(2) * 3` isn't
-  ln 6. Another named function or a derivative ends the argument by itself, as in sin x cos x and
-  cos y·dy/dx, unless a box hides that name or one of the d's.
-- after a function's name that's in a box, which would otherwise look like a factor.
+These lines load with no warning, but may not be read as you mean them.
 
-f and g before parentheses are functions, unless a power or a factorial follows those parentheses.
-Plain notation can't tell the function in `g(x)^2` from gravity in `mg(h - 1)^2`, so there they're
-shown like any other letter, and nothing is added. Write `(f(x))^2` to keep a function's value
-together under a power.
+| This | Is read as | Write instead |
+|-|-|-|
+| `log^n_2(x)` | the power n₂, and loses its base | `log_2^n(x)` |
+| `log 2 x`, `log10x` | log(2x), log(10x) | `log_2(x)`, `log_10(x)` |
+| `sqrt f(x)^2`, `e^f(x)^2` | only the f under the root or in the exponent | `sqrt(f(x)^2)`, `e^(f(x)^2)` |
+| `e^2x`, `a_ij` | e² times x, aᵢ times j | `e^(2x)`, `a_(ij)` |
+| `sin 1/x`, `sin x/pi`, `sin x/(2)`, `sin 2*x` | a sine that's then divided or multiplied | `sin(1/x)`, `sin(2x)` and so on |
+| `sin(2x + 30)°`, `ln(x+1)^2` | the degrees or the square of the whole function | `sin((2x + 30)°)`, `ln((x+1)^2)` |
+| `asin(x)`, `acos(x)`, `atan(x)`, `Log x`, `lg(x)` | products of letters, such as a times sin x | `arcsin(x)`, `log x` and so on |
+| `sqrt(3)/2 i`, `x^2/2 ln x`, `dy/du du/dx` | fractions with the next factor under the bar | `sqrt(3)/2 * i`, `dy/du * du/dx` and so on |
+| `d/(dx) (x^3)`, `d^2/dx (x^3)` | ordinary fractions, with x³ under the bar | `d/dx (x^3)`, `d^2/dx^2 (x^3)` |
+| `cos y dy/dx` | cos(y dy) over dx | `cos y * dy/dx` |
+| `y^(4)`, `(3, 4)/5` | a power and a fraction, without those parentheses | `y^((4))`, `((3, 4))/5` |
+| `\|3\|x\| - 2\|` | \|3\| times x times \|−2\|, as a bar closes as soon as it can | `\|3 abs(x) - 2\|` |
+| `mv - mu`, `1,000`, `a -+ b` | mv − μ, two items, a − (+b) | `mv - m u`, `1000`; there's no ∓ |
+| `x:4 = 2` | the formula 4 = 2 with the title x | `x/4 = 2` |
+| `# 3: x + 1`, `##4: z`, `#a: y` | topics, which aren't reported | `#3: x + 1`, `a: y` and so on |
+| `y = x^2 # easy` | five more factors | the remark in the title, or on a `//` line |
 
-## Typing a shape
+These searches miss with no warning.
 
-    fraction containing a square root
-    denominator containing variable and equation
-    a^2 - b^2
-    x^2 + #x + #
-    root containing ?^2 + ?^2
+| This shape | Misses | Do this instead |
+|-|-|-|
+| `sum containing a^2 + b^2`, `product containing f(x)` | `a^2 + b^2 - c`, `2f(x)` | Type the example alone. |
+| `n(n+1)/2`, `fraction containing root` | `n*(n+1)/2`, `sqrt(3)*x/2`, where the `*` ends the numerator | Leave the `*` out of the exercise. |
+| `?^2 - ?^2`, `exponent containing function` | `f(x)^2 - g(x)^2`, `e^f(x)` | Write `(f(x))^2` and `e^(f(x))` in the exercise. |
+| `a^2 + b^2` | `x_1^2 + x_2^2` | Type `?^2 + ?^2`. |
+| `arcsin`, `function`, `base containing number` | `sin^-1 x`, `f^-1(x)`, `log_2(x)` | Type `sin^-1 ?`, `f^-1(?)` or `log_#(?)`. |
+| `sqr`, `fraction?`, `sin x or cos x` | what you meant, since they're searched as formulas | Correct the word, or search twice. |
 
-In an example, a letter stands for any variable, `#` for any number and `?` for any part. A number
-finds any number of exactly the same value, so `0.5x` finds `.5x` and `0.50x`.
-
-A `?` at the end of a sum stands for all the rest. After a minus or a ±, that rest has to begin with
-the same sign, so `x^2 - ? = 0` finds `x^2 - 5x + 6 = 0` and not `x^2 + 5x - 6 = 0`. `x^2 + ? = 0`
-finds both.
-
-The words are fraction, numerator, denominator, root, square root, power, square, cube, base,
-exponent, sum, difference, product, equation, inequality, absolute value, factorial, parentheses,
-function, trig, logarithm, subscript, variable and number. A mixed chain such as `sqrt x < y = 1` is
-both an equation and an inequality, and each contains every side of it.
-
-Parentheses around earlier terms make them one term. So `a + b + c` doesn't find `(x + y) + z`, which
-needs `(a + b) + c`, and that doesn't find `x + y + z`. Products are alike: `(xy)z` needs `(ab)c`.
-
-If a shape is refused, the advice is shown in block letters. Esc, Backspace or Enter then returns to
-what you typed, and the filter is unchanged.
-
-What you type is shown in block letters too. If they're too tall for the window, they move up just
-enough for the last one to be whole, so the others may lose their tops. A letter that's taller than
-the room stays cut off at the bottom. In 80 by 24 cells, j, β and φ are whole up to size 4, digits,
-capitals and letters such as y, g and p up to size 6, and low letters such as x up to size 8.
-
-A function's name alone, such as `log`, `sin` or `sqrt`, works too, and so do full names such as
-sine, secant and arctangent. It finds that function with any base, power or argument, and no other
-function: `sin` doesn't find sinh or arcsin, and `log` doesn't find ln. In an example with an
-argument the base counts, so `log(x)` doesn't find `log_2(x)`.
-
-The words, and a name alone, may have any capitals, as in `Log` or `SQRT`. In an exercise or a longer
-example, a name has to be in small letters, since `Log x` is a product of four letters.
-
-For a search, a named function with a power, as in `sin^2 x`, is the same shape as `sin(x)^2`, both
-in exercises and in what you type. That goes for every power, so a search doesn't tell the inverse
-in `sin^-1 x` from a power.
-
-Plain notation can't tell the function in `h(t)` from the product in `a(x + 1)`. So for a search, a
-letter directly before parentheses is the same shape whichever letter it is, f and g included.
-- `function` finds the named functions, such as sin and log, and any letter directly before
-  parentheses, even in `a(x + 1)`. `product` and `parentheses` find `f(x)`, too.
-- A typed shape of that form needs the parentheses to be there, so `f(x)` doesn't find `mgh`.
-- Otherwise the letter is searched as a factor. `?^2 - ?^2` doesn't find `f(x)^2 - g(x)^2`, and
-  `exponent containing function` doesn't find `e^f(x)`, unless the exercises say `(f(x))^2` and
-  `e^(f(x))`.
+The screen and the keys have these limits.
+- `?` doesn't open help from a message, such as W's or the report of unreadable lines. Press Esc first.
+- Backspace doesn't go back if your terminal sends it as Ctrl-H. Press Esc instead.
+- In `|ln|x||` and `|f(|x|)|`, the outer bars are no taller than the inner ones. Press ↓ to see what
+  the outer ones hold.
+- In `sqrt(1/x) + a/b`, N opens the 1 and not the a. Use ↓ and → to reach the second term first.
+- The advice on a refused shape may blame a word that's right, as it blames `fraction` in
+  `fraction containg root`. Check the other words too. For `cube root`, type `cbrt`.
+- In a title or at the prompt, the block letters for `√ ² × ~ ’ –` are empty frames. Write
+  `sqrt ^2 * ≈ ' -` instead.
+- The prompt's block letters show only the end of what you type, so correct it from the end. In 80 by
+  24 cells, j, β and φ are whole there up to size 4, digits, capitals and letters such as y, g and p up
+  to size 6, and low letters such as x up to size 8.
+- At a size such as 50, a formula's screen may have no block letters, and doesn't say why. Press −.
+- After a search with no match, the cursor that a magnifier follows is hidden. The first line starts
+  with `None`, and A lists everything again.
 
 ## What's proved
 
@@ -195,7 +216,7 @@ A *view* is the whole formula or an opened part, with its boxes.
 
 ## What's only tested
 
-On generated formulas or files:
+These rules are tested on generated formulas or files.
 - The cells of a drawn formula can be read back as its symbols, by a reader that goes by the shapes
   and positions of the ink (src/sight.tests). That includes the three blank dots beside a function's
   name. It reads letters and not words, so it can't tell sin from the product `s i n`.
@@ -223,12 +244,13 @@ On generated formulas or files:
 - The formula that's searched is the one that's shown, apart from where a function's power stands,
   what f and g take as their argument, and whether a derivative before a dot is one factor.
 
-Mostly on chosen cases: reading plain notation, including bases, derivatives and where a function's
-argument ends; which arguments are drawn without parentheses; the words of a shape and what they
-contain; the filters; the advice on a refused shape; the prompt's rows, and how far its letters move
-up; the boxes' letters; what N, D, E and R open; and the words that say where you are.
+The rest is tested mostly on chosen cases. That covers reading plain notation, including bases,
+derivatives and where a function's argument ends, and which arguments are drawn without parentheses.
+It covers the words of a shape and what they contain, the filters, the advice on a refused shape, and
+the prompt's rows and letters. It also covers the boxes' letters, what N, D, E and R open, the words
+that say where you are, and where the cursor rests.
 
 ## What's checked at run time
 
-That a place belongs to the formula that's being read, and that each box has a letter. Either failing
-would be a bug, and panics.
+The program checks that a place belongs to the formula that's open, and that each box has a letter.
+If either check failed, that would be a bug, and it would panic.

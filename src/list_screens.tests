@@ -1,6 +1,8 @@
 import ./helpers
 import ./sight
-import ./window { after, block_letters, down, home, right, seen_after, shows_in_block_letters }
+import ./window {
+  Window, after, block_letters, down, home, right, seen_after, shows_in_block_letters, up,
+}
 
 // The list and its preview.
 
@@ -39,6 +41,16 @@ test "the preview has lines too" {
 }
 
 // Filtering the list.
+
+test "the example at the top of README.md runs as it's shown" {
+  var window = Window()
+  list = window.after("/fraction containing a square root\r")
+  expect list[0] == "1 of 4: all topics, fraction containing a square root"
+  expect window.after("\r")[0] == "Quadratic formula > whole formula"
+  expect window.after("n")[0] == "Quadratic formula > right side > numerator"
+  expect window.after(up)[0] == "Quadratic formula > whole formula"
+  expect window.after(up) == list
+}
 
 test "menus filter by shape and by topic, and A lists everything again" {
   by_shape = "s{down}{down}\r"

@@ -504,8 +504,21 @@ test "the limits in README.md are read as it says, and so is what to write inste
     ("cos y * dy/dx", "cos(y) * (dy)/(dx)"),
     ("sin x/pi", "(sin(x))/pi"),
     ("sin x/(2)", "(sin(x))/2"),
+    ("log^n_2(x)", "log^(n_2)(x)"),
+    ("log_2^n(x)", "log_(2)^(n)(x)"),
+    ("sin 1/x + sin 2*x", "(sin(1))/x + sin(2) * x"),
+    ("e^2x + a_ij", "e^(2) x + a_(i) j"),
+    ("sqrt(3)/2 i", "sqrt(3)/(2i)"),
+    ("mv - mu", "mv - μ"),
   )
   expect shown_tree(text) == shown_tree(meant)
+}
+
+test "a root or an exponent needs parentheses to hold all of f(x)^2" {
+  expect tree("sqrt f(x)^2") == "beside(square_root(f) power(after_letter(x) 2))"
+  expect tree("sqrt(f(x)^2)") == "square_root(beside(f power(after_letter(x) 2)))"
+  expect tree("e^f(x)^2") == "beside(power(e f) power(after_letter(x) 2))"
+  expect tree("e^(f(x)^2)") == "power(e beside(f power(after_letter(x) 2)))"
 }
 
 test "abs without bars doesn't enclose an argument" { expect_two_ways("ln abs(x)/2") }

@@ -1,5 +1,5 @@
-// A slow model of matching an example, written from NOTES.md. It tries every run of neighbors in
-// every part, and deliberately shares no code with src/shapes.
+// A slow model of matching an example, written from README.md and NOTES.md. It tries every run of
+// neighbors in every part, and deliberately shares no code with src/shapes and src/examples.
 import ./formula { Formula, Link }
 
 // A sum has all its terms as parts, and `link` is what joins a part to the one before it.

@@ -49,3 +49,19 @@ test "names and spacing never change what's found" (
   expect finds(example, text) == finds(example, respelled)
   expect finds(text, respelled) and finds(respelled, "1 + sqrt({text})")
 }
+
+test "the searches among README.md's limits miss as it says, and what to do instead works" {
+  (shape, text, better_shape, better_text) = each(
+    ("sum containing a^2 + b^2", "a^2 + b^2 - c", "a^2 + b^2", "a^2 + b^2 - c"),
+    ("product containing f(x)", "2f(x)", "f(x)", "2f(x)"),
+    ("n(n+1)/2", "n*(n+1)/2", "n(n+1)/2", "n(n+1)/2"),
+    ("fraction containing root", "sqrt(3)*x/2", "fraction containing root", "sqrt(3)x/2"),
+    ("?^2 - ?^2", "f(x)^2 - g(x)^2", "?^2 - ?^2", "(f(x))^2 - (g(x))^2"),
+    ("exponent containing function", "e^f(x)", "exponent containing function", "e^(f(x))"),
+    ("a^2 + b^2", "x_1^2 + x_2^2", "?^2 + ?^2", "x_1^2 + x_2^2"),
+    ("arcsin", "sin^-1 x", "sin^-1 ?", "sin^-1 x"),
+    ("function", "f^-1(x)", "f^-1(?)", "f^-1(x)"),
+    ("base containing number", "log_2(x)", "log_#(?)", "log_2(x)"),
+  )
+  expect not finds(shape, text) and finds(better_shape, better_text)
+}
