@@ -7,6 +7,7 @@ import ./helpers {
   all_places, any_notation, notations, outer_forms, place_of, plain_notation, shown_tree,
   with_parentheses, written,
 }
+import ./picture
 import ./sight
 import ./typeset
 
@@ -65,6 +66,12 @@ test "a long number is folded only if it has to be" {
   expect folded("x = 3.14159265358979", 40) == "x=[A]"
 }
 
+test "a long number by itself has no box, and is left to be paged" {
+  room = Room { width: 28, height: 17 }
+  view = fold(shown_tree("3.14159"), [], room, each(Layout.all))
+  expect view.names.is_empty() and not view.picture.fits(room)
+}
+
 test "there are never more boxes than names" {
   view =
     fold(shown_tree("1/x" + " + 1/x".repeat(40)), [], Room { width: 9999, height: 10 }, :one_line)
@@ -83,10 +90,16 @@ test "a box takes a variable's letter only when no other is left" {
   expect view.names.values() == "BFGHJKLMPUVXYZAC".char_list()
 }
 
-test "any formula fits a modest window" (seed: u64, extra_width: u8, extra_height: u8) {
+test "any formula but one long number fits a modest window" (
+  seed: u64,
+  extra_width: u8,
+  extra_height: u8,
+) {
   room = Room { width: 28 + extra_width % 60, height: 17 + extra_height % 20 }
-  view = fold(shown_tree(plain_notation(seed)), [], room, each(Layout.all))
-  expect view.picture.fits(room)
+  whole = shown_tree(plain_notation(seed))
+  view = fold(whole, [], room, each(Layout.all))
+  is_long_number = whole is :atom(:number(digits)) and picture.word(digits).width > room.width
+  expect view.picture.fits(room) == not is_long_number
   expect Set.of(view.names.values()).size == view.names.size
 }
 
