@@ -4,7 +4,7 @@
 // exercise. Only a pair whose job is taken over by a bar, a root or a raised or lowered position
 // is dropped.
 import ./derivatives
-import ./formula { Atom, Formula, Level, Link, Wrapper }
+import ./formula { Atom, Formula, Level, Link }
 import ./tokens { Mistake, Symbol, Token }
 
 // A formula can be as deep as it is long, and every walk over one recurses. This keeps them all

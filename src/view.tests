@@ -1,7 +1,7 @@
 // The keys that work on every screen.
 import ./dots { Dots }
 import ./exercises
-import ./picture { LetterSize, Room }
+import ./picture { LetterSize }
 import ./window { Window, after, backspace, down, shows_in_block_letters, up }
 
 test "any keys work in any window" (choices: List<u8>, columns: u8, rows: u8) {
